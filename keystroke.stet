@@ -1,0 +1,3 @@
+// Turns raw terminal input into keys, mouse actions, pastes and status replies.
+
+must not panic
