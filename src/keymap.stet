@@ -1,0 +1,74 @@
+// The caller's table of the sequences that its terminal sends.
+
+import ./framing
+import ./keys { Key }
+
+// A row of the table: the bytes that the terminal sends for a key.
+pub data Binding { bytes: [u8], key: Key }
+
+pub type Flaw =
+  | empty
+  | ends_in_escape  // It would swallow a lone Escape, or the start of the next sequence.
+
+// A row that can't be used, counting from 0.
+pub data BadBinding { index: Size, flaw: Flaw }
+
+// The bindings are kept as a trie, in which a node is found by its parent's id and a byte.
+pub type Keymap { nodes: Map<(Int, u8), Node> }
+
+type Node { id: Int, key: Key? = none, has_children: Bool = false }
+
+const root_id = 0
+
+// What the table says about the start of some input.
+pub data Lookup {
+  // The key and the size of the longest binding that the input starts with.
+  longest: (Key, Int)? = none,
+  // True if more input could match a longer one.
+  is_open: Bool = false,
+}
+
+// If two bindings have the same bytes, as they often do in terminfo, the first is used.
+pub fn Keymap.new(bindings: [Binding]) -> Keymap fails BadBinding {
+  var keymap = Keymap { nodes: Map() }
+  for index, binding in bindings {
+    if find_flaw(binding.bytes) is some(flaw) { fail BadBinding { index, flaw } }
+    keymap.add(binding)
+  }
+
+  keymap
+}
+
+fn find_flaw(bytes: [u8]) -> Flaw? {
+  last = bytes.last() else return :empty
+  if last == framing.escape { :ends_in_escape } else { none }
+}
+
+fn Keymap.add(edit self, binding: Binding) {
+  var parent = root_id
+  for at, byte in binding.bytes {
+    id = @nodes.size + 1
+    edit node = @nodes.get_or_insert((parent, byte), Node { id })
+    if at + 1 < binding.bytes.size {
+      node.has_children = true
+    } else if node.key is none {
+      node.key = binding.key
+    }
+
+    parent = node.id
+  }
+}
+
+pub fn Keymap.look_up(self, bytes: [u8]) -> Lookup {
+  claim if result.longest is some((_, size)) { 1 <= size <= bytes.size }
+
+  var lookup = Lookup {}, parent = root_id
+  for at, byte in bytes {
+    node = @nodes.get((parent, byte)) else break
+    if node.key is some(key) { lookup.longest = (key, at + 1) }
+    lookup.is_open = node.has_children and at + 1 == bytes.size
+    parent = node.id
+  }
+
+  lookup
+}
