@@ -1,0 +1,12 @@
+// Short ways to write input and events in tests.
+
+import ./events { Event }
+import ./keys { Key, KeyCode, Modifiers }
+
+pub const esc = "\u{1b}"
+
+pub fn key(code: KeyCode) -> Event { :key(Key { code }) }
+pub fn letter(character: Char) -> Event { key(:character(character)) }
+pub fn alt(code: KeyCode) -> Event { :key(Key { code, modifiers: Modifiers { alt: true } }) }
+pub fn ctrl(code: KeyCode) -> Event { :key(Key { code, modifiers: Modifiers { ctrl: true } }) }
+pub fn unknown(bytes: [u8]) -> Event { :unknown(bytes) }

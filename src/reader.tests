@@ -1,0 +1,72 @@
+import ./helpers { alt, ctrl, esc, key, letter, unknown }
+import ./keymap { Binding }
+import ./keys { KeyCode }
+
+fn bind(bytes: [u8], code: KeyCode) -> Binding { Binding { bytes, key: Key { code } } }
+
+fn reader_holding(input: [u8], bindings: [Binding] = []) -> Reader {
+  var reader = Reader.new(Keymap.new(bindings))
+  for byte in input { reader.hold(byte) }
+  reader
+}
+
+// Returns the events that come at once, and those that come when the waiting stops.
+fn read(input: [u8], bindings: [Binding] = []) -> (List<Event>, List<Event>) {
+  var reader = reader_holding(input, bindings), early = Deque<Event>(), late = Deque<Event>()
+  reader.read_complete(edit early)
+  reader.read_all(edit late)
+  (early.into_list(), late.into_list())
+}
+
+test "complete keys are reported at once" {
+  expect read("é{esc}[1;5C{esc}OP{esc}x{esc}\r")
+    == ([letter('é'), ctrl(:right), key(:function(1)), alt(:character('x')), alt(:enter)], [])
+}
+
+test "what may be the start of a sequence is held" {
+  expect read("a{esc}") == ([letter('a')], [key(:escape)])
+  expect read("{esc}[") == ([], [alt(:character('['))])
+  expect read("{esc}[1;") == ([], [unknown("{esc}[1;")])
+  expect read("{esc}]0;{esc}") == ([], [unknown("{esc}]0;"), key(:escape)])
+  expect read([0x1b, 0xc3]) == ([], [key(:escape), unknown([0xc3])])
+}
+
+test "an Escape before another ESC is a key of its own" {
+  expect read("{esc}{esc}[A") == ([key(:escape), key(:up)], [])
+}
+
+test "an unknown sequence is one event, and the next key is intact" {
+  rest =
+    each("[99~", "[?1;2;3 z", "[1:2m", "Oz", "_Gi=1;OK{esc}\\", "[[A", "[2$", "[{"9".repeat(30)}~")
+  expect read("{esc}{rest}a") == ([unknown("{esc}{rest}"), letter('a')], [])
+}
+
+test "so are bytes that aren't UTF-8" {
+  expect read([0xe2, 0x82, 'a', 0xff])
+    == ([unknown([0xe2, 0x82]), letter('a'), unknown([0xff])], [])
+}
+
+test "the table comes before the usual meanings" {
+  bindings = [bind("\u{8}", :backspace), bind("{esc}[M", :function(1)), bind("{esc}[A", :home)]
+  expect read("\u{8}{esc}\u{8}{esc}[A{esc}[B{esc}[M", bindings)
+    == ([key(:backspace), alt(:backspace), key(:home), key(:down), key(:function(1))], [])
+}
+
+test "the start of a binding is held, and is read as usual if the rest doesn't come" {
+  bindings = [bind("{esc}{esc}[A", :page_up), bind("{esc}?p", :insert)]
+  expect read("{esc}{esc}[A{esc}?p", bindings) == ([key(:page_up), key(:insert)], [])
+  expect read("{esc}{esc}", bindings) == ([], [key(:escape), key(:escape)])
+  expect read("{esc}?x", bindings) == ([alt(:character('?')), letter('x')], [])
+}
+
+fn is_mid_sequence(input: [u8]) -> Bool {
+  var reader = reader_holding(input), events = Deque<Event>()
+  reader.read_complete(edit events)
+  reader.is_mid_sequence
+}
+
+test "what no single key sends is known to be unfinished" {
+  expect not is_mid_sequence(each("a", "{esc}", "{esc}[", "{esc}O", "{esc}]"))
+  expect is_mid_sequence(each("{esc}[1", "{esc}[M ", "{esc}]1", "{esc}P{esc}"))
+  expect is_mid_sequence([0xc3]) and is_mid_sequence([0x1b, 0xc3])
+}
