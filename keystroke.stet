@@ -1,3 +1,80 @@
 // Turns raw terminal input into keys, mouse actions, pastes and status replies.
+//
+// Every `now_ms` is a reading in milliseconds of one clock that doesn't go back, such as
+// CLOCK_MONOTONIC. The library never reads a clock or a file itself.
 
 must not panic
+
+import ./src/events { Event }
+import ./src/keymap { BadBinding, Binding, Keymap }
+import ./src/reader { Reader }
+
+// How long to wait for the next byte, in milliseconds.
+pub data Waits {
+  // After Escape, or anything else that's a key but may also start a sequence. 50 suits most links.
+  escape_ms: i32,
+  // Partway through a sequence or a character, before it's reported as unknown. 500 suits most.
+  sequence_ms: i32,
+}
+
+pub type Problem = negative_wait | bad_binding(BadBinding)
+
+// Decodes the input of one terminal.
+pub type Decoder {
+  reader: Reader,
+  waits: Waits,
+  last_input_ms: Int = 0,
+  ready: Deque<Event> = Deque(),
+}
+  claim @waits.escape_ms >= 0 and @waits.sequence_ms >= 0
+
+// `bindings` is a table of this terminal's sequences, which is copied. It may be empty, since it
+// only adds to xterm's sequences, or overrides them. Of two rows with the same bytes, the first
+// wins.
+export fn Decoder.new(bindings: [Binding], waits: Waits) -> Decoder fails Problem {
+  if waits.escape_ms < 0 or waits.sequence_ms < 0 { fail :negative_wait }
+  keymap = Keymap.new(bindings) catch bad { fail :bad_binding(bad) }
+  Decoder { reader: Reader.new(keymap), waits }
+}
+
+// Takes bytes that arrived at `now_ms`. If a wait had expired by then, what was held is reported
+// first, whether or not `next` was called in time.
+export fn Decoder.push(edit self, bytes: [u8], now_ms: Int) {
+  @expire(now_ms)
+  if bytes.is_empty() { return }
+
+  @last_input_ms = now_ms
+  for byte in bytes { @reader.hold(byte) }
+  @reader.read_complete(edit @ready)
+}
+
+// Returns the next event, if one is ready by `now_ms`. The caller has to drop it.
+export fn Decoder.next(edit self, now_ms: Int) -> Event? {
+  @expire(now_ms)
+  @ready.pop_front()
+}
+
+// Returns how long to wait for input before calling `next`, in the form that poll takes. It's 0 if
+// an event is ready, and -1 if there will be none until more input comes.
+export fn Decoder.wait_ms(self, now_ms: Int) -> i32 {
+  if not @ready.is_empty() { return 0 }
+  @time_left(now_ms) else -1
+}
+
+// Call this when the input has ended. All that was held becomes ready for `next`.
+export fn Decoder.finish(edit self) { @reader.read_all(edit @ready) }
+
+fn Decoder.expire(edit self, now_ms: Int) {
+  if @time_left(now_ms) == 0 { @reader.read_all(edit @ready) }
+}
+
+// Returns the time until the held bytes have waited long enough, or none if nothing is held.
+fn Decoder.time_left(self, now_ms: Int) -> i32? {
+  if @reader.held.is_empty() { return none }
+  wait = if @reader.is_mid_sequence { @waits.sequence_ms } else { @waits.escape_ms }
+  waited = i128(now_ms) - i128(@last_input_ms)
+
+  // A caller's reading may be older than its last push, and then no time has passed.
+  if waited <= 0 { return wait }
+  if waited >= wait { 0 } else { wait - i32(waited) }
+}
