@@ -7,6 +7,7 @@ must not panic
 
 import ./src/events { Event }
 import ./src/keymap { BadBinding, Binding, Keymap }
+import ./src/paste { Splitter }
 import ./src/reader { Reader }
 
 // How long to wait for the next byte, in milliseconds.
@@ -21,6 +22,7 @@ pub type Problem = negative_wait | bad_binding(BadBinding)
 
 // Decodes the input of one terminal.
 pub type Decoder {
+  splitter: Splitter = Splitter.new(),
   reader: Reader,
   waits: Waits,
   last_input_ms: Int = 0,
@@ -44,8 +46,11 @@ export fn Decoder.push(edit self, bytes: [u8], now_ms: Int) {
   if bytes.is_empty() { return }
 
   @last_input_ms = now_ms
-  for byte in bytes { @reader.hold(byte) }
-  @reader.read_complete(edit @ready)
+  for byte in bytes { @add(byte) }
+
+  // If a wait expired partway through a start marker, its remaining bytes would read as keys. So
+  // what may be those is held too.
+  if @reader.held.size >= @splitter.matched { @reader.read_complete(edit @ready) }
 }
 
 // Returns the next event, if one is ready by `now_ms`. The caller has to drop it.
@@ -61,8 +66,29 @@ export fn Decoder.wait_ms(self, now_ms: Int) -> i32 {
   @time_left(now_ms) else -1
 }
 
-// Call this when the input has ended. All that was held becomes ready for `next`.
-export fn Decoder.finish(edit self) { @reader.read_all(edit @ready) }
+// Returns true if a paste has started and not yet ended. No wait ends one.
+export fn Decoder.is_pasting(self) -> Bool { @splitter.is_pasting }
+
+// Call this when the input has ended, or to give up on a paste. All that was held becomes ready for
+// `next`, including an open paste, and later bytes are read as the start of new input.
+export fn Decoder.finish(edit self) {
+  @reader.read_all(edit @ready)
+  was_pasting = @splitter.is_pasting
+  text = @splitter.reset()
+  if was_pasting { @ready.push_back(:paste(text)) }
+}
+
+fn Decoder.add(edit self, byte: u8) {
+  match @splitter.add(byte) {
+    :typed => @reader.hold(byte)
+    :starts_paste => {
+      @reader.take_back(paste.marker_size - 1)
+      @reader.read_all(edit @ready)
+    }
+    :pasted => {}
+    :ends_paste(text) => @ready.push_back(:paste(text))
+  }
+}
 
 fn Decoder.expire(edit self, now_ms: Int) {
   if @time_left(now_ms) == 0 { @reader.read_all(edit @ready) }

@@ -1,4 +1,4 @@
-import ./src/helpers { alt, esc, key, letter, unknown }
+import ./src/helpers { alt, esc, key, letter, paste_end, paste_start, pasted, unknown }
 import ./src/keys { Key }
 
 const usual_waits = Waits { escape_ms: 50, sequence_ms: 500 }
@@ -86,4 +86,71 @@ test "bad settings are refused" {
     [Binding { bytes: "", key: Key { code: :up } }],
     usual_waits,
   ) fails :bad_binding(BadBinding { index: 0, flaw: :empty })
+}
+
+test "a paste is one event, whatever it holds and wherever it's split" {
+  text = each("", ":q!\r", "{esc}[A\u{3}{esc}", "{paste_start}x", "{esc}[201", "{esc}[201{esc}[20~")
+  input = "a{paste_start}{text}{paste_end}b".into_bytes()
+  cut = each(0..input.size)
+
+  var decoder = new_decoder()
+  decoder.push(input[..cut], 0)
+  decoder.push(input[cut..], 1)
+  expect decoder.drain(1) == [letter('a'), pasted(text), letter('b')]
+}
+
+test "a paste never times out" {
+  var decoder = new_decoder()
+  decoder.push("{paste_start}dd{esc}", 0)
+  expect decoder.is_pasting() and decoder.wait_ms(0) == -1 and decoder.drain(1_000_000) == []
+  decoder.push("[201~", 2_000_000)
+  expect not decoder.is_pasting() and decoder.drain(2_000_000) == [pasted("dd")]
+}
+
+test "a start marker that stalls still starts a paste" {
+  cut = each(1..6)
+  var decoder = new_decoder()
+  decoder.push(paste_start[..cut], 0)
+  expect decoder.drain(1000).size == 1
+
+  for byte in "{paste_start[cut..]}:q!\r{paste_end}".bytes { decoder.push([byte], 1000) }
+  expect decoder.drain(1000) == [pasted(":q!\r")]
+}
+
+test "what only began like the rest of a marker is typed" {
+  var decoder = new_decoder()
+  decoder.push(esc, 0)
+  decoder.push("[", 100)
+  expect decoder.drain(149) == [key(:escape)]
+  expect decoder.drain(150) == [letter('[')]
+  decoder.push("c", 200)
+  expect decoder.drain(200) == [letter('c')]
+}
+
+test "a paste interrupts whatever was unfinished" {
+  (before, event) = each(
+    (esc, key(:escape)),
+    ("{esc}[1;", unknown("{esc}[1;")),
+    ("{esc}[M ", unknown("{esc}[M ")),
+    ("{esc}]0;title", unknown("{esc}]0;title")),
+  )
+
+  var decoder = new_decoder()
+  decoder.push(before, 0)
+  decoder.push("{paste_start}x{paste_end}", 1)
+  expect decoder.drain(1) == [event, pasted("x")]
+}
+
+test "an end marker with no paste is unknown" {
+  var decoder = new_decoder()
+  decoder.push("{paste_end}a", 0)
+  expect decoder.drain(0) == [unknown(paste_end), letter('a')]
+}
+
+test "finishing gives what there was of a paste, and starts afresh" {
+  var decoder = new_decoder()
+  decoder.push("{paste_start}half{esc}[2", 0)
+  decoder.finish()
+  decoder.push("a", 0)
+  expect decoder.drain(0) == [pasted("half{esc}[2"), letter('a')]
 }

@@ -4,5 +4,7 @@ import ./keys { Key }
 
 pub type Event =
   | key(Key)
+  // All the bytes between a pair of paste markers, unchanged. They needn't be UTF-8.
+  | paste(List<u8>)
   // A whole sequence that has no known meaning or was cut short, or bytes that aren't UTF-8.
   | unknown(List<u8>)

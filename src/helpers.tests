@@ -4,9 +4,12 @@ import ./events { Event }
 import ./keys { Key, KeyCode, Modifiers }
 
 pub const esc = "\u{1b}"
+pub const paste_start = "\u{1b}[200~"
+pub const paste_end = "\u{1b}[201~"
 
 pub fn key(code: KeyCode) -> Event { :key(Key { code }) }
 pub fn letter(character: Char) -> Event { key(:character(character)) }
 pub fn alt(code: KeyCode) -> Event { :key(Key { code, modifiers: Modifiers { alt: true } }) }
 pub fn ctrl(code: KeyCode) -> Event { :key(Key { code, modifiers: Modifiers { ctrl: true } }) }
+pub fn pasted(bytes: [u8]) -> Event { :paste(bytes) }
 pub fn unknown(bytes: [u8]) -> Event { :unknown(bytes) }

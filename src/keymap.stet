@@ -1,14 +1,16 @@
 // The caller's table of the sequences that its terminal sends.
 
-import ./framing
 import ./keys { Key }
+import ./paste
 
 // A row of the table: the bytes that the terminal sends for a key.
 pub data Binding { bytes: [u8], key: Key }
 
 pub type Flaw =
   | empty
-  | ends_in_escape  // It would swallow a lone Escape, or the start of the next sequence.
+  // It has the marker that starts a paste, or ends with a beginning of it, such as ESC or ESC [.
+  // It would never match, or else would swallow a lone Escape or the start of another sequence.
+  | overlaps_paste_marker
 
 // A row that can't be used, counting from 0.
 pub data BadBinding { index: Size, flaw: Flaw }
@@ -40,8 +42,8 @@ pub fn Keymap.new(bindings: [Binding]) -> Keymap fails BadBinding {
 }
 
 fn find_flaw(bytes: [u8]) -> Flaw? {
-  last = bytes.last() else return :empty
-  if last == framing.escape { :ends_in_escape } else { none }
+  if bytes.is_empty() { return :empty }
+  if paste.overlaps_start_marker(bytes) { :overlaps_paste_marker } else { none }
 }
 
 fn Keymap.add(edit self, binding: Binding) {

@@ -21,7 +21,9 @@ test "the longest binding wins, and the first of two that are the same" {
 
 test "a row that can't be used is named" {
   expect keymap_of(["a", ""]) fails BadBinding { index: 1, flaw: :empty }
-  expect keymap_of([each("\u{1b}", "a\u{1b}")]) fails BadBinding { index: 0, flaw: :ends_in_escape }
+  row = each("\u{1b}", "a\u{1b}", "\u{1b}[", "\u{1b}[200", "\u{1b}[200~", "a\u{1b}[200~b")
+  expect keymap_of([row]) fails BadBinding { index: 0, flaw: :overlaps_paste_marker }
+  expect keymap_of(["\u{1b}[20~", "\u{1b}[2~"]) succeeds
 }
 
 type Row = List<Bool> where 1 <= it.size <= 4

@@ -22,6 +22,12 @@ pub fn Reader.new(take keymap: Keymap) -> Reader { Reader { keymap } }
 
 pub fn Reader.hold(edit self, byte: u8) { @held.push(byte) }
 
+// Takes back the last `count` bytes, or as many of them as haven't been reported.
+pub fn Reader.take_back(edit self, count: Size) {
+  @held.truncate(max(@held.size - count, 0))
+  @scanned = 0
+}
+
 // Reports each item that more input couldn't change.
 pub fn Reader.read_complete(edit self, edit events: Deque<Event>) {
   var at = 0
