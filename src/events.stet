@@ -1,9 +1,11 @@
 // What the library reports.
 
 import ./keys { Key }
+import ./mouse { Mouse }
 
 pub type Event =
   | key(Key)
+  | mouse(Mouse)
   // All the bytes between a pair of paste markers, unchanged. They needn't be UTF-8.
   | paste(List<u8>)
   // A whole sequence that has no known meaning or was cut short, or bytes that aren't UTF-8.

@@ -5,7 +5,8 @@ import ./events { Event }
 import ./framing { Frame, Shape }
 import ./keymap { Keymap }
 import ./keys { Key }
-import ./sequence
+import ./mouse
+import ./sequence { Sequence }
 
 pub type Reader {
   keymap: Keymap,
@@ -88,10 +89,16 @@ fn meaning(keymap: Keymap, item: [u8], shape: Shape) -> Event? {
   match shape {
     :character => :key(try character_key(keymap, item))
     :escaped => :key((try character_key(keymap, item[1..])).with_alt())
-    :control_sequence => :key(try keys.from_control_sequence(try sequence.parse(item)))
+    :control_sequence => control_sequence_meaning(try sequence.parse(item))
     :single_shift => :key(try keys.from_single_shift(try sequence.parse(item)))
-    :legacy_mouse | :control_string | :broken => none
+    :legacy_mouse => :mouse(try mouse.from_legacy(item))
+    :control_string | :broken => none
   }
+}
+
+fn control_sequence_meaning(parts: Sequence) -> Event? {
+  if keys.from_control_sequence(parts) is some(key) { return :key(key) }
+  :mouse(try mouse.from_control_sequence(parts))
 }
 
 // The table applies after an ESC too, so that if it makes ^H Backspace, ESC ^H is Alt+Backspace.

@@ -1,6 +1,7 @@
 import ./helpers { alt, ctrl, esc, key, letter, unknown }
 import ./keymap { Binding }
-import ./keys { KeyCode }
+import ./keys { KeyCode, Modifiers }
+import ./mouse { Mouse }
 
 fn bind(bytes: [u8], code: KeyCode) -> Binding { Binding { bytes, key: Key { code } } }
 
@@ -21,6 +22,11 @@ fn read(input: [u8], bindings: [Binding] = []) -> (List<Event>, List<Event>) {
 test "complete keys are reported at once" {
   expect read("é{esc}[1;5C{esc}OP{esc}x{esc}\r")
     == ([letter('é'), ctrl(:right), key(:function(1)), alt(:character('x')), alt(:enter)], [])
+}
+
+test "a mouse report in either encoding is one event" {
+  click = Mouse { action: :press, button: :left, row: 2, column: 65, modifiers: Modifiers {} }
+  expect read("{esc}{each("[<0;65;2M", "[M a\"")}b") == ([:mouse(click), letter('b')], [])
 }
 
 test "what may be the start of a sequence is held" {
