@@ -2,7 +2,7 @@
 // which means nothing to us still ends in the right place.
 
 pub const escape: u8 = 0x1b
-const bell: u8 = 0x07
+pub const bell: u8 = 0x07
 
 pub type Shape =
   | character         // One UTF-8 character, which may be a control character or a lone ESC.

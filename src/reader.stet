@@ -6,6 +6,7 @@ import ./framing { Frame, Shape }
 import ./keymap { Keymap }
 import ./keys { Key }
 import ./mouse
+import ./replies
 import ./sequence { Sequence }
 
 pub type Reader {
@@ -92,13 +93,15 @@ fn meaning(keymap: Keymap, item: [u8], shape: Shape) -> Event? {
     :control_sequence => control_sequence_meaning(try sequence.parse(item))
     :single_shift => :key(try keys.from_single_shift(try sequence.parse(item)))
     :legacy_mouse => :mouse(try mouse.from_legacy(item))
-    :control_string | :broken => none
+    :control_string => :reply(try replies.from_control_string(item))
+    :broken => none
   }
 }
 
 fn control_sequence_meaning(parts: Sequence) -> Event? {
   if keys.from_control_sequence(parts) is some(key) { return :key(key) }
-  :mouse(try mouse.from_control_sequence(parts))
+  if mouse.from_control_sequence(parts) is some(report) { return :mouse(report) }
+  :reply(try replies.from_control_sequence(parts))
 }
 
 // The table applies after an ESC too, so that if it makes ^H Backspace, ESC ^H is Alt+Backspace.

@@ -29,6 +29,11 @@ test "a mouse report in either encoding is one event" {
   expect read("{esc}{each("[<0;65;2M", "[M a\"")}b") == ([:mouse(click), letter('b')], [])
 }
 
+test "a reply comes in its place among the keys" {
+  expect read("a{esc}[0n{esc}Phi{esc}\\b")
+    == ([letter('a'), :reply(:device_status(0)), :reply(:dcs("hi".bytes)), letter('b')], [])
+}
+
 test "what may be the start of a sequence is held" {
   expect read("a{esc}") == ([letter('a')], [key(:escape)])
   expect read("{esc}[") == ([], [alt(:character('['))])

@@ -1,0 +1,59 @@
+// The terminal's answers to an editor's queries.
+
+import ./framing
+import ./sequence { Sequence }
+
+// Rows and columns count from 1, as the terminal's do.
+pub data Position { row: Int, column: Int }
+
+pub data WindowSize { rows: Int, columns: Int }
+
+// The order is that of the terminal's codes.
+pub type ModeState = not_recognized | set | reset | permanently_set | permanently_reset
+
+pub data Mode { number: Int, is_private: Bool, state: ModeState }
+
+// The reply ESC ] 11 ; rgb:0/0/0 has the code 11 and the text rgb:0/0/0.
+pub data Osc { code: Int, text: List<u8> }
+
+pub type Reply =
+  | cursor_position(Position)  // Answers ESC [ 6 n and ESC [ ? 6 n.
+  | device_status(Int)  // Answers ESC [ 5 n. 0 means that all is well.
+  | primary_attributes(List<Int>)  // Answers ESC [ c.
+  | secondary_attributes(List<Int>)  // Answers ESC [ > c.
+  | mode(Mode)  // Answers ESC [ number $ p and ESC [ ? number $ p.
+  | window_size(WindowSize)  // Answers ESC [ 18 t.
+  | keyboard_flags(Int)  // Answers kitty's ESC [ ? u.
+  | osc(Osc)  // Answers a query about a color or the clipboard.
+  | dcs(List<u8>)  // The text of a DCS string, which answers XTVERSION, XTGETTCAP and DECRQSS.
+
+pub fn from_control_sequence(parts: Sequence) -> Reply? {
+  match (parts.marker, parts.numbers[..], parts.ending) {
+    ([], [row, column], ['R']) | (['?'], [row, column] | [row, column, _], ['R']) =>
+      :cursor_position(Position { row, column })
+    ([], [status], ['n']) => :device_status(status)
+    (['?'], _, ['c']) => :primary_attributes(parts.numbers)
+    (['>'], _, ['c']) => :secondary_attributes(parts.numbers)
+    ([] | ['?'], [number, code], ['$', 'y']) => {
+      state = try ModeState.all.get(code)
+      :mode(Mode { number, is_private: parts.marker == "?", state })
+    }
+    ([], [8, rows, columns], ['t']) => :window_size(WindowSize { rows, columns })
+    (['?'], [flags], ['u']) => :keyboard_flags(flags)
+    else => none
+  }
+}
+
+// `bytes` is a whole string, from its ESC to its terminator.
+pub fn from_control_string(bytes: [u8]) -> Reply? {
+  terminator_size = if bytes.last() == framing.bell { 1 } else { 2 }
+  text = try bytes.slice(2, bytes.size - terminator_size)
+  match bytes {
+    [_, 'P', ..] => :dcs(text)
+    [_, ']', ..] => {
+      (code, rest) = text.cut(';')
+      :osc(Osc { code: try code.parse_digits(10), text: try rest })
+    }
+    else => none
+  }
+}
