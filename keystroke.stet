@@ -3,7 +3,7 @@
 // Every `now_ms` is a reading in milliseconds of one clock that doesn't go back, such as
 // CLOCK_MONOTONIC. The library never reads a clock or a file itself.
 
-must not panic
+must only panic explicitly
 
 import ./src/events { Event }
 import ./src/keymap { BadBinding, Binding, Keymap }
@@ -42,6 +42,8 @@ export fn Decoder.new(bindings: [Binding], waits: Waits) -> Decoder fails Proble
 // Takes bytes that arrived at `now_ms`. If a wait had expired by then, what was held is reported
 // first, whether or not `next` was called in time.
 export fn Decoder.push(edit self, bytes: [u8], now_ms: Int) {
+  claim never panics
+
   @expire(now_ms)
   if bytes.is_empty() { return }
 
@@ -55,6 +57,8 @@ export fn Decoder.push(edit self, bytes: [u8], now_ms: Int) {
 
 // Returns the next event, if one is ready by `now_ms`. The caller has to drop it.
 export fn Decoder.next(edit self, now_ms: Int) -> Event? {
+  claim never panics
+
   @expire(now_ms)
   @ready.pop_front()
 }
@@ -62,9 +66,15 @@ export fn Decoder.next(edit self, now_ms: Int) -> Event? {
 // Returns how long to wait for input before calling `next`, in the form that poll takes. It's 0 if
 // an event is ready, and -1 if there will be none until more input comes.
 export fn Decoder.wait_ms(self, now_ms: Int) -> i32 {
+  claim never panics
+
   if not @ready.is_empty() { return 0 }
   @time_left(now_ms) else -1
 }
+
+// Call this each time that you send ESC [ 6 n. A position in the first row has the same bytes as F3
+// with modifiers, and is taken for that key unless an answer is due.
+export fn Decoder.expect_cursor_position(edit self) { @reader.interpreter.cursor_queries += 1 }
 
 // Returns true if a paste has started and not yet ended. No wait ends one.
 export fn Decoder.is_pasting(self) -> Bool { @splitter.is_pasting }
@@ -72,7 +82,10 @@ export fn Decoder.is_pasting(self) -> Bool { @splitter.is_pasting }
 // Call this when the input has ended, or to give up on a paste. All that was held becomes ready for
 // `next`, including an open paste, and later bytes are read as the start of new input.
 export fn Decoder.finish(edit self) {
+  claim never panics
+
   @reader.read_all(edit @ready)
+  @reader.interpreter.cursor_queries = 0
   was_pasting = @splitter.is_pasting
   text = @splitter.reset()
   if was_pasting { @ready.push_back(:paste(text)) }

@@ -1,5 +1,6 @@
-import ./src/helpers { alt, esc, key, letter, paste_end, paste_start, pasted, unknown }
+import ./src/helpers { alt, ctrl, esc, key, letter, paste_end, paste_start, pasted, unknown }
 import ./src/keys { Key }
+import ./src/replies { Position }
 
 const usual_waits = Waits { escape_ms: 50, sequence_ms: 500 }
 
@@ -153,4 +154,29 @@ test "finishing gives what there was of a paste, and starts afresh" {
   decoder.finish()
   decoder.push("a", 0)
   expect decoder.drain(0) == [pasted("half{esc}[2"), letter('a')]
+}
+
+fn cursor_at(row: Int, column: Int) -> Event { :reply(:cursor_position(Position { row, column })) }
+
+test "a position in the first row is F3, unless an answer is due" {
+  var decoder = new_decoder()
+  decoder.push("{esc}[1;5R{esc}[2;5R", 0)
+  expect decoder.drain(0) == [ctrl(:function(3)), cursor_at(2, 5)]
+
+  decoder.expect_cursor_position()
+  decoder.expect_cursor_position()
+  decoder.push("{esc}[R{esc}[?1;5R{esc}[9;9R{esc}[1;5R{esc}[1;5R", 0)
+  expect decoder.drain(0)
+    == [key(:function(3)), cursor_at(1, 5), cursor_at(9, 9), cursor_at(1, 5), ctrl(:function(3))]
+}
+
+test "an answer that's due comes before the table, until the input is finished" {
+  f15 = Binding { bytes: "{esc}[1;2R".into_bytes(), key: Key { code: :function(15) } }
+  var decoder = Decoder.new([f15], usual_waits)
+  decoder.expect_cursor_position()
+  decoder.expect_cursor_position()
+  decoder.push(f15.bytes, 0)
+  decoder.finish()
+  decoder.push(f15.bytes, 0)
+  expect decoder.drain(0) == [cursor_at(1, 2), key(:function(15))]
 }

@@ -2,15 +2,12 @@
 // clock, so its owner says when to stop waiting.
 
 import ./events { Event }
-import ./framing { Frame, Shape }
+import ./framing
+import ./interpreter { Interpreter }
 import ./keymap { Keymap }
-import ./keys { Key }
-import ./mouse
-import ./replies
-import ./sequence { Sequence }
 
 pub type Reader {
-  keymap: Keymap,
+  pub interpreter: Interpreter,
   // The bytes that haven't been reported yet.
   pub readonly held: List<u8> = [],
   // How much of `held` is known to be in one open frame.
@@ -20,7 +17,7 @@ pub type Reader {
 }
   claim @scanned <= @held.size
 
-pub fn Reader.new(take keymap: Keymap) -> Reader { Reader { keymap } }
+pub fn Reader.new(take keymap: Keymap) -> Reader { Reader { interpreter: Interpreter { keymap } } }
 
 pub fn Reader.hold(edit self, byte: u8) { @held.push(byte) }
 
@@ -36,7 +33,7 @@ pub fn Reader.read_complete(edit self, edit events: Deque<Event>) {
   while at < @held.size {
     rest = @held[at..]
     frame = framing.frame(rest, if at == 0 { @scanned } else { 0 })
-    lookup = @keymap.look_up(rest)
+    lookup = @interpreter.keymap.look_up(rest)
     is_frame_open = frame.is_open and lookup.longest is none
     if is_frame_open or lookup.is_open {
       @scanned = if frame.is_open { frame.size } else { 0 }
@@ -47,7 +44,7 @@ pub fn Reader.read_complete(edit self, edit events: Deque<Event>) {
       return
     }
 
-    (event, size) = first_event(@keymap, rest, frame)
+    (event, size) = @interpreter.first_event(rest, frame)
     events.push_back(event)
     at += size
   }
@@ -60,7 +57,7 @@ pub fn Reader.read_all(edit self, edit events: Deque<Event>) {
   var at = 0
   while at < @held.size {
     rest = @held[at..]
-    (event, size) = first_event(@keymap, rest, framing.frame(rest))
+    (event, size) = @interpreter.first_event(rest, framing.frame(rest))
     events.push_back(event)
     at += size
   }
@@ -72,41 +69,4 @@ fn Reader.forget_held(edit self) {
   @held.clear()
   @scanned = 0
   @is_mid_sequence = false
-}
-
-// Returns the event that `bytes` starts with, and its size. The caller's table comes first.
-fn first_event(keymap: Keymap, bytes: [u8], frame: Frame) -> (Event, Int) {
-  require 1 <= frame.size <= bytes.size
-  claim 1 <= result.1 <= bytes.size
-
-  if keymap.look_up(bytes).longest is some((key, size)) { return (:key(key), size) }
-  item = bytes[..frame.size]
-  (meaning(keymap, item, frame.shape) else :unknown(item), frame.size)
-}
-
-fn meaning(keymap: Keymap, item: [u8], shape: Shape) -> Event? {
-  require not item.is_empty()
-
-  match shape {
-    :character => :key(try character_key(keymap, item))
-    :escaped => :key((try character_key(keymap, item[1..])).with_alt())
-    :control_sequence => control_sequence_meaning(try sequence.parse(item))
-    :single_shift => :key(try keys.from_single_shift(try sequence.parse(item)))
-    :legacy_mouse => :mouse(try mouse.from_legacy(item))
-    :control_string => :reply(try replies.from_control_string(item))
-    :broken => none
-  }
-}
-
-fn control_sequence_meaning(parts: Sequence) -> Event? {
-  if keys.from_control_sequence(parts) is some(key) { return :key(key) }
-  if mouse.from_control_sequence(parts) is some(report) { return :mouse(report) }
-  :reply(try replies.from_control_sequence(parts))
-}
-
-// The table applies after an ESC too, so that if it makes ^H Backspace, ESC ^H is Alt+Backspace.
-fn character_key(keymap: Keymap, bytes: [u8]) -> Key? {
-  if keymap.look_up(bytes).longest is some((key, size)) and size == bytes.size { return key }
-  (character, _) = try bytes.decode_char(0)
-  keys.from_character(character)
 }

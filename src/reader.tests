@@ -1,6 +1,6 @@
 import ./helpers { alt, ctrl, esc, key, letter, unknown }
 import ./keymap { Binding }
-import ./keys { KeyCode, Modifiers }
+import ./keys { Key, KeyCode, Modifiers }
 import ./mouse { Mouse }
 
 fn bind(bytes: [u8], code: KeyCode) -> Binding { Binding { bytes, key: Key { code } } }

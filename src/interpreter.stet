@@ -1,0 +1,69 @@
+// Says what a framed item means.
+
+import ./events { Event }
+import ./framing { Frame, Shape }
+import ./keymap { Keymap }
+import ./keys { Key }
+import ./mouse
+import ./replies { Reply }
+import ./sequence { Sequence }
+
+pub data Interpreter {
+  keymap: Keymap,
+  // How many queries for the cursor's position haven't been answered yet.
+  cursor_queries: Int = 0,
+}
+
+// Returns the event that `bytes` starts with, and its size. A cursor position that was asked for
+// comes first, then the caller's table, and then the usual meanings.
+pub fn Interpreter.first_event(edit self, bytes: [u8], frame: Frame) -> (Event, Int) {
+  require 1 <= frame.size <= bytes.size
+  claim 1 <= result.1 <= bytes.size
+
+  item = bytes[..frame.size]
+  if @cursor_queries > 0 and cursor_reply(item, frame.shape) is some(reply) {
+    @cursor_queries -= 1
+    return (:reply(reply), frame.size)
+  }
+
+  if @keymap.look_up(bytes).longest is some((key, size)) { return (:key(key), size) }
+  (meaning(@keymap, item, frame.shape) else :unknown(item), frame.size)
+}
+
+// Reads the answer to ESC [ 6 n. In the first row, it has the same bytes as F3 with modifiers.
+fn cursor_reply(item: [u8], shape: Shape) -> Reply? {
+  if shape is not :control_sequence { return none }
+  parts = try sequence.parse(item)
+  if parts.marker.is_empty() and parts.ending == "R" {
+    replies.from_control_sequence(parts)
+  } else {
+    none
+  }
+}
+
+fn meaning(keymap: Keymap, item: [u8], shape: Shape) -> Event? {
+  require not item.is_empty()
+
+  match shape {
+    :character => :key(try character_key(keymap, item))
+    :escaped => :key((try character_key(keymap, item[1..])).with_alt())
+    :control_sequence => control_sequence_meaning(try sequence.parse(item))
+    :single_shift => :key(try keys.from_single_shift(try sequence.parse(item)))
+    :legacy_mouse => :mouse(try mouse.from_legacy(item))
+    :control_string => :reply(try replies.from_control_string(item))
+    :broken => none
+  }
+}
+
+fn control_sequence_meaning(parts: Sequence) -> Event? {
+  if keys.from_control_sequence(parts) is some(key) { return :key(key) }
+  if mouse.from_control_sequence(parts) is some(report) { return :mouse(report) }
+  :reply(try replies.from_control_sequence(parts))
+}
+
+// The table applies after an ESC too, so that if it makes ^H Backspace, ESC ^H is Alt+Backspace.
+fn character_key(keymap: Keymap, bytes: [u8]) -> Key? {
+  if keymap.look_up(bytes).longest is some((key, size)) and size == bytes.size { return key }
+  (character, _) = try bytes.decode_char(0)
+  keys.from_character(character)
+}
