@@ -1,0 +1,197 @@
+// Tries the rules in NOTES.md on generated input. The terminal here is written from xterm's
+// "Control Sequences" and ECMA-48, and shares no code with the decoder.
+
+import ../keystroke { Decoder, Waits }
+import ../src/events { Event }
+import ../src/helpers { esc, key, letter, paste_end, paste_start, pasted, unknown }
+import ../src/keymap { Binding }
+import ../src/keys { Key, Modifiers }
+import ../src/mouse { Mouse }
+import ../src/replies { Osc, Position }
+
+const escape_ms = 50
+const sequence_ms = 500
+
+fn new_decoder() -> Decoder {
+  bindings = [
+    Binding { bytes: "\u{1b}[[A", key: Key { code: :function(1) } },
+    Binding { bytes: "\u{1b}\u{1b}[1$", key: Key { code: :home } },
+  ]
+
+  Decoder.new(bindings, Waits { escape_ms, sequence_ms }) catch _ { panic("the table is valid") }
+}
+
+fn drain(edit decoder: Decoder, now_ms: Int, edit events: List<Event>) {
+  while decoder.next(now_ms) is some(event) { events.push(event) }
+}
+
+// One read of the terminal, and the time since the read before it.
+data Read { size: u8, gap_ms: u16 }
+
+// Plays an editor that sleeps for as long as it's told to. What `reads` leaves is read last.
+fn play(input: [u8], reads: [Read]) -> List<Event> {
+  var decoder = new_decoder(), events = List<Event>(), at = 0, now = 0
+  for read in reads {
+    arrival = now + read.gap_ms
+    sleep_until(edit decoder, now, arrival, edit events)
+    now = arrival
+    end = min(at + read.size % 8, input.size)
+    decoder.push(input[at..end], now)
+    at = end
+  }
+
+  decoder.push(input[at..], now)
+  sleep_until(edit decoder, now, now + sequence_ms, edit events)
+  expect decoder.wait_ms(now + sequence_ms) == -1
+  decoder.finish()
+  drain(edit decoder, now + sequence_ms, edit events)
+  events
+}
+
+fn sleep_until(edit decoder: Decoder, start: Int, end: Int, edit events: List<Event>) {
+  var now = start
+  loop {
+    wait = Int(decoder.wait_ms(now))
+    if wait == -1 or now + wait > end { return }
+    if wait > 0 { expect decoder.next(now + wait - 1) is none }
+    now += wait
+    events.push(decoder.next(now) else panic("the editor was woken for nothing"))
+  }
+}
+
+// The same reads, with none empty and none late enough for a wait to expire.
+fn in_time(reads: [Read]) -> List<Read> {
+  reads.map(read => Read { size: read.size % 7 + 1, gap_ms: read.gap_ms % escape_ms })
+}
+
+// Random bytes would seldom make a sequence, so input is built from parts of them.
+const scraps: List<Text> = [
+  esc,
+  esc,
+  "[",
+  "\u{1b}[",
+  "\u{1b}[",
+  "\u{1b}O",
+  "\u{1b}]",
+  "\u{1b}P",
+  "\u{1b}\\",
+  "\u{7}",
+  "\u{3}",
+  "\r",
+  "1",
+  "2",
+  "0",
+  ";",
+  "<",
+  "?",
+  "$",
+  "~",
+  "A",
+  "M",
+  "R",
+  "é",
+  "200~",
+  "201~",
+  paste_start,
+  paste_end,
+]
+
+fn noise(picks: [u8]) -> List<u8> {
+  var bytes = List<u8>()
+  for pick in picks {
+    if pick < 0xe0 { bytes.extend(scraps[Int(pick) % scraps.size]) } else { bytes.push(pick) }
+  }
+
+  bytes
+}
+
+type Sent =
+  | typed(Char)
+  | arrow(Modifiers)
+  | click(u16, u16)
+  | position(u16, u16)
+  | color(u32)
+  | paste(List<u8>)
+  | strange_sequence(List<u8>, u8)
+  | strange_string(Text)
+
+// Returns the bytes that a terminal sends, and the event that they should become.
+fn encode(sent: Sent) -> (List<u8>, Event) {
+  match sent {
+    :typed(any_character) => {
+      character = if any_character < ' ' or any_character == '\u{7f}' { 'é' } else { any_character }
+      (concat(["{character}"]), letter(character))
+    }
+    :arrow(held) => {
+      mask = Int(held.shift) + 2 * Int(held.alt) + 4 * Int(held.ctrl) + 8 * Int(held.meta)
+      (concat(["{esc}[1;{mask + 1}D"]), :key(Key { code: :left, modifiers: held }))
+    }
+    :click(row, column) => {
+      click = Mouse { action: :press, button: :right, row, column, modifiers: Modifiers {} }
+      (concat(["{esc}[<2;{column};{row}M"]), :mouse(click))
+    }
+    :position(row, column) =>
+      (concat(["{esc}[?{row};{column}R"]), :reply(:cursor_position(Position { row, column })))
+    :color(rgb) => {
+      text = concat(["#{Int(rgb).hex(8)}"])
+      (concat(["{esc}]11;", text, "{esc}\\"]), :reply(:osc(Osc { code: 11, text })))
+    }
+    :paste(picks) => {
+      text = noise(picks).cut_bytes(paste_end).0
+      (concat([paste_start, text, paste_end]), pasted(text))
+    }
+    :strange_sequence(body, final) => {
+      bytes = concat(["{esc}[=", body.map(byte => 0x20 + byte % 32), [0x40 + final % 63]])
+      (bytes, unknown(bytes))
+    }
+    :strange_string(text) => {
+      bytes = concat(["{esc}_", text.bytes.filter(byte => byte >= 0x20), "{esc}\\"])
+      (bytes, unknown(bytes))
+    }
+  }
+}
+
+test "all that a terminal sends comes out in order, however it's split" (
+  script: List<Sent>,
+  reads: List<Read>,
+) {
+  input = script.flat_map(sent => encode(sent).0)
+  expect play(input, in_time(reads)) == script.map(sent => encode(sent).1)
+}
+
+test "any input gives the same events whole, in pieces or a byte at a time" (
+  picks: List<u8>,
+  reads: List<Read>,
+) {
+  input = noise(picks)
+  whole = play(input, [])
+  expect play(input, in_time(reads)) == whole
+  expect play(input, List.filled(input.size, Read { size: 1, gap_ms: escape_ms - 1 })) == whole
+}
+
+test "a paste is whole and is followed by the next key, at any speed" (
+  before: List<u8>,
+  picks: List<u8>,
+  reads: List<Read>,
+) {
+  lead = noise(before).cut_bytes(paste_start).0
+  text = noise(picks).cut_bytes(paste_end).0
+  events = play(concat([lead, paste_start, text, paste_end, "x"]), reads)
+  expect events.last_items(2) == [pasted(text), letter('x')]
+
+  // The events before the paste don't depend on it, so none of them came from it.
+  others = play(concat([lead, paste_start]), reads)
+  expect events[..events.size - 2] == others[..others.size - 1]
+}
+
+test "after any input and a pause, Escape and the next key are intact" (picks: List<u8>) {
+  var decoder = new_decoder(), earlier = List<Event>(), events = List<Event>()
+  decoder.push(noise(picks), 0)
+  if decoder.is_pasting() { decoder.push(paste_end, 0) }
+  drain(edit decoder, sequence_ms, edit earlier)
+
+  decoder.push(esc, sequence_ms)
+  decoder.push("j", sequence_ms + escape_ms)
+  drain(edit decoder, 9999, edit events)
+  expect events == [key(:escape), letter('j')]
+}
