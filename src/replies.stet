@@ -6,7 +6,8 @@ import ./sequence { Sequence }
 // Rows and columns count from 1, as the terminal's do.
 pub data Position { row: Int, column: Int }
 
-pub data WindowSize { rows: Int, columns: Int }
+// This is counted in cells.
+pub data WindowSize { height: Int, width: Int }
 
 // The order is that of the terminal's codes.
 pub type ModeState = not_recognized | set | reset | permanently_set | permanently_reset
@@ -38,7 +39,7 @@ pub fn from_control_sequence(parts: Sequence) -> Reply? {
       state = try ModeState.all.get(code)
       :mode(Mode { number, is_private: parts.marker == "?", state })
     }
-    ([], [8, rows, columns], ['t']) => :window_size(WindowSize { rows, columns })
+    ([], [8, height, width], ['t']) => :window_size(WindowSize { height, width })
     (['?'], [flags], ['u']) => :keyboard_flags(flags)
     else => none
   }

@@ -10,7 +10,7 @@ test "each reply that's a CSI sequence" {
   expect csi(">41;390;0c") == :secondary_attributes([41, 390, 0])
   expect csi("?2004;1$y") == :mode(Mode { number: 2004, is_private: true, state: :set })
   expect csi("4;2$y") == :mode(Mode { number: 4, is_private: false, state: :reset })
-  expect csi("8;24;80t") == :window_size(WindowSize { rows: 24, columns: 80 })
+  expect csi("8;24;80t") == :window_size(WindowSize { height: 24, width: 80 })
   expect csi("?1u") == :keyboard_flags(1)
 }
 
