@@ -13,3 +13,6 @@ compile() {
 # The sanitizer is there to find leaks and double frees.
 compile api_test -fsanitize=address dist/c/keystroke_rt.c
 dist/api_test
+
+compile showkeys -ltinfo
+python3 -B hosts/c/showkeys_test.py dist/showkeys

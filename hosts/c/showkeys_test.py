@@ -1,0 +1,91 @@
+"""Runs showkeys, whose path is the argument, on a pseudo-terminal and on pipes."""
+
+import os
+import pty
+import select
+import subprocess
+import sys
+import time
+import unittest
+
+SHOWKEYS = sys.argv.pop()
+PATIENCE_SECONDS = 20
+
+
+def piped(data, term="xterm"):
+    environment = {**os.environ, "TERM": term}
+    run = subprocess.run(
+        [SHOWKEYS], input=data, env=environment, capture_output=True, check=True, timeout=PATIENCE_SECONDS
+    )
+    return run.stdout.decode().splitlines()
+
+
+class OnATerminal(unittest.TestCase):
+    def setUp(self):
+        self.terminal, line = pty.openpty()
+        self.program = subprocess.Popen([SHOWKEYS], stdin=line, stdout=line, env={**os.environ, "TERM": "xterm"})
+        os.close(line)
+        self.addCleanup(os.close, self.terminal)
+        self.addCleanup(self.program.wait)
+        self.addCleanup(self.program.kill)
+        self.assertIn(b"\033[?2004h", self.read_until(b"\n"))
+
+    def read_until(self, end):
+        output = b""
+        while not output.endswith(end):
+            self.assertTrue(select.select([self.terminal], [], [], PATIENCE_SECONDS)[0], output)
+            output += os.read(self.terminal, 1)
+        return output
+
+    def check(self, sent, *lines):
+        os.write(self.terminal, sent)
+        self.assertEqual([self.read_until(b"\n").decode().strip() for _ in lines], list(lines))
+
+    def test_a_lone_escape_comes_once_with_no_more_input(self):
+        self.check(b"\033", "key escape")
+        self.check(b"j", "key j")
+
+    def test_a_stalled_paste_runs_no_commands(self):
+        self.check(b"\033", "key escape")
+        self.check(b"[200~\x03")
+        time.sleep(0.6)
+        self.check(b"\x10\r\033[201~x", r'paste "\x03\x10\x0d"', "key x")
+
+    def test_a_query_gets_its_answer(self):
+        self.check(b"\x10", "key ctrl+p")
+        self.assertEqual(self.read_until(b"n"), b"\033[6n")
+        self.check(b"\033[1;2R\033[1;2R", "cursor at row 1, column 2", "key shift+f3")
+
+    def test_quitting_restores_the_terminal(self):
+        self.check(b"\033[<64;9;4M\x03", "mouse scroll wheel_up at row 4, column 9", "key ctrl+c")
+        self.read_until(b"\033[?2004l")
+        self.assertEqual(self.program.wait(PATIENCE_SECONDS), 0)
+
+
+class OnAPipe(unittest.TestCase):
+    def test_the_end_of_the_input_releases_what_was_held(self):
+        self.assertEqual(piped(b"\033[99za\033"), [r'unknown "\x1b[99z"', "key a", "key escape"])
+
+    def test_the_table_comes_from_terminfo(self):
+        self.assertEqual(piped(b"\033[[Aa", "xterm"), [r'unknown "\x1b[[A"', "key a"])
+        self.assertEqual(piped(b"\033[[Aa", "linux"), ["key f1", "key a"])
+        self.assertEqual(piped(b"\033[7$a", "rxvt"), ["key shift+home", "key a"])
+        self.assertEqual(piped(b"\033A\033Pa", "vt52"), ["key up", "key f1", "key a"])
+
+    def test_a_terminal_that_terminfo_lacks_gets_the_usual_keys(self):
+        self.assertEqual(piped(b"\033[1;5C", "no-such-terminal"), ["key ctrl+right"])
+
+    def test_the_usual_keys_agree_with_terminfo_on_xterm(self):
+        names = {"kUP": "up", "kDN": "down", "kLFT": "left", "kRIT": "right", "kHOM": "home", "kEND": "end",
+                 "kIC": "insert", "kDC": "delete", "kPRV": "page_up", "kNXT": "page_down"}
+        suffixes = {"": "shift+", "3": "alt+", "4": "alt+shift+", "5": "ctrl+", "6": "ctrl+shift+", "7": "ctrl+alt+"}
+        keys = {name + suffix: held + key for name, key in names.items() for suffix, held in suffixes.items()}
+        for index in range(60):
+            held = ["", "shift+", "ctrl+", "ctrl+shift+", "alt+"][index // 12]
+            keys[f"kf{index + 1}"] = f"{held}f{index % 12 + 1}"
+
+        sent = b"".join(subprocess.check_output(["tput", "-Txterm", name]) for name in keys)
+        self.assertEqual(piped(sent, "no-such-terminal"), [f"key {key}" for key in keys.values()])
+
+
+unittest.main()
