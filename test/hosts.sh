@@ -16,3 +16,6 @@ dist/api_test
 
 compile showkeys -ltinfo
 python3 -B hosts/c/showkeys_test.py dist/showkeys
+
+compile scale_test
+dist/scale_test

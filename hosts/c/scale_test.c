@@ -1,0 +1,79 @@
+// Pushes 16 MB of each kind of input, a byte at a time and in reads of 4 KB, and prints the times.
+// Work that grew with the square of a sequence's size would take hours, and the alarm would end it.
+#undef NDEBUG
+#include <assert.h>
+#include <stdio.h>
+#include <string.h>
+#include <time.h>
+#include <unistd.h>
+
+#include "keystroke.h"
+
+enum { BODY_SIZE = 16 << 20, ALARM_SECONDS = 120 };
+
+// The input is `start`, then `unit` over and over, and then `end`. If there's a start, it's all one
+// event, and otherwise each unit is.
+typedef struct {
+  const char *name, *start, *unit, *end;
+  int kind;
+} Load;
+
+static const Load loads[] = {
+    {"letters", "", "a", "", keystroke_Event_key},
+    {"escapes", "", "\033", "", keystroke_Event_key},
+    {"arrows", "", "\033[1;5A", "", keystroke_Event_key},
+    {"mouse moves", "", "\033[<35;120;40M", "", keystroke_Event_mouse},
+    {"a paste", "\033[200~", "text\033[201\r", "\033[201~", keystroke_Event_paste},
+    {"a clipboard reply", "\033]52;c;", "QUJD", "\033\\", keystroke_Event_reply},
+    {"an endless CSI", "\033[", "1;", "", keystroke_Event_unknown},
+    {"an endless SS3", "\033O", "1", "", keystroke_Event_unknown},
+};
+
+static uint8_t input[BODY_SIZE + 64];
+
+static size_t append(size_t size, const char *text) {
+  memcpy(input + size, text, strlen(text));
+  return size + strlen(text);
+}
+
+static size_t count_events(keystroke_Decoder *decoder, int64_t now_ms, int kind) {
+  size_t count = 0;
+  for (keystroke_EventOrNone next; (next = keystroke_Decoder_next(decoder, now_ms)).is_some; count++) {
+    assert(next.value.kind == kind);
+    keystroke_drop_Event(&next.value);
+  }
+  return count;
+}
+
+static void run(const Load *load, size_t read_size) {
+  size_t units = BODY_SIZE / strlen(load->unit), size = append(0, load->start);
+  for (size_t i = 0; i < units; i++) size = append(size, load->unit);
+  size = append(size, load->end);
+
+  keystroke_Waits waits = {.escape_ms = 50, .sequence_ms = 500};
+  keystroke_Binding table[] = {{{(const uint8_t *)"\033[[A", 4}, {.code = {.kind = keystroke_KeyCode_home}}}};
+  keystroke_DecoderOrProblem made = keystroke_Decoder_new((keystroke_BindingSlice){table, 1}, &waits);
+  assert(made.kind == keystroke_DecoderOrProblem_ok);
+
+  clock_t start = clock();
+  size_t count = 0;
+  for (size_t at = 0; at < size; at += read_size) {
+    keystroke_Bytes bytes = {input + at, size - at < read_size ? size - at : read_size};
+    keystroke_Decoder_push(&made.ok, bytes, 0);
+    count += count_events(&made.ok, 0, load->kind);
+  }
+  count += count_events(&made.ok, waits.sequence_ms, load->kind);
+  assert(count == (*load->start ? 1 : units));
+
+  double seconds = (double)(clock() - start) / CLOCKS_PER_SEC;
+  printf("%-18s in reads of %4zu: %5.1f ns a byte\n", load->name, read_size, seconds * 1e9 / (double)size);
+  keystroke_drop_Decoder(&made.ok);
+}
+
+int main(void) {
+  alarm(ALARM_SECONDS);
+  for (size_t i = 0; i < sizeof loads / sizeof *loads; i++) {
+    run(&loads[i], 1);
+    run(&loads[i], 4096);
+  }
+}
