@@ -7,7 +7,39 @@ pub const marker_size = 6
 pub const start_marker: [u8; marker_size] = [escape, '[', '2', '0', '0', '~']
 const end_marker: [u8; marker_size] = [escape, '[', '2', '0', '1', '~']
 
+// The claims use the next three definitions, which spell the markers out again and share nothing
+// with the code. This one returns the bytes since the start marker, if `input` ends inside a paste.
+pub spec fn open_paste(input: [u8]) -> [u8]? {
+  last = input.last() else return none
+  if open_paste(input[..input.size - 1]) is some(text) {
+    return if ends_in_marker(text + [last], '1', 6) { none } else { text + [last] }
+  }
+
+  if ends_in_marker(input, '0', 6) { [] } else { none }
+}
+
+// The text of the paste that `byte` ends when it comes after `input`, if it ends one.
+pub spec fn ended_paste(input: [u8], byte: u8) -> [u8]? {
+  text = try open_paste(input)
+  if ends_in_marker(text + [byte], '1', 6) { text[..text.size - 5] } else { none }
+}
+
+// True if `bytes` ends with the first `size` bytes of ESC [ 2 0 `digit` ~.
+spec fn ends_in_marker(bytes: [u8], digit: u8, size: Int) -> Bool {
+  at = bytes.size - size
+  0 <= size <= 6
+    and at >= 0
+    and (size < 1 or bytes[at] == 0x1b)
+    and (size < 2 or bytes[at + 1] == '[')
+    and (size < 3 or bytes[at + 2] == '2')
+    and (size < 4 or bytes[at + 3] == '0')
+    and (size < 5 or bytes[at + 4] == digit)
+    and (size < 6 or bytes[at + 5] == '~')
+}
+
 pub type Splitter {
+  // Every byte that was added since the last reset.
+  pub readonly input: ProofOnly<List<u8>> = proof_only([]),
   pub readonly is_pasting: Bool = false,
   // The input so far ends with this many bytes of the marker that's due next.
   pub readonly matched: Int = 0,
@@ -16,6 +48,22 @@ pub type Splitter {
 }
   claim 0 <= @matched < marker_size
   claim if @is_pasting { @matched <= @text.size } else { @text.is_empty() }
+  claim if open_paste(@input) is some(text) {
+    @is_pasting and @text == text
+  } else {
+    not @is_pasting
+  }
+  claim if @is_pasting {
+    @input.size >= @text.size and @input[@input.size - @text.size..] == @text
+  }
+  claim every size in 1..6 {
+    (@matched == size)
+      == if @is_pasting {
+        ends_in_marker(@text, '1', size)
+      } else {
+        ends_in_marker(@input, '0', size)
+      }
+  }
 
 // The part that a byte plays.
 pub type Role =
@@ -27,12 +75,22 @@ pub type Role =
 pub fn Splitter.new() -> Splitter { Splitter {} }
 
 pub fn Splitter.add(edit self, byte: u8) -> Role {
+  claim @input == old @input + [byte]
+  claim (result is :pasted | :ends_paste(_)) == old @is_pasting
+  claim (result is :starts_paste | :pasted) == @is_pasting
+  claim if result is :ends_paste(text) {
+    ended_paste(old @input, byte) == text
+  } else {
+    ended_paste(old @input, byte) is none
+  }
+
+  @input = proof_only(@input + [byte])
   due = if @is_pasting { end_marker[@matched] } else { start_marker[@matched] }
   if byte == due and @matched == marker_size - 1 {
     if @is_pasting {
-      text_size = @text.size - @matched
-      var text = @reset()
-      text.truncate(text_size)
+      var text = replace(edit @text, [])
+      text.truncate(text.size - @matched)
+      (@is_pasting, @matched) = (false, 0)
       return :ends_paste(text)
     }
 
@@ -49,8 +107,9 @@ pub fn Splitter.add(edit self, byte: u8) -> Role {
 
 // Starts afresh, and returns what there was of an open paste.
 pub fn Splitter.reset(edit self) -> List<u8> {
-  (@is_pasting, @matched) = (false, 0)
-  replace(edit @text, [])
+  claim @input.is_empty()
+
+  replace(edit self, Splitter.new()).text
 }
 
 // Returns true if `bytes` has the start marker in it, or ends with a beginning of it.
