@@ -5,9 +5,9 @@
 
 must only panic explicitly
 
-import ./src/events { Event }
+import ./src/events { Event, pastes_among }
 import ./src/keymap { BadBinding, Binding, Keymap }
-import ./src/paste { Splitter }
+import ./src/paste { Splitter, ended_paste, ended_pastes, open_paste, outside_pastes }
 import ./src/reader { Reader }
 
 // How long to wait for the next byte, in milliseconds.
@@ -29,6 +29,9 @@ pub type Decoder {
   ready: Deque<Event> = Deque(),
 }
   claim @waits.escape_ms >= 0 and @waits.sequence_ms >= 0
+  // **No commands from a paste.** Keys come only from the reader, and it never sees pasted bytes.
+  claim @reader.input == outside_pastes(@splitter.input)
+  claim if @splitter.is_pasting { @reader.held.is_empty() }
 
 // `bindings` is a table of this terminal's sequences, which is copied. It may be empty, since it
 // only adds to xterm's sequences, or overrides them. Of two rows with the same bytes, the first
@@ -43,12 +46,30 @@ export fn Decoder.new(bindings: [Binding], waits: Waits) -> Decoder fails Proble
 // first, whether or not `next` was called in time.
 export fn Decoder.push(edit self, bytes: [u8], now_ms: Int) {
   claim never panics
+  claim @splitter.input == old @splitter.input + bytes
+
+  // **Exact pastes.** Each paste that ends is reported once, with the bytes between its markers.
+  claim pastes_among(@ready.items())
+    == pastes_among(old @ready.items()) + ended_pastes(old @splitter.input, bytes)
+
+  // **No commands from a paste.** Until one ends, nothing at all is reported.
+  claim if every size in 0..=bytes.size {
+    open_paste(old @splitter.input + bytes[..size]) is not none
+  } {
+    @ready.items() == old @ready.items()
+  }
 
   @expire(now_ms)
   if bytes.is_empty() { return }
 
   @last_input_ms = now_ms
-  for byte in bytes { @add(byte) }
+  for at, byte in bytes {
+    invariant @splitter.input == old @splitter.input + bytes[..at]
+    invariant pastes_among(@ready.items())
+      == pastes_among(old @ready.items()) + ended_pastes(old @splitter.input, bytes[..at])
+
+    @add(byte)
+  }
 
   // If a wait expired partway through a start marker, its remaining bytes would read as keys. So
   // what may be those is held too.
@@ -58,6 +79,16 @@ export fn Decoder.push(edit self, bytes: [u8], now_ms: Int) {
 // Returns the next event, if one is ready by `now_ms`. The caller has to drop it.
 export fn Decoder.next(edit self, now_ms: Int) -> Event? {
   claim never panics
+  claim @splitter.input == old @splitter.input
+
+  // Events leave in order, each once, and time adds none during a paste.
+  claim if old @ready.items().first() is some(first) {
+    result == first and @ready.items()[..old @ready.size - 1] == old @ready.items()[1..]
+  }
+
+  claim if open_paste(old @splitter.input) is not none {
+    @ready.size == max(old @ready.size - 1, 0) and (result is none) == old @ready.is_empty()
+  }
 
   @expire(now_ms)
   @ready.pop_front()
@@ -77,21 +108,39 @@ export fn Decoder.wait_ms(self, now_ms: Int) -> i32 {
 export fn Decoder.expect_cursor_position(edit self) { @reader.interpreter.cursor_queries += 1 }
 
 // Returns true if a paste has started and not yet ended. No wait ends one.
-export fn Decoder.is_pasting(self) -> Bool { @splitter.is_pasting }
+export fn Decoder.is_pasting(self) -> Bool {
+  claim result == (open_paste(@splitter.input) is not none)
+
+  @splitter.is_pasting
+}
 
 // Call this when the input has ended, or to give up on a paste. All that was held becomes ready for
 // `next`, including an open paste, and later bytes are read as the start of new input.
 export fn Decoder.finish(edit self) {
   claim never panics
 
-  @reader.read_all(edit @ready)
-  @reader.interpreter.cursor_queries = 0
+  @reader.reset(edit @ready)
   was_pasting = @splitter.is_pasting
   text = @splitter.reset()
   if was_pasting { @ready.push_back(:paste(text)) }
 }
 
 fn Decoder.add(edit self, byte: u8) {
+  claim @splitter.input == old @splitter.input + [byte]
+  spec ended = ended_paste(old @splitter.input, byte)
+  claim pastes_among(@ready.items())
+    == pastes_among(old @ready.items()) + if ended is some(text) { [text] } else { [] }
+
+  // **No commands from a paste.** A byte that comes during one can give only the paste itself.
+  claim if open_paste(old @splitter.input) is not none {
+    if ended is none {
+      @ready.items() == old @ready.items()
+    } else {
+      @ready.items().last() is some(:paste(_))
+        and @ready.items()[..@ready.size - 1] == old @ready.items()
+    }
+  }
+
   match @splitter.add(byte) {
     :typed => @reader.hold(byte)
     :starts_paste => {

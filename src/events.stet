@@ -12,3 +12,9 @@ pub type Event =
   | reply(Reply)
   // A whole sequence that has no known meaning or was cut short, or bytes that aren't UTF-8.
   | unknown(List<u8>)
+
+// The texts of the pastes among some events, in order.
+pub spec fn pastes_among(events: [Event]) -> [[u8]] {
+  last = events.last() else return []
+  pastes_among(events[..events.size - 1]) + if last is :paste(text) { [text] } else { [] }
+}

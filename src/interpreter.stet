@@ -19,6 +19,7 @@ pub data Interpreter {
 pub fn Interpreter.first_event(edit self, bytes: [u8], frame: Frame) -> (Event, Int) {
   require 1 <= frame.size <= bytes.size
   claim 1 <= result.1 <= bytes.size
+  claim result.0 is not :paste(_)
 
   item = bytes[..frame.size]
   if @cursor_queries > 0 and cursor_reply(item, frame.shape) is some(reply) {

@@ -7,7 +7,7 @@ pub const marker_size = 6
 pub const start_marker: [u8; marker_size] = [escape, '[', '2', '0', '0', '~']
 const end_marker: [u8; marker_size] = [escape, '[', '2', '0', '1', '~']
 
-// The claims use the next three definitions, which spell the markers out again and share nothing
+// The claims use the next five definitions, which spell the markers out again and share nothing
 // with the code. This one returns the bytes since the start marker, if `input` ends inside a paste.
 pub spec fn open_paste(input: [u8]) -> [u8]? {
   last = input.last() else return none
@@ -22,6 +22,22 @@ pub spec fn open_paste(input: [u8]) -> [u8]? {
 pub spec fn ended_paste(input: [u8], byte: u8) -> [u8]? {
   text = try open_paste(input)
   if ends_in_marker(text + [byte], '1', 6) { text[..text.size - 5] } else { none }
+}
+
+// The texts of the pastes that `bytes` ends when it comes after `input`.
+pub spec fn ended_pastes(input: [u8], bytes: [u8]) -> [[u8]] {
+  last = bytes.last() else return []
+  earlier = bytes[..bytes.size - 1]
+  ended_pastes(input, earlier)
+    + if ended_paste(input + earlier, last) is some(text) { [text] } else { [] }
+}
+
+// The bytes of `input` that came while no paste was open, apart from those that opened one.
+pub spec fn outside_pastes(input: [u8]) -> [u8] {
+  last = input.last() else return []
+  earlier = input[..input.size - 1]
+  outside_pastes(earlier)
+    + if open_paste(earlier) is none and open_paste(input) is none { [last] } else { [] }
 }
 
 // True if `bytes` ends with the first `size` bytes of ESC [ 2 0 `digit` ~.

@@ -1,13 +1,15 @@
 // Turns bytes into events, holding back those that may be the start of something longer. It has no
 // clock, so its owner says when to stop waiting.
 
-import ./events { Event }
+import ./events { Event, pastes_among }
 import ./framing
 import ./interpreter { Interpreter }
 import ./keymap { Keymap }
 
 pub type Reader {
   pub interpreter: Interpreter,
+  // Every byte that it was given since the last reset.
+  pub readonly input: ProofOnly<List<u8>> = proof_only([]),
   // The bytes that haven't been reported yet.
   pub readonly held: List<u8> = [],
   // How much of `held` is known to be in one open frame.
@@ -19,7 +21,12 @@ pub type Reader {
 
 pub fn Reader.new(take keymap: Keymap) -> Reader { Reader { interpreter: Interpreter { keymap } } }
 
-pub fn Reader.hold(edit self, byte: u8) { @held.push(byte) }
+pub fn Reader.hold(edit self, byte: u8) {
+  claim @input == old @input + [byte] and @held == old @held + [byte]
+
+  @input = proof_only(@input + [byte])
+  @held.push(byte)
+}
 
 // Takes back the last `count` bytes, or as many of them as haven't been reported.
 pub fn Reader.take_back(edit self, count: Size) {
@@ -29,6 +36,9 @@ pub fn Reader.take_back(edit self, count: Size) {
 
 // Reports each item that more input couldn't change.
 pub fn Reader.read_complete(edit self, edit events: Deque<Event>) {
+  claim pastes_among(events.items()) == pastes_among(old events.items())
+  claim if old @held.is_empty() { @held.is_empty() and events.items() == old events.items() }
+
   var at = 0
   while at < @held.size {
     rest = @held[at..]
@@ -54,6 +64,10 @@ pub fn Reader.read_complete(edit self, edit events: Deque<Event>) {
 
 // Reports all that's held, taking it that nothing more belongs to it.
 pub fn Reader.read_all(edit self, edit events: Deque<Event>) {
+  claim @held.is_empty()
+  claim events.size >= old events.size and events.items()[..old events.size] == old events.items()
+  claim pastes_among(events.items()) == pastes_among(old events.items())
+
   var at = 0
   while at < @held.size {
     rest = @held[at..]
@@ -63,6 +77,13 @@ pub fn Reader.read_all(edit self, edit events: Deque<Event>) {
   }
 
   @forget_held()
+}
+
+// Reports all that's held, and starts afresh with the same table.
+pub fn Reader.reset(edit self, edit events: Deque<Event>) {
+  @read_all(edit events)
+  @input = proof_only([])
+  @interpreter.cursor_queries = 0
 }
 
 fn Reader.forget_held(edit self) {
