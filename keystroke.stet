@@ -7,6 +7,7 @@ must only panic explicitly
 
 import ./src/events { Event, pastes_among }
 import ./src/keymap { BadBinding, Binding, Keymap }
+import ./src/keys { Key }
 import ./src/paste { Splitter, ended_paste, ended_pastes, open_paste, outside_pastes }
 import ./src/reader { Reader }
 
@@ -32,11 +33,16 @@ pub type Decoder {
   // **No commands from a paste.** Keys come only from the reader, and it never sees pasted bytes.
   claim @reader.input == outside_pastes(@splitter.input)
   claim if @splitter.is_pasting { @reader.held.is_empty() }
+  claim every method { @waits == old @waits }
 
 // `bindings` is a table of this terminal's sequences, which is copied. It may be empty, since it
 // only adds to xterm's sequences, or overrides them. Of two rows with the same bytes, the first
 // wins.
 export fn Decoder.new(bindings: [Binding], waits: Waits) -> Decoder fails Problem {
+  claim if succeeds {
+    result.is_idle() and result.waits == waits and result.splitter.input.is_empty()
+  }
+
   if waits.escape_ms < 0 or waits.sequence_ms < 0 { fail :negative_wait }
   keymap = Keymap.new(bindings) catch bad { fail :bad_binding(bad) }
   Decoder { reader: Reader.new(keymap), waits }
@@ -59,6 +65,18 @@ export fn Decoder.push(edit self, bytes: [u8], now_ms: Int) {
     @ready.items() == old @ready.items()
   }
 
+  // **Lone Escape.** An ESC by itself is held, and its wait begins.
+  claim if bytes == [0x1b] and old @reader.held.is_empty() and not old @is_pasting() {
+    @reader.holds_lone_escape()
+      and @last_input_ms == now_ms
+      and @ready.items() == old @ready.items()
+  }
+
+  // Once that wait has expired, the Escape comes before anything that's pushed.
+  claim if (old self).is_escape_due(now_ms) {
+    @ready.size > old @ready.size and @ready.items()[old @ready.size] == escape_key
+  }
+
   @expire(now_ms)
   if bytes.is_empty() { return }
 
@@ -67,6 +85,17 @@ export fn Decoder.push(edit self, bytes: [u8], now_ms: Int) {
     invariant @splitter.input == old @splitter.input + bytes[..at]
     invariant pastes_among(@ready.items())
       == pastes_among(old @ready.items()) + ended_pastes(old @splitter.input, bytes[..at])
+
+    invariant if bytes == [0x1b] and old @reader.held.is_empty() and not old @splitter.is_pasting {
+      @reader.held == bytes[..at]
+        and @ready.items() == old @ready.items()
+        and not @splitter.is_pasting
+        and (at == 0 or @splitter.matched == 1)
+    }
+
+    invariant if (old self).is_escape_due(now_ms) {
+      @ready.size > old @ready.size and @ready.items()[old @ready.size] == escape_key
+    }
 
     @add(byte)
   }
@@ -90,6 +119,20 @@ export fn Decoder.next(edit self, now_ms: Int) -> Event? {
     @ready.size == max(old @ready.size - 1, 0) and (result is none) == old @ready.is_empty()
   }
 
+  // **Lone Escape.** It comes when its wait has expired and not before, and is then gone.
+  claim if old @reader.holds_lone_escape() and old @ready.is_empty() {
+    if (old self).is_escape_due(now_ms) {
+      result == escape_key and @is_idle()
+    } else {
+      result is none and identical(self, old self)
+    }
+  }
+
+  claim if (old self).is_idle() { result is none and @is_idle() }
+
+  // **True waits.** There's an event exactly when `wait_ms` says so.
+  claim (result is not none) == ((old self).wait_ms(now_ms) == 0)
+
   @expire(now_ms)
   @ready.pop_front()
 }
@@ -98,6 +141,10 @@ export fn Decoder.next(edit self, now_ms: Int) -> Event? {
 // an event is ready, and -1 if there will be none until more input comes.
 export fn Decoder.wait_ms(self, now_ms: Int) -> i32 {
   claim never panics
+
+  // **True waits.** The editor sleeps for good only if nothing is held, and never for too long.
+  claim (result == -1) == @is_idle()
+  claim -1 <= result <= max(@waits.escape_ms, @waits.sequence_ms)
 
   if not @ready.is_empty() { return 0 }
   @time_left(now_ms) else -1
@@ -123,6 +170,20 @@ export fn Decoder.finish(edit self) {
   was_pasting = @splitter.is_pasting
   text = @splitter.reset()
   if was_pasting { @ready.push_back(:paste(text)) }
+}
+
+// **True waits.** An event is ready at the end of the wait, and not before.
+pub proof fn wait_is_exact(decoder: Decoder, now_ms: Int, later_ms: Int) {
+  require decoder.last_input_ms <= now_ms <= later_ms, not decoder.is_idle()
+  claim (decoder.wait_ms(later_ms) == 0) == (later_ms >= now_ms + decoder.wait_ms(now_ms))
+}
+
+const escape_key: Event = :key(Key { code: :escape })
+
+spec fn Decoder.is_idle(self) -> Bool { @ready.is_empty() and @reader.held.is_empty() }
+
+spec fn Decoder.is_escape_due(self, now_ms: Int) -> Bool {
+  @reader.holds_lone_escape() and max(now_ms - @last_input_ms, 0) >= @waits.escape_ms
 }
 
 fn Decoder.add(edit self, byte: u8) {

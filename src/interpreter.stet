@@ -1,7 +1,7 @@
 // Says what a framed item means.
 
 import ./events { Event }
-import ./framing { Frame, Shape }
+import ./framing { Frame, Shape, escape }
 import ./keymap { Keymap }
 import ./keys { Key }
 import ./mouse
@@ -20,6 +20,9 @@ pub fn Interpreter.first_event(edit self, bytes: [u8], frame: Frame) -> (Event, 
   require 1 <= frame.size <= bytes.size
   claim 1 <= result.1 <= bytes.size
   claim result.0 is not :paste(_)
+  claim if bytes == [escape] and frame.shape is :character {
+    result.0 == :key(Key { code: :escape })
+  }
 
   item = bytes[..frame.size]
   if @cursor_queries > 0 and cursor_reply(item, frame.shape) is some(reply) {

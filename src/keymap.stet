@@ -1,5 +1,6 @@
 // The caller's table of the sequences that its terminal sends.
 
+import ./framing { escape }
 import ./keys { Key }
 import ./paste
 
@@ -17,6 +18,8 @@ pub data BadBinding { index: Size, flaw: Flaw }
 
 // The bindings are kept as a trie, in which a node is found by its parent's id and a byte.
 pub type Keymap { nodes: Map<(Int, u8), Node> }
+  claim every _, node in @nodes { node.id != root_id }
+  claim @nodes.get((root_id, escape))?.key is none
 
 type Node { id: Int, key: Key? = none, has_children: Bool = false }
 
@@ -47,8 +50,14 @@ fn find_flaw(bytes: [u8]) -> Flaw? {
 }
 
 fn Keymap.add(edit self, binding: Binding) {
+  proved require binding.bytes != [escape]
+
   var parent = root_id
   for at, byte in binding.bytes {
+    invariant (parent == root_id) == (at == 0)
+    invariant every _, node in @nodes { node.id != root_id }
+    invariant @nodes.get((root_id, escape))?.key is none
+
     id = @nodes.size + 1
     edit node = @nodes.get_or_insert((parent, byte), Node { id })
     if at + 1 < binding.bytes.size {
@@ -63,6 +72,7 @@ fn Keymap.add(edit self, binding: Binding) {
 
 pub fn Keymap.look_up(self, bytes: [u8]) -> Lookup {
   claim if result.longest is some((_, size)) { 1 <= size <= bytes.size }
+  claim if bytes == [escape] { result.longest is none }  // No table can take the Escape key.
 
   var lookup = Lookup {}, parent = root_id
   for at, byte in bytes {

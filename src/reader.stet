@@ -2,9 +2,10 @@
 // clock, so its owner says when to stop waiting.
 
 import ./events { Event, pastes_among }
-import ./framing
+import ./framing { escape }
 import ./interpreter { Interpreter }
 import ./keymap { Keymap }
+import ./keys { Key }
 
 pub type Reader {
   pub interpreter: Interpreter,
@@ -20,6 +21,8 @@ pub type Reader {
   claim @scanned <= @held.size
 
 pub fn Reader.new(take keymap: Keymap) -> Reader { Reader { interpreter: Interpreter { keymap } } }
+
+pub spec fn Reader.holds_lone_escape(self) -> Bool { @held == [escape] and not @is_mid_sequence }
 
 pub fn Reader.hold(edit self, byte: u8) {
   claim @input == old @input + [byte] and @held == old @held + [byte]
@@ -38,6 +41,11 @@ pub fn Reader.take_back(edit self, count: Size) {
 pub fn Reader.read_complete(edit self, edit events: Deque<Event>) {
   claim pastes_among(events.items()) == pastes_among(old events.items())
   claim if old @held.is_empty() { @held.is_empty() and events.items() == old events.items() }
+  claim if old @held == [escape] {
+    @holds_lone_escape() and events.items() == old events.items()
+  }
+
+  claim events.size >= old events.size and events.items()[..old events.size] == old events.items()
 
   var at = 0
   while at < @held.size {
@@ -65,6 +73,11 @@ pub fn Reader.read_complete(edit self, edit events: Deque<Event>) {
 // Reports all that's held, taking it that nothing more belongs to it.
 pub fn Reader.read_all(edit self, edit events: Deque<Event>) {
   claim @held.is_empty()
+  claim (events.size > old events.size) == not old @held.is_empty()
+  claim if old @held == [escape] {
+    events.items() == old events.items() + [:key(Key { code: :escape })]
+  }
+
   claim events.size >= old events.size and events.items()[..old events.size] == old events.items()
   claim pastes_among(events.items()) == pastes_among(old events.items())
 
