@@ -52,6 +52,7 @@ export fn Decoder.new(bindings: [Binding], waits: Waits) -> Decoder fails Proble
 // first, whether or not `next` was called in time.
 export fn Decoder.push(edit self, bytes: [u8], now_ms: Int) {
   claim never panics
+  claim terminates
   claim @splitter.input == old @splitter.input + bytes
 
   // **Exact pastes.** Each paste that ends is reported once, with the bytes between its markers.
@@ -108,6 +109,7 @@ export fn Decoder.push(edit self, bytes: [u8], now_ms: Int) {
 // Returns the next event, if one is ready by `now_ms`. The caller has to drop it.
 export fn Decoder.next(edit self, now_ms: Int) -> Event? {
   claim never panics
+  claim terminates
   claim @splitter.input == old @splitter.input
 
   // Events leave in order, each once, and time adds none during a paste.
@@ -141,6 +143,7 @@ export fn Decoder.next(edit self, now_ms: Int) -> Event? {
 // an event is ready, and -1 if there will be none until more input comes.
 export fn Decoder.wait_ms(self, now_ms: Int) -> i32 {
   claim never panics
+  claim terminates
 
   // **True waits.** The editor sleeps for good only if nothing is held, and never for too long.
   claim (result == -1) == @is_idle()
@@ -165,6 +168,7 @@ export fn Decoder.is_pasting(self) -> Bool {
 // `next`, including an open paste, and later bytes are read as the start of new input.
 export fn Decoder.finish(edit self) {
   claim never panics
+  claim terminates
 
   @reader.reset(edit @ready)
   was_pasting = @splitter.is_pasting

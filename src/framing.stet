@@ -30,6 +30,28 @@ pub fn frame(bytes: [u8], scanned: Int = 0) -> Frame {
   require not bytes.is_empty(), scanned <= bytes.size
   claim 1 <= result.size <= bytes.size
 
+  // **Next key intact.** A well-formed sequence is framed exactly, whatever comes after it.
+  claim every size in max(scanned, 2) + 1..=bytes.size {
+    if is_control_sequence(bytes, size) { result == Frame { shape: :control_sequence, size } }
+  }
+
+  claim every end in max(scanned, 2)..bytes.size {
+    if is_string_up_to(bytes, end) {
+      (bytes[end] != 0x07 or result == Frame { shape: :control_string, size: end + 1 })
+        and (bytes[end] != 0x1b
+          or bytes.get(end + 1) != '\\'
+          or result == Frame { shape: :control_string, size: end + 2 })
+    }
+  }
+
+  // However damaged a sequence is, it doesn't swallow a Ctrl+C, or the start of the next CSI.
+  claim if scanned == 0 {
+    every at in 1..result.size {
+      (bytes[at] != 0x03 or result.shape is :escaped)
+        and (bytes[at] != 0x1b or bytes.get(at + 1) == '\\')
+    }
+  }
+
   if bytes[0] != escape { return frame_character(bytes) }
   if bytes.size == 1 { return Frame { shape: :character, size: 1, is_open: true } }
 
@@ -41,6 +63,25 @@ pub fn frame(bytes: [u8], scanned: Int = 0) -> Frame {
     framing.escape => Frame { shape: :character, size: 1 }
     else => frame_escaped(bytes)
   }
+}
+
+// True if the first `size` bytes are a CSI sequence by ECMA-48, and not one of the three kinds that
+// terminals end elsewhere.
+spec fn is_control_sequence(bytes: [u8], size: Int) -> Bool {
+  3 <= size <= bytes.size
+    and bytes[0] == 0x1b
+    and bytes[1] == '['
+    and every at in 2..size - 1 { 0x20 <= bytes[at] <= 0x3f }
+    and 0x40 <= bytes[size - 1] <= 0x7e
+    and bytes[2..] is not ['M' | '[', ..] | ['0'..='9', '$', ..] | ['0'..='9', '0'..='9', '$', ..]
+}
+
+// True if the first `end` bytes are the opening and the text of a control string.
+spec fn is_string_up_to(bytes: [u8], end: Int) -> Bool {
+  2 <= end <= bytes.size
+    and bytes[0] == 0x1b
+    and bytes[1] is ']' | 'P' | '_' | '^' | 'X'
+    and every at in 2..end { bytes[at] >= 0x20 or 0x08 <= bytes[at] <= 0x0d }
 }
 
 fn frame_character(bytes: [u8]) -> Frame {
