@@ -43,6 +43,8 @@ export fn Decoder.new(bindings: [Binding], waits: Waits) -> Decoder fails Proble
     result.is_idle() and result.waits == waits and result.splitter.input.is_empty()
   }
 
+  claim if bindings.is_empty() { fails == (waits.escape_ms < 0 or waits.sequence_ms < 0) }
+
   if waits.escape_ms < 0 or waits.sequence_ms < 0 { fail :negative_wait }
   keymap = Keymap.new(bindings) catch bad { fail :bad_binding(bad) }
   Decoder { reader: Reader.new(keymap), waits }

@@ -131,6 +131,7 @@ pub fn Splitter.reset(edit self) -> List<u8> {
 // Returns true if `bytes` has the start marker in it, or ends with a beginning of it.
 pub fn overlaps_start_marker(bytes: [u8]) -> Bool {
   claim if bytes == [escape] { result }
+  claim if not bytes.has(escape) { not result }
 
   var splitter = Splitter.new()
   bytes.any(byte => splitter.add(byte) is :starts_paste) or splitter.matched > 0
