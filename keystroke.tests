@@ -170,6 +170,13 @@ test "a position in the first row is F3, unless an answer is due" {
     == [key(:function(3)), cursor_at(1, 5), cursor_at(9, 9), cursor_at(1, 5), ctrl(:function(3))]
 }
 
+test "a column that no modifiers would give is a position, even with no answer due" {
+  column = each(17, 80, 132)
+  var decoder = new_decoder()
+  decoder.push("{esc}[1;{column}R", 0)
+  expect decoder.drain(0) == [cursor_at(1, column)]
+}
+
 test "an answer that's due comes before the table, until the input is finished" {
   f15 = Binding { bytes: "{esc}[1;2R".into_bytes(), key: Key { code: :function(15) } }
   var decoder = Decoder.new([f15], usual_waits)
