@@ -15,3 +15,31 @@
 5. If the editor waits as long as it's told to, no key is left stuck, and it never spins.
 6. How the bytes are split among reads doesn't change the events, as long as no wait expires.
 7. No input from the terminal crashes or hangs the editor.
+
+## Other rules
+- A wait runs from the last byte that arrived, and has expired once its whole length has passed. An
+  empty push doesn't restart it, and a time before the last push counts as no time passed.
+- `escape_ms` applies to what's already a key, such as ESC, `ESC [` (Alt+[) or a row of the table
+  that starts a longer row. `sequence_ms` applies to an unfinished sequence or character.
+- ESC ESC is two Escapes, so that neither is lost. For rxvt's Alt+Up, put `ESC ESC [ A` in the table.
+- ESC and a character is that key with Alt, unless the character opens a sequence (`[ O ] P _ ^ X`)
+  and more of one follows in time. So `ESC ( B`, which terminals don't send, is Alt+( and then B.
+- An unfinished sequence is reported as unknown when its wait expires, or when a byte comes that
+  can't be part of it, such as Ctrl+C or a new ESC. That byte is then read as usual.
+- Three irregular forms end where their terminals end them, with or without a table: `ESC [ M` and
+  three bytes (X10 mouse), `ESC [ [` and A to E (Linux), and `ESC [`, one or two digits and `$` (rxvt).
+- If a wait expires inside a paste's start marker, the part that had come is reported, as Escape for
+  instance, and the paste still starts. So after Escape, a typed `[` is held for `escape_ms`.
+- An end marker with no paste is unknown, and a start marker inside a paste is text.
+- A paste or a sequence may be of any size, and is kept in memory until it ends.
+- The longest matching row of the table wins, even if it's only the start of a usual sequence. So
+  leave out terminfo's `kmous`. A row is refused if it's empty, has the paste start marker in it, or
+  ends with a beginning of that marker, such as ESC.
+- `ESC [ 1 ; n R` is a cursor position while an answer is due, whatever the table says. Otherwise
+  it's F3 with modifiers, if n is at most 16. `finish` forgets the answers that were due.
+- With no row for them, 0x08 is Ctrl+H, 0x0A is Ctrl+J, 0x00 is Ctrl+Space and 0x7F is Backspace.
+  A capital letter is just that character, with no Shift.
+- These come out as unknown: a key with Hyper or kitty's Meta, kitty's key releases and extra keys,
+  focus reports, an X10 position past 223, and a sequence with a number that doesn't fit in 63 bits.
+- Input is UTF-8. The 8-bit controls, such as 0x9B for CSI, and the UTF-8 mouse encoding (1005)
+  aren't read, so an editor mustn't turn them on.
