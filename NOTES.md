@@ -21,6 +21,8 @@
   empty push doesn't restart it, and a time before the last push counts as no time passed.
 - `escape_ms` applies to what's already a key, such as ESC, `ESC [` (Alt+[) or a row of the table
   that starts a longer row. `sequence_ms` applies to an unfinished sequence or character.
+- An ESC that came last always gets `escape_ms`, even in a control string. So a reply that stalls for
+  that long between the two bytes of its terminator comes out as unknown, Escape and a backslash.
 - ESC ESC is two Escapes, so that neither is lost. For rxvt's Alt+Up, put `ESC ESC [ A` in the table.
 - ESC and a character is that key with Alt, unless the character opens a sequence (`[ O ] P _ ^ X`)
   and more of one follows in time. So `ESC ( B`, which terminals don't send, is Alt+( and then B.

@@ -50,6 +50,29 @@ test "an unfinished sequence gets the longer wait" {
   expect decoder.drain(999) == [key(:up), unknown("{esc}[1;"), letter('a')]
 }
 
+test "an Escape gets its own wait, whatever was unfinished before it" {
+  before = concat([each("{esc}]ab", "{esc}Pab", "{esc}[1;", "{esc}O1", "{esc}[M ")])
+  var decoder = new_decoder()
+  decoder.push(before, 0)
+  decoder.push(esc, 100)
+  expect decoder.drain(149).all(event => event == unknown(before))
+  expect decoder.wait_ms(149) == 1
+  expect decoder.drain(150).last() == key(:escape)
+
+  decoder = new_decoder()
+  decoder.push(before, 0)
+  decoder.push(esc, 100)
+  decoder.push("j", 300)
+  expect decoder.drain(300) == [unknown(before), key(:escape), letter('j')]
+}
+
+test "a string's terminator may be split, within Escape's wait" {
+  var decoder = new_decoder()
+  decoder.push("{esc}_ab{esc}", 0)
+  decoder.push("\\j", 49)
+  expect decoder.drain(49) == [unknown("{esc}_ab{esc}\\"), letter('j')]
+}
+
 test "an empty read doesn't start the wait again" {
   var decoder = new_decoder()
   decoder.push(esc, 0)

@@ -55,7 +55,11 @@ pub fn Reader.read_complete(edit self, edit events: Deque<Event>) {
     is_frame_open = frame.is_open and lookup.longest is none
     if is_frame_open or lookup.is_open {
       @scanned = if frame.is_open { frame.size } else { 0 }
-      @is_mid_sequence = is_frame_open and (frame.shape is :broken or frame.size < rest.size)
+
+      // An ESC may be the Escape key, even where it could also begin a string's terminator.
+      @is_mid_sequence = is_frame_open
+        and (frame.shape is :broken or frame.size < rest.size)
+        and rest.last() != escape
 
       // This test keeps a long sequence from being moved each time that it grows.
       if at > 0 { @held.remove_range(0, at) }

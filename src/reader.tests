@@ -78,6 +78,10 @@ fn is_mid_sequence(input: [u8]) -> Bool {
 
 test "what no single key sends is known to be unfinished" {
   expect not is_mid_sequence(each("a", "{esc}", "{esc}[", "{esc}O", "{esc}]"))
-  expect is_mid_sequence(each("{esc}[1", "{esc}[M ", "{esc}]1", "{esc}P{esc}"))
+  expect is_mid_sequence(each("{esc}[1", "{esc}[M ", "{esc}]1"))
   expect is_mid_sequence([0xc3]) and is_mid_sequence([0x1b, 0xc3])
+}
+
+test "an ESC in a string may be a key" {
+  expect not is_mid_sequence(each("{esc}P{esc}", "{esc}]ab{esc}"))
 }

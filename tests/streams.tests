@@ -184,6 +184,17 @@ test "a paste is whole and is followed by the next key, at any speed" (
   expect events[..events.size - 2] == others[..others.size - 1]
 }
 
+test "an ESC at the end of any input adds one Escape, when its wait expires" (picks: List<u8>) {
+  lead = noise(picks).cut_bytes(paste_start).0
+  var decoder = new_decoder(), events = List<Event>()
+  decoder.push(concat([lead, esc]), 0)
+  drain(edit decoder, escape_ms - 1, edit events)
+  expect decoder.wait_ms(escape_ms - 1) == 1
+  drain(edit decoder, escape_ms, edit events)
+  expect events == play(lead, []) + [key(:escape)]
+  expect decoder.wait_ms(escape_ms) == -1
+}
+
 test "after any input and a pause, Escape and the next key are intact" (picks: List<u8>) {
   var decoder = new_decoder(), earlier = List<Event>(), events = List<Event>()
   decoder.push(noise(picks), 0)
