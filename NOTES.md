@@ -6,6 +6,10 @@
   Escape `[200~` by hand starts a paste.
 - **What if a paste's end marker never comes?** Here a paste never times out, for the same reason.
   The editor can see that one is open, and can end it with `finish`.
+- **Should a row of the table win when it's only the start of a sequence?** Here it doesn't, since
+  rule 4 has no exception. The cost falls on terminals with such keys, as F1 is `ESC [ M` on SCO's
+  console and `ESC P` on a VT52. The key comes `escape_ms` late, and if text follows it sooner than
+  that, they're read together as a sequence.
 
 ## Rules that must always hold
 1. Nothing between paste markers is ever reported as a command key.
@@ -34,9 +38,10 @@
   instance, and the paste still starts. So after Escape, a typed `[` is held for `escape_ms`.
 - An end marker with no paste is unknown, and a start marker inside a paste is text.
 - A paste or a sequence may be of any size, and is kept in memory until it ends.
-- The longest matching row of the table wins, even if it's only the start of a usual sequence. So
-  leave out terminfo's `kmous`. A row is refused if it's empty, has the paste start marker in it, or
-  ends with a beginning of that marker, such as ESC.
+- The longest matching row of the table wins, unless it would cut a sequence or a character in two.
+  So a row such as `ESC [ 1` is a key only if no more of a sequence follows within `escape_ms`.
+- A row is refused if it's empty, has the paste start marker in it, or ends with a beginning of that
+  marker, such as ESC.
 - `ESC [ 1 ; n R` is a cursor position while an answer is due, whatever the table says. Otherwise
   it's F3 with modifiers, if n is at most 16. `finish` forgets the answers that were due.
 - With no row for them, 0x08 is Ctrl+H, 0x0A is Ctrl+J, 0x00 is Ctrl+Space and 0x7F is Backspace.

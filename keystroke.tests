@@ -73,6 +73,14 @@ test "a string's terminator may be split, within Escape's wait" {
   expect decoder.drain(49) == [unknown("{esc}_ab{esc}\\"), letter('j')]
 }
 
+test "a row that may start a sequence gets Escape's wait" {
+  var decoder =
+    Decoder.new([Binding { bytes: "{esc}[1".into_bytes(), key: Key { code: :home } }], usual_waits)
+  decoder.push("{esc}[1", 0)
+  expect decoder.wait_ms(0) == 50
+  expect decoder.drain(50) == [key(:home)]
+}
+
 test "an empty read doesn't start the wait again" {
   var decoder = new_decoder()
   decoder.push(esc, 0)
@@ -209,4 +217,13 @@ test "an answer that's due comes before the table, until the input is finished" 
   decoder.finish()
   decoder.push(f15.bytes, 0)
   expect decoder.drain(0) == [cursor_at(1, 2), key(:function(15))]
+}
+
+test "an answer is whole, even if it's split after a row of the table" {
+  row = Binding { bytes: "{esc}[1".into_bytes(), key: Key { code: :home } }
+  var decoder = Decoder.new([row], usual_waits)
+  decoder.expect_cursor_position()
+  decoder.push(row.bytes, 0)
+  decoder.push(";5R", 1)
+  expect decoder.drain(1) == [cursor_at(1, 5)]
 }

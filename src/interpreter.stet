@@ -30,7 +30,7 @@ pub fn Interpreter.first_event(edit self, bytes: [u8], frame: Frame) -> (Event, 
     return (:reply(reply), frame.size)
   }
 
-  if @keymap.look_up(bytes).longest is some((key, size)) { return (:key(key), size) }
+  if @keymap.look_up(bytes).covering(frame) is some((key, size)) { return (:key(key), size) }
   (meaning(@keymap, item, frame.shape) else :unknown(item), frame.size)
 }
 

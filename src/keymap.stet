@@ -1,6 +1,6 @@
 // The caller's table of the sequences that its terminal sends.
 
-import ./framing { escape }
+import ./framing { Frame, escape }
 import ./keys { Key }
 import ./paste
 
@@ -31,6 +31,13 @@ pub data Lookup {
   longest: (Key, Int)? = none,
   // True if more input could match a longer one.
   is_open: Bool = false,
+}
+
+// Returns the longest binding, unless it stops short of the end of the input's first frame. The
+// rest of that sequence would then be read as keys.
+pub fn Lookup.covering(self, frame: Frame) -> (Key, Int)? {
+  (key, size) = try @longest
+  if size >= frame.size { (key, size) } else { none }
 }
 
 // If two bindings have the same bytes, as they often do in terminfo, the first is used.

@@ -52,12 +52,12 @@ pub fn Reader.read_complete(edit self, edit events: Deque<Event>) {
     rest = @held[at..]
     frame = framing.frame(rest, if at == 0 { @scanned } else { 0 })
     lookup = @interpreter.keymap.look_up(rest)
-    is_frame_open = frame.is_open and lookup.longest is none
-    if is_frame_open or lookup.is_open {
+    if frame.is_open or lookup.is_open {
       @scanned = if frame.is_open { frame.size } else { 0 }
 
       // An ESC may be the Escape key, even where it could also begin a string's terminator.
-      @is_mid_sequence = is_frame_open
+      @is_mid_sequence = frame.is_open
+        and lookup.covering(frame) is none
         and (frame.shape is :broken or frame.size < rest.size)
         and rest.last() != escape
 

@@ -60,7 +60,27 @@ test "so are bytes that aren't UTF-8" {
 test "the table comes before the usual meanings" {
   bindings = [bind("\u{8}", :backspace), bind("{esc}[M", :function(1)), bind("{esc}[A", :home)]
   expect read("\u{8}{esc}\u{8}{esc}[A{esc}[B{esc}[M", bindings)
-    == ([key(:backspace), alt(:backspace), key(:home), key(:down), key(:function(1))], [])
+    == ([key(:backspace), alt(:backspace), key(:home), key(:down)], [key(:function(1))])
+}
+
+test "a row doesn't cut a longer sequence or a character in two" {
+  bindings = [
+    bind("{esc}[1", :home),
+    bind("{esc}[M", :home),
+    bind("{esc}O", :home),
+    bind("{esc}_", :home),
+    bind([0xc3], :home),
+  ]
+
+  expect read("{esc}[1;5Aé", bindings) == ([ctrl(:up), letter('é')], [])
+  rest = each("[1;5z", "[M \0!", "Oz", "_hi{esc}\\")
+  expect read("{esc}{rest}a", bindings) == ([unknown("{esc}{rest}"), letter('a')], [])
+  expect read("{esc}[1;", bindings) == ([], [unknown("{esc}[1;")])
+}
+
+test "such a row is a key if the sequence goes no further" {
+  bindings = [bind("{esc}[1", :home)]
+  expect read("{esc}[1\r{esc}[1", bindings) == ([key(:home), key(:enter)], [key(:home)])
 }
 
 test "the start of a binding is held, and is read as usual if the rest doesn't come" {
