@@ -41,7 +41,8 @@
 - The longest matching row of the table wins, unless it would cut a sequence or a character in two.
   So a row such as `ESC [ 1` is a key only if no more of a sequence follows within `escape_ms`.
 - A row is refused if it's empty, has the paste start marker in it, or ends with a beginning of that
-  marker, such as ESC.
+  marker, such as ESC. So is one that ends partway through a sequence which starts after its first
+  byte, such as `ESC ESC [ 1`.
 - `ESC [ 1 ; n R` is a cursor position while an answer is due, whatever the table says. Otherwise
   it's F3 with modifiers, if n is at most 16. `finish` forgets the answers that were due.
 - With no row for them, 0x08 is Ctrl+H, 0x0A is Ctrl+J, 0x00 is Ctrl+Space and 0x7F is Backspace.

@@ -12,6 +12,9 @@ pub type Flaw =
   // It has the marker that starts a paste, or ends with a beginning of it, such as ESC or ESC [.
   // It would never match, or else would swallow a lone Escape or the start of another sequence.
   | overlaps_paste_marker
+  // It ends partway through a sequence that starts after its first byte, as ESC ESC [ 1 does. It
+  // would swallow the start of that sequence, and leave the rest to be read as keys.
+  | ends_inside_sequence
 
 // A row that can't be used, counting from 0.
 pub data BadBinding { index: Size, flaw: Flaw }
@@ -53,7 +56,12 @@ pub fn Keymap.new(bindings: [Binding]) -> Keymap fails BadBinding {
 
 fn find_flaw(bytes: [u8]) -> Flaw? {
   if bytes.is_empty() { return :empty }
-  if paste.overlaps_start_marker(bytes) { :overlaps_paste_marker } else { none }
+  if paste.overlaps_start_marker(bytes) { return :overlaps_paste_marker }
+  for at in 1..bytes.size {
+    if bytes[at] == escape and framing.frame(bytes[at..]).is_open { return :ends_inside_sequence }
+  }
+
+  none
 }
 
 fn Keymap.add(edit self, binding: Binding) {

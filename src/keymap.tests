@@ -26,6 +26,12 @@ test "a row that can't be used is named" {
   expect keymap_of(["\u{1b}[20~", "\u{1b}[2~"]) succeeds
 }
 
+test "a row may not end inside a second sequence" {
+  row = each("\u{1b}\u{1b}[1", "a\u{1b}O", "\u{1b}[A\u{1b}]0;")
+  expect keymap_of([row]) fails BadBinding { index: 0, flaw: :ends_inside_sequence }
+  expect keymap_of(["\u{1b}\u{1b}[A", "\u{1b}P", "\u{1b}[1", "\u{1b}_k\u{1b}\\"]) succeeds
+}
+
 type Row = List<Bool> where 1 <= it.size <= 4
 type Rows = List<Row> where it.size <= 12
 
