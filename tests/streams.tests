@@ -12,13 +12,39 @@ import ../src/replies { Osc, Position }
 const escape_ms = 50
 const sequence_ms = 500
 
-fn new_decoder() -> Decoder {
-  bindings = [
-    Binding { bytes: "\u{1b}[[A", key: Key { code: :function(1) } },
-    Binding { bytes: "\u{1b}\u{1b}[1$", key: Key { code: :home } },
-  ]
+const usual_rows: List<List<u8>> = [concat(["\u{1b}[[A"]), concat(["\u{1b}\u{1b}[1$"])]
 
-  Decoder.new(bindings, Waits { escape_ms, sequence_ms }) catch _ { panic("the table is valid") }
+// The first row is F1, the second is F2, and so on.
+fn decoder_with(rows: [List<u8>]) -> Decoder {
+  var bindings = List<Binding>()
+  for index, bytes in rows {
+    bindings.push(Binding { bytes, key: Key { code: :function(u8(index + 1)) } })
+  }
+
+  Decoder.new(bindings, Waits { escape_ms, sequence_ms })
+}
+
+fn new_decoder(rows: [List<u8>] = usual_rows) -> Decoder {
+  decoder_with(rows) catch _ { panic("the table is valid") }
+}
+
+// A row that's cut from the input, since a random one would seldom match.
+data Cut { start: u8, size: u8 }
+type Cuts = List<Cut> where it.size <= 8
+
+// Leaves out the rows that the decoder refuses. Most start at an ESC, as a terminal's do.
+fn rows_from(input: [u8], cuts: [Cut]) -> List<List<u8>> {
+  var rows = List<List<u8>>()
+  for cut in cuts {
+    from = input[Int(cut.start) % (input.size + 1)..]
+    row = from[if cut.start % 4 == 3 { 0 } else { from.find_or_end(0x1b) }..].first_items(
+      cut.size % 9
+    )
+    _ = decoder_with([copy row]) catch _ { continue }
+    rows.push(row)
+  }
+
+  rows
 }
 
 fn drain(edit decoder: Decoder, now_ms: Int, edit events: List<Event>) {
@@ -29,8 +55,8 @@ fn drain(edit decoder: Decoder, now_ms: Int, edit events: List<Event>) {
 data Read { size: u8, gap_ms: u16 }
 
 // Plays an editor that sleeps for as long as it's told to. What `reads` leaves is read last.
-fn play(input: [u8], reads: [Read]) -> List<Event> {
-  var decoder = new_decoder(), events = List<Event>(), at = 0, now = 0
+fn play(input: [u8], reads: [Read], take start: Decoder = new_decoder()) -> List<Event> {
+  var decoder = start, events = List<Event>(), at = 0, now = 0
   for read in reads {
     arrival = now + read.gap_ms
     sleep_until(edit decoder, now, arrival, edit events)
@@ -169,6 +195,36 @@ test "any input gives the same events whole, in pieces or a byte at a time" (
   expect play(input, List.filled(input.size, Read { size: 1, gap_ms: escape_ms - 1 })) == whole
 }
 
+test "that's so with any table, and while answers are due" (
+  picks: List<u8>,
+  cuts: Cuts,
+  is_answer_due: Bool,
+  reads: List<Read>,
+) {
+  input = concat([noise(picks), "{esc}[1;2R", noise(picks)])
+  var decoder = new_decoder(rows_from(input, cuts))
+  if is_answer_due { decoder.expect_cursor_position() }
+  whole = play(input, [], decoder)
+  expect play(input, in_time(reads), decoder) == whole
+  expect play(input, List.filled(input.size, Read { size: 1, gap_ms: 0 }), decoder) == whole
+}
+
+test "an unknown sequence and the next key are intact, after any input and with any table" (
+  picks: List<u8>,
+  body: List<u8>,
+  cuts: Cuts,
+  reads: List<Read>,
+) {
+  lead = noise(picks).cut_bytes(paste_start).0
+  (bytes, event) = encode(:strange_sequence(body.first_items(4), 0))
+  input = concat([lead, bytes, "x"])
+
+  // A row that has all of the sequence in it would make it known, and so would one for the key.
+  rows = rows_from(input.last_items(16), cuts).filter(row => not row.contains(bytes) and row != "x")
+  decoder = new_decoder(rows)
+  expect play(input, in_time(reads), decoder) == play(lead, [], decoder) + [event, letter('x')]
+}
+
 test "a paste is whole and is followed by the next key, at any speed" (
   before: List<u8>,
   picks: List<u8>,
@@ -184,14 +240,18 @@ test "a paste is whole and is followed by the next key, at any speed" (
   expect events[..events.size - 2] == others[..others.size - 1]
 }
 
-test "an ESC at the end of any input adds one Escape, when its wait expires" (picks: List<u8>) {
+test "an ESC at the end of any input adds one Escape, when its wait expires" (
+  picks: List<u8>,
+  cuts: Cuts,
+) {
   lead = noise(picks).cut_bytes(paste_start).0
-  var decoder = new_decoder(), events = List<Event>()
+  rows = rows_from(concat([lead, esc, "[A"]), cuts)
+  var decoder = new_decoder(rows), events = List<Event>()
   decoder.push(concat([lead, esc]), 0)
   drain(edit decoder, escape_ms - 1, edit events)
   expect decoder.wait_ms(escape_ms - 1) == 1
   drain(edit decoder, escape_ms, edit events)
-  expect events == play(lead, []) + [key(:escape)]
+  expect events == play(lead, [], new_decoder(rows)) + [key(:escape)]
   expect decoder.wait_ms(escape_ms) == -1
 }
 
