@@ -5,7 +5,8 @@
   otherwise a stalled link would turn a paste into commands. The cost is that someone who types
   Escape `[200~` by hand starts a paste.
 - **What if a paste's end marker never comes?** Here a paste never times out, for the same reason.
-  The editor can see that one is open, and can end it with `finish`.
+  The editor can see that one is open, and can end it with `finish`. Rule 1 then no longer covers
+  it, so if the rest does come, it's read as keys.
 - **Should a row of the table win when it's only the start of a sequence?** Here it doesn't, since
   rule 4 has no exception. The cost falls on terminals with such keys, as F1 is `ESC [ M` on SCO's
   console and `ESC P` on a VT52. The key comes `escape_ms` late, and if text follows it sooner than

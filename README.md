@@ -46,7 +46,7 @@ int main(void) {
 | `wait_ms(now_ms)` | Gives the timeout for `poll`: 0 if an event is ready, and -1 if nothing is due. |
 | `expect_cursor_position()` | Says that you've sent `ESC [ 6 n`, whose answer can look like F3 with modifiers. |
 | `is_pasting()` | Says whether a paste is open. |
-| `finish()` | Ends the input, which releases all that's held, including an open paste. |
+| `finish()` | Ends the input, which releases all that's held, including an open paste. If the rest of that paste does come, **it's read as keys**. |
 
 Times are milliseconds on a clock that doesn't go back, such as `CLOCK_MONOTONIC`. Use a decoder on
 one thread at a time. dist/c/keystroke.h describes every type, and [NOTES.md](NOTES.md) has the

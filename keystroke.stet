@@ -40,7 +40,7 @@ pub type Decoder {
 // wins.
 export fn Decoder.new(bindings: [Binding], waits: Waits) -> Decoder fails Problem {
   claim if succeeds {
-    result.is_idle() and result.waits == waits and result.splitter.input.is_empty()
+    result.is_fresh() and result.ready.is_empty() and result.waits == waits
   }
 
   claim if bindings.is_empty() { fails == (waits.escape_ms < 0 or waits.sequence_ms < 0) }
@@ -167,10 +167,23 @@ export fn Decoder.is_pasting(self) -> Bool {
 }
 
 // Call this when the input has ended, or to give up on a paste. All that was held becomes ready for
-// `next`, including an open paste, and later bytes are read as the start of new input.
+// `next`, including an open paste, and later bytes are read as the start of new input. So if the
+// rest of that paste does come, it's read as keys.
 export fn Decoder.finish(edit self) {
   claim never panics
   claim terminates
+
+  // **No commands from a paste.** An open one is reported as a paste, and nothing else is.
+  claim if open_paste(old @splitter.input) is some(text) {
+    @ready.items().last() is some(:paste(reported))
+      and reported == text
+      and @ready.items()[..@ready.size - 1] == old @ready.items()
+  } else {
+    pastes_among(@ready.items()) == pastes_among(old @ready.items())
+  }
+
+  // It leaves the decoder as a new one is, apart from the events that are ready.
+  claim @is_fresh()
 
   @reader.reset(edit @ready)
   was_pasting = @splitter.is_pasting
@@ -187,6 +200,10 @@ pub proof fn wait_is_exact(decoder: Decoder, now_ms: Int, later_ms: Int) {
 const escape_key: Event = :key(Key { code: :escape })
 
 spec fn Decoder.is_idle(self) -> Bool { @ready.is_empty() and @reader.held.is_empty() }
+
+spec fn Decoder.is_fresh(self) -> Bool {
+  @splitter.input.is_empty() and @reader.held.is_empty() and @reader.interpreter.cursor_queries == 0
+}
 
 spec fn Decoder.is_escape_due(self, now_ms: Int) -> Bool {
   @reader.holds_lone_escape() and max(now_ms - @last_input_ms, 0) >= @waits.escape_ms

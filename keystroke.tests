@@ -187,6 +187,22 @@ test "finishing gives what there was of a paste, and starts afresh" {
   expect decoder.drain(0) == [pasted("half{esc}[2"), letter('a')]
 }
 
+test "the rest of a paste that was given up on is read as keys" {
+  var decoder = new_decoder()
+  decoder.push("{paste_start}half", 0)
+  decoder.finish()
+  decoder.push("x{paste_end}", 0)
+  expect decoder.drain(0) == [pasted("half"), letter('x'), unknown(paste_end)]
+}
+
+test "finishing forgets a start marker that had begun" {
+  var decoder = new_decoder()
+  decoder.push("{esc}[200", 0)
+  decoder.finish()
+  decoder.push("~", 0)
+  expect decoder.drain(0) == [unknown("{esc}[200"), letter('~')]
+}
+
 fn cursor_at(row: Int, column: Int) -> Event { :reply(:cursor_position(Position { row, column })) }
 
 test "a position in the first row is F3, unless an answer is due" {
