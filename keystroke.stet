@@ -33,7 +33,6 @@ pub type Decoder {
   // **No commands from a paste.** Keys come only from the reader, and it never sees pasted bytes.
   claim @reader.input == outside_pastes(@splitter.input)
   claim if @splitter.is_pasting { @reader.held.is_empty() }
-  claim every method { @waits == old @waits }
 
 // `bindings` is a table of this terminal's sequences, which is copied. It may be empty, since it
 // only adds to xterm's sequences, or overrides them. Of two rows with the same bytes, the first
@@ -55,6 +54,7 @@ export fn Decoder.new(bindings: [Binding], waits: Waits) -> Decoder fails Proble
 export fn Decoder.push(edit self, bytes: [u8], now_ms: Int) {
   claim never panics
   claim terminates
+  claim @has_settings_of(old self)
   claim @splitter.input == old @splitter.input + bytes
 
   // **Exact pastes.** Each paste that ends is reported once, with the bytes between its markers.
@@ -112,6 +112,7 @@ export fn Decoder.push(edit self, bytes: [u8], now_ms: Int) {
 export fn Decoder.next(edit self, now_ms: Int) -> Event? {
   claim never panics
   claim terminates
+  claim @has_settings_of(old self)
   claim @splitter.input == old @splitter.input
 
   // Events leave in order, each once, and time adds none during a paste.
@@ -157,7 +158,11 @@ export fn Decoder.wait_ms(self, now_ms: Int) -> i32 {
 
 // Call this each time that you send ESC [ 6 n. A position in the first row has the same bytes as F3
 // with modifiers, and is taken for that key unless an answer is due.
-export fn Decoder.expect_cursor_position(edit self) { @reader.interpreter.cursor_queries += 1 }
+export fn Decoder.expect_cursor_position(edit self) {
+  claim @has_settings_of(old self)
+
+  @reader.interpreter.cursor_queries += 1
+}
 
 // Returns true if a paste has started and not yet ended. No wait ends one.
 export fn Decoder.is_pasting(self) -> Bool {
@@ -172,6 +177,7 @@ export fn Decoder.is_pasting(self) -> Bool {
 export fn Decoder.finish(edit self) {
   claim never panics
   claim terminates
+  claim @has_settings_of(old self)
 
   // **No commands from a paste.** An open one is reported as a paste, and nothing else is.
   claim if open_paste(old @splitter.input) is some(text) {
@@ -200,6 +206,12 @@ pub proof fn wait_is_exact(decoder: Decoder, now_ms: Int, later_ms: Int) {
 const escape_key: Event = :key(Key { code: :escape })
 
 spec fn Decoder.is_idle(self) -> Bool { @ready.is_empty() and @reader.held.is_empty() }
+
+spec fn Decoder.keymap(self) -> Keymap { @reader.interpreter.keymap }
+
+spec fn Decoder.has_settings_of(self, other: Decoder) -> Bool {
+  @waits == other.waits and identical(@keymap(), other.keymap())
+}
 
 spec fn Decoder.is_fresh(self) -> Bool {
   @splitter.input.is_empty() and @reader.held.is_empty() and @reader.interpreter.cursor_queries == 0
