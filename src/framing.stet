@@ -1,6 +1,8 @@
 // Finds where each character or escape sequence ends. It goes by shape alone, so that a sequence
 // which means nothing to us still ends in the right place.
 
+import ./grammar { Item, can_skip, first_item }
+
 pub const escape: u8 = 0x1b
 pub const bell: u8 = 0x07
 
@@ -21,6 +23,8 @@ pub data Frame {
   is_open: Bool = false,
 }
 
+pub spec fn Frame.item(self) -> Item { Item { shape: @shape, size: @size, is_open: @is_open } }
+
 const sequence_body = ascii_set_where(c => c is 0x20..=0x3f)
 const single_shift_body = ascii_set("0123456789;")
 
@@ -29,6 +33,11 @@ const single_shift_body = ascii_set("0123456789;")
 pub fn frame(bytes: [u8], scanned: Int = 0) -> Frame {
   require not bytes.is_empty(), scanned <= bytes.size
   claim 1 <= result.size <= bytes.size
+
+  // Resuming a scan gives the same frame as starting again.
+  claim if can_skip(bytes, scanned) {
+    result.item() == first_item(bytes) and (not result.is_open or can_skip(bytes, result.size))
+  }
 
   // **Next key intact.** A well-formed sequence is framed exactly, whatever comes after it.
   claim every size in max(scanned, 2) + 1..=bytes.size {
