@@ -6,7 +6,7 @@
 must only panic explicitly
 
 import ./src/events { Event, pastes_among }
-import ./src/keymap { BadBinding, Binding, Keymap }
+import ./src/keymap { BadBinding, Binding, Keymap, rows_of }
 import ./src/keys { Key }
 import ./src/paste { Splitter, ended_paste, ended_pastes, open_paste, outside_pastes }
 import ./src/reader { Reader }
@@ -42,6 +42,7 @@ export fn Decoder.new(bindings: [Binding], waits: Waits) -> Decoder fails Proble
     result.is_fresh() and result.ready.is_empty() and result.waits == waits
   }
 
+  claim if succeeds { result.keymap().rows == rows_of(bindings) }
   claim if bindings.is_empty() { fails == (waits.escape_ms < 0 or waits.sequence_ms < 0) }
 
   if waits.escape_ms < 0 or waits.sequence_ms < 0 { fail :negative_wait }

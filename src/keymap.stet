@@ -3,6 +3,7 @@
 import ./framing { Frame, escape }
 import ./keys { Key }
 import ./paste
+import ./rows { Row, is_usable, key_of, longest_row, starts_longer_row, starts_row }
 
 // A row of the table: the bytes that the terminal sends for a key.
 pub data Binding { bytes: [u8], key: Key }
@@ -20,13 +21,52 @@ pub type Flaw =
 pub data BadBinding { index: Size, flaw: Flaw }
 
 // The bindings are kept as a trie, in which a node is found by its parent's id and a byte.
-pub type Keymap { nodes: Map<(Int, u8), Node> }
-  claim every _, node in @nodes { node.id != root_id }
-  claim @nodes.get((root_id, escape))?.key is none
+pub type Keymap {
+  nodes: Map<(Int, u8), Node> = Map(),
+  // The bindings that were added, in order.
+  pub readonly rows: ProofOnly<List<Row>> = proof_only([]),
+  // For each id, the bytes that lead to that node.
+  paths: ProofOnly<List<List<u8>>> = proof_only([[]]),
+}
+  claim every row in @rows { is_usable(row.bytes) }
+  claim is_tree(@nodes, @paths)
+  claim has_paths_of(@nodes, @paths, @rows)
+  claim every _, node in @nodes { node.describes(@rows, @paths[node.id]) }
 
 type Node { id: Int, key: Key? = none, has_children: Bool = false }
 
 const root_id = 0
+
+// Each node has a path of its own, which is its parent's and one more byte.
+spec fn is_tree(nodes: Map<(Int, u8), Node>, paths: [[u8]]) -> Bool {
+  paths.size == nodes.size + 1
+    and paths[root_id].is_empty()
+    and every a in 0..paths.size {
+      every b in 0..paths.size { a == b or paths[a] != paths[b] }
+    }
+    and every (parent, byte), node in nodes {
+      0 <= parent < node.id < paths.size and paths[node.id] == paths[parent] + [byte]
+    }
+}
+
+// There's a node for each beginning of a row, and for nothing else.
+spec fn has_paths_of(nodes: Map<(Int, u8), Node>, paths: [[u8]], rows: [Row]) -> Bool {
+  every id in 1..paths.size { starts_row(rows, paths[id]) } and every id in 0..paths.size {
+    every row in rows {
+      if paths[id].size < row.bytes.size and paths[id].is_prefix_of(row.bytes) {
+        nodes.has((id, row.bytes[paths[id].size]))
+      }
+    }
+  }
+}
+
+spec fn Node.describes(self, rows: [Row], path: [u8]) -> Bool {
+  @key == key_of(rows, path) and @has_children == starts_longer_row(rows, path)
+}
+
+pub spec fn rows_of(bindings: [Binding]) -> [Row] {
+  bindings.map(binding => Row { bytes: binding.bytes, key: binding.key })
+}
 
 // What the table says about the start of some input.
 pub data Lookup {
@@ -45,8 +85,12 @@ pub fn Lookup.covering(self, frame: Frame) -> (Key, Int)? {
 
 // If two bindings have the same bytes, as they often do in terminfo, the first is used.
 pub fn Keymap.new(bindings: [Binding]) -> Keymap fails BadBinding {
-  var keymap = Keymap { nodes: Map() }
+  claim if succeeds { result.rows == rows_of(bindings) }
+
+  var keymap = Keymap {}
   for index, binding in bindings {
+    invariant keymap.rows == rows_of(bindings[..index])
+
     if find_flaw(binding.bytes) is some(flaw) { fail BadBinding { index, flaw } }
     keymap.add(binding)
   }
@@ -55,6 +99,8 @@ pub fn Keymap.new(bindings: [Binding]) -> Keymap fails BadBinding {
 }
 
 fn find_flaw(bytes: [u8]) -> Flaw? {
+  claim if result is none { is_usable(bytes) }
+
   if bytes.is_empty() { return :empty }
   if paste.overlaps_start_marker(bytes) { return :overlaps_paste_marker }
   for at in 1..bytes.size {
@@ -65,14 +111,22 @@ fn find_flaw(bytes: [u8]) -> Flaw? {
 }
 
 fn Keymap.add(edit self, binding: Binding) {
-  proved require binding.bytes != [escape]
+  proved require is_usable(binding.bytes)
+  spec row = Row { bytes: binding.bytes, key: binding.key }
+  claim @rows == old @rows + [row]
 
   var parent = root_id
   for at, byte in binding.bytes {
-    invariant (parent == root_id) == (at == 0)
-    invariant every _, node in @nodes { node.id != root_id }
-    invariant @nodes.get((root_id, escape))?.key is none
+    invariant is_tree(@nodes, @paths)
+    invariant 0 <= parent < @paths.size and @paths[parent] == row.bytes[..at]
+    invariant has_paths_of(@nodes, @paths, @rows + [Row { ..row, bytes: row.bytes[..at] }])
+    invariant every _, node in @nodes {
+      path = @paths[node.id]
+      node.describes(if path.is_prefix_of(row.bytes[..at]) { @rows + [row] } else { @rows }, path)
+    }
 
+    @paths =
+      proof_only(if @nodes.has((parent, byte)) { @paths } else { @paths + [row.bytes[..at + 1]] })
     id = @nodes.size + 1
     edit node = @nodes.get_or_insert((parent, byte), Node { id })
     if at + 1 < binding.bytes.size {
@@ -83,14 +137,35 @@ fn Keymap.add(edit self, binding: Binding) {
 
     parent = node.id
   }
+
+  @rows = proof_only(@rows + [row])
 }
 
 pub fn Keymap.look_up(self, bytes: [u8]) -> Lookup {
-  claim if result.longest is some((_, size)) { 1 <= size <= bytes.size }
+  claim if result.longest is some((key, size)) {
+    1 <= size <= bytes.size
+      and size == longest_row(@rows, bytes)
+      and key_of(@rows, bytes[..size]) == key
+  } else {
+    longest_row(@rows, bytes) == 0
+  }
+
+  claim result.is_open == (not bytes.is_empty() and starts_longer_row(@rows, bytes))
   claim if bytes == [escape] { result.longest is none }  // No table can take the Escape key.
 
   var lookup = Lookup {}, parent = root_id
   for at, byte in bytes {
+    invariant 0 <= parent < @paths.size and @paths[parent] == bytes[..at]
+    invariant if lookup.longest is some((key, size)) {
+      1 <= size <= at
+        and size == longest_row(@rows, bytes[..at])
+        and key_of(@rows, bytes[..size]) == key
+    } else {
+      longest_row(@rows, bytes[..at]) == 0
+    }
+
+    invariant lookup.is_open == (0 < at == bytes.size and starts_longer_row(@rows, bytes))
+
     node = @nodes.get((parent, byte)) else break
     if node.key is some(key) { lookup.longest = (key, at + 1) }
     lookup.is_open = node.has_children and at + 1 == bytes.size

@@ -32,14 +32,14 @@ test "a row may not end inside a second sequence" {
   expect keymap_of(["\u{1b}\u{1b}[A", "\u{1b}P", "\u{1b}[1", "\u{1b}_k\u{1b}\\"]) succeeds
 }
 
-type Row = List<Bool> where 1 <= it.size <= 4
-type Rows = List<Row> where it.size <= 12
+type Word = List<Bool> where 1 <= it.size <= 4
+type Words = List<Word> where it.size <= 12
 
 fn spell(letters: [Bool]) -> Text {
   letters.map(is_a => if is_a { "a" } else { "b" }).join("")
 }
 
-test "the trie agrees with a search of the rows" (letters: Rows, typed: Row) {
+test "the trie agrees with a search of the rows" (letters: Words, typed: Word) {
   rows = letters.map(row => spell(row))
   input = spell(typed)
 
