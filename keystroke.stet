@@ -10,6 +10,7 @@ import ./src/keymap { BadBinding, Binding, Keymap, rows_of }
 import ./src/keys { Key }
 import ./src/paste { Splitter, ended_paste, ended_pastes, open_paste, outside_pastes }
 import ./src/reader { Reader }
+import ./src/rows { is_refused }
 
 // How long to wait for the next byte, in milliseconds.
 pub data Waits {
@@ -43,7 +44,10 @@ export fn Decoder.new(bindings: [Binding], waits: Waits) -> Decoder fails Proble
   }
 
   claim if succeeds { result.keymap().rows == rows_of(bindings) }
-  claim if bindings.is_empty() { fails == (waits.escape_ms < 0 or waits.sequence_ms < 0) }
+  claim fails
+    == (waits.escape_ms < 0
+      or waits.sequence_ms < 0
+      or any row in bindings { is_refused(row.bytes) })
 
   if waits.escape_ms < 0 or waits.sequence_ms < 0 { fail :negative_wait }
   keymap = Keymap.new(bindings) catch bad { fail :bad_binding(bad) }

@@ -3,7 +3,7 @@
 import ./framing { Frame, escape }
 import ./keys { Key }
 import ./paste
-import ./rows { Row, is_usable, key_of, longest_row, starts_longer_row, starts_row }
+import ./rows { Row, is_refused, is_usable, key_of, longest_row, starts_longer_row, starts_row }
 
 // A row of the table: the bytes that the terminal sends for a key.
 pub data Binding { bytes: [u8], key: Key }
@@ -85,6 +85,7 @@ pub fn Lookup.covering(self, frame: Frame) -> (Key, Int)? {
 
 // If two bindings have the same bytes, as they often do in terminfo, the first is used.
 pub fn Keymap.new(bindings: [Binding]) -> Keymap fails BadBinding {
+  claim fails == any binding in bindings { is_refused(binding.bytes) }
   claim if succeeds { result.rows == rows_of(bindings) }
 
   var keymap = Keymap {}
@@ -99,7 +100,7 @@ pub fn Keymap.new(bindings: [Binding]) -> Keymap fails BadBinding {
 }
 
 fn find_flaw(bytes: [u8]) -> Flaw? {
-  claim if result is none { is_usable(bytes) }
+  claim (result is not none) == is_refused(bytes)
 
   if bytes.is_empty() { return :empty }
   if paste.overlaps_start_marker(bytes) { return :overlaps_paste_marker }

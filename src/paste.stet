@@ -7,7 +7,7 @@ pub const marker_size = 6
 pub const start_marker: [u8; marker_size] = [escape, '[', '2', '0', '0', '~']
 const end_marker: [u8; marker_size] = [escape, '[', '2', '0', '1', '~']
 
-// The claims use the next five definitions, which spell the markers out again and share nothing
+// The claims use the next definitions, which spell the markers out again and share nothing
 // with the code. This one returns the bytes since the start marker, if `input` ends inside a paste.
 pub spec fn open_paste(input: [u8]) -> [u8]? {
   last = input.last() else return none
@@ -38,6 +38,19 @@ pub spec fn outside_pastes(input: [u8]) -> [u8] {
   earlier = input[..input.size - 1]
   outside_pastes(earlier)
     + if open_paste(earlier) is none and open_paste(input) is none { [last] } else { [] }
+}
+
+pub spec fn has_start_marker(bytes: [u8]) -> Bool {
+  any end in 0..=bytes.size { ends_in_marker(bytes[..end], '0', 6) }
+}
+
+// How many bytes of an unfinished start marker `input` ends with.
+pub spec fn marker_begun(input: [u8]) -> Int {
+  if ends_in_marker(input, '0', 5) { return 5 }
+  if ends_in_marker(input, '0', 4) { return 4 }
+  if ends_in_marker(input, '0', 3) { return 3 }
+  if ends_in_marker(input, '0', 2) { return 2 }
+  if ends_in_marker(input, '0', 1) { 1 } else { 0 }
 }
 
 // True if `bytes` ends with the first `size` bytes of ESC [ 2 0 `digit` ~.
@@ -132,7 +145,15 @@ pub fn Splitter.reset(edit self) -> List<u8> {
 pub fn overlaps_start_marker(bytes: [u8]) -> Bool {
   claim if bytes == [escape] { result }
   claim if not bytes.has(escape) { not result }
+  claim result == (has_start_marker(bytes) or marker_begun(bytes) > 0)
 
   var splitter = Splitter.new()
-  bytes.any(byte => splitter.add(byte) is :starts_paste) or splitter.matched > 0
+  for at, byte in bytes {
+    invariant splitter.input == bytes[..at] and not splitter.is_pasting
+    invariant not has_start_marker(bytes[..at])
+
+    if splitter.add(byte) is :starts_paste { return true }
+  }
+
+  splitter.matched > 0
 }

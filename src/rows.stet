@@ -2,6 +2,7 @@
 
 import ./grammar { first_item }
 import ./keys { Key }
+import ./paste { has_start_marker, marker_begun }
 
 pub spec data Row { bytes: [u8], key: Key }
 
@@ -10,6 +11,10 @@ pub spec fn is_usable(row: [u8]) -> Bool {
   not row.is_empty()
     and row != [0x1b]
     and every at in 1..row.size { row[at] != 0x1b or not first_item(row[at..]).is_open }
+}
+
+pub spec fn is_refused(row: [u8]) -> Bool {
+  not is_usable(row) or has_start_marker(row) or marker_begun(row) > 0
 }
 
 // The key of the first row that has exactly these bytes.
