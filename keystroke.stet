@@ -212,7 +212,7 @@ const escape_key: Event = :key(Key { code: :escape })
 
 spec fn Decoder.is_idle(self) -> Bool { @ready.is_empty() and @reader.held.is_empty() }
 
-spec fn Decoder.keymap(self) -> Keymap { @reader.interpreter.keymap }
+spec fn Decoder.keymap(self) -> Keymap { @reader.keymap() }
 
 spec fn Decoder.has_settings_of(self, other: Decoder) -> Bool {
   @waits == other.waits and identical(@keymap(), other.keymap())

@@ -13,6 +13,9 @@ pub type Event =
   // A whole sequence that has no known meaning or was cut short, or bytes that aren't UTF-8.
   | unknown(List<u8>)
 
+// A proof's lists have no size limit, but an event's do. This changes no list that code can hold.
+pub spec fn in_memory(bytes: [u8]) -> [u8] { bytes[..min(bytes.size, 1 << 48)] }
+
 // The texts of the pastes among some events, in order.
 pub spec fn pastes_among(events: [Event]) -> [[u8]] {
   last = events.last() else return []

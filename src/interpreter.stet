@@ -1,11 +1,13 @@
 // Says what a framed item means.
 
-import ./events { Event }
+import ./events { Event, in_memory }
 import ./framing { Frame, Shape, escape }
+import ./grammar { first_item }
 import ./keymap { Keymap }
 import ./keys { Key }
 import ./mouse
 import ./replies { Reply }
+import ./rows { key_of, longest_row }
 import ./sequence { Sequence }
 
 pub data Interpreter {
@@ -14,12 +16,59 @@ pub data Interpreter {
   cursor_queries: Int = 0,
 }
 
+// One event, the number of bytes that it takes, and the answers that are due after it.
+pub spec data Step { event: Event, size: Int, queries: Int }
+
+// Says for the claims what `bytes` starts with, if nothing more is to come.
+pub spec fn first_step(keymap: Keymap, queries: Int, bytes: [u8]) -> Step {
+  require not bytes.is_empty()
+  claim 1 <= result.size <= bytes.size
+  claim result.event is not :paste(_)
+
+  item = first_item(bytes)
+  step_for(
+    keymap,
+    queries,
+    bytes[..item.size],
+    item.shape,
+    bytes[..longest_row(keymap.rows, bytes)],
+  )
+}
+
+// `row` is the longest that matched, and may be empty. The usual meanings are the code's own, so
+// they're only tested.
+pub spec fn step_for(keymap: Keymap, queries: Int, item: [u8], shape: Shape, row: [u8]) -> Step {
+  opaque
+
+  require not item.is_empty()
+  claim result.size == item.size or result.size == row.size > item.size
+  claim result.event is not :paste(_)
+  claim if result.event is :unknown(bytes) { bytes == in_memory(item) }
+
+  if queries > 0 and cursor_reply(in_memory(item), shape) is some(reply) {
+    return Step { event: :reply(reply), size: item.size, queries: queries - 1 }
+  }
+
+  if row.size >= item.size and key_of(keymap.rows, row) is some(key) {
+    return Step { event: :key(key), size: row.size, queries }
+  }
+
+  event = meaning(keymap, in_memory(item), shape) else :unknown(in_memory(item))
+  Step { event, size: item.size, queries }
+}
+
 // Returns the event that `bytes` starts with, and its size. A cursor position that was asked for
 // comes first, then the caller's table, and then the usual meanings.
 pub fn Interpreter.first_event(edit self, bytes: [u8], frame: Frame) -> (Event, Int) {
   require 1 <= frame.size <= bytes.size
   claim 1 <= result.1 <= bytes.size
   claim result.0 is not :paste(_)
+  claim identical(@keymap, old @keymap)
+  claim if frame.item() == first_item(bytes) {
+    first_step(@keymap, old @cursor_queries, bytes)
+      == Step { event: result.0, size: result.1, queries: @cursor_queries }
+  }
+
   claim if bytes == [escape] and frame.shape is :character {
     result.0 == :key(Key { code: :escape })
   }

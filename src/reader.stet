@@ -3,9 +3,11 @@
 
 import ./events { Event, pastes_among }
 import ./framing { escape }
+import ./grammar { can_skip }
 import ./interpreter { Interpreter }
 import ./keymap { Keymap }
 import ./keys { Key }
+import ./reading { Reading }
 
 pub type Reader {
   pub interpreter: Interpreter,
@@ -19,10 +21,18 @@ pub type Reader {
   pub readonly is_mid_sequence: Bool = false,
 }
   claim @scanned <= @held.size
+  claim can_skip(@held, @scanned)
 
 pub fn Reader.new(take keymap: Keymap) -> Reader { Reader { interpreter: Interpreter { keymap } } }
 
 pub spec fn Reader.holds_lone_escape(self) -> Bool { @held == [escape] and not @is_mid_sequence }
+
+pub spec fn Reader.keymap(self) -> Keymap { @interpreter.keymap }
+
+// The reader as the claims see it, beside the events that it has reported.
+pub spec fn Reader.reading(self, events: [Event]) -> Reading {
+  Reading { events, held: @held, queries: @interpreter.cursor_queries }
+}
 
 pub fn Reader.hold(edit self, byte: u8) {
   claim @input == old @input + [byte] and @held == old @held + [byte]
@@ -39,6 +49,8 @@ pub fn Reader.take_back(edit self, count: Size) {
 
 // Reports each item that more input couldn't change.
 pub fn Reader.read_complete(edit self, edit events: Deque<Event>) {
+  spec settled = (old self).reading(old events.items()).settled(old @keymap())
+  claim @reading(events.items()) == settled and identical(@keymap(), old @keymap())
   claim pastes_among(events.items()) == pastes_among(old events.items())
   claim if old @held.is_empty() { @held.is_empty() and events.items() == old events.items() }
   claim if old @held == [escape] {
@@ -49,6 +61,11 @@ pub fn Reader.read_complete(edit self, edit events: Deque<Event>) {
 
   var at = 0
   while at < @held.size {
+    invariant identical(@keymap(), old @keymap())
+    invariant 0 <= at <= @held.size
+    invariant Reading { ..@reading(events.items()), held: @held[at..] }.settled(@keymap())
+      == settled
+
     rest = @held[at..]
     frame = framing.frame(rest, if at == 0 { @scanned } else { 0 })
     lookup = @interpreter.keymap.look_up(rest)
@@ -76,6 +93,8 @@ pub fn Reader.read_complete(edit self, edit events: Deque<Event>) {
 
 // Reports all that's held, taking it that nothing more belongs to it.
 pub fn Reader.read_all(edit self, edit events: Deque<Event>) {
+  spec flushed = (old self).reading(old events.items()).flushed(old @keymap())
+  claim @reading(events.items()) == flushed and identical(@keymap(), old @keymap())
   claim @held.is_empty()
   claim (events.size > old events.size) == not old @held.is_empty()
   claim if old @held == [escape] {
@@ -87,6 +106,11 @@ pub fn Reader.read_all(edit self, edit events: Deque<Event>) {
 
   var at = 0
   while at < @held.size {
+    invariant identical(@keymap(), old @keymap())
+    invariant 0 <= at <= @held.size
+    invariant Reading { ..@reading(events.items()), held: @held[at..] }.flushed(@keymap())
+      == flushed
+
     rest = @held[at..]
     (event, size) = @interpreter.first_event(rest, framing.frame(rest))
     events.push_back(event)
