@@ -5,10 +5,11 @@
 
 must only panic explicitly
 
+import ./src/decoding { Decoding, settling_later }
 import ./src/events { Event, pastes_among }
 import ./src/keymap { BadBinding, Binding, Keymap, rows_of }
 import ./src/keys { Key }
-import ./src/paste { Splitter, ended_paste, ended_pastes, open_paste, outside_pastes }
+import ./src/paste { Splitter, ended_paste, ended_pastes, marker_begun, open_paste, outside_pastes }
 import ./src/reader { Reader }
 import ./src/rows { is_refused }
 
@@ -34,6 +35,7 @@ pub type Decoder {
   // **No commands from a paste.** Keys come only from the reader, and it never sees pasted bytes.
   claim @reader.input == outside_pastes(@splitter.input)
   claim if @splitter.is_pasting { @reader.held.is_empty() }
+  claim @decoding().is_valid()
 
 // `bindings` is a table of this terminal's sequences, which is copied. It may be empty, since it
 // only adds to xterm's sequences, or overrides them. Of two rows with the same bytes, the first
@@ -61,6 +63,10 @@ export fn Decoder.push(edit self, bytes: [u8], now_ms: Int) {
   claim terminates
   claim @has_settings_of(old self)
   claim @splitter.input == old @splitter.input + bytes
+
+  // **Any splitting.** The events are those that the bytes would give one at a time.
+  spec start = (old self).decoding_at(now_ms)
+  claim @decoding() == start.after(@keymap(), bytes)
 
   // **Exact pastes.** Each paste that ends is reported once, with the bytes between its markers.
   claim pastes_among(@ready.items())
@@ -90,7 +96,20 @@ export fn Decoder.push(edit self, bytes: [u8], now_ms: Int) {
 
   @last_input_ms = now_ms
   for at, byte in bytes {
+    invariant @has_settings_of(old self)
+    invariant if at == 0 {
+      @decoding() == start
+    } else {
+      @decoding().settled(@keymap()) == start.after(@keymap(), bytes[..at])
+    }
+
     invariant @splitter.input == old @splitter.input + bytes[..at]
+    invariant if every size in 0..=bytes.size {
+      open_paste(old @splitter.input + bytes[..size]) is not none
+    } {
+      @ready.items() == old @ready.items() and @splitter.is_pasting
+    }
+
     invariant pastes_among(@ready.items())
       == pastes_among(old @ready.items()) + ended_pastes(old @splitter.input, bytes[..at])
 
@@ -105,11 +124,13 @@ export fn Decoder.push(edit self, bytes: [u8], now_ms: Int) {
       @ready.size > old @ready.size and @ready.items()[old @ready.size] == escape_key
     }
 
+    proof settling_later(@keymap(), @decoding(), byte)
     @add(byte)
   }
 
   // If a wait expired partway through a start marker, its remaining bytes would read as keys. So
   // what may be those is held too.
+  prove @splitter.is_pasting or @splitter.matched == marker_begun(@splitter.input)
   if @reader.held.size >= @splitter.matched { @reader.read_complete(edit @ready) }
 }
 
@@ -214,6 +235,20 @@ spec fn Decoder.is_idle(self) -> Bool { @ready.is_empty() and @reader.held.is_em
 
 spec fn Decoder.keymap(self) -> Keymap { @reader.keymap() }
 
+spec fn Decoder.decoding(self) -> Decoding {
+  Decoding { input: @splitter.input, reading: @reader.reading(@ready.items()) }
+}
+
+// If the wait has expired by `now_ms`, all that's held has been reported.
+spec fn Decoder.decoding_at(self, now_ms: Int) -> Decoding {
+  if @is_due(now_ms) { @decoding().flushed(@keymap()) } else { @decoding() }
+}
+
+spec fn Decoder.is_due(self, now_ms: Int) -> Bool {
+  wait = if @reader.is_mid_sequence { @waits.sequence_ms } else { @waits.escape_ms }
+  not @reader.held.is_empty() and max(now_ms - @last_input_ms, 0) >= wait
+}
+
 spec fn Decoder.has_settings_of(self, other: Decoder) -> Bool {
   @waits == other.waits and identical(@keymap(), other.keymap())
 }
@@ -227,6 +262,8 @@ spec fn Decoder.is_escape_due(self, now_ms: Int) -> Bool {
 }
 
 fn Decoder.add(edit self, byte: u8) {
+  claim @has_settings_of(old self)
+  claim @decoding() == (old self).decoding().adding(@keymap(), byte)
   claim @splitter.input == old @splitter.input + [byte]
   spec ended = ended_paste(old @splitter.input, byte)
   claim pastes_among(@ready.items())
@@ -254,6 +291,8 @@ fn Decoder.add(edit self, byte: u8) {
 }
 
 fn Decoder.expire(edit self, now_ms: Int) {
+  claim @has_settings_of(old self) and @decoding() == (old self).decoding_at(now_ms)
+
   if @time_left(now_ms) == 0 { @reader.read_all(edit @ready) }
 }
 

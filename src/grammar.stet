@@ -116,3 +116,17 @@ pub proof fn closed_item_stays(bytes: [u8], more: [u8]) {
   require not bytes.is_empty(), not first_item(bytes).is_open
   claim first_item(bytes + more) == first_item(bytes)
 }
+
+// True if `bytes` starts with an ESC, which can't be the start of a string's terminator.
+pub spec fn starts_anew(bytes: [u8]) -> Bool { bytes is [0x1b, ..] and bytes is not [_, '\\', ..] }
+
+// True if `bytes` is an ESC and perhaps more of a sequence, but not yet all of one.
+pub spec fn is_begun(bytes: [u8]) -> Bool { starts_anew(bytes) and first_item(bytes).is_open }
+
+// No item reaches into a new sequence.
+pub proof fn item_ends_before(bytes: [u8], next: [u8]) {
+  require not bytes.is_empty(), starts_anew(next)
+  claim first_item(bytes + next).size == first_item(bytes).size
+  claim first_item(bytes + next).shape == first_item(bytes).shape
+  claim next.size == 1 or not first_item(bytes + next).is_open
+}

@@ -1,10 +1,10 @@
 // Says for the claims what comes of the bytes that aren't pasted. reader.stet is proved to agree.
 
 import ./events { Event }
-import ./grammar { first_item }
+import ./grammar { closed_item_stays, first_item, is_begun, item_ends_before }
 import ./interpreter { first_step }
 import ./keymap { Keymap }
-import ./rows { starts_longer_row }
+import ./rows { longest_row_stays, row_ends_before, starts_longer_row }
 
 pub spec data Reading {
   // The events that are ready.
@@ -16,6 +16,12 @@ pub spec data Reading {
 }
 
 pub spec fn Reading.holding(self, more: [u8]) -> Reading { Reading { ..self, held: @held + more } }
+
+pub spec fn Reading.without_last(self, count: Int) -> Reading {
+  require count >= 0
+
+  Reading { ..self, held: @held[..max(@held.size - count, 0)] }
+}
 
 // Reports the first item.
 pub spec fn Reading.stepped(self, keymap: Keymap) -> Reading {
@@ -35,6 +41,7 @@ pub spec fn Reading.can_step(self, keymap: Keymap) -> Bool {
 // Reports each item that more input couldn't change.
 pub spec fn Reading.settled(self, keymap: Keymap) -> Reading {
   decreases @held.size
+  claim result.held.size <= @held.size and result.held == @held[@held.size - result.held.size..]
 
   if @can_step(keymap) { @stepped(keymap).settled(keymap) } else { self }
 }
@@ -45,4 +52,42 @@ pub spec fn Reading.flushed(self, keymap: Keymap) -> Reading {
   claim result.held.is_empty()
 
   if @held.is_empty() { self } else { @stepped(keymap).flushed(keymap) }
+}
+
+// To report what's complete before more input comes makes no difference afterward.
+pub proof fn settling_early(keymap: Keymap, reading: Reading, more: [u8]) {
+  decreases reading.held.size
+  claim reading.settled(keymap).holding(more).settled(keymap)
+    == reading.holding(more).settled(keymap)
+
+  if reading.can_step(keymap) {
+    closed_item_stays(reading.held, more)
+    longest_row_stays(keymap.rows, reading.held, more)
+    prove reading.holding(more).stepped(keymap) == reading.stepped(keymap).holding(more)
+    settling_early(keymap, reading.stepped(keymap), more)
+  }
+}
+
+// A sequence that has only begun doesn't change how the bytes before it are read.
+proof fn step_before(keymap: Keymap, reading: Reading, next: [u8]) {
+  require not reading.held.is_empty(), is_begun(next)
+  claim reading.holding(next).stepped(keymap) == reading.stepped(keymap).holding(next)
+
+  item_ends_before(reading.held, next)
+  row_ends_before(keymap.rows, reading.held, next)
+}
+
+// It stays held, so it can be taken back as if it had never come.
+pub proof fn begun_stays_held(keymap: Keymap, reading: Reading, next: [u8]) {
+  require is_begun(next)
+  decreases reading.held.size
+
+  spec after = reading.holding(next).settled(keymap)
+  claim after.held.size >= next.size
+  claim after.without_last(next.size).flushed(keymap) == reading.flushed(keymap)
+
+  if not reading.held.is_empty() and reading.holding(next).can_step(keymap) {
+    step_before(keymap, reading, next)
+    begun_stays_held(keymap, reading.stepped(keymap), next)
+  }
 }

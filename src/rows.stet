@@ -1,6 +1,6 @@
 // Says for the claims what a table means, as a plain list of rows. keymap.stet is proved to agree.
 
-import ./grammar { first_item }
+import ./grammar { closed_item_stays, first_item, is_begun }
 import ./keys { Key }
 import ./paste { has_start_marker, marker_begun }
 
@@ -50,4 +50,28 @@ pub proof fn longest_row_stays(rows: [Row], bytes: [u8], more: [u8]) {
   require not starts_longer_row(rows, bytes)
   claim not starts_longer_row(rows, bytes + more)
   claim longest_row(rows, bytes + more) == longest_row(rows, bytes)
+}
+
+// No row ends inside a sequence that starts after the row does.
+pub proof fn row_ends_before(rows: [Row], bytes: [u8], next: [u8]) {
+  require every row in rows { is_usable(row.bytes) }
+  require not bytes.is_empty(), is_begun(next)
+  claim longest_row(rows, bytes + next) == longest_row(rows, bytes)
+
+  size = longest_row(rows, bytes + next) - bytes.size
+  if size > 0 {
+    if not first_item(next[..size]).is_open { closed_item_stays(next[..size], next[size..]) }
+    prove (bytes + next)[..bytes.size + size][bytes.size..] == next[..size]
+    prove not is_usable((bytes + next)[..bytes.size + size])
+  }
+
+  longest_row_within(rows, bytes + next, bytes.size)
+}
+
+pub proof fn longest_row_within(rows: [Row], bytes: [u8], size: Int) {
+  require longest_row(rows, bytes) <= size <= bytes.size
+  decreases bytes.size
+  claim longest_row(rows, bytes[..size]) == longest_row(rows, bytes)
+
+  if size < bytes.size { longest_row_within(rows, bytes[..bytes.size - 1], size) }
 }

@@ -1,0 +1,76 @@
+// Says for the claims what the decoder does with its input. It goes one byte at a time, so it
+// can't depend on how the bytes were split among reads. keystroke.stet is proved to agree.
+
+import ./events { in_memory }
+import ./grammar { is_begun }
+import ./keymap { Keymap }
+import ./paste { ended_paste, marker_begun, open_paste }
+import ./reading { Reading, begun_stays_held, settling_early }
+
+pub spec data Decoding {
+  // Every byte since the decoder was made or finished.
+  input: [u8],
+  reading: Reading,
+}
+
+pub spec fn Decoding.after(self, keymap: Keymap, bytes: [u8]) -> Decoding {
+  claim result.input == @input + bytes
+
+  last = bytes.last() else return self
+  @after(keymap, bytes[..bytes.size - 1]).adding(keymap, last).settled(keymap)
+}
+
+// A pasted byte is never held, so it can only come out in a paste.
+pub spec fn Decoding.adding(self, keymap: Keymap, byte: u8) -> Decoding {
+  input = @input + [byte]
+  reading = if ended_paste(@input, byte) is some(text) {
+    Reading { ..@reading, events: @reading.events + [:paste(in_memory(text))] }
+  } else if open_paste(@input) is not none {
+    @reading
+  } else if open_paste(input) is not none {
+    @reading.without_last(5).flushed(keymap)
+  } else {
+    @reading.holding([byte])
+  }
+
+  Decoding { input, reading }
+}
+
+// Reports what's complete, unless it may be the rest of a start marker that stalled.
+pub spec fn Decoding.settled(self, keymap: Keymap) -> Decoding {
+  if @reading.held.size < marker_begun(@input) { return self }
+  Decoding { ..self, reading: @reading.settled(keymap) }
+}
+
+pub spec fn Decoding.flushed(self, keymap: Keymap) -> Decoding {
+  Decoding { ..self, reading: @reading.flushed(keymap) }
+}
+
+// What's held is the end of the input, and isn't part of a paste.
+pub spec fn Decoding.is_valid(self) -> Bool {
+  held = @reading.held
+  held.size <= @input.size
+    and held == @input[@input.size - held.size..]
+    and (held.is_empty() or open_paste(@input) is none)
+}
+
+// The code adds all the bytes of a read before it settles, which comes to the same thing.
+pub proof fn settling_later(keymap: Keymap, state: Decoding, byte: u8) {
+  require state.is_valid()
+  claim state.settled(keymap).adding(keymap, byte).settled(keymap)
+    == state.adding(keymap, byte).settled(keymap)
+
+  reading = state.reading
+  begun = marker_begun(state.input)
+  if open_paste(state.input) is none and reading.held.size >= begun {
+    if begun > 0 {
+      marker = reading.held[reading.held.size - begun..]
+      prove is_begun(marker)
+      prove reading.without_last(begun).holding(marker) == reading
+      begun_stays_held(keymap, reading.without_last(begun), marker)
+    }
+
+    prove marker_begun(state.input + [byte]) <= begun + 1
+    settling_early(keymap, reading, [byte])
+  }
+}
