@@ -5,7 +5,9 @@
 
 must only panic explicitly
 
-import ./src/decoding { Decoding, settling_later }
+part laws
+
+import ./src/decoding { Decoding, after_in_two, earlier_events_stay, settling_later }
 import ./src/events { Event, pastes_among }
 import ./src/keymap { BadBinding, Binding, Keymap, rows_of }
 import ./src/keys { Key }
@@ -141,6 +143,13 @@ export fn Decoder.next(edit self, now_ms: Int) -> Event? {
   claim @has_settings_of(old self)
   claim @splitter.input == old @splitter.input
 
+  // It takes the first event that's ready by now, and loses nothing else.
+  claim if result is some(event) {
+    @decoding().with_earlier([event]) == (old self).decoding_at(now_ms)
+  } else {
+    @ready.is_empty() and @decoding() == (old self).decoding_at(now_ms)
+  }
+
   // Events leave in order, each once, and time adds none during a paste.
   claim if old @ready.items().first() is some(first) {
     result == first and @ready.items()[..old @ready.size - 1] == old @ready.items()[1..]
@@ -212,6 +221,11 @@ export fn Decoder.finish(edit self) {
       and @ready.items()[..@ready.size - 1] == old @ready.items()
   } else {
     pastes_among(@ready.items()) == pastes_among(old @ready.items())
+  }
+
+  // Otherwise it reports what would have come when the wait expired.
+  claim if not old @is_pasting() {
+    @ready.items() == (old self).decoding().flushed(@keymap()).reading.events
   }
 
   // It leaves the decoder as a new one is, apart from the events that are ready.

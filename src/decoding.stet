@@ -1,11 +1,11 @@
 // Says for the claims what the decoder does with its input. It goes one byte at a time, so it
 // can't depend on how the bytes were split among reads. keystroke.stet is proved to agree.
 
-import ./events { in_memory }
+import ./events { Event, in_memory }
 import ./grammar { is_begun }
 import ./keymap { Keymap }
 import ./paste { ended_paste, marker_begun, open_paste }
-import ./reading { Reading, begun_stays_held, settling_early }
+import ./reading { Reading, begun_stays_held, earlier_events_are_ignored, settling_early }
 
 pub spec data Decoding {
   // Every byte since the decoder was made or finished.
@@ -46,6 +46,10 @@ pub spec fn Decoding.flushed(self, keymap: Keymap) -> Decoding {
   Decoding { ..self, reading: @reading.flushed(keymap) }
 }
 
+pub spec fn Decoding.with_earlier(self, events: [Event]) -> Decoding {
+  Decoding { ..self, reading: @reading.with_earlier(events) }
+}
+
 // What's held is the end of the input, and isn't part of a paste.
 pub spec fn Decoding.is_valid(self) -> Bool {
   held = @reading.held
@@ -72,5 +76,29 @@ pub proof fn settling_later(keymap: Keymap, state: Decoding, byte: u8) {
 
     prove marker_begun(state.input + [byte]) <= begun + 1
     settling_early(keymap, reading, [byte])
+  }
+}
+
+pub proof fn after_in_two(keymap: Keymap, state: Decoding, first: [u8], second: [u8]) {
+  decreases second.size
+  claim state.after(keymap, first).after(keymap, second) == state.after(keymap, first + second)
+
+  if not second.is_empty() {
+    after_in_two(keymap, state, first, second[..second.size - 1])
+  }
+}
+
+pub proof fn earlier_events_stay(keymap: Keymap, state: Decoding, events: [Event], bytes: [u8]) {
+  decreases bytes.size
+  claim state.with_earlier(events).after(keymap, bytes)
+    == state.after(keymap, bytes).with_earlier(events)
+
+  if bytes.last() is some(last) {
+    earlier_events_stay(keymap, state, events, bytes[..bytes.size - 1])
+    before = state.after(keymap, bytes[..bytes.size - 1])
+    earlier_events_are_ignored(keymap, before.reading.without_last(5), events)
+    prove before.with_earlier(events).adding(keymap, last)
+      == before.adding(keymap, last).with_earlier(events)
+    earlier_events_are_ignored(keymap, before.adding(keymap, last).reading, events)
   }
 }

@@ -17,6 +17,10 @@ pub spec data Reading {
 
 pub spec fn Reading.holding(self, more: [u8]) -> Reading { Reading { ..self, held: @held + more } }
 
+pub spec fn Reading.with_earlier(self, events: [Event]) -> Reading {
+  Reading { ..self, events: events + @events }
+}
+
 pub spec fn Reading.without_last(self, count: Int) -> Reading {
   require count >= 0
 
@@ -89,5 +93,18 @@ pub proof fn begun_stays_held(keymap: Keymap, reading: Reading, next: [u8]) {
   if not reading.held.is_empty() and reading.holding(next).can_step(keymap) {
     step_before(keymap, reading, next)
     begun_stays_held(keymap, reading.stepped(keymap), next)
+  }
+}
+
+// What's read doesn't depend on the events before it.
+pub proof fn earlier_events_are_ignored(keymap: Keymap, reading: Reading, events: [Event]) {
+  decreases reading.held.size
+  claim reading.with_earlier(events).settled(keymap) == reading.settled(keymap).with_earlier(events)
+  claim reading.with_earlier(events).flushed(keymap) == reading.flushed(keymap).with_earlier(events)
+
+  if not reading.held.is_empty() {
+    prove reading.with_earlier(events).stepped(keymap)
+      == reading.stepped(keymap).with_earlier(events)
+    earlier_events_are_ignored(keymap, reading.stepped(keymap), events)
   }
 }
