@@ -13,6 +13,7 @@ import ./src/keymap { BadBinding, Binding, Keymap, rows_of }
 import ./src/keys { Key }
 import ./src/paste { Splitter, ended_paste, ended_pastes, marker_begun, open_paste, outside_pastes }
 import ./src/reader { Reader }
+import ./src/reading { Reading, is_mid_sequence }
 import ./src/rows { is_refused }
 
 // How long to wait for the next byte, in milliseconds.
@@ -69,6 +70,13 @@ export fn Decoder.push(edit self, bytes: [u8], now_ms: Int) {
   // **Any splitting.** The events are those that the bytes would give one at a time.
   spec start = (old self).decoding_at(now_ms)
   claim @decoding() == start.after(@keymap(), bytes)
+
+  // **True waits.** Bytes start a new wait, whose length depends only on what's then held.
+  claim if bytes.is_empty() {
+    @reader.held.is_empty() or @has_wait_of(old self)
+  } else {
+    @last_input_ms == now_ms and @reader.is_mid_sequence == is_mid_sequence(@keymap(), @reader.held)
+  }
 
   // **Exact pastes.** Each paste that ends is reported once, with the bytes between its markers.
   claim pastes_among(@ready.items())
@@ -150,6 +158,8 @@ export fn Decoder.next(edit self, now_ms: Int) -> Event? {
     @ready.is_empty() and @decoding() == (old self).decoding_at(now_ms)
   }
 
+  claim @reader.held.is_empty() or @has_wait_of(old self)
+
   // Events leave in order, each once, and time adds none during a paste.
   claim if old @ready.items().first() is some(first) {
     result == first and @ready.items()[..old @ready.size - 1] == old @ready.items()[1..]
@@ -185,6 +195,7 @@ export fn Decoder.wait_ms(self, now_ms: Int) -> i32 {
 
   // **True waits.** The editor sleeps for good only if nothing is held, and never for too long.
   claim (result == -1) == @is_idle()
+  claim if @ready.is_empty() and not @is_idle() { result == max(@wait() - @waited(now_ms), 0) }
   claim -1 <= result <= max(@waits.escape_ms, @waits.sequence_ms)
 
   if not @ready.is_empty() { return 0 }
@@ -194,7 +205,12 @@ export fn Decoder.wait_ms(self, now_ms: Int) -> i32 {
 // Call this each time that you send ESC [ 6 n. A position in the first row has the same bytes as F3
 // with modifiers, and is taken for that key unless an answer is due.
 export fn Decoder.expect_cursor_position(edit self) {
-  claim @has_settings_of(old self)
+  claim @has_settings_of(old self) and @has_wait_of(old self)
+  spec before = (old self).decoding()
+  claim @decoding() == Decoding {
+    ..before,
+    reading: Reading { ..before.reading, queries: before.reading.queries + 1 },
+  }
 
   @reader.interpreter.cursor_queries += 1
 }
@@ -259,8 +275,17 @@ spec fn Decoder.decoding_at(self, now_ms: Int) -> Decoding {
 }
 
 spec fn Decoder.is_due(self, now_ms: Int) -> Bool {
-  wait = if @reader.is_mid_sequence { @waits.sequence_ms } else { @waits.escape_ms }
-  not @reader.held.is_empty() and max(now_ms - @last_input_ms, 0) >= wait
+  not @reader.held.is_empty() and @waited(now_ms) >= @wait()
+}
+
+spec fn Decoder.wait(self) -> Int {
+  if @reader.is_mid_sequence { @waits.sequence_ms } else { @waits.escape_ms }
+}
+
+spec fn Decoder.waited(self, now_ms: Int) -> Int { max(now_ms - @last_input_ms, 0) }
+
+spec fn Decoder.has_wait_of(self, other: Decoder) -> Bool {
+  @last_input_ms == other.last_input_ms and @reader.is_mid_sequence == other.reader.is_mid_sequence
 }
 
 spec fn Decoder.has_settings_of(self, other: Decoder) -> Bool {
@@ -306,6 +331,7 @@ fn Decoder.add(edit self, byte: u8) {
 
 fn Decoder.expire(edit self, now_ms: Int) {
   claim @has_settings_of(old self) and @decoding() == (old self).decoding_at(now_ms)
+  claim @reader.held.is_empty() or @has_wait_of(old self)
 
   if @time_left(now_ms) == 0 { @reader.read_all(edit @ready) }
 }

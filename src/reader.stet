@@ -22,6 +22,7 @@ pub type Reader {
 }
   claim @scanned <= @held.size
   claim can_skip(@held, @scanned)
+  claim if @is_mid_sequence { @held is [0x1b | 0xc2..=0xf4, ..] }
 
 pub fn Reader.new(take keymap: Keymap) -> Reader { Reader { interpreter: Interpreter { keymap } } }
 
@@ -45,12 +46,14 @@ pub fn Reader.hold(edit self, byte: u8) {
 pub fn Reader.take_back(edit self, count: Size) {
   @held.truncate(max(@held.size - count, 0))
   @scanned = 0
+  @is_mid_sequence = false
 }
 
 // Reports each item that more input couldn't change.
 pub fn Reader.read_complete(edit self, edit events: Deque<Event>) {
   spec settled = (old self).reading(old events.items()).settled(old @keymap())
   claim @reading(events.items()) == settled and identical(@keymap(), old @keymap())
+  claim @is_mid_sequence == reading.is_mid_sequence(@keymap(), @held)
   claim pastes_among(events.items()) == pastes_among(old events.items())
   claim if old @held.is_empty() { @held.is_empty() and events.items() == old events.items() }
   claim if old @held == [escape] {

@@ -4,7 +4,7 @@ import ./events { Event }
 import ./grammar { closed_item_stays, first_item, is_begun, item_ends_before }
 import ./interpreter { first_step }
 import ./keymap { Keymap }
-import ./rows { longest_row_stays, row_ends_before, starts_longer_row }
+import ./rows { longest_row, longest_row_stays, row_ends_before, starts_longer_row }
 
 pub spec data Reading {
   // The events that are ready.
@@ -40,6 +40,15 @@ pub spec fn Reading.can_step(self, keymap: Keymap) -> Bool {
   not @held.is_empty()
     and not first_item(@held).is_open
     and not starts_longer_row(keymap.rows, @held)
+}
+
+// True if what's held gets the longer wait, since it's no key as it stands, and doesn't end in ESC.
+pub spec fn is_mid_sequence(keymap: Keymap, held: [u8]) -> Bool {
+  if held.is_empty() or held.last() == 0x1b { return false }
+  item = first_item(held)
+  item.is_open
+    and longest_row(keymap.rows, held) < item.size
+    and (item.shape is :broken or item.size < held.size)
 }
 
 // Reports each item that more input couldn't change.
