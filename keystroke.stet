@@ -7,13 +7,14 @@ must only panic explicitly
 
 part laws
 
-import ./src/decoding { Decoding, after_in_two, earlier_events_stay, settling_later }
-import ./src/events { Event, pastes_among }
+import ./src/decoding {
+  Decoding, after_in_two, earlier_events_stay, escape_is_held, settling_later,
+}
+import ./src/events { Event, escape_key, pastes_among }
 import ./src/keymap { BadBinding, Binding, Keymap, rows_of }
-import ./src/keys { Key }
 import ./src/paste { Splitter, ended_paste, ended_pastes, marker_begun, open_paste, outside_pastes }
 import ./src/reader { Reader }
-import ./src/reading { Reading, is_mid_sequence }
+import ./src/reading { Reading, escape_comes_last, is_mid_sequence }
 import ./src/rows { is_refused }
 
 // How long to wait for the next byte, in milliseconds.
@@ -89,16 +90,21 @@ export fn Decoder.push(edit self, bytes: [u8], now_ms: Int) {
     @ready.items() == old @ready.items()
   }
 
-  // **Lone Escape.** An ESC by itself is held, and its wait begins.
-  claim if bytes == [0x1b] and old @reader.held.is_empty() and not old @is_pasting() {
-    @reader.holds_lone_escape()
-      and @last_input_ms == now_ms
-      and @ready.items() == old @ready.items()
+  // **Lone Escape.** An ESC that ends a read is held for Escape's wait, whatever came before it.
+  claim if bytes.last() == 0x1b and not @is_pasting() {
+    @holds_escape() and @last_input_ms == now_ms
+  } by {
+    escape_is_held(@keymap(), start, bytes)
   }
+
+  // By itself, it reports nothing.
+  claim if bytes == [0x1b] and old @reader.held.is_empty() { @ready.items() == old @ready.items() }
 
   // Once that wait has expired, the Escape comes before anything that's pushed.
   claim if (old self).is_escape_due(now_ms) {
-    @ready.size > old @ready.size and @ready.items()[old @ready.size] == escape_key
+    (old self).events_up_to_escape().is_prefix_of(@ready.items())
+  } by {
+    escape_is_released(old self)
   }
 
   @expire(now_ms)
@@ -122,17 +128,6 @@ export fn Decoder.push(edit self, bytes: [u8], now_ms: Int) {
 
     invariant pastes_among(@ready.items())
       == pastes_among(old @ready.items()) + ended_pastes(old @splitter.input, bytes[..at])
-
-    invariant if bytes == [0x1b] and old @reader.held.is_empty() and not old @splitter.is_pasting {
-      @reader.held == bytes[..at]
-        and @ready.items() == old @ready.items()
-        and not @splitter.is_pasting
-        and (at == 0 or @splitter.matched == 1)
-    }
-
-    invariant if (old self).is_escape_due(now_ms) {
-      @ready.size > old @ready.size and @ready.items()[old @ready.size] == escape_key
-    }
 
     proof settling_later(@keymap(), @decoding(), byte)
     @add(byte)
@@ -170,6 +165,18 @@ export fn Decoder.next(edit self, now_ms: Int) -> Event? {
   }
 
   // **Lone Escape.** It comes when its wait has expired and not before, and is then gone.
+  claim if (old self).is_escape_due(now_ms) {
+    result is some(event)
+      and [event] + @ready.items() == (old self).events_up_to_escape()
+      and @reader.held.is_empty()
+  } by {
+    escape_is_released(old self)
+  }
+
+  claim if old @holds_escape() and not (old self).is_escape_due(now_ms) {
+    result == old @ready.items().first() and @reader.held == old @reader.held and @holds_escape()
+  }
+
   claim if old @reader.holds_lone_escape() and old @ready.is_empty() {
     if (old self).is_escape_due(now_ms) {
       result == escape_key and @is_idle()
@@ -259,8 +266,6 @@ pub proof fn wait_is_exact(decoder: Decoder, now_ms: Int, later_ms: Int) {
   claim (decoder.wait_ms(later_ms) == 0) == (later_ms >= now_ms + decoder.wait_ms(now_ms))
 }
 
-const escape_key: Event = :key(Key { code: :escape })
-
 spec fn Decoder.is_idle(self) -> Bool { @ready.is_empty() and @reader.held.is_empty() }
 
 spec fn Decoder.keymap(self) -> Keymap { @reader.keymap() }
@@ -296,8 +301,26 @@ spec fn Decoder.is_fresh(self) -> Bool {
   @splitter.input.is_empty() and @reader.held.is_empty() and @reader.interpreter.cursor_queries == 0
 }
 
+spec fn Decoder.holds_escape(self) -> Bool {
+  @reader.held.last() == 0x1b and not @reader.is_mid_sequence
+}
+
 spec fn Decoder.is_escape_due(self, now_ms: Int) -> Bool {
-  @reader.holds_lone_escape() and max(now_ms - @last_input_ms, 0) >= @waits.escape_ms
+  @holds_escape() and @waited(now_ms) >= @waits.escape_ms
+}
+
+// The events that would come without the last byte that's held, and then Escape.
+spec fn Decoder.events_up_to_escape(self) -> [Event] {
+  @decoding().reading.without_last(1).flushed(@keymap()).events + [escape_key]
+}
+
+proof fn escape_is_released(decoder: Decoder) {
+  require decoder.holds_escape()
+  claim decoder.decoding().reading.flushed(decoder.keymap()).events == decoder.events_up_to_escape()
+
+  before = decoder.decoding().reading.without_last(1)
+  prove before.holding([0x1b]) == decoder.decoding().reading
+  escape_comes_last(decoder.keymap(), before)
 }
 
 fn Decoder.add(edit self, byte: u8) {

@@ -38,3 +38,54 @@ pub fn splitting_changes_nothing(
   whole.push(input, whole_ms)
   proof_only(has_expired or split.decoding().with_earlier(taken) == whole.decoding())
 }
+
+// **Lone Escape.** An ESC at the end of any read, outside a paste, adds exactly one event to those
+// that would have come without it. That's an Escape, which comes last, once its wait has expired.
+pub fn escape_comes_once(
+  start: Decoder,
+  bytes: [u8],
+  now_ms: Int,
+  later_ms: Int,
+) -> ProofOnly<Bool> {
+  require now_ms <= later_ms
+  claim result
+
+  var without = copy start
+  without.push(bytes, now_ms)
+  if without.is_pasting() { return proof_only(true) }
+  without.finish()
+  spec others = without.ready.items()
+
+  var decoder = copy start
+  input = concat([bytes, [0x1b]])
+  proof escape_is_held(start.keymap(), start.decoding_at(now_ms), input)
+  decoder.push(input, now_ms)
+  prove input[..input.size - 1] == bytes
+  proof escape_is_released(decoder)
+  prove decoder.events_up_to_escape() == others + [escape_key]
+  events = decoder.take_events(later_ms)
+
+  spec left = now_ms + start.waits.escape_ms - later_ms
+  proof_only(
+    if left > 0 {
+      events.is_prefix_of(others) and decoder.wait_ms(later_ms) == left
+    } else {
+      events == others + [escape_key] and decoder.wait_ms(later_ms) == -1
+    }
+  )
+}
+
+// Calls `next` until it has nothing more.
+fn Decoder.take_events(edit self, now_ms: Int) -> List<Event> {
+  spec due = (old self).decoding_at(now_ms)
+  claim @ready.is_empty() and @decoding().with_earlier(result) == due
+  claim @has_settings_of(old self) and (@reader.held.is_empty() or @has_wait_of(old self))
+
+  var events = List<Event>()
+  loop {
+    invariant @decoding_at(now_ms).with_earlier(events) == due
+    invariant @has_settings_of(old self) and (@reader.held.is_empty() or @has_wait_of(old self))
+
+    events.push(@next(now_ms) else return events)
+  }
+}

@@ -15,6 +15,7 @@ pub spec data Decoding {
 
 pub spec fn Decoding.after(self, keymap: Keymap, bytes: [u8]) -> Decoding {
   claim result.input == @input + bytes
+  claim @reading.events.is_prefix_of(result.reading.events)
 
   last = bytes.last() else return self
   @after(keymap, bytes[..bytes.size - 1]).adding(keymap, last).settled(keymap)
@@ -101,4 +102,17 @@ pub proof fn earlier_events_stay(keymap: Keymap, state: Decoding, events: [Event
       == before.adding(keymap, last).with_earlier(events)
     earlier_events_are_ignored(keymap, before.adding(keymap, last).reading, events)
   }
+}
+
+// An ESC outside a paste stays held, and changes nothing before it.
+pub proof fn escape_is_held(keymap: Keymap, state: Decoding, bytes: [u8]) {
+  require bytes.last() == 0x1b, open_paste(state.input + bytes) is none
+
+  spec before = state.after(keymap, bytes[..bytes.size - 1]).reading
+  spec after = state.after(keymap, bytes).reading
+  claim after.held.last() == 0x1b
+  claim after.without_last(1).flushed(keymap) == before.flushed(keymap)
+
+  prove after == before.holding([0x1b]).settled(keymap)
+  begun_stays_held(keymap, before, [0x1b])
 }

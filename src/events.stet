@@ -13,6 +13,8 @@ pub type Event =
   // A whole sequence that has no known meaning or was cut short, or bytes that aren't UTF-8.
   | unknown(List<u8>)
 
+pub const escape_key: Event = :key(Key { code: :escape })
+
 // A proof's lists have no size limit, but an event's do. This changes no list that code can hold.
 pub spec fn in_memory(bytes: [u8]) -> [u8] { bytes[..min(bytes.size, 1 << 48)] }
 

@@ -1,6 +1,6 @@
 // Says what a framed item means.
 
-import ./events { Event, in_memory }
+import ./events { Event, escape_key, in_memory }
 import ./framing { Frame, Shape, escape }
 import ./grammar { first_item }
 import ./keymap { Keymap }
@@ -119,4 +119,11 @@ fn character_key(keymap: Keymap, bytes: [u8]) -> Key? {
   if keymap.look_up(bytes).longest is some((key, size)) and size == bytes.size { return key }
   (character, _) = try bytes.decode_char(0)
   keys.from_character(character)
+}
+
+// No table can take the Escape key.
+pub proof fn escape_is_a_key(keymap: Keymap, queries: Int) {
+  claim first_step(keymap, queries, [0x1b]) == Step { event: escape_key, size: 1, queries }
+
+  prove longest_row(keymap.rows, [0x1b]) == 0
 }

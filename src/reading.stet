@@ -1,8 +1,8 @@
 // Says for the claims what comes of the bytes that aren't pasted. reader.stet is proved to agree.
 
-import ./events { Event }
+import ./events { Event, escape_key }
 import ./grammar { closed_item_stays, first_item, is_begun, item_ends_before }
-import ./interpreter { first_step }
+import ./interpreter { escape_is_a_key, first_step }
 import ./keymap { Keymap }
 import ./rows { longest_row, longest_row_stays, row_ends_before, starts_longer_row }
 
@@ -55,6 +55,7 @@ pub spec fn is_mid_sequence(keymap: Keymap, held: [u8]) -> Bool {
 pub spec fn Reading.settled(self, keymap: Keymap) -> Reading {
   decreases @held.size
   claim result.held.size <= @held.size and result.held == @held[@held.size - result.held.size..]
+  claim @events.is_prefix_of(result.events)
 
   if @can_step(keymap) { @stepped(keymap).settled(keymap) } else { self }
 }
@@ -62,7 +63,7 @@ pub spec fn Reading.settled(self, keymap: Keymap) -> Reading {
 // Reports all that's held.
 pub spec fn Reading.flushed(self, keymap: Keymap) -> Reading {
   decreases @held.size
-  claim result.held.is_empty()
+  claim result.held.is_empty() and @events.is_prefix_of(result.events)
 
   if @held.is_empty() { self } else { @stepped(keymap).flushed(keymap) }
 }
@@ -115,5 +116,19 @@ pub proof fn earlier_events_are_ignored(keymap: Keymap, reading: Reading, events
     prove reading.with_earlier(events).stepped(keymap)
       == reading.stepped(keymap).with_earlier(events)
     earlier_events_are_ignored(keymap, reading.stepped(keymap), events)
+  }
+}
+
+// An ESC that's held last comes out as one Escape, after what would have come without it.
+pub proof fn escape_comes_last(keymap: Keymap, reading: Reading) {
+  decreases reading.held.size
+  claim reading.holding([0x1b]).flushed(keymap).events
+    == reading.flushed(keymap).events + [escape_key]
+
+  if reading.held.is_empty() {
+    escape_is_a_key(keymap, reading.queries)
+  } else {
+    step_before(keymap, reading, [0x1b])
+    escape_comes_last(keymap, reading.stepped(keymap))
   }
 }
