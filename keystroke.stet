@@ -8,7 +8,8 @@ must only panic explicitly
 part laws
 
 import ./src/decoding {
-  Decoding, after_in_two, earlier_events_stay, escape_is_held, settling_later,
+  Decoding, adds_one_event, after_sequence, after_in_two, earlier_events_stay, escape_is_held,
+  settling_later,
 }
 import ./src/events { Event, escape_key, pastes_among }
 import ./src/keymap { BadBinding, Binding, Keymap, rows_of }
@@ -105,6 +106,14 @@ export fn Decoder.push(edit self, bytes: [u8], now_ms: Int) {
     (old self).events_up_to_escape().is_prefix_of(@ready.items())
   } by {
     escape_is_released(old self)
+  }
+
+  // **Next key intact.** A sequence is one event, after what was held, and leaves nothing behind.
+  claim if start.is_plain_sequence(@keymap(), bytes) {
+    adds_one_event(@ready.items(), (old self).decoding().reading.flushed(@keymap()).events, bytes)
+      and @decoding().is_clear()
+  } by {
+    after_sequence(@keymap(), start, bytes)
   }
 
   @expire(now_ms)

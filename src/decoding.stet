@@ -2,10 +2,13 @@
 // can't depend on how the bytes were split among reads. keystroke.stet is proved to agree.
 
 import ./events { Event, in_memory }
-import ./grammar { is_begun }
+import ./grammar { is_begun, is_sequence, sequence_is_one_item }
 import ./keymap { Keymap }
-import ./paste { ended_paste, marker_begun, open_paste }
-import ./reading { Reading, begun_stays_held, earlier_events_are_ignored, settling_early }
+import ./paste { ended_paste, is_start_marker, marker_begun, open_paste, sequence_opens_no_paste }
+import ./reading {
+  Reading, begun_stays_held, earlier_events_are_ignored, sequence_is_one_step, settling_early,
+}
+import ./rows { is_in_table }
 
 pub spec data Decoding {
   // Every byte since the decoder was made or finished.
@@ -57,6 +60,11 @@ pub spec fn Decoding.is_valid(self) -> Bool {
   held.size <= @input.size
     and held == @input[@input.size - held.size..]
     and (held.is_empty() or open_paste(@input) is none)
+}
+
+// Nothing is left over that could join the next byte.
+pub spec fn Decoding.is_clear(self) -> Bool {
+  @reading.held.is_empty() and open_paste(@input) is none and marker_begun(@input) == 0
 }
 
 // The code adds all the bytes of a read before it settles, which comes to the same thing.
@@ -115,4 +123,52 @@ pub proof fn escape_is_held(keymap: Keymap, state: Decoding, bytes: [u8]) {
 
   prove after == before.holding([0x1b]).settled(keymap)
   begun_stays_held(keymap, before, [0x1b])
+}
+
+// Bytes that are outside a paste may as well be held all at once.
+proof fn after_typing(keymap: Keymap, state: Decoding, bytes: [u8]) {
+  require state.is_valid(), not bytes.is_empty()
+  require every size in 0..=bytes.size { open_paste(state.input + bytes[..size]) is none }
+  decreases bytes.size
+  claim state.after(keymap, bytes)
+    == Decoding { input: state.input + bytes, reading: state.reading.holding(bytes) }.settled(
+      keymap
+    )
+
+  earlier = bytes[..bytes.size - 1]
+  if not earlier.is_empty() {
+    after_typing(keymap, state, earlier)
+    before = Decoding { input: state.input + earlier, reading: state.reading.holding(earlier) }
+    settling_later(keymap, before, bytes[bytes.size - 1])
+  }
+}
+
+// True if `bytes` is one sequence that comes outside a paste, doesn't start one, and is in no row.
+pub spec fn Decoding.is_plain_sequence(self, keymap: Keymap, bytes: [u8]) -> Bool {
+  open_paste(@input) is none
+    and is_sequence(bytes)
+    and not is_start_marker(bytes)
+    and not is_in_table(keymap.rows, bytes)
+}
+
+// True if `events` is `before` and then one event, which has all of `bytes` if it's unknown.
+pub spec fn adds_one_event(events: [Event], before: [Event], bytes: [u8]) -> Bool {
+  events.size == before.size + 1 and before.is_prefix_of(events) and match events[before.size] {
+    :unknown(reported) => reported == in_memory(bytes)
+    :paste(_) => false
+    :key(_) | :mouse(_) | :reply(_) => true
+  }
+}
+
+pub proof fn after_sequence(keymap: Keymap, state: Decoding, bytes: [u8]) {
+  require state.is_valid(), state.is_plain_sequence(keymap, bytes)
+
+  spec after = state.after(keymap, bytes)
+  claim adds_one_event(after.reading.events, state.reading.flushed(keymap).events, bytes)
+  claim after.is_clear()
+
+  sequence_opens_no_paste(state.input, bytes)
+  sequence_is_one_item(bytes)
+  after_typing(keymap, state, bytes)
+  sequence_is_one_step(keymap, state.reading, bytes)
 }

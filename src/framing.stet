@@ -1,7 +1,7 @@
 // Finds where each character or escape sequence ends. It goes by shape alone, so that a sequence
 // which means nothing to us still ends in the right place.
 
-import ./grammar { Item, can_skip, first_item }
+import ./grammar { Item, can_skip, first_item, is_control_sequence, is_string_up_to }
 
 pub const escape: u8 = 0x1b
 pub const bell: u8 = 0x07
@@ -72,25 +72,6 @@ pub fn frame(bytes: [u8], scanned: Int = 0) -> Frame {
     framing.escape => Frame { shape: :character, size: 1 }
     else => frame_escaped(bytes)
   }
-}
-
-// True if the first `size` bytes are a CSI sequence by ECMA-48, and not one of the three kinds that
-// terminals end elsewhere.
-spec fn is_control_sequence(bytes: [u8], size: Int) -> Bool {
-  3 <= size <= bytes.size
-    and bytes[0] == 0x1b
-    and bytes[1] == '['
-    and every at in 2..size - 1 { 0x20 <= bytes[at] <= 0x3f }
-    and 0x40 <= bytes[size - 1] <= 0x7e
-    and bytes[2..] is not ['M' | '[', ..] | ['0'..='9', '$', ..] | ['0'..='9', '0'..='9', '$', ..]
-}
-
-// True if the first `end` bytes are the opening and the text of a control string.
-spec fn is_string_up_to(bytes: [u8], end: Int) -> Bool {
-  2 <= end <= bytes.size
-    and bytes[0] == 0x1b
-    and bytes[1] is ']' | 'P' | '_' | '^' | 'X'
-    and every at in 2..end { bytes[at] >= 0x20 or 0x08 <= bytes[at] <= 0x0d }
 }
 
 fn frame_character(bytes: [u8]) -> Frame {

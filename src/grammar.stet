@@ -111,6 +111,52 @@ pub spec fn can_skip(bytes: [u8], size: Int) -> Bool {
       or every at in 2..size { is_body(bytes[1], bytes[at]) })
 }
 
+// True if the first `size` bytes are a CSI sequence by ECMA-48, and not one of the three kinds that
+// terminals end elsewhere.
+pub spec fn is_control_sequence(bytes: [u8], size: Int) -> Bool {
+  3 <= size <= bytes.size
+    and bytes[0] == 0x1b
+    and bytes[1] == '['
+    and every at in 2..size - 1 { 0x20 <= bytes[at] <= 0x3f }
+    and 0x40 <= bytes[size - 1] <= 0x7e
+    and bytes[2..] is not ['M' | '[', ..] | ['0'..='9', '$', ..] | ['0'..='9', '0'..='9', '$', ..]
+}
+
+// True if the first `end` bytes are the opening and the text of a control string.
+pub spec fn is_string_up_to(bytes: [u8], end: Int) -> Bool {
+  2 <= end <= bytes.size
+    and bytes[0] == 0x1b
+    and bytes[1] is ']' | 'P' | '_' | '^' | 'X'
+    and every at in 2..end { bytes[at] >= 0x20 or 0x08 <= bytes[at] <= 0x0d }
+}
+
+// True if `bytes` is exactly one well-formed sequence, of any kind. This is written from ECMA-48
+// and the terminals' manuals, and not from `first_item`.
+pub spec fn is_sequence(bytes: [u8]) -> Bool {
+  size = bytes.size
+  is_control_sequence(bytes, size)
+    or is_single_shift(bytes)
+    or is_string_up_to(bytes, size - 1) and bytes[size - 1] == 0x07
+    or is_string_up_to(bytes, size - 2) and bytes[size - 2] == 0x1b and bytes[size - 1] == '\\'
+    or bytes is [0x1b, '[', 'M', 0 | 0x20..=0xff, 0 | 0x20..=0xff, 0 | 0x20..=0xff]
+    or bytes is [0x1b, '[', '[', 'A'..='E']
+    or bytes is [0x1b, '[', '0'..='9', '$'] | [0x1b, '[', '0'..='9', '0'..='9', '$']
+}
+
+spec fn is_single_shift(bytes: [u8]) -> Bool {
+  bytes is [0x1b, 'O', _, ..]
+    and every at in 2..bytes.size - 1 { bytes[at] is '0'..='9' | ';' }
+    and 0x40 <= bytes[bytes.size - 1] <= 0x7e
+}
+
+// A sequence is one item, which is open until its last byte.
+pub proof fn sequence_is_one_item(bytes: [u8]) {
+  require is_sequence(bytes)
+  claim starts_anew(bytes) and bytes.size >= 3
+  claim first_item(bytes).size == bytes.size and not first_item(bytes).is_open
+  claim is_begun(bytes[..bytes.size - 1])
+}
+
 // An item that isn't open is the same whatever comes after it.
 pub proof fn closed_item_stays(bytes: [u8], more: [u8]) {
   require not bytes.is_empty(), not first_item(bytes).is_open

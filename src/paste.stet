@@ -2,6 +2,7 @@
 // knows nothing of time or of the table, so neither can make it miss a marker.
 
 import ./framing { escape }
+import ./grammar { is_sequence }
 
 pub const marker_size = 6
 pub const start_marker: [u8; marker_size] = [escape, '[', '2', '0', '0', '~']
@@ -64,6 +65,28 @@ spec fn ends_in_marker(bytes: [u8], digit: u8, size: Int) -> Bool {
     and (size < 4 or bytes[at + 3] == '0')
     and (size < 5 or bytes[at + 4] == digit)
     and (size < 6 or bytes[at + 5] == '~')
+}
+
+pub spec fn is_start_marker(bytes: [u8]) -> Bool { bytes is [0x1b, '[', '2', '0', '0', '~'] }
+
+// No other sequence starts a paste, or leaves a marker begun.
+pub proof fn sequence_opens_no_paste(input: [u8], bytes: [u8]) {
+  require open_paste(input) is none, is_sequence(bytes), not is_start_marker(bytes)
+  claim every size in 0..=bytes.size { open_paste(input + bytes[..size]) is none }
+  claim marker_begun(input + bytes) == 0
+
+  prove every size in 1..=bytes.size { not ends_in_marker(input + bytes[..size], '0', 6) }
+
+  stays_outside(input, bytes)
+}
+
+proof fn stays_outside(input: [u8], bytes: [u8]) {
+  require open_paste(input) is none
+  require every size in 1..=bytes.size { not ends_in_marker(input + bytes[..size], '0', 6) }
+  decreases bytes.size
+  claim every size in 0..=bytes.size { open_paste(input + bytes[..size]) is none }
+
+  if not bytes.is_empty() { stays_outside(input, bytes[..bytes.size - 1]) }
 }
 
 pub type Splitter {

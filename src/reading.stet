@@ -1,10 +1,14 @@
 // Says for the claims what comes of the bytes that aren't pasted. reader.stet is proved to agree.
 
 import ./events { Event, escape_key }
-import ./grammar { closed_item_stays, first_item, is_begun, item_ends_before }
+import ./grammar {
+  closed_item_stays, first_item, is_begun, is_sequence, item_ends_before, sequence_is_one_item,
+}
 import ./interpreter { escape_is_a_key, first_step }
 import ./keymap { Keymap }
-import ./rows { longest_row, longest_row_stays, row_ends_before, starts_longer_row }
+import ./rows {
+  is_in_table, longest_row, longest_row_stays, row_ends_before, row_stops_short, starts_longer_row,
+}
 
 pub spec data Reading {
   // The events that are ready.
@@ -130,5 +134,27 @@ pub proof fn escape_comes_last(keymap: Keymap, reading: Reading) {
   } else {
     step_before(keymap, reading, [0x1b])
     escape_comes_last(keymap, reading.stepped(keymap))
+  }
+}
+
+// A sequence releases all that was held, and is then one event, unless the table knows it.
+pub proof fn sequence_is_one_step(keymap: Keymap, reading: Reading, bytes: [u8]) {
+  require is_sequence(bytes), not is_in_table(keymap.rows, bytes)
+  decreases reading.held.size
+
+  spec before = reading.flushed(keymap)
+  spec step = first_step(keymap, before.queries, bytes)
+  claim reading.holding(bytes).settled(keymap)
+    == Reading { events: before.events + [step.event], held: [], queries: step.queries }
+
+  sequence_is_one_item(bytes)
+  row_stops_short(keymap.rows, reading.held, bytes)
+  if reading.held.is_empty() {
+    prove reading.holding(bytes).held == bytes and step.size == bytes.size
+  } else {
+    item_ends_before(reading.held, bytes)
+    row_ends_before(keymap.rows, reading.held, bytes[..bytes.size - 1])
+    prove reading.holding(bytes).stepped(keymap) == reading.stepped(keymap).holding(bytes)
+    sequence_is_one_step(keymap, reading.stepped(keymap), bytes)
   }
 }

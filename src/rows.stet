@@ -45,6 +45,13 @@ pub spec fn starts_longer_row(rows: [Row], bytes: [u8]) -> Bool {
   }
 }
 
+// True if a row has all of `bytes` in it.
+pub spec fn is_in_table(rows: [Row], bytes: [u8]) -> Bool {
+  any row in rows {
+    any at in 0..row.bytes.size { appears_at(row.bytes, bytes, at) }
+  }
+}
+
 // Input that starts no longer row matches the same one, whatever comes after it.
 pub proof fn longest_row_stays(rows: [Row], bytes: [u8], more: [u8]) {
   require not starts_longer_row(rows, bytes)
@@ -68,7 +75,20 @@ pub proof fn row_ends_before(rows: [Row], bytes: [u8], next: [u8]) {
   longest_row_within(rows, bytes + next, bytes.size)
 }
 
-pub proof fn longest_row_within(rows: [Row], bytes: [u8], size: Int) {
+// No row reaches to the end of bytes that aren't in the table.
+pub proof fn row_stops_short(rows: [Row], before: [u8], bytes: [u8]) {
+  require not bytes.is_empty(), not is_in_table(rows, bytes)
+  claim not starts_longer_row(rows, before + bytes)
+  claim longest_row(rows, before + bytes) == longest_row(rows, before + bytes[..bytes.size - 1])
+
+  prove every row in rows {
+    if (before + bytes).is_prefix_of(row.bytes) { appears_at(row.bytes, bytes, before.size) }
+  }
+
+  prove (before + bytes)[..before.size + bytes.size - 1] == before + bytes[..bytes.size - 1]
+}
+
+proof fn longest_row_within(rows: [Row], bytes: [u8], size: Int) {
   require longest_row(rows, bytes) <= size <= bytes.size
   decreases bytes.size
   claim longest_row(rows, bytes[..size]) == longest_row(rows, bytes)
