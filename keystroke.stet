@@ -8,11 +8,12 @@ must only panic explicitly
 part laws
 
 import ./src/decoding {
-  Decoding, adds_one_event, after_sequence, after_in_two, earlier_events_stay, escape_is_held,
-  settling_later,
+  Decoding, adds_one_event, after_character, clear_is_like_new, events_anew, is_plain_character,
+  after_sequence, after_in_two, earlier_events_stay, escape_is_held, settling_later,
 }
 import ./src/events { Event, escape_key, pastes_among }
 import ./src/keymap { BadBinding, Binding, Keymap, rows_of }
+import ./src/keys { Key }
 import ./src/paste { Splitter, ended_paste, ended_pastes, marker_begun, open_paste, outside_pastes }
 import ./src/reader { Reader }
 import ./src/reading { Reading, escape_comes_last, is_mid_sequence }
@@ -114,6 +115,13 @@ export fn Decoder.push(edit self, bytes: [u8], now_ms: Int) {
       and @decoding().is_clear()
   } by {
     after_sequence(@keymap(), start, bytes)
+  }
+
+  // Then the next bytes are read just as a new decoder would read them.
+  claim if start.is_clear() {
+    @ready.items() == start.reading.events + events_anew(@keymap(), start.reading.queries, bytes)
+  } by {
+    clear_is_like_new(@keymap(), start, bytes)
   }
 
   @expire(now_ms)

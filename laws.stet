@@ -89,3 +89,41 @@ fn Decoder.take_events(edit self, now_ms: Int) -> List<Event> {
     events.push(@next(now_ms) else return events)
   }
 }
+
+// **Next key intact.** Whatever a read has before a sequence, the events are those that would have
+// come of that alone, then one for the sequence, and then the character that's typed after it.
+pub fn next_key_is_intact(
+  start: Decoder,
+  before: [u8],
+  sequence: [u8],
+  typed: u8,
+  now_ms: Int,
+) -> ProofOnly<Bool> {
+  claim result
+
+  var without = copy start
+  without.push(before, now_ms)
+  spec keymap = start.keymap()
+  spec middle = without.decoding()
+  spec applies = middle.is_plain_sequence(keymap, sequence) and is_plain_character(keymap, typed)
+  without.finish()
+
+  var decoder = copy start
+  decoder.push(concat([before, sequence, [typed]]), now_ms)
+  spec events = decoder.ready.items()
+  proof if applies {
+    after_in_two(keymap, start.decoding_at(now_ms), before + sequence, [typed])
+    after_in_two(keymap, start.decoding_at(now_ms), before, sequence)
+    after_sequence(keymap, middle, sequence)
+    after_character(keymap, middle.after(keymap, sequence), typed)
+  }
+
+  proof_only(
+    if applies {
+      events.last() == :key(Key { code: :character(Char(typed)) })
+        and adds_one_event(events[..events.size - 1], without.ready.items(), sequence)
+    } else {
+      true
+    }
+  )
+}

@@ -3,12 +3,17 @@
 
 import ./events { Event, in_memory }
 import ./grammar { is_begun, is_sequence, sequence_is_one_item }
+import ./interpreter { character_is_a_key }
 import ./keymap { Keymap }
-import ./paste { ended_paste, is_start_marker, marker_begun, open_paste, sequence_opens_no_paste }
+import ./keys { Key }
+import ./paste {
+  ended_paste, is_start_marker, marker_begun, markers_start_afresh, open_paste,
+  sequence_opens_no_paste,
+}
 import ./reading {
   Reading, begun_stays_held, earlier_events_are_ignored, sequence_is_one_step, settling_early,
 }
-import ./rows { is_in_table }
+import ./rows { is_in_table, longest_row, starts_row }
 
 pub spec data Decoding {
   // Every byte since the decoder was made or finished.
@@ -171,4 +176,54 @@ pub proof fn after_sequence(keymap: Keymap, state: Decoding, bytes: [u8]) {
   sequence_is_one_item(bytes)
   after_typing(keymap, state, bytes)
   sequence_is_one_step(keymap, state.reading, bytes)
+}
+
+// True if `byte` is a printable ASCII character that starts no row.
+pub spec fn is_plain_character(keymap: Keymap, byte: u8) -> Bool {
+  0x20 <= byte <= 0x7e and not starts_row(keymap.rows, [byte])
+}
+
+pub proof fn after_character(keymap: Keymap, state: Decoding, byte: u8) {
+  require state.is_clear(), is_plain_character(keymap, byte)
+
+  spec after = state.after(keymap, [byte])
+  claim after.reading.events == state.reading.events + [:key(Key { code: :character(Char(byte)) })]
+  claim after.is_clear()
+
+  prove longest_row(keymap.rows, [byte]) == 0
+  character_is_a_key(keymap, state.reading.queries, byte)
+  prove state.reading.holding([byte]).held == [byte]
+}
+
+// The events that a new decoder gives for `bytes`, if that many answers are due.
+pub spec fn events_anew(keymap: Keymap, queries: Int, bytes: [u8]) -> [Event] {
+  Decoding { input: [], reading: Reading { events: [], held: [], queries } }.after(
+    keymap, bytes,
+  ).reading.events
+}
+
+// Once nothing is left over, what came before makes no difference.
+pub proof fn clear_is_like_new(keymap: Keymap, state: Decoding, bytes: [u8]) {
+  require state.is_clear()
+  claim state.after(keymap, bytes).reading.events
+    == state.reading.events + events_anew(keymap, state.reading.queries, bytes)
+
+  anew = Decoding { input: [], reading: Reading { ..state.reading, events: [] } }
+  earlier_input_is_ignored(keymap, state, bytes)
+  earlier_events_stay(keymap, anew, state.reading.events, bytes)
+  prove anew.with_earlier(state.reading.events) == Decoding { ..state, input: [] }
+}
+
+proof fn earlier_input_is_ignored(keymap: Keymap, state: Decoding, bytes: [u8]) {
+  require state.is_clear()
+  decreases bytes.size
+  claim state.after(keymap, bytes).reading
+    == Decoding { ..state, input: [] }.after(keymap, bytes).reading
+
+  if not bytes.is_empty() {
+    earlier = bytes[..bytes.size - 1]
+    earlier_input_is_ignored(keymap, state, earlier)
+    markers_start_afresh(state.input, earlier)
+    markers_start_afresh(state.input, bytes)
+  }
 }

@@ -127,3 +127,9 @@ pub proof fn escape_is_a_key(keymap: Keymap, queries: Int) {
 
   prove longest_row(keymap.rows, [0x1b]) == 0
 }
+
+pub proof fn character_is_a_key(keymap: Keymap, queries: Int, byte: u8) {
+  require 0x20 <= byte <= 0x7e, longest_row(keymap.rows, [byte]) == 0
+  claim first_step(keymap, queries, [byte])
+    == Step { event: :key(Key { code: :character(Char(byte)) }), size: 1, queries }
+}

@@ -80,6 +80,15 @@ pub proof fn sequence_opens_no_paste(input: [u8], bytes: [u8]) {
   stays_outside(input, bytes)
 }
 
+pub proof fn markers_start_afresh(input: [u8], bytes: [u8]) {
+  require open_paste(input) is none, marker_begun(input) == 0
+  decreases bytes.size
+  claim open_paste(input + bytes) == open_paste(bytes)
+  claim marker_begun(input + bytes) == marker_begun(bytes)
+
+  if not bytes.is_empty() { markers_start_afresh(input, bytes[..bytes.size - 1]) }
+}
+
 proof fn stays_outside(input: [u8], bytes: [u8]) {
   require open_paste(input) is none
   require every size in 1..=bytes.size { not ends_in_marker(input + bytes[..size], '0', 6) }
