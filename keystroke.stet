@@ -8,13 +8,17 @@ must only panic explicitly
 part laws
 
 import ./src/decoding {
-  Decoding, adds_one_event, after_character, clear_is_like_new, events_anew, is_plain_character,
-  after_sequence, after_in_two, earlier_events_stay, escape_is_held, settling_later,
+  Decoding, adds_one_event, after_character, after_paste_ends, after_paste_opens, after_pasting,
+  after_start_marker, clear_is_like_new, events_anew, is_plain_character, after_sequence,
+  after_in_two, earlier_events_stay, escape_is_held, settling_later,
 }
 import ./src/events { Event, escape_key, pastes_among }
 import ./src/keymap { BadBinding, Binding, Keymap, rows_of }
 import ./src/keys { Key }
-import ./src/paste { Splitter, ended_paste, ended_pastes, marker_begun, open_paste, outside_pastes }
+import ./src/paste {
+  Splitter, ended_paste, ended_pastes, has_end_marker, is_start_marker, marker_begun,
+  marker_ends_paste, marker_opens_paste, open_paste, outside_pastes, stays_in_paste,
+}
 import ./src/reader { Reader }
 import ./src/reading { Reading, escape_comes_last, is_mid_sequence }
 import ./src/rows { is_refused }
@@ -86,10 +90,26 @@ export fn Decoder.push(edit self, bytes: [u8], now_ms: Int) {
     == pastes_among(old @ready.items()) + ended_pastes(old @splitter.input, bytes)
 
   // **No commands from a paste.** Until one ends, nothing at all is reported.
-  claim if every size in 0..=bytes.size {
-    open_paste(old @splitter.input + bytes[..size]) is not none
-  } {
-    @ready.items() == old @ready.items()
+  claim if stays_in_paste(old @splitter.input, bytes) { @ready.items() == old @ready.items() } by {
+    after_pasting(@keymap(), start, bytes)
+  }
+
+  // If this push leaves one open, its only events are those of the bytes before that paste's text.
+  claim every at in 0..=bytes.size {
+    if stays_in_paste(start.input + bytes[..at], bytes[at..]) {
+      @ready.items() == start.after(@keymap(), bytes[..at]).reading.events
+    }
+  } by {
+    after_paste_opens(@keymap(), start, bytes, at)
+  }
+
+  // If it ends one, they're the paste, and those that a new decoder gives for the bytes after it.
+  claim every end in 0..bytes.size {
+    if start.paste_and_rest(@keymap(), bytes, end) is some(events) {
+      @ready.items() == old @ready.items() + events
+    }
+  } by {
+    after_paste_ends(@keymap(), start, bytes, end)
   }
 
   // **Lone Escape.** An ESC that ends a read is held for Escape's wait, whatever came before it.
@@ -137,12 +157,6 @@ export fn Decoder.push(edit self, bytes: [u8], now_ms: Int) {
     }
 
     invariant @splitter.input == old @splitter.input + bytes[..at]
-    invariant if every size in 0..=bytes.size {
-      open_paste(old @splitter.input + bytes[..size]) is not none
-    } {
-      @ready.items() == old @ready.items() and @splitter.is_pasting
-    }
-
     invariant pastes_among(@ready.items())
       == pastes_among(old @ready.items()) + ended_pastes(old @splitter.input, bytes[..at])
 

@@ -127,3 +127,40 @@ pub fn next_key_is_intact(
     }
   )
 }
+
+// **No commands from a paste.** A read with a paste in it gives the events of the bytes before it,
+// the paste, and the events of the bytes after it. So only that one event depends on its text.
+pub fn paste_is_only_a_paste(
+  start: Decoder,
+  before: [u8],
+  text: [u8],
+  after: [u8],
+  now_ms: Int,
+) -> ProofOnly<Bool> {
+  claim result
+
+  var without = copy start
+  without.push(before, now_ms)
+  spec keymap = start.keymap()
+  spec middle = without.decoding()
+  spec applies = not without.is_pasting() and not has_end_marker(text)
+  without.finish()
+
+  var decoder = copy start
+  opening: [u8; 6] = [0x1b, '[', '2', '0', '0', '~']
+  rest = concat([text, [0x1b, '[', '2', '0', '1', '~'], after])
+  decoder.push(concat([before, opening, rest]), now_ms)
+  proof if applies {
+    after_in_two(keymap, start.decoding_at(now_ms), before + opening, rest)
+    after_in_two(keymap, start.decoding_at(now_ms), before, opening)
+    after_start_marker(keymap, middle, opening)
+    marker_opens_paste(middle.input, opening)
+    marker_ends_paste(middle.input + opening, text)
+    prove rest[..text.size + 5] == text + [0x1b, '[', '2', '0', '1']
+    prove rest[text.size + 5] == '~' and rest[text.size + 6..] == after
+    after_paste_ends(keymap, middle.after(keymap, opening), rest, text.size + 5)
+  }
+
+  spec later = events_anew(keymap, middle.reading.flushed(keymap).queries, after)
+  proof_only(not applies or decoder.ready.items() == without.ready.items() + [:paste(text)] + later)
+}

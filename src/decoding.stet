@@ -7,8 +7,8 @@ import ./interpreter { character_is_a_key }
 import ./keymap { Keymap }
 import ./keys { Key }
 import ./paste {
-  ended_paste, is_start_marker, marker_begun, markers_start_afresh, open_paste,
-  sequence_opens_no_paste,
+  ended_paste, is_start_marker, marker_begun, marker_opens_paste, stays_in_paste,
+  markers_start_afresh, open_paste, sequence_opens_no_paste,
 }
 import ./reading {
   Reading, begun_stays_held, earlier_events_are_ignored, sequence_is_one_step, settling_early,
@@ -23,6 +23,7 @@ pub spec data Decoding {
 
 pub spec fn Decoding.after(self, keymap: Keymap, bytes: [u8]) -> Decoding {
   claim result.input == @input + bytes
+  claim if @is_valid() { result.is_valid() }
   claim @reading.events.is_prefix_of(result.reading.events)
 
   last = bytes.last() else return self
@@ -226,4 +227,65 @@ proof fn earlier_input_is_ignored(keymap: Keymap, state: Decoding, bytes: [u8]) 
     markers_start_afresh(state.input, earlier)
     markers_start_afresh(state.input, bytes)
   }
+}
+
+// A start marker releases what was held, and adds no event of its own.
+pub proof fn after_start_marker(keymap: Keymap, state: Decoding, marker: [u8]) {
+  require state.is_valid(), open_paste(state.input) is none, is_start_marker(marker)
+  claim state.after(keymap, marker).reading == state.reading.flushed(keymap)
+
+  marker_opens_paste(state.input, marker)
+  after_typing(keymap, state, marker[..5])
+  prove is_begun(marker[..5])
+  begun_stays_held(keymap, state.reading, marker[..5])
+  prove state.after(keymap, marker[..5]).reading
+    == state.reading.holding(marker[..5]).settled(keymap)
+  prove state.input + marker[..5] + [marker[5]] == state.input + marker
+}
+
+pub proof fn after_pasting(keymap: Keymap, state: Decoding, bytes: [u8]) {
+  require state.reading.held.is_empty(), stays_in_paste(state.input, bytes)
+  decreases bytes.size
+  claim state.after(keymap, bytes).reading == state.reading
+
+  if bytes.last() is some(last) {
+    earlier = bytes[..bytes.size - 1]
+    after_pasting(keymap, state, earlier)
+    prove state.input + earlier + [last] == state.input + bytes[..bytes.size]
+  }
+}
+
+// The events from the rest of a paste, whose last byte is at `end`, and from the bytes after it.
+pub spec fn Decoding.paste_and_rest(self, keymap: Keymap, bytes: [u8], end: Int) -> [Event]? {
+  require 0 <= end < bytes.size
+
+  if not stays_in_paste(@input, bytes[..end]) { return none }
+  text = try ended_paste(@input + bytes[..end], bytes[end])
+  [:paste(in_memory(text))] + events_anew(keymap, @reading.queries, bytes[end + 1..])
+}
+
+pub proof fn after_paste_ends(keymap: Keymap, state: Decoding, bytes: [u8], end: Int) {
+  require state.reading.held.is_empty(), 0 <= end < bytes.size
+  claim if state.paste_and_rest(keymap, bytes, end) is some(events) {
+    state.after(keymap, bytes).reading.events == state.reading.events + events
+  }
+
+  if state.paste_and_rest(keymap, bytes, end) is not none {
+    after_pasting(keymap, state, bytes[..end])
+    prove bytes[..end + 1][..end] == bytes[..end]
+    prove state.after(keymap, bytes[..end + 1]).is_clear()
+    clear_is_like_new(keymap, state.after(keymap, bytes[..end + 1]), bytes[end + 1..])
+    after_in_two(keymap, state, bytes[..end + 1], bytes[end + 1..])
+  }
+}
+
+pub proof fn after_paste_opens(keymap: Keymap, state: Decoding, bytes: [u8], at: Int) {
+  require state.is_valid(), 0 <= at <= bytes.size
+  require stays_in_paste(state.input + bytes[..at], bytes[at..])
+  claim state.after(keymap, bytes).reading == state.after(keymap, bytes[..at]).reading
+
+  prove open_paste(state.input + bytes[..at] + bytes[at..][..0]) is not none
+
+  after_pasting(keymap, state.after(keymap, bytes[..at]), bytes[at..])
+  after_in_two(keymap, state, bytes[..at], bytes[at..])
 }

@@ -45,6 +45,19 @@ pub spec fn has_start_marker(bytes: [u8]) -> Bool {
   any end in 0..=bytes.size { ends_in_marker(bytes[..end], '0', 6) }
 }
 
+pub spec fn has_end_marker(bytes: [u8]) -> Bool {
+  any end in 0..=bytes.size { ends_in_marker(bytes[..end], '1', 6) }
+}
+
+// True if a paste is open after `input`, and `bytes` doesn't end it.
+pub spec fn stays_in_paste(input: [u8], bytes: [u8]) -> Bool {
+  claim if result { open_paste(input) is not none }
+
+  prove input + bytes[..0] == input
+
+  every size in 0..=bytes.size { open_paste(input + bytes[..size]) is not none }
+}
+
 // How many bytes of an unfinished start marker `input` ends with.
 pub spec fn marker_begun(input: [u8]) -> Int {
   if ends_in_marker(input, '0', 5) { return 5 }
@@ -87,6 +100,40 @@ pub proof fn markers_start_afresh(input: [u8], bytes: [u8]) {
   claim marker_begun(input + bytes) == marker_begun(bytes)
 
   if not bytes.is_empty() { markers_start_afresh(input, bytes[..bytes.size - 1]) }
+}
+
+pub proof fn marker_opens_paste(input: [u8], marker: [u8]) {
+  require open_paste(input) is none, is_start_marker(marker)
+  claim every size in 0..=5 { open_paste(input + marker[..5][..size]) is none }
+  claim open_paste(input + marker) is some([])
+
+  stays_outside(input, marker[..5])
+  prove (input + marker)[..input.size + 5] == input + marker[..5][..5]
+}
+
+proof fn paste_takes_text(input: [u8], text: [u8]) {
+  require open_paste(input) is some([]), not has_end_marker(text)
+  decreases text.size
+  claim stays_in_paste(input, text) and open_paste(input + text) == text
+
+  if not text.is_empty() {
+    prove not ends_in_marker(text[..text.size], '1', 6)
+    paste_takes_text(input, text[..text.size - 1])
+  }
+}
+
+// A paste ends at the first end marker, even if its text ends with a beginning of one.
+pub proof fn marker_ends_paste(input: [u8], text: [u8]) {
+  require open_paste(input) is some([]), not has_end_marker(text)
+
+  spec most = text + [0x1b, '[', '2', '0', '1']
+  claim stays_in_paste(input, most) and ended_paste(input + most, '~') == text
+
+  prove every end in 0..=most.size { not ends_in_marker(most[..end], '1', 6) } by {
+    prove end > text.size or most[..end] == text[..end]
+  }
+
+  paste_takes_text(input, most)
 }
 
 proof fn stays_outside(input: [u8], bytes: [u8]) {
