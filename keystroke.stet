@@ -350,7 +350,6 @@ proof fn escape_is_released(decoder: Decoder) {
   claim decoder.decoding().reading.flushed(decoder.keymap()).events == decoder.events_up_to_escape()
 
   before = decoder.decoding().reading.without_last(1)
-  prove before.holding([0x1b]) == decoder.decoding().reading
   escape_comes_last(decoder.keymap(), before)
 }
 

@@ -17,7 +17,6 @@ pub fn splitting_changes_nothing(
   var split = copy start, input = List<u8>(), taken = List<Event>()
   spec var has_expired = start.is_due(whole_ms)
   for (call, now_ms) in calls {
-    invariant split.has_settings_of(start)
     invariant has_expired
       or not start.is_due(whole_ms)
         and split.decoding().with_earlier(taken) == start.decoding().after(start.keymap(), input)
@@ -60,9 +59,7 @@ pub fn escape_comes_once(
   input = concat([bytes, [0x1b]])
   proof escape_is_held(start.keymap(), start.decoding_at(now_ms), input)
   decoder.push(input, now_ms)
-  prove input[..input.size - 1] == bytes
   proof escape_is_released(decoder)
-  prove decoder.events_up_to_escape() == others + [escape_key]
   events = decoder.take_events(later_ms)
 
   spec left = now_ms + start.waits.escape_ms - later_ms

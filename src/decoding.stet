@@ -84,12 +84,9 @@ pub proof fn settling_later(keymap: Keymap, state: Decoding, byte: u8) {
   if open_paste(state.input) is none and reading.held.size >= begun {
     if begun > 0 {
       marker = reading.held[reading.held.size - begun..]
-      prove is_begun(marker)
-      prove reading.without_last(begun).holding(marker) == reading
       begun_stays_held(keymap, reading.without_last(begun), marker)
     }
 
-    prove marker_begun(state.input + [byte]) <= begun + 1
     settling_early(keymap, reading, [byte])
   }
 }
@@ -191,7 +188,6 @@ pub proof fn after_character(keymap: Keymap, state: Decoding, byte: u8) {
   claim after.reading.events == state.reading.events + [:key(Key { code: :character(Char(byte)) })]
   claim after.is_clear()
 
-  prove longest_row(keymap.rows, [byte]) == 0
   character_is_a_key(keymap, state.reading.queries, byte)
   prove state.reading.holding([byte]).held == [byte]
 }
@@ -212,7 +208,6 @@ pub proof fn clear_is_like_new(keymap: Keymap, state: Decoding, bytes: [u8]) {
   anew = Decoding { input: [], reading: Reading { ..state.reading, events: [] } }
   earlier_input_is_ignored(keymap, state, bytes)
   earlier_events_stay(keymap, anew, state.reading.events, bytes)
-  prove anew.with_earlier(state.reading.events) == Decoding { ..state, input: [] }
 }
 
 proof fn earlier_input_is_ignored(keymap: Keymap, state: Decoding, bytes: [u8]) {
@@ -283,8 +278,6 @@ pub proof fn after_paste_opens(keymap: Keymap, state: Decoding, bytes: [u8], at:
   require state.is_valid(), 0 <= at <= bytes.size
   require stays_in_paste(state.input + bytes[..at], bytes[at..])
   claim state.after(keymap, bytes).reading == state.after(keymap, bytes[..at]).reading
-
-  prove open_paste(state.input + bytes[..at] + bytes[at..][..0]) is not none
 
   after_pasting(keymap, state.after(keymap, bytes[..at]), bytes[at..])
   after_in_two(keymap, state, bytes[..at], bytes[at..])

@@ -124,8 +124,6 @@ fn character_key(keymap: Keymap, bytes: [u8]) -> Key? {
 // No table can take the Escape key.
 pub proof fn escape_is_a_key(keymap: Keymap, queries: Int) {
   claim first_step(keymap, queries, [0x1b]) == Step { event: escape_key, size: 1, queries }
-
-  prove longest_row(keymap.rows, [0x1b]) == 0
 }
 
 pub proof fn character_is_a_key(keymap: Keymap, queries: Int, byte: u8) {

@@ -90,8 +90,6 @@ pub fn Keymap.new(bindings: [Binding]) -> Keymap fails BadBinding {
 
   var keymap = Keymap {}
   for index, binding in bindings {
-    invariant keymap.rows == rows_of(bindings[..index])
-
     if find_flaw(binding.bytes) is some(flaw) { fail BadBinding { index, flaw } }
     keymap.add(binding)
   }

@@ -88,8 +88,6 @@ pub proof fn sequence_opens_no_paste(input: [u8], bytes: [u8]) {
   claim every size in 0..=bytes.size { open_paste(input + bytes[..size]) is none }
   claim marker_begun(input + bytes) == 0
 
-  prove every size in 1..=bytes.size { not ends_in_marker(input + bytes[..size], '0', 6) }
-
   stays_outside(input, bytes)
 }
 
@@ -108,7 +106,6 @@ pub proof fn marker_opens_paste(input: [u8], marker: [u8]) {
   claim open_paste(input + marker) is some([])
 
   stays_outside(input, marker[..5])
-  prove (input + marker)[..input.size + 5] == input + marker[..5][..5]
 }
 
 proof fn paste_takes_text(input: [u8], text: [u8]) {
@@ -116,10 +113,7 @@ proof fn paste_takes_text(input: [u8], text: [u8]) {
   decreases text.size
   claim stays_in_paste(input, text) and open_paste(input + text) == text
 
-  if not text.is_empty() {
-    prove not ends_in_marker(text[..text.size], '1', 6)
-    paste_takes_text(input, text[..text.size - 1])
-  }
+  if not text.is_empty() { paste_takes_text(input, text[..text.size - 1]) }
 }
 
 // A paste ends at the first end marker, even if its text ends with a beginning of one.
@@ -128,10 +122,6 @@ pub proof fn marker_ends_paste(input: [u8], text: [u8]) {
 
   spec most = text + [0x1b, '[', '2', '0', '1']
   claim stays_in_paste(input, most) and ended_paste(input + most, '~') == text
-
-  prove every end in 0..=most.size { not ends_in_marker(most[..end], '1', 6) } by {
-    prove end > text.size or most[..end] == text[..end]
-  }
 
   paste_takes_text(input, most)
 }

@@ -65,7 +65,6 @@ pub fn Reader.read_complete(edit self, edit events: Deque<Event>) {
   var at = 0
   while at < @held.size {
     invariant identical(@keymap(), old @keymap())
-    invariant 0 <= at <= @held.size
     invariant Reading { ..@reading(events.items()), held: @held[at..] }.settled(@keymap())
       == settled
 

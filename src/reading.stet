@@ -149,9 +149,7 @@ pub proof fn sequence_is_one_step(keymap: Keymap, reading: Reading, bytes: [u8])
 
   sequence_is_one_item(bytes)
   row_stops_short(keymap.rows, reading.held, bytes)
-  if reading.held.is_empty() {
-    prove reading.holding(bytes).held == bytes and step.size == bytes.size
-  } else {
+  if not reading.held.is_empty() {
     item_ends_before(reading.held, bytes)
     row_ends_before(keymap.rows, reading.held, bytes[..bytes.size - 1])
     prove reading.holding(bytes).stepped(keymap) == reading.stepped(keymap).holding(bytes)

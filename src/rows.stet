@@ -1,6 +1,6 @@
 // Says for the claims what a table means, as a plain list of rows. keymap.stet is proved to agree.
 
-import ./grammar { closed_item_stays, first_item, is_begun }
+import ./grammar { first_item, is_begun }
 import ./keys { Key }
 import ./paste { has_start_marker, marker_begun }
 
@@ -65,13 +65,7 @@ pub proof fn row_ends_before(rows: [Row], bytes: [u8], next: [u8]) {
   require not bytes.is_empty(), is_begun(next)
   claim longest_row(rows, bytes + next) == longest_row(rows, bytes)
 
-  size = longest_row(rows, bytes + next) - bytes.size
-  if size > 0 {
-    if not first_item(next[..size]).is_open { closed_item_stays(next[..size], next[size..]) }
-    prove (bytes + next)[..bytes.size + size][bytes.size..] == next[..size]
-    prove not is_usable((bytes + next)[..bytes.size + size])
-  }
-
+  // Any beginning of `next` is open too, so a row that ended there would have been refused.
   longest_row_within(rows, bytes + next, bytes.size)
 }
 
@@ -84,8 +78,6 @@ pub proof fn row_stops_short(rows: [Row], before: [u8], bytes: [u8]) {
   prove every row in rows {
     if (before + bytes).is_prefix_of(row.bytes) { appears_at(row.bytes, bytes, before.size) }
   }
-
-  prove (before + bytes)[..before.size + bytes.size - 1] == before + bytes[..bytes.size - 1]
 }
 
 proof fn longest_row_within(rows: [Row], bytes: [u8], size: Int) {
