@@ -7,10 +7,10 @@
 - **What if a paste's end marker never comes?** Here a paste never times out, for the same reason.
   The editor can see that one is open, and can end it with `finish`. Rule 1 then no longer covers
   it, so if the rest does come, it's read as keys.
-- **Should a row of the table win when it's only the start of a sequence?** Here it doesn't, since
-  rule 4 has no exception. The cost falls on terminals with such keys, as F1 is `ESC [ M` on SCO's
-  console and `ESC P` on a VT52. The key comes `escape_ms` late, and if text follows it sooner than
-  that, they're read together as a sequence.
+- **Should a row of the table win when it's only the start of a whole sequence?** Here it doesn't,
+  since rule 4 has no exception. The cost falls on terminals with such keys, as F1 is `ESC [ M` on
+  SCO's console and `ESC P` on a VT52. The key comes only when its wait expires, and if what's typed
+  before then completes a sequence, as any three letters do after `ESC [ M`, it's read as that.
 
 ## Rules that must always hold
 1. Nothing between paste markers is ever reported as a command key.
@@ -39,8 +39,9 @@
   instance, and the paste still starts. So after Escape, a typed `[` is held for `escape_ms`.
 - An end marker with no paste is unknown, and a start marker inside a paste is text.
 - A paste or a sequence may be of any size, and is kept in memory until it ends.
-- The longest matching row of the table wins, unless it would cut a sequence or a character in two.
-  So a row such as `ESC [ 1` is a key only if no more of a sequence follows within `escape_ms`.
+- The longest matching row of the table wins, unless it would cut a whole sequence or character in
+  two. So a row such as `ESC [ 1` waits to see, for `sequence_ms` once more of a sequence has come.
+  If that's never finished, it's the row's key, and the bytes after it are read as usual.
 - A row is refused if it's empty, has the paste start marker in it, or ends with a beginning of that
   marker, such as ESC. So is one that ends partway through a sequence which starts after its first
   byte, such as `ESC ESC [ 1`.

@@ -79,6 +79,12 @@ test "a row that may start a sequence gets Escape's wait" {
   decoder.push("{esc}[1", 0)
   expect decoder.wait_ms(0) == 50
   expect decoder.drain(50) == [key(:home)]
+
+  // Once more of the sequence has come, it has as long to finish as with no table.
+  decoder.push("{esc}[1;", 100)
+  expect decoder.wait_ms(100) == 500
+  decoder.push("5A", 599)
+  expect decoder.drain(599) == [ctrl(:up)]
 }
 
 test "an empty read doesn't start the wait again" {

@@ -41,7 +41,8 @@ pub spec fn step_for(keymap: Keymap, queries: Int, item: [u8], shape: Shape, row
   opaque
 
   require not item.is_empty()
-  claim result.size == item.size or result.size == row.size > item.size
+  claim result.size == item.size or result.size == row.size > 0
+  claim result.size >= item.size or shape is :broken
   claim result.event is not :paste(_)
   claim if result.event is :unknown(bytes) { bytes == in_memory(item) }
 
@@ -49,7 +50,9 @@ pub spec fn step_for(keymap: Keymap, queries: Int, item: [u8], shape: Shape, row
     return Step { event: :reply(reply), size: item.size, queries: queries - 1 }
   }
 
-  if row.size >= item.size and key_of(keymap.rows, row) is some(key) {
+  if (row.size >= item.size or shape is :broken)
+      and not row.is_empty()
+      and key_of(keymap.rows, row) is some(key) {
     return Step { event: :key(key), size: row.size, queries }
   }
 
@@ -79,7 +82,13 @@ pub fn Interpreter.first_event(edit self, bytes: [u8], frame: Frame) -> (Event, 
     return (:reply(reply), frame.size)
   }
 
-  if @keymap.look_up(bytes).covering(frame) is some((key, size)) { return (:key(key), size) }
+  // A row may not cut a whole sequence in two, since the rest would be read as keys. But what never
+  // became one is that row's key and then typing, as when F1 on a VT52 is ESC P.
+  lookup = @keymap.look_up(bytes)
+  if lookup.longest is some((key, size)) and (lookup.covers(frame) or frame.shape is :broken) {
+    return (:key(key), size)
+  }
+
   (meaning(@keymap, item, frame.shape) else :unknown(item), frame.size)
 }
 

@@ -76,11 +76,9 @@ pub data Lookup {
   is_open: Bool = false,
 }
 
-// Returns the longest binding, unless it stops short of the end of the input's first frame. The
-// rest of that sequence would then be read as keys.
-pub fn Lookup.covering(self, frame: Frame) -> (Key, Int)? {
-  (key, size) = try @longest
-  if size >= frame.size { (key, size) } else { none }
+// True if a binding matches all of the input's first frame, and perhaps more.
+pub fn Lookup.covers(self, frame: Frame) -> Bool {
+  @longest is some((_, size)) and size >= frame.size
 }
 
 // If two bindings have the same bytes, as they often do in terminfo, the first is used.

@@ -76,7 +76,7 @@ pub fn Reader.read_complete(edit self, edit events: Deque<Event>) {
 
       // An ESC may be the Escape key, even where it could also begin a string's terminator.
       @is_mid_sequence = frame.is_open
-        and lookup.covering(frame) is none
+        and not lookup.covers(frame)
         and (frame.shape is :broken or frame.size < rest.size)
         and rest.last() != escape
 

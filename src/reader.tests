@@ -75,11 +75,11 @@ test "a row doesn't cut a longer sequence or a character in two" {
   expect read("{esc}[1;5Aé", bindings) == ([ctrl(:up), letter('é')], [])
   rest = each("[1;5z", "[M \0!", "Oz", "_hi{esc}\\")
   expect read("{esc}{rest}a", bindings) == ([unknown("{esc}{rest}"), letter('a')], [])
-  expect read("{esc}[1;", bindings) == ([], [unknown("{esc}[1;")])
 }
 
-test "such a row is a key if the sequence goes no further" {
-  bindings = [bind("{esc}[1", :home)]
+test "such a row is a key if the sequence is never finished" {
+  bindings = [bind("{esc}[1", :home), bind("{esc}P", :end)]
+  expect read("{esc}Pa{esc}[1;", bindings) == ([key(:end), letter('a')], [key(:home), letter(';')])
   expect read("{esc}[1\r{esc}[1", bindings) == ([key(:home), key(:enter)], [key(:home)])
 }
 
