@@ -72,3 +72,32 @@ test "a sequence that only resembles a key isn't one" {
 test "a code point that isn't text isn't a character" {
   expect csi(each("0u", "55296u", "57399u", "1114112u", "4294967393u", "97;1:3u")) is none
 }
+
+test "the code points at the edges of those that are keys" {
+  point = each(0x20, 0xd7ff, 0xf900, 0x10ffff)
+  expect csi("{point}u")?.code is some(:character(character)) and Int(character) == point
+  expect csi("8u") == Key { code: :backspace }
+  expect csi("{each(0x07, 0x1f, 0xe000, 0xf8ff)}u") is none
+}
+
+test "the gaps among the numbers aren't keys" {
+  expect csi("{each(0, 9, 10, 16, 22, 27, 30, 35)}~") is none
+}
+
+test "every set of modifiers, in each form that can have them" {
+  mask = u8(each(0..16))
+  modifiers = Modifiers {
+    shift: mask % 2 == 1,
+    alt: mask / 2 % 2 == 1,
+    ctrl: mask / 4 % 2 == 1,
+    meta: mask / 8 == 1,
+  }
+
+  held = mask + 1
+  expect csi("{each("1", "")};{held}R") == Key { code: :function(3), modifiers }
+  expect csi("5;{held}~") == Key { code: :page_up, modifiers }
+  expect csi(each("97;{held}u", "27;{held};97~")) == Key { code: :character('a'), modifiers }
+  expect ss3("{each("1;", "")}{held}P") == Key { code: :function(1), modifiers }
+  expect csi("{each("1", "")};{held}Z")
+    == Key { code: :tab, modifiers: Modifiers { ..modifiers, shift: true } }
+}

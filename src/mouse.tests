@@ -41,3 +41,8 @@ test "a report that can't be read isn't guessed at" {
     is none
   expect legacy(32, 0, 33) is none and legacy(32, 33, 0) is none and legacy(0, 33, 33) is none
 }
+
+test "a position of 0 is passed on" {
+  origin = Mouse { ..at_corner(:press, :left), row: 0, column: 0 }
+  expect sgr("<0;0;0M") == origin and legacy(32, 32, 32) == origin
+}
