@@ -61,24 +61,51 @@ finer rules.
 | `unknown` | Any other sequence, one that was cut short, or bytes that aren't UTF-8 |
 
 ## What's proved
-- Bytes between paste markers never become keys, whatever the timing, the splitting or the table.
-  Each paste that ends is reported once, with exactly its bytes. Only `finish` ends one early.
-- An ESC that's pushed by itself, when nothing is held and no paste is open, isn't delivered until
-  its wait expires. If nothing has followed it by then, it's delivered once, whatever the table.
-- `next` has an event exactly when `wait_ms` is 0. A wait is never longer than the longer of your
-  two, an event is ready at its end and no sooner, and it's -1 only if nothing is ready or held,
-  apart from an open paste.
-- The end of a well-formed CSI sequence or control string is found exactly, whatever follows it,
-  apart from the three irregular forms in NOTES.md. That it then comes out as one event, with the
-  next key intact, is only tested.
-- No input makes `push`, `next`, `wait_ms` or `finish` panic or loop forever, while memory lasts.
+The numbers are those of the rules in NOTES.md. Each holds with any table and any waits.
+
+1. Bytes between paste markers never become keys, whatever the timing or the splitting. A read with
+   a paste in it gives the events of the bytes before it, the paste, and the events of the bytes
+   after it. **This stops at `finish`,** which reports an open paste as far as it got and forgets
+   it. If the rest then comes, it's read as keys, so give up on a paste only if you'll discard those.
+2. Each paste that ends is reported once, with exactly its bytes.
+3. An ESC at the end of a read, outside a paste, isn't delivered until `escape_ms` has passed. If
+   nothing has followed it by then, it's delivered once, after the events of all that came before
+   it, even an unfinished sequence.
+4. A well-formed sequence is exactly one event, whatever came before it, and if that event is
+   `unknown`, it has all of the sequence's bytes. What follows is read as a new decoder would read
+   it, so a printable ASCII character that starts no row is that key. This covers CSI, SS3, control
+   strings and the three irregular forms, if no wait expires partway. It leaves out a paste's start
+   marker, and a sequence that's wholly inside a row of your table, since those are known.
+5. `next` has an event exactly when `wait_ms` is 0. A wait is the one of your two that NOTES.md
+   gives, an event is ready at its end and no sooner, and it's -1 only if nothing is ready or held,
+   apart from an open paste.
+6. As long as no wait expires, how the bytes are split among pushes, and when you call `next`,
+   doesn't change the events.
+7. No input makes `push`, `next`, `wait_ms` or `finish` panic or loop forever, while memory lasts.
+
+`new` fails exactly when a wait is negative or a row is one that NOTES.md refuses. The row that's
+found is the longest that matches, and the first of two with the same bytes. No call changes the
+waits or the table. Outside a paste, `finish` reports what an expired wait would have, and it always
+leaves the decoder as a new one is, apart from the events that are ready.
+
+The claims are on the calls in [keystroke.stet](keystroke.stet), and those about several calls are
+in [laws.stet](laws.stet). They rest on a plain model that reads one byte at a time, in
+src/decoding.stet, reading.stet, rows.stet and grammar.stet, which the code is proved to match. The
+header from `stet release` lists them as proved. `stet build` proves nothing, so the header that it
+writes, as for test/hosts.sh, lists them all as not proved.
 
 ## What's only tested
-What each key, mouse report and reply means, the table's matching, which of the two waits applies to
-anything but Escape, an ESC at the end of a longer read, and that splitting the input changes
-nothing. The tests use examples, generated streams and timings, and xterm's terminfo entry.
-test/hosts.sh runs the C callers, with a leak checker, on a pseudo-terminal, and on 16 MB of each
-kind of input. A key takes under 100 ns, and a paste about 2.5 ns a byte.
+What each key, mouse report and reply means, and so which sequences are unknown. The model calls the
+same code for that, and only Escape and printable ASCII are proved to be the right keys. It's also
+only tested that a sequence which was cut short is reported as unknown, and which row and flaw `new`
+names when it refuses a table.
 
+The tests use examples, xterm's terminfo entry, and generated streams, tables and timings.
+test/hosts.sh runs the C callers, with a leak checker, on a pseudo-terminal, and on 16 MB of each
+kind of input. A key takes under 100 ns, and a paste about 2.5 ns a byte. No proof is about time or
+memory, or about the machine code.
+
+## What's checked at run time
 The values in your table are checked at run time, and an invalid one, such as a `kind` that doesn't
 exist, aborts the process. So does running out of memory, unless you call inside `keystroke_TRY`.
+The count of calls to `expect_cursor_position` is checked for overflow, which takes 2^63 of them.

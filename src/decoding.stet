@@ -7,8 +7,8 @@ import ./interpreter { character_is_a_key }
 import ./keymap { Keymap }
 import ./keys { Key }
 import ./paste {
-  ended_paste, is_start_marker, marker_begun, marker_opens_paste, stays_in_paste,
-  markers_start_afresh, open_paste, sequence_opens_no_paste,
+  ended_paste, is_start_marker, marker_begun, marker_opens_paste, markers_start_afresh, open_paste,
+  sequence_opens_no_paste, stays_in_paste,
 }
 import ./reading {
   Reading, begun_stays_held, earlier_events_are_ignored, sequence_is_one_step, settling_early,
