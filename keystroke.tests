@@ -50,6 +50,21 @@ test "an unfinished sequence gets the longer wait" {
   expect decoder.drain(999) == [key(:up), unknown("{esc}[1;"), letter('a')]
 }
 
+test "so does the Linux console's F1, before its last byte" {
+  var decoder = new_decoder()
+  decoder.push("{esc}[[", 0)
+  decoder.push("Ax", 499)
+  expect decoder.drain(499) == [unknown("{esc}[[A"), letter('x')]
+}
+
+test "so does what's unfinished in the start of a row" {
+  row = each(concat(["{esc}{esc}[3~"]), concat([[0x9b], "3~"]), concat(["aé"]))
+  var decoder = Decoder.new([Binding { bytes: row, key: Key { code: :delete } }], usual_waits)
+  decoder.push(row[..row.size - 1], 0)
+  decoder.push(row.last_items(1), 499)
+  expect decoder.drain(499) == [key(:delete)]
+}
+
 test "an Escape gets its own wait, whatever was unfinished before it" {
   before = concat([each("{esc}]ab", "{esc}Pab", "{esc}[1;", "{esc}O1", "{esc}[M ")])
   var decoder = new_decoder()
