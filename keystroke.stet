@@ -13,6 +13,7 @@ import ./src/decoding {
   escape_is_held, events_anew, is_plain_character, settling_later,
 }
 import ./src/events { Event, escape_key, pastes_among }
+import ./src/grammar { is_sequence }
 import ./src/keymap { BadBinding, Binding, Keymap, rows_of }
 import ./src/keys { Key }
 import ./src/paste {
@@ -21,7 +22,7 @@ import ./src/paste {
 }
 import ./src/reader { Reader }
 import ./src/reading { Reading, escape_comes_last, is_mid_sequence }
-import ./src/rows { is_refused }
+import ./src/rows { is_refused, key_of }
 
 // How long to wait for the next byte, in milliseconds.
 pub data Waits {

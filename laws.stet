@@ -125,6 +125,36 @@ pub fn next_key_is_intact(
   )
 }
 
+// **Next key intact.** A sequence may stall for anything less than `sequence_ms`, whatever came
+// before it, unless what has come could be a key: one with Alt, Escape, or a row of the table.
+pub fn sequence_may_stall(
+  start: Decoder,
+  before: [u8],
+  sequence: [u8],
+  cut: Int,
+  now_ms: Int,
+  later_ms: Int,
+) -> ProofOnly<Bool> {
+  require 2 < cut < sequence.size, sequence[cut - 1] != 0x1b
+  claim result
+
+  var stalled = copy start
+  first = concat([before, sequence[..cut]])
+  stalled.push(first, now_ms)
+  spec keymap = start.keymap()
+  spec applies = is_sequence(sequence)
+    and not stalled.is_pasting()
+    and key_of(keymap.rows, sequence[..cut]) is none
+    and now_ms <= later_ms < now_ms + start.waits.sequence_ms
+  prove not applies or not stalled.is_due(later_ms)
+  stalled.push(sequence[cut..], later_ms)
+
+  var whole = copy start
+  whole.push(concat([before, sequence]), now_ms)
+  proof after_in_two(keymap, start.decoding_at(now_ms), first, sequence[cut..])
+  proof_only(not applies or stalled.decoding() == whole.decoding())
+}
+
 // **No commands from a paste.** A read with a paste in it gives the events of the bytes before it,
 // the paste, and the events of the bytes after it. So only that one event depends on its text.
 pub fn paste_is_only_a_paste(

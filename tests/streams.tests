@@ -225,6 +225,23 @@ test "an unknown sequence and the next key are intact, after any input and with 
   expect play(input, in_time(reads), decoder) == play(lead, [], decoder) + [event, letter('x')]
 }
 
+test "a character may stall until the longer wait expires, after any input and with any table" (
+  picks: List<u8>,
+  cuts: Cuts,
+  missing: u8,
+) {
+  input = concat([noise(picks).cut_bytes(paste_start).0, "😀"])
+  cut = input.size - 1 - missing % 3
+
+  // A row that ended at the stall would make a key of what had come.
+  rows = rows_from(input.last_items(8), cuts).filter(row => not input[..cut].ends_with(row))
+  var decoder = new_decoder(rows), events = List<Event>()
+  decoder.push(input[..cut], 0)
+  decoder.push(input[cut..], sequence_ms - 1)
+  drain(edit decoder, 9999, edit events)
+  expect events == play(input, [], new_decoder(rows))
+}
+
 test "a paste is whole and is followed by the next key, at any speed" (
   before: List<u8>,
   picks: List<u8>,
