@@ -25,7 +25,8 @@
 - A wait runs from the last byte that arrived, and has expired once its whole length has passed. An
   empty push doesn't restart it, and a time before the last push counts as no time passed.
 - `escape_ms` applies to what's already a key, such as ESC, `ESC [` (Alt+[) or a row of the table
-  that starts a longer row. `sequence_ms` applies to an unfinished sequence or character.
+  that starts a longer row. `sequence_ms` applies to an unfinished sequence or character, or bytes
+  that aren't UTF-8, wherever they are in the part of a row that has come.
 - An ESC that came last always gets `escape_ms`, even in a control string. So a reply that stalls for
   that long between the two bytes of its terminator comes out as unknown, Escape and a backslash.
 - ESC ESC is two Escapes, so that neither is lost. For rxvt's Alt+Up, put `ESC ESC [ A` in the table.

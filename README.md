@@ -76,7 +76,8 @@ The numbers are those of the rules in NOTES.md. Each holds with any table and an
    it, given the same queries for the cursor, so a printable ASCII character that starts no row is
    that key. This covers CSI, SS3, control strings and the three irregular forms, if no wait expires
    partway. It leaves out a paste's start marker, and a sequence that's wholly inside a row of your
-   table, since those are known.
+   table, since those are known. Past a sequence's first two bytes, a stall that's shorter than
+   `sequence_ms` changes nothing, unless what has come ends in ESC or is a whole row.
 5. `next` has an event exactly when `wait_ms` is 0. A wait is the one of your two that NOTES.md
    gives, an event is ready at its end and no sooner, and it's -1 only if nothing is ready or held,
    apart from an open paste.

@@ -8,9 +8,9 @@ must only panic explicitly
 part laws
 
 import ./src/decoding {
-  Decoding, adds_one_event, after_character, after_in_two, after_paste_ends, after_paste_opens,
-  after_pasting, after_sequence, after_start_marker, clear_is_like_new, earlier_events_stay,
-  escape_is_held, events_anew, is_plain_character, settling_later,
+  Decoding, adds_one_event, after_character, after_in_two, after_part_of_sequence, after_paste_ends,
+  after_paste_opens, after_pasting, after_sequence, after_start_marker, clear_is_like_new,
+  earlier_events_stay, escape_is_held, events_anew, is_plain_character, settling_later,
 }
 import ./src/events { Event, escape_key, pastes_among }
 import ./src/grammar { is_sequence }

@@ -143,9 +143,14 @@ pub fn sequence_may_stall(
   stalled.push(first, now_ms)
   spec keymap = start.keymap()
   spec applies = is_sequence(sequence)
-    and not stalled.is_pasting()
+    and open_paste(start.splitter.input + before) is none
     and key_of(keymap.rows, sequence[..cut]) is none
     and now_ms <= later_ms < now_ms + start.waits.sequence_ms
+  proof if applies {
+    after_in_two(keymap, start.decoding_at(now_ms), before, sequence[..cut])
+    after_part_of_sequence(keymap, start.decoding_at(now_ms).after(keymap, before), sequence, cut)
+  }
+
   prove not applies or not stalled.is_due(later_ms)
   stalled.push(sequence[cut..], later_ms)
 

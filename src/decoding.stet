@@ -2,18 +2,19 @@
 // can't depend on how the bytes were split among reads. keystroke.stet is proved to agree.
 
 import ./events { Event, in_memory }
-import ./grammar { is_begun, is_sequence, sequence_is_one_item }
+import ./grammar { is_begun, is_sequence, sequence_is_begun, sequence_is_one_item }
 import ./interpreter { character_is_a_key }
 import ./keymap { Keymap }
 import ./keys { Key }
 import ./paste {
   ended_paste, is_start_marker, marker_begun, marker_opens_paste, markers_start_afresh, open_paste,
-  sequence_opens_no_paste, stays_in_paste,
+  part_opens_no_paste, sequence_opens_no_paste, stays_in_paste,
 }
 import ./reading {
-  Reading, begun_stays_held, earlier_events_are_ignored, sequence_is_one_step, settling_early,
+  Reading, begun_is_mid_sequence, begun_stays_held, earlier_events_are_ignored, is_mid_sequence,
+  sequence_is_one_step, settling_early,
 }
-import ./rows { is_in_table, longest_row, starts_row }
+import ./rows { is_in_table, key_of, longest_row, starts_row }
 
 pub spec data Decoding {
   // Every byte since the decoder was made or finished.
@@ -174,6 +175,17 @@ pub proof fn after_sequence(keymap: Keymap, state: Decoding, bytes: [u8]) {
   sequence_is_one_item(bytes)
   after_typing(keymap, state, bytes)
   sequence_is_one_step(keymap, state.reading, bytes)
+}
+
+pub proof fn after_part_of_sequence(keymap: Keymap, state: Decoding, bytes: [u8], size: Int) {
+  require state.is_valid(), open_paste(state.input) is none, is_sequence(bytes)
+  require 2 < size < bytes.size, bytes[size - 1] != 0x1b, key_of(keymap.rows, bytes[..size]) is none
+  claim is_mid_sequence(keymap, state.after(keymap, bytes[..size]).reading.held)
+
+  part_opens_no_paste(state.input, bytes, size)
+  sequence_is_begun(bytes, size)
+  after_typing(keymap, state, bytes[..size])
+  begun_is_mid_sequence(keymap, state.reading, bytes[..size])
 }
 
 // True if `byte` is a printable ASCII character that starts no row.

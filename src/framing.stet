@@ -1,7 +1,9 @@
 // Finds where each character or escape sequence ends. It goes by shape alone, so that a sequence
 // which means nothing to us still ends in the right place.
 
-import ./grammar { Item, can_skip, first_item, is_control_sequence, is_string_up_to }
+import ./grammar {
+  Item, can_skip, first_item, has_unfinished_item, is_control_sequence, is_string_up_to,
+}
 
 pub const escape: u8 = 0x1b
 pub const bell: u8 = 0x07
@@ -24,6 +26,11 @@ pub data Frame {
 }
 
 pub spec fn Frame.item(self) -> Item { Item { shape: @shape, size: @size, is_open: @is_open } }
+
+// True if it's neither a key nor a whole sequence. The only CSI that can be open is ESC [ [.
+pub fn Frame.is_unfinished(self) -> Bool {
+  @shape is :broken or @is_open and @shape is :control_sequence
+}
 
 const sequence_body = ascii_set_where(c => c is 0x20..=0x3f)
 const single_shift_body = ascii_set("0123456789;")
@@ -72,6 +79,22 @@ pub fn frame(bytes: [u8], scanned: Int = 0) -> Frame {
     framing.escape => Frame { shape: :character, size: 1 }
     else => frame_escaped(bytes)
   }
+}
+
+pub fn has_unfinished_frame(bytes: [u8]) -> Bool {
+  claim result == has_unfinished_item(bytes)
+
+  var at = 0
+  while at < bytes.size {
+    invariant 0 <= at <= bytes.size
+    invariant has_unfinished_item(bytes[at..]) == has_unfinished_item(bytes)
+
+    next = frame(bytes[at..])
+    if next.is_unfinished() { return true }
+    at += next.size
+  }
+
+  false
 }
 
 fn frame_character(bytes: [u8]) -> Frame {

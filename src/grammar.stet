@@ -102,6 +102,16 @@ spec fn unfinished(size: Int, is_open: Bool) -> Item {
   Item { shape: if size == 2 { :escaped } else { :broken }, size, is_open }
 }
 
+// True if any item in `bytes` is neither a key nor a whole sequence.
+pub spec fn has_unfinished_item(bytes: [u8]) -> Bool {
+  decreases bytes.size
+  claim if result { bytes.any(byte => byte == 0x1b or byte >= 0x80) }
+
+  if bytes.is_empty() { return false }
+  item = first_item(bytes)
+  item.shape is :broken or bytes is [0x1b, '[', '['] or has_unfinished_item(bytes[item.size..])
+}
+
 // True if a scan for the end of the first item may leave out its first `size` bytes.
 pub spec fn can_skip(bytes: [u8], size: Int) -> Bool {
   size <= bytes.size
@@ -176,4 +186,26 @@ pub proof fn item_ends_before(bytes: [u8], next: [u8]) {
   claim first_item(bytes + next).size == first_item(bytes).size
   claim first_item(bytes + next).shape == first_item(bytes).shape
   claim next.size == 1 or not first_item(bytes + next).is_open
+}
+
+// Past its first two bytes, a sequence that has begun is unfinished, whatever is before it.
+pub proof fn begun_is_unfinished(bytes: [u8], next: [u8]) {
+  require is_begun(next), next.size > 2, next.last() != 0x1b
+  decreases bytes.size
+  claim has_unfinished_item(bytes + next)
+
+  if not bytes.is_empty() {
+    item_ends_before(bytes, next)
+    size = first_item(bytes).size
+    prove (bytes + next)[size..] == bytes[size..] + next
+    begun_is_unfinished(bytes[size..], next)
+  }
+}
+
+pub proof fn sequence_is_begun(bytes: [u8], size: Int) {
+  require is_sequence(bytes), 1 <= size < bytes.size
+  claim is_begun(bytes[..size])
+
+  sequence_is_one_item(bytes)
+  if not first_item(bytes[..size]).is_open { closed_item_stays(bytes[..size], bytes[size..]) }
 }

@@ -91,6 +91,15 @@ pub proof fn sequence_opens_no_paste(input: [u8], bytes: [u8]) {
   stays_outside(input, bytes)
 }
 
+// Nor does part of any sequence start one, or add to a marker that had begun before it.
+pub proof fn part_opens_no_paste(input: [u8], bytes: [u8], cut: Int) {
+  require open_paste(input) is none, is_sequence(bytes), 1 <= cut < bytes.size
+  claim every size in 0..=cut { open_paste(input + bytes[..cut][..size]) is none }
+  claim marker_begun(input + bytes[..cut]) <= cut
+
+  stays_outside(input, bytes[..cut])
+}
+
 pub proof fn markers_start_afresh(input: [u8], bytes: [u8]) {
   require open_paste(input) is none, marker_begun(input) == 0
   decreases bytes.size

@@ -22,7 +22,7 @@ pub type Reader {
 }
   claim @scanned <= @held.size
   claim can_skip(@held, @scanned)
-  claim if @is_mid_sequence { @held is [0x1b | 0xc2..=0xf4, ..] }
+  claim if @is_mid_sequence { @held.any(byte => byte == 0x1b or byte >= 0x80) }
 
 pub fn Reader.new(take keymap: Keymap) -> Reader { Reader { interpreter: Interpreter { keymap } } }
 
@@ -75,10 +75,9 @@ pub fn Reader.read_complete(edit self, edit events: Deque<Event>) {
       @scanned = if frame.is_open { frame.size } else { 0 }
 
       // An ESC may be the Escape key, even where it could also begin a string's terminator.
-      @is_mid_sequence = frame.is_open
-        and not lookup.covers(frame)
-        and (frame.shape is :broken or frame.size < rest.size)
-        and rest.last() != escape
+      may_be_key = rest.last() == escape or lookup.longest is some((_, size)) and size == rest.size
+      @is_mid_sequence = not may_be_key
+        and (frame.is_unfinished() or framing.has_unfinished_frame(rest[frame.size..]))
 
       // This test keeps a long sequence from being moved each time that it grows.
       if at > 0 { @held.remove_range(0, at) }

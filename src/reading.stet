@@ -2,12 +2,13 @@
 
 import ./events { Event, escape_key }
 import ./grammar {
-  closed_item_stays, first_item, is_begun, is_sequence, item_ends_before, sequence_is_one_item,
+  begun_is_unfinished, closed_item_stays, first_item, has_unfinished_item, is_begun, is_sequence,
+  item_ends_before, sequence_is_one_item,
 }
 import ./interpreter { escape_is_a_key, first_step }
 import ./keymap { Keymap }
 import ./rows {
-  is_in_table, longest_row, longest_row_stays, row_ends_before, row_stops_short, starts_longer_row,
+  is_in_table, key_of, longest_row_stays, row_ends_before, row_stops_short, starts_longer_row,
 }
 
 pub spec data Reading {
@@ -48,11 +49,7 @@ pub spec fn Reading.can_step(self, keymap: Keymap) -> Bool {
 
 // True if what's held gets the longer wait, since it's no key as it stands, and doesn't end in ESC.
 pub spec fn is_mid_sequence(keymap: Keymap, held: [u8]) -> Bool {
-  if held.is_empty() or held.last() == 0x1b { return false }
-  item = first_item(held)
-  item.is_open
-    and longest_row(keymap.rows, held) < item.size
-    and (item.shape is :broken or item.size < held.size)
+  has_unfinished_item(held) and key_of(keymap.rows, held) is none and held.last() != 0x1b
 }
 
 // Reports each item that more input couldn't change.
@@ -108,6 +105,20 @@ pub proof fn begun_stays_held(keymap: Keymap, reading: Reading, next: [u8]) {
     step_before(keymap, reading, next)
     begun_stays_held(keymap, reading.stepped(keymap), next)
   }
+}
+
+// Once it can't be a key, it gets the longer wait.
+pub proof fn begun_is_mid_sequence(keymap: Keymap, reading: Reading, next: [u8]) {
+  require is_begun(next), next.size > 2, next.last() != 0x1b, key_of(keymap.rows, next) is none
+
+  spec held = reading.holding(next).settled(keymap).held
+  claim is_mid_sequence(keymap, held)
+
+  begun_stays_held(keymap, reading, next)
+  before = held[..held.size - next.size]
+  prove held == before + next
+  begun_is_unfinished(before, next)
+  if not before.is_empty() { row_ends_before(keymap.rows, before, next) }
 }
 
 // What's read doesn't depend on the events before it.
