@@ -14,8 +14,10 @@ compile() {
 compile api_test -fsanitize=address dist/c/keystroke_rt.c
 dist/api_test
 
+compile showkeys -ltinfo hosts/c/fake_terminal.c -Wl,--wrap=poll,--wrap=read,--wrap=clock_gettime,--wrap=fflush
+mv dist/showkeys dist/showkeys_faked
 compile showkeys -ltinfo
-python3 -B hosts/c/showkeys_test.py dist/showkeys
+python3 -B hosts/c/showkeys_test.py dist/showkeys dist/showkeys_faked
 
 compile scale_test
 dist/scale_test

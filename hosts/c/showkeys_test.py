@@ -1,4 +1,7 @@
-"""Runs showkeys, whose path is the argument, on a pseudo-terminal and on pipes."""
+"""Runs showkeys on a pseudo-terminal, on pipes, and with a fake terminal and clock.
+
+The arguments are the paths of showkeys, and of a build of it with fake_terminal.c.
+"""
 
 import os
 import pty
@@ -8,6 +11,7 @@ import sys
 import time
 import unittest
 
+FAKED_SHOWKEYS = sys.argv.pop()
 SHOWKEYS = sys.argv.pop()
 PATIENCE_SECONDS = 20
 
@@ -18,6 +22,15 @@ def piped(data, term="xterm"):
         [SHOWKEYS], input=data, env=environment, capture_output=True, check=True, timeout=PATIENCE_SECONDS
     )
     return run.stdout.decode().splitlines()
+
+
+def timed(redraw_ms, arrivals):
+    """Each arrival is a time and the bytes that come then."""
+    script = f"{redraw_ms}\n" + "".join(f"{at_ms} {byte}\n" for at_ms, data in arrivals for byte in data)
+    output = subprocess.check_output(
+        [FAKED_SHOWKEYS], input=script, env={**os.environ, "TERM": "xterm"}, text=True, timeout=PATIENCE_SECONDS
+    )
+    return output.splitlines()
 
 
 class OnATerminal(unittest.TestCase):
@@ -86,6 +99,12 @@ class OnAPipe(unittest.TestCase):
 
         sent = b"".join(subprocess.check_output(["tput", "-Txterm", name]) for name in keys)
         self.assertEqual(piped(sent, "no-such-terminal"), [f"key {key}" for key in keys.values()])
+
+
+class WithSlowRedraws(unittest.TestCase):
+    def test_a_sequence_that_starts_during_a_redraw_gets_its_whole_wait(self):
+        arrivals = [(0, b"\033"), (1, b"[A"), (30, b"\033"), (61, b"[B")]
+        self.assertEqual(timed(30, arrivals), ["key up", "key down"])
 
 
 unittest.main()
