@@ -5,6 +5,7 @@ The arguments are the paths of showkeys, and of a build of it with fake_terminal
 
 import os
 import pty
+import random
 import select
 import subprocess
 import sys
@@ -14,6 +15,8 @@ import unittest
 FAKED_SHOWKEYS = sys.argv.pop()
 SHOWKEYS = sys.argv.pop()
 PATIENCE_SECONDS = 20
+ESCAPE_MS = 50
+SEQUENCE_MS = 500
 
 
 def piped(data, term="xterm"):
@@ -105,6 +108,33 @@ class WithSlowRedraws(unittest.TestCase):
     def test_a_sequence_that_starts_during_a_redraw_gets_its_whole_wait(self):
         arrivals = [(0, b"\033"), (1, b"[A"), (30, b"\033"), (61, b"[B")]
         self.assertEqual(timed(30, arrivals), ["key up", "key down"])
+
+    def test_whatever_arrives_in_time_is_whole_however_long_redraws_take(self):
+        events = [
+            (b"\033", "key escape"),
+            (b"j", "key j"),
+            ("€".encode(), "key U+20AC"),
+            (b"\033[A", "key up"),
+            (b"\033[<0;9;4M", "mouse press left at row 4, column 9"),
+            (b"\033]52;c;QUJD\a", "reply to another query"),
+            (b"\033[99z", r'unknown "\x1b[99z"'),
+        ]
+        for seed in range(300):
+            draw = random.Random(seed)
+            redraw_ms = draw.randrange(draw.choice([ESCAPE_MS, 2 * SEQUENCE_MS]))
+            sent = draw.choices(events, k=20)
+            arrivals, now_ms = [], 0
+            for data, _ in sent:
+                for at in range(len(data)):
+                    wait_ms = ESCAPE_MS if data[:at] in (b"\033", b"\033[", b"\033]") else SEQUENCE_MS
+                    now_ms += draw.choice([0, draw.randrange(wait_ms), wait_ms - 1])
+                    arrivals.append((now_ms, data[at : at + 1]))
+
+                # An ESC may be read a redraw late, and no loop can time what comes during the next.
+                if data == b"\033":
+                    now_ms += redraw_ms + max(redraw_ms + 1, ESCAPE_MS)
+
+            self.assertEqual(timed(redraw_ms, arrivals), [line for _, line in sent], f"seed {seed}")
 
 
 unittest.main()
