@@ -52,6 +52,11 @@ Times are milliseconds on a clock that doesn't go back, such as `CLOCK_MONOTONIC
 one thread at a time. dist/c/keystroke.h describes every type, and [NOTES.md](NOTES.md) has the
 finer rules.
 
+Time that your editor spends redrawing counts toward a wait, and can break up a sequence that lies
+across two reads. So if bytes are held and more came during a redraw, take that time off all your
+later readings, as showkeys.c does. Nothing says when during the redraw they came, so an Escape and
+a key that are typed within one redraw are read as that key with Alt.
+
 | Event | What's read |
 |-|-|
 | `key` | UTF-8, control characters, ESC before a character as Alt, xterm's keys with modifiers, `modifyOtherKeys`, `CSI u`, and your table |

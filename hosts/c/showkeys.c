@@ -180,17 +180,18 @@ int main(void) {
   keystroke_Decoder decoder = new_decoder();
   set_up_terminal();
 
-  int64_t now_ms = clock_ms();
+  int64_t now_ms = clock_ms(), skipped_ms = 0;
   for (bool is_running = true; is_running;) {
     fflush(stdout);
     struct pollfd input = {.fd = STDIN_FILENO, .events = POLLIN};
 
-    // If bytes are held and more came while we were busy, those keep the earlier time. Otherwise a
-    // slow redraw would break up a sequence that lay across two reads.
+    // If bytes are held and more came while we were busy, the decoder's clock leaves that time out
+    // from then on. Otherwise a slow redraw would break up a sequence that lay across two reads.
     int ready = keystroke_Decoder_wait_ms(&decoder, now_ms) > 0 ? poll(&input, 1, 0) : 0;
+    if (ready > 0) skipped_ms = clock_ms() - now_ms;
     if (ready == 0) {
-      ready = poll(&input, 1, keystroke_Decoder_wait_ms(&decoder, clock_ms()));
-      now_ms = clock_ms();
+      ready = poll(&input, 1, keystroke_Decoder_wait_ms(&decoder, clock_ms() - skipped_ms));
+      now_ms = clock_ms() - skipped_ms;
     }
     check(ready, "showkeys: poll");
 
