@@ -42,7 +42,7 @@ test "a report that can't be read isn't guessed at" {
   expect legacy(32, 0, 33) is none and legacy(32, 33, 0) is none and legacy(0, 33, 33) is none
 }
 
-test "a position of 0 is passed on" {
-  origin = Mouse { ..at_corner(:press, :left), row: 0, column: 0 }
-  expect sgr("<0;0;0M") == origin and legacy(32, 32, 32) == origin
+test "nor is a position that's 0 or left out" {
+  expect sgr(each("<0;0;0M", "<0;0;1M", "<0;1;0M", "<0;;M")) is none
+  expect legacy(32, 32, each(32, 33)) is none and legacy(32, 33, 32) is none
 }

@@ -14,6 +14,11 @@ test "each reply that's a CSI sequence" {
   expect csi("?1u") == :keyboard_flags(1)
 }
 
+test "a cursor's row or column that's 0 or left out is the first" {
+  expect csi(each("5;R", "5;0R", "?5;;1R")) == :cursor_position(Position { row: 5, column: 1 })
+  expect csi(each(";40R", "0;40R", "?;40R")) == :cursor_position(Position { row: 1, column: 40 })
+}
+
 test "a sequence that only resembles a reply isn't one" {
   expect csi(each("24R", ">24;80R", "n", "62c", "?2004;5$y", "?2004;1y", "4;600;800t", "?u"))
     is none
