@@ -1,6 +1,7 @@
 // Mouse reports, in the SGR encoding (mode 1006) and the older X10 one.
 
 import ./keys { Modifiers }
+import ./screen { Coordinate }
 import ./sequence { Sequence }
 
 pub type Action = press | release | drag | move | scroll
@@ -21,7 +22,13 @@ pub type Button =
   | button_11
 
 // Rows and columns count from 1, as the terminal's do.
-pub data Mouse { action: Action, button: Button, row: Int, column: Int, modifiers: Modifiers }
+pub data Mouse {
+  action: Action,
+  button: Button,
+  row: Coordinate,
+  column: Coordinate,
+  modifiers: Modifiers,
+}
 
 // Reads ESC [ < code ; column ; row, which ends in m for a release and otherwise in M.
 pub fn from_control_sequence(parts: Sequence) -> Mouse? {

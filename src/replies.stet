@@ -1,10 +1,11 @@
 // The terminal's answers to an editor's queries.
 
 import ./framing
+import ./screen { Coordinate }
 import ./sequence { Sequence }
 
 // Rows and columns count from 1, as the terminal's do.
-pub data Position { row: Int, column: Int }
+pub data Position { row: Coordinate, column: Coordinate }
 
 // This is counted in cells.
 pub data WindowSize { height: Int, width: Int }
