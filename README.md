@@ -90,6 +90,8 @@ The numbers are those of the rules in NOTES.md. Each holds with any table and an
    doesn't change the events.
 7. No input makes `push`, `next`, `wait_ms` or `finish` panic or loop forever, while memory lasts.
 
+Every row and column in a mouse event or a cursor position is at least 1.
+
 `new` fails exactly when a wait is negative or a row is one that NOTES.md refuses. The row that's
 found is the longest that matches, and the first of two with the same bytes. No call changes the
 waits or the table. Outside a paste, `finish` reports what an expired wait would have, and it always

@@ -51,7 +51,13 @@ fn from_code(code: u8, row: Int, column: Int, is_release: Bool) -> Mouse? {
   button = try Button.all.get(Int(code >> 6) * 4 + Int(code & 3))
   action = action_of(button, is_release, is_motion: (code & 32) != 0)
   modifiers = Modifiers { shift: (code & 4) != 0, alt: (code & 8) != 0, ctrl: (code & 16) != 0 }
-  Mouse { action, button, row, column, modifiers }
+  Mouse {
+    action,
+    button,
+    row: try Coordinate.of(row),
+    column: try Coordinate.of(column),
+    modifiers,
+  }
 }
 
 table action_of(button: Button, is_release: Bool, is_motion: Bool) -> Action {

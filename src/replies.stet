@@ -31,8 +31,9 @@ pub type Reply =
 
 pub fn from_control_sequence(parts: Sequence) -> Reply? {
   match (parts.marker, parts.numbers[..], parts.ending) {
+    // ECMA-48 makes a row or a column that's left out 1, and the VT100 does the same for 0.
     ([], [row, column], ['R']) | (['?'], [row, column] | [row, column, _], ['R']) =>
-      :cursor_position(Position { row, column })
+      :cursor_position(Position { row: max(row, 1), column: max(column, 1) })
     ([], [status], ['n']) => :device_status(status)
     (['?'], _, ['c']) => :primary_attributes(parts.numbers)
     (['>'], _, ['c']) => :secondary_attributes(parts.numbers)

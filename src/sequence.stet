@@ -3,7 +3,7 @@
 pub data Sequence {
   // The private marker before the numbers, which is one of < = > ?, or else empty.
   marker: [u8],
-  // A number that was left out is 0, as ECMA-48 has it.
+  // A number that was left out is 0, which stands for its default.
   numbers: List<Int>,
   // All that follows the numbers, which is usually just the final byte.
   ending: [u8],

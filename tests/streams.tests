@@ -153,11 +153,15 @@ fn encode(sent: Sent) -> (List<u8>, Event) {
       (concat(["{esc}[1;{mask + 1}D"]), :key(Key { code: :left, modifiers: held }))
     }
     :click(row, column) => {
+      bytes = concat(["{esc}[<2;{column};{row}M"])
+      if row == 0 or column == 0 { return (bytes, unknown(bytes)) }
       click = Mouse { action: :press, button: :right, row, column, modifiers: Modifiers {} }
-      (concat(["{esc}[<2;{column};{row}M"]), :mouse(click))
+      (bytes, :mouse(click))
     }
-    :position(row, column) =>
-      (concat(["{esc}[?{row};{column}R"]), :reply(:cursor_position(Position { row, column })))
+    :position(row, column) => {
+      position = Position { row: max(row, 1), column: max(column, 1) }
+      (concat(["{esc}[?{row};{column}R"]), :reply(:cursor_position(position)))
+    }
     :color(rgb) => {
       text = concat(["#{Int(rgb).hex(8)}"])
       (concat(["{esc}]11;", text, "{esc}\\"]), :reply(:osc(Osc { code: 11, text })))
