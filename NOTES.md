@@ -3,14 +3,31 @@
 ## Open questions
 - **Does a paste's start marker count if it arrives slowly?** Here it does, however slowly, since
   otherwise a stalled link would turn a paste into commands. The cost is that someone who types
-  Escape `[200~` by hand starts a paste.
+  Escape `[200~` by hand starts a paste, which swallows every key, even Ctrl+C, until the editor
+  calls `finish`. The alternative is to forget a marker after `sequence_ms`.
 - **What if a paste's end marker never comes?** Here a paste never times out, for the same reason.
   The editor can see that one is open, and can end it with `finish`. Rule 1 then no longer covers
-  it, so if the rest does come, it's read as keys.
+  it, so if the rest does come, it's read as keys. The alternative is for `finish` to keep the paste
+  open, which keeps rule 1 whole, and leaves a new decoder as the only way out.
 - **Should a row of the table win when it's only the start of a whole sequence?** Here it doesn't,
   since rule 4 has no exception. The cost falls on terminals with such keys, as F1 is `ESC [ M` on
-  SCO's console and `ESC P` on a VT52. The key comes only when its wait expires, and if what's typed
-  before then completes a sequence, as any three letters do after `ESC [ M`, it's read as that.
+  SCO's console and `ESC P` on a VT52, and Delete is `ESC [ 9` on Mach's. The key comes only when
+  its wait expires, and if what's typed before then completes a sequence, as any three letters do
+  after `ESC [ M`, it's read as that.
+- **Where should a sequence end, if ECMA-48 and real keys disagree?** Here the keys win. So the
+  standard's `ESC [ 1 $ z` is rxvt's `ESC [ 1 $` and a typed z, and `ESC ( B` and `ESC N a` are each
+  two keys. The alternative would swallow the key that's typed after those.
+- **Should typing keep a control string open?** Here it does. If a letter follows Alt+X, or Alt with
+  `] P _ ^`, within `escape_ms`, all that's typed until a pause of `sequence_ms` is one unknown
+  event, even Enter. The alternative is a limit on the whole string, after which a slow reply's
+  text would be read as keys.
+- **Is an ESC that stalls in a control string the Escape key?** Here it is, after `escape_ms`, for
+  rule 3. So a reply that stalls between the two bytes of its terminator comes out as unknown,
+  Escape and a backslash. The alternative makes that Escape wait for `sequence_ms`.
+- **Should a paste or a sequence have a largest size?** Here neither does, so one that never ends
+  uses up memory and aborts the editor. A sequence of numbers can briefly take 17 times its size,
+  and a decoder keeps its largest buffers until it's dropped. The alternative is a limit from the
+  caller, past which bytes are lost.
 
 ## Rules that must always hold
 1. Nothing between paste markers is ever reported as a command key.
@@ -27,8 +44,7 @@
 - `escape_ms` applies to what's already a key, such as ESC, `ESC [` (Alt+[) or a row of the table
   that starts a longer row. `sequence_ms` applies to an unfinished sequence or character, or bytes
   that aren't UTF-8, wherever they are in the part of a row that has come.
-- An ESC that came last always gets `escape_ms`, even in a control string. So a reply that stalls for
-  that long between the two bytes of its terminator comes out as unknown, Escape and a backslash.
+- An ESC that came last always gets `escape_ms`, even in a control string.
 - ESC ESC is two Escapes, so that neither is lost. For rxvt's Alt+Up, put `ESC ESC [ A` in the table.
 - ESC and a character is that key with Alt, unless the character opens a sequence (`[ O ] P _ ^ X`)
   and more of one follows in time. So `ESC ( B`, which terminals don't send, is Alt+( and then B.
@@ -40,18 +56,19 @@
   instance, and the paste still starts. So after Escape, a typed `[` is held for `escape_ms`.
 - An end marker with no paste is unknown, and a start marker inside a paste is text.
 - A paste or a sequence may be of any size, and is kept in memory until it ends.
-- The longest matching row of the table wins, unless it would cut a whole sequence or character in
-  two. So a row such as `ESC [ 1` waits to see, for `sequence_ms` once more of a sequence has come.
-  If that's never finished, it's the row's key, and the bytes after it are read as usual.
+- The longest matching row of the table wins, unless it ends inside the whole sequence or character
+  that it starts. So a row such as `ESC [ 1` waits to see, for `sequence_ms` once more of a sequence
+  has come. If that's never finished, it's the row's key, and the bytes after it are read as usual.
 - A row is refused if it's empty, has the paste start marker in it, or ends with a beginning of that
   marker, such as ESC. So is one that ends partway through a sequence which starts after its first
   byte, such as `ESC ESC [ 1`.
-- `ESC [ 1 ; n R` is a cursor position while an answer is due, whatever the table says. Otherwise
+- `ESC [ 1 ; n R` is a cursor position while an answer is due, even if it's a row too. Otherwise
   it's F3 with modifiers, if n is at most 16. `finish` forgets the answers that were due.
 - With no row for them, 0x08 is Ctrl+H, 0x0A is Ctrl+J, 0x00 is Ctrl+Space and 0x7F is Backspace.
   A capital letter is just that character, with no Shift.
-- These come out as unknown: a key with Hyper or kitty's Meta, kitty's key releases and extra keys,
-  focus reports, an X10 position past 223, and a sequence with a number that doesn't fit in 63 bits.
+- These come out as unknown: a key with Hyper or kitty's Meta, kitty's extra keys, any key with a
+  colon in it (kitty's releases, repeats and alternate keys), focus reports, an X10 position past
+  223, and a sequence with a number that doesn't fit in 63 bits.
 - A row or a column is at least 1, but may be past the window's edge. A mouse report in which one is
   0, negative or left out is unknown. In a cursor position, one that's 0 or left out is 1.
 - Input is UTF-8. The 8-bit controls, such as 0x9B for CSI, and the UTF-8 mouse encoding (1005)

@@ -81,7 +81,8 @@ The numbers are those of the rules in NOTES.md. Each holds with any table and an
    it, given the same queries for the cursor, so a printable ASCII character that starts no row is
    that key. This covers CSI, SS3, control strings and the three irregular forms, if no wait expires
    partway. It leaves out a paste's start marker, and a sequence that's wholly inside a row of your
-   table, since those are known. Past a sequence's first two bytes, a stall that's shorter than
+   table, even a longer row. A CSI that only starts like an irregular form, as `ESC [ 1 $ z` does,
+   ends where that form does. Past a sequence's first two bytes, a stall that's shorter than
    `sequence_ms` changes nothing, unless what has come ends in ESC or is a whole row.
 5. `next` has an event exactly when `wait_ms` is 0. A wait is the one of your two that NOTES.md
    gives, an event is ready at its end and no sooner, and it's -1 only if nothing is ready or held,
@@ -106,13 +107,13 @@ writes, as for test/hosts.sh, lists them all as not proved.
 ## What's only tested
 What each key, mouse report and reply means, and so which sequences are unknown. The model calls the
 same code for that, and only Escape and printable ASCII are proved to be the right keys. It's also
-only tested that a sequence which was cut short is reported as unknown, and which row and flaw `new`
-names when it refuses a table.
+only tested that a sequence which was cut short is reported as unknown, which sequences answer a
+query for the cursor, and which row and flaw `new` names when it refuses a table.
 
 The tests use examples, xterm's terminfo entry, and generated streams, tables and timings.
-test/hosts.sh runs the C callers, with a leak checker, on a pseudo-terminal, and on 16 MB of each
-kind of input. A key takes under 100 ns, and a paste about 2.5 ns a byte. No proof is about time or
-memory, or about the machine code.
+test/hosts.sh runs the C callers, with a leak checker, on a pseudo-terminal, with slow redraws on a
+fake clock, and on 16 MB of each kind of input. A letter takes under 100 ns, and a paste about 2.5 ns
+a byte. No proof is about time or memory, the machine code, or the demo's read loop.
 
 ## What's checked at run time
 The values in your table are checked at run time, and an invalid one, such as a `kind` that doesn't
