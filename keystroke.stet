@@ -18,7 +18,7 @@ import ./src/keymap { BadBinding, Binding, Keymap, rows_of }
 import ./src/keys { Key }
 import ./src/paste {
   Splitter, ended_paste, ended_pastes, has_end_marker, is_start_marker, marker_begun,
-  marker_ends_paste, marker_opens_paste, open_paste, outside_pastes, stays_in_paste,
+  marker_ends_paste, open_paste, outside_pastes, stays_in_paste,
 }
 import ./src/reader { Reader }
 import ./src/reading { Reading, escape_comes_last, is_mid_sequence }

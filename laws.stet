@@ -186,7 +186,6 @@ pub fn paste_is_only_a_paste(
     after_in_two(keymap, start.decoding_at(now_ms), before + opening, rest)
     after_in_two(keymap, start.decoding_at(now_ms), before, opening)
     after_start_marker(keymap, middle, opening)
-    marker_opens_paste(middle.input, opening)
     marker_ends_paste(middle.input + opening, text)
     prove rest[..text.size + 5] == text + [0x1b, '[', '2', '0', '1']
     prove rest[text.size + 5] == '~' and rest[text.size + 6..] == after

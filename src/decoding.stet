@@ -2,7 +2,7 @@
 // can't depend on how the bytes were split among reads. keystroke.stet is proved to agree.
 
 import ./events { Event, in_memory }
-import ./grammar { is_begun, is_sequence, sequence_is_begun, sequence_is_one_item }
+import ./grammar { is_begun, is_sequence, sequence_is_one_item }
 import ./interpreter { character_is_a_key }
 import ./keymap { Keymap }
 import ./keys { Key }
@@ -183,7 +183,6 @@ pub proof fn after_part_of_sequence(keymap: Keymap, state: Decoding, bytes: [u8]
   claim is_mid_sequence(keymap, state.after(keymap, bytes[..size]).reading.held)
 
   part_opens_no_paste(state.input, bytes, size)
-  sequence_is_begun(bytes, size)
   after_typing(keymap, state, bytes[..size])
   begun_is_mid_sequence(keymap, state.reading, bytes[..size])
 }

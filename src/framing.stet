@@ -86,7 +86,6 @@ pub fn has_unfinished_frame(bytes: [u8]) -> Bool {
 
   var at = 0
   while at < bytes.size {
-    invariant 0 <= at <= bytes.size
     invariant has_unfinished_item(bytes[at..]) == has_unfinished_item(bytes)
 
     next = frame(bytes[at..])

@@ -197,15 +197,6 @@ pub proof fn begun_is_unfinished(bytes: [u8], next: [u8]) {
   if not bytes.is_empty() {
     item_ends_before(bytes, next)
     size = first_item(bytes).size
-    prove (bytes + next)[size..] == bytes[size..] + next
     begun_is_unfinished(bytes[size..], next)
   }
-}
-
-pub proof fn sequence_is_begun(bytes: [u8], size: Int) {
-  require is_sequence(bytes), 1 <= size < bytes.size
-  claim is_begun(bytes[..size])
-
-  sequence_is_one_item(bytes)
-  if not first_item(bytes[..size]).is_open { closed_item_stays(bytes[..size], bytes[size..]) }
 }

@@ -116,7 +116,6 @@ pub proof fn begun_is_mid_sequence(keymap: Keymap, reading: Reading, next: [u8])
 
   begun_stays_held(keymap, reading, next)
   before = held[..held.size - next.size]
-  prove held == before + next
   begun_is_unfinished(before, next)
   if not before.is_empty() { row_ends_before(keymap.rows, before, next) }
 }
@@ -141,7 +140,7 @@ pub proof fn escape_comes_last(keymap: Keymap, reading: Reading) {
     == reading.flushed(keymap).events + [escape_key]
 
   if reading.held.is_empty() {
-    escape_is_a_key(keymap, reading.queries)
+    escape_is_a_key(keymap, reading.queries)  // Only the ESC is left.
   } else {
     step_before(keymap, reading, [0x1b])
     escape_comes_last(keymap, reading.stepped(keymap))
