@@ -200,28 +200,39 @@ test "an end marker with no paste is unknown" {
   expect decoder.drain(0) == [unknown(paste_end), letter('a')]
 }
 
-test "finishing gives what there was of a paste, and starts afresh" {
+test "finishing gives what there is of a paste, and the rest is still pasted" {
+  var decoder = new_decoder()
+  decoder.push("{paste_start}ab", 0)
+  decoder.finish()
+  expect decoder.drain(0) == [pasted("ab")]
+  expect decoder.is_pasting() and decoder.wait_ms(0) == -1
+  decoder.finish()
+  expect decoder.drain(0) == []
+  decoder.push(":q!\r{paste_end}x", 0)
+  expect decoder.drain(0) == [pasted(":q!\r"), letter('x')]
+}
+
+test "finishing holds back what may begin the end marker" {
+  (rest, events) = each(
+    (concat(["01~x"]), [pasted(""), letter('x')][..]),
+    (concat(["J{paste_end}"]), [pasted("{esc}[2J")][..]),
+  )
+
   var decoder = new_decoder()
   decoder.push("{paste_start}half{esc}[2", 0)
   decoder.finish()
-  decoder.push("a", 0)
-  expect decoder.drain(0) == [pasted("half{esc}[2"), letter('a')]
+  expect decoder.drain(0) == [pasted("half")]
+  decoder.push(rest, 0)
+  expect decoder.drain(0) == events
 }
 
-test "the rest of a paste that was given up on is read as keys" {
-  var decoder = new_decoder()
-  decoder.push("{paste_start}half", 0)
-  decoder.finish()
-  decoder.push("x{paste_end}", 0)
-  expect decoder.drain(0) == [pasted("half"), letter('x'), unknown(paste_end)]
-}
-
-test "finishing forgets a start marker that had begun" {
+test "finishing partway through a start marker still starts a paste" {
   var decoder = new_decoder()
   decoder.push("{esc}[200", 0)
   decoder.finish()
-  decoder.push("~", 0)
-  expect decoder.drain(0) == [unknown("{esc}[200"), letter('~')]
+  expect decoder.drain(0) == [unknown("{esc}[200")]
+  decoder.push("~x{paste_end}", 0)
+  expect decoder.drain(0) == [pasted("x")]
 }
 
 fn cursor_at(row: Int, column: Int) -> Event { :reply(:cursor_position(Position { row, column })) }
