@@ -195,3 +195,50 @@ pub fn paste_is_only_a_paste(
   spec later = events_anew(keymap, middle.reading.flushed(keymap).queries, after)
   proof_only(not applies or decoder.ready.items() == without.ready.items() + [:paste(text)] + later)
 }
+
+pub type AnyCall = push(List<u8>) | next | finish | expect_cursor_position
+
+// **No commands from a paste,** and **exact pastes,** whatever is called and whenever. Only the
+// bytes that were pushed say where a paste starts and ends, and what its events add up to.
+pub fn paste_outlasts_any_calls(start: Decoder, calls: [(AnyCall, Int)]) -> ProofOnly<Bool> {
+  claim result
+
+  var decoder = copy start, input = List<u8>(), taken = List<Event>()
+  spec earlier = start.splitter.input
+  for (call, now_ms) in calls {
+    invariant decoder.splitter.input == earlier + input
+
+    match call {
+      :push(bytes) => {
+        decoder.push(bytes, now_ms)
+        input.extend(bytes)
+      }
+      :next => if decoder.next(now_ms) is some(event) { taken.push(event) }
+      :finish => decoder.finish()
+      :expect_cursor_position => decoder.expect_cursor_position()
+    }
+  }
+
+  spec events = taken + decoder.ready.items()
+  spec is_open = open_paste(earlier + input) is not none
+  spec ended = joined(ended_pastes(earlier, input))
+  proof_only(
+    decoder.is_pasting() == is_open
+      and decoder.reader.input == outside_pastes(earlier + input)
+      and (not stays_in_paste(earlier, input) or adds_only_pastes(events, start.ready.items()))
+      and (start.is_pasting()
+        or is_open
+        or pasted_text(events) == pasted_text(start.ready.items()) + ended)
+  )
+}
+
+spec fn adds_only_pastes(events: [Event], before: [Event]) -> Bool {
+  before.is_prefix_of(events) and every at in before.size..events.size { events[at] is :paste(_) }
+}
+
+spec fn pasted_text(events: [Event]) -> [u8] { joined(pastes_among(events)) }
+
+spec fn joined(texts: [[u8]]) -> [u8] {
+  last = texts.last() else return []
+  joined(texts[..texts.size - 1]) + last
+}

@@ -261,6 +261,47 @@ test "a paste is whole and is followed by the next key, at any speed" (
   expect events[..events.size - 2] == others[..others.size - 1]
 }
 
+type Call = push(u8) | next | finish | expect_cursor_position
+
+test "a paste's events add up to its text and none is a key, whatever is called and whenever" (
+  picks: List<u8>,
+  calls: List<(Call, u16)>,
+) {
+  text = noise(picks).cut_bytes(paste_end).0
+  input = concat([paste_start, text, paste_end])
+  var decoder = new_decoder(), events = List<Event>(), at = 0, now = 0
+  for (call, gap_ms) in calls {
+    now += gap_ms
+    match call {
+      :push(size) => {
+        end = min(at + size % 8, input.size)
+        decoder.push(input[at..end], now)
+        at = end
+      }
+      :next => if decoder.next(now) is some(event) { events.push(event) }
+      :finish => decoder.finish()
+      :expect_cursor_position => decoder.expect_cursor_position()
+    }
+
+    expect decoder.is_pasting() == (paste_start.size <= at < input.size)
+  }
+
+  decoder.push(concat([input[at..], "x"]), now)
+  drain(edit decoder, now, edit events)
+  expect events.pop() == letter('x')
+
+  // What came of the start marker before a stall may have been reported, but that's all.
+  first = events.find_where(event => event is :paste(_)) else panic("the paste was lost")
+  expect first < paste_start.size
+  var joined = List<u8>()
+  for event in events[first..] {
+    :paste(piece) = event else panic("something else came out of the paste")
+    joined.extend(piece)
+  }
+
+  expect joined == text
+}
+
 test "an ESC at the end of any input adds one Escape, when its wait expires" (
   picks: List<u8>,
   cuts: Cuts,
