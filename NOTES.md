@@ -4,11 +4,7 @@
 - **Does a paste's start marker count if it arrives slowly?** Here it does, however slowly, since
   otherwise a stalled link would turn a paste into commands. The cost is that someone who types
   Escape `[200~` by hand starts a paste, which swallows every key, even Ctrl+C, until the editor
-  calls `finish`. The alternative is to forget a marker after `sequence_ms`.
-- **What if a paste's end marker never comes?** Here a paste never times out, for the same reason.
-  The editor can see that one is open, and can end it with `finish`. Rule 1 then no longer covers
-  it, so if the rest does come, it's read as keys. The alternative is for `finish` to keep the paste
-  open, which keeps rule 1 whole, and leaves a new decoder as the only way out.
+  makes a new decoder. The alternative is to forget a marker after `sequence_ms`.
 - **Should a row of the table win when it's only the start of a whole sequence?** Here it doesn't,
   since rule 4 has no exception. The cost falls on terminals with such keys, as F1 is `ESC [ M` on
   SCO's console and `ESC P` on a VT52, and Delete is `ESC [ 9` on Mach's. The key comes only when
@@ -30,8 +26,9 @@
   caller, past which bytes are lost.
 
 ## Rules that must always hold
-1. Nothing between paste markers is ever reported as a command key.
-2. What I paste arrives once, byte for byte.
+1. Nothing between paste markers is ever a key, whatever calls I make on that decoder and whenever I
+   make them.
+2. Once a paste has ended, its events, joined in order, are exactly what I pasted.
 3. A lone Escape is delivered exactly once, when its wait expires, and never before.
 4. An unknown sequence comes out as one event and leaves the next key intact.
 5. If the editor waits as long as it's told to, no key is left stuck, and it never spins.
@@ -52,8 +49,13 @@
   can't be part of it, such as Ctrl+C or a new ESC. That byte is then read as usual.
 - Three irregular forms end where their terminals end them, with or without a table: `ESC [ M` and
   three bytes (X10 mouse), `ESC [ [` and A to E (Linux), and `ESC [`, one or two digits and `$` (rxvt).
-- If a wait expires inside a paste's start marker, the part that had come is reported, as Escape for
-  instance, and the paste still starts. So after Escape, a typed `[` is held for `escape_ms`.
+- If a wait expires or `finish` is called inside a paste's start marker, the part that had come is
+  reported, as Escape for instance, and the paste still starts. So after Escape, a typed `[` is held
+  for `escape_ms`.
+- A paste never times out, and only its end marker ends it. That always gives one last paste event,
+  with the text that hasn't been reported, even if there's none.
+- In a paste, `finish` reports the text that has come and hasn't been reported, if there's any. It
+  holds back last bytes that may begin the end marker, until later bytes settle what they are.
 - An end marker with no paste is unknown, and a start marker inside a paste is text.
 - A paste or a sequence may be of any size, and is kept in memory until it ends.
 - The longest matching row of the table wins, unless it ends inside the whole sequence or character
@@ -63,7 +65,8 @@
   marker, such as ESC. So is one that ends partway through a sequence which starts after its first
   byte, such as `ESC ESC [ 1`.
 - `ESC [ 1 ; n R` is a cursor position while an answer is due, even if it's a row too. Otherwise
-  it's F3 with modifiers, if n is at most 16. `finish` forgets the answers that were due.
+  it's F3 with modifiers, if n is at most 16. `finish` forgets the answers that were due, even in
+  a paste.
 - With no row for them, 0x08 is Ctrl+H, 0x0A is Ctrl+J, 0x00 is Ctrl+Space and 0x7F is Backspace.
   A capital letter is just that character, with no Shift.
 - These come out as unknown: a key with Hyper or kitty's Meta, kitty's extra keys, any key with a

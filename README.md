@@ -46,7 +46,7 @@ int main(void) {
 | `wait_ms(now_ms)` | Gives the timeout for `poll`: 0 if an event is ready, and -1 if nothing is due. |
 | `expect_cursor_position()` | Says that you've sent `ESC [ 6 n`, whose answer can look like F3 with modifiers. |
 | `is_pasting()` | Says whether a paste is open. |
-| `finish()` | Ends the input, which releases all that's held, including an open paste. If the rest of that paste does come, **it's read as keys**. |
+| `finish()` | Says that the input has ended or stalled, which releases what's held. An open paste is reported as far as it has come, and stays open. |
 
 Times are milliseconds on a clock that doesn't go back, such as `CLOCK_MONOTONIC`. Use a decoder on
 one thread at a time. dist/c/keystroke.h describes every type, and [NOTES.md](NOTES.md) has the
@@ -57,22 +57,25 @@ across two reads. So if bytes are held and more came during a redraw, take that 
 later readings, as showkeys.c does. Nothing says when during the redraw they came, so an Escape and
 a key that are typed within one redraw are read as that key with Alt.
 
+Only its end marker ends a paste. To abandon one, drop the decoder and make a new one. **If the rest
+of that paste then comes, the new decoder reads it as keys,** and your editor runs them as commands.
+
 | Event | What's read |
 |-|-|
 | `key` | UTF-8, control characters, ESC before a character as Alt, xterm's keys with modifiers, `modifyOtherKeys`, `CSI u`, and your table |
 | `mouse` | Presses, releases, drags, moves and the wheel, in the SGR (1006) and X10 encodings |
-| `paste` | All the bytes of a bracketed paste (2004), unchanged |
+| `paste` | The bytes of a bracketed paste (2004), unchanged. They come in one event, or in several if you call `finish` partway |
 | `reply` | Cursor position, device status and attributes, modes, window size, keyboard flags, and OSC and DCS strings |
 | `unknown` | Any other sequence, one that was cut short, or bytes that aren't UTF-8 |
 
 ## What's proved
 The numbers are those of the rules in NOTES.md. Each holds with any table and any waits.
 
-1. Bytes between paste markers never become keys, whatever the timing or the splitting. A read with
-   a paste in it gives the events of the bytes before it, the paste, and the events of the bytes
-   after it. **This stops at `finish`,** which reports an open paste as far as it got and forgets
-   it. If the rest then comes, it's read as keys, so give up on a paste only if you'll discard those.
-2. Each paste that ends is reported once, with exactly its bytes.
+1. Bytes between paste markers never become keys, whatever the timing, the splitting or the calls,
+   including `finish` in a paste or in either marker. A read with a paste in it gives the events of
+   the bytes before it, the paste, and the events of the bytes after it.
+2. Once a paste has ended, its events, joined in order, are exactly its bytes. `finish` gives one if
+   there's new text that can't be part of the end marker, and that marker gives exactly one.
 3. An ESC at the end of a read, outside a paste, isn't delivered until `escape_ms` has passed. If
    nothing has followed it by then, it's delivered once, after the events of all that came before
    it, even an unfinished sequence.
@@ -95,8 +98,8 @@ Every row and column in a mouse event or a cursor position is at least 1.
 
 `new` fails exactly when a wait is negative or a row is one that NOTES.md refuses. The row that's
 found is the longest that matches, and the first of two with the same bytes. No call changes the
-waits or the table. Outside a paste, `finish` reports what an expired wait would have, and it always
-leaves the decoder as a new one is, apart from the events that are ready.
+waits or the table. Outside a paste, `finish` reports what an expired wait would have. It never
+leaves a wait running or an answer due.
 
 The claims are on the calls in [keystroke.stet](keystroke.stet), and those about several calls are
 in [laws.stet](laws.stet). They rest on a plain model that reads one byte at a time, in

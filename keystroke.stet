@@ -12,13 +12,17 @@ import ./src/decoding {
   after_paste_opens, after_pasting, after_sequence, after_start_marker, clear_is_like_new,
   earlier_events_stay, escape_is_held, events_anew, is_plain_character, settling_later,
 }
-import ./src/events { Event, escape_key, pastes_among }
+import ./src/events {
+  Event, adds_only_pastes, escape_key, in_memory, joined, joined_in_two, pasted_text,
+  pasted_text_in_two, pastes_among,
+}
 import ./src/grammar { is_sequence }
 import ./src/keymap { BadBinding, Binding, Keymap, rows_of }
 import ./src/keys { Key }
 import ./src/paste {
-  Splitter, ended_paste, ended_pastes, has_end_marker, is_start_marker, marker_begun,
-  marker_ends_paste, open_paste, outside_pastes, stays_in_paste,
+  Splitter, certain_text, ended_paste, ended_pastes, has_end_marker, is_start_marker, marker_begun,
+  marker_ends_paste, open_paste, outside_pastes, pastes_in_two, stays_in_paste, stays_in_two,
+  unreported,
 }
 import ./src/reader { Reader }
 import ./src/reading { Reading, escape_comes_last, is_mid_sequence }
@@ -86,9 +90,9 @@ export fn Decoder.push(edit self, bytes: [u8], now_ms: Int) {
     @last_input_ms == now_ms and @reader.is_mid_sequence == is_mid_sequence(@keymap(), @reader.held)
   }
 
-  // **Exact pastes.** Each paste that ends is reported once, with the bytes between its markers.
-  claim pastes_among(@ready.items())
-    == pastes_among(old @ready.items()) + ended_pastes(old @splitter.input, bytes)
+  // **Exact pastes.** Each paste that ends gives one event, with the bytes between its markers that
+  // `finish` hasn't reported.
+  claim @has_pastes_since(old self, ended_pastes(old @splitter.input, bytes))
 
   // **No commands from a paste.** Until one ends, nothing at all is reported.
   claim if stays_in_paste(old @splitter.input, bytes) { @ready.items() == old @ready.items() } by {
@@ -158,8 +162,7 @@ export fn Decoder.push(edit self, bytes: [u8], now_ms: Int) {
     }
 
     invariant @splitter.input == old @splitter.input + bytes[..at]
-    invariant pastes_among(@ready.items())
-      == pastes_among(old @ready.items()) + ended_pastes(old @splitter.input, bytes[..at])
+    invariant @has_pastes_since(old self, ended_pastes(old @splitter.input, bytes[..at]))
 
     proof settling_later(@keymap(), @decoding(), byte)
     @add(byte)
@@ -186,6 +189,10 @@ export fn Decoder.next(edit self, now_ms: Int) -> Event? {
   }
 
   claim @reader.held.is_empty() or @has_wait_of(old self)
+
+  // **Exact pastes.** It neither adds one nor loses one.
+  claim pastes_among(if result is some(event) { [event] + @ready.items() } else { [] })
+    == pastes_among(old @ready.items())
 
   // Events leave in order, each once, and time adds none during a paste.
   claim if old @ready.items().first() is some(first) {
@@ -254,26 +261,31 @@ export fn Decoder.expect_cursor_position(edit self) {
   @reader.interpreter.cursor_queries += 1
 }
 
-// Returns true if a paste has started and not yet ended. No wait ends one.
+// Returns true if a paste has started and not yet ended. Only its end marker ends one.
 export fn Decoder.is_pasting(self) -> Bool {
   claim result == (open_paste(@splitter.input) is not none)
 
   @splitter.is_pasting
 }
 
-// Call this when the input has ended, or to give up on a paste. All that was held becomes ready for
-// `next`, including an open paste, and later bytes are read as the start of new input. So if the
-// rest of that paste does come, it's read as keys.
+// Call this when the input has ended or stalled. What was held becomes ready for `next`, as if its
+// wait had expired, and no answers about the cursor are due any more. An open paste is reported as
+// far as it has come, apart from last bytes that may begin its end marker, and it stays open.
 export fn Decoder.finish(edit self) {
   claim never panics
   claim terminates
   claim @has_settings_of(old self)
 
-  // **No commands from a paste.** An open one is reported as a paste, and nothing else is.
-  claim if open_paste(old @splitter.input) is some(text) {
-    @ready.items().last() is some(:paste(reported))
-      and reported == text
-      and @ready.items()[..@ready.size - 1] == old @ready.items()
+  // **No commands from a paste.** No marker is forgotten, or any part of one.
+  claim @splitter.input == old @splitter.input
+
+  // **Exact pastes.** An open one's new text is reported, if there's any, and nothing else is.
+  claim if open_paste(@splitter.input) is some(text) {
+    piece = unreported(certain_text(text), old @splitter.reported)
+    @splitter.reported == certain_text(text)
+      and @splitter.reported == old @splitter.reported + piece
+      and @ready.items()
+        == old @ready.items() + if piece.is_empty() { [] } else { [:paste(in_memory(piece))] }
   } else {
     pastes_among(@ready.items()) == pastes_among(old @ready.items())
   }
@@ -283,13 +295,12 @@ export fn Decoder.finish(edit self) {
     @ready.items() == (old self).decoding().flushed(@keymap()).reading.events
   }
 
-  // It leaves the decoder as a new one is, apart from the events that are ready.
-  claim @is_fresh()
+  claim @reader.held.is_empty() and @reader.interpreter.cursor_queries == 0
 
-  @reader.reset(edit @ready)
-  was_pasting = @splitter.is_pasting
-  text = @splitter.reset()
-  if was_pasting { @ready.push_back(:paste(text)) }
+  @reader.read_all(edit @ready)
+  @reader.interpreter.cursor_queries = 0
+  text = @splitter.take_text()
+  if not text.is_empty() { @ready.push_back(:paste(text)) }
 }
 
 // **True waits.** An event is ready at the end of the wait, and not before.
@@ -303,7 +314,11 @@ spec fn Decoder.is_idle(self) -> Bool { @ready.is_empty() and @reader.held.is_em
 spec fn Decoder.keymap(self) -> Keymap { @reader.keymap() }
 
 spec fn Decoder.decoding(self) -> Decoding {
-  Decoding { input: @splitter.input, reading: @reader.reading(@ready.items()) }
+  Decoding {
+    input: @splitter.input,
+    reported: @splitter.reported,
+    reading: @reader.reading(@ready.items()),
+  }
 }
 
 // If the wait has expired by `now_ms`, all that's held has been reported.
@@ -327,6 +342,19 @@ spec fn Decoder.has_wait_of(self, other: Decoder) -> Bool {
 
 spec fn Decoder.has_settings_of(self, other: Decoder) -> Bool {
   @waits == other.waits and identical(@keymap(), other.keymap())
+}
+
+// True if the pastes among the ready events are those of `before`, and one for each text in
+// `ended`. The first of those leaves out just what had been reported of it.
+spec fn Decoder.has_pastes_since(self, before: Decoder, ended: [[u8]]) -> Bool {
+  earlier = pastes_among(before.ready.items())
+  reported = before.splitter.reported
+  first = ended.first()
+    else return pastes_among(@ready.items()) == earlier and @splitter.reported == reported
+
+  reported.is_prefix_of(first)
+    and pastes_among(@ready.items()) == earlier + [first[reported.size..]] + ended[1..]
+    and @splitter.reported.is_empty()
 }
 
 spec fn Decoder.is_fresh(self) -> Bool {
@@ -359,8 +387,7 @@ fn Decoder.add(edit self, byte: u8) {
   claim @decoding() == (old self).decoding().adding(@keymap(), byte)
   claim @splitter.input == old @splitter.input + [byte]
   spec ended = ended_paste(old @splitter.input, byte)
-  claim pastes_among(@ready.items())
-    == pastes_among(old @ready.items()) + if ended is some(text) { [text] } else { [] }
+  claim @has_pastes_since(old self, if ended is some(text) { [text] } else { [] })
 
   // **No commands from a paste.** A byte that comes during one can give only the paste itself.
   claim if open_paste(old @splitter.input) is not none {

@@ -198,8 +198,8 @@ pub fn paste_is_only_a_paste(
 
 pub type AnyCall = push(List<u8>) | next | finish | expect_cursor_position
 
-// **No commands from a paste,** and **exact pastes,** whatever is called and whenever. Only the
-// bytes that were pushed say where a paste starts and ends, and what its events add up to.
+// **No commands from a paste.** **Exact pastes.** Whatever is called and whenever, only the bytes
+// that were pushed say where a paste starts and ends, and what its events add up to.
 pub fn paste_outlasts_any_calls(start: Decoder, calls: [(AnyCall, Int)]) -> ProofOnly<Bool> {
   claim result
 
@@ -207,16 +207,25 @@ pub fn paste_outlasts_any_calls(start: Decoder, calls: [(AnyCall, Int)]) -> Proo
   spec earlier = start.splitter.input
   for (call, now_ms) in calls {
     invariant decoder.splitter.input == earlier + input
+    invariant not stays_in_paste(earlier, input)
+      or adds_only_pastes(taken + decoder.ready.items(), start.ready.items())
+    invariant start.is_pasting()
+      or pasted_text(taken + decoder.ready.items())
+        == pasted_text(start.ready.items())
+          + joined(ended_pastes(earlier, input))
+          + decoder.splitter.reported
 
-    match call {
-      :push(bytes) => {
-        decoder.push(bytes, now_ms)
-        input.extend(bytes)
-      }
-      :next => if decoder.next(now_ms) is some(event) { taken.push(event) }
-      :finish => decoder.finish()
-      :expect_cursor_position => decoder.expect_cursor_position()
-    }
+    spec before = decoder.ready.items()
+    bytes = call.bytes()
+    events = decoder.make(call, now_ms)
+    proof pastes_in_two(earlier, input, bytes)
+    proof stays_in_two(earlier, input, bytes)
+    proof joined_in_two(ended_pastes(earlier, input), ended_pastes(earlier + input, bytes))
+    proof pasted_text_in_two(taken, before)
+    proof pasted_text_in_two(taken, events + decoder.ready.items())
+    prove taken + (events + decoder.ready.items()) == taken + events + decoder.ready.items()
+    taken.extend(events)
+    input.extend(bytes)
   }
 
   spec events = taken + decoder.ready.items()
@@ -232,13 +241,38 @@ pub fn paste_outlasts_any_calls(start: Decoder, calls: [(AnyCall, Int)]) -> Proo
   )
 }
 
-spec fn adds_only_pastes(events: [Event], before: [Event]) -> Bool {
-  before.is_prefix_of(events) and every at in before.size..events.size { events[at] is :paste(_) }
+fn AnyCall.bytes(self) -> [u8] {
+  if self is :push(bytes) { bytes } else { [] }
 }
 
-spec fn pasted_text(events: [Event]) -> [u8] { joined(pastes_among(events)) }
+// Makes one call, and returns the event that it took, if any.
+fn Decoder.make(edit self, call: AnyCall, now_ms: Int) -> List<Event> {
+  spec input = old @splitter.input
+  spec before = old @ready.items()
+  spec ended = ended_pastes(input, call.bytes())
+  claim @splitter.input == input + call.bytes()
+  claim if stays_in_paste(input, call.bytes()) { adds_only_pastes(result + @ready.items(), before) }
 
-spec fn joined(texts: [[u8]]) -> [u8] {
-  last = texts.last() else return []
-  joined(texts[..texts.size - 1]) + last
+  // Its paste events carry on from what had been reported.
+  spec reported = old @splitter.reported
+  claim reported.is_prefix_of(joined(ended) + @splitter.reported)
+  claim pasted_text(result + @ready.items())
+    == pasted_text(before) + unreported(joined(ended) + @splitter.reported, reported)
+
+  match call {
+    :push(bytes) => {
+      @push(bytes, now_ms)
+      proof if ended.first() is some(first) {
+        rest = unreported(first, reported)
+        joined_in_two([first], ended[1..])
+        joined_in_two(pastes_among(before) + [rest], ended[1..])
+        prove [first] + ended[1..] == ended
+      }
+    }
+    :next => if @next(now_ms) is some(event) { return [event] }
+    :finish => @finish()
+    :expect_cursor_position => @expect_cursor_position()
+  }
+
+  []
 }

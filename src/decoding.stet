@@ -8,7 +8,7 @@ import ./keymap { Keymap }
 import ./keys { Key }
 import ./paste {
   ended_paste, is_start_marker, marker_begun, marker_opens_paste, markers_start_afresh, open_paste,
-  part_opens_no_paste, sequence_opens_no_paste, stays_in_paste,
+  part_opens_no_paste, sequence_opens_no_paste, stays_in_paste, unreported,
 }
 import ./reading {
   Reading, begun_is_mid_sequence, begun_stays_held, earlier_events_are_ignored, is_mid_sequence,
@@ -17,8 +17,10 @@ import ./reading {
 import ./rows { is_in_table, key_of, longest_row, starts_row }
 
 pub spec data Decoding {
-  // Every byte since the decoder was made or finished.
+  // Every byte since the decoder was made.
   input: [u8],
+  // The start of the open paste, which `finish` has reported.
+  reported: [u8],
   reading: Reading,
 }
 
@@ -35,7 +37,7 @@ pub spec fn Decoding.after(self, keymap: Keymap, bytes: [u8]) -> Decoding {
 pub spec fn Decoding.adding(self, keymap: Keymap, byte: u8) -> Decoding {
   input = @input + [byte]
   reading = if ended_paste(@input, byte) is some(text) {
-    Reading { ..@reading, events: @reading.events + [:paste(in_memory(text))] }
+    Reading { ..@reading, events: @reading.events + [@last_of_paste(text)] }
   } else if open_paste(@input) is not none {
     @reading
   } else if open_paste(input) is not none {
@@ -44,7 +46,12 @@ pub spec fn Decoding.adding(self, keymap: Keymap, byte: u8) -> Decoding {
     @reading.holding([byte])
   }
 
-  Decoding { input, reading }
+  Decoding { input, reported: if open_paste(input) is none { [] } else { @reported }, reading }
+}
+
+// The event that an end marker gives, if the whole paste is `text`.
+pub spec fn Decoding.last_of_paste(self, text: [u8]) -> Event {
+  :paste(in_memory(unreported(text, @reported)))
 }
 
 // Reports what's complete, unless it may be the rest of a start marker that stalled.
@@ -67,11 +74,15 @@ pub spec fn Decoding.is_valid(self) -> Bool {
   held.size <= @input.size
     and held == @input[@input.size - held.size..]
     and (held.is_empty() or open_paste(@input) is none)
+    and (@reported.is_empty() or open_paste(@input) is not none)
 }
 
 // Nothing is left over that could join the next byte.
 pub spec fn Decoding.is_clear(self) -> Bool {
-  @reading.held.is_empty() and open_paste(@input) is none and marker_begun(@input) == 0
+  @reading.held.is_empty()
+    and open_paste(@input) is none
+    and marker_begun(@input) == 0
+    and @reported.is_empty()
 }
 
 // The code adds all the bytes of a read before it settles, which comes to the same thing.
@@ -135,14 +146,21 @@ proof fn after_typing(keymap: Keymap, state: Decoding, bytes: [u8]) {
   require every size in 0..=bytes.size { open_paste(state.input + bytes[..size]) is none }
   decreases bytes.size
   claim state.after(keymap, bytes)
-    == Decoding { input: state.input + bytes, reading: state.reading.holding(bytes) }.settled(
-      keymap
-    )
+    == Decoding {
+      ..state,
+      input: state.input + bytes,
+      reading: state.reading.holding(bytes),
+    }.settled(keymap)
 
   earlier = bytes[..bytes.size - 1]
   if not earlier.is_empty() {
     after_typing(keymap, state, earlier)
-    before = Decoding { input: state.input + earlier, reading: state.reading.holding(earlier) }
+    before = Decoding {
+      ..state,
+      input: state.input + earlier,
+      reading: state.reading.holding(earlier),
+    }
+
     settling_later(keymap, before, bytes[bytes.size - 1])
   }
 }
@@ -205,7 +223,7 @@ pub proof fn after_character(keymap: Keymap, state: Decoding, byte: u8) {
 
 // The events that a new decoder gives for `bytes`, if that many answers are due.
 pub spec fn events_anew(keymap: Keymap, queries: Int, bytes: [u8]) -> [Event] {
-  Decoding { input: [], reading: Reading { events: [], held: [], queries } }.after(
+  Decoding { input: [], reported: [], reading: Reading { events: [], held: [], queries } }.after(
     keymap, bytes,
   ).reading.events
 }
@@ -216,7 +234,7 @@ pub proof fn clear_is_like_new(keymap: Keymap, state: Decoding, bytes: [u8]) {
   claim state.after(keymap, bytes).reading.events
     == state.reading.events + events_anew(keymap, state.reading.queries, bytes)
 
-  anew = Decoding { input: [], reading: Reading { ..state.reading, events: [] } }
+  anew = Decoding { input: [], reported: [], reading: Reading { ..state.reading, events: [] } }
   earlier_input_is_ignored(keymap, state, bytes)
   earlier_events_stay(keymap, anew, state.reading.events, bytes)
 }
@@ -224,8 +242,8 @@ pub proof fn clear_is_like_new(keymap: Keymap, state: Decoding, bytes: [u8]) {
 proof fn earlier_input_is_ignored(keymap: Keymap, state: Decoding, bytes: [u8]) {
   require state.is_clear()
   decreases bytes.size
-  claim state.after(keymap, bytes).reading
-    == Decoding { ..state, input: [] }.after(keymap, bytes).reading
+  claim Decoding { ..state.after(keymap, bytes), input: bytes }
+    == Decoding { ..state, input: [] }.after(keymap, bytes)
 
   if not bytes.is_empty() {
     earlier = bytes[..bytes.size - 1]
@@ -252,7 +270,7 @@ pub proof fn after_start_marker(keymap: Keymap, state: Decoding, marker: [u8]) {
 pub proof fn after_pasting(keymap: Keymap, state: Decoding, bytes: [u8]) {
   require state.reading.held.is_empty(), stays_in_paste(state.input, bytes)
   decreases bytes.size
-  claim state.after(keymap, bytes).reading == state.reading
+  claim state.after(keymap, bytes) == Decoding { ..state, input: state.input + bytes }
 
   if bytes.last() is some(last) {
     earlier = bytes[..bytes.size - 1]
@@ -267,7 +285,7 @@ pub spec fn Decoding.paste_and_rest(self, keymap: Keymap, bytes: [u8], end: Int)
 
   if not stays_in_paste(@input, bytes[..end]) { return none }
   text = try ended_paste(@input + bytes[..end], bytes[end])
-  [:paste(in_memory(text))] + events_anew(keymap, @reading.queries, bytes[end + 1..])
+  [@last_of_paste(text)] + events_anew(keymap, @reading.queries, bytes[end + 1..])
 }
 
 pub proof fn after_paste_ends(keymap: Keymap, state: Decoding, bytes: [u8], end: Int) {

@@ -7,7 +7,8 @@ import ./replies { Reply }
 pub type Event =
   | key(Key)
   | mouse(Mouse)
-  // All the bytes between a pair of paste markers, unchanged. They needn't be UTF-8.
+  // The bytes between a pair of paste markers, unchanged. They needn't be UTF-8. They're all in one
+  // event, unless `finish` reported some of them early.
   | paste(List<u8>)
   | reply(Reply)
   // A whole sequence that has no known meaning or was cut short, or bytes that aren't UTF-8.
@@ -22,4 +23,31 @@ pub spec fn in_memory(bytes: [u8]) -> [u8] { bytes[..min(bytes.size, 1 << 48)] }
 pub spec fn pastes_among(events: [Event]) -> [[u8]] {
   last = events.last() else return []
   pastes_among(events[..events.size - 1]) + if last is :paste(text) { [text] } else { [] }
+}
+
+// The texts of those pastes, joined.
+pub spec fn pasted_text(events: [Event]) -> [u8] { joined(pastes_among(events)) }
+
+pub spec fn joined(texts: [[u8]]) -> [u8] {
+  last = texts.last() else return []
+  joined(texts[..texts.size - 1]) + last
+}
+
+// True if `events` is `before`, and then nothing but pastes.
+pub spec fn adds_only_pastes(events: [Event], before: [Event]) -> Bool {
+  before.is_prefix_of(events) and every at in before.size..events.size { events[at] is :paste(_) }
+}
+
+pub proof fn joined_in_two(first: [[u8]], second: [[u8]]) {
+  decreases second.size
+  claim joined(first + second) == joined(first) + joined(second)
+
+  if not second.is_empty() { joined_in_two(first, second[..second.size - 1]) }
+}
+
+pub proof fn pasted_text_in_two(first: [Event], second: [Event]) {
+  decreases second.size
+  claim pasted_text(first + second) == pasted_text(first) + pasted_text(second)
+
+  if not second.is_empty() { pasted_text_in_two(first, second[..second.size - 1]) }
 }

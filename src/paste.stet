@@ -33,6 +33,12 @@ pub spec fn ended_pastes(input: [u8], bytes: [u8]) -> [[u8]] {
     + if ended_paste(input + earlier, last) is some(text) { [text] } else { [] }
 }
 
+// What's left of a paste's text after the start of it, which has been reported.
+pub spec fn unreported(text: [u8], reported: [u8]) -> [u8] { text[min(reported.size, text.size)..] }
+
+// An open paste's text, without any last bytes that may begin the end marker.
+pub spec fn certain_text(text: [u8]) -> [u8] { text[..text.size - begun(text, '1')] }
+
 // The bytes of `input` that came while no paste was open, apart from those that opened one.
 pub spec fn outside_pastes(input: [u8]) -> [u8] {
   last = input.last() else return []
@@ -59,12 +65,14 @@ pub spec fn stays_in_paste(input: [u8], bytes: [u8]) -> Bool {
 }
 
 // How many bytes of an unfinished start marker `input` ends with.
-pub spec fn marker_begun(input: [u8]) -> Int {
-  if ends_in_marker(input, '0', 5) { return 5 }
-  if ends_in_marker(input, '0', 4) { return 4 }
-  if ends_in_marker(input, '0', 3) { return 3 }
-  if ends_in_marker(input, '0', 2) { return 2 }
-  if ends_in_marker(input, '0', 1) { 1 } else { 0 }
+pub spec fn marker_begun(input: [u8]) -> Int { begun(input, '0') }
+
+spec fn begun(bytes: [u8], digit: u8) -> Int {
+  if ends_in_marker(bytes, digit, 5) { return 5 }
+  if ends_in_marker(bytes, digit, 4) { return 4 }
+  if ends_in_marker(bytes, digit, 3) { return 3 }
+  if ends_in_marker(bytes, digit, 2) { return 2 }
+  if ends_in_marker(bytes, digit, 1) { 1 } else { 0 }
 }
 
 // True if `bytes` ends with the first `size` bytes of ESC [ 2 0 `digit` ~.
@@ -135,6 +143,20 @@ pub proof fn marker_ends_paste(input: [u8], text: [u8]) {
   paste_takes_text(input, most)
 }
 
+pub proof fn pastes_in_two(input: [u8], first: [u8], second: [u8]) {
+  decreases second.size
+  claim ended_pastes(input, first + second)
+    == ended_pastes(input, first) + ended_pastes(input + first, second)
+
+  if not second.is_empty() { pastes_in_two(input, first, second[..second.size - 1]) }
+}
+
+pub proof fn stays_in_two(input: [u8], first: [u8], second: [u8]) {
+  claim if stays_in_paste(input, first + second) {
+    stays_in_paste(input, first) and stays_in_paste(input + first, second)
+  }
+}
+
 proof fn stays_outside(input: [u8], bytes: [u8]) {
   require open_paste(input) is none
   require every size in 1..=bytes.size { not ends_in_marker(input + bytes[..size], '0', 6) }
@@ -145,28 +167,27 @@ proof fn stays_outside(input: [u8], bytes: [u8]) {
 }
 
 pub type Splitter {
-  // Every byte that was added since the last reset.
+  // Every byte that was added.
   pub readonly input: ProofOnly<List<u8>> = proof_only([]),
   pub readonly is_pasting: Bool = false,
   // The input so far ends with this many bytes of the marker that's due next.
   pub readonly matched: Int = 0,
-  // What has come since the start marker.
+  // The start of the open paste, which `take_text` has given out.
+  pub readonly reported: ProofOnly<List<u8>> = proof_only([]),
+  // The rest of what has come since the start marker.
   text: List<u8> = [],
 }
   claim 0 <= @matched < marker_size
-  claim if @is_pasting { @matched <= @text.size } else { @text.is_empty() }
+  claim if @is_pasting { @matched <= @text.size } else { @text.is_empty() and @reported.is_empty() }
   claim if open_paste(@input) is some(text) {
-    @is_pasting and @text == text
+    @is_pasting and @reported + @text == text
   } else {
     not @is_pasting
-  }
-  claim if @is_pasting {
-    @input.size >= @text.size and @input[@input.size - @text.size..] == @text
   }
   claim every size in 1..6 {
     (@matched == size)
       == if @is_pasting {
-        ends_in_marker(@text, '1', size)
+        ends_in_marker(@reported + @text, '1', size)
       } else {
         ends_in_marker(@input, '0', size)
       }
@@ -177,7 +198,7 @@ pub type Role =
   | typed
   | starts_paste  // It's the last byte of the start marker. The others were `typed`.
   | pasted
-  | ends_paste(List<u8>)
+  | ends_paste(List<u8>)  // This has the text that `take_text` hasn't given out.
 
 pub fn Splitter.new() -> Splitter { Splitter {} }
 
@@ -186,9 +207,9 @@ pub fn Splitter.add(edit self, byte: u8) -> Role {
   claim (result is :pasted | :ends_paste(_)) == old @is_pasting
   claim (result is :starts_paste | :pasted) == @is_pasting
   claim if result is :ends_paste(text) {
-    ended_paste(old @input, byte) == text
+    ended_paste(old @input, byte) == old @reported + text and @reported.is_empty()
   } else {
-    ended_paste(old @input, byte) is none
+    ended_paste(old @input, byte) is none and @reported == old @reported
   }
 
   @input = proof_only(@input + [byte])
@@ -198,6 +219,7 @@ pub fn Splitter.add(edit self, byte: u8) -> Role {
       var text = replace(edit @text, [])
       text.truncate(text.size - @matched)
       (@is_pasting, @matched) = (false, 0)
+      @reported = proof_only([])
       return :ends_paste(text)
     }
 
@@ -212,11 +234,17 @@ pub fn Splitter.add(edit self, byte: u8) -> Role {
   :pasted
 }
 
-// Starts afresh, and returns what there was of an open paste.
-pub fn Splitter.reset(edit self) -> List<u8> {
-  claim @input.is_empty()
+// Gives out what there is of an open paste, which stays open. Last bytes that may begin the end
+// marker are kept.
+pub fn Splitter.take_text(edit self) -> List<u8> {
+  claim @input == old @input and @reported == old @reported + result
+  claim @reported == certain_text(open_paste(@input) else [])
 
-  replace(edit self, Splitter.new()).text
+  if not @is_pasting { return [] }
+  kept = @text.split_off(@text.size - @matched)
+  text = replace(edit @text, kept)
+  @reported = proof_only(@reported + text)
+  text
 }
 
 // Returns true if `bytes` has the start marker in it, or ends with a beginning of it.

@@ -11,7 +11,7 @@ import ./reading { Reading }
 
 pub type Reader {
   pub interpreter: Interpreter,
-  // Every byte that it was given since the last reset.
+  // Every byte that it was given.
   pub readonly input: ProofOnly<List<u8>> = proof_only([]),
   // The bytes that haven't been reported yet.
   pub readonly held: List<u8> = [],
@@ -119,13 +119,6 @@ pub fn Reader.read_all(edit self, edit events: Deque<Event>) {
   }
 
   @forget_held()
-}
-
-// Reports all that's held, and starts afresh with the same table.
-pub fn Reader.reset(edit self, edit events: Deque<Event>) {
-  @read_all(edit events)
-  @input = proof_only([])
-  @interpreter.cursor_queries = 0
 }
 
 fn Reader.forget_held(edit self) {

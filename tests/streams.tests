@@ -257,8 +257,7 @@ test "a paste is whole and is followed by the next key, at any speed" (
   expect events.last_items(2) == [pasted(text), letter('x')]
 
   // The events before the paste don't depend on it, so none of them came from it.
-  others = play(concat([lead, paste_start]), reads)
-  expect events[..events.size - 2] == others[..others.size - 1]
+  expect events[..events.size - 2] == play(concat([lead, paste_start]), reads)
 }
 
 type Call = push(u8) | next | finish | expect_cursor_position

@@ -89,6 +89,20 @@ static void test_table(void) {
   keystroke_drop_Decoder(&decoder);
 }
 
+static void test_finishing_during_a_paste(void) {
+  keystroke_Decoder decoder = new_decoder(NULL, 0);
+  keystroke_Decoder_push(&decoder, bytes_of("\033[200~ab\033["), 0);
+  keystroke_Decoder_finish(&decoder);
+  keystroke_Decoder_push(&decoder, bytes_of("201~"), 0);
+  keystroke_Event first = expect_event(&decoder, 0, keystroke_Event_paste);
+  keystroke_Event last = expect_event(&decoder, 0, keystroke_Event_paste);
+  keystroke_drop_Decoder(&decoder);
+
+  assert(holds(first.paste, "ab") && last.paste.size == 0);
+  keystroke_drop_Event(&first);
+  keystroke_drop_Event(&last);
+}
+
 static void test_dropping_a_busy_decoder(void) {
   keystroke_Decoder decoder = new_decoder(NULL, 0);
   keystroke_Decoder_push(&decoder, bytes_of("\033[99z\033[200~half"), 0);
@@ -100,6 +114,7 @@ int main(void) {
   test_lone_escape();
   test_each_kind_of_event();
   test_table();
+  test_finishing_during_a_paste();
   test_dropping_a_busy_decoder();
   puts("api_test: passed");
 }
