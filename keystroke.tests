@@ -1,6 +1,6 @@
 import ./src/helpers { alt, ctrl, esc, key, letter, paste_end, paste_start, pasted, unknown }
 import ./src/keys { Key }
-import ./src/replies { Position }
+import ./src/replies { Osc, Position }
 
 const usual_waits = Waits { escape_ms: 50, sequence_ms: 500 }
 
@@ -65,8 +65,8 @@ test "so does what's unfinished in the start of a row" {
   expect decoder.drain(499) == [key(:delete)]
 }
 
-test "an Escape gets its own wait, whatever was unfinished before it" {
-  before = concat([each("{esc}]ab", "{esc}Pab", "{esc}[1;", "{esc}O1", "{esc}[M ")])
+test "an Escape gets its own wait after an unfinished sequence that's no string" {
+  before = concat([each("{esc}[1;", "{esc}O1", "{esc}[M ")])
   var decoder = new_decoder()
   decoder.push(before, 0)
   decoder.push(esc, 100)
@@ -86,6 +86,64 @@ test "a string's terminator may be split, within Escape's wait" {
   decoder.push("{esc}_ab{esc}", 0)
   decoder.push("\\j", 49)
   expect decoder.drain(49) == [unknown("{esc}_ab{esc}\\"), letter('j')]
+}
+
+test "a reply may stall inside its terminator" {
+  var decoder = new_decoder()
+  decoder.push("{esc}]11;rgb:0/0/0{esc}", 0)
+  expect decoder.wait_ms(0) == 500 and decoder.drain(499) == []
+  decoder.push("", 499)
+  decoder.push("\\j", 499)
+  expect decoder.drain(499)
+    == [:reply(:osc(Osc { code: 11, text: "rgb:0/0/0".bytes })), letter('j')]
+}
+
+test "an Escape after a string's text is late, but isn't lost" {
+  before = concat([esc, each("]", "P", "_", "^", "X"), each("a", "ab")])
+  var decoder = new_decoder()
+  decoder.push(concat([before, esc]), 0)
+  expect decoder.drain(499) == [] and decoder.wait_ms(499) == 1
+  expect decoder.drain(500) == [unknown(before), key(:escape)]
+  decoder.push("\\", 500)
+  expect decoder.drain(9999) == [letter('\\')]
+}
+
+test "it's Alt only for a key that comes within Escape's wait" {
+  before = concat([each("{esc}]ab", "{esc}Pab")])
+  var decoder = new_decoder()
+  decoder.push(before, 0)
+  decoder.push(esc, 100)
+  var late = copy decoder
+  decoder.push("j", 149)
+  expect decoder.drain(149) == [unknown(before), alt(:character('j'))]
+
+  late_ms = each(150, 300)
+  late.push("j\\", late_ms)
+  expect late.drain(late_ms) == [unknown(before), key(:escape), letter('j'), letter('\\')]
+}
+
+test "it gets Escape's wait if that's the longer" {
+  var decoder = Decoder.new([], Waits { escape_ms: 500, sequence_ms: 50 })
+  decoder.push("{esc}]ab{esc}", 0)
+  expect decoder.wait_ms(0) == 500
+}
+
+test "any other ESC near a string keeps Escape's wait" {
+  var decoder = new_decoder()
+  decoder.push(
+    each("{esc}]{esc}", "{esc}]ab{esc}{esc}", "{esc}]ab\u{7}{esc}", "{esc}]a\u{3}b{esc}"),
+    0,
+  )
+  _ = decoder.drain(0)
+  expect decoder.wait_ms(0) == 50
+}
+
+test "a terminator may stall in a string that's inside a row" {
+  row = Binding { bytes: "{esc}{esc}_a{esc}\\".into_bytes(), key: Key { code: :home } }
+  var decoder = Decoder.new([row], usual_waits)
+  decoder.push("{esc}{esc}_a{esc}", 0)
+  decoder.push("\\", 499)
+  expect decoder.drain(499) == [key(:home)]
 }
 
 test "a row that may start a sequence gets Escape's wait" {
