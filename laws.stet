@@ -126,7 +126,8 @@ pub fn next_key_is_intact(
 }
 
 // **Next key intact.** A sequence may stall for anything less than `sequence_ms`, whatever came
-// before it, unless what has come could be a key: one with Alt, Escape, or a row of the table.
+// before it, unless what has come could be keys: one with Alt and perhaps Escape, or a row of the
+// table. That includes a stall between the two bytes of a string's terminator.
 pub fn sequence_may_stall(
   start: Decoder,
   before: [u8],
@@ -135,7 +136,7 @@ pub fn sequence_may_stall(
   now_ms: Int,
   later_ms: Int,
 ) -> ProofOnly<Bool> {
-  require 2 < cut < sequence.size, sequence[cut - 1] != 0x1b
+  require 2 < cut < sequence.size, cut > 3 or sequence[2] != 0x1b
   claim result
 
   var stalled = copy start
@@ -146,7 +147,7 @@ pub fn sequence_may_stall(
     and open_paste(start.splitter.input + before) is none
     and key_of(keymap.rows, sequence[..cut]) is none
     and now_ms <= later_ms < now_ms + start.waits.sequence_ms
-  proof if applies {
+  proof if applies and sequence[cut - 1] != 0x1b {
     after_in_two(keymap, start.decoding_at(now_ms), before, sequence[..cut])
     after_part_of_sequence(keymap, start.decoding_at(now_ms).after(keymap, before), sequence, cut)
   }
