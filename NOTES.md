@@ -17,9 +17,6 @@
   `] P _ ^`, within `escape_ms`, all that's typed until a pause of `sequence_ms` is one unknown
   event, even Enter. The alternative is a limit on the whole string, after which a slow reply's
   text would be read as keys.
-- **Is an ESC that stalls in a control string the Escape key?** Here it is, after `escape_ms`, for
-  rule 3. So a reply that stalls between the two bytes of its terminator comes out as unknown,
-  Escape and a backslash. The alternative makes that Escape wait for `sequence_ms`.
 - **Should a paste or a sequence have a largest size?** Here neither does, so one that never ends
   uses up memory and aborts the editor. A sequence of numbers can briefly take 17 times its size,
   and a decoder keeps its largest buffers until it's dropped. The alternative is a limit from the
@@ -29,10 +26,12 @@
 1. Nothing between paste markers is ever a key, whatever calls I make on that decoder and whenever I
    make them.
 2. Once a paste has ended, its events, joined in order, are exactly what I pasted.
-3. A lone Escape is delivered exactly once, when its wait expires, and never before.
+3. Outside a paste, an ESC that nothing follows is delivered as Escape exactly once, when the wait
+   that I was told expires, and never before.
 4. An unknown sequence comes out as one event and leaves the next key intact.
 5. If the editor waits as long as it's told to, no key is left stuck, and it never spins.
 6. How the bytes are split among reads doesn't change the events, as long as no wait expires.
+   For any byte but a backslash, the wait after an ESC is always `escape_ms`.
 7. No input from the terminal crashes or hangs the editor.
 
 ## Other rules
@@ -41,7 +40,9 @@
 - `escape_ms` applies to what's already a key, such as ESC, `ESC [` (Alt+[) or a row of the table
   that starts a longer row. `sequence_ms` applies to an unfinished sequence or character, or bytes
   that aren't UTF-8, wherever they are in the part of a row that has come.
-- An ESC that came last always gets `escape_ms`, even in a control string.
+- An ESC that came last gets `escape_ms`, unless it follows at least one byte of a control string's
+  text. Then it gets the longer of the two waits, but once `escape_ms` has passed, only a backslash
+  can join it. Any other byte, or the wait's end, gives the string as unknown, and then Escape.
 - ESC ESC is two Escapes, so that neither is lost. For rxvt's Alt+Up, put `ESC ESC [ A` in the table.
 - ESC and a character is that key with Alt, unless the character opens a sequence (`[ O ] P _ ^ X`)
   and more of one follows in time. So `ESC ( B`, which terminals don't send, is Alt+( and then B.

@@ -76,9 +76,10 @@ The numbers are those of the rules in NOTES.md. Each holds with any table and an
    the bytes before it, the paste, and the events of the bytes after it.
 2. Once a paste has ended, its events, joined in order, are exactly its bytes. `finish` gives one if
    there's new text that can't be part of the end marker, and that marker gives exactly one.
-3. An ESC at the end of a read, outside a paste, isn't delivered until `escape_ms` has passed. If
-   nothing has followed it by then, it's delivered once, after the events of all that came before
-   it, even an unfinished sequence.
+3. An ESC at the end of a read, outside a paste, isn't delivered while its wait runs and nothing
+   follows it. That's `escape_ms`, or the longer of your two waits if it follows the text of a control
+   string. It's then delivered once, after the events of all that came before it, even an unfinished
+   sequence. It's Escape too, and not Alt, if any byte but a backslash comes after `escape_ms`.
 4. A well-formed sequence is exactly one event, whatever came before it, and if that event is
    `unknown`, it has all of the sequence's bytes. What follows is read as a new decoder would read
    it, given the same queries for the cursor, so a printable ASCII character that starts no row is
@@ -86,12 +87,13 @@ The numbers are those of the rules in NOTES.md. Each holds with any table and an
    partway. It leaves out a paste's start marker, and a sequence that's wholly inside a row of your
    table, even a longer row. A CSI that only starts like an irregular form, as `ESC [ 1 $ z` does,
    ends where that form does. Past a sequence's first two bytes, a stall that's shorter than
-   `sequence_ms` changes nothing, unless what has come ends in ESC or is a whole row.
+   `sequence_ms` changes nothing, even inside a string's terminator, unless that string is empty or
+   what has come is a whole row.
 5. `next` has an event exactly when `wait_ms` is 0. A wait is the one of your two that NOTES.md
    gives, an event is ready at its end and no sooner, and it's -1 only if nothing is ready or held,
    apart from an open paste.
 6. As long as no wait expires, how the bytes are split among pushes, and when you call `next`,
-   doesn't change the events.
+   doesn't change the events. For any byte but a backslash, an ESC's wait is always `escape_ms`.
 7. No input makes `push`, `next`, `wait_ms` or `finish` panic or loop forever, while memory lasts.
 
 Every row and column in a mouse event or a cursor position is at least 1.

@@ -16,7 +16,7 @@ import ./src/events {
   Event, adds_only_pastes, escape_key, in_memory, joined, joined_in_two, pasted_text,
   pasted_text_in_two, pastes_among,
 }
-import ./src/grammar { is_sequence }
+import ./src/grammar { ends_in_string_text, is_sequence }
 import ./src/keymap { BadBinding, Binding, Keymap, rows_of }
 import ./src/keys { Key }
 import ./src/paste {
@@ -25,10 +25,11 @@ import ./src/paste {
   unreported,
 }
 import ./src/reader { Reader }
-import ./src/reading { Reading, escape_comes_last, is_mid_sequence }
+import ./src/reading { Reading, escape_comes_last, pending_of }
 import ./src/rows { is_refused, key_of }
 
-// How long to wait for the next byte, in milliseconds.
+// How long to wait for the next byte, in milliseconds. An ESC that follows some of a control
+// string's text gets the longer of the two, though after `escape_ms` only a backslash can join it.
 pub data Waits {
   // After Escape, or anything else that's a key but may also start a sequence. 50 suits most links.
   escape_ms: i32,
@@ -80,14 +81,14 @@ export fn Decoder.push(edit self, bytes: [u8], now_ms: Int) {
   claim @splitter.input == old @splitter.input + bytes
 
   // **Any splitting.** The events are those that the bytes would give one at a time.
-  spec start = (old self).decoding_at(now_ms)
+  spec start = (old self).decoding_at(now_ms, bytes)
   claim @decoding() == start.after(@keymap(), bytes)
 
   // **True waits.** Bytes start a new wait, whose length depends only on what's then held.
   claim if bytes.is_empty() {
     @reader.held.is_empty() or @has_wait_of(old self)
   } else {
-    @last_input_ms == now_ms and @reader.is_mid_sequence == is_mid_sequence(@keymap(), @reader.held)
+    @last_input_ms == now_ms and @reader.pending == pending_of(@keymap(), @reader.held)
   }
 
   // **Exact pastes.** Each paste that ends gives one event, with the bytes between its markers that
@@ -117,7 +118,7 @@ export fn Decoder.push(edit self, bytes: [u8], now_ms: Int) {
     after_paste_ends(@keymap(), start, bytes, end)
   }
 
-  // **Lone Escape.** An ESC that ends a read is held for Escape's wait, whatever came before it.
+  // **Lone Escape.** An ESC that ends a read is held and starts a wait, whatever came before it.
   claim if bytes.last() == 0x1b and not @is_pasting() {
     @holds_escape() and @last_input_ms == now_ms
   } by {
@@ -128,7 +129,7 @@ export fn Decoder.push(edit self, bytes: [u8], now_ms: Int) {
   claim if bytes == [0x1b] and old @reader.held.is_empty() { @ready.items() == old @ready.items() }
 
   // Once that wait has expired, the Escape comes before anything that's pushed.
-  claim if (old self).is_escape_due(now_ms) {
+  claim if (old self).is_escape_due(now_ms, bytes) {
     (old self).events_up_to_escape().is_prefix_of(@ready.items())
   } by {
     escape_is_released(old self)
@@ -149,7 +150,7 @@ export fn Decoder.push(edit self, bytes: [u8], now_ms: Int) {
     clear_is_like_new(@keymap(), start, bytes)
   }
 
-  @expire(now_ms)
+  @expire(now_ms, bytes)
   if bytes.is_empty() { return }
 
   @last_input_ms = now_ms
@@ -183,9 +184,9 @@ export fn Decoder.next(edit self, now_ms: Int) -> Event? {
 
   // It takes the first event that's ready by now, and loses nothing else.
   claim if result is some(event) {
-    @decoding().with_earlier([event]) == (old self).decoding_at(now_ms)
+    @decoding().with_earlier([event]) == (old self).decoding_at(now_ms, [])
   } else {
-    @ready.is_empty() and @decoding() == (old self).decoding_at(now_ms)
+    @ready.is_empty() and @decoding() == (old self).decoding_at(now_ms, [])
   }
 
   claim @reader.held.is_empty() or @has_wait_of(old self)
@@ -204,7 +205,7 @@ export fn Decoder.next(edit self, now_ms: Int) -> Event? {
   }
 
   // **Lone Escape.** It comes when its wait has expired and not before, and is then gone.
-  claim if (old self).is_escape_due(now_ms) {
+  claim if (old self).is_escape_due(now_ms, []) {
     result is some(event)
       and [event] + @ready.items() == (old self).events_up_to_escape()
       and @reader.held.is_empty()
@@ -212,12 +213,12 @@ export fn Decoder.next(edit self, now_ms: Int) -> Event? {
     escape_is_released(old self)
   }
 
-  claim if old @holds_escape() and not (old self).is_escape_due(now_ms) {
+  claim if old @holds_escape() and not (old self).is_escape_due(now_ms, []) {
     result == old @ready.items().first() and @reader.held == old @reader.held and @holds_escape()
   }
 
   claim if old @reader.holds_lone_escape() and old @ready.is_empty() {
-    if (old self).is_escape_due(now_ms) {
+    if (old self).is_escape_due(now_ms, []) {
       result == escape_key and @is_idle()
     } else {
       result is none and identical(self, old self)
@@ -241,7 +242,7 @@ export fn Decoder.wait_ms(self, now_ms: Int) -> i32 {
 
   // **True waits.** The editor sleeps for good only if nothing is held, and never for too long.
   claim (result == -1) == @is_idle()
-  claim if @ready.is_empty() and not @is_idle() { result == max(@wait() - @waited(now_ms), 0) }
+  claim if @ready.is_empty() and not @is_idle() { result == max(@wait([]) - @waited(now_ms), 0) }
   claim -1 <= result <= max(@waits.escape_ms, @waits.sequence_ms)
 
   if not @ready.is_empty() { return 0 }
@@ -321,23 +322,26 @@ spec fn Decoder.decoding(self) -> Decoding {
   }
 }
 
-// If the wait has expired by `now_ms`, all that's held has been reported.
-spec fn Decoder.decoding_at(self, now_ms: Int) -> Decoding {
-  if @is_due(now_ms) { @decoding().flushed(@keymap()) } else { @decoding() }
+// If the wait has expired by `now_ms`, all that's held has been reported. Here and below, `coming`
+// is the bytes that are pushed then, if any.
+spec fn Decoder.decoding_at(self, now_ms: Int, coming: [u8]) -> Decoding {
+  if @is_due(now_ms, coming) { @decoding().flushed(@keymap()) } else { @decoding() }
 }
 
-spec fn Decoder.is_due(self, now_ms: Int) -> Bool {
-  not @reader.held.is_empty() and @waited(now_ms) >= @wait()
+spec fn Decoder.is_due(self, now_ms: Int, coming: [u8]) -> Bool {
+  not @reader.held.is_empty() and @waited(now_ms) >= @wait(coming)
 }
 
-spec fn Decoder.wait(self) -> Int {
-  if @reader.is_mid_sequence { @waits.sequence_ms } else { @waits.escape_ms }
+spec fn Decoder.wait(self, coming: [u8]) -> Int {
+  if @reader.pending is :unfinished { return @waits.sequence_ms }
+  may_end_string = @reader.pending is :half_terminator and (coming.is_empty() or coming[0] == '\\')
+  if may_end_string { max(@waits.escape_ms, @waits.sequence_ms) } else { @waits.escape_ms }
 }
 
 spec fn Decoder.waited(self, now_ms: Int) -> Int { max(now_ms - @last_input_ms, 0) }
 
 spec fn Decoder.has_wait_of(self, other: Decoder) -> Bool {
-  @last_input_ms == other.last_input_ms and @reader.is_mid_sequence == other.reader.is_mid_sequence
+  @last_input_ms == other.last_input_ms and @reader.pending == other.reader.pending
 }
 
 spec fn Decoder.has_settings_of(self, other: Decoder) -> Bool {
@@ -362,11 +366,11 @@ spec fn Decoder.is_fresh(self) -> Bool {
 }
 
 spec fn Decoder.holds_escape(self) -> Bool {
-  @reader.held.last() == 0x1b and not @reader.is_mid_sequence
+  @reader.held.last() == 0x1b and @reader.pending is not :unfinished
 }
 
-spec fn Decoder.is_escape_due(self, now_ms: Int) -> Bool {
-  @holds_escape() and @waited(now_ms) >= @waits.escape_ms
+spec fn Decoder.is_escape_due(self, now_ms: Int, coming: [u8]) -> Bool {
+  @holds_escape() and @waited(now_ms) >= @wait(coming)
 }
 
 // The events that would come without the last byte that's held, and then Escape.
@@ -410,17 +414,23 @@ fn Decoder.add(edit self, byte: u8) {
   }
 }
 
-fn Decoder.expire(edit self, now_ms: Int) {
-  claim @has_settings_of(old self) and @decoding() == (old self).decoding_at(now_ms)
+// `coming` is the bytes that arrived at `now_ms`, if any.
+fn Decoder.expire(edit self, now_ms: Int, coming: [u8] = []) {
+  claim @has_settings_of(old self) and @decoding() == (old self).decoding_at(now_ms, coming)
   claim @reader.held.is_empty() or @has_wait_of(old self)
 
-  if @time_left(now_ms) == 0 { @reader.read_all(edit @ready) }
+  if @time_left(now_ms, coming) == 0 { @reader.read_all(edit @ready) }
 }
 
 // Returns the time until the held bytes have waited long enough, or none if nothing is held.
-fn Decoder.time_left(self, now_ms: Int) -> i32? {
+fn Decoder.time_left(self, now_ms: Int, coming: [u8] = []) -> i32? {
   if @reader.held.is_empty() { return none }
-  wait = if @reader.is_mid_sequence { @waits.sequence_ms } else { @waits.escape_ms }
+  wait = match (@reader.pending, coming) {
+    (:unfinished, _) => @waits.sequence_ms
+    (:half_terminator, [] | ['\\', ..]) => max(@waits.escape_ms, @waits.sequence_ms)
+    (:half_terminator | :possible_key, _) => @waits.escape_ms
+  }
+
   waited = i128(now_ms) - i128(@last_input_ms)
 
   // A caller's reading may be older than its last push, and then no time has passed.

@@ -6,7 +6,8 @@ part of keystroke
 pub type Call = push(List<u8>) | next
 
 // **Any splitting.** As long as no wait expires, any pushes give the same events as one push of all
-// their bytes, whenever the events are taken. They leave the same bytes held, too.
+// their bytes, whenever the events are taken. They leave the same bytes held, too. An ESC in a
+// string has only Escape's wait for a byte that's no backslash.
 pub fn splitting_changes_nothing(
   start: Decoder,
   calls: [(Call, Int)],
@@ -15,13 +16,13 @@ pub fn splitting_changes_nothing(
   claim result
 
   var split = copy start, input = List<u8>(), taken = List<Event>()
-  spec var has_expired = start.is_due(whole_ms)
+  spec var has_expired = false
   for (call, now_ms) in calls {
     invariant has_expired
-      or not start.is_due(whole_ms)
-        and split.decoding().with_earlier(taken) == start.decoding().after(start.keymap(), input)
+      or split.decoding().with_earlier(taken) == start.decoding().after(start.keymap(), input)
 
-    spec has_expired = has_expired or split.is_due(now_ms)
+    spec has_expired =
+      has_expired or split.is_due(now_ms, if call is :push(bytes) { bytes } else { [] })
     match call {
       :push(bytes) => {
         proof after_in_two(start.keymap(), start.decoding(), input, bytes)
@@ -35,11 +36,16 @@ pub fn splitting_changes_nothing(
 
   var whole = copy start
   whole.push(input, whole_ms)
-  proof_only(has_expired or split.decoding().with_earlier(taken) == whole.decoding())
+  proof_only(
+    has_expired
+      or start.is_due(whole_ms, input)
+      or split.decoding().with_earlier(taken) == whole.decoding()
+  )
 }
 
 // **Lone Escape.** An ESC at the end of any read, outside a paste, adds exactly one event to those
 // that would have come without it. That's an Escape, which comes last, once its wait has expired.
+// The wait is `escape_ms`, or the longer of the two after a string's text.
 pub fn escape_comes_once(
   start: Decoder,
   bytes: [u8],
@@ -52,17 +58,21 @@ pub fn escape_comes_once(
   var without = copy start
   without.push(bytes, now_ms)
   if without.is_pasting() { return proof_only(true) }
+  spec is_in_string = ends_in_string_text(without.reader.held)
   without.finish()
   spec others = without.ready.items()
 
   var decoder = copy start
   input = concat([bytes, [0x1b]])
-  proof escape_is_held(start.keymap(), start.decoding_at(now_ms), input)
+  proof escape_is_held(start.keymap(), start.decoding_at(now_ms, input), input)
   decoder.push(input, now_ms)
+  prove (decoder.reader.pending is :half_terminator) == is_in_string by { cases bytes.is_empty() }
+  prove decoder.events_up_to_escape() == others + [escape_key] by { cases bytes.is_empty() }
   proof escape_is_released(decoder)
   events = decoder.take_events(later_ms)
 
-  spec left = now_ms + start.waits.escape_ms - later_ms
+  spec wait = max(start.waits.escape_ms, if is_in_string { start.waits.sequence_ms } else { 0 })
+  spec left = now_ms + wait - later_ms
   proof_only(
     if left > 0 {
       events.is_prefix_of(others) and decoder.wait_ms(later_ms) == left
@@ -72,15 +82,39 @@ pub fn escape_comes_once(
   )
 }
 
+// **Lone Escape.** However long its wait, an ESC is neither lost nor taken for Alt if the next byte
+// comes `escape_ms` or more after it, and is no backslash.
+pub fn late_byte_leaves_escape_alone(
+  start: Decoder,
+  bytes: [u8],
+  more: [u8],
+  now_ms: Int,
+  later_ms: Int,
+) -> ProofOnly<Bool> {
+  require now_ms + start.waits.escape_ms <= later_ms, not more.is_empty(), more[0] != '\\'
+  claim result
+
+  var decoder = copy start
+  decoder.push(concat([bytes, [0x1b]]), now_ms)
+  if decoder.is_pasting() { return proof_only(true) }
+
+  var released = copy decoder
+  released.finish()
+  proof escape_is_released(decoder)
+  decoder.push(more, later_ms)
+  spec events = released.ready.items()
+  proof_only(events.last() == escape_key and events.is_prefix_of(decoder.ready.items()))
+}
+
 // Calls `next` until it has nothing more.
 fn Decoder.take_events(edit self, now_ms: Int) -> List<Event> {
-  spec due = (old self).decoding_at(now_ms)
+  spec due = (old self).decoding_at(now_ms, [])
   claim @ready.is_empty() and @decoding().with_earlier(result) == due
   claim @has_settings_of(old self) and (@reader.held.is_empty() or @has_wait_of(old self))
 
   var events = List<Event>()
   loop {
-    invariant @decoding_at(now_ms).with_earlier(events) == due
+    invariant @decoding_at(now_ms, []).with_earlier(events) == due
     invariant @has_settings_of(old self) and (@reader.held.is_empty() or @has_wait_of(old self))
 
     events.push(@next(now_ms) else return events)
@@ -101,16 +135,19 @@ pub fn next_key_is_intact(
   var without = copy start
   without.push(before, now_ms)
   spec keymap = start.keymap()
-  spec middle = without.decoding()
-  spec applies = middle.is_plain_sequence(keymap, sequence) and is_plain_character(keymap, typed)
+  spec applies =
+    without.decoding().is_plain_sequence(keymap, sequence) and is_plain_character(keymap, typed)
   without.finish()
 
   var decoder = copy start
-  decoder.push(concat([before, sequence, [typed]]), now_ms)
+  input = concat([before, sequence, [typed]])
+  decoder.push(input, now_ms)
   spec events = decoder.ready.items()
   proof if applies {
-    after_in_two(keymap, start.decoding_at(now_ms), before + sequence, [typed])
-    after_in_two(keymap, start.decoding_at(now_ms), before, sequence)
+    due = start.decoding_at(now_ms, input)
+    middle = due.after(keymap, before)
+    after_in_two(keymap, due, before + sequence, [typed])
+    after_in_two(keymap, due, before, sequence)
     after_sequence(keymap, middle, sequence)
     after_character(keymap, middle.after(keymap, sequence), typed)
   }
@@ -147,17 +184,18 @@ pub fn sequence_may_stall(
     and open_paste(start.splitter.input + before) is none
     and key_of(keymap.rows, sequence[..cut]) is none
     and now_ms <= later_ms < now_ms + start.waits.sequence_ms
-  proof if applies and sequence[cut - 1] != 0x1b {
-    after_in_two(keymap, start.decoding_at(now_ms), before, sequence[..cut])
-    after_part_of_sequence(keymap, start.decoding_at(now_ms).after(keymap, before), sequence, cut)
+  spec due = start.decoding_at(now_ms, first)
+  proof if applies {
+    after_in_two(keymap, due, before, sequence[..cut])
+    after_part_of_sequence(keymap, due.after(keymap, before), sequence, cut)
   }
 
-  prove not applies or not stalled.is_due(later_ms)
+  prove not applies or not stalled.is_due(later_ms, sequence[cut..])
   stalled.push(sequence[cut..], later_ms)
 
   var whole = copy start
   whole.push(concat([before, sequence]), now_ms)
-  proof after_in_two(keymap, start.decoding_at(now_ms), first, sequence[cut..])
+  proof after_in_two(keymap, due, first, sequence[cut..])
   proof_only(not applies or stalled.decoding() == whole.decoding())
 }
 
@@ -175,17 +213,19 @@ pub fn paste_is_only_a_paste(
   var without = copy start
   without.push(before, now_ms)
   spec keymap = start.keymap()
-  spec middle = without.decoding()
   spec applies = not without.is_pasting() and not has_end_marker(text)
   without.finish()
 
   var decoder = copy start
   opening: [u8; 6] = [0x1b, '[', '2', '0', '0', '~']
   rest = concat([text, [0x1b, '[', '2', '0', '1', '~'], after])
-  decoder.push(concat([before, opening, rest]), now_ms)
+  input = concat([before, opening, rest])
+  decoder.push(input, now_ms)
+  spec due = start.decoding_at(now_ms, input)
+  spec middle = due.after(keymap, before)
   proof if applies {
-    after_in_two(keymap, start.decoding_at(now_ms), before + opening, rest)
-    after_in_two(keymap, start.decoding_at(now_ms), before, opening)
+    after_in_two(keymap, due, before + opening, rest)
+    after_in_two(keymap, due, before, opening)
     after_start_marker(keymap, middle, opening)
     marker_ends_paste(middle.input + opening, text)
     prove rest[..text.size + 5] == text + [0x1b, '[', '2', '0', '1']

@@ -2,7 +2,9 @@
 // can't depend on how the bytes were split among reads. keystroke.stet is proved to agree.
 
 import ./events { Event, in_memory }
-import ./grammar { is_begun, is_sequence, sequence_is_one_item }
+import ./grammar {
+  ends_in_half_terminator, ends_in_string_text, is_begun, is_sequence, sequence_is_one_item,
+}
 import ./interpreter { character_is_a_key }
 import ./keymap { Keymap }
 import ./keys { Key }
@@ -11,8 +13,8 @@ import ./paste {
   part_opens_no_paste, sequence_opens_no_paste, stays_in_paste, unreported,
 }
 import ./reading {
-  Reading, begun_is_mid_sequence, begun_stays_held, earlier_events_are_ignored, is_mid_sequence,
-  sequence_is_one_step, settling_early,
+  Reading, begun_is_no_key, begun_stays_held, earlier_events_are_ignored, escape_after_text,
+  pending_of, sequence_is_one_step, settling_early, string_stays_held,
 }
 import ./rows { is_in_table, key_of, longest_row, starts_row }
 
@@ -135,9 +137,11 @@ pub proof fn escape_is_held(keymap: Keymap, state: Decoding, bytes: [u8]) {
   spec after = state.after(keymap, bytes).reading
   claim after.held.last() == 0x1b
   claim after.without_last(1).flushed(keymap) == before.flushed(keymap)
+  claim ends_in_half_terminator(after.held) == ends_in_string_text(before.held)
 
   prove after == before.holding([0x1b]).settled(keymap)
   begun_stays_held(keymap, before, [0x1b])
+  escape_after_text(keymap, before)
 }
 
 // Bytes that are outside a paste may as well be held all at once.
@@ -197,12 +201,20 @@ pub proof fn after_sequence(keymap: Keymap, state: Decoding, bytes: [u8]) {
 
 pub proof fn after_part_of_sequence(keymap: Keymap, state: Decoding, bytes: [u8], size: Int) {
   require state.is_valid(), open_paste(state.input) is none, is_sequence(bytes)
-  require 2 < size < bytes.size, bytes[size - 1] != 0x1b, key_of(keymap.rows, bytes[..size]) is none
-  claim is_mid_sequence(keymap, state.after(keymap, bytes[..size]).reading.held)
+  require 2 < size < bytes.size,
+    size > 3 or bytes[2] != 0x1b,
+    key_of(keymap.rows, bytes[..size]) is none
+  claim pending_of(keymap, state.after(keymap, bytes[..size]).reading.held)
+    == if bytes[size - 1] == 0x1b { :half_terminator } else { :unfinished }
 
   part_opens_no_paste(state.input, bytes, size)
   after_typing(keymap, state, bytes[..size])
-  begun_is_mid_sequence(keymap, state.reading, bytes[..size])
+  if bytes[size - 1] == 0x1b {
+    string_stays_held(keymap, state.reading, bytes[..size - 1])
+    prove bytes[..size - 1] + [0x1b] == bytes[..size]
+  } else {
+    begun_is_no_key(keymap, state.reading, bytes[..size])
+  }
 }
 
 // True if `byte` is a printable ASCII character that starts no row.

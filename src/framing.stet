@@ -2,7 +2,8 @@
 // which means nothing to us still ends in the right place.
 
 import ./grammar {
-  Item, can_skip, first_item, has_unfinished_item, is_control_sequence, is_string_up_to,
+  Item, can_skip, ends_in_half_terminator, first_item, has_unfinished_item, is_control_sequence,
+  is_string_up_to,
 }
 
 pub const escape: u8 = 0x1b
@@ -94,6 +95,18 @@ pub fn has_unfinished_frame(bytes: [u8]) -> Bool {
   }
 
   false
+}
+
+// Returns true if `bytes` ends with an ESC that follows some of a control string's text.
+pub fn may_end_string(bytes: [u8]) -> Bool {
+  claim result == ends_in_half_terminator(bytes)
+
+  if bytes.last() != escape { return false }
+  start = bytes[..bytes.size - 1].find_last(escape) else return false
+
+  // Only a string is still open after a second ESC.
+  last = frame(bytes[start..])
+  last.is_open and last.size > 2
 }
 
 fn frame_character(bytes: [u8]) -> Frame {

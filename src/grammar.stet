@@ -140,6 +140,16 @@ pub spec fn is_string_up_to(bytes: [u8], end: Int) -> Bool {
     and every at in 2..end { bytes[at] >= 0x20 or 0x08 <= bytes[at] <= 0x0d }
 }
 
+// True if `bytes` ends with the opening of a control string, and at least one byte of its text.
+pub spec fn ends_in_string_text(bytes: [u8]) -> Bool {
+  any start in 0..bytes.size - 2 { is_string_up_to(bytes[start..], bytes.size - start) }
+}
+
+// True if `bytes` ends with that and an ESC.
+pub spec fn ends_in_half_terminator(bytes: [u8]) -> Bool {
+  bytes.last() == 0x1b and ends_in_string_text(bytes[..bytes.size - 1])
+}
+
 // True if `bytes` is exactly one well-formed sequence, of any kind. This is written from ECMA-48
 // and the terminals' manuals, and not from `first_item`.
 pub spec fn is_sequence(bytes: [u8]) -> Bool {

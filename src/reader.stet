@@ -7,7 +7,13 @@ import ./grammar { can_skip }
 import ./interpreter { Interpreter }
 import ./keymap { Keymap }
 import ./keys { Key }
-import ./reading { Reading }
+import ./reading { Reading, pending_of }
+
+// What the bytes that are held may be, which decides how long they should wait.
+pub type Pending =
+  | possible_key     // They may be complete as they stand.
+  | unfinished       // They can only be part of something.
+  | half_terminator  // They end in an ESC that's either Escape, or half of a string's terminator.
 
 pub type Reader {
   pub interpreter: Interpreter,
@@ -17,16 +23,19 @@ pub type Reader {
   pub readonly held: List<u8> = [],
   // How much of `held` is known to be in one open frame.
   scanned: Int = 0,
-  // True if what's held can only be part of something, as opposed to a key that might be complete.
-  pub readonly is_mid_sequence: Bool = false,
+  // What `read_complete` found `held` to be.
+  pub readonly pending: Pending = :possible_key,
 }
   claim @scanned <= @held.size
   claim can_skip(@held, @scanned)
-  claim if @is_mid_sequence { @held.any(byte => byte == 0x1b or byte >= 0x80) }
+  claim if @pending is :unfinished { @held.any(byte => byte == 0x1b or byte >= 0x80) }
+  claim if @pending is :half_terminator { @held.last() == 0x1b }
 
 pub fn Reader.new(take keymap: Keymap) -> Reader { Reader { interpreter: Interpreter { keymap } } }
 
-pub spec fn Reader.holds_lone_escape(self) -> Bool { @held == [escape] and not @is_mid_sequence }
+pub spec fn Reader.holds_lone_escape(self) -> Bool {
+  @held == [escape] and @pending is :possible_key
+}
 
 pub spec fn Reader.keymap(self) -> Keymap { @interpreter.keymap }
 
@@ -40,20 +49,21 @@ pub fn Reader.hold(edit self, byte: u8) {
 
   @input = proof_only(@input + [byte])
   @held.push(byte)
+  @pending = :possible_key
 }
 
 // Takes back the last `count` bytes, or as many of them as haven't been reported.
 pub fn Reader.take_back(edit self, count: Size) {
   @held.truncate(max(@held.size - count, 0))
   @scanned = 0
-  @is_mid_sequence = false
+  @pending = :possible_key
 }
 
 // Reports each item that more input couldn't change.
 pub fn Reader.read_complete(edit self, edit events: Deque<Event>) {
   spec settled = (old self).reading(old events.items()).settled(old @keymap())
   claim @reading(events.items()) == settled and identical(@keymap(), old @keymap())
-  claim @is_mid_sequence == reading.is_mid_sequence(@keymap(), @held)
+  claim @pending == pending_of(@keymap(), @held)
   claim pastes_among(events.items()) == pastes_among(old events.items())
   claim if old @held.is_empty() { @held.is_empty() and events.items() == old events.items() }
   claim if old @held == [escape] {
@@ -76,8 +86,15 @@ pub fn Reader.read_complete(edit self, edit events: Deque<Event>) {
 
       // An ESC may be the Escape key, even where it could also begin a string's terminator.
       may_be_key = rest.last() == escape or lookup.longest is some((_, size)) and size == rest.size
-      @is_mid_sequence = not may_be_key
+      is_unfinished = not may_be_key
         and (frame.is_unfinished() or framing.has_unfinished_frame(rest[frame.size..]))
+      @pending = if is_unfinished {
+        :unfinished
+      } else if framing.may_end_string(rest) {
+        :half_terminator
+      } else {
+        :possible_key
+      }
 
       // This test keeps a long sequence from being moved each time that it grows.
       if at > 0 { @held.remove_range(0, at) }
@@ -124,5 +141,5 @@ pub fn Reader.read_all(edit self, edit events: Deque<Event>) {
 fn Reader.forget_held(edit self) {
   @held.clear()
   @scanned = 0
-  @is_mid_sequence = false
+  @pending = :possible_key
 }

@@ -90,18 +90,19 @@ test "the start of a binding is held, and is read as usual if the rest doesn't c
   expect read("{esc}?x", bindings) == ([alt(:character('?')), letter('x')], [])
 }
 
-fn is_mid_sequence(input: [u8]) -> Bool {
+fn pending(input: [u8]) -> Pending {
   var reader = reader_holding(input), events = Deque<Event>()
   reader.read_complete(edit events)
-  reader.is_mid_sequence
+  reader.pending
 }
 
 test "what no single key sends is known to be unfinished" {
-  expect not is_mid_sequence(each("a", "{esc}", "{esc}[", "{esc}O", "{esc}]"))
-  expect is_mid_sequence(each("{esc}[1", "{esc}[M ", "{esc}]1"))
-  expect is_mid_sequence([0xc3]) and is_mid_sequence([0x1b, 0xc3])
+  expect pending(each("a", "{esc}", "{esc}[", "{esc}O", "{esc}]")) == :possible_key
+  expect pending(each("{esc}[1", "{esc}[M ", "{esc}]1")) == :unfinished
+  expect pending([0xc3]) == :unfinished and pending([0x1b, 0xc3]) == :unfinished
 }
 
-test "an ESC in a string may be a key" {
-  expect not is_mid_sequence(each("{esc}P{esc}", "{esc}]ab{esc}"))
+test "an ESC in a string may be a key, or after some text, half of the terminator" {
+  expect pending("{esc}P{esc}") == :possible_key
+  expect pending("{esc}]ab{esc}") == :half_terminator
 }

@@ -2,11 +2,13 @@
 
 import ./events { Event, escape_key }
 import ./grammar {
-  begun_is_unfinished, closed_item_stays, first_item, has_unfinished_item, is_begun, is_sequence,
-  item_ends_before, sequence_is_one_item,
+  begun_is_unfinished, closed_item_stays, ends_in_half_terminator, ends_in_string_text, first_item,
+  has_unfinished_item, is_begun, is_sequence, is_string_up_to, item_ends_before,
+  sequence_is_one_item,
 }
 import ./interpreter { escape_is_a_key, first_step }
 import ./keymap { Keymap }
+import ./reader { Pending }
 import ./rows {
   is_in_table, key_of, longest_row_stays, row_ends_before, row_stops_short, starts_longer_row,
 }
@@ -47,9 +49,11 @@ pub spec fn Reading.can_step(self, keymap: Keymap) -> Bool {
     and not starts_longer_row(keymap.rows, @held)
 }
 
-// True if what's held gets the longer wait, since it's no key as it stands, and doesn't end in ESC.
-pub spec fn is_mid_sequence(keymap: Keymap, held: [u8]) -> Bool {
-  has_unfinished_item(held) and key_of(keymap.rows, held) is none and held.last() != 0x1b
+// What's held is unfinished if it's no key as it stands, and doesn't end in ESC.
+pub spec fn pending_of(keymap: Keymap, held: [u8]) -> Pending {
+  if ends_in_half_terminator(held) { return :half_terminator }
+  if held.last() == 0x1b or key_of(keymap.rows, held) is not none { return :possible_key }
+  if has_unfinished_item(held) { :unfinished } else { :possible_key }
 }
 
 // Reports each item that more input couldn't change.
@@ -108,16 +112,45 @@ pub proof fn begun_stays_held(keymap: Keymap, reading: Reading, next: [u8]) {
 }
 
 // Once it can't be a key, it gets the longer wait.
-pub proof fn begun_is_mid_sequence(keymap: Keymap, reading: Reading, next: [u8]) {
+pub proof fn begun_is_no_key(keymap: Keymap, reading: Reading, next: [u8]) {
   require is_begun(next), next.size > 2, next.last() != 0x1b, key_of(keymap.rows, next) is none
 
   spec held = reading.holding(next).settled(keymap).held
-  claim is_mid_sequence(keymap, held)
+  claim pending_of(keymap, held) is :unfinished
 
   begun_stays_held(keymap, reading, next)
   before = held[..held.size - next.size]
   begun_is_unfinished(before, next)
   if not before.is_empty() { row_ends_before(keymap.rows, before, next) }
+}
+
+// An ESC may be half of a terminator exactly when it follows a string's text that's held.
+pub proof fn escape_after_text(keymap: Keymap, reading: Reading) {
+  spec held = reading.holding([0x1b]).settled(keymap).held
+  claim ends_in_half_terminator(held) == ends_in_string_text(reading.held)
+
+  prove every start in 0..reading.held.size - 2 {
+    if is_string_up_to(reading.held[start..], reading.held.size - start) {
+      ends_in_half_terminator(held)
+    }
+  } by {
+    string_stays_held(
+      keymap,
+      Reading { ..reading, held: reading.held[..start] },
+      reading.held[start..],
+    )
+  }
+}
+
+// A string that has some text stays held with the ESC after it, whatever is before it.
+pub proof fn string_stays_held(keymap: Keymap, reading: Reading, string: [u8]) {
+  require string.size > 2, is_string_up_to(string, string.size)
+
+  spec held = reading.holding(string + [0x1b]).settled(keymap).held
+  claim ends_in_half_terminator(held)
+
+  begun_stays_held(keymap, reading, string + [0x1b])
+  prove held[..held.size - 1][held.size - 1 - string.size..] == string
 }
 
 // What's read doesn't depend on the events before it.

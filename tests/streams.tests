@@ -301,6 +301,13 @@ test "a paste's events add up to its text and none is a key, whatever is called 
   expect joined == text
 }
 
+// True if the last ESC in `bytes` opens a control string, and all that follows is its text.
+fn ends_in_string_text(bytes: [u8]) -> Bool {
+  last = bytes.cut_last(0x1b).1 else return false
+  last is [']' | 'P' | '_' | '^' | 'X', _, ..]
+    and last.all(byte => byte >= 0x20 or byte is 0x08..=0x0d)
+}
+
 test "an ESC at the end of any input adds one Escape, when its wait expires" (
   picks: List<u8>,
   cuts: Cuts,
@@ -309,11 +316,12 @@ test "an ESC at the end of any input adds one Escape, when its wait expires" (
   rows = rows_from(concat([lead, esc, "[A"]), cuts)
   var decoder = new_decoder(rows), events = List<Event>()
   decoder.push(concat([lead, esc]), 0)
-  drain(edit decoder, escape_ms - 1, edit events)
-  expect decoder.wait_ms(escape_ms - 1) == 1
-  drain(edit decoder, escape_ms, edit events)
+  wait = if ends_in_string_text(lead) { sequence_ms } else { escape_ms }
+  drain(edit decoder, wait - 1, edit events)
+  expect decoder.wait_ms(wait - 1) == 1
+  drain(edit decoder, wait, edit events)
   expect events == play(lead, [], new_decoder(rows)) + [key(:escape)]
-  expect decoder.wait_ms(escape_ms) == -1
+  expect decoder.wait_ms(wait) == -1
 }
 
 test "after any input and a pause, Escape and the next key are intact" (picks: List<u8>) {

@@ -117,6 +117,7 @@ class WithSlowRedraws(unittest.TestCase):
             (b"\033[A", "key up"),
             (b"\033[<0;9;4M", "mouse press left at row 4, column 9"),
             (b"\033]52;c;QUJD\a", "reply to another query"),
+            (b"\033]11;rgb:0/0/0\033\\", "reply to another query"),
             (b"\033[99z", r'unknown "\x1b[99z"'),
         ]
         for seed in range(300):
