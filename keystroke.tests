@@ -1,5 +1,6 @@
 import ./src/helpers { alt, ctrl, esc, key, letter, paste_end, paste_start, pasted, unknown }
-import ./src/keys { Key }
+import ./src/keys { Key, Modifiers }
+import ./src/mouse { Button, Mouse }
 import ./src/replies { Osc, Position }
 
 const usual_waits = Waits { escape_ms: 50, sequence_ms: 500 }
@@ -332,4 +333,46 @@ test "an answer is whole, even if it's split after a row of the table" {
   decoder.push(row.bytes, 0)
   decoder.push(";5R", 1)
   expect decoder.drain(1) == [cursor_at(1, 5)]
+}
+
+fn events_of(input: [u8]) -> List<Event> {
+  var decoder = new_decoder()
+  decoder.push(input, 0)
+  decoder.drain(0)
+}
+
+fn release(button: Button, row: Int, column: Int, modifiers: Modifiers = Modifiers {}) -> Event {
+  :mouse(Mouse { action: :release, button, row, column, modifiers })
+}
+
+test "a release past the window's edge is at the first row or column" {
+  past = each("0", "-3", "", "-0", "-99999999999999999999")
+  expect events_of("{esc}[<0;{past};5m") == [release(:left, 5, 1)]
+  expect events_of("{esc}[<2;7;{past}m") == [release(:right, 1, 7)]
+  expect events_of("{esc}[<2;7;-1m") == [release(:right, 1, 7)]
+}
+
+test "no other report is moved there, or guessed at" {
+  report = concat([
+    esc,
+    "[",
+    each(
+      "<0;0;5M",
+      "<0;-3;5M",
+      "<0;;5M",
+      "<0;3-;5m",
+      "<0;-;5m",
+      "<0;--3;5m",
+      "<0;5;-3-m",
+      "<-1;3;5m",
+      "<0;5m",
+      "<0;1;1;-1m",
+      "0;-3;5m",
+      "<0;3;5 m",
+      "1;-5A",
+      "-1n",
+      "5;-1R",
+    ),
+  ])
+  expect events_of(report) == [unknown(report)]
 }
