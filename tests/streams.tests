@@ -6,7 +6,7 @@ import ../src/events { Event }
 import ../src/helpers { esc, key, letter, paste_end, paste_start, pasted, unknown }
 import ../src/keymap { Binding }
 import ../src/keys { Key, Modifiers }
-import ../src/mouse { Mouse }
+import ../src/mouse { Button, Mouse }
 import ../src/replies { Osc, Position }
 
 const escape_ms = 50
@@ -131,10 +131,32 @@ fn noise(picks: [u8]) -> List<u8> {
   bytes
 }
 
+// xterm's code for each button.
+const buttons: List<(Int, Button)> = [
+  (0, :left),
+  (1, :middle),
+  (2, :right),
+  (64, :wheel_up),
+  (65, :wheel_down),
+  (66, :wheel_left),
+  (67, :wheel_right),
+  (128, :back),
+  (129, :forward),
+  (130, :button_10),
+  (131, :button_11),
+]
+
+// Returns how a report spells a row or a column that may be left out, and the nearest one there is.
+fn spell(place: Int?) -> (Text, Int) {
+  number = place else return ("", 1)
+  ("{number}", max(number, 1))
+}
+
 type Sent =
   | typed(Char)
   | arrow(Modifiers)
   | click(u16, u16)
+  | release(u8, Modifiers, Int?, Int?)
   | position(u16, u16)
   | color(u32)
   | paste(List<u8>)
@@ -157,6 +179,15 @@ fn encode(sent: Sent) -> (List<u8>, Event) {
       if row == 0 or column == 0 { return (bytes, unknown(bytes)) }
       click = Mouse { action: :press, button: :right, row, column, modifiers: Modifiers {} }
       (bytes, :mouse(click))
+    }
+    :release(pick, held, sent_row, sent_column) => {
+      (code, button) = buttons[Int(pick) % buttons.size]
+      mask = 4 * Int(held.shift) + 8 * Int(held.alt) + 16 * Int(held.ctrl)
+      (row_text, row) = spell(sent_row)
+      (column_text, column) = spell(sent_column)
+      modifiers = Modifiers { ..held, meta: false }
+      release = Mouse { action: :release, button, row, column, modifiers }
+      (concat(["{esc}[<{code + mask};{column_text};{row_text}m"]), :mouse(release))
     }
     :position(row, column) => {
       position = Position { row: max(row, 1), column: max(column, 1) }
