@@ -72,8 +72,9 @@
   A capital letter is just that character, with no Shift.
 - These come out as unknown: a key with Hyper or kitty's Meta, kitty's extra keys, any key with a
   colon in it (kitty's releases, repeats and alternate keys), focus reports, an X10 position past
-  223, and a sequence with a number that doesn't fit in 63 bits.
-- A row or a column is at least 1, but may be past the window's edge. A mouse report in which one is
-  0, negative or left out is unknown. In a cursor position, one that's 0 or left out is 1.
+  223, and a sequence with a positive number that doesn't fit in 63 bits.
+- A row or a column is at least 1, but may be past the window's edge. In an SGR report that ends in
+  `m`, one that's 0, negative (by any amount) or left out is 1. Any other mouse report with such a
+  one is unknown, and so is one that lacks a semicolon. In a cursor position, 0 or left out is 1.
 - Input is UTF-8. The 8-bit controls, such as 0x9B for CSI, and the UTF-8 mouse encoding (1005)
   aren't read, so an editor mustn't turn them on.

@@ -63,7 +63,7 @@ of that paste then comes, the new decoder reads it as keys,** and your editor ru
 | Event | What's read |
 |-|-|
 | `key` | UTF-8, control characters, ESC before a character as Alt, xterm's keys with modifiers, `modifyOtherKeys`, `CSI u`, and your table |
-| `mouse` | Presses, releases, drags, moves and the wheel, in the SGR (1006) and X10 encodings |
+| `mouse` | Presses, releases, drags, moves and the wheel, in the SGR (1006) and X10 encodings. An SGR release above the window or to its left is at row or column 1 |
 | `paste` | The bytes of a bracketed paste (2004), unchanged. They come in one event, or in several if you call `finish` partway |
 | `reply` | Cursor position, device status and attributes, modes, window size, keyboard flags, and OSC and DCS strings |
 | `unknown` | Any other sequence, one that was cut short, or bytes that aren't UTF-8 |

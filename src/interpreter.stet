@@ -8,7 +8,7 @@ import ./keys { Key }
 import ./mouse
 import ./replies { Reply }
 import ./rows { key_of, longest_row }
-import ./sequence { Sequence }
+import ./sequence
 
 pub data Interpreter {
   keymap: Keymap,
@@ -109,7 +109,7 @@ fn meaning(keymap: Keymap, item: [u8], shape: Shape) -> Event? {
   match shape {
     :character => :key(try character_key(keymap, item))
     :escaped => :key((try character_key(keymap, item[1..])).with_alt())
-    :control_sequence => control_sequence_meaning(try sequence.parse(item))
+    :control_sequence => control_sequence_meaning(item)
     :single_shift => :key(try keys.from_single_shift(try sequence.parse(item)))
     :legacy_mouse => :mouse(try mouse.from_legacy(item))
     :control_string => :reply(try replies.from_control_string(item))
@@ -117,9 +117,10 @@ fn meaning(keymap: Keymap, item: [u8], shape: Shape) -> Event? {
   }
 }
 
-fn control_sequence_meaning(parts: Sequence) -> Event? {
+fn control_sequence_meaning(item: [u8]) -> Event? {
+  if mouse.from_control_sequence(item) is some(report) { return :mouse(report) }
+  parts = try sequence.parse(item)
   if keys.from_control_sequence(parts) is some(key) { return :key(key) }
-  if mouse.from_control_sequence(parts) is some(report) { return :mouse(report) }
   :reply(try replies.from_control_sequence(parts))
 }
 

@@ -2,7 +2,7 @@
 
 import ./keys { Modifiers }
 import ./screen { Coordinate }
-import ./sequence { Sequence }
+import ./sequence { parse_number }
 
 pub type Action = press | release | drag | move | scroll
 
@@ -30,11 +30,26 @@ pub data Mouse {
   modifiers: Modifiers,
 }
 
-// Reads ESC [ < code ; column ; row, which ends in m for a release and otherwise in M.
-pub fn from_control_sequence(parts: Sequence) -> Mouse? {
-  if parts.marker != "<" or parts.ending is not ['M' | 'm'] { return none }
-  [code, column, row] = parts.numbers[..] else return none
-  from_code(try u8.of(code), row, column, is_release: parts.ending == "m")
+// Reads ESC [ < code ; column ; row, which ends in m for a release and otherwise in M. It takes the
+// sequence's bytes, since no other sequence may have a negative number.
+pub fn from_control_sequence(bytes: [u8]) -> Mouse? {
+  if bytes is not [_, _, '<', .., 'M' | 'm'] { return none }
+  is_release = bytes.last() == 'm'
+  (code, place) = bytes[3..bytes.size - 1].cut(';')
+  (column, row) = (try place).cut(';')
+  from_code(
+    try u8.of(try parse_number(code)),
+    try parse_place(try row, is_release),
+    try parse_place(column, is_release),
+    is_release,
+  )
+}
+
+// A drag may end above the window or to its left, and the editor still has to know that it's over.
+fn parse_place(text: [u8], is_release: Bool) -> Int? {
+  if not is_release { return parse_number(text) }
+  if text is ['-', _, ..] and text[1..].all(byte => byte.is_digit()) { return 1 }
+  max(try parse_number(text), 1)
 }
 
 // Reads ESC [ M and three bytes, each of which is a number plus 32.

@@ -1,6 +1,4 @@
-import ./sequence
-
-fn sgr(rest: Str) -> Mouse? { from_control_sequence(try sequence.parse("\u{1b}[{rest}")) }
+fn sgr(rest: Str) -> Mouse? { from_control_sequence("\u{1b}[{rest}") }
 
 fn legacy(code: u8, column: u8, row: u8) -> Mouse? {
   from_legacy([0x1b, '[', 'M', code, column, row])
@@ -42,7 +40,9 @@ test "a report that can't be read isn't guessed at" {
   expect legacy(32, 0, 33) is none and legacy(32, 33, 0) is none and legacy(0, 33, 33) is none
 }
 
-test "nor is a position that's 0 or left out" {
+test "nor is a position that's 0 or left out, unless the report ends in m" {
   expect sgr(each("<0;0;0M", "<0;0;1M", "<0;1;0M", "<0;;M")) is none
+  expect sgr(each("<0;0;0m", "<0;;m", "<0;-1;-1m")) == at_corner(:release, :left)
+  expect sgr("<3;0;0M") is none and legacy(35, 32, 32) is none
   expect legacy(32, 32, each(32, 33)) is none and legacy(32, 33, 32) is none
 }

@@ -19,10 +19,13 @@ pub fn parse(bytes: [u8]) -> Sequence? {
 
   var numbers = List<Int>()
   if start < end {
-    for digits in body[start..end].split(';') {
-      numbers.push(if digits.is_empty() { 0 } else { try digits.parse_digits(10) })
-    }
+    for digits in body[start..end].split(';') { numbers.push(try parse_number(digits)) }
   }
 
   Sequence { marker: body[..start], numbers, ending: body[end..] }
+}
+
+// A number that was left out is 0.
+pub fn parse_number(digits: [u8]) -> Int? {
+  if digits.is_empty() { 0 } else { digits.parse_digits(10) }
 }
