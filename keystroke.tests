@@ -308,6 +308,13 @@ test "a position in the first row is F3, unless an answer is due" {
     == [key(:function(3)), cursor_at(1, 5), cursor_at(9, 9), cursor_at(1, 5), ctrl(:function(3))]
 }
 
+test "another reply doesn't use up an answer that's due" {
+  var decoder = new_decoder()
+  decoder.expect_cursor_position()
+  decoder.push("{esc}[0n{esc}[1;5R", 0)
+  expect decoder.drain(0) == [:reply(:device_status(0)), cursor_at(1, 5)]
+}
+
 test "a column that no modifiers would give is a position, even with no answer due" {
   column = each(17, 80, 132)
   var decoder = new_decoder()

@@ -76,6 +76,10 @@ pub fn Interpreter.first_event(edit self, bytes: [u8], frame: Frame) -> (Event, 
     result.0 == :key(Key { code: :escape })
   }
 
+  // Only a cursor position uses up an answer that's due, and it uses just one.
+  claim @cursor_queries == old @cursor_queries
+    or @cursor_queries == old @cursor_queries - 1 and result.0 is :reply(:cursor_position(_))
+
   item = bytes[..frame.size]
   if @cursor_queries > 0 and cursor_reply(item, frame.shape) is some(reply) {
     @cursor_queries -= 1
