@@ -359,6 +359,10 @@ test "a release past the window's edge is at the first row or column" {
   expect events_of("{esc}[<2;7;-1m") == [release(:right, 1, 7)]
 }
 
+test "a release with a modifier is a release" {
+  expect events_of("{esc}[<4;10;5m") == [release(:left, 5, 10, Modifiers { shift: true })]
+}
+
 test "no other report is moved there, or guessed at" {
   report = concat([
     esc,

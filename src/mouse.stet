@@ -33,6 +33,8 @@ pub data Mouse {
 // Reads ESC [ < code ; column ; row, which ends in m for a release and otherwise in M. It takes the
 // sequence's bytes, since no other sequence may have a negative number.
 pub fn from_control_sequence(bytes: [u8]) -> Mouse? {
+  claim if result is some(report) and bytes.last() == 'm' { report.action is :release }
+
   if bytes is not [_, _, '<', .., 'M' | 'm'] { return none }
   is_release = bytes.last() == 'm'
   (code, place) = bytes[3..bytes.size - 1].cut(';')
