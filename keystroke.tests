@@ -1,7 +1,7 @@
 import ./src/helpers { alt, ctrl, esc, key, letter, paste_end, paste_start, pasted, unknown }
 import ./src/keys { Key, Modifiers }
 import ./src/mouse { Button, Mouse }
-import ./src/replies { Osc, Position }
+import ./src/replies { Mode, ModeState, Osc, Position }
 
 const usual_waits = Waits { escape_ms: 50, sequence_ms: 500 }
 
@@ -386,4 +386,17 @@ test "no other report is moved there, or guessed at" {
     ),
   ])
   expect events_of(report) == [unknown(report)]
+}
+
+test "a reply carries what the terminal said" {
+  (code, state) = each(
+    (0, ModeState.not_recognized),
+    (1, ModeState.set),
+    (2, ModeState.reset),
+    (3, ModeState.permanently_set),
+    (4, ModeState.permanently_reset),
+  )
+  expect events_of("{esc}[?2026;{code}$y")
+    == [:reply(:mode(Mode { number: 2026, is_private: true, state }))]
+  expect events_of("{esc}[3n{esc}[?15u") == [:reply(:device_status(3)), :reply(:keyboard_flags(15))]
 }

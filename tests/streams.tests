@@ -7,7 +7,7 @@ import ../src/helpers { esc, key, letter, paste_end, paste_start, pasted, unknow
 import ../src/keymap { Binding }
 import ../src/keys { Key, Modifiers }
 import ../src/mouse { Button, Mouse }
-import ../src/replies { Osc, Position }
+import ../src/replies { Mode, ModeState, Osc, Position, Reply, WindowSize }
 
 const escape_ms = 50
 const sequence_ms = 500
@@ -152,12 +152,47 @@ fn spell(place: Int?) -> (Text, Int) {
   ("{number}", max(number, 1))
 }
 
+type Answer =
+  | status(u32)
+  | flags(u32)
+  | mode(u32, Bool, ModeState)
+  | window(u16, u16)
+  | attributes(Bool, List<u32>)
+
+// Returns what follows ESC [ in a terminal's answer, and the reply that it should become.
+fn encode_answer(answer: Answer) -> (Text, Reply) {
+  match answer {
+    :status(status) => ("{status}n", :device_status(status))
+    :flags(flags) => ("?{flags}u", :keyboard_flags(flags))
+    :mode(number, is_private, state) => {
+      marker = if is_private { "?" } else { "" }
+      ("{marker}{number};{decrpm_code(state)}$y", :mode(Mode { number, is_private, state }))
+    }
+    :window(height, width) => ("8;{height};{width}t", :window_size(WindowSize { height, width }))
+    :attributes(is_primary, sent) => {
+      numbers = sent.map(number => Int(number))
+      text = sent.map(number => "{number}").join(";")
+      if is_primary { return ("?{text}c", :primary_attributes(numbers)) }
+      (">{text}c", :secondary_attributes(numbers))
+    }
+  }
+}
+
+table decrpm_code(state: ModeState) -> Int {
+  :not_recognized    => 0
+  :set               => 1
+  :reset             => 2
+  :permanently_set   => 3
+  :permanently_reset => 4
+}
+
 type Sent =
   | typed(Char)
   | arrow(Modifiers)
   | click(u16, u16)
   | release(u8, Modifiers, Int?, Int?)
   | position(u16, u16)
+  | answer(Answer)
   | color(u32)
   | paste(List<u8>)
   | strange_sequence(List<u8>, u8)
@@ -192,6 +227,10 @@ fn encode(sent: Sent) -> (List<u8>, Event) {
     :position(row, column) => {
       position = Position { row: max(row, 1), column: max(column, 1) }
       (concat(["{esc}[?{row};{column}R"]), :reply(:cursor_position(position)))
+    }
+    :answer(answer) => {
+      (text, reply) = encode_answer(answer)
+      (concat(["{esc}[{text}"]), :reply(reply))
     }
     :color(rgb) => {
       text = concat(["#{Int(rgb).hex(8)}"])
