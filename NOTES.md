@@ -1,26 +1,9 @@
 # Notes
 
 ## Open questions
-- **Does a paste's start marker count if it arrives slowly?** Here it does, however slowly, since
-  otherwise a stalled link would turn a paste into commands. The cost is that someone who types
-  Escape `[200~` by hand starts a paste, which swallows every key, even Ctrl+C, until the editor
-  makes a new decoder. The alternative is to forget a marker after `sequence_ms`.
-- **Should a row of the table win when it's only the start of a whole sequence?** Here it doesn't,
-  since rule 4 has no exception. The cost falls on terminals with such keys, as F1 is `ESC [ M` on
-  SCO's console and `ESC P` on a VT52, and Delete is `ESC [ 9` on Mach's. The key comes only when
-  its wait expires, and if what's typed before then completes a sequence, as any three letters do
-  after `ESC [ M`, it's read as that.
-- **Where should a sequence end, if ECMA-48 and real keys disagree?** Here the keys win. So the
-  standard's `ESC [ 1 $ z` is rxvt's `ESC [ 1 $` and a typed z, and `ESC ( B` and `ESC N a` are each
-  two keys. The alternative would swallow the key that's typed after those.
-- **Should typing keep a control string open?** Here it does. If a letter follows Alt+X, or Alt with
-  `] P _ ^`, within `escape_ms`, all that's typed until a pause of `sequence_ms` is one unknown
-  event, even Enter. The alternative is a limit on the whole string, after which a slow reply's
-  text would be read as keys.
-- **Should a paste or a sequence have a largest size?** Here neither does, so one that never ends
-  uses up memory and aborts the editor. A sequence of numbers can briefly take 17 times its size,
-  and a decoder keeps its largest buffers until it's dropped. The alternative is a limit from the
-  caller, past which bytes are lost.
+- **Is the row of `ESC [ < 0 ; 5 m` left out?** Here a number is left out only if its place between
+  the semicolons is empty, as in a cursor position. So a release with fewer than three places is
+  unknown. The alternative is to take the last ones as 1.
 
 ## Rules that must always hold
 1. Nothing between paste markers is ever a key, whatever calls I make on that decoder and whenever I
@@ -43,13 +26,20 @@
 - An ESC that came last gets `escape_ms`, unless it follows at least one byte of a control string's
   text. Then it gets the longer of the two waits, but once `escape_ms` has passed, only a backslash
   can join it. Any other byte, or the wait's end, gives the string as unknown, and then Escape.
-- ESC ESC is two Escapes, so that neither is lost. For rxvt's Alt+Up, put `ESC ESC [ A` in the table.
+- ESC ESC is two Escapes, so that neither is lost. For rxvt's Alt+Up, put `ESC ESC [ A` in the
+  table.
 - ESC and a character is that key with Alt, unless the character opens a sequence (`[ O ] P _ ^ X`)
   and more of one follows in time. So `ESC ( B`, which terminals don't send, is Alt+( and then B.
+- Typing keeps a control string open. If a letter follows Alt+X, or Alt with `] P _ ^`, within
+  `escape_ms`, all that's typed until a pause of `sequence_ms` is one unknown event, even Enter.
 - An unfinished sequence is reported as unknown when its wait expires, or when a byte comes that
   can't be part of it, such as Ctrl+C or a new ESC. That byte is then read as usual.
 - Three irregular forms end where their terminals end them, with or without a table: `ESC [ M` and
-  three bytes (X10 mouse), `ESC [ [` and A to E (Linux), and `ESC [`, one or two digits and `$` (rxvt).
+  three bytes (X10 mouse), `ESC [ [` and A to E (Linux), and `ESC [`, one or two digits and `$`
+  (rxvt).
+- Where ECMA-48 and real keys disagree, the keys win. So the standard's `ESC [ 1 $ z` is rxvt's
+  `ESC [ 1 $` and a typed z, and `ESC N a` is two keys.
+- A paste's start marker counts however slowly it comes, even if it's typed by hand.
 - If a wait expires or `finish` is called inside a paste's start marker, the part that had come is
   reported, as Escape for instance, and the paste still starts. So after Escape, a typed `[` is held
   for `escape_ms`.
@@ -58,9 +48,9 @@
 - In a paste, `finish` reports the text that has come and hasn't been reported, if there's any. It
   holds back last bytes that may begin the end marker, until later bytes settle what they are.
 - An end marker with no paste is unknown, and a start marker inside a paste is text.
-- A paste or a sequence may be of any size, and is kept in memory until it ends.
-- The longest matching row of the table wins, unless it ends inside the whole sequence or character
-  that it starts. So a row such as `ESC [ 1` waits to see, for `sequence_ms` once more of a sequence
+- A paste or a sequence has no largest size, and is kept in memory until it's reported.
+- The longest matching row of the table wins, but one that only starts a whole sequence or character
+  yields to it. So a row such as `ESC [ 1` waits to see, for `sequence_ms` once more of a sequence
   has come. If that's never finished, it's the row's key, and the bytes after it are read as usual.
 - A row is refused if it's empty, has the paste start marker in it, or ends with a beginning of that
   marker, such as ESC. So is one that ends partway through a sequence which starts after its first
@@ -75,6 +65,6 @@
   223, and a sequence with a positive number that doesn't fit in 63 bits.
 - A row or a column is at least 1, but may be past the window's edge. In an SGR report that ends in
   `m`, one that's 0, negative (by any amount) or left out is 1. Any other mouse report with such a
-  one is unknown, and so is one that lacks a semicolon. In a cursor position, 0 or left out is 1.
+  one is unknown, and so is one with too few places. In a cursor position, 0 or left out is 1.
 - Input is UTF-8. The 8-bit controls, such as 0x9B for CSI, and the UTF-8 mouse encoding (1005)
   aren't read, so an editor mustn't turn them on.

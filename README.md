@@ -16,26 +16,20 @@ loop, and makes its table from terminfo. Here are the same calls with made-up in
 #include <stdio.h>
 #include "keystroke.h"
 
-int main(void) {
-  // The table adds to xterm's sequences, or overrides them. This row is the Linux console's F1.
-  keystroke_Binding table[] = {
-      {{(const uint8_t *)"\033[[A", 4}, {.code = {.kind = keystroke_KeyCode_function, .function = 1}}},
-  };
-  keystroke_Waits waits = {.escape_ms = 50, .sequence_ms = 500};
-  keystroke_DecoderOrProblem made = keystroke_Decoder_new((keystroke_BindingSlice){table, 1}, &waits);
-  if (made.kind != keystroke_DecoderOrProblem_ok) return 1;
-  keystroke_Decoder *decoder = &made.ok;
+int main(void) { // The table adds to xterm's sequences, or overrides them. This row is the Linux
+console's F1. keystroke_Binding table[] = { {{(const uint8_t *)"\033[[A", 4}, {.code = {.kind =
+keystroke_KeyCode_function, .function = 1}}}, }; keystroke_Waits waits = {.escape_ms = 50,
+.sequence_ms = 500}; keystroke_DecoderOrProblem made =
+keystroke_Decoder_new((keystroke_BindingSlice){table, 1}, &waits); if (made.kind !=
+keystroke_DecoderOrProblem_ok) return 1; keystroke_Decoder *decoder = &made.ok;
 
   keystroke_Decoder_push(decoder, (keystroke_Bytes){(const uint8_t *)"\033", 1}, 1000);
   printf("wait %d ms\n", keystroke_Decoder_wait_ms(decoder, 1010));  // wait 40 ms
 
-  for (keystroke_EventOrNone next; (next = keystroke_Decoder_next(decoder, 1050)).is_some;) {
-    keystroke_Event *event = &next.value;
-    if (event->kind == keystroke_Event_key && event->key.code.kind == keystroke_KeyCode_escape) puts("Escape");
-    keystroke_drop_Event(event);
-  }
-  keystroke_drop_Decoder(decoder);
-}
+for (keystroke_EventOrNone next; (next = keystroke_Decoder_next(decoder, 1050)).is_some;) {
+keystroke_Event *event = &next.value; if (event->kind == keystroke_Event_key && event->key.code.kind
+== keystroke_KeyCode_escape) puts("Escape"); keystroke_drop_Event(event); }
+keystroke_drop_Decoder(decoder); }
 ```
 
 | `keystroke_Decoder_…` | What it does |
@@ -68,6 +62,22 @@ of that paste then comes, the new decoder reads it as keys,** and your editor ru
 | `reply` | Cursor position, device status and attributes, modes, window size, keyboard flags, and OSC and DCS strings |
 | `unknown` | Any other sequence, one that was cut short, or bytes that aren't UTF-8 |
 
+## Limits
+- **A start marker counts however slowly it comes, and a paste never times out.** So Escape and
+  `[200~` typed by hand open a paste that swallows every key, even Ctrl+C, until an end marker
+  comes. If the input ends in a paste, up to five last bytes that may begin that marker are never
+  reported.
+- **A row that only starts a whole sequence yields to it.** F1 is `ESC [ M` on SCO's console, so it
+  comes only when its wait expires, and with three quick letters it's a mouse report. Leave out rows
+  that are no key, such as terminfo's `kmous`, or a mouse report that stalls will be read as keys.
+- **Where ECMA-48 and real keys disagree, the keys win.** `ESC [ 1 $ z`, `ESC ( B` and `ESC N a` are
+  each two events.
+- **Typing keeps a control string open.** If a letter follows Alt+X, or Alt with `] P _ ^`, within
+  `escape_ms`, all that's typed until a pause of `sequence_ms` is one unknown event.
+- **A paste or a sequence has no largest size,** so one that never ends uses up memory. A sequence
+  of numbers can briefly take 17 times its size, and a decoder keeps its largest buffers until it's
+  dropped.
+
 ## What's proved
 The numbers are those of the rules in NOTES.md. Each holds with any table and any waits.
 
@@ -77,9 +87,10 @@ The numbers are those of the rules in NOTES.md. Each holds with any table and an
 2. Once a paste has ended, its events, joined in order, are exactly its bytes. `finish` gives one if
    there's new text that can't be part of the end marker, and that marker gives exactly one.
 3. An ESC at the end of a read, outside a paste, isn't delivered while its wait runs and nothing
-   follows it. That's `escape_ms`, or the longer of your two waits if it follows the text of a control
-   string. It's then delivered once, after the events of all that came before it, even an unfinished
-   sequence. It's Escape too, and not Alt, if any byte but a backslash comes after `escape_ms`.
+   follows it. That's `escape_ms`, or the longer of your two waits if it follows the text of a
+   control string. It's then delivered once, after the events of all that came before it, even an
+   unfinished sequence. It's Escape too, and not Alt, if any byte but a backslash comes after
+   `escape_ms`.
 4. A well-formed sequence is exactly one event, whatever came before it, and if that event is
    `unknown`, it has all of the sequence's bytes. What follows is read as a new decoder would read
    it, given the same queries for the cursor, so a printable ASCII character that starts no row is
@@ -96,7 +107,9 @@ The numbers are those of the rules in NOTES.md. Each holds with any table and an
    doesn't change the events. For any byte but a backslash, an ESC's wait is always `escape_ms`.
 7. No input makes `push`, `next`, `wait_ms` or `finish` panic or loop forever, while memory lasts.
 
-Every row and column in a mouse event or a cursor position is at least 1.
+Every row and column in a mouse event or a cursor position is at least 1. The function that reads
+SGR reports gives no action but a release for one that ends in `m`. No event but a cursor position
+uses up an answer that's due.
 
 `new` fails exactly when a wait is negative or a row is one that NOTES.md refuses. The row that's
 found is the longest that matches, and the first of two with the same bytes. No call changes the
@@ -110,15 +123,16 @@ header from `stet release` lists them as proved. `stet build` proves nothing, so
 writes, as for test/hosts.sh, lists them all as not proved.
 
 ## What's only tested
-What each key, mouse report and reply means, and so which sequences are unknown. The model calls the
-same code for that, and only Escape and printable ASCII are proved to be the right keys. It's also
-only tested that a sequence which was cut short is reported as unknown, which sequences answer a
-query for the cursor, and which row and flaw `new` names when it refuses a table.
+What each key, mouse report and reply means, and so which sequences are unknown, including that a
+release past the window's edge is reported. The model calls the same code for that, and only Escape
+and printable ASCII are proved to be the right keys. It's also only tested that a sequence which was
+cut short is reported as unknown, which sequences answer a query for the cursor, and which row and
+flaw `new` names when it refuses a table.
 
 The tests use examples, xterm's terminfo entry, and generated streams, tables and timings.
 test/hosts.sh runs the C callers, with a leak checker, on a pseudo-terminal, with slow redraws on a
-fake clock, and on 16 MB of each kind of input. A letter takes under 100 ns, and a paste about 2.5 ns
-a byte. No proof is about time or memory, the machine code, or the demo's read loop.
+fake clock, and on 16 MB of each kind of input. A letter takes under 100 ns, and a paste about 2.5
+ns a byte. No proof is about time or memory, the machine code, or the demo's read loop.
 
 ## What's checked at run time
 The values in your table are checked at run time, and an invalid one, such as a `kind` that doesn't

@@ -55,7 +55,7 @@ pub type Decoder {
 
 // `bindings` is a table of this terminal's sequences, which is copied. It may be empty, since it
 // only adds to xterm's sequences, or overrides them. Of two rows with the same bytes, the first
-// wins.
+// wins. Leave out rows that are no key, such as terminfo's kmous.
 export fn Decoder.new(bindings: [Binding], waits: Waits) -> Decoder fails Problem {
   claim if succeeds {
     result.is_fresh() and result.ready.is_empty() and result.waits == waits
