@@ -23,6 +23,7 @@ static const Load loads[] = {
     {"escapes", "", "\033", "", keystroke_Event_key},
     {"arrows", "", "\033[1;5A", "", keystroke_Event_key},
     {"mouse moves", "", "\033[<35;120;40M", "", keystroke_Event_mouse},
+    {"far releases", "", "\033[<0;-120;-40m", "", keystroke_Event_mouse},
     {"a paste", "\033[200~", "text\033[201\r", "\033[201~", keystroke_Event_paste},
     {"a clipboard reply", "\033]52;c;", "QUJD", "\033\\", keystroke_Event_reply},
     {"an endless CSI", "\033[", "1;", "", keystroke_Event_unknown},
@@ -45,6 +46,11 @@ static size_t count_events(keystroke_Decoder *decoder, int64_t now_ms, int kind)
   return count;
 }
 
+static void print_time(const char *name, size_t read_size, clock_t start, size_t size) {
+  double seconds = (double)(clock() - start) / CLOCKS_PER_SEC;
+  printf("%-18s in reads of %4zu: %5.1f ns a byte\n", name, read_size, seconds * 1e9 / (double)size);
+}
+
 static void run(const Load *load, size_t read_size) {
   size_t units = BODY_SIZE / strlen(load->unit), size = append(0, load->start);
   for (size_t i = 0; i < units; i++) size = append(size, load->unit);
@@ -65,8 +71,39 @@ static void run(const Load *load, size_t read_size) {
   count += count_events(&made.ok, waits.sequence_ms, load->kind);
   assert(count == (*load->start ? 1 : units));
 
-  double seconds = (double)(clock() - start) / CLOCKS_PER_SEC;
-  printf("%-18s in reads of %4zu: %5.1f ns a byte\n", load->name, read_size, seconds * 1e9 / (double)size);
+  print_time(load->name, read_size, start, size);
+  keystroke_drop_Decoder(&made.ok);
+}
+
+// Calls finish after each read, while a beginning of the end marker keeps being held back.
+static void run_stalling_paste(size_t read_size) {
+  size_t size = 0;
+  while (size < BODY_SIZE) size = append(size, "text\033[201\r");
+  size_t text_size = size;
+  size = append(size, "\033[201~");
+
+  keystroke_Waits waits = {.escape_ms = 50, .sequence_ms = 500};
+  keystroke_DecoderOrProblem made = keystroke_Decoder_new((keystroke_BindingSlice){NULL, 0}, &waits);
+  assert(made.kind == keystroke_DecoderOrProblem_ok);
+  keystroke_Decoder_push(&made.ok, (keystroke_Bytes){(const uint8_t *)"\033[200~", 6}, 0);
+
+  clock_t start = clock();
+  size_t reported = 0;
+  for (size_t at = 0; at < size; at += read_size) {
+    keystroke_Bytes bytes = {input + at, size - at < read_size ? size - at : read_size};
+    keystroke_Decoder_push(&made.ok, bytes, 0);
+    keystroke_Decoder_finish(&made.ok);
+    for (keystroke_EventOrNone next; (next = keystroke_Decoder_next(&made.ok, 0)).is_some;) {
+      assert(next.value.kind == keystroke_Event_paste);
+      keystroke_U8List piece = next.value.paste;
+      assert(piece.size == 0 || memcmp(piece.data, input + reported, piece.size) == 0);
+      reported += piece.size;
+      keystroke_drop_Event(&next.value);
+    }
+  }
+  assert(reported == text_size && !keystroke_Decoder_is_pasting(&made.ok));
+
+  print_time("a stalling paste", read_size, start, size);
   keystroke_drop_Decoder(&made.ok);
 }
 
@@ -76,4 +113,6 @@ int main(void) {
     run(&loads[i], 1);
     run(&loads[i], 4096);
   }
+  run_stalling_paste(1);
+  run_stalling_paste(4096);
 }
