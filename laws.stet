@@ -66,8 +66,8 @@ pub fn escape_comes_once(
   input = concat([bytes, [0x1b]])
   proof escape_is_held(start.keymap(), start.decoding_at(now_ms, input), input)
   decoder.push(input, now_ms)
-  prove (decoder.reader.pending is :half_terminator) == is_in_string by { cases bytes.is_empty() }
-  prove decoder.events_up_to_escape() == others + [escape_key] by { cases bytes.is_empty() }
+  prove (decoder.reader.pending is :half_terminator) == is_in_string
+  prove decoder.events_up_to_escape() == others + [escape_key]
   proof escape_is_released(decoder)
   events = decoder.take_events(later_ms)
 
@@ -264,7 +264,6 @@ pub fn paste_outlasts_any_calls(start: Decoder, calls: [(AnyCall, Int)]) -> Proo
     proof joined_in_two(ended_pastes(earlier, input), ended_pastes(earlier + input, bytes))
     proof pasted_text_in_two(taken, before)
     proof pasted_text_in_two(taken, events + decoder.ready.items())
-    prove taken + (events + decoder.ready.items()) == taken + events + decoder.ready.items()
     taken.extend(events)
     input.extend(bytes)
   }

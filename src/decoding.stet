@@ -211,7 +211,6 @@ pub proof fn after_part_of_sequence(keymap: Keymap, state: Decoding, bytes: [u8]
   after_typing(keymap, state, bytes[..size])
   if bytes[size - 1] == 0x1b {
     string_stays_held(keymap, state.reading, bytes[..size - 1])
-    prove bytes[..size - 1] + [0x1b] == bytes[..size]
   } else {
     begun_is_no_key(keymap, state.reading, bytes[..size])
   }

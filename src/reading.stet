@@ -150,7 +150,6 @@ pub proof fn string_stays_held(keymap: Keymap, reading: Reading, string: [u8]) {
   claim ends_in_half_terminator(held)
 
   begun_stays_held(keymap, reading, string + [0x1b])
-  prove held[..held.size - 1][held.size - 1 - string.size..] == string
 }
 
 // What's read doesn't depend on the events before it.
