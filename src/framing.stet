@@ -101,7 +101,7 @@ pub fn has_unfinished_frame(bytes: [u8]) -> Bool {
 pub fn may_end_string(bytes: [u8]) -> Bool {
   claim result == ends_in_half_terminator(bytes)
 
-  if bytes.last() != escape { return false }
+  if bytes.size < 4 or bytes.last() != escape { return false }
   start = bytes[..bytes.size - 1].find_last(escape) else return false
 
   // Only a string is still open after a second ESC.
