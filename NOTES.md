@@ -1,23 +1,31 @@
 # Notes
 
 ## Open questions
-- **Is the row of `ESC [ < 0 ; 5 m` left out?** Here a number is left out only if its place between
-  the semicolons is empty, as in a cursor position. So a release with fewer than three places is
-  unknown. The alternative is to take the last ones as 1.
+- **Is a `shifted` or `base` code that doesn't fit in 63 bits just absent?** Here it is, since it
+  names no key. The alternative is an unknown sequence, as with any other number of that size.
+- **Is `ESC [ ; 5 R` or `ESC [ 0 ; 5 R` a cursor position in enhanced mode?** Here it is, since its
+  row counts as 1. The alternative is Ctrl+F3 unless an answer is due, as outside that mode.
 
 ## Rules that must always hold
 1. Nothing between paste markers is ever a key, whatever calls I make on that decoder and whenever I
    make them.
 2. Once a paste has ended, its events, joined in order, are exactly what I pasted.
 3. Outside a paste, an ESC that nothing follows is delivered as Escape exactly once, when the wait
-   that I was told expires, and never before.
+   that I was told expires, and never before. A switch of mode by hand may change that wait.
 4. An unknown sequence comes out as one event and leaves the next key intact.
 5. If the editor waits as long as it's told to, no key is left stuck, and it never spins.
 6. How the bytes are split among reads doesn't change the events, as long as no wait expires.
-   For any byte but a backslash, the wait after an ESC is always `escape_ms`.
+   Outside enhanced mode, for any byte but a backslash, the wait after an ESC is always `escape_ms`.
 7. No input from the terminal crashes or hangs the editor.
+8. A key release that arrives within its waits is exactly one event and never a key, unless my table
+   says so. So no command runs twice.
+9. In enhanced mode, stalls shorter than my longer wait never change a sequence's event, wherever
+   they fall, even just after its ESC.
+10. Outside enhanced mode, kitty's protocol changes no wait, and no event but those of its own keys.
 
 ## Other rules
+Enhanced mode overrides some of these, as its section says.
+
 - A wait runs from the last byte that arrived, and has expired once its whole length has passed. An
   empty push doesn't restart it, and a time before the last push counts as no time passed.
 - `escape_ms` applies to what's already a key, such as ESC, `ESC [` (Alt+[) or a row of the table
@@ -60,11 +68,45 @@
   a paste.
 - With no row for them, 0x08 is Ctrl+H, 0x0A is Ctrl+J, 0x00 is Ctrl+Space and 0x7F is Backspace.
   A capital letter is just that character, with no Shift.
-- These come out as unknown: a key with Hyper or kitty's Meta, kitty's extra keys, any key with a
-  colon in it (kitty's releases, repeats and alternate keys), focus reports, an X10 position past
-  223, and a sequence with a positive number that doesn't fit in 63 bits.
+- These come out as unknown: a key with Hyper or kitty's Meta, focus reports, an X10 position past
+  223, and a sequence with a positive number that doesn't fit in 63 bits, unless that's a `shifted`
+  or `base` code.
 - A row or a column is at least 1, but may be past the window's edge. In an SGR report that ends in
   `m`, one that's 0, negative (by any amount) or left out is 1. Any other mouse report with such a
-  one is unknown, and so is one with too few places. In a cursor position, 0 or left out is 1.
+  one is unknown, and so is one with too few places, such as `ESC [ < 0 ; 5 m`. In a cursor
+  position, 0 or left out is 1.
 - Input is UTF-8. The 8-bit controls, such as 0x9B for CSI, and the UTF-8 mouse encoding (1005)
   aren't read, so an editor mustn't turn them on.
+
+### kitty's keys
+- These are read in either mode: `ESC [ code:shifted:base ; modifiers:action ; text u`,
+  `ESC [ number ; modifiers:action ~`, and `ESC [ 1 ; modifiers:action` with one of `ABCDEFHPQS`.
+  Parts may be empty, and a field's last parts or the last fields may be left off.
+- Action 1, 0 or none is a press, 2 is a key that's marked as a repeat, and 3 is a key release,
+  which is another kind of event with the same details.
+- `shifted` and `base` are reported beside the key, and never change it. One that names no key is
+  absent.
+- `text` is any number of code points with colons between, and is reported as UTF-8. With code 0 or
+  none, the key is the text's first character, even one whose number is also a code of kitty's.
+- Codes 57376 to 57398 are F13 to F35. Codes 57399 to 57427 are the keypad's, and are reported as
+  ordinary keys. Number 57427 is Begin too. kitty's other extra keys are unknown, and so are all of
+  them in xterm's `ESC [ 27 ; modifiers ; code ~`.
+- The whole sequence is unknown if it has no key, another action, extra parts or fields (even empty
+  ones), or text with a control (0 to 31, 127 to 159), an empty part, a surrogate or a number past
+  U+10FFFF. A text field with nothing in it is no text.
+- Every other key is a press with no alternates or text. So is a row of the table, whatever those
+  fields of its key hold.
+
+### Enhanced mode
+- It starts off. From the next byte on, a keyboard flags reply switches it on if it includes flag 1
+  or 8, and otherwise off. The reply is still reported. Only that and `set_enhanced` switch it.
+- Bytes that a row takes are no reply. A reply that's held as part of a longer row switches the mode
+  only once that row has failed to come.
+- While it's on, held bytes that include an ESC get the longer of the two waits, whatever byte comes
+  next.
+- While it's on, ESC never means Alt. What would have been a key with Alt is Escape, and the bytes
+  after that ESC are read as usual. Rows still win.
+- While it's on, `ESC [ 1 ; n R` is a cursor position even if no answer is due or it's a row. It
+  still uses up an answer that's due.
+- A switch by hand applies at once to held bytes, even if their old wait has passed with no call of
+  `push` or `next`. It loses none, restarts no wait, and changes no event that's already decoded.
