@@ -1,23 +1,28 @@
 #!/bin/sh
-# Builds the library for C, and runs the programs in hosts/c against it.
+# Builds the library for C, and runs README.md's example and the programs in hosts/c against it.
 set -eu
 
 stet build --lib c keystroke.stet -o dist/c
 
 compile() {
-  name=$1
+  source=$1
   shift
-  cc -O2 -Wall -Wextra -Werror -Idist/c "hosts/c/$name.c" dist/c/libkeystroke.a -pthread "$@" -o "dist/$name"
+  cc -O2 -Wall -Wextra -Werror -Idist/c "$source" dist/c/libkeystroke.a -pthread "$@" -o "dist/$(basename "$source" .c)"
 }
 
+awk '/^```/ { is_c = ($0 == "```c"); next } is_c' README.md > dist/readme_example.c
+compile dist/readme_example.c
+dist/readme_example > dist/readme_example.txt
+printf 'wait 40 ms\nEscape\n' | diff - dist/readme_example.txt
+
 # The sanitizer is there to find leaks and double frees.
-compile api_test -fsanitize=address dist/c/keystroke_rt.c
+compile hosts/c/api_test.c -fsanitize=address dist/c/keystroke_rt.c
 dist/api_test
 
-compile showkeys -ltinfo hosts/c/fake_terminal.c -Wl,--wrap=poll,--wrap=read,--wrap=clock_gettime,--wrap=fflush
+compile hosts/c/showkeys.c -ltinfo hosts/c/fake_terminal.c -Wl,--wrap=poll,--wrap=read,--wrap=clock_gettime,--wrap=fflush
 mv dist/showkeys dist/showkeys_faked
-compile showkeys -ltinfo
+compile hosts/c/showkeys.c -ltinfo
 python3 -B hosts/c/showkeys_test.py dist/showkeys dist/showkeys_faked
 
-compile scale_test
+compile hosts/c/scale_test.c
 dist/scale_test
