@@ -400,3 +400,12 @@ test "a reply carries what the terminal said" {
     == [:reply(:mode(Mode { number: 2026, is_private: true, state }))]
   expect events_of("{esc}[3n{esc}[?15u") == [:reply(:device_status(3)), :reply(:keyboard_flags(15))]
 }
+
+test "a key's release is an event of its own" {
+  expect events_of("{esc}[57414u{esc}[57414;1:3ux")
+    == [key(:enter), :key_release(Key { code: :enter }), letter('x')]
+}
+
+test "xterm's own form doesn't have kitty's extra keys" {
+  expect events_of("{esc}[27;1;57414~") == [unknown("{esc}[27;1;57414~")]
+}

@@ -182,7 +182,7 @@ pub spec fn adds_one_event(events: [Event], before: [Event], bytes: [u8]) -> Boo
   events.size == before.size + 1 and before.is_prefix_of(events) and match events[before.size] {
     :unknown(reported) => reported == in_memory(bytes)
     :paste(_) => false
-    :key(_) | :mouse(_) | :reply(_) => true
+    :key(_) | :key_release(_) | :mouse(_) | :reply(_) => true
   }
 }
 

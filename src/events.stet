@@ -13,6 +13,8 @@ pub type Event =
   | reply(Reply)
   // A whole sequence that has no known meaning or was cut short, or bytes that aren't UTF-8.
   | unknown(List<u8>)
+  // A key was let go. Only kitty's protocol says so.
+  | key_release(Key)
 
 pub const escape_key: Event = :key(Key { code: :escape })
 

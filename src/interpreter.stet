@@ -5,6 +5,7 @@ import ./framing { Frame, Shape, escape }
 import ./grammar { first_item }
 import ./keymap { Keymap }
 import ./keys { Key }
+import ./kitty
 import ./mouse
 import ./replies { Reply }
 import ./rows { key_of, longest_row }
@@ -113,7 +114,7 @@ fn meaning(keymap: Keymap, item: [u8], shape: Shape) -> Event? {
   match shape {
     :character => :key(try character_key(keymap, item))
     :escaped => :key((try character_key(keymap, item[1..])).with_alt())
-    :control_sequence => control_sequence_meaning(item)
+    :control_sequence => control_sequence_meaning(item) else kitty.from_control_sequence(item)
     :single_shift => :key(try keys.from_single_shift(try sequence.parse(item)))
     :legacy_mouse => :mouse(try mouse.from_legacy(item))
     :control_string => :reply(try replies.from_control_string(item))

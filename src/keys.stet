@@ -87,7 +87,7 @@ pub fn from_single_shift(parts: Sequence) -> Key? {
 }
 
 // `parameter` is 1 more than a mask of the modifiers, or 0 if it was left out.
-fn modified(code: KeyCode, parameter: Int) -> Key? {
+pub fn modified(code: KeyCode, parameter: Int) -> Key? {
   mask = if parameter <= 0 { u8(0) } else { try u8.of(parameter - 1) }
 
   // 16 and 32 are modifiers that a Key can't show, and to drop them would report a different key.
@@ -109,7 +109,7 @@ fn back_tab(parameter: Int) -> Key? {
   key
 }
 
-fn code_point_key(point: Int) -> KeyCode? {
+pub fn code_point_key(point: Int) -> KeyCode? {
   match point {
     0x09 => :tab
     0x0d => :enter
@@ -121,7 +121,7 @@ fn code_point_key(point: Int) -> KeyCode? {
   }
 }
 
-table lettered_key(final: u8) -> KeyCode? {
+pub table lettered_key(final: u8) -> KeyCode? {
   'A'  => :up
   'B'  => :down
   'C'  => :right
@@ -147,7 +147,7 @@ fn keypad_key(final: u8) -> KeyCode? {
 }
 
 // The gaps among the function keys are the VT220's.
-fn numbered_key(number: Int) -> KeyCode? {
+pub fn numbered_key(number: Int) -> KeyCode? {
   match number {
     1 | 7 => :home
     2 => :insert
