@@ -13,8 +13,8 @@ import ./src/decoding {
   earlier_events_stay, escape_is_held, events_anew, is_plain_character, settling_later,
 }
 import ./src/events {
-  Event, adds_only_pastes, escape_key, in_memory, joined, joined_in_two, pasted_text,
-  pasted_text_in_two, pastes_among,
+  DetailedEvent, Event, adds_only_pastes, escape_key, in_memory, joined, joined_in_two, pasted_text,
+  pasted_text_in_two, pastes_among, plain,
 }
 import ./src/grammar { ends_in_string_text, is_sequence }
 import ./src/keymap { BadBinding, Binding, Keymap, rows_of }
@@ -45,7 +45,7 @@ pub type Decoder {
   reader: Reader,
   waits: Waits,
   last_input_ms: Int = 0,
-  ready: Deque<Event> = Deque(),
+  ready: Deque<DetailedEvent> = Deque(),
 }
   claim @waits.escape_ms >= 0 and @waits.sequence_ms >= 0
   // **No commands from a paste.** Keys come only from the reader, and it never sees pasted bytes.
@@ -179,6 +179,26 @@ export fn Decoder.push(edit self, bytes: [u8], now_ms: Int) {
 export fn Decoder.next(edit self, now_ms: Int) -> Event? {
   claim never panics
   claim terminates
+  claim @has_settings_of(old self) and (@reader.held.is_empty() or @has_wait_of(old self))
+
+  // It takes the first event that's ready by now, and loses nothing but that event's details.
+  spec due = (old self).decoding_at(now_ms, [])
+  claim if due.reading.events.first() is some(first) {
+    result == first.event and @decoding().with_earlier([first]) == due
+  } else {
+    result is none and @decoding() == due
+  }
+
+  // **True waits.** There's an event exactly when `wait_ms` says so.
+  claim (result is not none) == ((old self).wait_ms(now_ms) == 0)
+
+  (try @next_detailed(now_ms)).event
+}
+
+// Call this in place of `next`, to get a key's details too. The caller has to drop the result.
+export fn Decoder.next_detailed(edit self, now_ms: Int) -> DetailedEvent? {
+  claim never panics
+  claim terminates
   claim @has_settings_of(old self)
   claim @splitter.input == old @splitter.input
 
@@ -286,7 +306,8 @@ export fn Decoder.finish(edit self) {
     @splitter.reported == certain_text(text)
       and @splitter.reported == old @splitter.reported + piece
       and @ready.items()
-        == old @ready.items() + if piece.is_empty() { [] } else { [:paste(in_memory(piece))] }
+        == old @ready.items()
+          + if piece.is_empty() { [] } else { [plain(:paste(in_memory(piece)))] }
   } else {
     pastes_among(@ready.items()) == pastes_among(old @ready.items())
   }
@@ -301,7 +322,7 @@ export fn Decoder.finish(edit self) {
   @reader.read_all(edit @ready)
   @reader.interpreter.cursor_queries = 0
   text = @splitter.take_text()
-  if not text.is_empty() { @ready.push_back(:paste(text)) }
+  if not text.is_empty() { @ready.push_back(plain(:paste(text))) }
 }
 
 // **True waits.** An event is ready at the end of the wait, and not before.
@@ -374,7 +395,7 @@ spec fn Decoder.is_escape_due(self, now_ms: Int, coming: [u8]) -> Bool {
 }
 
 // The events that would come without the last byte that's held, and then Escape.
-spec fn Decoder.events_up_to_escape(self) -> [Event] {
+spec fn Decoder.events_up_to_escape(self) -> [DetailedEvent] {
   @decoding().reading.without_last(1).flushed(@keymap()).events + [escape_key]
 }
 
@@ -398,7 +419,7 @@ fn Decoder.add(edit self, byte: u8) {
     if ended is none {
       @ready.items() == old @ready.items()
     } else {
-      @ready.items().last() is some(:paste(_))
+      @ready.items().last()?.event is some(:paste(_))
         and @ready.items()[..@ready.size - 1] == old @ready.items()
     }
   }
@@ -410,7 +431,7 @@ fn Decoder.add(edit self, byte: u8) {
       @reader.read_all(edit @ready)
     }
     :pasted => {}
-    :ends_paste(text) => @ready.push_back(:paste(text))
+    :ends_paste(text) => @ready.push_back(plain(:paste(text)))
   }
 }
 

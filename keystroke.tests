@@ -1,5 +1,5 @@
 import ./src/helpers { alt, ctrl, esc, key, letter, paste_end, paste_start, pasted, unknown }
-import ./src/keys { Key, Modifiers }
+import ./src/keys { Key, KeyCode, KeyDetails, Modifiers }
 import ./src/mouse { Button, Mouse }
 import ./src/replies { Mode, ModeState, Osc, Position }
 
@@ -408,4 +408,73 @@ test "a key's release is an event of its own" {
 
 test "xterm's own form doesn't have kitty's extra keys" {
   expect events_of("{esc}[27;1;57414~") == [unknown("{esc}[27;1;57414~")]
+}
+
+fn detailed_events_of(input: [u8]) -> List<DetailedEvent> {
+  var decoder = new_decoder(), events = List<DetailedEvent>()
+  decoder.push(input, 0)
+  while decoder.next_detailed(0) is some(event) { events.push(event) }
+  events
+}
+
+fn released(code: KeyCode, modifiers: Modifiers = Modifiers {}) -> Event {
+  :key_release(Key { code, modifiers })
+}
+
+fn repeated(event: Event) -> DetailedEvent {
+  DetailedEvent { event, details: KeyDetails { is_repeat: true } }
+}
+
+test "a key is pressed, repeats and is released" {
+  expect detailed_events_of("{esc}[1;5A{esc}[1;5:2A{esc}[1;5:3A{esc}[3;1:3~{esc}[27;:3ux") == [
+    plain(ctrl(:up)),
+    repeated(ctrl(:up)),
+    plain(released(:up, Modifiers { ctrl: true })),
+    plain(released(:delete)),
+    plain(released(:escape)),
+    plain(letter('x')),
+  ]
+}
+
+test "alternates and text come beside the key, which next gives without them" {
+  shift_a = Event.key(Key { code: :character('a'), modifiers: Modifiers { shift: true } })
+  es = KeyCode.character('\u{441}')
+  (rest, event, details) = each(
+    ("97:65;2;65u", shift_a, KeyDetails { shifted: :character('A'), text: "A" }),
+    ("1089::99;5u", ctrl(es), KeyDetails { base: :character('c') }),
+    ("1089::99;5:3u", released(es, Modifiers { ctrl: true }), KeyDetails { base: :character('c') }),
+    ("0;;26085:26412u", letter('\u{65e5}'), KeyDetails { text: "日本" }),
+    ("27::57358u", key(:escape), KeyDetails {}),
+  )
+
+  expect detailed_events_of("{esc}[{rest}") == [DetailedEvent { event, details }]
+  expect events_of("{esc}[{rest}") == [event]
+}
+
+test "kitty's keypad gives ordinary keys" {
+  input = "{esc}[57414u{esc}[57399;129u{esc}[57416u{esc}[57419;5:2u{esc}[57398u{esc}[57427~"
+  expect detailed_events_of(input) == [
+    plain(key(:enter)),
+    plain(letter('0')),
+    plain(letter(',')),
+    repeated(ctrl(:up)),
+    plain(key(:function(35))),
+    plain(key(:begin)),
+  ]
+}
+
+test "what kitty's protocol doesn't allow is one unknown event" {
+  rest = each(
+    "57441;2u",
+    "0u",
+    "97;1:4u",
+    "97:65:97:1u",
+    "97;1;97;1u",
+    "97;1;27u",
+    "97;1;97::98u",
+    "97;1;55296u",
+    "97;17:3u",
+    "3:4~",
+  )
+  expect events_of("{esc}[{rest}x") == [unknown("{esc}[{rest}"), letter('x')]
 }

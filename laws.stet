@@ -15,7 +15,7 @@ pub fn splitting_changes_nothing(
 ) -> ProofOnly<Bool> {
   claim result
 
-  var split = copy start, input = List<u8>(), taken = List<Event>()
+  var split = copy start, input = List<u8>(), taken = List<DetailedEvent>()
   spec var has_expired = false
   for (call, now_ms) in calls {
     invariant has_expired
@@ -30,7 +30,7 @@ pub fn splitting_changes_nothing(
         split.push(bytes, now_ms)
         input.extend(bytes)
       }
-      :next => if split.next(now_ms) is some(event) { taken.push(event) }
+      :next => if split.next_detailed(now_ms) is some(event) { taken.push(event) }
     }
   }
 
@@ -106,18 +106,18 @@ pub fn late_byte_leaves_escape_alone(
   proof_only(events.last() == escape_key and events.is_prefix_of(decoder.ready.items()))
 }
 
-// Calls `next` until it has nothing more.
-fn Decoder.take_events(edit self, now_ms: Int) -> List<Event> {
+// Calls `next_detailed` until it has nothing more.
+fn Decoder.take_events(edit self, now_ms: Int) -> List<DetailedEvent> {
   spec due = (old self).decoding_at(now_ms, [])
   claim @ready.is_empty() and @decoding().with_earlier(result) == due
   claim @has_settings_of(old self) and (@reader.held.is_empty() or @has_wait_of(old self))
 
-  var events = List<Event>()
+  var events = List<DetailedEvent>()
   loop {
     invariant @decoding_at(now_ms, []).with_earlier(events) == due
     invariant @has_settings_of(old self) and (@reader.held.is_empty() or @has_wait_of(old self))
 
-    events.push(@next(now_ms) else return events)
+    events.push(@next_detailed(now_ms) else return events)
   }
 }
 
@@ -154,7 +154,7 @@ pub fn next_key_is_intact(
 
   proof_only(
     if applies {
-      events.last() == :key(Key { code: :character(Char(typed)) })
+      events.last() == plain(:key(Key { code: :character(Char(typed)) }))
         and adds_one_event(events[..events.size - 1], without.ready.items(), sequence)
     } else {
       true
@@ -234,7 +234,9 @@ pub fn paste_is_only_a_paste(
   }
 
   spec later = events_anew(keymap, middle.reading.flushed(keymap).queries, after)
-  proof_only(not applies or decoder.ready.items() == without.ready.items() + [:paste(text)] + later)
+  proof_only(
+    not applies or decoder.ready.items() == without.ready.items() + [plain(:paste(text))] + later
+  )
 }
 
 pub type AnyCall = push(List<u8>) | next | finish | expect_cursor_position
@@ -244,7 +246,7 @@ pub type AnyCall = push(List<u8>) | next | finish | expect_cursor_position
 pub fn paste_outlasts_any_calls(start: Decoder, calls: [(AnyCall, Int)]) -> ProofOnly<Bool> {
   claim result
 
-  var decoder = copy start, input = List<u8>(), taken = List<Event>()
+  var decoder = copy start, input = List<u8>(), taken = List<DetailedEvent>()
   spec earlier = start.splitter.input
   for (call, now_ms) in calls {
     invariant decoder.splitter.input == earlier + input
@@ -286,7 +288,7 @@ fn AnyCall.bytes(self) -> [u8] {
 }
 
 // Makes one call, and returns the event that it took, if any.
-fn Decoder.make(edit self, call: AnyCall, now_ms: Int) -> List<Event> {
+fn Decoder.make(edit self, call: AnyCall, now_ms: Int) -> List<DetailedEvent> {
   spec input = old @splitter.input
   spec before = old @ready.items()
   spec ended = ended_pastes(input, call.bytes())
@@ -309,7 +311,7 @@ fn Decoder.make(edit self, call: AnyCall, now_ms: Int) -> List<Event> {
         prove [first] + ended[1..] == ended
       }
     }
-    :next => if @next(now_ms) is some(event) { return [event] }
+    :next => if @next_detailed(now_ms) is some(event) { return [event] }
     :finish => @finish()
     :expect_cursor_position => @expect_cursor_position()
   }

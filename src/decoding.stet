@@ -1,7 +1,7 @@
 // Says for the claims what the decoder does with its input. It goes one byte at a time, so it
 // can't depend on how the bytes were split among reads. keystroke.stet is proved to agree.
 
-import ./events { Event, in_memory }
+import ./events { DetailedEvent, in_memory, plain }
 import ./grammar {
   ends_in_half_terminator, ends_in_string_text, is_begun, is_sequence, sequence_is_one_item,
 }
@@ -52,8 +52,8 @@ pub spec fn Decoding.adding(self, keymap: Keymap, byte: u8) -> Decoding {
 }
 
 // The event that an end marker gives, if the whole paste is `text`.
-pub spec fn Decoding.last_of_paste(self, text: [u8]) -> Event {
-  :paste(in_memory(unreported(text, @reported)))
+pub spec fn Decoding.last_of_paste(self, text: [u8]) -> DetailedEvent {
+  plain(:paste(in_memory(unreported(text, @reported))))
 }
 
 // Reports what's complete, unless it may be the rest of a start marker that stalled.
@@ -66,7 +66,7 @@ pub spec fn Decoding.flushed(self, keymap: Keymap) -> Decoding {
   Decoding { ..self, reading: @reading.flushed(keymap) }
 }
 
-pub spec fn Decoding.with_earlier(self, events: [Event]) -> Decoding {
+pub spec fn Decoding.with_earlier(self, events: [DetailedEvent]) -> Decoding {
   Decoding { ..self, reading: @reading.with_earlier(events) }
 }
 
@@ -114,7 +114,12 @@ pub proof fn after_in_two(keymap: Keymap, state: Decoding, first: [u8], second: 
   }
 }
 
-pub proof fn earlier_events_stay(keymap: Keymap, state: Decoding, events: [Event], bytes: [u8]) {
+pub proof fn earlier_events_stay(
+  keymap: Keymap,
+  state: Decoding,
+  events: [DetailedEvent],
+  bytes: [u8],
+) {
   decreases bytes.size
   claim state.with_earlier(events).after(keymap, bytes)
     == state.after(keymap, bytes).with_earlier(events)
@@ -178,12 +183,14 @@ pub spec fn Decoding.is_plain_sequence(self, keymap: Keymap, bytes: [u8]) -> Boo
 }
 
 // True if `events` is `before` and then one event, which has all of `bytes` if it's unknown.
-pub spec fn adds_one_event(events: [Event], before: [Event], bytes: [u8]) -> Bool {
-  events.size == before.size + 1 and before.is_prefix_of(events) and match events[before.size] {
-    :unknown(reported) => reported == in_memory(bytes)
-    :paste(_) => false
-    :key(_) | :key_release(_) | :mouse(_) | :reply(_) => true
-  }
+pub spec fn adds_one_event(events: [DetailedEvent], before: [DetailedEvent], bytes: [u8]) -> Bool {
+  events.size == before.size + 1
+    and before.is_prefix_of(events)
+    and match events[before.size].event {
+      :unknown(reported) => reported == in_memory(bytes)
+      :paste(_) => false
+      :key(_) | :key_release(_) | :mouse(_) | :reply(_) => true
+    }
 }
 
 pub proof fn after_sequence(keymap: Keymap, state: Decoding, bytes: [u8]) {
@@ -225,7 +232,8 @@ pub proof fn after_character(keymap: Keymap, state: Decoding, byte: u8) {
   require state.is_clear(), is_plain_character(keymap, byte)
 
   spec after = state.after(keymap, [byte])
-  claim after.reading.events == state.reading.events + [:key(Key { code: :character(Char(byte)) })]
+  claim after.reading.events
+    == state.reading.events + [plain(:key(Key { code: :character(Char(byte)) }))]
   claim after.is_clear()
 
   character_is_a_key(keymap, state.reading.queries, byte)
@@ -233,7 +241,7 @@ pub proof fn after_character(keymap: Keymap, state: Decoding, byte: u8) {
 }
 
 // The events that a new decoder gives for `bytes`, if that many answers are due.
-pub spec fn events_anew(keymap: Keymap, queries: Int, bytes: [u8]) -> [Event] {
+pub spec fn events_anew(keymap: Keymap, queries: Int, bytes: [u8]) -> [DetailedEvent] {
   Decoding { input: [], reported: [], reading: Reading { events: [], held: [], queries } }.after(
     keymap, bytes,
   ).reading.events
@@ -291,7 +299,12 @@ pub proof fn after_pasting(keymap: Keymap, state: Decoding, bytes: [u8]) {
 }
 
 // The events from the rest of a paste, whose last byte is at `end`, and from the bytes after it.
-pub spec fn Decoding.paste_and_rest(self, keymap: Keymap, bytes: [u8], end: Int) -> [Event]? {
+pub spec fn Decoding.paste_and_rest(
+  self,
+  keymap: Keymap,
+  bytes: [u8],
+  end: Int,
+) -> [DetailedEvent]? {
   require 0 <= end < bytes.size
 
   if not stays_in_paste(@input, bytes[..end]) { return none }

@@ -1,6 +1,6 @@
 // What the library reports.
 
-import ./keys { Key }
+import ./keys { Key, KeyDetails }
 import ./mouse { Mouse }
 import ./replies { Reply }
 
@@ -16,19 +16,24 @@ pub type Event =
   // A key was let go. Only kitty's protocol says so.
   | key_release(Key)
 
-pub const escape_key: Event = :key(Key { code: :escape })
+// The details are empty, unless the event is a key or a key release in kitty's protocol.
+pub data DetailedEvent { event: Event, details: KeyDetails }
+
+pub fn plain(take event: Event) -> DetailedEvent { DetailedEvent { event, details: KeyDetails {} } }
+
+pub const escape_key = plain(:key(Key { code: :escape }))
 
 // A proof's lists have no size limit, but an event's do. This changes no list that code can hold.
 pub spec fn in_memory(bytes: [u8]) -> [u8] { bytes[..min(bytes.size, 1 << 48)] }
 
 // The texts of the pastes among some events, in order.
-pub spec fn pastes_among(events: [Event]) -> [[u8]] {
+pub spec fn pastes_among(events: [DetailedEvent]) -> [[u8]] {
   last = events.last() else return []
-  pastes_among(events[..events.size - 1]) + if last is :paste(text) { [text] } else { [] }
+  pastes_among(events[..events.size - 1]) + if last.event is :paste(text) { [text] } else { [] }
 }
 
 // The texts of those pastes, joined.
-pub spec fn pasted_text(events: [Event]) -> [u8] { joined(pastes_among(events)) }
+pub spec fn pasted_text(events: [DetailedEvent]) -> [u8] { joined(pastes_among(events)) }
 
 pub spec fn joined(texts: [[u8]]) -> [u8] {
   last = texts.last() else return []
@@ -36,8 +41,9 @@ pub spec fn joined(texts: [[u8]]) -> [u8] {
 }
 
 // True if `events` is `before`, and then nothing but pastes.
-pub spec fn adds_only_pastes(events: [Event], before: [Event]) -> Bool {
-  before.is_prefix_of(events) and every at in before.size..events.size { events[at] is :paste(_) }
+pub spec fn adds_only_pastes(events: [DetailedEvent], before: [DetailedEvent]) -> Bool {
+  before.is_prefix_of(events)
+    and every at in before.size..events.size { events[at].event is :paste(_) }
 }
 
 pub proof fn joined_in_two(first: [[u8]], second: [[u8]]) {
@@ -47,7 +53,7 @@ pub proof fn joined_in_two(first: [[u8]], second: [[u8]]) {
   if not second.is_empty() { joined_in_two(first, second[..second.size - 1]) }
 }
 
-pub proof fn pasted_text_in_two(first: [Event], second: [Event]) {
+pub proof fn pasted_text_in_two(first: [DetailedEvent], second: [DetailedEvent]) {
   decreases second.size
   claim pasted_text(first + second) == pasted_text(first) + pasted_text(second)
 

@@ -1,6 +1,6 @@
 // Says what a framed item means.
 
-import ./events { Event, escape_key, in_memory }
+import ./events { DetailedEvent, Event, escape_key, in_memory, plain }
 import ./framing { Frame, Shape, escape }
 import ./grammar { first_item }
 import ./keymap { Keymap }
@@ -18,13 +18,13 @@ pub data Interpreter {
 }
 
 // One event, the number of bytes that it takes, and the answers that are due after it.
-pub spec data Step { event: Event, size: Int, queries: Int }
+pub spec data Step { detailed: DetailedEvent, size: Int, queries: Int }
 
 // Says for the claims what `bytes` starts with, if nothing more is to come.
 pub spec fn first_step(keymap: Keymap, queries: Int, bytes: [u8]) -> Step {
   require not bytes.is_empty()
   claim 1 <= result.size <= bytes.size
-  claim result.event is not :paste(_)
+  claim result.detailed.event is not :paste(_)
 
   item = first_item(bytes)
   step_for(
@@ -44,57 +44,54 @@ pub spec fn step_for(keymap: Keymap, queries: Int, item: [u8], shape: Shape, row
   require not item.is_empty()
   claim result.size == item.size or result.size == row.size > 0
   claim result.size >= item.size or shape is :broken
-  claim result.event is not :paste(_)
-  claim if result.event is :unknown(bytes) { bytes == in_memory(item) }
+  claim result.detailed.event is not :paste(_)
+  claim if result.detailed.event is :unknown(bytes) { bytes == in_memory(item) }
 
   if queries > 0 and cursor_reply(in_memory(item), shape) is some(reply) {
-    return Step { event: :reply(reply), size: item.size, queries: queries - 1 }
+    return Step { detailed: plain(:reply(reply)), size: item.size, queries: queries - 1 }
   }
 
   if (row.size >= item.size or shape is :broken)
       and not row.is_empty()
       and key_of(keymap.rows, row) is some(key) {
-    return Step { event: :key(key), size: row.size, queries }
+    return Step { detailed: plain(:key(key)), size: row.size, queries }
   }
 
-  event = meaning(keymap, in_memory(item), shape) else :unknown(in_memory(item))
-  Step { event, size: item.size, queries }
+  Step { detailed: detailed_meaning(keymap, in_memory(item), shape), size: item.size, queries }
 }
 
 // Returns the event that `bytes` starts with, and its size. A cursor position that was asked for
 // comes first, then the caller's table, and then the usual meanings.
-pub fn Interpreter.first_event(edit self, bytes: [u8], frame: Frame) -> (Event, Int) {
+pub fn Interpreter.first_event(edit self, bytes: [u8], frame: Frame) -> (DetailedEvent, Int) {
   require 1 <= frame.size <= bytes.size
   claim 1 <= result.1 <= bytes.size
-  claim result.0 is not :paste(_)
+  claim result.0.event is not :paste(_)
   claim identical(@keymap, old @keymap)
   claim if frame.item() == first_item(bytes) {
     first_step(@keymap, old @cursor_queries, bytes)
-      == Step { event: result.0, size: result.1, queries: @cursor_queries }
+      == Step { detailed: result.0, size: result.1, queries: @cursor_queries }
   }
 
-  claim if bytes == [escape] and frame.shape is :character {
-    result.0 == :key(Key { code: :escape })
-  }
+  claim if bytes == [escape] and frame.shape is :character { result.0 == escape_key }
 
   // Only a cursor position uses up an answer that's due, and it uses just one.
   claim @cursor_queries == old @cursor_queries
-    or @cursor_queries == old @cursor_queries - 1 and result.0 is :reply(:cursor_position(_))
+    or @cursor_queries == old @cursor_queries - 1 and result.0.event is :reply(:cursor_position(_))
 
   item = bytes[..frame.size]
   if @cursor_queries > 0 and cursor_reply(item, frame.shape) is some(reply) {
     @cursor_queries -= 1
-    return (:reply(reply), frame.size)
+    return (plain(:reply(reply)), frame.size)
   }
 
   // A row may not cut a whole sequence in two, since the rest would be read as keys. But what never
   // became one is that row's key and then typing, as when F1 on a VT52 is ESC P.
   lookup = @keymap.look_up(bytes)
   if lookup.longest is some((key, size)) and (lookup.covers(frame) or frame.shape is :broken) {
-    return (:key(key), size)
+    return (plain(:key(key)), size)
   }
 
-  (meaning(@keymap, item, frame.shape) else :unknown(item), frame.size)
+  (detailed_meaning(@keymap, item, frame.shape), frame.size)
 }
 
 // Reads the answer to ESC [ 6 n. In the first row, it has the same bytes as F3 with modifiers.
@@ -108,13 +105,22 @@ fn cursor_reply(item: [u8], shape: Shape) -> Reply? {
   }
 }
 
+// kitty's protocol comes last, so it only gives a meaning to what would be unknown.
+fn detailed_meaning(keymap: Keymap, item: [u8], shape: Shape) -> DetailedEvent {
+  require not item.is_empty()
+
+  if meaning(keymap, item, shape) is some(event) { return plain(event) }
+  if shape is :control_sequence and kitty.from_control_sequence(item) is some(key) { return key }
+  plain(:unknown(item))
+}
+
 fn meaning(keymap: Keymap, item: [u8], shape: Shape) -> Event? {
   require not item.is_empty()
 
   match shape {
     :character => :key(try character_key(keymap, item))
     :escaped => :key((try character_key(keymap, item[1..])).with_alt())
-    :control_sequence => control_sequence_meaning(item) else kitty.from_control_sequence(item)
+    :control_sequence => control_sequence_meaning(item)
     :single_shift => :key(try keys.from_single_shift(try sequence.parse(item)))
     :legacy_mouse => :mouse(try mouse.from_legacy(item))
     :control_string => :reply(try replies.from_control_string(item))
@@ -138,11 +144,11 @@ fn character_key(keymap: Keymap, bytes: [u8]) -> Key? {
 
 // No table can take the Escape key.
 pub proof fn escape_is_a_key(keymap: Keymap, queries: Int) {
-  claim first_step(keymap, queries, [0x1b]) == Step { event: escape_key, size: 1, queries }
+  claim first_step(keymap, queries, [0x1b]) == Step { detailed: escape_key, size: 1, queries }
 }
 
 pub proof fn character_is_a_key(keymap: Keymap, queries: Int, byte: u8) {
   require 0x20 <= byte <= 0x7e, longest_row(keymap.rows, [byte]) == 0
   claim first_step(keymap, queries, [byte])
-    == Step { event: :key(Key { code: :character(Char(byte)) }), size: 1, queries }
+    == Step { detailed: plain(:key(Key { code: :character(Char(byte)) })), size: 1, queries }
 }

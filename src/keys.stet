@@ -31,6 +31,19 @@ pub type KeyCode =
 
 pub data Key { code: KeyCode, modifiers: Modifiers = Modifiers {} }
 
+// What kitty's protocol can add to a key or its release. These aren't fields of Key, since callers
+// fill that in for their tables, and would have to fill in these too.
+pub data KeyDetails {
+  // True if the key came again because it's held down.
+  is_repeat: Bool = false,
+  // The same key with Shift.
+  shifted: KeyCode? = none,
+  // The key that's in its place on a US layout.
+  base: KeyCode? = none,
+  // What the key types, in UTF-8.
+  text: Text = "",
+}
+
 pub fn Key.with_alt(self) -> Key {
   Key { ..self, modifiers: Modifiers { ..@modifiers, alt: true } }
 }

@@ -1,29 +1,71 @@
 // Keys in kitty's keyboard protocol, which adds parts to xterm's sequences, with colons between.
 
-import ./events { Event }
-import ./keys { KeyCode, code_point_key, lettered_key, modified, numbered_key }
+import ./events { DetailedEvent }
+import ./keys { KeyCode, KeyDetails, code_point_key, lettered_key, modified, numbered_key }
 import ./sequence { parse_number }
 
 // `bytes` is a whole CSI sequence. An extra part or field stays joined to the one before it, which
 // is then no number.
-pub fn from_control_sequence(bytes: [u8]) -> Event? {
+pub fn from_control_sequence(bytes: [u8]) -> DetailedEvent? {
+  final = try bytes.last()
   (key_field, later_fields) = (try bytes.slice(2, bytes.size - 1)).cut(';')
-  (held, action) = (later_fields else []).cut(':')
-  code = try named_key(try parse_number(key_field), try bytes.last(), later_fields is not none)
+  (state_field, text_field) = (later_fields else []).cut(';')
+  (code, details) = match (final, text_field) {
+    ('u', _) => try key_with_details(key_field, text_field else [])
+    (_, none) => (try xterm_key(key_field, final, later_fields is not none), KeyDetails {})
+    else => return none
+  }
+
+  (held, action) = state_field.cut(':')
   key = try modified(code, try parse_number(held))
   match try parse_number(action else []) {
-    0..=2 => :key(key)
-    3 => :key_release(key)
+    0 | 1 => DetailedEvent { event: :key(key), details }
+    2 => DetailedEvent { event: :key(key), details: KeyDetails { ..details, is_repeat: true } }
+    3 => DetailedEvent { event: :key_release(key), details }
     else => none
   }
 }
 
-fn named_key(number: Int, final: u8, has_modifiers: Bool) -> KeyCode? {
-  match final {
-    'u' => coded_key(number)
-    '~' => if number == 57427 { :begin } else { numbered_key(number) }
-    'A'..='F' | 'H' | 'P' | 'Q' | 'S' if number == 1 or number == 0 and has_modifiers =>
-      lettered_key(final)
+// `codes` is code:shifted:base, and `points` is the text's code points.
+fn key_with_details(codes: [u8], points: [u8]) -> (KeyCode, KeyDetails)? {
+  (digits, alternates) = codes.cut(':')
+  (shifted, base) = (alternates else []).cut(':')
+  if not is_digits(shifted) or not is_digits(base else []) { return none }
+
+  text = try parse_text(points)
+  number = try parse_number(digits)
+  code: KeyCode = if number == 0 {
+    :character((try text.bytes.decode_char(0)).0)
+  } else {
+    try coded_key(number)
+  }
+
+  (code, KeyDetails { shifted: alternate_key(shifted), base: alternate_key(base else []), text })
+}
+
+fn is_digits(part: [u8]) -> Bool { part.all(byte => byte.is_digit()) }
+
+fn alternate_key(digits: [u8]) -> KeyCode? { coded_key(try parse_number(digits)) }
+
+fn parse_text(points: [u8]) -> Text? {
+  var text = ""
+  if points.is_empty() { return text }
+  for digits in points.split(':') {
+    point = try u32.of(try digits.parse_digits(10))
+    if point is 0..=31 | 127..=159 { return none }
+    text.push_char(try Char.of(point))
+  }
+
+  text
+}
+
+// As in xterm's sequences, the 1 before a letter may be 0 or left out if modifiers follow it.
+fn xterm_key(digits: [u8], final: u8, has_modifiers: Bool) -> KeyCode? {
+  match (final, try parse_number(digits), has_modifiers) {
+    ('~', 57427, _) => :begin
+    ('~', number, _) => numbered_key(number)
+    ('R', _, _) => none  // kitty's F3 is ESC [ 13 ~.
+    (_, 1, _) | (_, 0, true) => lettered_key(final)
     else => none
   }
 }

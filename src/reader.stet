@@ -1,12 +1,11 @@
 // Turns bytes into events, holding back those that may be the start of something longer. It has no
 // clock, so its owner says when to stop waiting.
 
-import ./events { Event, pastes_among }
+import ./events { DetailedEvent, escape_key, pastes_among }
 import ./framing { escape }
 import ./grammar { can_skip }
 import ./interpreter { Interpreter }
 import ./keymap { Keymap }
-import ./keys { Key }
 import ./reading { Reading, pending_of }
 
 // What the bytes that are held may be, which decides how long they should wait.
@@ -40,7 +39,7 @@ pub spec fn Reader.holds_lone_escape(self) -> Bool {
 pub spec fn Reader.keymap(self) -> Keymap { @interpreter.keymap }
 
 // The reader as the claims see it, beside the events that it has reported.
-pub spec fn Reader.reading(self, events: [Event]) -> Reading {
+pub spec fn Reader.reading(self, events: [DetailedEvent]) -> Reading {
   Reading { events, held: @held, queries: @interpreter.cursor_queries }
 }
 
@@ -60,7 +59,7 @@ pub fn Reader.take_back(edit self, count: Size) {
 }
 
 // Reports each item that more input couldn't change.
-pub fn Reader.read_complete(edit self, edit events: Deque<Event>) {
+pub fn Reader.read_complete(edit self, edit events: Deque<DetailedEvent>) {
   spec settled = (old self).reading(old events.items()).settled(old @keymap())
   claim @reading(events.items()) == settled and identical(@keymap(), old @keymap())
   claim @pending == pending_of(@keymap(), @held)
@@ -110,14 +109,12 @@ pub fn Reader.read_complete(edit self, edit events: Deque<Event>) {
 }
 
 // Reports all that's held, taking it that nothing more belongs to it.
-pub fn Reader.read_all(edit self, edit events: Deque<Event>) {
+pub fn Reader.read_all(edit self, edit events: Deque<DetailedEvent>) {
   spec flushed = (old self).reading(old events.items()).flushed(old @keymap())
   claim @reading(events.items()) == flushed and identical(@keymap(), old @keymap())
   claim @held.is_empty()
   claim (events.size > old events.size) == not old @held.is_empty()
-  claim if old @held == [escape] {
-    events.items() == old events.items() + [:key(Key { code: :escape })]
-  }
+  claim if old @held == [escape] { events.items() == old events.items() + [escape_key] }
 
   claim events.size >= old events.size and events.items()[..old events.size] == old events.items()
   claim pastes_among(events.items()) == pastes_among(old events.items())

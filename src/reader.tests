@@ -1,3 +1,4 @@
+import ./events { Event }
 import ./helpers { alt, ctrl, esc, key, letter, unknown }
 import ./keymap { Binding }
 import ./keys { Key, KeyCode, Modifiers }
@@ -13,10 +14,12 @@ fn reader_holding(input: [u8], bindings: [Binding] = []) -> Reader {
 
 // Returns the events that come at once, and those that come when the waiting stops.
 fn read(input: [u8], bindings: [Binding] = []) -> (List<Event>, List<Event>) {
-  var reader = reader_holding(input, bindings), early = Deque<Event>(), late = Deque<Event>()
+  var reader = reader_holding(input, bindings)
+  var early = Deque<DetailedEvent>()
+  var late = Deque<DetailedEvent>()
   reader.read_complete(edit early)
   reader.read_all(edit late)
-  (early.into_list(), late.into_list())
+  (early.map(detailed => detailed.event), late.map(detailed => detailed.event))
 }
 
 test "complete keys are reported at once" {
@@ -91,7 +94,7 @@ test "the start of a binding is held, and is read as usual if the rest doesn't c
 }
 
 fn pending(input: [u8]) -> Pending {
-  var reader = reader_holding(input), events = Deque<Event>()
+  var reader = reader_holding(input), events = Deque<DetailedEvent>()
   reader.read_complete(edit events)
   reader.pending
 }

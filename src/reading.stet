@@ -1,6 +1,6 @@
 // Says for the claims what comes of the bytes that aren't pasted. reader.stet is proved to agree.
 
-import ./events { Event, escape_key }
+import ./events { DetailedEvent, escape_key }
 import ./grammar {
   begun_is_unfinished, closed_item_stays, ends_in_half_terminator, ends_in_string_text, first_item,
   has_unfinished_item, is_begun, is_sequence, is_string_up_to, item_ends_before,
@@ -15,7 +15,7 @@ import ./rows {
 
 pub spec data Reading {
   // The events that are ready.
-  events: [Event],
+  events: [DetailedEvent],
   // The bytes that haven't been reported yet.
   held: [u8],
   // How many answers about the cursor's position are due.
@@ -24,7 +24,7 @@ pub spec data Reading {
 
 pub spec fn Reading.holding(self, more: [u8]) -> Reading { Reading { ..self, held: @held + more } }
 
-pub spec fn Reading.with_earlier(self, events: [Event]) -> Reading {
+pub spec fn Reading.with_earlier(self, events: [DetailedEvent]) -> Reading {
   Reading { ..self, events: events + @events }
 }
 
@@ -39,7 +39,7 @@ pub spec fn Reading.stepped(self, keymap: Keymap) -> Reading {
   require not @held.is_empty()
 
   step = first_step(keymap, @queries, @held)
-  Reading { events: @events + [step.event], held: @held[step.size..], queries: step.queries }
+  Reading { events: @events + [step.detailed], held: @held[step.size..], queries: step.queries }
 }
 
 // True if there's a first item, and no more input could change it.
@@ -153,7 +153,7 @@ pub proof fn string_stays_held(keymap: Keymap, reading: Reading, string: [u8]) {
 }
 
 // What's read doesn't depend on the events before it.
-pub proof fn earlier_events_are_ignored(keymap: Keymap, reading: Reading, events: [Event]) {
+pub proof fn earlier_events_are_ignored(keymap: Keymap, reading: Reading, events: [DetailedEvent]) {
   decreases reading.held.size
   claim reading.with_earlier(events).settled(keymap) == reading.settled(keymap).with_earlier(events)
   claim reading.with_earlier(events).flushed(keymap) == reading.flushed(keymap).with_earlier(events)
@@ -187,7 +187,7 @@ pub proof fn sequence_is_one_step(keymap: Keymap, reading: Reading, bytes: [u8])
   spec before = reading.flushed(keymap)
   spec step = first_step(keymap, before.queries, bytes)
   claim reading.holding(bytes).settled(keymap)
-    == Reading { events: before.events + [step.event], held: [], queries: step.queries }
+    == Reading { events: before.events + [step.detailed], held: [], queries: step.queries }
 
   sequence_is_one_item(bytes)
   row_stops_short(keymap.rows, reading.held, bytes)

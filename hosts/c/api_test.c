@@ -72,6 +72,23 @@ static void test_each_kind_of_event(void) {
   keystroke_drop_Event(&unknown);
 }
 
+static void test_key_details(void) {
+  keystroke_Decoder decoder = new_decoder(NULL, 0);
+  keystroke_Decoder_push(&decoder, bytes_of("\033[1089:1057:99;2:2;1057u" "\033[97;1:3;97u" "\033[98;;98u"), 0);
+  keystroke_DetailedEventOrNone next = keystroke_Decoder_next_detailed(&decoder, 0);
+  assert(expect_event(&decoder, 0, keystroke_Event_key_release).key_release.code.character == 'a');
+  keystroke_drop_Decoder(&decoder);
+
+  assert(next.is_some && next.value.event.kind == keystroke_Event_key);
+  assert(next.value.event.key.code.character == 1089 && next.value.event.key.modifiers.shift);
+  keystroke_KeyDetails details = next.value.details;
+  assert(details.is_repeat);
+  assert(details.shifted.is_some && details.shifted.value.character == 1057);
+  assert(details.base.is_some && details.base.value.character == 'c');
+  assert(details.text.size == 2 && memcmp(details.text.data, "\xd0\xa1", 2) == 0);
+  keystroke_drop_DetailedEvent(&next.value);
+}
+
 static void test_table(void) {
   char sequence[] = "\033[[A";
   keystroke_Key f1 = {.code = {.kind = keystroke_KeyCode_function, .function = 1}};
@@ -113,6 +130,7 @@ static void test_dropping_a_busy_decoder(void) {
 int main(void) {
   test_lone_escape();
   test_each_kind_of_event();
+  test_key_details();
   test_table();
   test_finishing_during_a_paste();
   test_dropping_a_busy_decoder();
