@@ -17,6 +17,7 @@ import ./src/events {
   pasted_text_in_two, pastes_among, plain,
 }
 import ./src/grammar { ends_in_string_text, is_sequence }
+import ./src/interpreter { Context }
 import ./src/keymap { BadBinding, Binding, Keymap, rows_of }
 import ./src/keys { Key }
 import ./src/paste {
@@ -145,7 +146,7 @@ export fn Decoder.push(edit self, bytes: [u8], now_ms: Int) {
 
   // Then the next bytes are read just as a new decoder would read them.
   claim if start.is_clear() {
-    @ready.items() == start.reading.events + events_anew(@keymap(), start.reading.queries, bytes)
+    @ready.items() == start.reading.events + events_anew(@keymap(), start.reading.context, bytes)
   } by {
     clear_is_like_new(@keymap(), start, bytes)
   }
@@ -274,12 +275,25 @@ export fn Decoder.wait_ms(self, now_ms: Int) -> i32 {
 export fn Decoder.expect_cursor_position(edit self) {
   claim @has_settings_of(old self) and @has_wait_of(old self)
   spec before = (old self).decoding()
-  claim @decoding() == Decoding {
-    ..before,
-    reading: Reading { ..before.reading, queries: before.reading.queries + 1 },
-  }
+  spec context = before.reading.context
+  claim @decoding() == before.in_context(Context { ..context, queries: context.queries + 1 })
 
   @reader.interpreter.cursor_queries += 1
+}
+
+// Returns true if enhanced mode is on. The terminal is then taken to send Escape and Alt by kitty's
+// protocol, so an ESC gets the longer of the two waits and never means Alt. The mode starts off. A
+// keyboard flags reply switches it on if it includes flag 1 or 8, and otherwise off.
+export fn Decoder.is_enhanced(self) -> Bool { @reader.interpreter.is_enhanced }
+
+// Switches enhanced mode by hand. That applies at once to any bytes that are held.
+export fn Decoder.set_enhanced(edit self, is_enhanced: Bool) {
+  // It loses no bytes, restarts no wait, and changes no event that's ready.
+  claim @has_settings_of(old self) and @has_wait_of(old self)
+  spec before = (old self).decoding()
+  claim @decoding() == before.in_context(Context { ..before.reading.context, is_enhanced })
+
+  @reader.interpreter.is_enhanced = is_enhanced
 }
 
 // Returns true if a paste has started and not yet ended. Only its end marker ends one.
@@ -383,7 +397,10 @@ spec fn Decoder.has_pastes_since(self, before: Decoder, ended: [[u8]]) -> Bool {
 }
 
 spec fn Decoder.is_fresh(self) -> Bool {
-  @splitter.input.is_empty() and @reader.held.is_empty() and @reader.interpreter.cursor_queries == 0
+  @splitter.input.is_empty()
+    and @reader.held.is_empty()
+    and @reader.interpreter.cursor_queries == 0
+    and not @is_enhanced()
 }
 
 spec fn Decoder.holds_escape(self) -> Bool {

@@ -478,3 +478,27 @@ test "what kitty's protocol doesn't allow is one unknown event" {
   )
   expect events_of("{esc}[{rest}x") == [unknown("{esc}[{rest}"), letter('x')]
 }
+
+fn flags_reply(flags: Int) -> Event { :reply(:keyboard_flags(flags)) }
+
+test "a flags reply switches enhanced mode on if it has flag 1 or 8, and otherwise off" {
+  flags = each(0..32)
+  var decoder = new_decoder()
+  expect not decoder.is_enhanced()
+  decoder.set_enhanced(each(false, true))
+  decoder.push("{esc}[?{flags}u", 0)
+  expect decoder.is_enhanced() == not [0, 2, 4, 6, 16, 18, 20, 22].has(flags)
+  expect decoder.drain(0) == [flags_reply(flags)]
+}
+
+test "nothing else switches it, even a reply that's pasted or is a row" {
+  (is_on, flags) = each((false, 1), (true, 0))
+  row = Binding { bytes: "{esc}[?{flags + 2}u".into_bytes(), key: Key { code: :home } }
+  var decoder = Decoder.new([row], usual_waits)
+  decoder.set_enhanced(is_on)
+  decoder.push("{paste_start}{esc}[?{flags}u{paste_end}{esc}[>{flags}u{esc}[?u{esc}[27u", 0)
+  decoder.push(concat([row.bytes, "{esc}[?{flags}c{esc}"]), 0)
+  _ = decoder.drain(9999)
+  decoder.finish()
+  expect decoder.is_enhanced() == is_on
+}

@@ -233,13 +233,13 @@ pub fn paste_is_only_a_paste(
     after_paste_ends(keymap, middle.after(keymap, opening), rest, text.size + 5)
   }
 
-  spec later = events_anew(keymap, middle.reading.flushed(keymap).queries, after)
+  spec later = events_anew(keymap, middle.reading.flushed(keymap).context, after)
   proof_only(
     not applies or decoder.ready.items() == without.ready.items() + [plain(:paste(text))] + later
   )
 }
 
-pub type AnyCall = push(List<u8>) | next | finish | expect_cursor_position
+pub type AnyCall = push(List<u8>) | next | finish | expect_cursor_position | set_enhanced(Bool)
 
 // **No commands from a paste.** **Exact pastes.** Whatever is called and whenever, only the bytes
 // that were pushed say where a paste starts and ends, and what its events add up to.
@@ -314,6 +314,7 @@ fn Decoder.make(edit self, call: AnyCall, now_ms: Int) -> List<DetailedEvent> {
     :next => if @next_detailed(now_ms) is some(event) { return [event] }
     :finish => @finish()
     :expect_cursor_position => @expect_cursor_position()
+    :set_enhanced(is_on) => @set_enhanced(is_on)
   }
 
   []

@@ -5,7 +5,7 @@ import ./events { DetailedEvent, in_memory, plain }
 import ./grammar {
   ends_in_half_terminator, ends_in_string_text, is_begun, is_sequence, sequence_is_one_item,
 }
-import ./interpreter { character_is_a_key }
+import ./interpreter { Context, character_is_a_key }
 import ./keymap { Keymap }
 import ./keys { Key }
 import ./paste {
@@ -68,6 +68,10 @@ pub spec fn Decoding.flushed(self, keymap: Keymap) -> Decoding {
 
 pub spec fn Decoding.with_earlier(self, events: [DetailedEvent]) -> Decoding {
   Decoding { ..self, reading: @reading.with_earlier(events) }
+}
+
+pub spec fn Decoding.in_context(self, context: Context) -> Decoding {
+  Decoding { ..self, reading: Reading { ..@reading, context } }
 }
 
 // What's held is the end of the input, and isn't part of a paste.
@@ -236,13 +240,13 @@ pub proof fn after_character(keymap: Keymap, state: Decoding, byte: u8) {
     == state.reading.events + [plain(:key(Key { code: :character(Char(byte)) }))]
   claim after.is_clear()
 
-  character_is_a_key(keymap, state.reading.queries, byte)
+  character_is_a_key(keymap, state.reading.context, byte)
   prove state.reading.holding([byte]).held == [byte]
 }
 
-// The events that a new decoder gives for `bytes`, if that many answers are due.
-pub spec fn events_anew(keymap: Keymap, queries: Int, bytes: [u8]) -> [DetailedEvent] {
-  Decoding { input: [], reported: [], reading: Reading { events: [], held: [], queries } }.after(
+// The events that a new decoder gives for `bytes`, in that mode and with that many answers due.
+pub spec fn events_anew(keymap: Keymap, context: Context, bytes: [u8]) -> [DetailedEvent] {
+  Decoding { input: [], reported: [], reading: Reading { events: [], held: [], context } }.after(
     keymap, bytes,
   ).reading.events
 }
@@ -251,7 +255,7 @@ pub spec fn events_anew(keymap: Keymap, queries: Int, bytes: [u8]) -> [DetailedE
 pub proof fn clear_is_like_new(keymap: Keymap, state: Decoding, bytes: [u8]) {
   require state.is_clear()
   claim state.after(keymap, bytes).reading.events
-    == state.reading.events + events_anew(keymap, state.reading.queries, bytes)
+    == state.reading.events + events_anew(keymap, state.reading.context, bytes)
 
   anew = Decoding { input: [], reported: [], reading: Reading { ..state.reading, events: [] } }
   earlier_input_is_ignored(keymap, state, bytes)
@@ -309,7 +313,7 @@ pub spec fn Decoding.paste_and_rest(
 
   if not stays_in_paste(@input, bytes[..end]) { return none }
   text = try ended_paste(@input + bytes[..end], bytes[end])
-  [@last_of_paste(text)] + events_anew(keymap, @reading.queries, bytes[end + 1..])
+  [@last_of_paste(text)] + events_anew(keymap, @reading.context, bytes[end + 1..])
 }
 
 pub proof fn after_paste_ends(keymap: Keymap, state: Decoding, bytes: [u8], end: Int) {

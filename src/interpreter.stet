@@ -15,13 +15,32 @@ pub data Interpreter {
   keymap: Keymap,
   // How many queries for the cursor's position haven't been answered yet.
   cursor_queries: Int = 0,
+  // True while the terminal is taken to be using kitty's protocol.
+  is_enhanced: Bool = false,
 }
 
-// One event, the number of bytes that it takes, and the answers that are due after it.
-pub spec data Step { detailed: DetailedEvent, size: Int, queries: Int }
+// All that the meaning of an item depends on, apart from the table.
+pub spec data Context {
+  // How many answers about the cursor's position are due.
+  queries: Int,
+  is_enhanced: Bool,
+}
+
+pub spec fn Interpreter.context(self) -> Context {
+  Context { queries: @cursor_queries, is_enhanced: @is_enhanced }
+}
+
+// Only a keyboard flags reply switches the mode.
+pub spec fn is_enhanced_after(was_enhanced: Bool, event: Event) -> Bool {
+  :reply(:keyboard_flags(flags)) = event else return was_enhanced
+  flags.floor_mod(2) == 1 or flags.floor_mod(16) >= 8
+}
+
+// One event, the number of bytes that it takes, and the context after it.
+pub spec data Step { detailed: DetailedEvent, size: Int, context: Context }
 
 // Says for the claims what `bytes` starts with, if nothing more is to come.
-pub spec fn first_step(keymap: Keymap, queries: Int, bytes: [u8]) -> Step {
+pub spec fn first_step(keymap: Keymap, context: Context, bytes: [u8]) -> Step {
   require not bytes.is_empty()
   claim 1 <= result.size <= bytes.size
   claim result.detailed.event is not :paste(_)
@@ -29,7 +48,7 @@ pub spec fn first_step(keymap: Keymap, queries: Int, bytes: [u8]) -> Step {
   item = first_item(bytes)
   step_for(
     keymap,
-    queries,
+    context,
     bytes[..item.size],
     item.shape,
     bytes[..longest_row(keymap.rows, bytes)],
@@ -38,7 +57,13 @@ pub spec fn first_step(keymap: Keymap, queries: Int, bytes: [u8]) -> Step {
 
 // `row` is the longest that matched, and may be empty. The usual meanings are the code's own, so
 // they're only tested.
-pub spec fn step_for(keymap: Keymap, queries: Int, item: [u8], shape: Shape, row: [u8]) -> Step {
+pub spec fn step_for(
+  keymap: Keymap,
+  context: Context,
+  item: [u8],
+  shape: Shape,
+  row: [u8],
+) -> Step {
   opaque
 
   require not item.is_empty()
@@ -47,17 +72,23 @@ pub spec fn step_for(keymap: Keymap, queries: Int, item: [u8], shape: Shape, row
   claim result.detailed.event is not :paste(_)
   claim if result.detailed.event is :unknown(bytes) { bytes == in_memory(item) }
 
-  if queries > 0 and cursor_reply(in_memory(item), shape) is some(reply) {
-    return Step { detailed: plain(:reply(reply)), size: item.size, queries: queries - 1 }
+  if context.queries > 0 and cursor_reply(in_memory(item), shape) is some(reply) {
+    return Step {
+      detailed: plain(:reply(reply)),
+      size: item.size,
+      context: Context { ..context, queries: context.queries - 1 },
+    }
   }
 
   if (row.size >= item.size or shape is :broken)
       and not row.is_empty()
       and key_of(keymap.rows, row) is some(key) {
-    return Step { detailed: plain(:key(key)), size: row.size, queries }
+    return Step { detailed: plain(:key(key)), size: row.size, context }
   }
 
-  Step { detailed: detailed_meaning(keymap, in_memory(item), shape), size: item.size, queries }
+  detailed = detailed_meaning(keymap, in_memory(item), shape)
+  is_enhanced = is_enhanced_after(context.is_enhanced, detailed.event)
+  Step { detailed, size: item.size, context: Context { ..context, is_enhanced } }
 }
 
 // Returns the event that `bytes` starts with, and its size. A cursor position that was asked for
@@ -68,8 +99,8 @@ pub fn Interpreter.first_event(edit self, bytes: [u8], frame: Frame) -> (Detaile
   claim result.0.event is not :paste(_)
   claim identical(@keymap, old @keymap)
   claim if frame.item() == first_item(bytes) {
-    first_step(@keymap, old @cursor_queries, bytes)
-      == Step { detailed: result.0, size: result.1, queries: @cursor_queries }
+    first_step(@keymap, (old self).context(), bytes)
+      == Step { detailed: result.0, size: result.1, context: @context() }
   }
 
   claim if bytes == [escape] and frame.shape is :character { result.0 == escape_key }
@@ -91,7 +122,9 @@ pub fn Interpreter.first_event(edit self, bytes: [u8], frame: Frame) -> (Detaile
     return (plain(:key(key)), size)
   }
 
-  (detailed_meaning(@keymap, item, frame.shape), frame.size)
+  detailed = detailed_meaning(@keymap, item, frame.shape)
+  if detailed.event is :reply(:keyboard_flags(flags)) { @is_enhanced = kitty.encodes_escape(flags) }
+  (detailed, frame.size)
 }
 
 // Reads the answer to ESC [ 6 n. In the first row, it has the same bytes as F3 with modifiers.
@@ -143,12 +176,12 @@ fn character_key(keymap: Keymap, bytes: [u8]) -> Key? {
 }
 
 // No table can take the Escape key.
-pub proof fn escape_is_a_key(keymap: Keymap, queries: Int) {
-  claim first_step(keymap, queries, [0x1b]) == Step { detailed: escape_key, size: 1, queries }
+pub proof fn escape_is_a_key(keymap: Keymap, context: Context) {
+  claim first_step(keymap, context, [0x1b]) == Step { detailed: escape_key, size: 1, context }
 }
 
-pub proof fn character_is_a_key(keymap: Keymap, queries: Int, byte: u8) {
+pub proof fn character_is_a_key(keymap: Keymap, context: Context, byte: u8) {
   require 0x20 <= byte <= 0x7e, longest_row(keymap.rows, [byte]) == 0
-  claim first_step(keymap, queries, [byte])
-    == Step { detailed: plain(:key(Key { code: :character(Char(byte)) })), size: 1, queries }
+  claim first_step(keymap, context, [byte])
+    == Step { detailed: plain(:key(Key { code: :character(Char(byte)) })), size: 1, context }
 }

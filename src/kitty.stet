@@ -4,6 +4,9 @@ import ./events { DetailedEvent }
 import ./keys { KeyCode, KeyDetails, code_point_key, lettered_key, modified, numbered_key }
 import ./sequence { parse_number }
 
+// With flag 1 (disambiguate) or 8 (report all keys), the terminal sends Escape as a sequence.
+pub fn encodes_escape(flags: Int) -> Bool { (flags & (1 | 8)) != 0 }
+
 // `bytes` is a whole CSI sequence. An extra part or field stays joined to the one before it, which
 // is then no number.
 pub fn from_control_sequence(bytes: [u8]) -> DetailedEvent? {

@@ -40,7 +40,7 @@ pub spec fn Reader.keymap(self) -> Keymap { @interpreter.keymap }
 
 // The reader as the claims see it, beside the events that it has reported.
 pub spec fn Reader.reading(self, events: [DetailedEvent]) -> Reading {
-  Reading { events, held: @held, queries: @interpreter.cursor_queries }
+  Reading { events, held: @held, context: @interpreter.context() }
 }
 
 pub fn Reader.hold(edit self, byte: u8) {

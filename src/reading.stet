@@ -6,7 +6,7 @@ import ./grammar {
   has_unfinished_item, is_begun, is_sequence, is_string_up_to, item_ends_before,
   sequence_is_one_item,
 }
-import ./interpreter { escape_is_a_key, first_step }
+import ./interpreter { Context, escape_is_a_key, first_step }
 import ./keymap { Keymap }
 import ./reader { Pending }
 import ./rows {
@@ -18,8 +18,7 @@ pub spec data Reading {
   events: [DetailedEvent],
   // The bytes that haven't been reported yet.
   held: [u8],
-  // How many answers about the cursor's position are due.
-  queries: Int,
+  context: Context,
 }
 
 pub spec fn Reading.holding(self, more: [u8]) -> Reading { Reading { ..self, held: @held + more } }
@@ -38,8 +37,8 @@ pub spec fn Reading.without_last(self, count: Int) -> Reading {
 pub spec fn Reading.stepped(self, keymap: Keymap) -> Reading {
   require not @held.is_empty()
 
-  step = first_step(keymap, @queries, @held)
-  Reading { events: @events + [step.detailed], held: @held[step.size..], queries: step.queries }
+  step = first_step(keymap, @context, @held)
+  Reading { events: @events + [step.detailed], held: @held[step.size..], context: step.context }
 }
 
 // True if there's a first item, and no more input could change it.
@@ -172,7 +171,7 @@ pub proof fn escape_comes_last(keymap: Keymap, reading: Reading) {
     == reading.flushed(keymap).events + [escape_key]
 
   if reading.held.is_empty() {
-    escape_is_a_key(keymap, reading.queries)  // Only the ESC is left.
+    escape_is_a_key(keymap, reading.context)  // Only the ESC is left.
   } else {
     step_before(keymap, reading, [0x1b])
     escape_comes_last(keymap, reading.stepped(keymap))
@@ -185,9 +184,9 @@ pub proof fn sequence_is_one_step(keymap: Keymap, reading: Reading, bytes: [u8])
   decreases reading.held.size
 
   spec before = reading.flushed(keymap)
-  spec step = first_step(keymap, before.queries, bytes)
+  spec step = first_step(keymap, before.context, bytes)
   claim reading.holding(bytes).settled(keymap)
-    == Reading { events: before.events + [step.detailed], held: [], queries: step.queries }
+    == Reading { events: before.events + [step.detailed], held: [], context: step.context }
 
   sequence_is_one_item(bytes)
   row_stops_short(keymap.rows, reading.held, bytes)

@@ -330,7 +330,7 @@ test "a paste is whole and is followed by the next key, at any speed" (
   expect events[..events.size - 2] == play(concat([lead, paste_start]), reads)
 }
 
-type Call = push(u8) | next | finish | expect_cursor_position
+type Call = push(u8) | next | finish | expect_cursor_position | set_enhanced(Bool)
 
 test "a paste's events add up to its text and none is a key, whatever is called and whenever" (
   picks: List<u8>,
@@ -350,6 +350,7 @@ test "a paste's events add up to its text and none is a key, whatever is called 
       :next => if decoder.next(now) is some(event) { events.push(event) }
       :finish => decoder.finish()
       :expect_cursor_position => decoder.expect_cursor_position()
+      :set_enhanced(is_on) => decoder.set_enhanced(is_on)
     }
 
     expect decoder.is_pasting() == (paste_start.size <= at < input.size)
