@@ -502,3 +502,37 @@ test "nothing else switches it, even a reply that's pasted or is a row" {
   decoder.finish()
   expect decoder.is_enhanced() == is_on
 }
+
+fn enhanced_decoder(bindings: [Binding] = []) -> Decoder {
+  var decoder = Decoder.new(bindings, usual_waits)
+  decoder.set_enhanced(true)
+  decoder
+}
+
+test "ESC isn't Alt from the byte after one reply to the byte after the next" {
+  input = "{esc}j{esc}[?8u{esc}j{esc}[106;3u{esc}[?6u{esc}j".into_bytes()
+  var decoder = new_decoder()
+  for piece in input.chunks(each(1, 99)) { decoder.push(piece, 0) }
+  alt_j = alt(:character('j'))
+  expect decoder.drain(0)
+    == [alt_j, flags_reply(8), key(:escape), letter('j'), alt_j, flags_reply(6), alt_j]
+
+  decoder = new_decoder()
+  decoder.push("{paste_start}{esc}[?1u{paste_end}{esc}j", 0)
+  expect decoder.drain(0) == [pasted("{esc}[?1u"), alt_j] and not decoder.is_enhanced()
+}
+
+test "in enhanced mode, the bytes after such an ESC are read as usual" {
+  var decoder = enhanced_decoder([Binding { bytes: "jj", key: Key { code: :home } }])
+  (rest, events) = each(
+    ("é", [letter('é')][..]),
+    ("\r", [key(:enter)][..]),
+    ("jj", [key(:home)][..]),
+    ("[\r", [letter('['), key(:enter)][..]),
+    ("O", [letter('O')][..]),
+    ("P\u{1b}", [letter('P'), key(:escape)][..]),
+  )
+
+  decoder.push("{esc}{rest}", 0)
+  expect decoder.drain(9999) == [key(:escape)] + events
+}

@@ -67,8 +67,10 @@ pub spec fn step_for(
   opaque
 
   require not item.is_empty()
-  claim result.size == item.size or result.size == row.size > 0
-  claim result.size >= item.size or shape is :broken
+
+  spec is_escape = context.is_enhanced and shape is :escaped
+  claim result.size == item.size or result.size == row.size > 0 or is_escape and result.size == 1
+  claim result.size >= item.size or shape is :broken or is_escape
   claim result.detailed.event is not :paste(_)
   claim if result.detailed.event is :unknown(bytes) { bytes == in_memory(item) }
 
@@ -84,6 +86,10 @@ pub spec fn step_for(
       and not row.is_empty()
       and key_of(keymap.rows, row) is some(key) {
     return Step { detailed: plain(:key(key)), size: row.size, context }
+  }
+
+  if context.is_enhanced and shape is :escaped {
+    return Step { detailed: escape_key, size: 1, context }
   }
 
   detailed = detailed_meaning(keymap, in_memory(item), shape)
@@ -121,6 +127,8 @@ pub fn Interpreter.first_event(edit self, bytes: [u8], frame: Frame) -> (Detaile
   if lookup.longest is some((key, size)) and (lookup.covers(frame) or frame.shape is :broken) {
     return (plain(:key(key)), size)
   }
+
+  if @is_enhanced and frame.shape is :escaped { return (escape_key, 1) }
 
   detailed = detailed_meaning(@keymap, item, frame.shape)
   if detailed.event is :reply(:keyboard_flags(flags)) { @is_enhanced = kitty.encodes_escape(flags) }
