@@ -31,6 +31,7 @@ import ./src/rows { is_refused, key_of }
 
 // How long to wait for the next byte, in milliseconds. An ESC that follows some of a control
 // string's text gets the longer of the two, though after `escape_ms` only a backslash can join it.
+// In enhanced mode, any held bytes that include an ESC get the longer, whatever comes next.
 pub data Waits {
   // After Escape, or anything else that's a key but may also start a sequence. 50 suits most links.
   escape_ms: i32,
@@ -368,9 +369,11 @@ spec fn Decoder.is_due(self, now_ms: Int, coming: [u8]) -> Bool {
 }
 
 spec fn Decoder.wait(self, coming: [u8]) -> Int {
+  longer = max(@waits.escape_ms, @waits.sequence_ms)
+  if @is_enhanced() and @reader.held.has(0x1b) { return longer }
   if @reader.pending is :unfinished { return @waits.sequence_ms }
   may_end_string = @reader.pending is :half_terminator and (coming.is_empty() or coming[0] == '\\')
-  if may_end_string { max(@waits.escape_ms, @waits.sequence_ms) } else { @waits.escape_ms }
+  if may_end_string { longer } else { @waits.escape_ms }
 }
 
 spec fn Decoder.waited(self, now_ms: Int) -> Int { max(now_ms - @last_input_ms, 0) }
@@ -464,6 +467,7 @@ fn Decoder.expire(edit self, now_ms: Int, coming: [u8] = []) {
 fn Decoder.time_left(self, now_ms: Int, coming: [u8] = []) -> i32? {
   if @reader.held.is_empty() { return none }
   wait = match (@reader.pending, coming) {
+    _ if @is_enhanced() and @reader.held.has(0x1b) => max(@waits.escape_ms, @waits.sequence_ms)
     (:unfinished, _) => @waits.sequence_ms
     (:half_terminator, [] | ['\\', ..]) => max(@waits.escape_ms, @waits.sequence_ms)
     (:half_terminator | :possible_key, _) => @waits.escape_ms

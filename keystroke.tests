@@ -536,3 +536,75 @@ test "in enhanced mode, the bytes after such an ESC are read as usual" {
   decoder.push("{esc}{rest}", 0)
   expect decoder.drain(9999) == [key(:escape)] + events
 }
+
+test "in enhanced mode, Escape's sequence may stall just after its ESC" {
+  var decoder = new_decoder()
+  decoder.push("{esc}[?1u{esc}", 0)
+  expect decoder.drain(0) == [flags_reply(1)]
+  expect decoder.is_enhanced() and decoder.wait_ms(0) == 500
+
+  var alone = copy decoder
+  expect alone.drain(499) == [] and alone.drain(500) == [key(:escape)] and alone.drain(9999) == []
+
+  decoder.push("[", 499)
+  var cut_short = copy decoder
+  expect cut_short.drain(998) == [] and cut_short.drain(999) == [key(:escape), letter('[')]
+
+  decoder.push("27u", 998)
+  expect decoder.drain(998) == [key(:escape)] and decoder.drain(9999) == []
+}
+
+test "whichever wait is the longer goes to held bytes with an ESC anywhere in them" {
+  waits = each(usual_waits, Waits { escape_ms: 500, sequence_ms: 50 })
+  var decoder = Decoder.new([Binding { bytes: "j\u{1b}ab", key: Key { code: :home } }], waits)
+  decoder.set_enhanced(true)
+  var other = copy decoder
+  decoder.push(each("{esc}", "{esc}[1;", "{esc}]a{esc}", "j{esc}a"), 0)
+  expect decoder.wait_ms(0) == 500
+  other.push([0xc3], 0)
+  expect other.wait_ms(0) == waits.sequence_ms
+}
+
+test "in enhanced mode, any byte may join an ESC after a string's text" {
+  var decoder = enhanced_decoder()
+  decoder.push("{esc}]ab{esc}", 0)
+  decoder.push("[A", 499)
+  expect decoder.drain(499) == [unknown("{esc}]ab"), key(:up)]
+}
+
+test "rows still win in enhanced mode, and one with no ESC keeps its wait" {
+  var decoder = enhanced_decoder([
+    Binding { bytes: "\u{1b}b", key: Key { code: :left }.with_alt() },
+    Binding { bytes: "jj", key: Key { code: :escape } },
+  ])
+
+  decoder.push(esc, 0)
+  decoder.push("b", 300)
+  expect decoder.drain(300) == [alt(:left)]
+  decoder.push("j", 1000)
+  expect decoder.wait_ms(1000) == 50 and decoder.drain(1049) == []
+  expect decoder.drain(1050) == [letter('j')]
+  decoder.finish()
+  expect decoder.is_enhanced()
+}
+
+test "a switch by hand changes a wait without restarting it" {
+  var decoder = new_decoder()
+  decoder.push(esc, 0)
+  decoder.set_enhanced(true)
+  expect decoder.wait_ms(20) == 480
+  decoder.set_enhanced(false)
+  expect decoder.wait_ms(30) == 20 and decoder.drain(49) == []
+  expect decoder.drain(50) == [key(:escape)] and decoder.drain(9999) == []
+}
+
+test "it applies to what's held, and not to what's decoded" {
+  var decoder = new_decoder()
+  decoder.push("{esc}j{esc}O", 0)
+  decoder.set_enhanced(true)
+  expect decoder.drain(500) == [alt(:character('j')), key(:escape), letter('O')]
+
+  decoder.push("{esc}j{esc}O", 1000)
+  decoder.set_enhanced(false)
+  expect decoder.drain(1050) == [key(:escape), letter('j'), alt(:character('O'))]
+}

@@ -6,8 +6,8 @@ part of keystroke
 pub type Call = push(List<u8>) | next
 
 // **Any splitting.** As long as no wait expires, any pushes give the same events as one push of all
-// their bytes, whenever the events are taken. They leave the same bytes held, too. An ESC in a
-// string has only Escape's wait for a byte that's no backslash.
+// their bytes, whenever the events are taken. They leave the same bytes held, too. Outside
+// enhanced mode, an ESC in a string has only Escape's wait for a byte that's no backslash.
 pub fn splitting_changes_nothing(
   start: Decoder,
   calls: [(Call, Int)],
@@ -45,7 +45,7 @@ pub fn splitting_changes_nothing(
 
 // **Lone Escape.** An ESC at the end of any read, outside a paste, adds exactly one event to those
 // that would have come without it. That's an Escape, which comes last, once its wait has expired.
-// The wait is `escape_ms`, or the longer of the two after a string's text.
+// The wait is `escape_ms`, or the longer of the two after a string's text or in enhanced mode.
 pub fn escape_comes_once(
   start: Decoder,
   bytes: [u8],
@@ -69,9 +69,10 @@ pub fn escape_comes_once(
   prove (decoder.reader.pending is :half_terminator) == is_in_string
   prove decoder.events_up_to_escape() == others + [escape_key]
   proof escape_is_released(decoder)
+  spec is_longer = is_in_string or decoder.is_enhanced()
   events = decoder.take_events(later_ms)
 
-  spec wait = max(start.waits.escape_ms, if is_in_string { start.waits.sequence_ms } else { 0 })
+  spec wait = max(start.waits.escape_ms, if is_longer { start.waits.sequence_ms } else { 0 })
   spec left = now_ms + wait - later_ms
   proof_only(
     if left > 0 {
@@ -83,7 +84,8 @@ pub fn escape_comes_once(
 }
 
 // **Lone Escape.** However long its wait, an ESC is neither lost nor taken for Alt if the next byte
-// comes `escape_ms` or more after it, and is no backslash.
+// comes `escape_ms` or more after it, and is no backslash. In enhanced mode, that byte has to be
+// `sequence_ms` late too.
 pub fn late_byte_leaves_escape_alone(
   start: Decoder,
   bytes: [u8],
@@ -97,13 +99,14 @@ pub fn late_byte_leaves_escape_alone(
   var decoder = copy start
   decoder.push(concat([bytes, [0x1b]]), now_ms)
   if decoder.is_pasting() { return proof_only(true) }
+  spec may_join = decoder.is_enhanced() and later_ms < now_ms + start.waits.sequence_ms
 
   var released = copy decoder
   released.finish()
   proof escape_is_released(decoder)
   decoder.push(more, later_ms)
   spec events = released.ready.items()
-  proof_only(events.last() == escape_key and events.is_prefix_of(decoder.ready.items()))
+  proof_only(may_join or events.last() == escape_key and events.is_prefix_of(decoder.ready.items()))
 }
 
 // Calls `next_detailed` until it has nothing more.

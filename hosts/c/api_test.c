@@ -89,6 +89,16 @@ static void test_key_details(void) {
   keystroke_drop_DetailedEvent(&next.value);
 }
 
+static void test_enhanced_mode(void) {
+  keystroke_Decoder decoder = new_decoder(NULL, 0);
+  keystroke_Decoder_push(&decoder, bytes_of("\033[?1u\033"), 0);
+  assert(expect_event(&decoder, 0, keystroke_Event_reply).reply.keyboard_flags == 1);
+  assert(keystroke_Decoder_is_enhanced(&decoder) && keystroke_Decoder_wait_ms(&decoder, 20) == 480);
+  keystroke_Decoder_set_enhanced(&decoder, false);
+  assert(!keystroke_Decoder_is_enhanced(&decoder) && keystroke_Decoder_wait_ms(&decoder, 20) == 30);
+  keystroke_drop_Decoder(&decoder);
+}
+
 static void test_table(void) {
   char sequence[] = "\033[[A";
   keystroke_Key f1 = {.code = {.kind = keystroke_KeyCode_function, .function = 1}};
@@ -131,6 +141,7 @@ int main(void) {
   test_lone_escape();
   test_each_kind_of_event();
   test_key_details();
+  test_enhanced_mode();
   test_table();
   test_finishing_during_a_paste();
   test_dropping_a_busy_decoder();
