@@ -608,3 +608,32 @@ test "it applies to what's held, and not to what's decoded" {
   decoder.set_enhanced(false)
   expect decoder.drain(1050) == [key(:escape), letter('j'), alt(:character('O'))]
 }
+
+test "in enhanced mode, a position in the first row is never F3" {
+  var decoder = enhanced_decoder()
+  decoder.expect_cursor_position()
+  decoder.push("{esc}O1;5R{esc}[1;5R{esc}[1;2R{esc}[13;5~", 0)
+  expect decoder.drain(0)
+    == [ctrl(:function(3)), cursor_at(1, 5), cursor_at(1, 2), ctrl(:function(3))]
+  decoder.set_enhanced(false)
+  decoder.push("{esc}[1;5R", 0)
+  expect decoder.drain(0) == [ctrl(:function(3))]
+}
+
+test "nor is it a row of the table, though any other sequence may be, and then has no details" {
+  (rest, event) = each(
+    ("1;2R", cursor_at(1, 2)),
+    ("1;80R", cursor_at(1, 80)),
+    (";2R", cursor_at(1, 2)),
+    ("2;2R", key(:home)),
+    ("?1;2R", key(:home)),
+    ("R", key(:home)),
+    ("97:65;2:2;65u", key(:home)),
+    ("97;1:3u", key(:home)),
+  )
+
+  row = Binding { bytes: "{esc}[{rest}".into_bytes(), key: Key { code: :home } }
+  var decoder = enhanced_decoder([row])
+  decoder.push(row.bytes, 0)
+  expect decoder.next_detailed(0) == plain(event) and decoder.wait_ms(0) == -1
+}

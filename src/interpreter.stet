@@ -82,6 +82,12 @@ pub spec fn step_for(
     }
   }
 
+  if context.is_enhanced
+      and cursor_reply(in_memory(item), shape) is some(:cursor_position(position))
+      and position.row == 1 {
+    return Step { detailed: plain(:reply(:cursor_position(position))), size: item.size, context }
+  }
+
   if (row.size >= item.size or shape is :broken)
       and not row.is_empty()
       and key_of(keymap.rows, row) is some(key) {
@@ -121,6 +127,13 @@ pub fn Interpreter.first_event(edit self, bytes: [u8], frame: Frame) -> (Detaile
     return (plain(:reply(reply)), frame.size)
   }
 
+  // kitty's F3 is ESC [ 13 ~, so a position in the first row can't be that key.
+  if @is_enhanced
+      and cursor_reply(item, frame.shape) is some(:cursor_position(position))
+      and position.row == 1 {
+    return (plain(:reply(:cursor_position(position))), frame.size)
+  }
+
   // A row may not cut a whole sequence in two, since the rest would be read as keys. But what never
   // became one is that row's key and then typing, as when F1 on a VT52 is ESC P.
   lookup = @keymap.look_up(bytes)
@@ -137,7 +150,7 @@ pub fn Interpreter.first_event(edit self, bytes: [u8], frame: Frame) -> (Detaile
 
 // Reads the answer to ESC [ 6 n. In the first row, it has the same bytes as F3 with modifiers.
 fn cursor_reply(item: [u8], shape: Shape) -> Reply? {
-  if shape is not :control_sequence { return none }
+  if shape is not :control_sequence or item.last() != 'R' { return none }
   parts = try sequence.parse(item)
   if parts.marker.is_empty() and parts.ending == "R" {
     replies.from_control_sequence(parts)
