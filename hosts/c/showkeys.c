@@ -59,12 +59,13 @@ static keystroke_Decoder new_decoder(void) {
 
 static void restore_terminal(void) {
   if (capability("rmkx")) putp(capability("rmkx"));
-  printf("\033[?2004l\033[?1006l\033[?1002l");
+  printf("\033[<u\033[?2004l\033[?1006l\033[?1002l");
   fflush(stdout);
   tcsetattr(STDIN_FILENO, TCSAFLUSH, &saved_settings);
 }
 
-// Turns on raw input, the keypad mode that terminfo describes, mouse reports and paste markers.
+// Turns on raw input, the keypad mode that terminfo describes, mouse reports, paste markers and
+// kitty's keyboard protocol. The answer to ESC [ ? u switches the decoder to enhanced mode.
 static void set_up_terminal(void) {
   if (tcgetattr(STDIN_FILENO, &saved_settings) != 0) return;  // The input is a pipe or a file.
   struct termios raw = saved_settings;
@@ -73,7 +74,8 @@ static void set_up_terminal(void) {
   tcsetattr(STDIN_FILENO, TCSAFLUSH, &raw);
   atexit(restore_terminal);
   if (capability("smkx")) putp(capability("smkx"));
-  printf("\033[?1002h\033[?1006h\033[?2004hCtrl+P asks where the cursor is, and Ctrl+C quits.\n");
+  printf("\033[?1002h\033[?1006h\033[?2004h\033[>31u\033[?u");
+  puts("Ctrl+P asks where the cursor is, and Ctrl+C quits.");
 }
 
 // ---- Printing events ----
@@ -100,27 +102,52 @@ static void print_modifiers(keystroke_Modifiers held) {
          held.meta ? "meta+" : "");
 }
 
-static void print_key(keystroke_Key key) {
-  printf("key ");
-  print_modifiers(key.modifiers);
-  if (key.code.kind == keystroke_KeyCode_function) printf("f%d\n", key.code.function);
-  else if (key.code.kind != keystroke_KeyCode_character) puts(key_names[key.code.kind]);
-  else if (key.code.character > ' ' && key.code.character <= '~') printf("%c\n", (int)key.code.character);
-  else printf("U+%04" PRIX32 "\n", key.code.character);
+static void print_code(keystroke_KeyCode code) {
+  if (code.kind == keystroke_KeyCode_function) printf("f%d", code.function);
+  else if (code.kind != keystroke_KeyCode_character) printf("%s", key_names[code.kind]);
+  else if (code.character > ' ' && code.character <= '~') printf("%c", (int)code.character);
+  else printf("U+%04" PRIX32, code.character);
+}
+
+static void print_quoted(const uint8_t *bytes, size_t size) {
+  putchar('"');
+  for (size_t i = 0; i < size; i++) {
+    uint8_t byte = bytes[i];
+    printf(byte >= ' ' && byte <= '~' && byte != '"' && byte != '\\' ? "%c" : "\\x%02x", byte);
+  }
+  putchar('"');
 }
 
 static void print_bytes(const char *label, keystroke_U8List bytes) {
-  printf("%s \"", label);
-  for (size_t i = 0; i < bytes.size; i++) {
-    uint8_t byte = bytes.data[i];
-    printf(byte >= ' ' && byte <= '~' && byte != '"' && byte != '\\' ? "%c" : "\\x%02x", byte);
-  }
-  puts("\"");
+  printf("%s ", label);
+  print_quoted(bytes.data, bytes.size);
+  putchar('\n');
 }
 
-static void print_event(const keystroke_Event *event) {
+static void print_alternate(const char *label, keystroke_KeyCodeOrNone code) {
+  if (!code.is_some) return;
+  printf(", %s ", label);
+  print_code(code.value);
+}
+
+static void print_key(const char *label, keystroke_Key key, const keystroke_KeyDetails *details) {
+  printf("%s ", label);
+  print_modifiers(key.modifiers);
+  print_code(key.code);
+  if (details->is_repeat) printf(", repeat");
+  print_alternate("shifted", details->shifted);
+  print_alternate("base", details->base);
+  if (details->text.size > 0) {
+    printf(", text ");
+    print_quoted((const uint8_t *)details->text.data, details->text.size);
+  }
+  putchar('\n');
+}
+
+static void print_event(const keystroke_Event *event, const keystroke_KeyDetails *details) {
   switch (event->kind) {
-    case keystroke_Event_key: print_key(event->key); break;
+    case keystroke_Event_key: print_key("key", event->key, details); break;
+    case keystroke_Event_key_release: print_key("release", event->key_release, details); break;
     case keystroke_Event_paste: print_bytes("paste", event->paste); break;
     case keystroke_Event_unknown: print_bytes("unknown", event->unknown); break;
     case keystroke_Event_mouse:
@@ -133,6 +160,8 @@ static void print_event(const keystroke_Event *event) {
       if (event->reply.kind == keystroke_Reply_cursor_position) {
         keystroke_Position at = event->reply.cursor_position;
         printf("cursor at row %" PRId64 ", column %" PRId64 "\n", at.row, at.column);
+      } else if (event->reply.kind == keystroke_Reply_keyboard_flags) {
+        printf("keyboard flags %" PRId64 "\n", event->reply.keyboard_flags);
       } else {
         puts("reply to another query");
       }
@@ -148,21 +177,27 @@ static int64_t clock_ms(void) {
   return (int64_t)now.tv_sec * 1000 + now.tv_nsec / 1000000;
 }
 
-static bool is_ctrl(const keystroke_Event *event, char letter) {
-  return event->kind == keystroke_Event_key && event->key.modifiers.ctrl &&
-         event->key.code.kind == keystroke_KeyCode_character && event->key.code.character == (uint32_t)letter;
+static bool is_letter(keystroke_KeyCode code, char letter) {
+  return code.kind == keystroke_KeyCode_character && code.character == (uint32_t)letter;
+}
+
+// The base key counts too, so that a shortcut works on a layout with no Latin letters.
+static bool is_ctrl(const keystroke_DetailedEvent *detailed, char letter) {
+  if (detailed->event.kind != keystroke_Event_key || !detailed->event.key.modifiers.ctrl) return false;
+  keystroke_KeyCodeOrNone base = detailed->details.base;
+  return is_letter(detailed->event.key.code, letter) || (base.is_some && is_letter(base.value, letter));
 }
 
 // Returns false if the user asked to quit.
 static bool handle_events(keystroke_Decoder *decoder, int64_t now_ms) {
-  for (keystroke_EventOrNone next; (next = keystroke_Decoder_next(decoder, now_ms)).is_some;) {
-    print_event(&next.value);
+  for (keystroke_DetailedEventOrNone next; (next = keystroke_Decoder_next_detailed(decoder, now_ms)).is_some;) {
+    print_event(&next.value.event, &next.value.details);
     if (is_ctrl(&next.value, 'p')) {
       keystroke_Decoder_expect_cursor_position(decoder);
       printf("\033[6n");
     }
     bool is_quit = is_ctrl(&next.value, 'c');
-    keystroke_drop_Event(&next.value);
+    keystroke_drop_DetailedEvent(&next.value);
     if (is_quit) return false;
   }
   return true;

@@ -44,7 +44,7 @@ class OnATerminal(unittest.TestCase):
         self.addCleanup(os.close, self.terminal)
         self.addCleanup(self.program.wait)
         self.addCleanup(self.program.kill)
-        self.assertIn(b"\033[?2004h", self.read_until(b"\n"))
+        self.assertIn(b"\033[?2004h\033[>31u\033[?u", self.read_until(b"\n"))
 
     def read_until(self, end):
         output = b""
@@ -72,15 +72,28 @@ class OnATerminal(unittest.TestCase):
         self.assertEqual(self.read_until(b"n"), b"\033[6n")
         self.check(b"\033[1;2R\033[1;2R", "cursor at row 1, column 2", "key shift+f3")
 
+    def test_shortcuts_go_by_the_base_key_and_not_by_releases(self):
+        self.check(b"\033[1089::99;5:3u\033[99;5:3u", "release ctrl+U+0441, base c", "release ctrl+c")
+        self.check(b"\033[1089::99u\033[1079::112;5u", "key U+0441, base c", "key ctrl+U+0437, base p")
+        self.assertEqual(self.read_until(b"n"), b"\033[6n")
+        self.check(b"\033[1089::99;5u", "key ctrl+U+0441, base c")
+        self.assertEqual(self.program.wait(PATIENCE_SECONDS), 0)
+
     def test_quitting_restores_the_terminal(self):
         self.check(b"\033[<64;9;4M\x03", "mouse scroll wheel_up at row 4, column 9", "key ctrl+c")
-        self.read_until(b"\033[?2004l")
+        self.read_until(b"\033[<u\033[?2004l")
         self.assertEqual(self.program.wait(PATIENCE_SECONDS), 0)
 
 
 class OnAPipe(unittest.TestCase):
     def test_the_end_of_the_input_releases_what_was_held(self):
         self.assertEqual(piped(b"\033[99za\033"), [r'unknown "\x1b[99z"', "key a", "key escape"])
+
+    def test_a_keys_details_are_printed(self):
+        self.assertEqual(
+            piped(b"\033[97:65:113;2:2;65u\033[0;;233:98u"),
+            ['key shift+a, repeat, shifted A, base q, text "A"', r'key U+00E9, text "\xc3\xa9b"'],
+        )
 
     def test_the_table_comes_from_terminfo(self):
         self.assertEqual(piped(b"\033[[Aa", "xterm"), [r'unknown "\x1b[[A"', "key a"])
@@ -108,6 +121,10 @@ class WithSlowRedraws(unittest.TestCase):
     def test_a_sequence_that_starts_during_a_redraw_gets_its_whole_wait(self):
         arrivals = [(0, b"\033"), (1, b"[A"), (30, b"\033"), (61, b"[B")]
         self.assertEqual(timed(30, arrivals), ["key up", "key down"])
+
+    def test_escape_may_stall_once_the_terminal_has_answered(self):
+        arrivals = [(0, b"\033[?31u"), (100, b"\033"), (100 + SEQUENCE_MS - 1, b"[27u")]
+        self.assertEqual(timed(30, arrivals), ["keyboard flags 31", "key escape"])
 
     def test_whatever_arrives_in_time_is_whole_however_long_redraws_take(self):
         events = [
