@@ -1,11 +1,11 @@
 // Tries the rules in NOTES.md on generated input. The terminal here is written from xterm's
-// "Control Sequences" and ECMA-48, and shares no code with the decoder.
+// "Control Sequences", ECMA-48 and kitty's protocol, and shares no code with the decoder.
 
 import ../keystroke { Decoder, Waits }
-import ../src/events { Event }
+import ../src/events { DetailedEvent, Event }
 import ../src/helpers { esc, key, letter, paste_end, paste_start, pasted, unknown }
 import ../src/keymap { Binding }
-import ../src/keys { Key, Modifiers }
+import ../src/keys { Key, KeyCode, KeyDetails, Modifiers }
 import ../src/mouse { Button, Mouse }
 import ../src/replies { Mode, ModeState, Osc, Position, Reply, WindowSize }
 
@@ -86,8 +86,8 @@ fn sleep_until(edit decoder: Decoder, start: Int, end: Int, edit events: List<Ev
 }
 
 // The same reads, with none empty and none late enough for a wait to expire.
-fn in_time(reads: [Read]) -> List<Read> {
-  reads.map(read => Read { size: read.size % 7 + 1, gap_ms: read.gap_ms % escape_ms })
+fn in_time(reads: [Read], wait_ms: u16 = escape_ms) -> List<Read> {
+  reads.map(read => Read { size: read.size % 7 + 1, gap_ms: read.gap_ms % wait_ms })
 }
 
 // Random bytes would seldom make a sequence, so input is built from parts of them.
@@ -120,6 +120,10 @@ const scraps: List<Text> = [
   "201~",
   paste_start,
   paste_end,
+  ":",
+  "u",
+  "\u{1b}[?1u",
+  "\u{1b}[?0u",
 ]
 
 fn noise(picks: [u8]) -> List<u8> {
@@ -186,9 +190,55 @@ table decrpm_code(state: ModeState) -> Int {
   :permanently_reset => 4
 }
 
+fn mask_of(held: Modifiers) -> Int {
+  Int(held.shift) + 2 * Int(held.alt) + 4 * Int(held.ctrl) + 8 * Int(held.meta)
+}
+
+table Action | code: Int {
+  press      | 1
+  repeat     | 2
+  release    | 3
+}
+
+data KittyKey {
+  code: Char,
+  shifted: Char?,
+  base: Char?,
+  held: Modifiers,
+  action: Action,
+  text: List<Char>,
+}
+
+// Replaces a control, or a code point where kitty numbers its extra keys.
+fn printable(character: Char) -> Char {
+  if Int(character) is 0..=31 | 127..=159 | 0xe000..=0xf8ff { 'é' } else { character }
+}
+
+fn spell_code(character: Char?) -> Text {
+  character.map(known => "{Int(printable(known))}") else ""
+}
+
+fn encode_kitty_key(sent: KittyKey) -> (List<u8>, DetailedEvent) {
+  codes = "{spell_code(sent.code)}:{spell_code(sent.shifted)}:{spell_code(sent.base)}"
+  points = sent.text.map(character => spell_code(character)).join(":")
+  bytes = concat(["{esc}[{codes};{mask_of(sent.held) + 1}:{sent.action.code};{points}u"])
+
+  struck = Key { code: :character(printable(sent.code)), modifiers: sent.held }
+  event: Event = if sent.action is :release { :key_release(struck) } else { :key(struck) }
+  details = KeyDetails {
+    is_repeat: sent.action is :repeat,
+    shifted: sent.shifted.map(character => KeyCode.character(printable(character))),
+    base: sent.base.map(character => KeyCode.character(printable(character))),
+    text: sent.text.map(character => "{printable(character)}").join(""),
+  }
+
+  (bytes, DetailedEvent { event, details })
+}
+
 type Sent =
   | typed(Char)
   | arrow(Modifiers)
+  | kitty_key(KittyKey)
   | click(u16, u16)
   | release(u8, Modifiers, Int?, Int?)
   | position(u16, u16)
@@ -205,9 +255,11 @@ fn encode(sent: Sent) -> (List<u8>, Event) {
       character = if any_character < ' ' or any_character == '\u{7f}' { 'é' } else { any_character }
       (concat(["{character}"]), letter(character))
     }
-    :arrow(held) => {
-      mask = Int(held.shift) + 2 * Int(held.alt) + 4 * Int(held.ctrl) + 8 * Int(held.meta)
-      (concat(["{esc}[1;{mask + 1}D"]), :key(Key { code: :left, modifiers: held }))
+    :arrow(held) =>
+      (concat(["{esc}[1;{mask_of(held) + 1}D"]), :key(Key { code: :left, modifiers: held }))
+    :kitty_key(struck) => {
+      (bytes, detailed) = encode_kitty_key(struck)
+      (bytes, detailed.event)
     }
     :click(row, column) => {
       bytes = concat(["{esc}[<2;{column};{row}M"])
@@ -259,6 +311,32 @@ test "all that a terminal sends comes out in order, however it's split" (
   expect play(input, in_time(reads)) == script.map(sent => encode(sent).1)
 }
 
+test "a key in kitty's protocol has the details that were sent, in either mode" (
+  sent: KittyKey,
+  is_enhanced: Bool,
+) {
+  (bytes, detailed) = encode_kitty_key(sent)
+  var decoder = new_decoder()
+  decoder.set_enhanced(is_enhanced)
+  decoder.push(bytes, 0)
+  expect decoder.next_detailed(0) == detailed and decoder.wait_ms(0) == -1
+}
+
+test "in enhanced mode, all that a terminal sends may stall anywhere" (
+  script: List<Sent>,
+  reads: List<Read>,
+) {
+  // A flags reply could switch the mode off.
+  kept = script.filter(sent => sent is not :answer(:flags(_)))
+  input = kept.flat_map(sent => encode(sent).0)
+  events = kept.map(sent => encode(sent).1)
+  var decoder = new_decoder()
+  decoder.set_enhanced(true)
+  expect play(input, in_time(reads, sequence_ms), decoder) == events
+  expect play(input, List.filled(input.size, Read { size: 1, gap_ms: sequence_ms - 1 }), decoder)
+    == events
+}
+
 test "any input gives the same events whole, in pieces or a byte at a time" (
   picks: List<u8>,
   reads: List<Read>,
@@ -273,11 +351,13 @@ test "that's so with any table, and while answers are due" (
   picks: List<u8>,
   cuts: Cuts,
   is_answer_due: Bool,
+  is_enhanced: Bool,
   reads: List<Read>,
 ) {
   input = concat([noise(picks), "{esc}[1;2R", noise(picks)])
   var decoder = new_decoder(rows_from(input, cuts))
   if is_answer_due { decoder.expect_cursor_position() }
+  decoder.set_enhanced(is_enhanced)
   whole = play(input, [], decoder)
   expect play(input, in_time(reads), decoder) == whole
   expect play(input, List.filled(input.size, Read { size: 1, gap_ms: 0 }), decoder) == whole
@@ -387,7 +467,7 @@ test "an ESC at the end of any input adds one Escape, when its wait expires" (
   rows = rows_from(concat([lead, esc, "[A"]), cuts)
   var decoder = new_decoder(rows), events = List<Event>()
   decoder.push(concat([lead, esc]), 0)
-  wait = if ends_in_string_text(lead) { sequence_ms } else { escape_ms }
+  wait = if ends_in_string_text(lead) or decoder.is_enhanced() { sequence_ms } else { escape_ms }
   drain(edit decoder, wait - 1, edit events)
   expect decoder.wait_ms(wait - 1) == 1
   drain(edit decoder, wait, edit events)

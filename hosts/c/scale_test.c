@@ -24,6 +24,9 @@ static const Load loads[] = {
     {"arrows", "", "\033[1;5A", "", keystroke_Event_key},
     {"mouse moves", "", "\033[<35;120;40M", "", keystroke_Event_mouse},
     {"far releases", "", "\033[<0;-120;-40m", "", keystroke_Event_mouse},
+    {"keys with text", "", "\033[97:65;2:2;65u", "", keystroke_Event_key},
+    {"key releases", "", "\033[1089::99;5:3u", "", keystroke_Event_key_release},
+    {"a key's long text", "\033[0;;", "26085:", "97u", keystroke_Event_key},
     {"a paste", "\033[200~", "text\033[201\r", "\033[201~", keystroke_Event_paste},
     {"a clipboard reply", "\033]52;c;", "QUJD", "\033\\", keystroke_Event_reply},
     {"an endless CSI", "\033[", "1;", "", keystroke_Event_unknown},
@@ -51,7 +54,7 @@ static void print_time(const char *name, size_t read_size, clock_t start, size_t
   printf("%-18s in reads of %4zu: %5.1f ns a byte\n", name, read_size, seconds * 1e9 / (double)size);
 }
 
-static void run(const Load *load, size_t read_size) {
+static void run(const Load *load, size_t read_size, bool is_enhanced) {
   size_t units = BODY_SIZE / strlen(load->unit), size = append(0, load->start);
   for (size_t i = 0; i < units; i++) size = append(size, load->unit);
   size = append(size, load->end);
@@ -60,6 +63,7 @@ static void run(const Load *load, size_t read_size) {
   keystroke_Binding table[] = {{{(const uint8_t *)"\033[[A", 4}, {.code = {.kind = keystroke_KeyCode_home}}}};
   keystroke_DecoderOrProblem made = keystroke_Decoder_new((keystroke_BindingSlice){table, 1}, &waits);
   assert(made.kind == keystroke_DecoderOrProblem_ok);
+  keystroke_Decoder_set_enhanced(&made.ok, is_enhanced);
 
   clock_t start = clock();
   size_t count = 0;
@@ -110,9 +114,13 @@ static void run_stalling_paste(size_t read_size) {
 int main(void) {
   alarm(ALARM_SECONDS);
   for (size_t i = 0; i < sizeof loads / sizeof *loads; i++) {
-    run(&loads[i], 1);
-    run(&loads[i], 4096);
+    run(&loads[i], 1, false);
+    run(&loads[i], 4096, false);
   }
   run_stalling_paste(1);
   run_stalling_paste(4096);
+
+  // This mode looks for an ESC among the held bytes on each call.
+  puts("In enhanced mode:");
+  for (size_t i = 0; i < sizeof loads / sizeof *loads; i++) run(&loads[i], 1, true);
 }
