@@ -172,7 +172,7 @@ fn meaning(keymap: Keymap, item: [u8], shape: Shape) -> Event? {
   require not item.is_empty()
 
   match shape {
-    :character => :key(try character_key(keymap, item))
+    :character => :key(try usual_key(item))
     :escaped => :key((try character_key(keymap, item[1..])).with_alt())
     :control_sequence => control_sequence_meaning(item)
     :single_shift => :key(try keys.from_single_shift(try sequence.parse(item)))
@@ -192,6 +192,10 @@ fn control_sequence_meaning(item: [u8]) -> Event? {
 // The table applies after an ESC too, so that if it makes ^H Backspace, ESC ^H is Alt+Backspace.
 fn character_key(keymap: Keymap, bytes: [u8]) -> Key? {
   if keymap.look_up(bytes).longest is some((key, size)) and size == bytes.size { return key }
+  usual_key(bytes)
+}
+
+fn usual_key(bytes: [u8]) -> Key? {
   (character, _) = try bytes.decode_char(0)
   keys.from_character(character)
 }
