@@ -285,7 +285,11 @@ export fn Decoder.expect_cursor_position(edit self) {
 // Returns true if enhanced mode is on. The terminal is then taken to send Escape and Alt by kitty's
 // protocol, so an ESC gets the longer of the two waits and never means Alt. The mode starts off. A
 // keyboard flags reply switches it on if it includes flag 1 or 8, and otherwise off.
-export fn Decoder.is_enhanced(self) -> Bool { @reader.interpreter.is_enhanced }
+export fn Decoder.is_enhanced(self) -> Bool {
+  claim result == @is_mode_on()
+
+  @reader.interpreter.is_enhanced
+}
 
 // Switches enhanced mode by hand. That applies at once to any bytes that are held.
 export fn Decoder.set_enhanced(edit self, is_enhanced: Bool) {
@@ -348,6 +352,8 @@ pub proof fn wait_is_exact(decoder: Decoder, now_ms: Int, later_ms: Int) {
 
 spec fn Decoder.is_idle(self) -> Bool { @ready.is_empty() and @reader.held.is_empty() }
 
+spec fn Decoder.is_mode_on(self) -> Bool { @reader.interpreter.is_enhanced }
+
 spec fn Decoder.keymap(self) -> Keymap { @reader.keymap() }
 
 spec fn Decoder.decoding(self) -> Decoding {
@@ -370,7 +376,7 @@ spec fn Decoder.is_due(self, now_ms: Int, coming: [u8]) -> Bool {
 
 spec fn Decoder.wait(self, coming: [u8]) -> Int {
   longer = max(@waits.escape_ms, @waits.sequence_ms)
-  if @is_enhanced() and @reader.held.has(0x1b) { return longer }
+  if @is_mode_on() and @reader.held.has(0x1b) { return longer }
   if @reader.pending is :unfinished { return @waits.sequence_ms }
   may_end_string = @reader.pending is :half_terminator and (coming.is_empty() or coming[0] == '\\')
   if may_end_string { longer } else { @waits.escape_ms }
@@ -403,7 +409,7 @@ spec fn Decoder.is_fresh(self) -> Bool {
   @splitter.input.is_empty()
     and @reader.held.is_empty()
     and @reader.interpreter.cursor_queries == 0
-    and not @is_enhanced()
+    and not @is_mode_on()
 }
 
 spec fn Decoder.holds_escape(self) -> Bool {

@@ -69,7 +69,7 @@ pub fn escape_comes_once(
   prove (decoder.reader.pending is :half_terminator) == is_in_string
   prove decoder.events_up_to_escape() == others + [escape_key]
   proof escape_is_released(decoder)
-  spec is_longer = is_in_string or decoder.is_enhanced()
+  spec is_longer = is_in_string or decoder.is_mode_on()
   events = decoder.take_events(later_ms)
 
   spec wait = max(start.waits.escape_ms, if is_longer { start.waits.sequence_ms } else { 0 })
@@ -99,7 +99,7 @@ pub fn late_byte_leaves_escape_alone(
   var decoder = copy start
   decoder.push(concat([bytes, [0x1b]]), now_ms)
   if decoder.is_pasting() { return proof_only(true) }
-  spec may_join = decoder.is_enhanced() and later_ms < now_ms + start.waits.sequence_ms
+  spec may_join = decoder.is_mode_on() and later_ms < now_ms + start.waits.sequence_ms
 
   var released = copy decoder
   released.finish()

@@ -98,7 +98,7 @@ pub spec fn step_for(
     return Step { detailed: escape_key, size: 1, context }
   }
 
-  detailed = detailed_meaning(keymap, in_memory(item), shape)
+  detailed = detailed_meaning(keymap, in_memory(item), shape) else plain(:unknown(in_memory(item)))
   is_enhanced = is_enhanced_after(context.is_enhanced, detailed.event)
   Step { detailed, size: item.size, context: Context { ..context, is_enhanced } }
 }
@@ -122,6 +122,7 @@ pub fn Interpreter.first_event(edit self, bytes: [u8], frame: Frame) -> (Detaile
     or @cursor_queries == old @cursor_queries - 1 and result.0.event is :reply(:cursor_position(_))
 
   item = bytes[..frame.size]
+  prove in_memory(item) == item
   if @cursor_queries > 0 and cursor_reply(item, frame.shape) is some(reply) {
     @cursor_queries -= 1
     return (plain(:reply(reply)), frame.size)
@@ -143,7 +144,7 @@ pub fn Interpreter.first_event(edit self, bytes: [u8], frame: Frame) -> (Detaile
 
   if @is_enhanced and frame.shape is :escaped { return (escape_key, 1) }
 
-  detailed = detailed_meaning(@keymap, item, frame.shape)
+  detailed = detailed_meaning(@keymap, item, frame.shape) else plain(:unknown(item))
   if detailed.event is :reply(:keyboard_flags(flags)) { @is_enhanced = kitty.encodes_escape(flags) }
   (detailed, frame.size)
 }
@@ -160,12 +161,12 @@ fn cursor_reply(item: [u8], shape: Shape) -> Reply? {
 }
 
 // kitty's protocol comes last, so it only gives a meaning to what would be unknown.
-fn detailed_meaning(keymap: Keymap, item: [u8], shape: Shape) -> DetailedEvent {
+fn detailed_meaning(keymap: Keymap, item: [u8], shape: Shape) -> DetailedEvent? {
   require not item.is_empty()
+  claim result?.event is not some(:paste(_) | :unknown(_))
 
   if meaning(keymap, item, shape) is some(event) { return plain(event) }
-  if shape is :control_sequence and kitty.from_control_sequence(item) is some(key) { return key }
-  plain(:unknown(item))
+  if shape is :control_sequence { kitty.from_control_sequence(item) } else { none }
 }
 
 fn meaning(keymap: Keymap, item: [u8], shape: Shape) -> Event? {

@@ -5,7 +5,11 @@ import ./keys { KeyCode, KeyDetails, code_point_key, lettered_key, modified, num
 import ./sequence { parse_number }
 
 // With flag 1 (disambiguate) or 8 (report all keys), the terminal sends Escape as a sequence.
-pub fn encodes_escape(flags: Int) -> Bool { (flags & (1 | 8)) != 0 }
+pub fn encodes_escape(flags: Int) -> Bool {
+  claim result == (flags.floor_mod(2) == 1 or flags.floor_mod(16) >= 8)
+
+  (flags & 1) != 0 or (flags & 8) != 0
+}
 
 // `bytes` is a whole CSI sequence. An extra part or field stays joined to the one before it, which
 // is then no number.
@@ -53,13 +57,19 @@ fn alternate_key(digits: [u8]) -> KeyCode? { coded_key(try parse_number(digits))
 fn parse_text(points: [u8]) -> Text? {
   var text = ""
   if points.is_empty() { return text }
-  for digits in points.split(':') {
+  var rest = points
+  loop {
+    // A character is no longer than its digits, so the text fits wherever the sequence did.
+    invariant text.size + rest.size <= points.size
+    decreases rest.size
+
+    (digits, later) = rest.cut(':')
     point = try u32.of(try digits.parse_digits(10))
     if point is 0..=31 | 127..=159 { return none }
     text.push_char(try Char.of(point))
+    prove text.size <= points.size - rest.size + digits.size
+    rest = later else return text
   }
-
-  text
 }
 
 // As in xterm's sequences, the 1 before a letter may be 0 or left out if modifiers follow it.
