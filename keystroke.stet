@@ -10,7 +10,8 @@ part laws
 import ./src/decoding {
   Decoding, adds_one_event, after_character, after_in_two, after_part_of_sequence, after_paste_ends,
   after_paste_opens, after_pasting, after_sequence, after_start_marker, clear_is_like_new,
-  earlier_events_stay, escape_is_held, events_anew, is_plain_character, settling_later,
+  earlier_events_stay, escape_is_held, events_anew, is_plain_character, part_holds_escape,
+  settling_later,
 }
 import ./src/events {
   DetailedEvent, Event, adds_only_pastes, escape_key, in_memory, joined, joined_in_two, pasted_text,
@@ -138,6 +139,7 @@ export fn Decoder.push(edit self, bytes: [u8], now_ms: Int) {
   }
 
   // **Next key intact.** A sequence is one event, after what was held, and leaves nothing behind.
+  // **No command twice.** If it's a key's release, that event is no key.
   claim if start.is_plain_sequence(@keymap(), bytes) {
     adds_one_event(@ready.items(), (old self).decoding().reading.flushed(@keymap()).events, bytes)
       and @decoding().is_clear()

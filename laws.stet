@@ -202,6 +202,48 @@ pub fn sequence_may_stall(
   proof_only(not applies or stalled.decoding() == whole.decoding())
 }
 
+// **No guessing.** While enhanced mode is on, a sequence may stall anywhere and any number of
+// times, each for less than the longer wait. `times` says when each byte comes, and the editor asks
+// for an event at the end of each stall.
+pub fn enhanced_sequence_may_stall(
+  start: Decoder,
+  sequence: [u8],
+  times: [Int],
+) -> ProofOnly<Bool> {
+  require times.size == sequence.size > 0
+  claim result
+
+  spec keymap = start.keymap()
+  spec longer = max(start.waits.escape_ms, start.waits.sequence_ms)
+  spec due = start.decoding_at(times[0], sequence)
+  spec var applies = is_sequence(sequence) and open_paste(start.splitter.input) is none
+
+  var stalled = copy start, taken = List<DetailedEvent>()
+  stalled.push(sequence[..1], times[0])
+  for at in 1..sequence.size {
+    invariant stalled.has_settings_of(start) and stalled.last_input_ms == times[at - 1]
+    invariant not applies or is_sequence(sequence) and open_paste(due.input) is none
+    invariant not applies
+      or stalled.decoding().with_earlier(taken) == due.after(keymap, sequence[..at])
+
+    spec applies =
+      applies and stalled.is_mode_on() and times[at - 1] <= times[at] < times[at - 1] + longer
+    proof if applies { part_holds_escape(keymap, due, sequence, at) }
+    byte = sequence[at..at + 1]
+    if stalled.next_detailed(times[at]) is some(event) { taken.push(event) }
+    prove not applies or stalled.decoding().with_earlier(taken) == due.after(keymap, sequence[..at])
+    prove not applies or not stalled.is_due(times[at], byte)
+    proof after_in_two(keymap, due, sequence[..at], byte)
+    proof earlier_events_stay(keymap, stalled.decoding(), taken, byte)
+    prove sequence[..at] + byte == sequence[..at + 1]
+    stalled.push(byte, times[at])
+  }
+
+  var whole = copy start
+  whole.push(sequence, times[0])
+  proof_only(not applies or stalled.decoding().with_earlier(taken) == whole.decoding())
+}
+
 // **No commands from a paste.** A read with a paste in it gives the events of the bytes before it,
 // the paste, and the events of the bytes after it. So only that one event depends on its text.
 pub fn paste_is_only_a_paste(

@@ -3,9 +3,10 @@
 
 import ./events { DetailedEvent, in_memory, plain }
 import ./grammar {
-  ends_in_half_terminator, ends_in_string_text, is_begun, is_sequence, sequence_is_one_item,
+  ends_in_half_terminator, ends_in_string_text, is_begun, is_key_release, is_sequence,
+  sequence_is_one_item,
 }
-import ./interpreter { Context, character_is_a_key }
+import ./interpreter { Context, character_is_a_key, release_is_no_key }
 import ./keymap { Keymap }
 import ./keys { Key }
 import ./paste {
@@ -16,7 +17,7 @@ import ./reading {
   Reading, begun_is_no_key, begun_stays_held, earlier_events_are_ignored, escape_after_text,
   pending_of, sequence_is_one_step, settling_early, string_stays_held,
 }
-import ./rows { is_in_table, key_of, longest_row, starts_row }
+import ./rows { is_in_table, key_of, longest_row, row_stops_short, starts_row }
 
 pub spec data Decoding {
   // Every byte since the decoder was made.
@@ -186,14 +187,16 @@ pub spec fn Decoding.is_plain_sequence(self, keymap: Keymap, bytes: [u8]) -> Boo
     and not is_in_table(keymap.rows, bytes)
 }
 
-// True if `events` is `before` and then one event, which has all of `bytes` if it's unknown.
+// True if `events` is `before` and then one event, which has all of `bytes` if it's unknown, and
+// is no key if they're a release.
 pub spec fn adds_one_event(events: [DetailedEvent], before: [DetailedEvent], bytes: [u8]) -> Bool {
   events.size == before.size + 1
     and before.is_prefix_of(events)
     and match events[before.size].event {
       :unknown(reported) => reported == in_memory(bytes)
       :paste(_) => false
-      :key(_) | :key_release(_) | :mouse(_) | :reply(_) => true
+      :key(_) => not is_key_release(in_memory(bytes))
+      :key_release(_) | :mouse(_) | :reply(_) => true
     }
 }
 
@@ -208,6 +211,11 @@ pub proof fn after_sequence(keymap: Keymap, state: Decoding, bytes: [u8]) {
   sequence_is_one_item(bytes)
   after_typing(keymap, state, bytes)
   sequence_is_one_step(keymap, state.reading, bytes)
+  if is_key_release(in_memory(bytes)) {
+    prove in_memory(bytes) == bytes
+    row_stops_short(keymap.rows, [], bytes)
+    release_is_no_key(keymap, state.reading.flushed(keymap).context, bytes)
+  }
 }
 
 pub proof fn after_part_of_sequence(keymap: Keymap, state: Decoding, bytes: [u8], size: Int) {
@@ -225,6 +233,19 @@ pub proof fn after_part_of_sequence(keymap: Keymap, state: Decoding, bytes: [u8]
   } else {
     begun_is_no_key(keymap, state.reading, bytes[..size])
   }
+}
+
+// Wherever a sequence is cut, its ESC is still held.
+pub proof fn part_holds_escape(keymap: Keymap, state: Decoding, bytes: [u8], size: Int) {
+  require state.is_valid(), open_paste(state.input) is none, is_sequence(bytes)
+  require 0 < size < bytes.size
+  claim state.after(keymap, bytes[..size]).reading.held.has(0x1b)
+
+  part_opens_no_paste(state.input, bytes, size)
+  after_typing(keymap, state, bytes[..size])
+  begun_stays_held(keymap, state.reading, bytes[..size])
+  held = state.after(keymap, bytes[..size]).reading.held
+  prove held[held.size - size] == 0x1b
 }
 
 // True if `byte` is a printable ASCII character that starts no row.

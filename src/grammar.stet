@@ -169,6 +169,22 @@ spec fn is_single_shift(bytes: [u8]) -> Bool {
     and 0x40 <= bytes[bytes.size - 1] <= 0x7e
 }
 
+// True if `bytes` is a CSI sequence whose second field is any modifiers, a colon and action 3.
+pub spec fn is_key_release(bytes: [u8]) -> Bool {
+  is_control_sequence(bytes, bytes.size) and any colon in 3..bytes.size - 2 {
+    any semicolon in 2..colon { has_release_at(bytes, semicolon, colon) }
+  }
+}
+
+pub spec fn has_release_at(bytes: [u8], semicolon: Int, colon: Int) -> Bool {
+  2 <= semicolon < colon < bytes.size - 2
+    and every at in 2..colon { (bytes[at] == ';') == (at == semicolon) }
+    and every at in semicolon..colon { bytes[at] != ':' }
+    and bytes[colon] == ':'
+    and bytes[colon + 1] == '3'
+    and (colon + 3 == bytes.size or bytes[colon + 2] == ';')
+}
+
 // A sequence is one item, which is open until its last byte.
 pub proof fn sequence_is_one_item(bytes: [u8]) {
   require is_sequence(bytes)

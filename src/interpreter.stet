@@ -2,7 +2,7 @@
 
 import ./events { DetailedEvent, Event, escape_key, in_memory, plain }
 import ./framing { Frame, Shape, escape }
-import ./grammar { first_item }
+import ./grammar { first_item, is_key_release }
 import ./keymap { Keymap }
 import ./keys { Key }
 import ./kitty
@@ -73,6 +73,11 @@ pub spec fn step_for(
   claim result.size >= item.size or shape is :broken or is_escape
   claim result.detailed.event is not :paste(_)
   claim if result.detailed.event is :unknown(bytes) { bytes == in_memory(item) }
+
+  // **No command twice.** Only a row that has all of a release can make it a key.
+  claim if is_key_release(in_memory(item)) and shape is :control_sequence and row.size < item.size {
+    result.detailed.event is not :key(_)
+  }
 
   if context.queries > 0 and cursor_reply(in_memory(item), shape) is some(reply) {
     return Step {
@@ -164,6 +169,9 @@ fn cursor_reply(item: [u8], shape: Shape) -> Reply? {
 fn detailed_meaning(keymap: Keymap, item: [u8], shape: Shape) -> DetailedEvent? {
   require not item.is_empty()
   claim result?.event is not some(:paste(_) | :unknown(_))
+  claim if is_key_release(item) and shape is :control_sequence {
+    result?.event is not some(:key(_))
+  }
 
   if meaning(keymap, item, shape) is some(event) { return plain(event) }
   if shape is :control_sequence { kitty.from_control_sequence(item) } else { none }
@@ -210,4 +218,13 @@ pub proof fn character_is_a_key(keymap: Keymap, context: Context, byte: u8) {
   require 0x20 <= byte <= 0x7e, longest_row(keymap.rows, [byte]) == 0
   claim first_step(keymap, context, [byte])
     == Step { detailed: plain(:key(Key { code: :character(Char(byte)) })), size: 1, context }
+}
+
+pub proof fn release_is_no_key(keymap: Keymap, context: Context, bytes: [u8]) {
+  require is_key_release(bytes),
+    in_memory(bytes) == bytes,
+    longest_row(keymap.rows, bytes) < bytes.size
+  claim first_step(keymap, context, bytes).detailed.event is not :key(_)
+
+  prove first_item(bytes).size == bytes.size and first_item(bytes).shape is :control_sequence
 }

@@ -1,6 +1,7 @@
 // Keys in kitty's keyboard protocol, which adds parts to xterm's sequences, with colons between.
 
 import ./events { DetailedEvent }
+import ./grammar { has_release_at, is_key_release }
 import ./keys { KeyCode, KeyDetails, code_point_key, lettered_key, modified, numbered_key }
 import ./sequence { parse_number }
 
@@ -14,6 +15,8 @@ pub fn encodes_escape(flags: Int) -> Bool {
 // `bytes` is a whole CSI sequence. An extra part or field stays joined to the one before it, which
 // is then no number.
 pub fn from_control_sequence(bytes: [u8]) -> DetailedEvent? {
+  claim if is_key_release(bytes) { result?.event is none | some(:key_release(_)) }
+
   final = try bytes.last()
   (key_field, later_fields) = (try bytes.slice(2, bytes.size - 1)).cut(';')
   (state_field, text_field) = (later_fields else []).cut(';')
@@ -24,6 +27,14 @@ pub fn from_control_sequence(bytes: [u8]) -> DetailedEvent? {
   }
 
   (held, action) = state_field.cut(':')
+  prove every colon in 3..bytes.size - 2 {
+    every semicolon in 2..colon {
+      if has_release_at(bytes, semicolon, colon) {
+        key_field.size == semicolon - 2 and action is some(['3'])
+      }
+    }
+  }
+
   key = try modified(code, try parse_number(held))
   match try parse_number(action else []) {
     0 | 1 => DetailedEvent { event: :key(key), details }
