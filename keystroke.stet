@@ -339,6 +339,7 @@ export fn Decoder.finish(edit self) {
   }
 
   claim @reader.held.is_empty() and @reader.interpreter.cursor_queries == 0
+  claim @is_mode_on() == (old self).decoding().flushed(@keymap()).reading.context.is_enhanced
 
   @reader.read_all(edit @ready)
   @reader.interpreter.cursor_queries = 0

@@ -30,7 +30,7 @@ pub spec fn Interpreter.context(self) -> Context {
   Context { queries: @cursor_queries, is_enhanced: @is_enhanced }
 }
 
-// Only a keyboard flags reply switches the mode.
+// A keyboard flags reply switches the mode on if it includes flag 1 or 8, and otherwise off.
 pub spec fn is_enhanced_after(was_enhanced: Bool, event: Event) -> Bool {
   :reply(:keyboard_flags(flags)) = event else return was_enhanced
   flags.floor_mod(2) == 1 or flags.floor_mod(16) >= 8
@@ -125,6 +125,9 @@ pub fn Interpreter.first_event(edit self, bytes: [u8], frame: Frame) -> (Detaile
   // Only a cursor position uses up an answer that's due, and it uses just one.
   claim @cursor_queries == old @cursor_queries
     or @cursor_queries == old @cursor_queries - 1 and result.0.event is :reply(:cursor_position(_))
+
+  // Only a keyboard flags reply switches the mode.
+  claim @is_enhanced == is_enhanced_after(old @is_enhanced, result.0.event)
 
   item = bytes[..frame.size]
   prove in_memory(item) == item
