@@ -232,10 +232,10 @@ pub fn enhanced_sequence_may_stall(
     byte = sequence[at..at + 1]
     if stalled.next_detailed(times[at]) is some(event) { taken.push(event) }
     prove not applies or stalled.decoding().with_earlier(taken) == due.after(keymap, sequence[..at])
+
+    // An ESC is held, so the longer wait applies, and it hasn't expired.
     prove not applies or not stalled.is_due(times[at], byte)
-    proof after_in_two(keymap, due, sequence[..at], byte)
     proof earlier_events_stay(keymap, stalled.decoding(), taken, byte)
-    prove sequence[..at] + byte == sequence[..at + 1]
     stalled.push(byte, times[at])
   }
 

@@ -6,7 +6,7 @@ import ./grammar {
   ends_in_half_terminator, ends_in_string_text, is_begun, is_key_release, is_sequence,
   sequence_is_one_item,
 }
-import ./interpreter { Context, character_is_a_key, release_is_no_key }
+import ./interpreter { Context, character_is_a_key }
 import ./keymap { Keymap }
 import ./keys { Key }
 import ./paste {
@@ -211,11 +211,7 @@ pub proof fn after_sequence(keymap: Keymap, state: Decoding, bytes: [u8]) {
   sequence_is_one_item(bytes)
   after_typing(keymap, state, bytes)
   sequence_is_one_step(keymap, state.reading, bytes)
-  if is_key_release(in_memory(bytes)) {
-    prove in_memory(bytes) == bytes
-    row_stops_short(keymap.rows, [], bytes)
-    release_is_no_key(keymap, state.reading.flushed(keymap).context, bytes)
-  }
+  if is_key_release(in_memory(bytes)) { row_stops_short(keymap.rows, [], bytes) }
 }
 
 pub proof fn after_part_of_sequence(keymap: Keymap, state: Decoding, bytes: [u8], size: Int) {
@@ -241,11 +237,8 @@ pub proof fn part_holds_escape(keymap: Keymap, state: Decoding, bytes: [u8], siz
   require 0 < size < bytes.size
   claim state.after(keymap, bytes[..size]).reading.held.has(0x1b)
 
-  part_opens_no_paste(state.input, bytes, size)
   after_typing(keymap, state, bytes[..size])
   begun_stays_held(keymap, state.reading, bytes[..size])
-  held = state.after(keymap, bytes[..size]).reading.held
-  prove held[held.size - size] == 0x1b
 }
 
 // True if `byte` is a printable ASCII character that starts no row.

@@ -176,7 +176,7 @@ pub spec fn is_key_release(bytes: [u8]) -> Bool {
   }
 }
 
-pub spec fn has_release_at(bytes: [u8], semicolon: Int, colon: Int) -> Bool {
+spec fn has_release_at(bytes: [u8], semicolon: Int, colon: Int) -> Bool {
   2 <= semicolon < colon < bytes.size - 2
     and every at in 2..colon { (bytes[at] == ';') == (at == semicolon) }
     and every at in semicolon..colon { bytes[at] != ':' }

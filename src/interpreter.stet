@@ -222,12 +222,3 @@ pub proof fn character_is_a_key(keymap: Keymap, context: Context, byte: u8) {
   claim first_step(keymap, context, [byte])
     == Step { detailed: plain(:key(Key { code: :character(Char(byte)) })), size: 1, context }
 }
-
-pub proof fn release_is_no_key(keymap: Keymap, context: Context, bytes: [u8]) {
-  require is_key_release(bytes),
-    in_memory(bytes) == bytes,
-    longest_row(keymap.rows, bytes) < bytes.size
-  claim first_step(keymap, context, bytes).detailed.event is not :key(_)
-
-  prove first_item(bytes).size == bytes.size and first_item(bytes).shape is :control_sequence
-}

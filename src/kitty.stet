@@ -1,7 +1,7 @@
 // Keys in kitty's keyboard protocol, which adds parts to xterm's sequences, with colons between.
 
 import ./events { DetailedEvent }
-import ./grammar { has_release_at, is_key_release }
+import ./grammar { is_key_release }
 import ./keys { KeyCode, KeyDetails, code_point_key, lettered_key, modified, numbered_key }
 import ./sequence { parse_number }
 
@@ -27,14 +27,6 @@ pub fn from_control_sequence(bytes: [u8]) -> DetailedEvent? {
   }
 
   (held, action) = state_field.cut(':')
-  prove every colon in 3..bytes.size - 2 {
-    every semicolon in 2..colon {
-      if has_release_at(bytes, semicolon, colon) {
-        key_field.size == semicolon - 2 and action is some(['3'])
-      }
-    }
-  }
-
   key = try modified(code, try parse_number(held))
   match try parse_number(action else []) {
     0 | 1 => DetailedEvent { event: :key(key), details }
@@ -66,6 +58,8 @@ fn is_digits(part: [u8]) -> Bool { part.all(byte => byte.is_digit()) }
 fn alternate_key(digits: [u8]) -> KeyCode? { coded_key(try parse_number(digits)) }
 
 fn parse_text(points: [u8]) -> Text? {
+  claim if result is some(text) { text.size <= points.size }
+
   var text = ""
   if points.is_empty() { return text }
   var rest = points

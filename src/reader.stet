@@ -73,7 +73,6 @@ pub fn Reader.read_complete(edit self, edit events: Deque<DetailedEvent>) {
 
   var at = 0
   while at < @held.size {
-    invariant identical(@keymap(), old @keymap())
     invariant Reading { ..@reading(events.items()), held: @held[at..] }.settled(@keymap())
       == settled
 
