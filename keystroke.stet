@@ -196,7 +196,8 @@ export fn Decoder.next(edit self, now_ms: Int) -> Event? {
   // **True waits.** There's an event exactly when `wait_ms` says so.
   claim (result is not none) == ((old self).wait_ms(now_ms) == 0)
 
-  (try @next_detailed(now_ms)).event
+  @expire(now_ms)
+  (try @ready.pop_front()).event
 }
 
 // Call this in place of `next`, to get a key's details too. The caller has to drop the result.
