@@ -19,7 +19,11 @@ pub type Event =
 // The details are empty, unless the event is a key or a key release in kitty's protocol.
 pub data DetailedEvent { event: Event, details: KeyDetails }
 
-pub fn plain(take event: Event) -> DetailedEvent { DetailedEvent { event, details: KeyDetails {} } }
+pub fn plain(take event: Event) -> DetailedEvent {
+  claim result.event == event and result.details == KeyDetails {}  // The model calls this too.
+
+  DetailedEvent { event, details: KeyDetails {} }
+}
 
 pub const escape_key = plain(:key(Key { code: :escape }))
 

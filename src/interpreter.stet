@@ -109,7 +109,7 @@ pub spec fn step_for(
 }
 
 // Returns the event that `bytes` starts with, and its size. A cursor position that was asked for
-// comes first, then the caller's table, and then the usual meanings.
+// or can't be F3 comes first, then the caller's table, and then the usual meanings.
 pub fn Interpreter.first_event(edit self, bytes: [u8], frame: Frame) -> (DetailedEvent, Int) {
   require 1 <= frame.size <= bytes.size
   claim 1 <= result.1 <= bytes.size
