@@ -43,8 +43,11 @@ int main(void) {
 | `new(table, waits)` | Makes a decoder, or says which row or wait it can't use. |
 | `push(bytes, now_ms)` | Takes the bytes of one read, split anywhere. |
 | `next(now_ms)` | Gives the next event, if one is ready. Drop each with `keystroke_drop_Event`. |
+| `next_detailed(now_ms)` | The same, with a key's `details` beside the `event`. Drop each with `keystroke_drop_DetailedEvent`. |
 | `wait_ms(now_ms)` | Gives the timeout for `poll`: 0 if an event is ready, and -1 if nothing is due. |
 | `expect_cursor_position()` | Says that you've sent `ESC [ 6 n`, whose answer can look like F3 with modifiers. |
+| `is_enhanced()` | Says whether enhanced mode is on. |
+| `set_enhanced(is_enhanced)` | Switches it by hand, which applies at once to bytes that are held. |
 | `is_pasting()` | Says whether a paste is open. |
 | `finish()` | Says that the input has ended or stalled, which releases what's held. An open paste is reported as far as it has come, and stays open. |
 
@@ -62,13 +65,33 @@ of that paste then comes, the new decoder reads it as keys,** and your editor ru
 
 | Event | What's read |
 |-|-|
-| `key` | UTF-8, control characters, ESC before a character as Alt, xterm's keys with modifiers, `modifyOtherKeys`, `CSI u`, and your table |
+| `key` | UTF-8, control characters, ESC before a character as Alt, xterm's keys with modifiers, `modifyOtherKeys`, kitty's presses and repeats, and your table |
+| `key_release` | kitty's releases |
 | `mouse` | Presses, releases, drags, moves and the wheel, in the SGR (1006) and X10 encodings. An SGR release above the window or to its left is at row or column 1 |
 | `paste` | The bytes of a bracketed paste (2004), unchanged. They come in one event, or in several if you call `finish` partway |
 | `reply` | Cursor position, device status and attributes, modes, window size, keyboard flags, and OSC and DCS strings |
 | `unknown` | Any other sequence, one that was cut short, or bytes that aren't UTF-8 |
 
+## kitty's keyboard protocol
+Send `ESC [ > 31 u` and `ESC [ ? u` at your start, and `ESC [ < u` at your end, as showkeys.c does.
+kitty's keys are always read. `next` gives a repeat as an ordinary key, and the keypad's keys as
+those that they stand for. Call `next_detailed` in its place to get these with a key or a release:
+
+| `details.…` | What it is |
+|-|-|
+| `is_repeat` | True if the key came again because it's held down |
+| `shifted` | The same key with Shift, if the terminal named one |
+| `base` | The key in its place on a US layout, if the terminal named one. Match shortcuts on it too |
+| `text` | What the key types, in UTF-8, with a size and no zero byte after it |
+
+If the answer to `ESC [ ? u` includes flag 1 or 8, it switches *enhanced mode* on, and otherwise
+off. While it's on, held bytes that include an ESC get the longer of your two waits, ESC never means
+Alt, and `ESC [ 1 ; n R` is always a cursor position.
+
 ## Limits
+- **If the terminal leaves kitty's protocol unnoticed, Escape is late and typing may join it.** It
+  gets your longer wait, and Escape, `O` and `A` typed within that are Up. So when you turn the
+  protocol off, or another program may have, send `ESC [ ? u` again or call `set_enhanced`.
 - **A start marker counts however slowly it comes, and a paste never times out.** So Escape and
   `[200~` typed by hand open a paste that swallows every key, even Ctrl+C, until an end marker
   comes. If the input ends in a paste, up to five last bytes that may begin that marker are never
@@ -86,6 +109,7 @@ of that paste then comes, the new decoder reads it as keys,** and your editor ru
 
 ## What's proved
 The numbers are those of the rules in NOTES.md. Each holds with any table and any waits.
+The laws call `next_detailed`, and `next` is proved to take the same event.
 
 1. Bytes between paste markers never become keys, whatever the timing, the splitting or the calls,
    including `finish` in a paste or in either marker. A read with a paste in it gives the events of
@@ -93,29 +117,38 @@ The numbers are those of the rules in NOTES.md. Each holds with any table and an
 2. Once a paste has ended, its events, joined in order, are exactly its bytes. `finish` gives one if
    there's new text that can't be part of the end marker, and that marker gives exactly one.
 3. An ESC at the end of a read, outside a paste, isn't delivered while its wait runs and nothing
-   follows it. That's `escape_ms`, or the longer of your two waits if it follows the text of a
-   control string. It's then delivered once, after the events of all that came before it, even an
-   unfinished sequence. It's Escape too, and not Alt, if any byte but a backslash comes after
-   `escape_ms`.
+   follows it. That's `escape_ms`, or the longer of your two waits in enhanced mode or after the
+   text of a control string. It's then delivered once, after the events of all that came before it,
+   even an unfinished sequence. Outside enhanced mode, it's Escape too, and not Alt, if any byte but
+   a backslash comes after `escape_ms`.
 4. A well-formed sequence is exactly one event, whatever came before it, and if that event is
    `unknown`, it has all of the sequence's bytes. What follows is read as a new decoder would read
-   it, given the same queries for the cursor, so a printable ASCII character that starts no row is
-   that key. This covers CSI, SS3, control strings and the three irregular forms, if no wait expires
-   partway. It leaves out a paste's start marker, and a sequence that's wholly inside a row of your
-   table, even a longer row. A CSI that only starts like an irregular form, as `ESC [ 1 $ z` does,
-   ends where that form does. Past a sequence's first two bytes, a stall that's shorter than
+   it, given the same mode and queries for the cursor, so a printable ASCII character that starts no
+   row is that key. This covers CSI, SS3, control strings and the three irregular forms, if no wait
+   expires partway. It leaves out a paste's start marker, and a sequence that's wholly inside a row
+   of your table, even a longer row. A CSI that only starts like an irregular form, as `ESC [ 1 $ z`
+   does, ends where that form does. Past a sequence's first two bytes, a stall that's shorter than
    `sequence_ms` changes nothing, even inside a string's terminator, unless that string is empty or
    what has come is a whole row.
 5. `next` has an event exactly when `wait_ms` is 0. A wait is the one of your two that NOTES.md
    gives, an event is ready at its end and no sooner, and it's -1 only if nothing is ready or held,
    apart from an open paste.
 6. As long as no wait expires, how the bytes are split among pushes, and when you call `next`,
-   doesn't change the events. For any byte but a backslash, an ESC's wait is always `escape_ms`.
-7. No input makes `push`, `next`, `wait_ms` or `finish` panic or loop forever, while memory lasts.
+   doesn't change the events. Outside enhanced mode, for any byte but a backslash, an ESC's wait is
+   always `escape_ms`.
+7. No input makes `push`, `next`, `next_detailed`, `wait_ms` or `finish` panic or loop forever,
+   while memory lasts.
+8. A sequence whose action is written `3` is exactly one event and never a key, with the same
+   conditions as in 4. That it's the right release, and not unknown, is only tested.
+9. A sequence gives the same events whole as it does with a stall before any or all of its later
+   bytes, if enhanced mode is on during each stall and each is shorter than your longer wait.
 
 Every row and column in a mouse event or a cursor position is at least 1. The function that reads
 SGR reports gives no action but a release for one that ends in `m`. No event but a cursor position
 uses up an answer that's due.
+
+Enhanced mode starts off. A keyboard flags reply sets it by flags 1 and 8, and no other event
+changes it. `set_enhanced` changes nothing but the mode, so it loses no byte and restarts no wait.
 
 `new` fails exactly when a wait is negative or a row is one that NOTES.md refuses. The row that's
 found is the longest that matches, and the first of two with the same bytes. No call changes the
@@ -133,12 +166,14 @@ What each key, mouse report and reply means, and so which sequences are unknown,
 release past the window's edge is reported. The model calls the same code for that, and only Escape
 and printable ASCII are proved to be the right keys. It's also only tested that a sequence which was
 cut short is reported as unknown, which sequences answer a query for the cursor, and which row and
-flaw `new` names when it refuses a table.
+flaw `new` names when it refuses a table. The same goes for a key's details, and for rule 10, which
+says that kitty's protocol changes no other event outside enhanced mode.
 
 The tests use examples, xterm's terminfo entry, and generated streams, tables and timings.
-test/hosts.sh runs the C callers, with a leak checker, on a pseudo-terminal, with slow redraws on a
-fake clock, and on 16 MB of each kind of input. A letter takes under 100 ns, and a paste about 2.5
-ns a byte. No proof is about time or memory, the machine code, or the demo's read loop.
+test/hosts.sh runs the example above as it's shown, and the C callers, with a leak checker, on a
+pseudo-terminal, with slow redraws on a fake clock, and on 16 MB of each kind of input. A letter
+takes under 100 ns, and a paste about 2.5 ns a byte. No proof is about time or memory, the machine
+code, or the demo's read loop.
 
 ## What's checked at run time
 The values in your table are checked at run time, and an invalid one, such as a `kind` that doesn't
