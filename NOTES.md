@@ -1,10 +1,12 @@
 # Notes
 
 ## Open questions
-- **Is a `shifted` or `base` code that doesn't fit in 63 bits just absent?** Here it is, since it
-  names no key. The alternative is an unknown sequence, as with any other number of that size.
-- **Is `ESC [ ; 5 R` or `ESC [ 0 ; 5 R` a cursor position in enhanced mode?** Here it is, since its
-  row counts as 1. The alternative is Ctrl+F3 unless an answer is due, as outside that mode.
+- **Does `discard_type_ahead` throw away a lone ESC that's still waiting?** Here it does, since it's
+  held typing whose wait is over, and so counts for rule 3 as taken and ignored. The alternative is
+  to deliver it after the call, where it could answer the question, against rule 11.
+- **Outside enhanced mode, what are ESC, that call, and `[A` within `escape_ms`?** Here they're the
+  keys `[` and A, since held typing joins nothing. So an arrow key that's cut just there leaves
+  those keys behind. The alternative is to throw them away as the rest of Up, even if they're typed.
 
 ## Rules that must always hold
 1. Nothing between paste markers is ever a key, whatever calls I make on that decoder and whenever I
@@ -22,6 +24,10 @@
 9. In enhanced mode, stalls shorter than my longer wait never change a sequence's event, wherever
    they fall, even just after its ESC.
 10. Outside enhanced mode, kitty's protocol changes no wait, and no event but those of its own keys.
+11. No key that was pushed before `discard_type_ahead` is reported after it. For the rules above,
+    the call ends the wait of held typing, and I've taken and ignored what it throws away.
+12. That call never drops, changes or reorders a paste or a reply that's ready.
+13. An editor that never makes that call sees no change.
 
 ## Other rules
 Enhanced mode overrides some of these, as its section says.
@@ -84,8 +90,8 @@ Enhanced mode overrides some of these, as its section says.
   Parts may be empty, and a field's last parts or the last fields may be left off.
 - Action 1, 0 or none is a press, 2 is a key that's marked as a repeat, and 3 is a key release,
   which is another kind of event with the same details.
-- `shifted` and `base` are reported beside the key, and never change it. One that names no key is
-  absent.
+- `shifted` and `base` are reported beside the key, and never change it. One that names no key, or
+  doesn't fit in 63 bits, is absent.
 - `text` is any number of code points with colons between, and is reported as UTF-8. With code 0 or
   none, the key is the text's first character, even one whose number is also a code of kitty's.
 - Codes 57376 to 57398 are F13 to F35. Codes 57399 to 57427 are the keypad's, and are reported as
@@ -107,6 +113,18 @@ Enhanced mode overrides some of these, as its section says.
 - While it's on, ESC never means Alt. What would have been a key with Alt is Escape, and the bytes
   after that ESC are read as usual. Rows still win.
 - While it's on, `ESC [ 1 ; n R` is a cursor position even if no answer is due or it's a row. It
-  still uses up an answer that's due.
+  still uses up an answer that's due. The same goes for `ESC [ ; n R` and `ESC [ 0 ; n R`.
 - A switch by hand applies at once to held bytes, even if their old wait has passed with no call of
   `push` or `next`. It loses none, restarts no wait, and changes no event that's already decoded.
+
+### Throwing away type-ahead
+- An open paste stays open with all its text, and a start marker that the call cuts still counts.
+- A sequence or a character that the call cuts may still be finished within its usual waits. It's
+  then reported if it's a reply, and otherwise goes whole, as if it had all come before the call. So
+  a letter that's typed in time to end such a sequence goes with it.
+- `wait_ms` shows no wait for the part that came before the call. Later bytes that may be its rest
+  are held. If it's never finished, they're read as usual, and the earlier part gives no event.
+- An ESC from before the call never makes a later character Alt. Outside enhanced mode, what was a
+  key already, such as ESC, `ESC [` or a row, never joins later bytes to make another key.
+- A whole reply that's held as part of a longer row becomes ready at the call, since that row has
+  failed to come. As always, it may then switch the mode or use up an answer that's due.
