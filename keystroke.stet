@@ -348,6 +348,14 @@ export fn Decoder.finish(edit self) {
   if not text.is_empty() { @ready.push_back(plain(:paste(text))) }
 }
 
+// Call this before you ask a question, once you've pushed all that you have read. It throws away
+// the keys, key releases, mouse actions and unknown events that you haven't taken, and typing
+// that's still held. Pastes and replies stay.
+export fn Decoder.discard_type_ahead(edit self) {
+  @reader.read_all(edit @ready)
+  @ready.retain(detailed => detailed.event is :paste(_) | :reply(_))
+}
+
 // **True waits.** An event is ready at the end of the wait, and not before.
 pub proof fn wait_is_exact(decoder: Decoder, now_ms: Int, later_ms: Int) {
   require decoder.last_input_ms <= now_ms <= later_ms, not decoder.is_idle()

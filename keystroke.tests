@@ -1,7 +1,7 @@
 import ./src/helpers { alt, ctrl, esc, key, letter, paste_end, paste_start, pasted, unknown }
 import ./src/keys { Key, KeyCode, KeyDetails, Modifiers }
 import ./src/mouse { Button, Mouse }
-import ./src/replies { Mode, ModeState, Osc, Position }
+import ./src/replies { Mode, ModeState, Osc, Position, WindowSize }
 
 const usual_waits = Waits { escape_ms: 50, sequence_ms: 500 }
 
@@ -636,4 +636,99 @@ test "nor is it a row of the table, though any other sequence may be, and then h
   var decoder = enhanced_decoder([row])
   decoder.push(row.bytes, 0)
   expect decoder.next_detailed(0) == plain(event) and decoder.wait_ms(0) == -1
+}
+
+test "type-ahead of every kind is thrown away" {
+  var decoder = new_decoder()
+  decoder.push("y{esc}[A{esc}[<0;3;4M{esc}[121;1:3u{esc}[I", 0)
+  decoder.discard_type_ahead()
+  expect decoder.wait_ms(0) == -1 and decoder.drain(0) == [] and decoder.drain(1000) == []
+  decoder.push("n", 1000)
+  expect decoder.drain(1000) == [letter('n')] and decoder.wait_ms(1000) == -1
+}
+
+test "the pastes and replies among it stay, in their order" {
+  var decoder = new_decoder()
+  decoder.push("ab{esc}[0nc{paste_start}yes{paste_end}d{esc}[8;24;80te", 0)
+  expect decoder.next(0) == letter('a')
+  decoder.discard_type_ahead()
+  expect decoder.wait_ms(0) == 0
+  window = Event.reply(:window_size(WindowSize { height: 24, width: 80 }))
+  expect decoder.drain(0) == [:reply(:device_status(0)), pasted("yes"), window]
+  expect decoder.wait_ms(0) == -1
+}
+
+fn decoder_with_escape_as(bytes: [u8]) -> Decoder {
+  Decoder.new([Binding { bytes, key: Key { code: :escape } }], usual_waits)
+}
+
+test "held typing is thrown away, and doesn't join what's typed next" {
+  var decoder = decoder_with_escape_as("jj")
+  decoder.push("j", 0)
+  expect decoder.wait_ms(10) == 40
+  decoder.discard_type_ahead()
+  expect decoder.wait_ms(10) == -1
+  decoder.push("j", 20)
+  expect decoder.drain(69) == [] and decoder.drain(70) == [letter('j')]
+  expect decoder.drain(9999) == []
+}
+
+test "so is a lone ESC, in either mode" {
+  var decoder = new_decoder()
+  decoder.set_enhanced(each(false, true))
+  decoder.push(each("{esc}", "{esc}]ab{esc}"), 0)
+  decoder.discard_type_ahead()
+  var alone = copy decoder
+  expect alone.wait_ms(0) == -1 and alone.drain(9999) == []
+  decoder.push("n", 1)
+  expect decoder.drain(1) == [letter('n')] and decoder.wait_ms(1) == -1
+}
+
+test "the table outlasts a discard" {
+  var decoder = decoder_with_escape_as("jj")
+  decoder.discard_type_ahead()
+  expect decoder.wait_ms(0) == -1
+  decoder.push("xj", 0)
+  decoder.discard_type_ahead()
+  decoder.push("jj", 1000)
+  expect decoder.drain(1000) == [key(:escape)] and decoder.drain(9999) == []
+}
+
+test "so does an answer that's due" {
+  var decoder = new_decoder()
+  decoder.expect_cursor_position()
+  decoder.push("x", 0)
+  decoder.discard_type_ahead()
+  decoder.discard_type_ahead()
+  decoder.push("{esc}[1;5R{esc}[1;5R", 0)
+  expect decoder.drain(0) == [cursor_at(1, 5), ctrl(:function(3))]
+}
+
+test "so does enhanced mode" {
+  var decoder = new_decoder()
+  decoder.push("{esc}[?1u{esc}[121u{esc}[121;1:2u", 0)
+  decoder.discard_type_ahead()
+  expect decoder.is_enhanced()
+  decoder.push("{esc}j", 0)
+  expect decoder.drain(0) == [flags_reply(1), key(:escape), letter('j')]
+}
+
+test "a discard keeps a reply that was held as the start of a row" {
+  var decoder = decoder_with_escape_as("{esc}[?1ujj")
+  decoder.push("{esc}[?1uj", 0)
+  decoder.discard_type_ahead()
+  expect decoder.drain(0) == [flags_reply(1)] and decoder.is_enhanced()
+  expect decoder.wait_ms(0) == -1
+}
+
+test "a paste is whole wherever a discard falls, even in a marker" {
+  input = "{paste_start}y\r{paste_end}".into_bytes()
+  cut = each(0..=input.size)
+  later_ms = each(0, 9999)
+
+  var decoder = new_decoder()
+  decoder.push(concat(["a", input[..cut]]), 0)
+  decoder.discard_type_ahead()
+  decoder.push(concat([input[cut..], "n"]), later_ms)
+  expect decoder.drain(later_ms) == [pasted("y\r"), letter('n')]
 }

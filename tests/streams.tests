@@ -410,7 +410,7 @@ test "a paste is whole and is followed by the next key, at any speed" (
   expect events[..events.size - 2] == play(concat([lead, paste_start]), reads)
 }
 
-type Call = push(u8) | next | finish | expect_cursor_position | set_enhanced(Bool)
+type Call = push(u8) | next | finish | expect_cursor_position | set_enhanced(Bool) | discard
 
 test "a paste's events add up to its text and none is a key, whatever is called and whenever" (
   picks: List<u8>,
@@ -431,6 +431,7 @@ test "a paste's events add up to its text and none is a key, whatever is called 
       :finish => decoder.finish()
       :expect_cursor_position => decoder.expect_cursor_position()
       :set_enhanced(is_on) => decoder.set_enhanced(is_on)
+      :discard => decoder.discard_type_ahead()
     }
 
     expect decoder.is_pasting() == (paste_start.size <= at < input.size)
