@@ -271,6 +271,7 @@ export fn Decoder.wait_ms(self, now_ms: Int) -> i32 {
   claim -1 <= result <= max(@waits.escape_ms, @waits.sequence_ms)
 
   if not @ready.is_empty() { return 0 }
+  if @reader.held.size == @reader.discarded { return -1 }
   @time_left(now_ms) else -1
 }
 
@@ -350,9 +351,9 @@ export fn Decoder.finish(edit self) {
 
 // Call this before you ask a question, once you've pushed all that you have read. It throws away
 // the keys, key releases, mouse actions and unknown events that you haven't taken, and typing
-// that's still held. Pastes and replies stay.
+// that's still held. Pastes and replies stay, even if only part of one has come.
 export fn Decoder.discard_type_ahead(edit self) {
-  @reader.read_all(edit @ready)
+  @reader.cut_off(edit @ready)
   @ready.retain(detailed => detailed.event is :paste(_) | :reply(_))
 }
 
@@ -463,7 +464,7 @@ fn Decoder.add(edit self, byte: u8) {
   }
 
   match @splitter.add(byte) {
-    :typed => @reader.hold(byte)
+    :typed => @reader.hold(byte, edit @ready)
     :starts_paste => {
       @reader.take_back(paste.marker_size - 1)
       @reader.read_all(edit @ready)

@@ -732,3 +732,102 @@ test "a paste is whole wherever a discard falls, even in a marker" {
   decoder.push(concat([input[cut..], "n"]), later_ms)
   expect decoder.drain(later_ms) == [pasted("y\r"), letter('n')]
 }
+
+// Pushes `before` at 0 ms, discards, pushes `after`, and returns all the events that ever come.
+fn Decoder.around_discard(take self, before: [u8], after: [u8], later_ms: Int = 1) -> List<Event> {
+  var decoder = self
+  decoder.push(before, 0)
+  decoder.discard_type_ahead()
+  expect decoder.wait_ms(0) == -1
+  decoder.push(after, later_ms)
+  decoder.drain(9999)
+}
+
+test "a reply that a discard cuts is still reported" {
+  reply = concat([esc, each("[?2026;1$y", "[24;1R", "[?1u", "]11;rgb:0/0/0{esc}\\", "Pyes\u{7}")])
+  cut = each(1..reply.size)
+  var decoder = new_decoder()
+  decoder.set_enhanced(each(false, true))
+  expect decoder.around_discard(reply[..cut], concat([reply[cut..], "n"]))
+    == events_of(reply) + [letter('n')]
+}
+
+test "it uses up its answer, however many discards cut it" {
+  var decoder = new_decoder()
+  decoder.expect_cursor_position()
+  for byte in "{esc}[1;5R".bytes {
+    decoder.push([byte], 0)
+    decoder.discard_type_ahead()
+  }
+
+  decoder.push("{esc}[1;5R", 0)
+  expect decoder.drain(0) == [cursor_at(1, 5), ctrl(:function(3))]
+}
+
+test "a release, a click, an unknown sequence or a character that it cuts goes whole" {
+  input = concat([
+    each("{esc}[121;1:3u", "{esc}[<0;3;4M", "{esc}[M yy", "{esc}[99y", "{esc}_y{esc}\\", "😀"),
+  ])
+  cut = each(1..input.size)
+  var decoder = new_decoder()
+  decoder.set_enhanced(each(false, true))
+  expect decoder.around_discard(input[..cut], concat([input[cut..], "n"])) == [letter('n')]
+}
+
+test "so does a key, past its first two bytes or in enhanced mode" {
+  input = concat([esc, each("[121u", "[1;5A", "OP")])
+  cut = each(1..input.size)
+  rest = concat([input[cut..], "n"])
+  expect enhanced_decoder().around_discard(input[..cut], rest, 499) == [letter('n')]
+  if cut > 2 {
+    expect new_decoder().around_discard(input[..cut], rest, 499) == [letter('n')]
+  }
+}
+
+test "a character after an ESC goes too, if any of it came before the discard" {
+  input = "{esc}€".into_bytes()
+  cut = each(1..input.size)
+  var decoder = new_decoder()
+  decoder.set_enhanced(each(false, true))
+  events: List<Event> = if cut == 1 { [letter('€')] } else { [] }
+  expect decoder.around_discard(input[..cut], input[cut..]) == events
+}
+
+test "what was a key already doesn't join later typing to make another" {
+  (rest, typed) = each(("", "[A"), ("", "Ok"), ("", "é"), ("[", "A"), ("O", "y"), ("[1", "~"))
+  expect decoder_with_escape_as("{esc}[1").around_discard("{esc}{rest}", typed) == events_of(typed)
+}
+
+test "if what a discard cut is never finished, later bytes are read as usual" {
+  (rest, typed) = each(
+    ("", "[["),
+    ("", "\u{1b}[A"),
+    ("X", "yes"),
+    ("[1;", "5"),
+    ("[1;", "5\r"),
+    ("]ab", "y\u{3}"),
+    ("]ab", "y\u{1b}j"),
+  )
+
+  expect new_decoder().around_discard("{esc}{rest}", typed) == events_of(typed)
+}
+
+test "a discard doesn't give a sequence longer to finish" {
+  expect new_decoder().around_discard("{esc}[0", "n", 499) == [:reply(:device_status(0))]
+  expect new_decoder().around_discard("{esc}[0", "n", 500) == [letter('n')]
+  expect new_decoder().around_discard("{esc}[", "n", 50) == [letter('n')]
+}
+
+test "an ESC after a discard is one Escape" {
+  before = concat([esc, each("", "[", "[[", "[1;", "]ab", "]ab{esc}")])
+  expect new_decoder().around_discard(before, esc) == [key(:escape)]
+}
+
+test "finishing doesn't bring back what was discarded" {
+  var decoder = new_decoder()
+  decoder.push("{esc}]ab", 0)
+  decoder.discard_type_ahead()
+  decoder.push("c", 0)
+  decoder.finish()
+  expect decoder.drain(0) == [letter('c')]
+}

@@ -157,6 +157,14 @@ pub fn Interpreter.first_event(edit self, bytes: [u8], frame: Frame) -> (Detaile
   (detailed, frame.size)
 }
 
+// Returns true if `start`, which begins a sequence or a character, could be a key that was typed:
+// an Escape, a key with Alt or a row. In enhanced mode, it's taken to be only a beginning.
+pub fn Interpreter.may_be_typed(self, start: [u8]) -> Bool {
+  if @is_enhanced { return false }
+  start is [framing.escape] | [framing.escape, 0..=0x7f]
+    or @keymap.look_up(start).longest is some((_, size)) and size == start.size
+}
+
 // Reads the answer to ESC [ 6 n. In the first row, it has the same bytes as F3 with modifiers.
 fn cursor_reply(item: [u8], shape: Shape) -> Reply? {
   if shape is not :control_sequence or item.last() != 'R' { return none }

@@ -2,7 +2,7 @@
 // clock, so its owner says when to stop waiting.
 
 import ./events { DetailedEvent, escape_key, pastes_among }
-import ./framing { escape }
+import ./framing { Frame, escape }
 import ./grammar { can_skip }
 import ./interpreter { Interpreter }
 import ./keymap { Keymap }
@@ -20,6 +20,8 @@ pub type Reader {
   pub readonly input: ProofOnly<List<u8>> = proof_only([]),
   // The bytes that haven't been reported yet.
   pub readonly held: List<u8> = [],
+  // How many of those came before `cut_off`. They're only kept to recognize the rest of their item.
+  pub readonly discarded: Size = 0,
   // How much of `held` is known to be in one open frame.
   scanned: Int = 0,
   // What `read_complete` found `held` to be.
@@ -43,16 +45,31 @@ pub spec fn Reader.reading(self, events: [DetailedEvent]) -> Reading {
   Reading { events, held: @held, context: @interpreter.context() }
 }
 
-pub fn Reader.hold(edit self, byte: u8) {
+pub fn Reader.hold(edit self, byte: u8, edit events: Deque<DetailedEvent>) {
   claim @input == old @input + [byte] and @held == old @held + [byte]
 
   @input = proof_only(@input + [byte])
   @held.push(byte)
   @pending = :possible_key
+  while @discarded > 0 {
+    frame = framing.frame(@held, @scanned)
+    if frame.is_open {
+      @scanned = frame.size
+      return
+    }
+
+    size = end_discarded_item(edit @interpreter, @held, frame, @discarded, edit events)
+    @held.remove_range(0, size)
+    @discarded = max(@discarded - size, 0)
+    @scanned = 0
+  }
 }
 
-// Takes back the last `count` bytes, or as many of them as haven't been reported.
+// Takes back the last `count` bytes, or as many of them as haven't been reported. Discarded bytes
+// go too, since their item can't be finished now.
 pub fn Reader.take_back(edit self, count: Size) {
+  @held.remove_range(0, @discarded)
+  @discarded = 0
   @held.truncate(max(@held.size - count, 0))
   @scanned = 0
   @pending = :possible_key
@@ -118,7 +135,7 @@ pub fn Reader.read_all(edit self, edit events: Deque<DetailedEvent>) {
   claim events.size >= old events.size and events.items()[..old events.size] == old events.items()
   claim pastes_among(events.items()) == pastes_among(old events.items())
 
-  var at = 0
+  var at = @discarded
   while at < @held.size {
     invariant identical(@keymap(), old @keymap())
     invariant 0 <= at <= @held.size
@@ -134,8 +151,50 @@ pub fn Reader.read_all(edit self, edit events: Deque<DetailedEvent>) {
   @forget_held()
 }
 
+// Reports all that's held, up to an item that more input could extend. That one is discarded, so
+// it will be reported only if it turns out to be a reply.
+pub fn Reader.cut_off(edit self, edit events: Deque<DetailedEvent>) {
+  var at = 0
+  while at < @held.size {
+    rest = @held[at..]
+    frame = framing.frame(rest, if at == 0 { @scanned } else { 0 })
+    if frame.is_open {
+      if at > 0 { @held.remove_range(0, at) }
+      @discarded = @held.size
+      @scanned = frame.size
+      return
+    }
+
+    (event, size) = @interpreter.first_event(rest, frame)
+    events.push_back(event)
+    at += size
+  }
+
+  @forget_held()
+}
+
+// `held` starts with `discarded` bytes, and its last byte has just closed `frame`. This reports the
+// item if it's a reply, and returns how many bytes are done with.
+fn end_discarded_item(
+  edit interpreter: Interpreter,
+  held: [u8],
+  frame: Frame,
+  discarded: Size,
+  edit events: Deque<DetailedEvent>,
+) -> Int {
+  require 1 <= frame.size <= held.size, 1 <= discarded <= held.size
+
+  if frame.size < held.size or frame.shape is :broken { return min(frame.size, discarded) }
+  (detailed, _) = interpreter.first_event(held, frame)
+  is_typing = frame.shape is :escaped and discarded == 1
+    or detailed.event is :key(_) and interpreter.may_be_typed(held[..discarded])
+  if detailed.event is :reply(_) { events.push_back(detailed) }
+  if is_typing { discarded } else { held.size }
+}
+
 fn Reader.forget_held(edit self) {
   @held.clear()
+  @discarded = 0
   @scanned = 0
   @pending = :possible_key
 }
