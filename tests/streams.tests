@@ -487,3 +487,83 @@ test "after any input and a pause, Escape and the next key are intact" (picks: L
   drain(edit decoder, 9999, edit events)
   expect events == [key(:escape), letter('j')]
 }
+
+fn is_paste_or_reply(event: Event) -> Bool { event is :paste(_) | :reply(_) }
+
+test "wherever a discard falls, just the pastes, the replies and what starts after it come out" (
+  script: List<Sent>,
+  place: u16,
+  is_enhanced: Bool,
+  reads: List<Read>,
+) {
+  input = script.flat_map(sent => encode(sent).0)
+  cut = Int(place) % (input.size + 1)
+  var decoder = new_decoder()
+  decoder.set_enhanced(is_enhanced)
+  decoder.push(input[..cut], 0)
+  decoder.discard_type_ahead()
+
+  var events = List<Event>(), at = 0
+  for sent in script {
+    (bytes, event) = encode(sent)
+    if at >= cut or is_paste_or_reply(event) {
+      events.push(event)
+    } else if event is :key(_)
+        and bytes[0] == 0x1b
+        and cut - at <= 2
+        and not decoder.is_enhanced() {
+      // That was Escape or Alt+[ for all that the decoder knew, so the rest is new typing.
+      events.extend(play(bytes[cut - at..], []))
+    }
+
+    at += bytes.size
+  }
+
+  expect play(input[cut..], in_time(reads), decoder) == events
+}
+
+test "after any input and with any table, a discard leaves what waiting and ignoring would" (
+  picks: List<u8>,
+  more: List<u8>,
+  cuts: Cuts,
+  is_enhanced: Bool,
+) {
+  input = noise(picks)
+  var decoder =
+    new_decoder(rows_from(concat([input.last_items(8), noise(more).first_items(4)]), cuts))
+  decoder.set_enhanced(is_enhanced)
+  events = play(input, [], decoder)
+  decoder.push(input, 0)
+  decoder.discard_type_ahead()
+  expect decoder.wait_ms(0) <= 0
+  expect play([], [], decoder) == events.filter(is_paste_or_reply)
+}
+
+test "whatever follows a discard, its keys are those of the later bytes alone" (
+  picks: List<u8>,
+  more: List<u8>,
+  cuts: Cuts,
+  reads: List<Read>,
+) {
+  lead = noise(picks).cut_bytes(paste_start).0
+  input = concat([lead, noise(more).first_items(16)]).cut_bytes(paste_start).0
+  later = input[min(lead.size, input.size)..]
+  var decoder = new_decoder(rows_from(input.last_items(later.size + 4), cuts))
+  var fresh = copy decoder, earlier = List<Event>()
+  decoder.push(lead, 0)
+  decoder.discard_type_ahead()
+  drain(edit decoder, 0, edit earlier)
+  fresh.set_enhanced(decoder.is_enhanced())
+
+  var events = play(later, [], decoder)
+  expect play(later, in_time(reads), decoder) == events
+  _ = play(later, reads, decoder)  // This checks the waits, when some of them expire.
+
+  // The first of them may have finished a sequence, which may have been a reply.
+  events.retain(event => event is not :reply(_))
+  for start in 0..=later.size {
+    if events == play(later[start..], [], fresh).filter(event => event is not :reply(_)) { return }
+  }
+
+  panic("an event came of the bytes before the discard")
+}
