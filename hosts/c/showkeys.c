@@ -1,5 +1,5 @@
 // Prints a line for each event on standard input, with a read loop such as an editor would have.
-// Ctrl+P asks the terminal where the cursor is, and Ctrl+C quits.
+// Ctrl+P asks the terminal where the cursor is, Ctrl+D throws away type-ahead, and Ctrl+C quits.
 #include <curses.h>
 #include <errno.h>
 #include <inttypes.h>
@@ -75,7 +75,7 @@ static void set_up_terminal(void) {
   atexit(restore_terminal);
   if (capability("smkx")) putp(capability("smkx"));
   printf("\033[?1002h\033[?1006h\033[?2004h\033[>31u\033[?u");
-  puts("Ctrl+P asks where the cursor is, and Ctrl+C quits.");
+  puts("Ctrl+P asks where the cursor is, Ctrl+D throws away type-ahead, and Ctrl+C quits.");
 }
 
 // ---- Printing events ----
@@ -196,6 +196,7 @@ static bool handle_events(keystroke_Decoder *decoder, int64_t now_ms) {
       keystroke_Decoder_expect_cursor_position(decoder);
       printf("\033[6n");
     }
+    if (is_ctrl(&next.value, 'd')) keystroke_Decoder_discard_type_ahead(decoder);
     bool is_quit = is_ctrl(&next.value, 'c');
     keystroke_drop_DetailedEvent(&next.value);
     if (is_quit) return false;
@@ -220,9 +221,10 @@ int main(void) {
     fflush(stdout);
     struct pollfd input = {.fd = STDIN_FILENO, .events = POLLIN};
 
-    // If bytes are held and more came while we were busy, the decoder's clock leaves that time out
-    // from then on. Otherwise a slow redraw would break up a sequence that lay across two reads.
-    int ready = keystroke_Decoder_wait_ms(&decoder, now_ms) > 0 ? poll(&input, 1, 0) : 0;
+    // If bytes came while we were busy, the decoder's clock leaves that time out from then on.
+    // Otherwise a slow redraw would break up a sequence that lay across two reads. After a discard,
+    // there may be one even though no wait is running.
+    int ready = poll(&input, 1, 0);
     if (ready > 0) skipped_ms = clock_ms() - now_ms;
     if (ready == 0) {
       ready = poll(&input, 1, keystroke_Decoder_wait_ms(&decoder, clock_ms() - skipped_ms));

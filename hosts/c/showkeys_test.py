@@ -44,7 +44,8 @@ class OnATerminal(unittest.TestCase):
         self.addCleanup(os.close, self.terminal)
         self.addCleanup(self.program.wait)
         self.addCleanup(self.program.kill)
-        self.assertIn(b"\033[?2004h\033[>31u\033[?u", self.read_until(b"\n"))
+        self.opening = self.read_until(b"\n")
+        self.assertIn(b"\033[?2004h\033[>31u\033[?u", self.opening)
 
     def read_until(self, end):
         output = b""
@@ -77,6 +78,13 @@ class OnATerminal(unittest.TestCase):
         self.check(b"\033[1089::99u\033[1079::112;5u", "key U+0441, base c", "key ctrl+U+0437, base p")
         self.assertEqual(self.read_until(b"n"), b"\033[6n")
         self.check(b"\033[1089::99;5u", "key ctrl+U+0441, base c")
+        self.assertEqual(self.program.wait(PATIENCE_SECONDS), 0)
+
+    def test_ctrl_d_throws_away_the_rest_of_its_read(self):
+        self.assertIn(b"Ctrl+D throws away type-ahead", self.opening)
+        self.check(b"a\x04b\x03", "key a", "key ctrl+d")
+        self.check(b"x", "key x")
+        self.check(b"\x03", "key ctrl+c")
         self.assertEqual(self.program.wait(PATIENCE_SECONDS), 0)
 
     def test_quitting_restores_the_terminal(self):
@@ -125,6 +133,10 @@ class WithSlowRedraws(unittest.TestCase):
     def test_escape_may_stall_once_the_terminal_has_answered(self):
         arrivals = [(0, b"\033[?31u"), (100, b"\033"), (100 + SEQUENCE_MS - 1, b"[27u")]
         self.assertEqual(timed(30, arrivals), ["keyboard flags 31", "key escape"])
+
+    def test_a_reply_that_ctrl_d_cuts_is_whole_after_a_redraw(self):
+        arrivals = [(0, b"\x04\033[24;"), (1, b"80R")]
+        self.assertEqual(timed(2 * SEQUENCE_MS, arrivals), ["key ctrl+d", "cursor at row 24, column 80"])
 
     def test_whatever_arrives_in_time_is_whole_however_long_redraws_take(self):
         events = [
