@@ -130,6 +130,21 @@ static void test_finishing_during_a_paste(void) {
   keystroke_drop_Event(&last);
 }
 
+static void test_discarding_type_ahead(void) {
+  keystroke_Decoder decoder = new_decoder(NULL, 0);
+  keystroke_Decoder_push(&decoder, bytes_of("\033[121;;121u" "\033[200~yes\033[201~" "\033[99z" "\033[0"), 0);
+  keystroke_Decoder_discard_type_ahead(&decoder);
+  keystroke_Event paste = expect_event(&decoder, 0, keystroke_Event_paste);
+  assert(keystroke_Decoder_wait_ms(&decoder, 0) == -1);
+  keystroke_Decoder_push(&decoder, bytes_of("nn"), 1);
+  assert(expect_event(&decoder, 1, keystroke_Event_reply).reply.kind == keystroke_Reply_device_status);
+  assert(expect_event(&decoder, 1, keystroke_Event_key).key.code.character == 'n');
+  keystroke_drop_Decoder(&decoder);
+
+  assert(holds(paste.paste, "yes"));
+  keystroke_drop_Event(&paste);
+}
+
 static void test_dropping_a_busy_decoder(void) {
   keystroke_Decoder decoder = new_decoder(NULL, 0);
   keystroke_Decoder_push(&decoder, bytes_of("\033[99z\033[200~half"), 0);
@@ -144,6 +159,7 @@ int main(void) {
   test_enhanced_mode();
   test_table();
   test_finishing_during_a_paste();
+  test_discarding_type_ahead();
   test_dropping_a_busy_decoder();
   puts("api_test: passed");
 }

@@ -33,6 +33,8 @@ static const Load loads[] = {
     {"an endless SS3", "\033O", "1", "", keystroke_Event_unknown},
 };
 
+typedef enum { USUAL, ENHANCED, DISCARDING } Mode;
+
 static uint8_t input[BODY_SIZE + 64];
 
 static size_t append(size_t size, const char *text) {
@@ -54,7 +56,7 @@ static void print_time(const char *name, size_t read_size, clock_t start, size_t
   printf("%-18s in reads of %4zu: %5.1f ns a byte\n", name, read_size, seconds * 1e9 / (double)size);
 }
 
-static void run(const Load *load, size_t read_size, bool is_enhanced) {
+static void run(const Load *load, size_t read_size, Mode mode) {
   size_t units = BODY_SIZE / strlen(load->unit), size = append(0, load->start);
   for (size_t i = 0; i < units; i++) size = append(size, load->unit);
   size = append(size, load->end);
@@ -63,17 +65,20 @@ static void run(const Load *load, size_t read_size, bool is_enhanced) {
   keystroke_Binding table[] = {{{(const uint8_t *)"\033[[A", 4}, {.code = {.kind = keystroke_KeyCode_home}}}};
   keystroke_DecoderOrProblem made = keystroke_Decoder_new((keystroke_BindingSlice){table, 1}, &waits);
   assert(made.kind == keystroke_DecoderOrProblem_ok);
-  keystroke_Decoder_set_enhanced(&made.ok, is_enhanced);
+  keystroke_Decoder_set_enhanced(&made.ok, mode == ENHANCED);
 
   clock_t start = clock();
   size_t count = 0;
   for (size_t at = 0; at < size; at += read_size) {
     keystroke_Bytes bytes = {input + at, size - at < read_size ? size - at : read_size};
     keystroke_Decoder_push(&made.ok, bytes, 0);
+    if (mode == DISCARDING) keystroke_Decoder_discard_type_ahead(&made.ok);
     count += count_events(&made.ok, 0, load->kind);
   }
   count += count_events(&made.ok, waits.sequence_ms, load->kind);
-  assert(count == (*load->start ? 1 : units));
+  bool is_kept = mode != DISCARDING || load->kind == keystroke_Event_paste || load->kind == keystroke_Event_reply;
+  size_t sent = *load->start ? 1 : units;
+  assert(count == (is_kept ? sent : 0));
 
   print_time(load->name, read_size, start, size);
   keystroke_drop_Decoder(&made.ok);
@@ -114,13 +119,19 @@ static void run_stalling_paste(size_t read_size) {
 int main(void) {
   alarm(ALARM_SECONDS);
   for (size_t i = 0; i < sizeof loads / sizeof *loads; i++) {
-    run(&loads[i], 1, false);
-    run(&loads[i], 4096, false);
+    run(&loads[i], 1, USUAL);
+    run(&loads[i], 4096, USUAL);
   }
   run_stalling_paste(1);
   run_stalling_paste(4096);
 
   // This mode looks for an ESC among the held bytes on each call.
   puts("In enhanced mode:");
-  for (size_t i = 0; i < sizeof loads / sizeof *loads; i++) run(&loads[i], 1, true);
+  for (size_t i = 0; i < sizeof loads / sizeof *loads; i++) run(&loads[i], 1, ENHANCED);
+
+  puts("With a discard after each read:");
+  for (size_t i = 0; i < sizeof loads / sizeof *loads; i++) {
+    run(&loads[i], 1, DISCARDING);
+    run(&loads[i], 4096, DISCARDING);
+  }
 }
