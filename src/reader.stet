@@ -1,6 +1,7 @@
 // Turns bytes into events, holding back those that may be the start of something longer. It has no
 // clock, so its owner says when to stop waiting.
 
+import hint
 import ./events { DetailedEvent, escape_key, pastes_among }
 import ./framing { Frame, escape }
 import ./grammar { can_skip }
@@ -51,17 +52,8 @@ pub fn Reader.hold(edit self, byte: u8, edit events: Deque<DetailedEvent>) {
   @input = proof_only(@input + [byte])
   @held.push(byte)
   @pending = :possible_key
-  while @discarded > 0 {
-    frame = framing.frame(@held, @scanned)
-    if frame.is_open {
-      @scanned = frame.size
-      return
-    }
-
-    size = end_discarded_item(edit @interpreter, @held, frame, @discarded, edit events)
-    @held.remove_range(0, size)
-    @discarded = max(@discarded - size, 0)
-    @scanned = 0
+  if @discarded > 0 {
+    follow_discarded(edit @interpreter, edit @held, edit @discarded, edit @scanned, edit events)
   }
 }
 
@@ -173,23 +165,35 @@ pub fn Reader.cut_off(edit self, edit events: Deque<DetailedEvent>) {
   @forget_held()
 }
 
-// `held` starts with `discarded` bytes, and its last byte has just closed `frame`. This reports the
-// item if it's a reply, and returns how many bytes are done with.
-fn end_discarded_item(
+// Ends the discarded item if the last byte that's held has closed it. The reader's own claims don't
+// hold until then, so this takes its fields.
+fn follow_discarded(
   edit interpreter: Interpreter,
-  held: [u8],
-  frame: Frame,
-  discarded: Size,
+  edit held: List<u8>,
+  edit discarded: Size,
+  edit scanned: Int,
   edit events: Deque<DetailedEvent>,
-) -> Int {
-  require 1 <= frame.size <= held.size, 1 <= discarded <= held.size
+) {
+  hint.no_inline()  // This is rare, and would slow down the loop over a read's bytes.
+  while discarded > 0 {
+    frame = framing.frame(held, scanned)
+    if frame.is_open {
+      scanned = frame.size
+      return
+    }
 
-  if frame.size < held.size or frame.shape is :broken { return min(frame.size, discarded) }
-  (detailed, _) = interpreter.first_event(held, frame)
-  is_typing = frame.shape is :escaped and discarded == 1
-    or detailed.event is :key(_) and interpreter.may_be_typed(held[..discarded])
-  if detailed.event is :reply(_) { events.push_back(detailed) }
-  if is_typing { discarded } else { held.size }
+    var size = min(frame.size, discarded)
+    if frame.size == held.size and frame.shape is not :broken {
+      (detailed, _) = interpreter.first_event(held, frame)
+      is_typing = frame.shape is :escaped and discarded == 1
+        or detailed.event is :key(_) and interpreter.may_be_typed(held[..discarded])
+      if not is_typing { size = held.size }
+      if detailed.event is :reply(_) { events.push_back(detailed) }
+    }
+
+    held.remove_range(0, size)
+    (discarded, scanned) = (max(discarded - size, 0), 0)
+  }
 }
 
 fn Reader.forget_held(edit self) {
