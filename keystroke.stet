@@ -353,6 +353,11 @@ export fn Decoder.finish(edit self) {
 // the keys, key releases, mouse actions and unknown events that you haven't taken, and typing
 // that's still held. Pastes and replies stay, even if only part of one has come.
 export fn Decoder.discard_type_ahead(edit self) {
+  claim never panics
+  claim terminates
+  claim @has_settings_of(old self) and (@reader.held.is_empty() or @has_wait_of(old self))
+  claim @decoding() == (old self).decoding().without_type_ahead(@keymap())
+
   @reader.cut_off(edit @ready)
   @ready.retain(detailed => detailed.event is :paste(_) | :reply(_))
 }
@@ -363,7 +368,9 @@ pub proof fn wait_is_exact(decoder: Decoder, now_ms: Int, later_ms: Int) {
   claim (decoder.wait_ms(later_ms) == 0) == (later_ms >= now_ms + decoder.wait_ms(now_ms))
 }
 
-spec fn Decoder.is_idle(self) -> Bool { @ready.is_empty() and @reader.held.is_empty() }
+spec fn Decoder.is_idle(self) -> Bool {
+  @ready.is_empty() and @reader.held.size == @reader.discarded
+}
 
 spec fn Decoder.is_mode_on(self) -> Bool { @reader.interpreter.is_enhanced }
 
@@ -426,7 +433,9 @@ spec fn Decoder.is_fresh(self) -> Bool {
 }
 
 spec fn Decoder.holds_escape(self) -> Bool {
-  @reader.held.last() == 0x1b and @reader.pending is not :unfinished
+  @reader.held.last() == 0x1b
+    and @reader.discarded < @reader.held.size
+    and @reader.pending is not :unfinished
 }
 
 spec fn Decoder.is_escape_due(self, now_ms: Int, coming: [u8]) -> Bool {

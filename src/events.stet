@@ -30,6 +30,10 @@ pub const escape_key = plain(:key(Key { code: :escape }))
 // A proof's lists have no size limit, but an event's do. This changes no list that code can hold.
 pub spec fn in_memory(bytes: [u8]) -> [u8] { bytes[..min(bytes.size, 1 << 48)] }
 
+pub spec fn pastes_and_replies(events: [DetailedEvent]) -> [DetailedEvent] {
+  events.filter(detailed => detailed.event is :paste(_) | :reply(_))
+}
+
 // The texts of the pastes among some events, in order.
 pub spec fn pastes_among(events: [DetailedEvent]) -> [[u8]] {
   last = events.last() else return []
@@ -62,4 +66,11 @@ pub proof fn pasted_text_in_two(first: [DetailedEvent], second: [DetailedEvent])
   claim pasted_text(first + second) == pasted_text(first) + pasted_text(second)
 
   if not second.is_empty() { pasted_text_in_two(first, second[..second.size - 1]) }
+}
+
+pub proof fn no_paste_is_filtered_out(events: [DetailedEvent]) {
+  decreases events.size
+  claim pastes_among(pastes_and_replies(events)) == pastes_among(events)
+
+  if not events.is_empty() { no_paste_is_filtered_out(events[..events.size - 1]) }
 }

@@ -36,6 +36,11 @@ pub spec fn is_enhanced_after(was_enhanced: Bool, event: Event) -> Bool {
   flags.floor_mod(2) == 1 or flags.floor_mod(16) >= 8
 }
 
+pub spec fn is_key_already(keymap: Keymap, context: Context, start: [u8]) -> Bool {
+  not context.is_enhanced
+    and (start is [0x1b] | [0x1b, 0..=0x7f] or key_of(keymap.rows, start) is not none)
+}
+
 // One event, the number of bytes that it takes, and the context after it.
 pub spec data Step { detailed: DetailedEvent, size: Int, context: Context }
 
@@ -160,6 +165,8 @@ pub fn Interpreter.first_event(edit self, bytes: [u8], frame: Frame) -> (Detaile
 // Returns true if `start`, which begins a sequence or a character, could be a key that was typed:
 // an Escape, a key with Alt or a row. In enhanced mode, it's taken to be only a beginning.
 pub fn Interpreter.may_be_typed(self, start: [u8]) -> Bool {
+  claim result == is_key_already(@keymap, @context(), start)
+
   if @is_enhanced { return false }
   start is [framing.escape] | [framing.escape, 0..=0x7f]
     or @keymap.look_up(start).longest is some((_, size)) and size == start.size

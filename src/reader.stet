@@ -3,8 +3,8 @@
 
 import hint
 import ./events { DetailedEvent, escape_key, pastes_among }
-import ./framing { Frame, escape }
-import ./grammar { can_skip }
+import ./framing { escape }
+import ./grammar { can_skip, first_item }
 import ./interpreter { Interpreter }
 import ./keymap { Keymap }
 import ./reading { Reading, pending_of }
@@ -28,6 +28,7 @@ pub type Reader {
   // What `read_complete` found `held` to be.
   pub readonly pending: Pending = :possible_key,
 }
+  claim @discarded <= @held.size and (@discarded == 0 or first_item(@held).is_open)
   claim @scanned <= @held.size
   claim can_skip(@held, @scanned)
   claim if @pending is :unfinished { @held.any(byte => byte == 0x1b or byte >= 0x80) }
@@ -36,18 +37,30 @@ pub type Reader {
 pub fn Reader.new(take keymap: Keymap) -> Reader { Reader { interpreter: Interpreter { keymap } } }
 
 pub spec fn Reader.holds_lone_escape(self) -> Bool {
-  @held == [escape] and @pending is :possible_key
+  @held == [escape] and @discarded == 0 and @pending is :possible_key
 }
 
 pub spec fn Reader.keymap(self) -> Keymap { @interpreter.keymap }
 
 // The reader as the claims see it, beside the events that it has reported.
 pub spec fn Reader.reading(self, events: [DetailedEvent]) -> Reading {
-  Reading { events, held: @held, context: @interpreter.context() }
+  reading_of(@interpreter, @held, @discarded, events)
+}
+
+spec fn reading_of(
+  interpreter: Interpreter,
+  held: [u8],
+  discarded: Int,
+  events: [DetailedEvent],
+) -> Reading {
+  Reading { events, held, discarded, context: interpreter.context() }
 }
 
 pub fn Reader.hold(edit self, byte: u8, edit events: Deque<DetailedEvent>) {
-  claim @input == old @input + [byte] and @held == old @held + [byte]
+  claim @input == old @input + [byte] and identical(@keymap(), old @keymap())
+  claim @reading(events.items())
+    == (old self).reading(old events.items()).holding([byte]).followed(@keymap())
+  claim pastes_among(events.items()) == pastes_among(old events.items())
 
   @input = proof_only(@input + [byte])
   @held.push(byte)
@@ -74,7 +87,7 @@ pub fn Reader.read_complete(edit self, edit events: Deque<DetailedEvent>) {
   claim @pending == pending_of(@keymap(), @held)
   claim pastes_among(events.items()) == pastes_among(old events.items())
   claim if old @held.is_empty() { @held.is_empty() and events.items() == old events.items() }
-  claim if old @held == [escape] {
+  claim if old @held == [escape] and old @discarded == 0 {
     @holds_lone_escape() and events.items() == old events.items()
   }
 
@@ -82,6 +95,7 @@ pub fn Reader.read_complete(edit self, edit events: Deque<DetailedEvent>) {
 
   var at = 0
   while at < @held.size {
+    invariant at == 0 or @discarded == 0
     invariant Reading { ..@reading(events.items()), held: @held[at..] }.settled(@keymap())
       == settled
 
@@ -121,8 +135,10 @@ pub fn Reader.read_all(edit self, edit events: Deque<DetailedEvent>) {
   spec flushed = (old self).reading(old events.items()).flushed(old @keymap())
   claim @reading(events.items()) == flushed and identical(@keymap(), old @keymap())
   claim @held.is_empty()
-  claim (events.size > old events.size) == not old @held.is_empty()
-  claim if old @held == [escape] { events.items() == old events.items() + [escape_key] }
+  claim (events.size > old events.size) == (old @held.size > old @discarded)
+  claim if old @held == [escape] and old @discarded == 0 {
+    events.items() == old events.items() + [escape_key]
+  }
 
   claim events.size >= old events.size and events.items()[..old events.size] == old events.items()
   claim pastes_among(events.items()) == pastes_among(old events.items())
@@ -131,8 +147,9 @@ pub fn Reader.read_all(edit self, edit events: Deque<DetailedEvent>) {
   while at < @held.size {
     invariant identical(@keymap(), old @keymap())
     invariant 0 <= at <= @held.size
-    invariant Reading { ..@reading(events.items()), held: @held[at..] }.flushed(@keymap())
-      == flushed
+    invariant Reading { ..@reading(events.items()), held: @held[at..], discarded: 0 }.flushed(
+      @keymap()
+    ) == flushed
 
     rest = @held[at..]
     (event, size) = @interpreter.first_event(rest, framing.frame(rest))
@@ -146,8 +163,18 @@ pub fn Reader.read_all(edit self, edit events: Deque<DetailedEvent>) {
 // Reports all that's held, up to an item that more input could extend. That one is discarded, so
 // it will be reported only if it turns out to be a reply.
 pub fn Reader.cut_off(edit self, edit events: Deque<DetailedEvent>) {
+  spec cut = (old self).reading(old events.items()).cut_off(old @keymap())
+  claim @reading(events.items()) == cut and identical(@keymap(), old @keymap())
+  claim @held.is_empty() or @pending == old @pending
+  claim pastes_among(events.items()) == pastes_among(old events.items())
+
   var at = 0
   while at < @held.size {
+    invariant identical(@keymap(), old @keymap())
+    invariant 0 <= at <= @held.size
+    invariant Reading { ..@reading(events.items()), held: @held[at..] }.cut_off(@keymap()) == cut
+    invariant at == 0 or @discarded == 0
+
     rest = @held[at..]
     frame = framing.frame(rest, if at == 0 { @scanned } else { 0 })
     if frame.is_open {
@@ -174,8 +201,22 @@ fn follow_discarded(
   edit scanned: Int,
   edit events: Deque<DetailedEvent>,
 ) {
+  proved require discarded <= held.size, can_skip(held, scanned)
+  spec keymap = old interpreter.keymap
+  spec followed =
+    reading_of(old interpreter, old held, old discarded, old events.items()).followed(keymap)
+  claim reading_of(interpreter, held, discarded, events.items()) == followed
+  claim identical(interpreter.keymap, keymap) and can_skip(held, scanned)
+  claim pastes_among(events.items()) == pastes_among(old events.items())
+
   hint.no_inline()  // This is rare, and would slow down the loop over a read's bytes.
   while discarded > 0 {
+    decreases held.size
+    invariant identical(interpreter.keymap, keymap)
+    invariant discarded <= held.size and can_skip(held, scanned)
+    invariant reading_of(interpreter, held, discarded, events.items()).followed(keymap) == followed
+    invariant pastes_among(events.items()) == pastes_among(old events.items())
+
     frame = framing.frame(held, scanned)
     if frame.is_open {
       scanned = frame.size
