@@ -14,8 +14,9 @@ import ./src/decoding {
   settling_later,
 }
 import ./src/events {
-  DetailedEvent, Event, adds_only_pastes, escape_key, in_memory, joined, joined_in_two, pasted_text,
-  pasted_text_in_two, pastes_among, plain,
+  DetailedEvent, Event, adds_only_pastes, escape_key, has_no_typing, in_memory, joined,
+  joined_in_two, no_paste_is_filtered_out, only_pastes_are_new, pasted_text, pasted_text_in_two,
+  pastes_among, pastes_and_replies, plain,
 }
 import ./src/grammar { ends_in_string_text, is_sequence }
 import ./src/interpreter { Context }
@@ -27,7 +28,7 @@ import ./src/paste {
   unreported,
 }
 import ./src/reader { Reader }
-import ./src/reading { Reading, escape_comes_last, pending_of }
+import ./src/reading { Reading, cutting_off_keeps_answers, escape_comes_last, pending_of }
 import ./src/rows { is_refused, key_of }
 
 // How long to wait for the next byte, in milliseconds. An ESC that follows some of a control
@@ -358,7 +359,27 @@ export fn Decoder.discard_type_ahead(edit self) {
   claim @has_settings_of(old self) and (@reader.held.is_empty() or @has_wait_of(old self))
   claim @decoding() == (old self).decoding().without_type_ahead(@keymap())
 
+  // **No type-ahead.** Only pastes and replies are ready, and once they're taken there's no wait.
+  claim has_no_typing(@ready.items()) and @is_idle() == @ready.is_empty()
+
+  // **Nothing lost.** Those that were ready stay as they were, and so does an open paste.
+  spec kept = pastes_and_replies(old @ready.items())
+  claim kept.is_prefix_of(@ready.items())
+  claim pastes_among(@ready.items()) == pastes_among(old @ready.items())
+  claim identical(@splitter, old @splitter)
+
+  // The mode and the answers that are due stay too, unless a reply that was held becomes ready.
+  claim @ready.size > kept.size
+    or @reader.interpreter.context() == old @reader.interpreter.context()
+
+  // With nothing to throw away, it changes nothing.
+  claim if has_no_typing(old @ready.items()) and old @reader.held.size == old @reader.discarded {
+    @decoding() == (old self).decoding()
+  }
+
+  proof cutting_off_keeps_answers(@keymap(), @decoding().reading)
   @reader.cut_off(edit @ready)
+  proof no_paste_is_filtered_out(@ready.items())
   @ready.retain(detailed => detailed.event is :paste(_) | :reply(_))
 }
 

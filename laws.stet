@@ -284,7 +284,13 @@ pub fn paste_is_only_a_paste(
   )
 }
 
-pub type AnyCall = push(List<u8>) | next | finish | expect_cursor_position | set_enhanced(Bool)
+pub type AnyCall =
+  | push(List<u8>)
+  | next
+  | finish
+  | expect_cursor_position
+  | set_enhanced(Bool)
+  | discard_type_ahead
 
 // **No commands from a paste.** **Exact pastes.** Whatever is called and whenever, only the bytes
 // that were pushed say where a paste starts and ends, and what its events add up to.
@@ -293,9 +299,13 @@ pub fn paste_outlasts_any_calls(start: Decoder, calls: [(AnyCall, Int)]) -> Proo
 
   var decoder = copy start, input = List<u8>(), taken = List<DetailedEvent>()
   spec earlier = start.splitter.input
+  spec var has_discarded = false
   for (call, now_ms) in calls {
     invariant decoder.splitter.input == earlier + input
     invariant not stays_in_paste(earlier, input)
+      or only_pastes_are_new(taken + decoder.ready.items(), start.ready.items())
+    invariant not stays_in_paste(earlier, input)
+      or has_discarded
       or adds_only_pastes(taken + decoder.ready.items(), start.ready.items())
     invariant start.is_pasting()
       or pasted_text(taken + decoder.ready.items())
@@ -304,6 +314,7 @@ pub fn paste_outlasts_any_calls(start: Decoder, calls: [(AnyCall, Int)]) -> Proo
           + decoder.splitter.reported
 
     spec before = decoder.ready.items()
+    spec has_discarded = has_discarded or call is :discard_type_ahead
     bytes = call.bytes()
     events = decoder.make(call, now_ms)
     proof pastes_in_two(earlier, input, bytes)
@@ -321,7 +332,10 @@ pub fn paste_outlasts_any_calls(start: Decoder, calls: [(AnyCall, Int)]) -> Proo
   proof_only(
     decoder.is_pasting() == is_open
       and decoder.reader.input == outside_pastes(earlier + input)
-      and (not stays_in_paste(earlier, input) or adds_only_pastes(events, start.ready.items()))
+      and (not stays_in_paste(earlier, input) or only_pastes_are_new(events, start.ready.items()))
+      and (not stays_in_paste(earlier, input)
+        or has_discarded
+        or adds_only_pastes(events, start.ready.items()))
       and (start.is_pasting()
         or is_open
         or pasted_text(events) == pasted_text(start.ready.items()) + ended)
@@ -338,7 +352,10 @@ fn Decoder.make(edit self, call: AnyCall, now_ms: Int) -> List<DetailedEvent> {
   spec before = old @ready.items()
   spec ended = ended_pastes(input, call.bytes())
   claim @splitter.input == input + call.bytes()
-  claim if stays_in_paste(input, call.bytes()) { adds_only_pastes(result + @ready.items(), before) }
+  claim if stays_in_paste(input, call.bytes()) {
+    only_pastes_are_new(result + @ready.items(), before)
+      and (call is :discard_type_ahead or adds_only_pastes(result + @ready.items(), before))
+  }
 
   // Its paste events carry on from what had been reported.
   spec reported = old @splitter.reported
@@ -360,6 +377,7 @@ fn Decoder.make(edit self, call: AnyCall, now_ms: Int) -> List<DetailedEvent> {
     :finish => @finish()
     :expect_cursor_position => @expect_cursor_position()
     :set_enhanced(is_on) => @set_enhanced(is_on)
+    :discard_type_ahead => @discard_type_ahead()
   }
 
   []

@@ -34,6 +34,12 @@ pub spec fn pastes_and_replies(events: [DetailedEvent]) -> [DetailedEvent] {
   events.filter(detailed => detailed.event is :paste(_) | :reply(_))
 }
 
+pub spec fn has_no_typing(events: [DetailedEvent]) -> Bool {
+  every detailed in events {
+    detailed.event is not :key(_) | :key_release(_) | :mouse(_) | :unknown(_)
+  }
+}
+
 // The texts of the pastes among some events, in order.
 pub spec fn pastes_among(events: [DetailedEvent]) -> [[u8]] {
   last = events.last() else return []
@@ -52,6 +58,11 @@ pub spec fn joined(texts: [[u8]]) -> [u8] {
 pub spec fn adds_only_pastes(events: [DetailedEvent], before: [DetailedEvent]) -> Bool {
   before.is_prefix_of(events)
     and every at in before.size..events.size { events[at].event is :paste(_) }
+}
+
+// True if each of `events` is a paste, or is one of `before`.
+pub spec fn only_pastes_are_new(events: [DetailedEvent], before: [DetailedEvent]) -> Bool {
+  every detailed in events { detailed.event is :paste(_) or before.has(detailed) }
 }
 
 pub proof fn joined_in_two(first: [[u8]], second: [[u8]]) {

@@ -77,6 +77,12 @@ pub spec fn step_for(
   claim result.size == item.size or result.size == row.size > 0 or is_escape and result.size == 1
   claim result.size >= item.size or shape is :broken or is_escape
   claim result.detailed.event is not :paste(_)
+  claim if result.detailed.event is :reply(_) {
+    shape is not :escaped
+  } else {
+    result.context == context
+  }
+
   claim if result.detailed.event is :unknown(bytes) { bytes == in_memory(item) }
 
   // **No command twice.** Only a row that has all of a release can make it a key.

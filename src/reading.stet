@@ -1,6 +1,6 @@
 // Says for the claims what comes of the bytes that aren't pasted. reader.stet is proved to agree.
 
-import ./events { DetailedEvent, escape_key }
+import ./events { DetailedEvent, escape_key, pastes_and_replies }
 import ./grammar {
   begun_is_unfinished, closed_item_stays, ends_in_half_terminator, ends_in_string_text, first_item,
   has_unfinished_item, is_begun, is_sequence, is_string_up_to, item_ends_before,
@@ -306,4 +306,15 @@ pub proof fn byte_ends_discarded_string(keymap: Keymap, reading: Reading, byte: 
   require reading.is_valid(), is_string_up_to(reading.held, reading.held.size), byte != '\\'
   claim reading.holding([0x1b]).holding([byte]).followed(keymap)
     == reading.without_discarded().holding([0x1b]).holding([byte])
+}
+
+pub proof fn cutting_off_keeps_answers(keymap: Keymap, reading: Reading) {
+  decreases reading.held.size
+
+  spec before = pastes_and_replies(reading.events)
+  spec after = pastes_and_replies(reading.cut_off(keymap).events)
+  claim before.is_prefix_of(after)
+  claim after.size > before.size or reading.cut_off(keymap).context == reading.context
+
+  if not reading.held.is_empty() { cutting_off_keeps_answers(keymap, reading.stepped(keymap)) }
 }
