@@ -13,6 +13,7 @@ import ./src/decoding {
   earlier_events_stay, escape_is_held, events_anew, is_plain_character, part_holds_escape,
   settling_later,
 }
+import ./src/discarding { after_cut_sequence, after_discard, may_be_typing, restarts_at }
 import ./src/events {
   DetailedEvent, Event, adds_only_pastes, escape_key, has_no_typing, in_memory, joined,
   joined_in_two, no_paste_is_filtered_out, only_pastes_are_new, pasted_text, pasted_text_in_two,

@@ -284,6 +284,54 @@ pub fn paste_is_only_a_paste(
   )
 }
 
+// **No type-ahead.** Whatever is pushed after a discard, the events are pastes and replies, and
+// then those that a decoder with nothing held gives for the new bytes, or for the last of them. So
+// no key comes of a byte from before it.
+pub fn type_ahead_never_returns(start: Decoder, bytes: [u8], now_ms: Int) -> ProofOnly<Bool> {
+  claim result
+
+  var decoder = copy start
+  decoder.discard_type_ahead()
+  spec keymap = start.keymap()
+  spec due = decoder.decoding_at(now_ms, bytes)
+  proof after_discard(keymap, due, bytes)
+  decoder.push(bytes, now_ms)
+  proof_only(
+    decoder.decoding() == due.after(keymap, bytes)
+      and any at in 0..=bytes.size { restarts_at(keymap, due, bytes, at) }
+  )
+}
+
+// **Nothing lost.** **Next key intact.** A sequence that a discard cuts is treated as if it had all
+// come before it, unless it may be two lots of typing. So a reply stays, and no rest becomes keys.
+pub fn discard_may_cut_sequence(
+  start: Decoder,
+  sequence: [u8],
+  cut: Int,
+  now_ms: Int,
+  later_ms: Int,
+) -> ProofOnly<Bool> {
+  require 0 < cut < sequence.size
+  claim result
+
+  var split = copy start
+  split.push(sequence[..cut], now_ms)
+  spec keymap = start.keymap()
+  spec applies = start.reader.held.is_empty()
+    and start.decoding().is_plain_sequence(keymap, sequence)
+    and not may_be_typing(keymap, start.decoding(), sequence, cut)
+    and not split.is_due(later_ms, sequence[cut..])
+  proof if applies { after_cut_sequence(keymap, start.decoding(), sequence, cut) }
+  split.discard_type_ahead()
+  prove not applies or not split.is_due(later_ms, sequence[cut..])
+  split.push(sequence[cut..], later_ms)
+
+  var whole = copy start
+  whole.push(sequence, now_ms)
+  whole.discard_type_ahead()
+  proof_only(not applies or split.decoding() == whole.decoding())
+}
+
 pub type AnyCall =
   | push(List<u8>)
   | next

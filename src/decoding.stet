@@ -205,7 +205,7 @@ proof fn discarded_is_ignored(keymap: Keymap, state: Decoding, bytes: [u8]) {
 }
 
 // Bytes that are outside a paste may as well be held all at once.
-proof fn after_typing(keymap: Keymap, state: Decoding, bytes: [u8]) {
+pub proof fn after_typing(keymap: Keymap, state: Decoding, bytes: [u8]) {
   require state.is_valid(), state.reading.discarded == 0, not bytes.is_empty()
   require every size in 0..=bytes.size { open_paste(state.input + bytes[..size]) is none }
   decreases bytes.size
