@@ -10,8 +10,9 @@ stet release keystroke.stet --lib c -o dist/c
 cc -O2 -Idist/c hosts/c/showkeys.c dist/c/libkeystroke.a -pthread -ltinfo -o dist/showkeys
 dist/showkeys
 ```
-Type, click and paste at it, and quit with Ctrl+C. [showkeys.c](hosts/c/showkeys.c) has a whole read
-loop, and makes its table from terminfo. Here are the same calls with made-up input:
+Type, click and paste at it, throw away type-ahead with Ctrl+D, and quit with Ctrl+C.
+[showkeys.c](hosts/c/showkeys.c) has a whole read loop, and makes its table from terminfo. Here are
+the same calls with made-up input:
 ```c
 #include <stdio.h>
 #include "keystroke.h"
@@ -50,15 +51,16 @@ int main(void) {
 | `set_enhanced(is_enhanced)` | Switches it by hand, which applies at once to bytes that are held. |
 | `is_pasting()` | Says whether a paste is open. |
 | `finish()` | Says that the input has ended or stalled, which releases what's held. An open paste is reported as far as it has come, and stays open. |
+| `discard_type_ahead()` | Throws away held typing, and every event that you haven't taken but pastes and replies. |
 
 Times are milliseconds on a clock that doesn't go back, such as `CLOCK_MONOTONIC`. Use a decoder on
 one thread at a time. dist/c/keystroke.h describes every type, and [NOTES.md](NOTES.md) has the
 finer rules.
 
 Time that your editor spends redrawing counts toward a wait, and can break up a sequence that lies
-across two reads. So if bytes are held and more came during a redraw, take that time off all your
-later readings, as showkeys.c does. Nothing says when during the redraw they came, so an Escape and
-a key that are typed within one redraw are read as that key with Alt.
+across two reads. So if bytes came during a redraw, take that time off all your later readings, as
+showkeys.c does. Nothing says when during the redraw they came, so an Escape and a key that are
+typed within one redraw are read as that key with Alt.
 
 Only its end marker ends a paste. To abandon one, drop the decoder and make a new one. **If the rest
 of that paste then comes, the new decoder reads it as keys,** and your editor runs them as commands.
@@ -71,6 +73,16 @@ of that paste then comes, the new decoder reads it as keys,** and your editor ru
 | `paste` | The bytes of a bracketed paste (2004), unchanged. They come in one event, or in several if you call `finish` partway |
 | `reply` | Cursor position, device status and attributes, modes, window size, keyboard flags, and OSC and DCS strings |
 | `unknown` | Any other sequence, one that was cut short, or bytes that aren't UTF-8 |
+
+## Throwing away type-ahead
+Call `discard_type_ahead` before you ask a question that earlier typing mustn't answer, such as
+"Overwrite it?" after a slow save. Read and push all that the terminal has sent, make the call, and
+then show the question. The call can't reach bytes that you haven't pushed.
+
+Keys, releases, mouse actions and unknown events go, and so does held typing, even a lone ESC. Pastes
+and replies stay, in their order, and an open paste stays open. If a sequence has only partly come,
+its rest may still follow within the usual wait, though `wait_ms` shows none. It's then reported if
+it's a reply, and otherwise goes whole.
 
 ## kitty's keyboard protocol
 Send `ESC [ > 31 u` and `ESC [ ? u` at your start, and `ESC [ < u` at your end, as showkeys.c does.
@@ -103,6 +115,10 @@ Alt, and `ESC [ 1 ; n R` is always a cursor position.
   each two events.
 - **Typing keeps a control string open.** If a letter follows Alt+X, or Alt with `] P _ ^`, within
   `escape_ms`, all that's typed until a pause of `sequence_ms` is one unknown event.
+- **A discard can't always tell the rest of a sequence from new typing.** After `ESC [ 1 ;` and a
+  discard, a letter that comes within `sequence_ms` of those bytes ends that sequence, and goes with
+  it. Outside enhanced mode, a key that's cut within its first two bytes leaves its rest as keys, so
+  ESC, a discard and `[A` are `[` and A.
 - **A paste or a sequence has no largest size,** so one that never ends uses up memory. A sequence
   of numbers can briefly take 17 times its size, and a decoder keeps its largest buffers until it's
   dropped.
@@ -112,8 +128,8 @@ The numbers are those of the rules in NOTES.md. Each holds with any table and an
 The laws call `next_detailed`, and `next` is proved to take the same event.
 
 1. Bytes between paste markers never become keys, whatever the timing, the splitting or the calls,
-   including `finish` in a paste or in either marker. A read with a paste in it gives the events of
-   the bytes before it, the paste, and the events of the bytes after it.
+   including `finish` or a discard in a paste or in either marker. A read with a paste in it gives
+   the events of the bytes before it, the paste, and the events of the bytes after it.
 2. Once a paste has ended, its events, joined in order, are exactly its bytes. `finish` gives one if
    there's new text that can't be part of the end marker, and that marker gives exactly one.
 3. An ESC at the end of a read, outside a paste, isn't delivered while its wait runs and nothing
@@ -132,16 +148,27 @@ The laws call `next_detailed`, and `next` is proved to take the same event.
    what has come is a whole row.
 5. `next` has an event exactly when `wait_ms` is 0. A wait is the one of your two that NOTES.md
    gives, an event is ready at its end and no sooner, and it's -1 only if nothing is ready or held,
-   apart from an open paste.
+   apart from an open paste and bytes that were discarded.
 6. As long as no wait expires, how the bytes are split among pushes, and when you call `next`,
    doesn't change the events. Outside enhanced mode, for any byte but a backslash, an ESC's wait is
    always `escape_ms`.
-7. No input makes `push`, `next`, `next_detailed`, `wait_ms` or `finish` panic or loop forever,
-   while memory lasts.
+7. No input makes `push`, `next`, `next_detailed`, `wait_ms`, `finish` or `discard_type_ahead` panic
+   or loop forever, while memory lasts.
 8. A sequence whose action is written `3` is exactly one event and never a key, with the same
    conditions as in 4. That it's the right release, and not unknown, is only tested.
 9. A sequence gives the same events whole as it does with a stall before any or all of its later
    bytes, if enhanced mode is on during each stall and each is shorter than your longer wait.
+
+Rules 11 and 12 are about `discard_type_ahead`:
+- After it, only pastes and replies are ready, and once they're taken the wait is -1. Whatever is
+  pushed next, any other events are those that a decoder with nothing held gives for the new bytes,
+  or for the last of them.
+- The pastes and replies that were ready stay, unchanged and in order, and so does an open paste.
+  The mode and the answers that are due stay too, unless a reply that was held becomes ready. If
+  nothing else is ready and nothing is held, the call changes nothing.
+- A sequence that it cuts, and whose rest comes in time, is treated as if it had all come before the
+  call. This has the conditions of 4, and leaves out a key whose first part is a key too, outside
+  enhanced mode. It's proved if nothing was held before the sequence, and not for a character.
 
 Every row and column in a mouse event or a cursor position is at least 1. The function that reads
 SGR reports gives no action but a release for one that ends in `m`. No event but a cursor position
@@ -168,6 +195,10 @@ and printable ASCII are proved to be the right keys. It's also only tested that 
 cut short is reported as unknown, which sequences answer a query for the cursor, and which row and
 flaw `new` names when it refuses a table. The same goes for a key's details, and for rule 10, which
 says that kitty's protocol changes no other event outside enhanced mode.
+
+After a discard, it's only tested that a cut character goes whole, and that new typing which doesn't
+finish a cut sequence is kept. Rule 13 has no claim of its own, but every claim from before that call
+was added still holds for an editor that never makes it.
 
 The tests use examples, xterm's terminfo entry, and generated streams, tables and timings.
 test/hosts.sh runs the example above as it's shown, and the C callers, with a leak checker, on a
