@@ -171,11 +171,9 @@ pub proof fn escape_is_held(keymap: Keymap, state: Decoding, bytes: [u8]) {
 
   if before.discarded > 0 and is_string_up_to(before.held, before.held.size) {
     prove after == before.holding([0x1b])
-    prove after.without_last(1) == before.without_discarded()
   } else {
     kept = before.without_discarded()
     prove after == kept.holding([0x1b]).settled(keymap)
-    prove ends_in_string_text(kept.held) == ends_in_string_text(before.held)
     begun_stays_held(keymap, kept, [0x1b])
     escape_after_text(keymap, kept)
   }

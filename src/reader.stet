@@ -145,8 +145,6 @@ pub fn Reader.read_all(edit self, edit events: Deque<DetailedEvent>) {
 
   var at = @discarded
   while at < @held.size {
-    invariant identical(@keymap(), old @keymap())
-    invariant 0 <= at <= @held.size
     invariant Reading { ..@reading(events.items()), held: @held[at..], discarded: 0 }.flushed(
       @keymap()
     ) == flushed
@@ -170,10 +168,7 @@ pub fn Reader.cut_off(edit self, edit events: Deque<DetailedEvent>) {
 
   var at = 0
   while at < @held.size {
-    invariant identical(@keymap(), old @keymap())
-    invariant 0 <= at <= @held.size
     invariant Reading { ..@reading(events.items()), held: @held[at..] }.cut_off(@keymap()) == cut
-    invariant at == 0 or @discarded == 0
 
     rest = @held[at..]
     frame = framing.frame(rest, if at == 0 { @scanned } else { 0 })
@@ -212,10 +207,7 @@ fn follow_discarded(
   hint.no_inline()  // This is rare, and would slow down the loop over a read's bytes.
   while discarded > 0 {
     decreases held.size
-    invariant identical(interpreter.keymap, keymap)
-    invariant discarded <= held.size and can_skip(held, scanned)
     invariant reading_of(interpreter, held, discarded, events.items()).followed(keymap) == followed
-    invariant pastes_among(events.items()) == pastes_among(old events.items())
 
     frame = framing.frame(held, scanned)
     if frame.is_open {

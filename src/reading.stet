@@ -273,8 +273,6 @@ pub proof fn following_ignores_events(keymap: Keymap, reading: Reading, events: 
     == reading.followed(keymap).with_earlier(events)
 
   if 0 < reading.discarded <= reading.held.size {
-    prove reading.with_earlier(events).past_discarded_item(keymap)
-      == reading.past_discarded_item(keymap).with_earlier(events)
     following_ignores_events(keymap, reading.past_discarded_item(keymap), events)
   }
 }
@@ -296,7 +294,6 @@ pub proof fn escape_ends_discarded(keymap: Keymap, reading: Reading) {
     escape_closes_item(reading.held[size..])
     next = reading.holding([0x1b]).past_discarded_item(keymap)
     prove next.held == reading.held[size..] + [0x1b]
-    prove next.past_discarded_item(keymap) == reading.without_discarded().holding([0x1b])
     prove next.followed(keymap) == reading.without_discarded().holding([0x1b])
   }
 }
