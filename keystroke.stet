@@ -477,7 +477,8 @@ proof fn escape_is_released(decoder: Decoder) {
   escape_comes_last(decoder.keymap(), before)
 }
 
-fn Decoder.add(edit self, byte: u8) {
+// This runs for each byte, and a call would slow a paste down.
+inline fn Decoder.add(edit self, byte: u8) {
   claim @has_settings_of(old self)
   claim @decoding() == (old self).decoding().adding(@keymap(), byte)
   claim @splitter.input == old @splitter.input + [byte]

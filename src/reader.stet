@@ -1,7 +1,6 @@
 // Turns bytes into events, holding back those that may be the start of something longer. It has no
 // clock, so its owner says when to stop waiting.
 
-import hint
 import ./events { DetailedEvent, escape_key, pastes_among }
 import ./framing { escape }
 import ./grammar { can_skip, first_item }
@@ -204,7 +203,6 @@ fn follow_discarded(
   claim identical(interpreter.keymap, keymap) and can_skip(held, scanned)
   claim pastes_among(events.items()) == pastes_among(old events.items())
 
-  hint.no_inline()  // This is rare, and would slow down the loop over a read's bytes.
   while discarded > 0 {
     decreases held.size
     invariant reading_of(interpreter, held, discarded, events.items()).followed(keymap) == followed
