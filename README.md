@@ -124,51 +124,54 @@ Alt, and `ESC [ 1 ; n R` is always a cursor position.
   dropped.
 
 ## What's proved
-The numbers are those of the rules in NOTES.md. Each holds with any table and any waits.
-The laws call `next_detailed`, and `next` is proved to take the same event.
+The numbers are those of the rules in NOTES.md. Each holds with any table and any waits, and with
+`next` or `next_detailed`. Rules 3, 4, 6, 8 and 9 assume that you only push and take events
+meanwhile. For instance, `finish` delivers a waiting ESC early, and a discard throws it away.
 
-1. Bytes between paste markers never become keys, whatever the timing, the splitting or the calls,
-   including `finish` or a discard in a paste or in either marker. A read with a paste in it gives
-   the events of the bytes before it, the paste, and the events of the bytes after it.
+1. Bytes between a start marker and the first end marker after it never become keys, whatever the
+   timing, the splitting or the calls, including `finish` or a discard in a paste or in either
+   marker. A read with a paste in it gives the events of the bytes before it, the paste, and the
+   events of the bytes after it.
 2. Once a paste has ended, its events, joined in order, are exactly its bytes. `finish` gives one if
    there's new text that can't be part of the end marker, and that marker gives exactly one.
-3. An ESC at the end of a read, outside a paste, isn't delivered while its wait runs and nothing
-   follows it. That's `escape_ms`, or the longer of your two waits in enhanced mode or after the
-   text of a control string. It's then delivered once, after the events of all that came before it,
-   even an unfinished sequence. Outside enhanced mode, it's Escape too, and not Alt, if any byte but
-   a backslash comes after `escape_ms`.
-4. A well-formed sequence is exactly one event, whatever came before it, and if that event is
-   `unknown`, it has all of the sequence's bytes. What follows is read as a new decoder would read
-   it, given the same mode and queries for the cursor, so a printable ASCII character that starts no
-   row is that key. This covers CSI, SS3, control strings and the three irregular forms, if no wait
-   expires partway. It leaves out a paste's start marker, and a sequence that's wholly inside a row
-   of your table, even a longer row. A CSI that only starts like an irregular form, as `ESC [ 1 $ z`
-   does, ends where that form does. Past a sequence's first two bytes, a stall that's shorter than
-   `sequence_ms` changes nothing, even inside a string's terminator, unless that string is empty or
-   what has come is a whole row.
-5. `next` has an event exactly when `wait_ms` is 0. A wait is the one of your two that NOTES.md
-   gives, an event is ready at its end and no sooner, and it's -1 only if nothing is ready or held,
-   apart from an open paste and bytes that were discarded.
-6. As long as no wait expires, how the bytes are split among pushes, and when you call `next`,
-   doesn't change the events. Outside enhanced mode, for any byte but a backslash, an ESC's wait is
-   always `escape_ms`.
+3. Outside a paste, an ESC that nothing follows is delivered as Escape once, when its wait expires,
+   and after the events of all that came before it, even an unfinished sequence. Its wait is
+   `escape_ms`, or the longer of your two waits in enhanced mode or after the text of a control
+   string. Outside enhanced mode, once `escape_ms` has passed, no byte but a backslash can join it.
+4. Outside a paste, a well-formed sequence is exactly one event, whatever came before it, if no wait
+   expires partway. If that event is `unknown`, it has all of the sequence's bytes.
+   - The next key is intact. What follows is read as a new decoder would read it, in the same mode
+     and with the same cursor answers due.
+   - This covers CSI, SS3, control strings, X10 mouse reports, and the Linux console's and rxvt's
+     irregular keys. It leaves out a paste's start marker, a sequence that's all or part of a row of
+     your table, and a CSI that only starts like an irregular key, as `ESC [ 1 $ z` does.
+   - Past a sequence's first two bytes, a stall that's shorter than `sequence_ms` changes nothing,
+     unless what has come is a whole row, or the stall is inside an empty string's terminator.
+5. `next` has an event exactly when `wait_ms` is 0. A wait lasts `escape_ms` or `sequence_ms`, as
+   NOTES.md says, and an event is ready at its end and no sooner. `wait_ms` is -1 only if nothing is
+   ready or held, apart from an open paste and bytes that were discarded.
+6. As long as no wait expires, the events don't depend on how the bytes are split among pushes, or
+   on when you call `next`. Outside enhanced mode, a pause of `escape_ms` after an ESC counts as an
+   expired wait for any byte but a backslash, even if `wait_ms` gave longer.
 7. No input makes `push`, `next`, `next_detailed`, `wait_ms`, `finish` or `discard_type_ahead` panic
    or loop forever, while memory lasts.
-8. A sequence whose action is written `3` is exactly one event and never a key, with the same
-   conditions as in 4. That it's the right release, and not unknown, is only tested.
-9. A sequence gives the same events whole as it does with a stall before any or all of its later
-   bytes, if enhanced mode is on during each stall and each is shorter than your longer wait.
+8. A key release, with its action written `3` as kitty writes it, is exactly one event and never a
+   key, with the same conditions as in 4. That it's the right release, and not unknown, is only
+   tested.
+9. In enhanced mode, stalls never change a sequence's event, wherever they fall, if each is shorter
+   than your longer wait.
 
 Rules 11 and 12 are about `discard_type_ahead`:
-- After it, only pastes and replies are ready, and once they're taken the wait is -1. Whatever is
-  pushed next, any other events are those that a decoder with nothing held gives for the new bytes,
-  or for the last of them.
+- After it, only pastes and replies are ready, and once they're taken the wait is -1. Any later key,
+  release, mouse action or unknown event is made only of bytes that you pushed after the call. Those
+  may still be the rest of a key that it cut.
 - The pastes and replies that were ready stay, unchanged and in order, and so does an open paste.
   The mode and the answers that are due stay too, unless a reply that was held becomes ready. If
   nothing else is ready and nothing is held, the call changes nothing.
 - A sequence that it cuts, and whose rest comes in time, is treated as if it had all come before the
-  call. This has the conditions of 4, and leaves out a key whose first part is a key too, outside
-  enhanced mode. It's proved if nothing was held before the sequence, and not for a character.
+  call. This is proved for the sequences that 4 covers, if nothing was held before the sequence.
+  Outside enhanced mode, it leaves out a key that's cut within its first two bytes, or just where a
+  row of your table ends.
 
 Every row and column in a mouse event or a cursor position is at least 1. The function that reads
 SGR reports gives no action but a release for one that ends in `m`. No event but a cursor position
@@ -197,8 +200,11 @@ flaw `new` names when it refuses a table. The same goes for a key's details, and
 says that kitty's protocol changes no other event outside enhanced mode.
 
 After a discard, it's only tested that a cut character goes whole, and that new typing which doesn't
-finish a cut sequence is kept. Rule 13 has no claim of its own, but every claim from before that call
-was added still holds for an editor that never makes it.
+finish a cut sequence is kept. Such typing isn't always read as it would have been: with `jj` in
+your table, two slow presses of j can match that row. [REVIEWS.md](REVIEWS.md) has that bug.
+
+Rule 13 says that an editor which never discards sees no change. It has no claim of its own, but
+every claim from before that call was added still holds for such an editor.
 
 The tests use examples, xterm's terminfo entry, and generated streams, tables and timings.
 test/hosts.sh runs the example above as it's shown, and the C callers, with a leak checker, on a
