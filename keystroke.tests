@@ -308,6 +308,20 @@ test "a position in the first row is F3, unless an answer is due" {
     == [key(:function(3)), cursor_at(1, 5), cursor_at(9, 9), cursor_at(1, 5), ctrl(:function(3))]
 }
 
+test "an answer that's due needs no semicolon" {
+  var decoder = new_decoder()
+  decoder.expect_cursor_position()
+  decoder.expect_cursor_position()
+  decoder.push("{esc}[R{esc}[5R{esc}[1;5R{esc}[R{esc}[5R", 0)
+  expect decoder.drain(0) == [
+    cursor_at(1, 1),
+    cursor_at(5, 1),
+    ctrl(:function(3)),
+    key(:function(3)),
+    unknown("{esc}[5R"),
+  ]
+}
+
 test "another reply doesn't use up an answer that's due" {
   var decoder = new_decoder()
   decoder.expect_cursor_position()
