@@ -322,6 +322,29 @@ test "a key in kitty's protocol has the details that were sent, in either mode" 
   expect decoder.next_detailed(0) == detailed and decoder.wait_ms(0) == -1
 }
 
+test "however a cursor answer is spelled, it's that position and uses up one answer" (
+  sent_row: u16?,
+  sent_column: u16?,
+  is_enhanced: Bool,
+  is_row: Bool,
+) {
+  (row_text, row) = spell(sent_row.map(number => Int(number)))
+  (column_text, column) = spell(sent_column.map(number => Int(number)))
+
+  // ECMA-48 lets a last number that's left out take its semicolon with it.
+  semicolon = if sent_column is none { each(";", "") } else { ";" }
+  answer = concat(["{esc}[{row_text}{semicolon}{column_text}R"])
+  var decoder = new_decoder(if is_row { [answer] } else { [] }), events = List<Event>()
+  ctrl_f3 = play("{esc}[1;5R", [], decoder)
+  decoder.set_enhanced(is_enhanced)
+  decoder.expect_cursor_position()
+  decoder.push(answer, 0)
+  drain(edit decoder, 0, edit events)
+  expect events == [:reply(:cursor_position(Position { row, column }))]
+  decoder.set_enhanced(false)
+  expect play("{esc}[1;5R", [], decoder) == ctrl_f3
+}
+
 test "in enhanced mode, all that a terminal sends may stall anywhere" (
   script: List<Sent>,
   reads: List<Read>,
