@@ -72,6 +72,8 @@ Enhanced mode overrides some of these, as its section says.
 - `ESC [ 1 ; n R` is a cursor position while an answer is due, even if it's a row too. Otherwise
   it's F3 with modifiers, if n is at most 16. `finish` forgets the answers that were due, even in
   a paste.
+- While an answer is due, `ESC [ R` and `ESC [ n R` are cursor positions in column 1, even if
+  they're rows too, and each uses up one answer. With none due they're no positions, in either mode.
 - With no row for them, 0x08 is Ctrl+H, 0x0A is Ctrl+J, 0x00 is Ctrl+Space and 0x7F is Backspace.
   A capital letter is just that character, with no Shift.
 - These come out as unknown: a key with Hyper or kitty's Meta, focus reports, an X10 position past

@@ -303,7 +303,7 @@ test "a position in the first row is F3, unless an answer is due" {
 
   decoder.expect_cursor_position()
   decoder.expect_cursor_position()
-  decoder.push("{esc}[R{esc}[?1;5R{esc}[9;9R{esc}[1;5R{esc}[1;5R", 0)
+  decoder.push("{esc}OR{esc}[?1;5R{esc}[9;9R{esc}[1;5R{esc}[1;5R", 0)
   expect decoder.drain(0)
     == [key(:function(3)), cursor_at(1, 5), cursor_at(9, 9), cursor_at(1, 5), ctrl(:function(3))]
 }
@@ -320,6 +320,13 @@ test "an answer that's due needs no semicolon" {
     key(:function(3)),
     unknown("{esc}[5R"),
   ]
+}
+
+test "with none due, a sequence with no semicolon is no position, in either mode" {
+  var decoder = new_decoder()
+  decoder.set_enhanced(each(false, true))
+  decoder.push("{esc}[R{esc}[1R{esc}[5R", 0)
+  expect decoder.drain(0) == [key(:function(3)), key(:function(3)), unknown("{esc}[5R")]
 }
 
 test "another reply doesn't use up an answer that's due" {

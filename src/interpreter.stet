@@ -7,7 +7,7 @@ import ./keymap { Keymap }
 import ./keys { Key }
 import ./kitty
 import ./mouse
-import ./replies { Reply }
+import ./replies { Position, Reply }
 import ./rows { key_of, longest_row }
 import ./sequence
 
@@ -90,7 +90,7 @@ pub spec fn step_for(
     result.detailed.event is not :key(_)
   }
 
-  if context.queries > 0 and cursor_reply(in_memory(item), shape) is some(reply) {
+  if context.queries > 0 and cursor_answer(in_memory(item), shape) is some(reply) {
     return Step {
       detailed: plain(:reply(reply)),
       size: item.size,
@@ -98,10 +98,8 @@ pub spec fn step_for(
     }
   }
 
-  if context.is_enhanced
-      and cursor_reply(in_memory(item), shape) is some(:cursor_position(position))
-      and position.row == 1 {
-    return Step { detailed: plain(:reply(:cursor_position(position))), size: item.size, context }
+  if context.is_enhanced and answer_like_f3(in_memory(item), shape) is some(reply) {
+    return Step { detailed: plain(:reply(reply)), size: item.size, context }
   }
 
   if (row.size >= item.size or shape is :broken)
@@ -142,16 +140,14 @@ pub fn Interpreter.first_event(edit self, bytes: [u8], frame: Frame) -> (Detaile
 
   item = bytes[..frame.size]
   prove in_memory(item) == item
-  if @cursor_queries > 0 and cursor_reply(item, frame.shape) is some(reply) {
+  if @cursor_queries > 0 and cursor_answer(item, frame.shape) is some(reply) {
     @cursor_queries -= 1
     return (plain(:reply(reply)), frame.size)
   }
 
   // kitty's F3 is ESC [ 13 ~, so a position in the first row can't be that key.
-  if @is_enhanced
-      and cursor_reply(item, frame.shape) is some(:cursor_position(position))
-      and position.row == 1 {
-    return (plain(:reply(:cursor_position(position))), frame.size)
+  if @is_enhanced and answer_like_f3(item, frame.shape) is some(reply) {
+    return (plain(:reply(reply)), frame.size)
   }
 
   // A row may not cut a whole sequence in two, since the rest would be read as keys. But what never
@@ -178,15 +174,22 @@ pub fn Interpreter.may_be_typed(self, start: [u8]) -> Bool {
     or @keymap.look_up(start).longest is some((_, size)) and size == start.size
 }
 
-// Reads the answer to ESC [ 6 n. In the first row, it has the same bytes as F3 with modifiers.
-fn cursor_reply(item: [u8], shape: Shape) -> Reply? {
+// Reads an item as the answer to ESC [ 6 n. A number that's 0 or left out is 1.
+fn cursor_answer(item: [u8], shape: Shape) -> Reply? {
   if shape is not :control_sequence or item.last() != 'R' { return none }
   parts = try sequence.parse(item)
-  if parts.marker.is_empty() and parts.ending == "R" {
-    replies.from_control_sequence(parts)
-  } else {
-    none
+  if not parts.marker.is_empty() or parts.ending != "R" { return none }
+  match parts.numbers[..] {
+    [] => :cursor_position(Position { row: 1, column: 1 })
+    [row] => :cursor_position(Position { row: max(row, 1), column: 1 })
+    else => replies.from_control_sequence(parts)
   }
+}
+
+// Reads ESC [ 1 ; n R, which is both a position in the first row and F3 with modifiers.
+fn answer_like_f3(item: [u8], shape: Shape) -> Reply? {
+  reply = try cursor_answer(item, shape)
+  if reply is :cursor_position(Position { row: 1, .. }) and item.has(';') { reply } else { none }
 }
 
 // kitty's protocol comes last, so it only gives a meaning to what would be unknown.
