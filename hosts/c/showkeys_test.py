@@ -80,6 +80,11 @@ class OnATerminal(unittest.TestCase):
         self.check(b"\033[1089::99;5u", "key ctrl+U+0441, base c")
         self.assertEqual(self.program.wait(PATIENCE_SECONDS), 0)
 
+    def test_on_dvorak_and_colemak_shortcuts_go_by_the_key_itself(self):
+        self.check(b"\033[106::99;5u\033[115::100;5ux", "key ctrl+j, base c", "key ctrl+s, base d", "key x")
+        self.check(b"\033[99::105;5u", "key ctrl+c, base i")
+        self.assertEqual(self.program.wait(PATIENCE_SECONDS), 0)
+
     def test_ctrl_d_throws_away_the_rest_of_its_read(self):
         self.assertIn(b"Ctrl+D throws away type-ahead", self.opening)
         self.check(b"a\x04b\x03", "key a", "key ctrl+d")
