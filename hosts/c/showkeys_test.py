@@ -108,6 +108,19 @@ class OnAPipe(unittest.TestCase):
             ['key shift+a, repeat, shifted A, base q, text "A"', r'key U+00E9, text "\xc3\xa9b"'],
         )
 
+    def test_a_base_key_names_a_shortcut_only_for_a_character_outside_ascii(self):
+        def effect(codes):
+            return piped(f"\033[{codes};5ux".encode())[1:]
+
+        effects = {"c": [], "d": [], "p": ["\033[6nkey x"]}
+        ascii_codes = [9, 13, 27, *range(32, 128)]
+        f13, keypad_0, keypad_left = 57376, 57399, 57417
+        for base, shortcut in effects.items():
+            for code in [*ascii_codes, f13, keypad_0, keypad_left]:
+                self.assertEqual(effect(f"{code}::{ord(base)}"), effects.get(chr(code), ["key x"]), (code, base))
+            for character in "\u00a0éсψב日😀":
+                self.assertEqual(effect(f"{ord(character)}::{ord(base)}"), shortcut, (character, base))
+
     def test_the_table_comes_from_terminfo(self):
         self.assertEqual(piped(b"\033[[Aa", "xterm"), [r'unknown "\x1b[[A"', "key a"])
         self.assertEqual(piped(b"\033[[Aa", "linux"), ["key f1", "key a"])
