@@ -93,8 +93,11 @@ those that they stand for. Call `next_detailed` in its place to get these with a
 |-|-|
 | `is_repeat` | True if the key came again because it's held down |
 | `shifted` | The same key with Shift, if the terminal named one |
-| `base` | The key in its place on a US layout, if the terminal named one. Match shortcuts on it too |
+| `base` | The key in its place on a US layout, if the terminal named one |
 | `text` | What the key types, in UTF-8, with a size and no zero byte after it |
+
+Match a shortcut on `base` only when the key itself is a character outside ASCII, as showkeys.c
+does. Ctrl+C then works on a Russian layout, and Dvorak's Ctrl+J, whose `base` is c, stays Ctrl+J.
 
 If the answer to `ESC [ ? u` includes flag 1 or 8, it switches *enhanced mode* on, and otherwise
 off. While it's on, held bytes that include an ESC get the longer of your two waits, ESC never means

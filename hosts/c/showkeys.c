@@ -181,11 +181,14 @@ static bool is_letter(keystroke_KeyCode code, char letter) {
   return code.kind == keystroke_KeyCode_character && code.character == (uint32_t)letter;
 }
 
-// The base key counts too, so that a shortcut works on a layout with no Latin letters.
+// The base key counts only for a character outside ASCII, so that a shortcut works on a layout with
+// no Latin letters. On Dvorak or Colemak, it's some other letter than the one that was meant.
 static bool is_ctrl(const keystroke_DetailedEvent *detailed, char letter) {
   if (detailed->event.kind != keystroke_Event_key || !detailed->event.key.modifiers.ctrl) return false;
+  keystroke_KeyCode code = detailed->event.key.code;
   keystroke_KeyCodeOrNone base = detailed->details.base;
-  return is_letter(detailed->event.key.code, letter) || (base.is_some && is_letter(base.value, letter));
+  bool is_outside_ascii = code.kind == keystroke_KeyCode_character && code.character > 0x7f;
+  return is_letter(is_outside_ascii && base.is_some ? base.value : code, letter);
 }
 
 // Returns false if the user asked to quit.
