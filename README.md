@@ -85,7 +85,17 @@ its rest may still follow within the usual wait, though `wait_ms` shows none. It
 it's a reply, and otherwise goes whole.
 
 ## kitty's keyboard protocol
-Send `ESC [ > 31 u` and `ESC [ ? u` at your start, and `ESC [ < u` at your end, as showkeys.c does.
+At your start, ask for the protocol in one of these two ways, and then send `ESC [ ? u`. At your
+end, send `ESC [ < u`.
+- **If you take events with `next`, send `ESC [ > 1 u`.** Text then comes as it did before.
+- **If you send `ESC [ > 31 u`, as showkeys.c does, you must take the details and insert each key's
+  `text`.** The key alone isn't what was typed. A colon is Shift and a semicolon, Caps Lock changes
+  no letter, and `日本` from an input method is the one key `日`.
+
+Rows of your table match bytes, so they miss the same keys in kitty's other forms. With 31, a j is
+`ESC [ 106 ; ; 106 u`, so the row `jj` never matches. A row for `ESC [ A` misses that key's repeat,
+which is `ESC [ 1 ; 1 : 2 A`.
+
 kitty's keys are always read. `next` gives a repeat as an ordinary key, and the keypad's keys as
 those that they stand for. Call `next_detailed` in its place to get these with a key or a release:
 

@@ -683,6 +683,22 @@ fn decoder_with_escape_as(bytes: [u8]) -> Decoder {
   Decoder.new([Binding { bytes, key: Key { code: :escape } }], usual_waits)
 }
 
+test "with kitty's flag 1 alone, text and rows need no details" {
+  var decoder = decoder_with_escape_as("jj")
+  decoder.push("{esc}[?1u:A日本jj", 0)
+  expect decoder.drain(0)
+    == [flags_reply(1), letter(':'), letter('A'), letter('日'), letter('本'), key(:escape)]
+}
+
+test "with all five flags, the text is only in the details, and a row of letters misses" {
+  input = "{esc}[59:58;2;58u{esc}[97;65;65u{esc}[0;;26085:26412u"
+  expect detailed_events_of(input).map(detailed => detailed.details.text).join("") == ":A日本"
+
+  var decoder = decoder_with_escape_as("jj")
+  decoder.push("{esc}[106;;106u{esc}[106;;106u", 0)
+  expect decoder.drain(0) == [letter('j'), letter('j')]
+}
+
 test "held typing is thrown away, and doesn't join what's typed next" {
   var decoder = decoder_with_escape_as("jj")
   decoder.push("j", 0)
