@@ -835,6 +835,42 @@ test "what was a key already doesn't join later typing to make another" {
   expect decoder_with_escape_as("{esc}[1").around_discard("{esc}{rest}", typed) == events_of(typed)
 }
 
+test "a key that begins with an ESC goes whole, wherever a discard cuts it" {
+  input = concat([esc, each("Oy", "[3~", "y", "€")])
+  cut = each(1..input.size)
+  var decoder = new_decoder()
+  decoder.push(input[..cut], 0)
+  decoder.discard_type_ahead()
+  expect decoder.wait_ms(0) == -1
+  decoder.push(input[cut..], 49)
+  decoder.push("n", 50)
+  expect decoder.drain(9999) == [letter('n')]
+}
+
+test "so does such a row, in either mode" {
+  rows = [concat(["{esc}{esc}[A"]), concat(["{esc}?y"])]
+  input = rows[each(0, 1)]
+  cut = each(1..input.size)
+  var decoder =
+    Decoder.new(rows.map(bytes => Binding { bytes, key: Key { code: :home } }), usual_waits)
+  decoder.set_enhanced(each(false, true))
+  decoder.push(input[..cut], 0)
+  decoder.discard_type_ahead()
+  expect decoder.wait_ms(0) == -1
+  decoder.push(input[cut..], 49)
+  decoder.push("n", 50)
+  expect decoder.drain(9999) == [letter('n')]
+}
+
+test "a byte that isn't the rest of such a key, or is too late for it, is kept" {
+  y = [letter('y')]
+  expect new_decoder().around_discard(esc, "y", 50) == y
+  expect new_decoder().around_discard("{esc}O", "y", 50) == y
+  expect enhanced_decoder().around_discard(esc, "y", 1) == y
+  expect decoder_with_escape_as("{esc}?p").around_discard("{esc}?", "y", 1) == y
+  expect decoder_with_escape_as("yy").around_discard("y", "y", 20) == y
+}
+
 test "if what a discard cut is never finished, later bytes are read as usual" {
   (rest, typed) = each(
     ("", "[["),
