@@ -545,6 +545,38 @@ test "wherever a discard falls, just the pastes, the replies and what starts aft
   expect play(input[cut..], in_time(reads), decoder) == events
 }
 
+test "whatever is one key and begins with an ESC leaves nothing after a discard that cuts it" (
+  picks: List<u8>,
+  more: List<u8>,
+  cuts: Cuts,
+  is_enhanced: Bool,
+  gap_ms: u16,
+) {
+  input = concat([esc, noise(picks).first_items(5), noise(more).first_items(4), "y"])
+  for size in 2..=input.size {
+    // The last row is the key itself, and the others may overlap it in any way.
+    for all_cuts in [cuts, cuts + [Cut { start: 0, size: u8(size) }]] {
+      var start = new_decoder(rows_from(input, all_cuts))
+      start.set_enhanced(is_enhanced)
+      if play(input[..size], [], start) is not [:key(_)] or input.contains(paste_start) { continue }
+      later = play(input[size..], [], start)
+      events = play(input[..size], [], start) + later
+      for cut in 1..size {
+        var decoder = copy start
+        decoder.push(input[..cut], 0)
+        stall = [Read { size: 0, gap_ms: gap_ms % (2 * escape_ms) }]
+        if decoder.wait_ms(stall[0].gap_ms) == 0 { continue }
+        if play(input[cut..], stall, decoder) != events { continue }
+        decoder.discard_type_ahead()
+
+        // A row may have a whole reply in it. The discard keeps that, and it may switch the mode.
+        if decoder.next(0) is some(:reply(_)) { continue }
+        expect play(input[cut..], stall, decoder) == later
+      }
+    }
+  }
+}
+
 test "after any input and with any table, a discard leaves what waiting and ignoring would" (
   picks: List<u8>,
   more: List<u8>,
