@@ -1,12 +1,9 @@
 # Notes
 
 ## Open questions
-- **Does `discard_type_ahead` throw away a lone ESC that's still waiting?** Here it does, since it's
-  held typing whose wait is over, and so counts for rule 3 as taken and ignored. The alternative is
-  to deliver it after the call, where it could answer the question, against rule 11.
-- **Outside enhanced mode, what are ESC, that call, and `[A` within `escape_ms`?** Here they're the
-  keys `[` and A, since held typing joins nothing. So an arrow key that's cut just there leaves
-  those keys behind. The alternative is to throw them away as the rest of Up, even if they're typed.
+- **If a discard cuts a row after a whole reply, such as `ESC [ 0 n y`, is it the reply or the key?**
+  Here the reply is ready at the call, since replies stay, and a `y` that comes in time goes as the
+  row's rest, by rule 14. The alternatives are to lose the reply, or to let that `y` be a key.
 
 ## Rules that must always hold
 1. Nothing between paste markers is ever a key, whatever calls I make on that decoder and whenever I
@@ -25,9 +22,12 @@
    they fall, even just after its ESC.
 10. Outside enhanced mode, kitty's protocol changes no wait, and no event but those of its own keys.
 11. No key that was pushed before `discard_type_ahead` is reported after it. For the rules above,
-    the call ends the wait of held typing, and I've taken and ignored what it throws away.
+    the call ends the wait of held typing, even a lone ESC, and I've taken and ignored what it
+    throws away.
 12. That call never drops, changes or reorders a paste or a reply that's ready.
-13. An editor that never makes that call sees no change.
+13. An editor that never makes that call sees no change from it.
+14. No part of a key that begins with an ESC from before that call is reported after it, if the key
+    came within its waits.
 
 ## Other rules
 Enhanced mode overrides some of these, as its section says.
@@ -124,9 +124,12 @@ Enhanced mode overrides some of these, as its section says.
 - A sequence or a character that the call cuts may still be finished within its usual waits. It's
   then reported if it's a reply, and otherwise goes whole, as if it had all come before the call. So
   a letter that's typed in time to end such a sequence goes with it.
-- `wait_ms` shows no wait for the part that came before the call. Later bytes that may be its rest
-  are held. If it's never finished, they're read as usual, and the earlier part gives no event.
-- An ESC from before the call never makes a later character Alt. Outside enhanced mode, what was a
-  key already, such as ESC, `ESC [` or a row, never joins later bytes to make another key.
-- A whole reply that's held as part of a longer row becomes ready at the call, since that row has
-  failed to come. As always, it may then switch the mode or use up an answer that's due.
+- So does a key with Alt or a row that begins with an ESC from before the call, in either mode. No
+  other byte from before it joins later bytes to make a row.
+- Later bytes that may be such a rest are held. If it's never finished, they're read as usual, and
+  the earlier part gives no event. After ESC and the call, `[` is the rest of Alt+[ outside enhanced
+  mode, but `[1` is the keys `[` and 1.
+- `wait_ms` shows no wait for the part that came before the call, or for later bytes that would all
+  go with it if nothing more came.
+- A whole reply that's held as part of a longer row becomes ready at the call. As always, it may
+  then switch the mode or use up an answer that's due.

@@ -80,9 +80,9 @@ Call `discard_type_ahead` before you ask a question that earlier typing mustn't 
 then show the question. The call can't reach bytes that you haven't pushed.
 
 Keys, releases, mouse actions and unknown events go, and so does held typing, even a lone ESC. Pastes
-and replies stay, in their order, and an open paste stays open. If a sequence has only partly come,
-its rest may still follow within the usual wait, though `wait_ms` shows none. It's then reported if
-it's a reply, and otherwise goes whole.
+and replies stay, in their order, and an open paste stays open. If only part has come of a sequence,
+a key with Alt or a row that begins with an ESC, its rest may still follow within the usual waits,
+though `wait_ms` shows none. It's then reported if it's a reply, and otherwise goes whole.
 
 ## kitty's keyboard protocol
 At your start, ask for the protocol in one of these two ways, and then send `ESC [ ? u`. At your
@@ -130,8 +130,7 @@ Alt, and `ESC [ 1 ; n R` is always a cursor position.
   `escape_ms`, all that's typed until a pause of `sequence_ms` is one unknown event.
 - **A discard can't always tell the rest of a sequence from new typing.** After `ESC [ 1 ;` and a
   discard, a letter that comes within `sequence_ms` of those bytes ends that sequence, and goes with
-  it. Outside enhanced mode, a key that's cut within its first two bytes leaves its rest as keys, so
-  ESC, a discard and `[A` are `[` and A.
+  it. Outside enhanced mode, so does a letter within `escape_ms` of a discarded ESC, as Alt's.
 - **A paste or a sequence has no largest size,** so one that never ends uses up memory. A sequence
   of numbers can briefly take 17 times its size, and a decoder keeps its largest buffers until it's
   dropped.

@@ -13,7 +13,7 @@ import ./src/decoding {
   earlier_events_stay, escape_is_held, events_anew, is_plain_character, part_holds_escape,
   settling_later,
 }
-import ./src/discarding { after_cut_sequence, after_discard, may_be_typing, restarts_at }
+import ./src/discarding { after_cut_sequence, after_discard, restarts_at }
 import ./src/events {
   DetailedEvent, Event, adds_only_pastes, escape_key, has_no_typing, in_memory, joined,
   joined_in_two, no_paste_is_filtered_out, only_pastes_are_new, pasted_text, pasted_text_in_two,
@@ -273,7 +273,7 @@ export fn Decoder.wait_ms(self, now_ms: Int) -> i32 {
   claim -1 <= result <= max(@waits.escape_ms, @waits.sequence_ms)
 
   if not @ready.is_empty() { return 0 }
-  if @reader.held.size == @reader.discarded { return -1 }
+  if not @reader.holds_event() { return -1 }
   @time_left(now_ms) else -1
 }
 
@@ -353,7 +353,8 @@ export fn Decoder.finish(edit self) {
 
 // Call this before you ask a question, once you've pushed all that you have read. It throws away
 // the keys, key releases, mouse actions and unknown events that you haven't taken, and typing
-// that's still held. Pastes and replies stay, even if only part of one has come.
+// that's still held. If only part of a key that begins with an ESC has come, its rest will go too.
+// Pastes and replies stay, even if only part of one has come.
 export fn Decoder.discard_type_ahead(edit self) {
   claim never panics
   claim terminates
@@ -391,7 +392,7 @@ pub proof fn wait_is_exact(decoder: Decoder, now_ms: Int, later_ms: Int) {
 }
 
 spec fn Decoder.is_idle(self) -> Bool {
-  @ready.is_empty() and @reader.held.size == @reader.discarded
+  @ready.is_empty() and not @reader.reading([]).holds_event(@keymap())
 }
 
 spec fn Decoder.is_mode_on(self) -> Bool { @reader.interpreter.is_enhanced }
@@ -496,7 +497,7 @@ inline fn Decoder.add(edit self, byte: u8) {
   }
 
   match @splitter.add(byte) {
-    :typed => @reader.hold(byte, edit @ready)
+    :typed => @reader.hold(byte)
     :starts_paste => {
       @reader.take_back(paste.marker_size - 1)
       @reader.read_all(edit @ready)

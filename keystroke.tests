@@ -717,8 +717,11 @@ test "so is a lone ESC, in either mode" {
   decoder.discard_type_ahead()
   var alone = copy decoder
   expect alone.wait_ms(0) == -1 and alone.drain(9999) == []
-  decoder.push("n", 1)
-  expect decoder.drain(1) == [letter('n')] and decoder.wait_ms(1) == -1
+
+  // Any sooner, it would be the rest of Alt+n.
+  later_ms = if decoder.is_enhanced() { 1 } else { 50 }
+  decoder.push("n", later_ms)
+  expect decoder.drain(later_ms) == [letter('n')] and decoder.wait_ms(later_ms) == -1
 }
 
 test "the table outlasts a discard" {
@@ -811,7 +814,7 @@ test "a release, a click, an unknown sequence or a character that it cuts goes w
   expect decoder.around_discard(input[..cut], concat([input[cut..], "n"])) == [letter('n')]
 }
 
-test "so does a key, past its first two bytes or in enhanced mode" {
+test "so does a key, with the longer wait past its first two bytes or in enhanced mode" {
   input = concat([esc, each("[121u", "[1;5A", "OP")])
   cut = each(1..input.size)
   rest = concat([input[cut..], "n"])
@@ -821,18 +824,18 @@ test "so does a key, past its first two bytes or in enhanced mode" {
   }
 }
 
-test "a character after an ESC goes too, if any of it came before the discard" {
+test "a character after an ESC goes too, if it has Alt or any of it came before the discard" {
   input = "{esc}€".into_bytes()
   cut = each(1..input.size)
   var decoder = new_decoder()
   decoder.set_enhanced(each(false, true))
-  events: List<Event> = if cut == 1 { [letter('€')] } else { [] }
+  events: List<Event> = if cut == 1 and decoder.is_enhanced() { [letter('€')] } else { [] }
   expect decoder.around_discard(input[..cut], input[cut..]) == events
 }
 
-test "what was a key already doesn't join later typing to make another" {
+test "what was a key already still takes the rest of a longer one with it" {
   (rest, typed) = each(("", "[A"), ("", "Ok"), ("", "é"), ("[", "A"), ("O", "y"), ("[1", "~"))
-  expect decoder_with_escape_as("{esc}[1").around_discard("{esc}{rest}", typed) == events_of(typed)
+  expect decoder_with_escape_as("{esc}[1").around_discard("{esc}{rest}", typed) == []
 }
 
 test "a key that begins with an ESC goes whole, wherever a discard cuts it" {
@@ -869,6 +872,52 @@ test "a byte that isn't the rest of such a key, or is too late for it, is kept" 
   expect enhanced_decoder().around_discard(esc, "y", 1) == y
   expect decoder_with_escape_as("{esc}?p").around_discard("{esc}?", "y", 1) == y
   expect decoder_with_escape_as("yy").around_discard("y", "y", 20) == y
+}
+
+test "the editor isn't woken for the rest of a key, though more could still join it" {
+  rows = ["{esc}?y", "{esc}?yy", "{esc}[1", "{esc}Pab"]
+  var decoder = Decoder.new(
+    rows.map(row => Binding { bytes: row.bytes, key: Key { code: :home } }),
+    usual_waits,
+  )
+  decoder.push(esc, 0)
+  decoder.discard_type_ahead()
+  decoder.push(each("[", "O", "]", "?", "?y", "[1", "Pab"), 1)
+  expect decoder.wait_ms(1) == -1 and decoder.wait_ms(9999) == -1
+
+  (later, events) = each(
+    (concat([""]), List<Event>()[..]),
+    (concat(["\u{3}"]), [ctrl(:character('c'))][..]),
+    (concat([esc]), [key(:escape)][..]),
+    (concat([paste_start, "y", paste_end]), [pasted("y")][..]),
+  )
+
+  decoder.push(later, 2)
+  decoder.finish()
+  expect decoder.drain(2) == events
+}
+
+test "a key goes whole even if it was held as part of a row that then fails" {
+  (before, after) = each(("", "y"), ("", "Oy"), ("[", "B"))
+  (lead, row) = each((esc, "\u{1b}\u{1b}[A"), ("j", "j\u{1b}[A"))
+  expect decoder_with_escape_as(row).around_discard("{lead}{esc}{before}", "{after}n")
+    == [letter('n')]
+}
+
+test "no other discarded byte starts a row, even behind an ESC" {
+  rows = ["{esc}?p", "?y", "éy"]
+  decoder =
+    enhanced_decoder(rows.map(row => Binding { bytes: row.bytes, key: Key { code: :home } }))
+  expect decoder.around_discard("{esc}?", "y") == [letter('y')]
+  expect decoder.around_discard([0xc3], [0xa9, 'y']) == [letter('y')]
+}
+
+test "a reply in a row that's cut comes once, and the rest of that row still goes" {
+  var decoder = decoder_with_escape_as("{esc}[0nay")
+  decoder.push("{esc}[0n", 0)
+  decoder.discard_type_ahead()
+  expect decoder.drain(0) == [:reply(:device_status(0))]
+  expect decoder.around_discard("a", each("yn", "n")) == [letter('n')]
 }
 
 test "if what a discard cut is never finished, later bytes are read as usual" {

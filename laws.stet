@@ -303,7 +303,7 @@ pub fn type_ahead_never_returns(start: Decoder, bytes: [u8], now_ms: Int) -> Pro
 }
 
 // **Nothing lost.** **Next key intact.** A sequence that a discard cuts is treated as if it had all
-// come before it, unless it may be two lots of typing. So a reply stays, and no rest becomes keys.
+// come before it. So a reply stays, and no rest becomes keys.
 pub fn discard_may_cut_sequence(
   start: Decoder,
   sequence: [u8],
@@ -319,7 +319,6 @@ pub fn discard_may_cut_sequence(
   spec keymap = start.keymap()
   spec applies = start.reader.held.is_empty()
     and start.decoding().is_plain_sequence(keymap, sequence)
-    and not may_be_typing(keymap, start.decoding(), sequence, cut)
     and not split.is_due(later_ms, sequence[cut..])
   proof if applies { after_cut_sequence(keymap, start.decoding(), sequence, cut) }
   split.discard_type_ahead()

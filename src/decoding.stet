@@ -4,7 +4,7 @@
 import ./events { DetailedEvent, in_memory, pastes_and_replies, plain }
 import ./grammar {
   ends_in_half_terminator, ends_in_string_text, is_begun, is_key_release, is_sequence,
-  sequence_is_one_item, escape_closes_item, is_string_up_to, starts_anew,
+  sequence_is_one_item,
 }
 import ./interpreter { Context, character_is_a_key }
 import ./keymap { Keymap }
@@ -14,8 +14,7 @@ import ./paste {
   part_opens_no_paste, sequence_opens_no_paste, stays_in_paste, unreported,
 }
 import ./reading {
-  Reading, begun_is_no_key, begun_stays_held, byte_ends_discarded_string,
-  earlier_events_are_ignored, escape_after_text, escape_ends_discarded, following_ignores_events,
+  Reading, begun_is_no_key, begun_stays_held, earlier_events_are_ignored, escape_after_text,
   pending_of, sequence_is_one_step, settling_early, string_stays_held,
 }
 import ./rows { is_in_table, key_of, longest_row, row_stops_short, starts_row }
@@ -47,7 +46,7 @@ pub spec fn Decoding.adding(self, keymap: Keymap, byte: u8) -> Decoding {
   } else if open_paste(input) is not none {
     @reading.without_last(5).flushed(keymap)
   } else {
-    @reading.holding([byte]).followed(keymap)
+    @reading.holding([byte])
   }
 
   Decoding { input, reported: if open_paste(input) is none { [] } else { @reported }, reading }
@@ -66,12 +65,6 @@ pub spec fn Decoding.settled(self, keymap: Keymap) -> Decoding {
 
 pub spec fn Decoding.flushed(self, keymap: Keymap) -> Decoding {
   Decoding { ..self, reading: @reading.flushed(keymap) }
-}
-
-pub spec fn Decoding.without_discarded(self) -> Decoding {
-  claim if @is_valid() { result.is_valid() }
-
-  Decoding { ..self, reading: @reading.without_discarded() }
 }
 
 pub spec fn Decoding.without_type_ahead(self, keymap: Keymap) -> Decoding {
@@ -114,7 +107,7 @@ pub proof fn settling_later(keymap: Keymap, state: Decoding, byte: u8) {
 
   reading = state.reading
   begun = marker_begun(state.input)
-  if open_paste(state.input) is none and reading.held.size >= begun and reading.discarded == 0 {
+  if open_paste(state.input) is none and reading.held.size >= begun {
     if begun > 0 {
       marker = reading.held[reading.held.size - begun..]
       begun_stays_held(keymap, reading.without_last(begun), marker)
@@ -147,7 +140,6 @@ pub proof fn earlier_events_stay(
     earlier_events_stay(keymap, state, events, bytes[..bytes.size - 1])
     before = state.after(keymap, bytes[..bytes.size - 1])
     earlier_events_are_ignored(keymap, before.reading.without_last(5), events)
-    following_ignores_events(keymap, before.reading.holding([last]), events)
     prove before.with_earlier(events).adding(keymap, last)
       == before.adding(keymap, last).with_earlier(events)
     earlier_events_are_ignored(keymap, before.adding(keymap, last).reading, events)
@@ -164,47 +156,13 @@ pub proof fn escape_is_held(keymap: Keymap, state: Decoding, bytes: [u8]) {
   claim after.without_last(1).flushed(keymap) == before.flushed(keymap)
   claim ends_in_half_terminator(after.held) == ends_in_string_text(before.held)
 
-  if before.discarded > 0 {
-    escape_ends_discarded(keymap, before)
-    escape_closes_item(before.held)
-  }
-
-  if before.discarded > 0 and is_string_up_to(before.held, before.held.size) {
-    prove after == before.holding([0x1b])
-  } else {
-    kept = before.without_discarded()
-    prove after == kept.holding([0x1b]).settled(keymap)
-    begun_stays_held(keymap, kept, [0x1b])
-    escape_after_text(keymap, kept)
-  }
-}
-
-// Once a new sequence has begun, what was discarded makes no difference.
-proof fn discarded_is_ignored(keymap: Keymap, state: Decoding, bytes: [u8]) {
-  require state.is_valid(), starts_anew(bytes), bytes.size >= 2
-  decreases bytes.size
-  claim state.after(keymap, bytes) == state.without_discarded().after(keymap, bytes)
-
-  if bytes.size > 2 {
-    discarded_is_ignored(keymap, state, bytes[..bytes.size - 1])
-  } else if state.reading.discarded > 0 {
-    kept = state.without_discarded()
-    escape_ends_discarded(keymap, state.reading)
-    prove state.after(keymap, bytes[..1]) == state.adding(keymap, 0x1b).settled(keymap)
-    prove kept.after(keymap, bytes[..1]) == kept.adding(keymap, 0x1b).settled(keymap)
-    if is_string_up_to(state.reading.held, state.reading.held.size) {
-      byte_ends_discarded_string(keymap, state.reading, bytes[1])
-      prove state.adding(keymap, 0x1b).adding(keymap, bytes[1])
-        == kept.adding(keymap, 0x1b).adding(keymap, bytes[1])
-      settling_later(keymap, state.adding(keymap, 0x1b), bytes[1])
-      settling_later(keymap, kept.adding(keymap, 0x1b), bytes[1])
-    }
-  }
+  begun_stays_held(keymap, before, [0x1b])
+  escape_after_text(keymap, before)
 }
 
 // Bytes that are outside a paste may as well be held all at once.
 pub proof fn after_typing(keymap: Keymap, state: Decoding, bytes: [u8]) {
-  require state.is_valid(), state.reading.discarded == 0, not bytes.is_empty()
+  require state.is_valid(), not bytes.is_empty()
   require every size in 0..=bytes.size { open_paste(state.input + bytes[..size]) is none }
   decreases bytes.size
   claim state.after(keymap, bytes)
@@ -257,9 +215,8 @@ pub proof fn after_sequence(keymap: Keymap, state: Decoding, bytes: [u8]) {
 
   sequence_opens_no_paste(state.input, bytes)
   sequence_is_one_item(bytes)
-  discarded_is_ignored(keymap, state, bytes)
-  after_typing(keymap, state.without_discarded(), bytes)
-  sequence_is_one_step(keymap, state.reading.without_discarded(), bytes)
+  after_typing(keymap, state, bytes)
+  sequence_is_one_step(keymap, state.reading, bytes)
   if is_key_release(in_memory(bytes)) { row_stops_short(keymap.rows, [], bytes) }
 }
 
@@ -272,13 +229,11 @@ pub proof fn after_part_of_sequence(keymap: Keymap, state: Decoding, bytes: [u8]
     == if bytes[size - 1] == 0x1b { :half_terminator } else { :unfinished }
 
   part_opens_no_paste(state.input, bytes, size)
-  discarded_is_ignored(keymap, state, bytes[..size])
-  kept = state.without_discarded()
-  after_typing(keymap, kept, bytes[..size])
+  after_typing(keymap, state, bytes[..size])
   if bytes[size - 1] == 0x1b {
-    string_stays_held(keymap, kept.reading, bytes[..size - 1])
+    string_stays_held(keymap, state.reading, bytes[..size - 1])
   } else {
-    begun_is_no_key(keymap, kept.reading, bytes[..size])
+    begun_is_no_key(keymap, state.reading, bytes[..size])
   }
 }
 
@@ -289,13 +244,8 @@ pub proof fn part_holds_escape(keymap: Keymap, state: Decoding, bytes: [u8], siz
   claim state.after(keymap, bytes[..size]).reading.held.has(0x1b)
 
   part_opens_no_paste(state.input, bytes, size)
-  if size == 1 {
-    escape_is_held(keymap, state, bytes[..size])
-  } else {
-    discarded_is_ignored(keymap, state, bytes[..size])
-    after_typing(keymap, state.without_discarded(), bytes[..size])
-    begun_stays_held(keymap, state.reading.without_discarded(), bytes[..size])
-  }
+  after_typing(keymap, state, bytes[..size])
+  begun_stays_held(keymap, state.reading, bytes[..size])
 }
 
 // True if `byte` is a printable ASCII character that starts no row.
@@ -353,13 +303,11 @@ pub proof fn after_start_marker(keymap: Keymap, state: Decoding, marker: [u8]) {
   claim state.after(keymap, marker).reading == state.reading.flushed(keymap)
 
   marker_opens_paste(state.input, marker)
-  discarded_is_ignored(keymap, state, marker[..5])
-  kept = state.without_discarded()
-  after_typing(keymap, kept, marker[..5])
+  after_typing(keymap, state, marker[..5])
   prove is_begun(marker[..5])
-  begun_stays_held(keymap, kept.reading, marker[..5])
+  begun_stays_held(keymap, state.reading, marker[..5])
   prove state.after(keymap, marker[..5]).reading
-    == kept.reading.holding(marker[..5]).settled(keymap)
+    == state.reading.holding(marker[..5]).settled(keymap)
   prove state.input + marker[..5] + [marker[5]] == state.input + marker
 }
 

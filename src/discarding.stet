@@ -3,36 +3,13 @@
 import ./decoding { Decoding, after_in_two, after_typing, settling_later }
 import ./events { has_no_typing, pastes_and_replies }
 import ./grammar { is_begun, sequence_is_one_item }
-import ./interpreter { first_step, is_key_already }
 import ./keymap { Keymap }
 import ./paste { part_opens_no_paste, sequence_opens_no_paste }
 import ./reading { Reading, sequence_is_one_step }
 
-proof fn settling_first(keymap: Keymap, reading: Reading) {
-  require reading.is_valid()
-  decreases reading.held.size
-  claim reading.settled(keymap).flushed(keymap) == reading.flushed(keymap)
-
-  if reading.can_step(keymap) { settling_first(keymap, reading.stepped(keymap)) }
-}
-
-// Either a discarded item takes all that's held, or it takes nothing but discarded bytes.
-proof fn following_takes_all_or_none(keymap: Keymap, reading: Reading) {
-  require 0 <= reading.discarded <= reading.held.size, has_no_typing(reading.events)
-  decreases reading.held.size
-
-  spec after = reading.followed(keymap)
-  claim has_no_typing(after.events)
-  claim after.held.is_empty() or after.without_discarded() == reading.without_discarded()
-
-  if reading.discarded > 0 {
-    following_takes_all_or_none(keymap, reading.past_discarded_item(keymap))
-  }
-}
-
-// The decoder after `bytes`, if it then forgets what was discarded.
+// The decoder after `bytes`, if its wait then expires.
 spec fn restart(keymap: Keymap, state: Decoding, bytes: [u8]) -> Decoding {
-  state.after(keymap, bytes).without_discarded()
+  state.after(keymap, bytes).flushed(keymap)
 }
 
 // Nothing is held, and nothing is ready but pastes and replies.
@@ -50,33 +27,6 @@ pub spec fn restarts_at(keymap: Keymap, state: Decoding, bytes: [u8], at: Int) -
       == blank.after(keymap, bytes[at..]).flushed(keymap)
 }
 
-// Until a discarded item is finished, it makes no difference but a delay.
-proof fn discarded_only_delays(keymap: Keymap, state: Decoding, bytes: [u8]) {
-  require state.is_valid(), is_blank(state.without_discarded())
-  require every at in 0..=bytes.size { not is_blank(state.after(keymap, bytes[..at])) }
-  decreases bytes.size
-
-  spec after = state.after(keymap, bytes)
-  spec without = state.without_discarded().after(keymap, bytes)
-  claim if after.reading.discarded == 0 {
-    after == without
-  } else {
-    after.without_discarded().settled(keymap) == without and has_no_typing(after.reading.events)
-  }
-
-  if bytes.last() is some(last) {
-    discarded_only_delays(keymap, state, bytes[..bytes.size - 1])
-    before = state.after(keymap, bytes[..bytes.size - 1])
-    if before.reading.discarded > 0 {
-      following_takes_all_or_none(keymap, before.reading.holding([last]))
-      prove not is_blank(state.after(keymap, bytes[..bytes.size]))
-      prove before.adding(keymap, last).without_discarded()
-        == before.without_discarded().adding(keymap, last)
-      settling_later(keymap, before.without_discarded(), last)
-    }
-  }
-}
-
 pub proof fn after_discard(keymap: Keymap, state: Decoding, bytes: [u8]) {
   require state.is_valid(), has_no_typing(state.reading.events)
   require state.reading.discarded == state.reading.held.size
@@ -86,12 +36,6 @@ pub proof fn after_discard(keymap: Keymap, state: Decoding, bytes: [u8]) {
     if is_blank(state.after(keymap, bytes[..at])) { restarts_at(keymap, state, bytes, at) }
   } by {
     after_in_two(keymap, state, bytes[..at], bytes[at..])
-  }
-
-  if every at in 0..=bytes.size { not is_blank(state.after(keymap, bytes[..at])) } {
-    discarded_only_delays(keymap, state, bytes)
-    settling_first(keymap, state.after(keymap, bytes).reading.without_discarded())
-    prove restarts_at(keymap, state, bytes, 0)
   }
 }
 
@@ -136,18 +80,9 @@ proof fn cut_sequence_stays_held(
   }
 }
 
-// True if `bytes` is a key, and so are its first `cut` bytes, outside enhanced mode.
-pub spec fn may_be_typing(keymap: Keymap, state: Decoding, bytes: [u8], cut: Int) -> Bool {
-  require 0 < cut < bytes.size
-
-  context = state.reading.context
-  first_step(keymap, context, bytes).detailed.event is :key(_)
-    and is_key_already(keymap, context, bytes[..cut])
-}
-
 pub proof fn after_cut_sequence(keymap: Keymap, state: Decoding, bytes: [u8], cut: Int) {
   require state.is_valid(), state.reading.held.is_empty(), state.is_plain_sequence(keymap, bytes)
-  require 0 < cut < bytes.size, not may_be_typing(keymap, state, bytes, cut)
+  require 0 < cut < bytes.size
   claim state.after(keymap, bytes[..cut]).without_type_ahead(keymap).after(keymap, bytes[cut..])
     == state.after(keymap, bytes).without_type_ahead(keymap)
 
@@ -168,7 +103,4 @@ pub proof fn after_cut_sequence(keymap: Keymap, state: Decoding, bytes: [u8], cu
   cut_sequence_stays_held(keymap, state, bytes, cut, most)
   prove bytes[cut..][..most - cut] == bytes[cut..most]
   prove bytes[..most] + [bytes[most]] == bytes
-  whole = state.after(keymap, bytes).without_type_ahead(keymap)
-  prove partway(state, bytes, cut, bytes.size).reading.past_discarded_item(keymap) == whole.reading
-  prove partway(state, bytes, cut, most).adding(keymap, bytes[most]) == whole
 }

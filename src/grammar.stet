@@ -226,22 +226,3 @@ pub proof fn begun_is_unfinished(bytes: [u8], next: [u8]) {
     begun_is_unfinished(bytes[size..], next)
   }
 }
-
-// An ESC closes any open item but a string, and is no part of it.
-pub proof fn escape_closes_item(bytes: [u8]) {
-  require not bytes.is_empty(), first_item(bytes).is_open
-  claim first_item(bytes + [0x1b]).is_open == is_string_up_to(bytes, bytes.size)
-  claim first_item(bytes + [0x1b]).size == first_item(bytes).size
-  claim if ends_in_string_text(bytes) { is_string_up_to(bytes, bytes.size) }
-
-  item_ends_before(bytes, [0x1b])
-}
-
-// All that can follow an open item is an ESC or part of a character.
-pub proof fn rest_is_open(bytes: [u8]) {
-  require not bytes.is_empty(), first_item(bytes).is_open, first_item(bytes).size < bytes.size
-
-  spec rest = bytes[first_item(bytes).size..]
-  claim first_item(rest).is_open and first_item(rest).size == rest.size
-  claim not is_string_up_to(rest, rest.size) and not is_string_up_to(bytes, bytes.size)
-}

@@ -36,11 +36,6 @@ pub spec fn is_enhanced_after(was_enhanced: Bool, event: Event) -> Bool {
   flags.floor_mod(2) == 1 or flags.floor_mod(16) >= 8
 }
 
-pub spec fn is_key_already(keymap: Keymap, context: Context, start: [u8]) -> Bool {
-  not context.is_enhanced
-    and (start is [0x1b] | [0x1b, 0..=0x7f] or key_of(keymap.rows, start) is not none)
-}
-
 // One event, the number of bytes that it takes, and the context after it.
 pub spec data Step { detailed: DetailedEvent, size: Int, context: Context }
 
@@ -117,8 +112,24 @@ pub spec fn step_for(
   Step { detailed, size: item.size, context: Context { ..context, is_enhanced } }
 }
 
-// Returns the event that `bytes` starts with, and its size. A cursor position that was asked for
-// or can't be F3 comes first, then the caller's table, and then the usual meanings.
+// Says for the claims how much of `bytes` goes with its first item, if a discard came after
+// `discarded` of them. That's none if the item is a reply which ended after the discard.
+pub spec fn lost_size(keymap: Keymap, context: Context, bytes: [u8], discarded: Int) -> Int? {
+  require not bytes.is_empty(), discarded > 0
+  claim if result is some(size) { 1 <= size <= bytes.size }
+
+  item = first_item(bytes)
+  if item.shape is :broken or bytes[..item.size] is [0x1b, '[', '['] {
+    row_size = if bytes[0] == 0x1b { longest_row(keymap.rows, bytes) } else { 0 }
+    return max(row_size, min(item.size, discarded))
+  }
+
+  if bytes[0] != 0x1b { return item.size }
+  step = first_step(keymap, context, bytes)
+  if step.detailed.event is :reply(_) and step.size > discarded { none } else { step.size }
+}
+
+// Returns the event that `bytes` starts with, and its size. A reply may change the context.
 pub fn Interpreter.first_event(edit self, bytes: [u8], frame: Frame) -> (DetailedEvent, Int) {
   require 1 <= frame.size <= bytes.size
   claim 1 <= result.1 <= bytes.size
@@ -138,12 +149,50 @@ pub fn Interpreter.first_event(edit self, bytes: [u8], frame: Frame) -> (Detaile
   // Only a keyboard flags reply switches the mode.
   claim @is_enhanced == is_enhanced_after(old @is_enhanced, result.0.event)
 
+  (detailed, size) = @peek(bytes, frame)
+  if detailed.event is :reply(reply) {
+    if @due_answer(bytes[..frame.size], frame.shape) is not none { @cursor_queries -= 1 }
+    if reply is :keyboard_flags(flags) { @is_enhanced = kitty.encodes_escape(flags) }
+  }
+
+  (detailed, size)
+}
+
+// Returns how much of `bytes` to throw away with its first item, if a discard came after
+// `discarded` of them. Returns none if that item is a reply which is still to be reported.
+pub fn Interpreter.size_to_drop(self, bytes: [u8], frame: Frame, discarded: Int) -> Int? {
+  require 1 <= frame.size <= bytes.size, discarded > 0
+  claim if result is some(size) { 1 <= size <= bytes.size }
+  claim if frame.item() == first_item(bytes) {
+    result == lost_size(@keymap, @context(), bytes, discarded)
+  }
+
+  // What was never finished takes no later bytes with it, unless they end a row.
+  if frame.shape is :broken or bytes[..frame.size] is [framing.escape, '[', '['] {
+    size = min(frame.size, discarded)
+    if bytes[0] == escape and @keymap.look_up(bytes).longest is some((_, row_size)) {
+      return max(row_size, size)
+    }
+
+    return size
+  }
+
+  // A character goes whole, but joins no row.
+  if bytes[0] != escape { return frame.size }
+
+  // A reply that was whole at the discard was reported then.
+  (detailed, size) = @peek(bytes, frame)
+  if detailed.event is :reply(_) and size > discarded { none } else { size }
+}
+
+// A cursor position that was asked for or can't be F3 comes first, then the caller's table, and
+// then the usual meanings.
+fn Interpreter.peek(self, bytes: [u8], frame: Frame) -> (DetailedEvent, Int) {
+  require 1 <= frame.size <= bytes.size
+
   item = bytes[..frame.size]
   prove in_memory(item) == item
-  if @cursor_queries > 0 and cursor_answer(item, frame.shape) is some(reply) {
-    @cursor_queries -= 1
-    return (plain(:reply(reply)), frame.size)
-  }
+  if @due_answer(item, frame.shape) is some(reply) { return (plain(:reply(reply)), frame.size) }
 
   // kitty's F3 is ESC [ 13 ~, so a position in the first row can't be that key.
   if @is_enhanced and answer_like_f3(item, frame.shape) is some(reply) {
@@ -159,19 +208,11 @@ pub fn Interpreter.first_event(edit self, bytes: [u8], frame: Frame) -> (Detaile
 
   if @is_enhanced and frame.shape is :escaped { return (escape_key, 1) }
 
-  detailed = detailed_meaning(@keymap, item, frame.shape) else plain(:unknown(item))
-  if detailed.event is :reply(:keyboard_flags(flags)) { @is_enhanced = kitty.encodes_escape(flags) }
-  (detailed, frame.size)
+  (detailed_meaning(@keymap, item, frame.shape) else plain(:unknown(item)), frame.size)
 }
 
-// Returns true if `start`, which begins a sequence or a character, could be a key that was typed:
-// an Escape, a key with Alt or a row. In enhanced mode, it's taken to be only a beginning.
-pub fn Interpreter.may_be_typed(self, start: [u8]) -> Bool {
-  claim result == is_key_already(@keymap, @context(), start)
-
-  if @is_enhanced { return false }
-  start is [framing.escape] | [framing.escape, 0..=0x7f]
-    or @keymap.look_up(start).longest is some((_, size)) and size == start.size
+fn Interpreter.due_answer(self, item: [u8], shape: Shape) -> Reply? {
+  if @cursor_queries > 0 { cursor_answer(item, shape) } else { none }
 }
 
 // Reads an item as the answer to ESC [ 6 n. A number that's 0 or left out is 1.

@@ -2,8 +2,8 @@
 // clock, so its owner says when to stop waiting.
 
 import ./events { DetailedEvent, escape_key, pastes_among }
-import ./framing { escape }
-import ./grammar { can_skip, first_item }
+import ./framing { Frame, escape }
+import ./grammar { can_skip }
 import ./interpreter { Interpreter }
 import ./keymap { Keymap }
 import ./reading { Reading, pending_of }
@@ -20,14 +20,14 @@ pub type Reader {
   pub readonly input: ProofOnly<List<u8>> = proof_only([]),
   // The bytes that haven't been reported yet.
   pub readonly held: List<u8> = [],
-  // How many of those came before `cut_off`. They're only kept to recognize the rest of their item.
+  // How many of those came before `cut_off`. They're only kept to recognize their rest.
   pub readonly discarded: Size = 0,
   // How much of `held` is known to be in one open frame.
   scanned: Int = 0,
   // What `read_complete` found `held` to be.
   pub readonly pending: Pending = :possible_key,
 }
-  claim @discarded <= @held.size and (@discarded == 0 or first_item(@held).is_open)
+  claim @discarded <= @held.size
   claim @scanned <= @held.size
   claim can_skip(@held, @scanned)
   claim if @pending is :unfinished { @held.any(byte => byte == 0x1b or byte >= 0x80) }
@@ -43,40 +43,37 @@ pub spec fn Reader.keymap(self) -> Keymap { @interpreter.keymap }
 
 // The reader as the claims see it, beside the events that it has reported.
 pub spec fn Reader.reading(self, events: [DetailedEvent]) -> Reading {
-  reading_of(@interpreter, @held, @discarded, events)
+  Reading { events, held: @held, discarded: @discarded, context: @interpreter.context() }
 }
 
-spec fn reading_of(
-  interpreter: Interpreter,
-  held: [u8],
-  discarded: Int,
-  events: [DetailedEvent],
-) -> Reading {
-  Reading { events, held, discarded, context: interpreter.context() }
-}
-
-pub fn Reader.hold(edit self, byte: u8, edit events: Deque<DetailedEvent>) {
-  claim @input == old @input + [byte] and identical(@keymap(), old @keymap())
-  claim @reading(events.items())
-    == (old self).reading(old events.items()).holding([byte]).followed(@keymap())
-  claim pastes_among(events.items()) == pastes_among(old events.items())
-
+pub fn Reader.hold(edit self, byte: u8) {
   @input = proof_only(@input + [byte])
   @held.push(byte)
   @pending = :possible_key
-  if @discarded > 0 {
-    follow_discarded(edit @interpreter, edit @held, edit @discarded, edit @scanned, edit events)
-  }
 }
 
-// Takes back the last `count` bytes, or as many of them as haven't been reported. Discarded bytes
-// go too, since their item can't be finished now.
+// Takes back the last `count` bytes, or as many of them as haven't been reported.
 pub fn Reader.take_back(edit self, count: Size) {
-  @held.remove_range(0, @discarded)
-  @discarded = 0
   @held.truncate(max(@held.size - count, 0))
+  @discarded = min(@discarded, @held.size)
   @scanned = 0
   @pending = :possible_key
+}
+
+// Returns true if `read_all` would report anything. Bytes that came after a discard may just be the
+// rest of a key that it cut.
+pub fn Reader.holds_event(self) -> Bool {
+  claim result == @reading([]).holds_event(@keymap())
+
+  var at = 0
+  while at < @discarded {
+    invariant at <= @held.size
+    invariant @reading([]).past(at).holds_event(@keymap()) == @reading([]).holds_event(@keymap())
+
+    at += @interpreter.size_to_drop(@held[at..], @frame_at(at), @discarded - at) else return true
+  }
+
+  at < @held.size
 }
 
 // Reports each item that more input couldn't change.
@@ -94,21 +91,17 @@ pub fn Reader.read_complete(edit self, edit events: Deque<DetailedEvent>) {
 
   var at = 0
   while at < @held.size {
-    invariant at == 0 or @discarded == 0
-    invariant Reading { ..@reading(events.items()), held: @held[at..] }.settled(@keymap())
-      == settled
+    invariant @reading(events.items()).past(at).settled(@keymap()) == settled
 
     rest = @held[at..]
-    frame = framing.frame(rest, if at == 0 { @scanned } else { 0 })
+    frame = @frame_at(at)
     lookup = @interpreter.keymap.look_up(rest)
-    if frame.is_open or lookup.is_open {
-      @scanned = if frame.is_open { frame.size } else { 0 }
-
+    if frame.is_open or lookup.is_open and (at >= @discarded or rest[0] == escape) {
       // An ESC may be the Escape key, even where it could also begin a string's terminator.
       may_be_key = rest.last() == escape or lookup.longest is some((_, size)) and size == rest.size
       is_unfinished = not may_be_key
         and (frame.is_unfinished() or framing.has_unfinished_frame(rest[frame.size..]))
-      @pending = if is_unfinished {
+      pending: Pending = if is_unfinished {
         :unfinished
       } else if framing.may_end_string(rest) {
         :half_terminator
@@ -116,14 +109,12 @@ pub fn Reader.read_complete(edit self, edit events: Deque<DetailedEvent>) {
         :possible_key
       }
 
-      // This test keeps a long sequence from being moved each time that it grows.
-      if at > 0 { @held.remove_range(0, at) }
+      @forget_first(at)
+      (@scanned, @pending) = (if frame.is_open { frame.size } else { 0 }, pending)
       return
     }
 
-    (event, size) = @interpreter.first_event(rest, frame)
-    events.push_back(event)
-    at += size
+    at += @read_item(at, frame, edit events)
   }
 
   @forget_held()
@@ -134,7 +125,7 @@ pub fn Reader.read_all(edit self, edit events: Deque<DetailedEvent>) {
   spec flushed = (old self).reading(old events.items()).flushed(old @keymap())
   claim @reading(events.items()) == flushed and identical(@keymap(), old @keymap())
   claim @held.is_empty()
-  claim (events.size > old events.size) == (old @held.size > old @discarded)
+  claim (events.size > old events.size) == (old self).reading([]).holds_event(@keymap())
   claim if old @held == [escape] and old @discarded == 0 {
     events.items() == old events.items() + [escape_key]
   }
@@ -142,89 +133,72 @@ pub fn Reader.read_all(edit self, edit events: Deque<DetailedEvent>) {
   claim events.size >= old events.size and events.items()[..old events.size] == old events.items()
   claim pastes_among(events.items()) == pastes_among(old events.items())
 
-  var at = @discarded
+  var at = 0
   while at < @held.size {
-    invariant Reading { ..@reading(events.items()), held: @held[at..], discarded: 0 }.flushed(
-      @keymap()
-    ) == flushed
+    invariant @reading(events.items()).past(at).flushed(@keymap()) == flushed
 
-    rest = @held[at..]
-    (event, size) = @interpreter.first_event(rest, framing.frame(rest))
-    events.push_back(event)
-    at += size
+    at += @read_item(at, @frame_at(at), edit events)
   }
 
   @forget_held()
 }
 
-// Reports all that's held, up to an item that more input could extend. That one is discarded, so
-// it will be reported only if it turns out to be a reply.
+// Reports each item up to one that's open. That one stays held, and so does the start of a row if
+// it begins with an ESC. What stays is discarded, so it can only be reported as part of a reply.
 pub fn Reader.cut_off(edit self, edit events: Deque<DetailedEvent>) {
   spec cut = (old self).reading(old events.items()).cut_off(old @keymap())
   claim @reading(events.items()) == cut and identical(@keymap(), old @keymap())
   claim @held.is_empty() or @pending == old @pending
   claim pastes_among(events.items()) == pastes_among(old events.items())
 
-  var at = 0
+  var at = 0, kept_from = @held.size, scanned = 0
   while at < @held.size {
-    invariant Reading { ..@reading(events.items()), held: @held[at..] }.cut_off(@keymap()) == cut
-
-    rest = @held[at..]
-    frame = framing.frame(rest, if at == 0 { @scanned } else { 0 })
+    frame = @frame_at(at)
     if frame.is_open {
-      if at > 0 { @held.remove_range(0, at) }
-      @discarded = @held.size
-      @scanned = frame.size
-      return
+      if at < kept_from { (kept_from, scanned) = (at, frame.size) }
+      break
     }
 
-    (event, size) = @interpreter.first_event(rest, frame)
-    events.push_back(event)
-    at += size
+    if @held[at] == escape and @interpreter.keymap.look_up(@held[at..]).is_open {
+      kept_from = min(kept_from, at)
+    }
+
+    at += @read_item(at, frame, edit events)
   }
 
-  @forget_held()
+  if kept_from == @held.size { return @forget_held() }
+  @forget_first(kept_from)
+  (@discarded, @scanned) = (@held.size, scanned)
 }
 
-// Ends the discarded item if the last byte that's held has closed it. The reader's own claims don't
-// hold until then, so this takes its fields.
-fn follow_discarded(
-  edit interpreter: Interpreter,
-  edit held: List<u8>,
-  edit discarded: Size,
-  edit scanned: Int,
-  edit events: Deque<DetailedEvent>,
-) {
-  proved require discarded <= held.size, can_skip(held, scanned)
-  spec keymap = old interpreter.keymap
-  spec followed =
-    reading_of(old interpreter, old held, old discarded, old events.items()).followed(keymap)
-  claim reading_of(interpreter, held, discarded, events.items()) == followed
-  claim identical(interpreter.keymap, keymap) and can_skip(held, scanned)
-  claim pastes_among(events.items()) == pastes_among(old events.items())
+fn Reader.frame_at(self, at: Int) -> Frame {
+  require 0 <= at < @held.size
 
-  while discarded > 0 {
-    decreases held.size
-    invariant reading_of(interpreter, held, discarded, events.items()).followed(keymap) == followed
+  framing.frame(@held[at..], if at == 0 { @scanned } else { 0 })
+}
 
-    frame = framing.frame(held, scanned)
-    if frame.is_open {
-      scanned = frame.size
-      return
-    }
+// Reports the item at `at`, unless a discard took it, and returns its size.
+fn Reader.read_item(edit self, at: Int, frame: Frame, edit events: Deque<DetailedEvent>) -> Int {
+  require 0 <= at < @held.size, 1 <= frame.size <= @held.size - at
 
-    var size = min(frame.size, discarded)
-    if frame.size == held.size and frame.shape is not :broken {
-      (detailed, _) = interpreter.first_event(held, frame)
-      is_typing = frame.shape is :escaped and discarded == 1
-        or detailed.event is :key(_) and interpreter.may_be_typed(held[..discarded])
-      if not is_typing { size = held.size }
-      if detailed.event is :reply(_) { events.push_back(detailed) }
-    }
-
-    held.remove_range(0, size)
-    (discarded, scanned) = (max(discarded - size, 0), 0)
+  rest = @held[at..]
+  if at < @discarded and @interpreter.size_to_drop(rest, frame, @discarded - at) is some(size) {
+    return size
   }
+
+  (event, size) = @interpreter.first_event(rest, frame)
+  events.push_back(event)
+  size
+}
+
+fn Reader.forget_first(edit self, count: Int) {
+  require 0 <= count < @held.size
+
+  // This test keeps a long sequence from being moved each time that it grows.
+  if count == 0 { return }
+  @held.remove_range(0, count)
+  @discarded = max(@discarded - count, 0)
+  @scanned = 0
 }
 
 fn Reader.forget_held(edit self) {

@@ -7,8 +7,8 @@ import ./mouse { Mouse }
 fn bind(bytes: [u8], code: KeyCode) -> Binding { Binding { bytes, key: Key { code } } }
 
 fn reader_holding(input: [u8], bindings: [Binding] = []) -> Reader {
-  var reader = Reader.new(Keymap.new(bindings)), events = Deque<DetailedEvent>()
-  for byte in input { reader.hold(byte, edit events) }
+  var reader = Reader.new(Keymap.new(bindings))
+  for byte in input { reader.hold(byte) }
   reader
 }
 

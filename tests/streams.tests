@@ -529,16 +529,7 @@ test "wherever a discard falls, just the pastes, the replies and what starts aft
   var events = List<Event>(), at = 0
   for sent in script {
     (bytes, event) = encode(sent)
-    if at >= cut or is_paste_or_reply(event) {
-      events.push(event)
-    } else if event is :key(_)
-        and bytes[0] == 0x1b
-        and cut - at <= 2
-        and not decoder.is_enhanced() {
-      // That was Escape or Alt+[ for all that the decoder knew, so the rest is new typing.
-      events.extend(play(bytes[cut - at..], []))
-    }
-
+    if at >= cut or is_paste_or_reply(event) { events.push(event) }
     at += bytes.size
   }
 
