@@ -953,3 +953,30 @@ test "finishing doesn't bring back what was discarded" {
   decoder.finish()
   expect decoder.drain(0) == [letter('c')]
 }
+
+test "slow letters that are held behind a discarded sequence don't join" {
+  var decoder = decoder_with_escape_as("jj")
+  decoder.push(each("{esc}^w", "{esc}]11;rgb:"), 0)
+  decoder.discard_type_ahead()
+  decoder.push("j", 300)
+  later_ms = each(349, 350, 600)
+  decoder.push("j", later_ms)
+  events: List<Event> = if later_ms == 349 { [key(:escape)] } else { [letter('j'), letter('j')] }
+  expect decoder.drain(1100) == events and decoder.wait_ms(1100) == -1
+}
+
+fn vt52_decoder(waits: Waits = usual_waits) -> Decoder {
+  escape = Binding { bytes: "jj", key: Key { code: :escape } }
+  Decoder.new([escape, Binding { bytes: "\u{1b}P", key: Key { code: :function(1) } }], waits)
+}
+
+test "nor do those behind a row that starts a sequence, unless that's finished" {
+  var decoder = vt52_decoder()
+  decoder.push("{esc}P", 0)
+  decoder.push("j", 20)
+  decoder.push("j", 320)
+  var finished = copy decoder
+  expect decoder.drain(820) == [key(:function(1)), letter('j'), letter('j')]
+  finished.push("{esc}\\", 620)
+  expect finished.drain(9999) == [:reply(:dcs("jj".bytes))]
+}
