@@ -12,16 +12,17 @@ import ../src/replies { Mode, ModeState, Osc, Position, Reply, WindowSize }
 const escape_ms = 50
 const sequence_ms = 500
 
+const usual_waits = Waits { escape_ms, sequence_ms }
 const usual_rows: List<List<u8>> = [concat(["\u{1b}[[A"]), concat(["\u{1b}\u{1b}[1$"])]
 
 // The first row is F1, the second is F2, and so on.
-fn decoder_with(rows: [List<u8>]) -> Decoder {
+fn decoder_with(rows: [List<u8>], waits: Waits = usual_waits) -> Decoder {
   var bindings = List<Binding>()
   for index, bytes in rows {
     bindings.push(Binding { bytes, key: Key { code: :function(u8(index + 1)) } })
   }
 
-  Decoder.new(bindings, Waits { escape_ms, sequence_ms })
+  Decoder.new(bindings, waits)
 }
 
 fn new_decoder(rows: [List<u8>] = usual_rows) -> Decoder {
@@ -612,4 +613,67 @@ test "whatever follows a discard, its keys are those of the later bytes alone" (
   }
 
   panic("an event came of the bytes before the discard")
+}
+
+// What makes the decoder hold the typing that follows it, though it's never finished.
+type Blocker = discarded_string | row_that_opens_string | start_of_long_row
+
+const typing: List<Text> = ["j", "j", "k", "é", "€"]
+const gaps_ms: List<u16> = [0, 0, escape_ms - 1, escape_ms, sequence_ms - 1]
+
+test "typing that's held behind anything gives the events that it would by itself" (
+  picks: List<u8>,
+  cuts: Cuts,
+  timing: List<Read>,
+  blocker: Blocker,
+  is_enhanced: Bool,
+) {
+  typed = concat(["j", picks.flat_map(pick => concat([typing[Int(pick) % typing.size]]))])
+  input = concat([typed, each("", "\u{3}j", "{esc}[A", "{paste_start}y{paste_end}")])
+  reads = timing.first_items(typed.size / 2)
+    .map(read => Read { size: read.size % 2 + 1, gap_ms: gaps_ms[Int(read.gap_ms) % gaps_ms.size] })
+
+  var rows: List<List<u8>> = [concat([esc, "P"]), concat([esc, typed, "x"])]
+  for cut in cuts {
+    rows.push(typed[Int(cut.start) % typed.size..].first_items(cut.size % 4 + 1))
+  }
+
+  waits = each(usual_waits, Waits { escape_ms: sequence_ms, sequence_ms: escape_ms })
+  var alone = decoder_with(rows, waits)
+
+  // The blocker has to get the longer wait, or it would expire and hold nothing.
+  alone.set_enhanced(is_enhanced or blocker is :start_of_long_row or waits != usual_waits)
+
+  var behind = copy alone, events = List<Event>()
+  start_ms = Int(reads.first()?.gap_ms else 0)
+  match blocker {
+    :discarded_string => {
+      behind.push("{esc}^w", start_ms)
+      behind.discard_type_ahead()
+    }
+    :row_that_opens_string => {
+      behind.push("{esc}P", start_ms)
+      events.push(key(:function(1)))
+    }
+    :start_of_long_row => {
+      behind.push(esc, start_ms)
+      events.push(key(:escape))
+    }
+  }
+
+  expect replay(input, reads, behind) == events + replay(input, reads, alone)
+}
+
+// Plays an editor that only takes its events at the end. What `reads` leaves is read last.
+fn replay(input: [u8], reads: [Read], take start: Decoder) -> List<Event> {
+  var decoder = start, events = List<Event>(), at = 0, now = 0
+  for read in reads {
+    now += read.gap_ms
+    decoder.push(input[at..at + read.size], now)
+    at += read.size
+  }
+
+  decoder.push(input[at..], now)
+  drain(edit decoder, now + sequence_ms, edit events)
+  events
 }
