@@ -15,6 +15,7 @@
 5. If the editor waits as long as it's told to, no key is left stuck, and it never spins.
 6. How the bytes are split among reads doesn't change the events, as long as no wait expires.
    Outside enhanced mode, for any byte but a backslash, the wait after an ESC is always `escape_ms`.
+   For bytes that are held behind something that's never finished, their own waits count too.
 7. No input from the terminal crashes or hangs the editor.
 8. A key release that arrives within its waits is exactly one event and never a key, unless my table
    says so. So no command runs twice.
@@ -28,6 +29,8 @@
 13. An editor that never makes that call sees no change from it.
 14. No part of a key that begins with an ESC from before that call is reported after it, if the key
     came within its waits.
+15. Letters that I typed at least `escape_ms` apart never join into a row made only of letters,
+    whatever was held before them.
 
 ## Other rules
 Enhanced mode overrides some of these, as its section says.
@@ -66,6 +69,10 @@ Enhanced mode overrides some of these, as its section says.
 - The longest matching row of the table wins, but one that only starts a whole sequence or character
   yields to it. So a row such as `ESC [ 1` waits to see, for `sequence_ms` once more of a sequence
   has come. If that's never finished, it's the row's key, and the bytes after it are read as usual.
+- Bytes that were held behind a sequence or a row that's never finished, and are then read as usual,
+  keep their pauses. They give the events that they would have by themselves, though later. A wait
+  that I was told still releases them all, and a sequence or a row among them that has reached an
+  ESC has only the waits that I was told.
 - A row is refused if it's empty, has the paste start marker in it, or ends with a beginning of that
   marker, such as ESC. So is one that ends partway through a sequence which starts after its first
   byte, such as `ESC ESC [ 1`.

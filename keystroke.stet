@@ -28,7 +28,7 @@ import ./src/paste {
   marker_ends_paste, open_paste, outside_pastes, pastes_in_two, stays_in_paste, stays_in_two,
   unreported,
 }
-import ./src/reader { Reader }
+import ./src/reader { Pause, Reader }
 import ./src/reading { Reading, cutting_off_keeps_answers, escape_comes_last, pending_of }
 import ./src/rows { is_refused, key_of }
 
@@ -410,7 +410,13 @@ spec fn Decoder.decoding(self) -> Decoding {
 // If the wait has expired by `now_ms`, all that's held has been reported. Here and below, `coming`
 // is the bytes that are pushed then, if any.
 spec fn Decoder.decoding_at(self, now_ms: Int, coming: [u8]) -> Decoding {
-  if @is_due(now_ms, coming) { @decoding().flushed(@keymap()) } else { @decoding() }
+  if @is_due(now_ms, coming) { return @decoding().flushed(@keymap()) }
+  if coming.is_empty() { @decoding() } else { @decoding().pausing(@pause(now_ms)) }
+}
+
+spec fn Decoder.pause(self, now_ms: Int) -> Pause {
+  if @waited(now_ms) >= @waits.escape_ms { return :past_escape }
+  if @waited(now_ms) >= @waits.sequence_ms { :past_sequence } else { :brief }
 }
 
 spec fn Decoder.is_due(self, now_ms: Int, coming: [u8]) -> Bool {
@@ -507,12 +513,22 @@ inline fn Decoder.add(edit self, byte: u8) {
   }
 }
 
-// `coming` is the bytes that arrived at `now_ms`, if any.
+// `coming` is the bytes that arrived at `now_ms`, if any. If they're in time, the pause before them
+// is noted, since it may yet count as an expired wait for the last of the held bytes.
 fn Decoder.expire(edit self, now_ms: Int, coming: [u8] = []) {
   claim @has_settings_of(old self) and @decoding() == (old self).decoding_at(now_ms, coming)
   claim @reader.held.is_empty() or @has_wait_of(old self)
 
-  if @time_left(now_ms, coming) == 0 { @reader.read_all(edit @ready) }
+  left = @time_left(now_ms, coming) else return
+  if left == 0 { return @reader.read_all(edit @ready) }
+  if coming.is_empty() { return }
+
+  waited = max(i128(now_ms) - i128(@last_input_ms), 0)
+  if waited >= @waits.escape_ms {
+    @reader.note_pause(:past_escape)
+  } else if waited >= @waits.sequence_ms {
+    @reader.note_pause(:past_sequence)
+  }
 }
 
 // Returns the time until the held bytes have waited long enough, or none if nothing is held.

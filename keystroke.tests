@@ -980,3 +980,62 @@ test "nor do those behind a row that starts a sequence, unless that's finished" 
   finished.push("{esc}\\", 620)
   expect finished.drain(9999) == [:reply(:dcs("jj".bytes))]
 }
+
+test "they keep their pauses however that sequence fails" {
+  var decoder = vt52_decoder()
+  decoder.push("{esc}Pj", 0)
+  decoder.push("", 300)
+  decoder.push("jj", 300)
+  events = [key(:function(1)), letter('j'), key(:escape)]
+  var finished = copy decoder
+  finished.finish()
+  expect finished.drain(300) == events
+
+  (rest, event) =
+    each((concat(["\u{3}"]), ctrl(:character('c'))), (concat([paste_start, paste_end]), pasted("")))
+  decoder.push(rest, 600)
+  expect decoder.drain(600) == events[..] + [event]
+}
+
+test "nor do slow letters join behind the start of a row, in enhanced mode" {
+  rows = ["{esc}jjk", "jj"]
+  var decoder =
+    enhanced_decoder(rows.map(row => Binding { bytes: row.bytes, key: Key { code: :home } }))
+  decoder.push("{esc}j", 0)
+  decoder.push("j", 300)
+  var finished = copy decoder
+  expect decoder.drain(800) == [key(:escape), letter('j'), letter('j')]
+  finished.push("k", 600)
+  expect finished.drain(600) == [key(:home)]
+}
+
+test "a character that's held behind a sequence may still stall" {
+  var decoder = vt52_decoder()
+  decoder.push([0x1b, 'P', 0xc3], 0)
+  decoder.push([0xa9], 499)
+  expect decoder.drain(999) == [key(:function(1)), letter('é')]
+}
+
+test "pauses don't split a sequence that's reported as unknown" {
+  var decoder = vt52_decoder()
+  decoder.push("{esc}^j", 0)
+  decoder.push("j", 300)
+  expect decoder.drain(800) == [unknown("{esc}^jj")]
+}
+
+test "with no wait for a key, held letters join only if they came in one read" {
+  var decoder = vt52_decoder(Waits { escape_ms: 0, sequence_ms: 500 })
+  decoder.push("{esc}Pjjj", 0)
+  decoder.push("j", 0)
+  expect decoder.drain(500) == [key(:function(1)), key(:escape), letter('j'), letter('j')]
+}
+
+test "a pause that ends one wait among held bytes ends it for all that were waiting" {
+  rows = [concat([esc, "P"]), concat([[0x9b], "jk"]), concat(["jj"])]
+  bindings = rows.map(bytes => Binding { bytes, key: Key { code: :home } })
+  var decoder = Decoder.new(bindings, Waits { escape_ms: 500, sequence_ms: 50 })
+  decoder.set_enhanced(true)
+  decoder.push([0x1b, 'P', 0x9b, 'j'], 0)
+  decoder.push("j", 50)
+  expect decoder.drain(550) == [key(:home), unknown([0x9b]), letter('j'), letter('j')]
+}

@@ -13,6 +13,7 @@ import ./paste {
   ended_paste, is_start_marker, marker_begun, marker_opens_paste, markers_start_afresh, open_paste,
   part_opens_no_paste, sequence_opens_no_paste, stays_in_paste, unreported,
 }
+import ./reader { Pause }
 import ./reading {
   Reading, begun_is_no_key, begun_stays_held, earlier_events_are_ignored, escape_after_text,
   pending_of, sequence_is_one_step, settling_early, string_stays_held,
@@ -65,6 +66,10 @@ pub spec fn Decoding.settled(self, keymap: Keymap) -> Decoding {
 
 pub spec fn Decoding.flushed(self, keymap: Keymap) -> Decoding {
   Decoding { ..self, reading: @reading.flushed(keymap) }
+}
+
+pub spec fn Decoding.pausing(self, pause: Pause) -> Decoding {
+  Decoding { ..self, reading: @reading.pausing(pause) }
 }
 
 pub spec fn Decoding.without_type_ahead(self, keymap: Keymap) -> Decoding {

@@ -5,7 +5,7 @@ import ./events { DetailedEvent, escape_key, pastes_among }
 import ./framing { Frame, escape }
 import ./grammar { can_skip }
 import ./interpreter { Interpreter }
-import ./keymap { Keymap }
+import ./keymap { Keymap, Lookup }
 import ./reading { Reading, pending_of }
 
 // What the bytes that are held may be, which decides how long they should wait.
@@ -13,6 +13,9 @@ pub type Pending =
   | possible_key     // They may be complete as they stand.
   | unfinished       // They can only be part of something.
   | half_terminator  // They end in an ESC that's either Escape, or half of a string's terminator.
+
+// Which of the two waits a pause in the input outlasted.
+pub type Pause = brief | past_escape | past_sequence | past_both
 
 pub type Reader {
   pub interpreter: Interpreter,
@@ -22,12 +25,14 @@ pub type Reader {
   pub readonly held: List<u8> = [],
   // How many of those came before `cut_off`. They're only kept to recognize their rest.
   pub readonly discarded: Size = 0,
+  // The pause after each of `held`. Those past the end of this list were brief.
+  pauses: List<Pause> = [],
   // How much of `held` is known to be in one open frame.
   scanned: Int = 0,
   // What `read_complete` found `held` to be.
   pub readonly pending: Pending = :possible_key,
 }
-  claim @discarded <= @held.size
+  claim @discarded <= @held.size and @pauses.size <= @held.size
   claim @scanned <= @held.size
   claim can_skip(@held, @scanned)
   claim if @pending is :unfinished { @held.any(byte => byte == 0x1b or byte >= 0x80) }
@@ -43,7 +48,13 @@ pub spec fn Reader.keymap(self) -> Keymap { @interpreter.keymap }
 
 // The reader as the claims see it, beside the events that it has reported.
 pub spec fn Reader.reading(self, events: [DetailedEvent]) -> Reading {
-  Reading { events, held: @held, discarded: @discarded, context: @interpreter.context() }
+  Reading {
+    events,
+    held: @held,
+    discarded: @discarded,
+    pauses: @pauses,
+    context: @interpreter.context(),
+  }
 }
 
 pub fn Reader.hold(edit self, byte: u8) {
@@ -52,10 +63,21 @@ pub fn Reader.hold(edit self, byte: u8) {
   @pending = :possible_key
 }
 
+// Notes a pause that what's held has waited through. Its last bytes may have had a shorter wait, if
+// they turn out to be no part of what's before them.
+pub fn Reader.note_pause(edit self, pause: Pause) {
+  claim @reading([]) == (old self).reading([]).pausing(pause)
+
+  if pause is :brief or @pauses.size == @held.size { return }
+  @pauses.grow_to(@held.size - 1, :brief)
+  @pauses.push(pause)
+}
+
 // Takes back the last `count` bytes, or as many of them as haven't been reported.
 pub fn Reader.take_back(edit self, count: Size) {
   @held.truncate(max(@held.size - count, 0))
   @discarded = min(@discarded, @held.size)
+  @pauses.truncate(@held.size)
   @scanned = 0
   @pending = :possible_key
 }
@@ -96,19 +118,9 @@ pub fn Reader.read_complete(edit self, edit events: Deque<DetailedEvent>) {
     rest = @held[at..]
     frame = @frame_at(at)
     lookup = @interpreter.keymap.look_up(rest)
-    if frame.is_open or lookup.is_open and (at >= @discarded or rest[0] == escape) {
-      // An ESC may be the Escape key, even where it could also begin a string's terminator.
-      may_be_key = rest.last() == escape or lookup.longest is some((_, size)) and size == rest.size
-      is_unfinished = not may_be_key
-        and (frame.is_unfinished() or framing.has_unfinished_frame(rest[frame.size..]))
-      pending: Pending = if is_unfinished {
-        :unfinished
-      } else if framing.may_end_string(rest) {
-        :half_terminator
-      } else {
-        :possible_key
-      }
-
+    is_open = frame.is_open or lookup.is_open and (at >= @discarded or rest[0] == escape)
+    if is_open and @first_expiry(at) is none {
+      pending = classify(rest, frame, lookup)
       @forget_first(at)
       (@scanned, @pending) = (if frame.is_open { frame.size } else { 0 }, pending)
       return
@@ -186,9 +198,51 @@ fn Reader.read_item(edit self, at: Int, frame: Frame, edit events: Deque<Detaile
     return size
   }
 
-  (event, size) = @interpreter.first_event(rest, frame)
+  (event, size) = if @first_expiry(at) is some(end) {
+    @pauses[end - 1] = :past_both  // The wait is over for all the bytes before it.
+    @interpreter.first_event(@held[at..end], framing.frame(@held[at..end]))
+  } else {
+    @interpreter.first_event(rest, frame)
+  }
+
   events.push_back(event)
   size
+}
+
+// Returns where a wait would have expired, had the bytes from `at` on come by themselves. From an
+// ESC on, they've come in time for the waits that they were given.
+fn Reader.first_expiry(self, at: Int) -> Int? {
+  require at >= 0
+
+  if at < @discarded { return none }
+  for last in at..@pauses.size {
+    part = @held[at..last + 1]
+    frame = framing.frame(part)
+    lookup = @interpreter.keymap.look_up(part)
+    if @held[last] == escape or not (frame.is_open or lookup.is_open) { break }
+    if outlasts(@pauses[last], classify(part, frame, lookup)) { return last + 1 }
+  }
+
+  none
+}
+
+table outlasts(pause: Pause, pending: Pending) -> Bool {
+  :past_both     | _             => true
+  :past_escape   | :possible_key => true
+  :past_sequence | :unfinished   => true
+  _              | _             => false
+}
+
+// `frame` and `lookup` are those of `bytes`.
+fn classify(bytes: [u8], frame: Frame, lookup: Lookup) -> Pending {
+  require 1 <= frame.size <= bytes.size
+
+  // An ESC may be the Escape key, even where it could also begin a string's terminator.
+  may_be_key = bytes.last() == escape or lookup.longest is some((_, size)) and size == bytes.size
+  is_unfinished =
+    not may_be_key and (frame.is_unfinished() or framing.has_unfinished_frame(bytes[frame.size..]))
+  if is_unfinished { return :unfinished }
+  if framing.may_end_string(bytes) { :half_terminator } else { :possible_key }
 }
 
 fn Reader.forget_first(edit self, count: Int) {
@@ -198,11 +252,13 @@ fn Reader.forget_first(edit self, count: Int) {
   if count == 0 { return }
   @held.remove_range(0, count)
   @discarded = max(@discarded - count, 0)
+  @pauses.remove_range(0, min(count, @pauses.size))
   @scanned = 0
 }
 
 fn Reader.forget_held(edit self) {
   @held.clear()
+  @pauses.clear()
   @discarded = 0
   @scanned = 0
   @pending = :possible_key

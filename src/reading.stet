@@ -8,7 +8,7 @@ import ./grammar {
 }
 import ./interpreter { Context, escape_is_a_key, first_step, lost_size }
 import ./keymap { Keymap }
-import ./reader { Pending }
+import ./reader { Pause, Pending }
 import ./rows {
   is_in_table, key_of, longest_row_stays, row_ends_before, row_stops_short, starts_longer_row,
 }
@@ -20,12 +20,23 @@ pub spec data Reading {
   held: [u8],
   // How many of those were discarded. They're only kept to recognize their rest.
   discarded: Int = 0,
+  // The pause after each of `held`. Those past the end of this list were brief.
+  pauses: [Pause] = [],
   context: Context,
 }
 
-pub spec fn Reading.is_valid(self) -> Bool { 0 <= @discarded <= @held.size }
+pub spec fn Reading.is_valid(self) -> Bool {
+  0 <= @discarded <= @held.size and @pauses.size <= @held.size
+}
 
 pub spec fn Reading.holding(self, more: [u8]) -> Reading { Reading { ..self, held: @held + more } }
+
+// Notes a pause after the last byte that's held.
+pub spec fn Reading.pausing(self, pause: Pause) -> Reading {
+  if pause is :brief or @pauses.size >= @held.size { return self }
+  between = range_list(@pauses.size, @held.size - 1).map(_ => Pause.brief)
+  Reading { ..self, pauses: @pauses + between + [pause] }
+}
 
 pub spec fn Reading.with_earlier(self, events: [DetailedEvent]) -> Reading {
   Reading { ..self, events: events + @events }
@@ -35,14 +46,24 @@ pub spec fn Reading.without_last(self, count: Int) -> Reading {
   require count >= 0
 
   size = max(@held.size - count, 0)
-  Reading { ..self, held: @held[..size], discarded: min(@discarded, size) }
+  Reading {
+    ..self,
+    held: @held[..size],
+    discarded: min(@discarded, size),
+    pauses: @pauses[..min(size, @pauses.size)],
+  }
 }
 
 // Lets go of the first `size` bytes.
 pub spec fn Reading.past(self, size: Int) -> Reading {
   require 0 <= size <= @held.size
 
-  Reading { ..self, held: @held[size..], discarded: max(@discarded - size, 0) }
+  Reading {
+    ..self,
+    held: @held[size..],
+    discarded: max(@discarded - size, 0),
+    pauses: @pauses[min(size, @pauses.size)..],
+  }
 }
 
 // Reports the first item, unless a discard took it.
@@ -53,16 +74,65 @@ pub spec fn Reading.stepped(self, keymap: Keymap) -> Reading {
     return @past(size)
   }
 
-  step = first_step(keymap, @context, @held)
+  // Once a wait has expired, it's over for all the bytes before it.
+  end = @first_expiry(keymap) else return @reporting(keymap, @held.size)
+  Reading { ..self, pauses: @pauses.with_item_at(end - 1, :past_both) }.reporting(keymap, end)
+}
+
+// Reports the first item of the bytes before `end`.
+spec fn Reading.reporting(self, keymap: Keymap, end: Int) -> Reading {
+  require 0 < end <= @held.size
+
+  step = first_step(keymap, @context, @held[..end])
   Reading { ..@past(step.size), events: @events + [step.detailed], context: step.context }
+}
+
+// Where a wait would have expired, had the held bytes come by themselves.
+pub spec fn Reading.first_expiry(self, keymap: Keymap) -> Int? {
+  if @discarded > 0 { none } else { expiry_from(keymap, @held, @pauses, 1) }
+}
+
+spec fn expiry_from(keymap: Keymap, held: [u8], pauses: [Pause], from: Int) -> Int? {
+  require from >= 1
+  decreases pauses.size + 1 - from
+  claim if result is some(end) {
+    from <= end <= min(held.size, pauses.size) and expires(keymap, held, pauses, 0, end)
+  }
+
+  claim every end in from..(result else held.size + 1) { not expires(keymap, held, pauses, 0, end) }
+
+  if from > pauses.size { return none }
+  if expires(keymap, held, pauses, 0, from) { return from }
+  expiry_from(keymap, held, pauses, from + 1)
+}
+
+// True if the bytes from `start` to `end` would have waited by themselves, and not for as long as
+// the pause after them.
+pub spec fn expires(keymap: Keymap, held: [u8], pauses: [Pause], start: Int, end: Int) -> Bool {
+  0 <= start < end <= min(held.size, pauses.size)
+    and ends_wait(keymap, held[start..end], pauses[end - 1])
+}
+
+// Bytes that include an ESC only have the wait that they were given.
+pub spec fn ends_wait(keymap: Keymap, bytes: [u8], pause: Pause) -> Bool {
+  opaque
+
+  claim if result { pause is not :brief and not bytes.has(0x1b) }
+
+  wait: Pause = if pending_of(keymap, bytes) is :unfinished { :past_sequence } else { :past_escape }
+  not bytes.is_empty()
+    and not bytes.has(0x1b)
+    and (first_item(bytes).is_open or starts_longer_row(keymap.rows, bytes))
+    and (pause == wait or pause is :past_both)
 }
 
 // True if there's a first item, and no more input could change it. A discarded byte can only start
 // a row if it's an ESC.
 pub spec fn Reading.can_step(self, keymap: Keymap) -> Bool {
-  not @held.is_empty()
-    and not first_item(@held).is_open
-    and not (starts_longer_row(keymap.rows, @held) and (@discarded <= 0 or @held[0] == 0x1b))
+  if @held.is_empty() { return false }
+  is_open = first_item(@held).is_open
+    or starts_longer_row(keymap.rows, @held) and (@discarded <= 0 or @held[0] == 0x1b)
+  not is_open or @first_expiry(keymap) is not none
 }
 
 // True if anything is held but what a discard takes.
