@@ -515,12 +515,12 @@ inline fn Decoder.add(edit self, byte: u8) {
 
 // `coming` is the bytes that arrived at `now_ms`, if any. If they're in time, the pause before them
 // is noted, since it may yet count as an expired wait for the last of the held bytes.
-fn Decoder.expire(edit self, now_ms: Int, coming: [u8] = []) {
+inline fn Decoder.expire(edit self, now_ms: Int, coming: [u8] = []) {
   claim @has_settings_of(old self) and @decoding() == (old self).decoding_at(now_ms, coming)
   claim @reader.held.is_empty() or @has_wait_of(old self)
 
-  left = @time_left(now_ms, coming) else return
-  if left == 0 { return @reader.read_all(edit @ready) }
+  if @reader.held.is_empty() { return }
+  if @time_left(now_ms, coming) == 0 { return @reader.read_all(edit @ready) }
   if coming.is_empty() { return }
 
   waited = max(i128(now_ms) - i128(@last_input_ms), 0)

@@ -187,7 +187,7 @@ pub fn Interpreter.size_to_drop(self, bytes: [u8], frame: Frame, discarded: Int)
 
 // A cursor position that was asked for or can't be F3 comes first, then the caller's table, and
 // then the usual meanings.
-fn Interpreter.peek(self, bytes: [u8], frame: Frame) -> (DetailedEvent, Int) {
+inline fn Interpreter.peek(self, bytes: [u8], frame: Frame) -> (DetailedEvent, Int) {
   require 1 <= frame.size <= bytes.size
 
   item = bytes[..frame.size]

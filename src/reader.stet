@@ -119,7 +119,7 @@ pub fn Reader.read_complete(edit self, edit events: Deque<DetailedEvent>) {
     frame = @frame_at(at)
     lookup = @interpreter.keymap.look_up(rest)
     is_open = frame.is_open or lookup.is_open and (at >= @discarded or rest[0] == escape)
-    if is_open and @first_expiry(at) is none {
+    if is_open and (@pauses.is_empty() or @first_expiry(at) is none) {
       pending = classify(rest, frame, lookup)
       @forget_first(at)
       (@scanned, @pending) = (if frame.is_open { frame.size } else { 0 }, pending)
@@ -183,14 +183,19 @@ pub fn Reader.cut_off(edit self, edit events: Deque<DetailedEvent>) {
   (@discarded, @scanned) = (@held.size, scanned)
 }
 
-fn Reader.frame_at(self, at: Int) -> Frame {
+inline fn Reader.frame_at(self, at: Int) -> Frame {
   require 0 <= at < @held.size
 
   framing.frame(@held[at..], if at == 0 { @scanned } else { 0 })
 }
 
 // Reports the item at `at`, unless a discard took it, and returns its size.
-fn Reader.read_item(edit self, at: Int, frame: Frame, edit events: Deque<DetailedEvent>) -> Int {
+inline fn Reader.read_item(
+  edit self,
+  at: Int,
+  frame: Frame,
+  edit events: Deque<DetailedEvent>,
+) -> Int {
   require 0 <= at < @held.size, 1 <= frame.size <= @held.size - at
 
   rest = @held[at..]
@@ -198,7 +203,7 @@ fn Reader.read_item(edit self, at: Int, frame: Frame, edit events: Deque<Detaile
     return size
   }
 
-  (event, size) = if @first_expiry(at) is some(end) {
+  (event, size) = if not @pauses.is_empty() and @first_expiry(at) is some(end) {
     @pauses[end - 1] = :past_both  // The wait is over for all the bytes before it.
     @interpreter.first_event(@held[at..end], framing.frame(@held[at..end]))
   } else {
@@ -234,7 +239,7 @@ table outlasts(pause: Pause, pending: Pending) -> Bool {
 }
 
 // `frame` and `lookup` are those of `bytes`.
-fn classify(bytes: [u8], frame: Frame, lookup: Lookup) -> Pending {
+inline fn classify(bytes: [u8], frame: Frame, lookup: Lookup) -> Pending {
   require 1 <= frame.size <= bytes.size
 
   // An ESC may be the Escape key, even where it could also begin a string's terminator.
@@ -245,7 +250,7 @@ fn classify(bytes: [u8], frame: Frame, lookup: Lookup) -> Pending {
   if framing.may_end_string(bytes) { :half_terminator } else { :possible_key }
 }
 
-fn Reader.forget_first(edit self, count: Int) {
+inline fn Reader.forget_first(edit self, count: Int) {
   require 0 <= count < @held.size
 
   // This test keeps a long sequence from being moved each time that it grows.
