@@ -25,14 +25,14 @@ pub type Reader {
   pub readonly held: List<u8> = [],
   // How many of those came before `cut_off`. They're only kept to recognize their rest.
   pub readonly discarded: Size = 0,
-  // The pause after each of `held`. Those past the end of this list were brief.
+  // The pause after each of the others. Those past the end of this list were brief.
   pauses: List<Pause> = [],
   // How much of `held` is known to be in one open frame.
   scanned: Int = 0,
   // What `read_complete` found `held` to be.
   pub readonly pending: Pending = :possible_key,
 }
-  claim @discarded <= @held.size and @pauses.size <= @held.size
+  claim @discarded + @pauses.size <= @held.size
   claim @scanned <= @held.size
   claim can_skip(@held, @scanned)
   claim if @pending is :unfinished { @held.any(byte => byte == 0x1b or byte >= 0x80) }
@@ -68,8 +68,9 @@ pub fn Reader.hold(edit self, byte: u8) {
 pub fn Reader.note_pause(edit self, pause: Pause) {
   claim @reading([]) == (old self).reading([]).pausing(pause)
 
-  if pause is :brief or @pauses.size == @held.size { return }
-  @pauses.grow_to(@held.size - 1, :brief)
+  count = @held.size - @discarded
+  if pause is :brief or @pauses.size == count { return }
+  @pauses.grow_to(count - 1, :brief)
   @pauses.push(pause)
 }
 
@@ -77,7 +78,7 @@ pub fn Reader.note_pause(edit self, pause: Pause) {
 pub fn Reader.take_back(edit self, count: Size) {
   @held.truncate(max(@held.size - count, 0))
   @discarded = min(@discarded, @held.size)
-  @pauses.truncate(@held.size)
+  @pauses.truncate(@held.size - @discarded)
   @scanned = 0
   @pending = :possible_key
 }
@@ -180,6 +181,7 @@ pub fn Reader.cut_off(edit self, edit events: Deque<DetailedEvent>) {
 
   if kept_from == @held.size { return @forget_held() }
   @forget_first(kept_from)
+  @pauses.clear()
   (@discarded, @scanned) = (@held.size, scanned)
 }
 
@@ -204,7 +206,7 @@ inline fn Reader.read_item(
   }
 
   (event, size) = if not @pauses.is_empty() and @first_expiry(at) is some(end) {
-    @pauses[end - 1] = :past_both  // The wait is over for all the bytes before it.
+    @pauses[end - 1 - @discarded] = :past_both  // The wait is over for all the bytes before it.
     @interpreter.first_event(@held[at..end], framing.frame(@held[at..end]))
   } else {
     @interpreter.first_event(rest, frame)
@@ -220,12 +222,12 @@ fn Reader.first_expiry(self, at: Int) -> Int? {
   require at >= 0
 
   if at < @discarded { return none }
-  for last in at..@pauses.size {
+  for last in at..@discarded + @pauses.size {
     part = @held[at..last + 1]
     frame = framing.frame(part)
     lookup = @interpreter.keymap.look_up(part)
     if @held[last] == escape or not (frame.is_open or lookup.is_open) { break }
-    if outlasts(@pauses[last], classify(part, frame, lookup)) { return last + 1 }
+    if outlasts(@pauses[last - @discarded], classify(part, frame, lookup)) { return last + 1 }
   }
 
   none
@@ -256,8 +258,8 @@ inline fn Reader.forget_first(edit self, count: Int) {
   // This test keeps a long sequence from being moved each time that it grows.
   if count == 0 { return }
   @held.remove_range(0, count)
+  @pauses.remove_range(0, (count - @discarded).clamp(0, @pauses.size))
   @discarded = max(@discarded - count, 0)
-  @pauses.remove_range(0, min(count, @pauses.size))
   @scanned = 0
 }
 

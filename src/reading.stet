@@ -20,21 +20,22 @@ pub spec data Reading {
   held: [u8],
   // How many of those were discarded. They're only kept to recognize their rest.
   discarded: Int = 0,
-  // The pause after each of `held`. Those past the end of this list were brief.
+  // The pause after each of the others. Those past the end of this list were brief.
   pauses: [Pause] = [],
   context: Context,
 }
 
 pub spec fn Reading.is_valid(self) -> Bool {
-  0 <= @discarded <= @held.size and @pauses.size <= @held.size
+  0 <= @discarded and @discarded + @pauses.size <= @held.size
 }
 
 pub spec fn Reading.holding(self, more: [u8]) -> Reading { Reading { ..self, held: @held + more } }
 
 // Notes a pause after the last byte that's held.
 pub spec fn Reading.pausing(self, pause: Pause) -> Reading {
-  if pause is :brief or @pauses.size >= @held.size { return self }
-  between = range_list(@pauses.size, @held.size - 1).map(_ => Pause.brief)
+  count = @held.size - @discarded
+  if pause is :brief or @pauses.size >= count { return self }
+  between = range_list(@pauses.size, count - 1).map(_ => Pause.brief)
   Reading { ..self, pauses: @pauses + between + [pause] }
 }
 
@@ -50,7 +51,7 @@ pub spec fn Reading.without_last(self, count: Int) -> Reading {
     ..self,
     held: @held[..size],
     discarded: min(@discarded, size),
-    pauses: @pauses[..min(size, @pauses.size)],
+    pauses: @pauses[..(size - @discarded).clamp(0, @pauses.size)],
   }
 }
 
@@ -62,7 +63,7 @@ pub spec fn Reading.past(self, size: Int) -> Reading {
     ..self,
     held: @held[size..],
     discarded: max(@discarded - size, 0),
-    pauses: @pauses[min(size, @pauses.size)..],
+    pauses: @pauses[(size - @discarded).clamp(0, @pauses.size)..],
   }
 }
 
@@ -178,7 +179,7 @@ pub spec fn Reading.cut_off(self, keymap: Keymap) -> Reading {
   claim result.is_valid() and result.discarded == result.held.size
   claim @events.is_prefix_of(result.events)
 
-  kept = Reading { ..self, discarded: @held.size }
+  kept = Reading { ..self, discarded: @held.size, pauses: [] }
   if @held.is_empty() or first_item(@held).is_open { return kept }
   rest = @stepped(keymap).cut_off(keymap)
   if @held[0] != 0x1b or not starts_longer_row(keymap.rows, @held) { return rest }

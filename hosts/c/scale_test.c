@@ -116,6 +116,31 @@ static void run_stalling_paste(size_t read_size) {
   keystroke_drop_Decoder(&made.ok);
 }
 
+// Holds slow presses of j behind ESC P, which is a row but may also start a string. Only the
+// letters that come after the last discard are reported, and none of them join.
+static void run_slow_letters(size_t discarded) {
+  keystroke_Waits waits = {.escape_ms = 50, .sequence_ms = 500};
+  keystroke_Binding table[] = {
+      {{(const uint8_t *)"\033P", 2}, {.code = {.kind = keystroke_KeyCode_home}}},
+      {{(const uint8_t *)"jj", 2}, {.code = {.kind = keystroke_KeyCode_escape}}},
+  };
+  keystroke_DecoderOrProblem made = keystroke_Decoder_new((keystroke_BindingSlice){table, 2}, &waits);
+  assert(made.kind == keystroke_DecoderOrProblem_ok);
+  keystroke_Decoder_push(&made.ok, table[0].bytes, 0);
+
+  clock_t start = clock();
+  int64_t now_ms = 0;
+  for (size_t at = 0; at < BODY_SIZE; at++, now_ms += waits.escape_ms) {
+    keystroke_Decoder_push(&made.ok, (keystroke_Bytes){(const uint8_t *)"j", 1}, now_ms);
+    assert(keystroke_Decoder_wait_ms(&made.ok, now_ms) == waits.sequence_ms);
+    if (at < discarded && at % 2 == 1) keystroke_Decoder_discard_type_ahead(&made.ok);
+  }
+  assert(count_events(&made.ok, now_ms + waits.sequence_ms, keystroke_Event_key) == BODY_SIZE - discarded);
+
+  print_time("slow letters", 1, start, BODY_SIZE);
+  keystroke_drop_Decoder(&made.ok);
+}
+
 int main(void) {
   alarm(ALARM_SECONDS);
   for (size_t i = 0; i < sizeof loads / sizeof *loads; i++) {
@@ -124,6 +149,7 @@ int main(void) {
   }
   run_stalling_paste(1);
   run_stalling_paste(4096);
+  run_slow_letters(BODY_SIZE - (1 << 20));
 
   // This mode looks for an ESC among the held bytes on each call.
   puts("In enhanced mode:");
