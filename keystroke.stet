@@ -10,10 +10,11 @@ part laws
 import ./src/decoding {
   Decoding, adds_one_event, after_character, after_in_two, after_part_of_sequence, after_paste_ends,
   after_paste_opens, after_pasting, after_sequence, after_start_marker, clear_is_like_new,
-  earlier_events_stay, escape_is_held, events_anew, is_plain_character, part_holds_escape,
-  settling_later,
+  earlier_events_stay, escape_is_held, events_anew, is_plain_character, settling_later,
 }
-import ./src/discarding { after_cut_sequence, after_discard, restarts_at }
+import ./src/discarding {
+  after_cut_key, after_cut_sequence, after_discard, is_escaped_key, restarts,
+}
 import ./src/events {
   DetailedEvent, Event, adds_only_pastes, escape_key, has_no_typing, in_memory, joined,
   joined_in_two, no_paste_is_filtered_out, only_pastes_are_new, pasted_text, pasted_text_in_two,
@@ -28,8 +29,14 @@ import ./src/paste {
   marker_ends_paste, open_paste, outside_pastes, pastes_in_two, stays_in_paste, stays_in_two,
   unreported,
 }
+import ./src/pausing {
+  alike_after, alike_after_pause, alike_in_sequence, alike_through, are_alike, ends_own_wait,
+  give_the_same, last_byte_has_no_pause, last_pause_is_ignored, part_is_held,
+}
 import ./src/reader { Pause, Reader }
-import ./src/reading { Reading, cutting_off_keeps_answers, escape_comes_last, pending_of }
+import ./src/reading {
+  Reading, awaits_rest, cutting_off_again, cutting_off_keeps_answers, escape_comes_last, pending_of,
+}
 import ./src/rows { is_refused, key_of }
 
 // How long to wait for the next byte, in milliseconds. An ESC that follows some of a control
@@ -57,6 +64,7 @@ pub type Decoder {
   claim @reader.input == outside_pastes(@splitter.input)
   claim if @splitter.is_pasting { @reader.held.is_empty() }
   claim @decoding().is_valid()
+  claim if @reader.discarded == @reader.held.size { awaits_rest(@keymap(), @reader.held) }
 
 // `bindings` is a table of this terminal's sequences, which is copied. It may be empty, since it
 // only adds to xterm's sequences, or overrides them. Of two rows with the same bytes, the first
@@ -147,6 +155,7 @@ export fn Decoder.push(edit self, bytes: [u8], now_ms: Int) {
       and @decoding().is_clear()
   } by {
     after_sequence(@keymap(), start, bytes)
+    last_pause_is_ignored(@keymap(), (old self).decoding().reading, (old self).pause(now_ms))
   }
 
   // Then the next bytes are read just as a new decoder would read them.
@@ -380,6 +389,10 @@ export fn Decoder.discard_type_ahead(edit self) {
   }
 
   proof cutting_off_keeps_answers(@keymap(), @decoding().reading)
+  proof if @reader.discarded == @reader.held.size {
+    cutting_off_again(@keymap(), @decoding().reading)
+  }
+
   @reader.cut_off(edit @ready)
   proof no_paste_is_filtered_out(@ready.items())
   @ready.retain(detailed => detailed.event is :paste(_) | :reply(_))
@@ -391,9 +404,7 @@ pub proof fn wait_is_exact(decoder: Decoder, now_ms: Int, later_ms: Int) {
   claim (decoder.wait_ms(later_ms) == 0) == (later_ms >= now_ms + decoder.wait_ms(now_ms))
 }
 
-spec fn Decoder.is_idle(self) -> Bool {
-  @ready.is_empty() and not @reader.reading([]).holds_event(@keymap())
-}
+spec fn Decoder.is_idle(self) -> Bool { @ready.is_empty() and not @reader.has_event_from(0) }
 
 spec fn Decoder.is_mode_on(self) -> Bool { @reader.interpreter.is_enhanced }
 
@@ -421,6 +432,12 @@ spec fn Decoder.pause(self, now_ms: Int) -> Pause {
 
 spec fn Decoder.is_due(self, now_ms: Int, coming: [u8]) -> Bool {
   not @reader.held.is_empty() and @waited(now_ms) >= @wait(coming)
+}
+
+// True if that's so, or if the last of the held bytes would by themselves have stopped waiting.
+spec fn Decoder.is_any_wait_over(self, now_ms: Int, coming: [u8]) -> Bool {
+  @is_due(now_ms, coming)
+    or not coming.is_empty() and ends_own_wait(@keymap(), @decoding().reading, @pause(now_ms))
 }
 
 spec fn Decoder.wait(self, coming: [u8]) -> Int {
@@ -481,6 +498,7 @@ proof fn escape_is_released(decoder: Decoder) {
   claim decoder.decoding().reading.flushed(decoder.keymap()).events == decoder.events_up_to_escape()
 
   before = decoder.decoding().reading.without_last(1)
+  last_byte_has_no_pause(decoder.keymap(), decoder.decoding().reading)
   escape_comes_last(decoder.keymap(), before)
 }
 

@@ -7,7 +7,8 @@ pub type Call = push(List<u8>) | next
 
 // **Any splitting.** As long as no wait expires, any pushes give the same events as one push of all
 // their bytes, whenever the events are taken. They leave the same bytes held, too. Outside
-// enhanced mode, an ESC in a string has only Escape's wait for a byte that's no backslash.
+// enhanced mode, an ESC in a string has only Escape's wait for a byte that's no backslash. Bytes
+// that are held behind others have their own waits too.
 pub fn splitting_changes_nothing(
   start: Decoder,
   calls: [(Call, Int)],
@@ -16,17 +17,39 @@ pub fn splitting_changes_nothing(
   claim result
 
   var split = copy start, input = List<u8>(), taken = List<DetailedEvent>()
+  spec keymap = start.keymap()
   spec var has_expired = false
   for (call, now_ms) in calls {
     invariant has_expired
-      or split.decoding().with_earlier(taken) == start.decoding().after(start.keymap(), input)
+      or are_alike(
+        keymap,
+        split.decoding().with_earlier(taken),
+        start.decoding().after(keymap, input),
+        0,
+      )
 
     spec has_expired =
-      has_expired or split.is_due(now_ms, if call is :push(bytes) { bytes } else { [] })
+      has_expired or split.is_any_wait_over(now_ms, if call is :push(bytes) { bytes } else { [] })
     match call {
       :push(bytes) => {
-        proof after_in_two(start.keymap(), start.decoding(), input, bytes)
-        proof earlier_events_stay(start.keymap(), split.decoding(), taken, bytes)
+        proof if not has_expired {
+          before = start.decoding().after(keymap, input)
+          due = split.decoding_at(now_ms, bytes)
+          if not bytes.is_empty() {
+            alike_after_pause(
+              keymap,
+              split.decoding().with_earlier(taken),
+              before,
+              0,
+              split.pause(now_ms),
+            )
+          }
+
+          alike_after(keymap, due.with_earlier(taken), before, bytes)
+          after_in_two(keymap, start.decoding(), input, bytes)
+          earlier_events_stay(keymap, due, taken, bytes)
+        }
+
         split.push(bytes, now_ms)
         input.extend(bytes)
       }
@@ -36,10 +59,22 @@ pub fn splitting_changes_nothing(
 
   var whole = copy start
   whole.push(input, whole_ms)
+  spec applies = not has_expired and not start.is_any_wait_over(whole_ms, input)
+  spec pieces = split.decoding().with_earlier(taken)
+  proof if applies {
+    first = start.decoding()
+    if not input.is_empty() {
+      alike_after_pause(keymap, first, first, 0, start.pause(whole_ms))
+    }
+
+    alike_after(keymap, start.decoding_at(whole_ms, input), first, input)
+    alike_through(keymap, pieces, first.after(keymap, input), whole.decoding())
+  }
+
   proof_only(
-    has_expired
-      or start.is_due(whole_ms, input)
-      or split.decoding().with_earlier(taken) == whole.decoding()
+    not applies
+      or give_the_same(keymap, pieces, whole.decoding())
+        and are_alike(keymap, pieces, whole.decoding(), 0)
   )
 }
 
@@ -64,6 +99,7 @@ pub fn escape_comes_once(
 
   var decoder = copy start
   input = concat([bytes, [0x1b]])
+  proof last_pause_is_ignored(start.keymap(), start.decoding().reading, start.pause(now_ms))
   proof escape_is_held(start.keymap(), start.decoding_at(now_ms, input), input)
   decoder.push(input, now_ms)
   prove (decoder.reader.pending is :half_terminator) == is_in_string
@@ -149,6 +185,7 @@ pub fn next_key_is_intact(
   proof if applies {
     due = start.decoding_at(now_ms, input)
     middle = due.after(keymap, before)
+    last_pause_is_ignored(keymap, start.decoding().reading, start.pause(now_ms))
     after_in_two(keymap, due, before + sequence, [typed])
     after_in_two(keymap, due, before, sequence)
     after_sequence(keymap, middle, sequence)
@@ -194,22 +231,27 @@ pub fn sequence_may_stall(
   }
 
   prove not applies or not stalled.is_due(later_ms, sequence[cut..])
+  proof if applies {
+    origin = due.after(keymap, before)
+    begun = stalled.decoding()
+    pause = stalled.pause(later_ms)
+    part_is_held(keymap, origin, sequence, cut)
+    alike_after_pause(keymap, begun, begun, cut, pause)
+    alike_in_sequence(keymap, origin, begun.pausing(pause), sequence, cut, sequence.size)
+  }
+
   stalled.push(sequence[cut..], later_ms)
 
   var whole = copy start
   whole.push(concat([before, sequence]), now_ms)
-  proof after_in_two(keymap, due, first, sequence[cut..])
-  proof_only(not applies or stalled.decoding() == whole.decoding())
+  proof after_in_two(keymap, due, before, sequence)
+  proof_only(not applies or give_the_same(keymap, stalled.decoding(), whole.decoding()))
 }
 
 // **No guessing.** While enhanced mode is on, a sequence may stall anywhere and any number of
-// times, each for less than the longer wait. `times` says when each byte comes, and the editor asks
-// for an event at the end of each stall.
-pub fn enhanced_sequence_may_stall(
-  start: Decoder,
-  sequence: [u8],
-  times: [Int],
-) -> ProofOnly<Bool> {
+// times, each for less than the longer wait. In either mode, it may do so within the waits that
+// it's given. `times` says when each byte comes, and the editor asks for an event after each stall.
+pub fn sequence_may_keep_stalling(start: Decoder, sequence: [u8], times: [Int]) -> ProofOnly<Bool> {
   require times.size == sequence.size > 0
   claim result
 
@@ -224,24 +266,48 @@ pub fn enhanced_sequence_may_stall(
     invariant stalled.has_settings_of(start) and stalled.last_input_ms == times[at - 1]
     invariant not applies or is_sequence(sequence) and open_paste(due.input) is none
     invariant not applies
-      or stalled.decoding().with_earlier(taken) == due.after(keymap, sequence[..at])
+      or are_alike(
+        keymap,
+        stalled.decoding().with_earlier(taken),
+        due.after(keymap, sequence[..at]),
+        at,
+      )
+    invariant not applies
+      or at < sequence.size
+      or give_the_same(
+        keymap,
+        stalled.decoding().with_earlier(taken),
+        due.after(keymap, sequence[..at]),
+      )
 
-    spec applies =
-      applies and stalled.is_mode_on() and times[at - 1] <= times[at] < times[at - 1] + longer
-    proof if applies { part_holds_escape(keymap, due, sequence, at) }
     byte = sequence[at..at + 1]
-    if stalled.next_detailed(times[at]) is some(event) { taken.push(event) }
-    prove not applies or stalled.decoding().with_earlier(taken) == due.after(keymap, sequence[..at])
+    spec is_in_time = stalled.is_mode_on() and times[at - 1] <= times[at] < times[at - 1] + longer
+      or not stalled.is_due(times[at], byte)
+    spec applies = applies and is_in_time
+    spec begun = stalled.decoding().with_earlier(taken)
+    proof if applies { part_is_held(keymap, due, sequence, at) }
 
-    // An ESC is held, so the longer wait applies, and it hasn't expired.
+    // An ESC is held, so in enhanced mode the longer wait applies, and it hasn't expired.
+    prove not applies or not stalled.is_due(times[at], byte) and not stalled.is_due(times[at], [])
+    if stalled.next_detailed(times[at]) is some(event) { taken.push(event) }
+    prove not applies or stalled.decoding().with_earlier(taken) == begun
     prove not applies or not stalled.is_due(times[at], byte)
-    proof earlier_events_stay(keymap, stalled.decoding(), taken, byte)
+    proof if applies {
+      pause = stalled.pause(times[at])
+      alike_after_pause(keymap, begun, due.after(keymap, sequence[..at]), at, pause)
+      alike_in_sequence(keymap, due, begun.pausing(pause), sequence, at, at + 1)
+      prove stalled.decoding().pausing(pause).with_earlier(taken) == begun.pausing(pause)
+      earlier_events_stay(keymap, stalled.decoding().pausing(pause), taken, byte)
+    }
+
     stalled.push(byte, times[at])
   }
 
   var whole = copy start
   whole.push(sequence, times[0])
-  proof_only(not applies or stalled.decoding().with_earlier(taken) == whole.decoding())
+  proof_only(
+    not applies or give_the_same(keymap, stalled.decoding().with_earlier(taken), whole.decoding())
+  )
 }
 
 // **No commands from a paste.** A read with a paste in it gives the events of the bytes before it,
@@ -269,6 +335,7 @@ pub fn paste_is_only_a_paste(
   spec due = start.decoding_at(now_ms, input)
   spec middle = due.after(keymap, before)
   proof if applies {
+    last_pause_is_ignored(keymap, start.decoding().reading, start.pause(now_ms))
     after_in_two(keymap, due, before + opening, rest)
     after_in_two(keymap, due, before, opening)
     after_start_marker(keymap, middle, opening)
@@ -296,10 +363,7 @@ pub fn type_ahead_never_returns(start: Decoder, bytes: [u8], now_ms: Int) -> Pro
   spec due = decoder.decoding_at(now_ms, bytes)
   proof after_discard(keymap, due, bytes)
   decoder.push(bytes, now_ms)
-  proof_only(
-    decoder.decoding() == due.after(keymap, bytes)
-      and any at in 0..=bytes.size { restarts_at(keymap, due, bytes, at) }
-  )
+  proof_only(decoder.decoding() == due.after(keymap, bytes) and restarts(keymap, due, bytes))
 }
 
 // **Nothing lost.** **Next key intact.** A sequence that a discard cuts is treated as if it had all
@@ -329,6 +393,38 @@ pub fn discard_may_cut_sequence(
   whole.push(sequence, now_ms)
   whole.discard_type_ahead()
   proof_only(not applies or split.decoding() == whole.decoding())
+}
+
+// **No type-ahead.** If a discard cuts a key that begins with an ESC, and its rest comes within the
+// wait that it had, nothing comes of that key, and the editor isn't woken for it. This leaves out a
+// row with a whole reply in it, which the discard makes ready.
+pub fn cut_key_goes_whole(
+  start: Decoder,
+  key: [u8],
+  cut: Int,
+  now_ms: Int,
+  later_ms: Int,
+) -> ProofOnly<Bool> {
+  require 0 < cut < key.size
+  claim result
+
+  var decoder = copy start
+  decoder.push(key[..cut], now_ms)
+  spec keymap = start.keymap()
+  spec is_cut_in_time = start.reader.held.is_empty()
+    and is_escaped_key(keymap, start.decoding(), key)
+    and not decoder.is_due(later_ms, key[cut..])
+  proof if is_cut_in_time { after_cut_key(keymap, start.decoding(), key, cut) }
+  decoder.discard_type_ahead()
+  spec kept = pastes_and_replies(start.ready.items())
+  spec applies = is_cut_in_time and decoder.ready.size == kept.size
+  prove not applies or decoder.ready.items() == kept
+  prove not applies or not decoder.is_due(later_ms, key[cut..])
+  decoder.push(key[cut..], later_ms)
+  prove not applies or decoder.decoding().reading.flushed(keymap).events == kept
+  wait = decoder.wait_ms(later_ms)
+  decoder.finish()
+  proof_only(not applies or decoder.ready.items() == kept and (wait == -1) == kept.is_empty())
 }
 
 pub type AnyCall =

@@ -16,7 +16,7 @@ import ./paste {
 import ./reader { Pause }
 import ./reading {
   Reading, begun_is_no_key, begun_stays_held, earlier_events_are_ignored, escape_after_text,
-  pending_of, sequence_is_one_step, settling_early, string_stays_held,
+  last_stay_held, pending_of, sequence_is_one_step, settling_early, string_stays_held,
 }
 import ./rows { is_in_table, key_of, longest_row, row_stops_short, starts_row }
 
@@ -98,7 +98,7 @@ pub spec fn Decoding.is_valid(self) -> Bool {
 // Nothing is left over that could join the next byte.
 pub spec fn Decoding.is_clear(self) -> Bool {
   @reading.held.is_empty()
-    and @reading.discarded == 0
+    and @reading.is_valid()
     and open_paste(@input) is none
     and marker_begun(@input) == 0
     and @reported.is_empty()
@@ -113,10 +113,7 @@ pub proof fn settling_later(keymap: Keymap, state: Decoding, byte: u8) {
   reading = state.reading
   begun = marker_begun(state.input)
   if open_paste(state.input) is none and reading.held.size >= begun {
-    if begun > 0 {
-      marker = reading.held[reading.held.size - begun..]
-      begun_stays_held(keymap, reading.without_last(begun), marker)
-    }
+    if begun > 0 { last_stay_held(keymap, reading, begun) }
 
     settling_early(keymap, reading, [byte])
   }
@@ -240,17 +237,6 @@ pub proof fn after_part_of_sequence(keymap: Keymap, state: Decoding, bytes: [u8]
   } else {
     begun_is_no_key(keymap, state.reading, bytes[..size])
   }
-}
-
-// Wherever a sequence is cut, its ESC is still held.
-pub proof fn part_holds_escape(keymap: Keymap, state: Decoding, bytes: [u8], size: Int) {
-  require state.is_valid(), open_paste(state.input) is none, is_sequence(bytes)
-  require 0 < size < bytes.size
-  claim state.after(keymap, bytes[..size]).reading.held.has(0x1b)
-
-  part_opens_no_paste(state.input, bytes, size)
-  after_typing(keymap, state, bytes[..size])
-  begun_stays_held(keymap, state.reading, bytes[..size])
 }
 
 // True if `byte` is a printable ASCII character that starts no row.

@@ -2,82 +2,300 @@
 
 import ./decoding { Decoding, after_in_two, after_typing, settling_later }
 import ./events { has_no_typing, pastes_and_replies }
-import ./grammar { is_begun, sequence_is_one_item }
+import ./grammar { first_item, is_begun, is_sequence, sequence_is_one_item }
+import ./interpreter { first_step, lost_size }
 import ./keymap { Keymap }
-import ./paste { part_opens_no_paste, sequence_opens_no_paste }
-import ./reading { Reading, sequence_is_one_step }
+import ./paste {
+  has_start_marker, key_opens_no_paste, marker_begun, open_paste, sequence_opens_no_paste,
+}
+import ./reading { Reading, early_step, last_stay_held, sequence_is_one_step, step_before }
+import ./rows { key_of, row_stops_short }
 
-// The decoder after `bytes`, if its wait then expires.
-spec fn restart(keymap: Keymap, state: Decoding, bytes: [u8]) -> Decoding {
-  state.after(keymap, bytes).flushed(keymap)
+proof fn settling_first(keymap: Keymap, reading: Reading) {
+  decreases reading.held.size
+  claim reading.settled(keymap).flushed(keymap) == reading.flushed(keymap)
+
+  if reading.can_step(keymap) { settling_first(keymap, reading.stepped(keymap)) }
+}
+
+// Reads each item that starts with a discarded byte.
+spec fn without_discarded(keymap: Keymap, reading: Reading) -> Reading {
+  require reading.is_valid()
+  decreases reading.held.size
+  claim result.is_valid() and result.discarded == 0 and result.pauses.size <= reading.pauses.size
+  claim result.held.size <= reading.held.size - reading.discarded
+  claim result.held == reading.held[reading.held.size - result.held.size..]
+  claim result.flushed(keymap) == reading.flushed(keymap)
+
+  if reading.discarded == 0 { reading } else { without_discarded(keymap, reading.stepped(keymap)) }
+}
+
+// None of those is typing.
+proof fn discarded_is_no_typing(keymap: Keymap, reading: Reading) {
+  require reading.is_valid(), has_no_typing(reading.events), reading.pauses.is_empty()
+  decreases reading.held.size
+  claim has_no_typing(without_discarded(keymap, reading).events)
+
+  spec settled = reading.settled(keymap)
+  claim if settled.discarded > 0 {
+    has_no_typing(settled.events) and settled.pauses.is_empty()
+  } else {
+    settled == without_discarded(keymap, reading).settled(keymap)
+  }
+
+  if reading.discarded > 0 {
+    prove has_no_typing(reading.stepped(keymap).events)
+    discarded_is_no_typing(keymap, reading.stepped(keymap))
+  }
+}
+
+// Nor does one reach into a start marker that came after the discard.
+proof fn discarded_ends_before(keymap: Keymap, reading: Reading) {
+  require reading.is_valid(), reading.ends_in_begun(5), reading.discarded <= reading.held.size - 5
+  decreases reading.held.size
+  claim without_discarded(keymap, reading).without_last(5).flushed(keymap)
+    == reading.without_last(5).flushed(keymap)
+
+  if reading.discarded > 0 {
+    step_before(keymap, reading, 5)
+    discarded_ends_before(keymap, reading.stepped(keymap))
+  }
 }
 
 // Nothing is held, and nothing is ready but pastes and replies.
 spec fn is_blank(state: Decoding) -> Bool {
-  state.reading.held.is_empty() and has_no_typing(state.reading.events)
+  state.reading.is_valid() and state.reading.held.is_empty() and has_no_typing(state.reading.events)
 }
 
-// True if all that comes of `bytes` is what a blank decoder gives for those from `at` on.
-pub spec fn restarts_at(keymap: Keymap, state: Decoding, bytes: [u8], at: Int) -> Bool {
-  require 0 <= at <= bytes.size
+// True if all that comes of `bytes` is what a blank decoder gives for the last of them.
+pub spec fn restarts(keymap: Keymap, state: Decoding, bytes: [u8]) -> Bool {
+  opaque
 
-  blank = restart(keymap, state, bytes[..at])
-  is_blank(blank)
+  any blank: Decoding { restarts_as(keymap, state, bytes, blank) }
+}
+
+spec fn restarts_as(keymap: Keymap, state: Decoding, bytes: [u8], blank: Decoding) -> Bool {
+  at = blank.input.size - state.input.size
+  0 <= at <= bytes.size
+    and is_blank(blank)
     and state.after(keymap, bytes).flushed(keymap)
       == blank.after(keymap, bytes[at..]).flushed(keymap)
+}
+
+proof fn restarting(keymap: Keymap, state: Decoding, bytes: [u8], blank: Decoding) {
+  require restarts_as(keymap, state, bytes, blank)
+  claim restarts(keymap, state, bytes)
+}
+
+// A blank decoder that has caught up after `size` bytes gives the same from then on.
+proof fn caught_up(
+  keymap: Keymap,
+  state: Decoding,
+  bytes: [u8],
+  blank: Decoding,
+  at: Int,
+  size: Int,
+) {
+  require is_blank(blank), 0 <= at <= size <= bytes.size, blank.input.size == state.input.size + at
+  require blank.after(keymap, bytes[at..size]) == state.after(keymap, bytes[..size])
+  claim restarts(keymap, state, bytes)
+
+  prove bytes[..size] + bytes[size..] == bytes and bytes[at..size] + bytes[size..] == bytes[at..]
+
+  after_in_two(keymap, state, bytes[..size], bytes[size..])
+  after_in_two(keymap, blank, bytes[at..size], bytes[size..])
+  restarting(keymap, state, bytes, blank)
+}
+
+// True if `later` has had `bytes` since `state`, with no paste, and has reported no typing. It
+// holds no bytes from before those, unless they're discarded.
+spec fn is_waiting(state: Decoding, bytes: [u8], later: Decoding) -> Bool {
+  later.is_valid()
+    and later.input == state.input + bytes
+    and has_no_typing(later.reading.events)
+    and later.reading.pauses.is_empty()
+    and later.reading.held.size - later.reading.discarded <= bytes.size
+    and open_paste(later.input) is none
+    and every size in 0..=bytes.size { open_paste(state.input + bytes[..size]) is none }
+}
+
+spec fn freed(keymap: Keymap, state: Decoding) -> Decoding {
+  require state.is_valid()
+  claim result.is_valid()
+
+  Decoding { ..state, reading: without_discarded(keymap, state.reading) }
+}
+
+// The decoder as if the bytes that it holds were still to come.
+spec fn rewound(state: Decoding) -> Decoding {
+  require state.is_valid()
+
+  input = state.input[..state.input.size - state.reading.held.size]
+  Decoding { ..state, input, reading: Reading { ..state.reading, held: [] } }
+}
+
+proof fn replaying(keymap: Keymap, state: Decoding, bytes: [u8], later: Decoding) {
+  require is_waiting(state, bytes, later)
+
+  spec kept = freed(keymap, later)
+  spec at = bytes.size - kept.reading.held.size
+  claim is_blank(rewound(kept))
+  claim rewound(kept).after(keymap, bytes[at..]) == kept.settled(keymap)
+
+  discarded_is_no_typing(keymap, later.reading)
+  blank = rewound(kept)
+  prove blank.input == state.input + bytes[..at]
+  prove kept.reading.held == bytes[at..]
+  if at < bytes.size {
+    typing_from(keymap, state.input, blank, bytes, at)
+    prove blank.reading.holding(bytes[at..]) == kept.reading
+  } else {
+    prove blank == kept
+  }
+}
+
+// The bytes from `at` on may as well be held all at once.
+proof fn typing_from(keymap: Keymap, input: [u8], state: Decoding, bytes: [u8], at: Int) {
+  require state.is_valid(), 0 <= at < bytes.size, state.input == input + bytes[..at]
+  require every size in 0..=bytes.size { open_paste(input + bytes[..size]) is none }
+  claim state.after(keymap, bytes[at..])
+    == Decoding {
+      ..state,
+      input: input + bytes,
+      reading: state.reading.holding(bytes[at..]),
+    }.settled(keymap)
+
+  prove every size in 0..=bytes.size - at {
+    open_paste(state.input + bytes[at..][..size]) is none
+  } by {
+    prove state.input + bytes[at..][..size] == input + bytes[..at + size]
+  }
+
+  prove state.input + bytes[at..] == input + bytes
+
+  after_typing(keymap, state, bytes[at..])
+}
+
+proof fn marker_is_begun(state: Decoding) {
+  require state.is_valid(), 0 < marker_begun(state.input) <= state.reading.held.size
+  claim state.reading.ends_in_begun(marker_begun(state.input))
+}
+
+// The next byte leaves the decoder waiting or blank, or else as if the discarded items were gone.
+proof fn after_waiting(keymap: Keymap, state: Decoding, bytes: [u8], later: Decoding, byte: u8) {
+  require is_waiting(state, bytes, later)
+
+  spec added = later.adding(keymap, byte)
+  spec next = added.settled(keymap)
+  claim if open_paste(added.input) is none {
+    is_waiting(state, bytes + [byte], added)
+      and (is_waiting(state, bytes + [byte], next) or next == freed(keymap, added).settled(keymap))
+  } else {
+    is_blank(next)
+      or next == freed(keymap, later).settled(keymap).adding(keymap, byte).settled(keymap)
+  }
+
+  if open_paste(added.input) is none {
+    prove added.input == state.input + (bytes + [byte])
+    prove every size in 0..=bytes.size { (bytes + [byte])[..size] == bytes[..size] }
+    prove is_waiting(state, bytes + [byte], added)
+    discarded_is_no_typing(keymap, added.reading)
+    if 0 < marker_begun(added.input) <= added.reading.held.size {
+      marker_is_begun(added)
+      last_stay_held(keymap, added.reading, marker_begun(added.input))
+    }
+  } else if later.reading.discarded <= later.reading.held.size - 5 {
+    prove marker_begun(later.input) == 5
+    marker_is_begun(later)
+    discarded_ends_before(keymap, later.reading)
+    prove freed(keymap, later).adding(keymap, byte) == added
+    settling_later(keymap, freed(keymap, later), byte)
+  } else {
+    discarded_is_no_typing(keymap, later.reading.without_last(5))
+    prove added.reading == without_discarded(keymap, later.reading.without_last(5))
+  }
+}
+
+proof fn restart_comes(keymap: Keymap, state: Decoding, bytes: [u8], size: Int) {
+  require 0 <= size <= bytes.size,
+    is_waiting(state, bytes[..size], state.after(keymap, bytes[..size]))
+  decreases bytes.size - size
+  claim restarts(keymap, state, bytes)
+
+  later = state.after(keymap, bytes[..size])
+  blank = rewound(freed(keymap, later))
+  at = size - freed(keymap, later).reading.held.size
+  replaying(keymap, state, bytes[..size], later)
+  if size == bytes.size {
+    prove bytes[..size] == bytes
+    settling_first(keymap, freed(keymap, later).reading)
+    restarting(keymap, state, bytes, blank)
+  } else {
+    longer = bytes[..size + 1]
+    prove bytes[..size] + [bytes[size]] == longer and longer[..size] == bytes[..size]
+    added = later.adding(keymap, bytes[size])
+    next = state.after(keymap, longer)
+    prove next == added.settled(keymap)
+    after_waiting(keymap, state, bytes[..size], later, bytes[size])
+    if is_waiting(state, longer, next) {
+      restart_comes(keymap, state, bytes, size + 1)
+    } else if is_blank(next) {
+      caught_up(keymap, state, bytes, next, size + 1, size + 1)
+    } else if open_paste(added.input) is none {
+      replaying(keymap, state, longer, added)
+      from = size + 1 - freed(keymap, added).reading.held.size
+      prove longer[from..] == bytes[from..size + 1]
+      caught_up(keymap, state, bytes, rewound(freed(keymap, added)), from, size + 1)
+    } else {
+      prove bytes[at..size + 1][..size - at] == bytes[..size][at..]
+      caught_up(keymap, state, bytes, blank, at, size + 1)
+    }
+  }
 }
 
 pub proof fn after_discard(keymap: Keymap, state: Decoding, bytes: [u8]) {
   require state.is_valid(), has_no_typing(state.reading.events)
   require state.reading.discarded == state.reading.held.size
-  claim any at in 0..=bytes.size { restarts_at(keymap, state, bytes, at) }
+  claim restarts(keymap, state, bytes)
 
-  prove every at in 0..=bytes.size {
-    if is_blank(state.after(keymap, bytes[..at])) { restarts_at(keymap, state, bytes, at) }
-  } by {
-    after_in_two(keymap, state, bytes[..at], bytes[at..])
+  if is_blank(state) {
+    caught_up(keymap, state, bytes, state, 0, 0)
+  } else {
+    prove state.input + bytes[..0][..0] == state.input
+    restart_comes(keymap, state, bytes, 0)
   }
 }
 
-// The decoder that holds the first `size` bytes of a sequence, and has discarded `cut` of them.
-spec fn partway(state: Decoding, bytes: [u8], cut: Int, size: Int) -> Decoding {
-  require 0 <= size <= bytes.size
-
+// The decoder that holds `bytes`, and has discarded `cut` of them.
+spec fn partway(state: Decoding, bytes: [u8], cut: Int) -> Decoding {
   reading = Reading {
     events: pastes_and_replies(state.reading.events),
-    held: bytes[..size],
+    held: bytes,
     discarded: cut,
     context: state.reading.context,
   }
 
-  Decoding { ..state, input: state.input + bytes[..size], reading }
+  Decoding { ..state, input: state.input + bytes, reading }
 }
 
-proof fn cut_sequence_stays_held(
-  keymap: Keymap,
-  state: Decoding,
-  bytes: [u8],
-  cut: Int,
-  size: Int,
-) {
-  require state.is_valid(), state.reading.held.is_empty(), state.is_plain_sequence(keymap, bytes)
-  require 0 < cut <= size < bytes.size
-  decreases size
-  claim state.after(keymap, bytes[..cut]).without_type_ahead(keymap).after(keymap, bytes[cut..size])
-    == partway(state, bytes, cut, size)
+// Bytes that aren't complete are held, and after a discard they wait for their rest.
+proof fn cut_stays_held(keymap: Keymap, state: Decoding, bytes: [u8], cut: Int) {
+  require state.is_valid(), state.reading.held.is_empty(), 0 < cut < bytes.size, bytes[0] == 0x1b
+  require every size in 0..=bytes.size { open_paste(state.input + bytes[..size]) is none }
+  require not state.reading.holding(bytes[..cut]).can_step(keymap)
 
-  part_opens_no_paste(state.input, bytes, size)
-  prove is_begun(bytes[..size])
-  if size == cut {
-    after_typing(keymap, state, bytes[..cut])
-    prove state.reading.holding(bytes[..cut]).held == bytes[..cut]
-  } else {
-    cut_sequence_stays_held(keymap, state, bytes, cut, size - 1)
-    prove bytes[cut..size][..size - cut - 1] == bytes[cut..size - 1]
-    prove bytes[..size - 1] + [bytes[size - 1]] == bytes[..size]
-    prove partway(state, bytes, cut, size - 1).adding(keymap, bytes[size - 1])
-      == partway(state, bytes, cut, size)
-  }
+  spec begun = state.after(keymap, bytes[..cut])
+  claim begun.reading == Reading { ..state.reading, held: bytes[..cut] }
+    and begun.reported == state.reported
+  claim begun.reading.cut_off(keymap).held == bytes[..cut]
+  claim partway(state, bytes[..cut], cut).after(keymap, bytes[cut..])
+    == partway(state, bytes, cut).settled(keymap)
+
+  prove every size in 0..=cut { bytes[..cut][..size] == bytes[..size] }
+  after_typing(keymap, state, bytes[..cut])
+  prove state.reading.holding(bytes[..cut]).held == bytes[..cut]
+  typing_from(keymap, state.input, partway(state, bytes[..cut], cut), bytes, cut)
+  prove bytes[..cut] + bytes[cut..] == bytes
 }
 
 pub proof fn after_cut_sequence(keymap: Keymap, state: Decoding, bytes: [u8], cut: Int) {
@@ -88,19 +306,87 @@ pub proof fn after_cut_sequence(keymap: Keymap, state: Decoding, bytes: [u8], cu
 
   // The discard leaves the same bytes held, so their wait is the same.
   spec begun = state.after(keymap, bytes[..cut]).reading
-  claim begun.cut_off(keymap).held == begun.held by {
-    part_opens_no_paste(state.input, bytes, cut)
-    after_typing(keymap, state, bytes[..cut])
-    prove is_begun(bytes[..cut])
-    prove state.reading.holding(bytes[..cut]).held == bytes[..cut]
-  }
+  claim begun.cut_off(keymap).held == begun.held and begun.cut_off(keymap).context == begun.context
 
-  most = bytes.size - 1
+  sequence_opens_no_paste(state.input, bytes)
+  sequence_is_one_item(bytes)
+  prove is_begun(bytes[..cut])
+  prove state.reading.holding(bytes[..cut]).held == bytes[..cut]
+  cut_stays_held(keymap, state, bytes, cut)
+  prove state.after(keymap, bytes[..cut]).without_type_ahead(keymap)
+    == partway(state, bytes[..cut], cut)
+  cut_sequence_ends(keymap, state, bytes, cut)
+}
+
+proof fn cut_sequence_ends(keymap: Keymap, state: Decoding, bytes: [u8], cut: Int) {
+  require state.is_valid(), state.reading.held.is_empty(), state.is_plain_sequence(keymap, bytes)
+  require 0 < cut < bytes.size
+  claim partway(state, bytes, cut).settled(keymap)
+    == state.after(keymap, bytes).without_type_ahead(keymap)
+
   sequence_opens_no_paste(state.input, bytes)
   sequence_is_one_item(bytes)
   after_typing(keymap, state, bytes)
   sequence_is_one_step(keymap, state.reading, bytes)
-  cut_sequence_stays_held(keymap, state, bytes, cut, most)
-  prove bytes[cut..][..most - cut] == bytes[cut..most]
-  prove bytes[..most] + [bytes[most]] == bytes
+  row_stops_short(keymap.rows, [], bytes)
+  step = first_step(keymap, state.reading.context, bytes)
+  reading = partway(state, bytes, cut).reading
+  events = pastes_and_replies(state.reading.events + [step.detailed])
+  prove step.size == bytes.size and reading.can_step(keymap)
+  prove lost_size(keymap, reading.context, bytes, cut)
+    == if step.detailed.event is :reply(_) { none } else { bytes.size }
+  prove reading.stepped(keymap) == Reading { events, held: [], context: step.context }
+  prove reading.settled(keymap) == reading.stepped(keymap)
+}
+
+// True if `bytes` comes outside a paste and is one key that begins with an ESC: a sequence, a key
+// with Alt or a row.
+pub spec fn is_escaped_key(keymap: Keymap, state: Decoding, bytes: [u8]) -> Bool {
+  if bytes.first() != 0x1b { return false }
+  item = first_item(bytes)
+  step = first_step(keymap, state.reading.context, bytes)
+  open_paste(state.input) is none
+    and not has_start_marker(bytes)
+    and step.detailed.event is :key(_)
+    and step.size == bytes.size
+    and (is_sequence(bytes) or item.shape is :escaped or key_of(keymap.rows, bytes) is not none)
+}
+
+proof fn key_is_lost(keymap: Keymap, state: Decoding, bytes: [u8], cut: Int) {
+  require is_escaped_key(keymap, state, bytes), cut > 0
+  claim lost_size(keymap, state.reading.context, bytes, cut) == bytes.size
+
+  if is_sequence(bytes) { sequence_is_one_item(bytes) }
+}
+
+pub proof fn after_cut_key(keymap: Keymap, state: Decoding, bytes: [u8], cut: Int) {
+  require state.is_valid(), state.reading.held.is_empty(), is_escaped_key(keymap, state, bytes)
+  require 0 < cut < bytes.size
+
+  spec begun = state.after(keymap, bytes[..cut])
+  spec left = begun.without_type_ahead(keymap)
+  spec kept = pastes_and_replies(state.reading.events)
+  claim open_paste(state.input + bytes) is none
+  claim left.reading.held == begun.reading.held and begun.reading.events == state.reading.events
+  claim if left.reading.events == kept and left.reading.context == begun.reading.context {
+    left.after(keymap, bytes[cut..]).reading.flushed(keymap).events == kept
+  }
+
+  key_opens_no_paste(state.input, bytes)
+  part = state.reading.holding(bytes[..cut])
+  prove part.holding(bytes[cut..]).held == bytes
+  if part.can_step(keymap) {
+    early_step(keymap, part, bytes[cut..])
+    prove part.holding(bytes[cut..]).stepped(keymap).held.is_empty()
+  }
+
+  cut_stays_held(keymap, state, bytes, cut)
+  key_is_lost(keymap, state, bytes, cut)
+  whole = partway(state, bytes, cut).reading
+  settling_first(keymap, whole)
+  prove whole.stepped(keymap) == whole.past(bytes.size)
+  prove whole.flushed(keymap).events == kept
+  prove if left.reading.events == kept and left.reading.context == begun.reading.context {
+    left == partway(state, bytes[..cut], cut)
+  }
 }

@@ -3,10 +3,11 @@
 
 import ./events { DetailedEvent, escape_key, pastes_among }
 import ./framing { Frame, escape }
-import ./grammar { can_skip }
+import ./grammar { can_skip, first_item }
 import ./interpreter { Interpreter }
 import ./keymap { Keymap, Lookup }
-import ./reading { Reading, pending_of }
+import ./reading { Reading, complete_bytes_never_wait, expires, has_event, pending_of }
+import ./rows { key_of }
 
 // What the bytes that are held may be, which decides how long they should wait.
 pub type Pending =
@@ -57,6 +58,12 @@ pub spec fn Reader.reading(self, events: [DetailedEvent]) -> Reading {
   }
 }
 
+pub spec fn Reader.has_event_from(self, at: Int) -> Bool {
+  require 0 <= at <= @held.size
+
+  has_event(@keymap(), @interpreter.context(), @held[at..], max(@discarded - at, 0))
+}
+
 pub fn Reader.hold(edit self, byte: u8) {
   @input = proof_only(@input + [byte])
   @held.push(byte)
@@ -86,12 +93,12 @@ pub fn Reader.take_back(edit self, count: Size) {
 // Returns true if `read_all` would report anything. Bytes that came after a discard may just be the
 // rest of a key that it cut.
 pub fn Reader.holds_event(self) -> Bool {
-  claim result == @reading([]).holds_event(@keymap())
+  claim result == @has_event_from(0)
 
   var at = 0
   while at < @discarded {
     invariant at <= @held.size
-    invariant @reading([]).past(at).holds_event(@keymap()) == @reading([]).holds_event(@keymap())
+    invariant @has_event_from(at) == @has_event_from(0)
 
     at += @interpreter.size_to_drop(@held[at..], @frame_at(at), @discarded - at) else return true
   }
@@ -121,7 +128,7 @@ pub fn Reader.read_complete(edit self, edit events: Deque<DetailedEvent>) {
     lookup = @interpreter.keymap.look_up(rest)
     is_open = frame.is_open or lookup.is_open and (at >= @discarded or rest[0] == escape)
     if is_open and (@pauses.is_empty() or @first_expiry(at) is none) {
-      pending = classify(rest, frame, lookup)
+      pending = @classify(rest, frame, lookup)
       @forget_first(at)
       (@scanned, @pending) = (if frame.is_open { frame.size } else { 0 }, pending)
       return
@@ -138,7 +145,7 @@ pub fn Reader.read_all(edit self, edit events: Deque<DetailedEvent>) {
   spec flushed = (old self).reading(old events.items()).flushed(old @keymap())
   claim @reading(events.items()) == flushed and identical(@keymap(), old @keymap())
   claim @held.is_empty()
-  claim (events.size > old events.size) == (old self).reading([]).holds_event(@keymap())
+  claim (events.size > old events.size) == (old self).has_event_from(0)
   claim if old @held == [escape] and old @discarded == 0 {
     events.items() == old events.items() + [escape_key]
   }
@@ -166,6 +173,17 @@ pub fn Reader.cut_off(edit self, edit events: Deque<DetailedEvent>) {
 
   var at = 0, kept_from = @held.size, scanned = 0
   while at < @held.size {
+    invariant 0 <= at <= @held.size and scanned == 0
+    invariant 0 <= kept_from < at and @held[kept_from] == escape or kept_from == @held.size
+    invariant @reading(events.items()).past(at).cut_off(@keymap()).events == cut.events
+    invariant @reading(events.items()).past(at).cut_off(@keymap()).context == cut.context
+    invariant cut.held
+      == if kept_from < @held.size {
+        @held[kept_from..]
+      } else {
+        @reading(events.items()).past(at).cut_off(@keymap()).held
+      }
+
     frame = @frame_at(at)
     if frame.is_open {
       if at < kept_from { (kept_from, scanned) = (at, frame.size) }
@@ -180,9 +198,11 @@ pub fn Reader.cut_off(edit self, edit events: Deque<DetailedEvent>) {
   }
 
   if kept_from == @held.size { return @forget_held() }
+  prove @held[kept_from..][0] is 0x1b | 0x80..=0xff
+  pending = @pending
   @forget_first(kept_from)
   @pauses.clear()
-  (@discarded, @scanned) = (@held.size, scanned)
+  (@discarded, @scanned, @pending) = (@held.size, scanned, pending)
 }
 
 inline fn Reader.frame_at(self, at: Int) -> Frame {
@@ -198,7 +218,12 @@ inline fn Reader.read_item(
   frame: Frame,
   edit events: Deque<DetailedEvent>,
 ) -> Int {
-  require 0 <= at < @held.size, 1 <= frame.size <= @held.size - at
+  proved require 0 <= at < @held.size, frame.item() == first_item(@held[at..])
+  claim identical(self, Reader { ..old self, interpreter: @interpreter, pauses: @pauses })
+  claim identical(@keymap(), old @keymap()) and 1 <= result <= @held.size - at
+  claim @reading(events.items()).past(at + result)
+    == (old self).reading(old events.items()).past(at).stepped(@keymap())
+  claim pastes_among(events.items()) == pastes_among(old events.items())
 
   rest = @held[at..]
   if at < @discarded and @interpreter.size_to_drop(rest, frame, @discarded - at) is some(size) {
@@ -219,15 +244,32 @@ inline fn Reader.read_item(
 // Returns where a wait would have expired, had the bytes from `at` on come by themselves. From an
 // ESC on, they've come in time for the waits that they were given.
 fn Reader.first_expiry(self, at: Int) -> Int? {
-  require at >= 0
+  proved require 0 <= at <= @held.size
+  spec rest = @reading([]).past(at)
+  claim rest.first_expiry(@keymap()) == if result is some(end) { end - at } else { none }
 
   if at < @discarded { return none }
   for last in at..@discarded + @pauses.size {
+    invariant every earlier in at..last { @held.get(earlier) != escape }
+    invariant every end in 1..=last - at { not expires(@keymap(), rest.held, rest.pauses, 0, end) }
+
     part = @held[at..last + 1]
     frame = framing.frame(part)
     lookup = @interpreter.keymap.look_up(part)
-    if @held[last] == escape or not (frame.is_open or lookup.is_open) { break }
-    if outlasts(@pauses[last - @discarded], classify(part, frame, lookup)) { return last + 1 }
+    prove part == rest.held[0..part.size] and @pauses[last - @discarded] == rest.pauses[last - at]
+    if @held[last] == escape or not (frame.is_open or lookup.is_open) {
+      prove every end in part.size..=rest.pauses.size {
+        not expires(@keymap(), rest.held, rest.pauses, 0, end)
+      } by {
+        prove rest.held[0..end][..part.size] == part
+        complete_bytes_never_wait(@keymap(), rest.held[0..end], part.size, rest.pauses[end - 1])
+      }
+
+      break
+    }
+
+    prove not part.has(escape)
+    if outlasts(@pauses[last - @discarded], @classify(part, frame, lookup)) { return last + 1 }
   }
 
   none
@@ -241,8 +283,11 @@ table outlasts(pause: Pause, pending: Pending) -> Bool {
 }
 
 // `frame` and `lookup` are those of `bytes`.
-inline fn classify(bytes: [u8], frame: Frame, lookup: Lookup) -> Pending {
-  require 1 <= frame.size <= bytes.size
+inline fn Reader.classify(self, bytes: [u8], frame: Frame, lookup: Lookup) -> Pending {
+  proved require not bytes.is_empty(), frame.item() == first_item(bytes)
+  proved require (lookup.longest is some((_, size)) and size == bytes.size)
+    == (key_of(@keymap().rows, bytes) is not none)
+  claim result == pending_of(@keymap(), bytes)
 
   // An ESC may be the Escape key, even where it could also begin a string's terminator.
   may_be_key = bytes.last() == escape or lookup.longest is some((_, size)) and size == bytes.size
@@ -261,6 +306,7 @@ inline fn Reader.forget_first(edit self, count: Int) {
   @pauses.remove_range(0, (count - @discarded).clamp(0, @pauses.size))
   @discarded = max(@discarded - count, 0)
   @scanned = 0
+  @pending = :possible_key
 }
 
 fn Reader.forget_held(edit self) {

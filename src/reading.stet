@@ -10,7 +10,8 @@ import ./interpreter { Context, escape_is_a_key, first_step, lost_size }
 import ./keymap { Keymap }
 import ./reader { Pause, Pending }
 import ./rows {
-  is_in_table, key_of, longest_row_stays, row_ends_before, row_stops_short, starts_longer_row,
+  is_in_table, key_of, longest_row, longest_row_stays, row_ends_before, row_stops_short,
+  starts_longer_row,
 }
 
 pub spec data Reading {
@@ -33,6 +34,8 @@ pub spec fn Reading.holding(self, more: [u8]) -> Reading { Reading { ..self, hel
 
 // Notes a pause after the last byte that's held.
 pub spec fn Reading.pausing(self, pause: Pause) -> Reading {
+  claim if @is_valid() { result.is_valid() }
+
   count = @held.size - @discarded
   if pause is :brief or @pauses.size >= count { return self }
   between = range_list(@pauses.size, count - 1).map(_ => Pause.brief)
@@ -69,19 +72,32 @@ pub spec fn Reading.past(self, size: Int) -> Reading {
 
 // Reports the first item, unless a discard took it.
 pub spec fn Reading.stepped(self, keymap: Keymap) -> Reading {
+  opaque
+
   require not @held.is_empty()
+  claim result.held.size < @held.size and result.held == @held[@held.size - result.held.size..]
+  claim result.discarded == max(@discarded - (@held.size - result.held.size), 0)
+  claim result.pauses.size <= @pauses.size
+  claim @events.is_prefix_of(result.events)
+  claim if @is_valid() { result.is_valid() }
 
   if @discarded > 0 and lost_size(keymap, @context, @held, @discarded) is some(size) {
     return @past(size)
   }
 
-  // Once a wait has expired, it's over for all the bytes before it.
   end = @first_expiry(keymap) else return @reporting(keymap, @held.size)
-  Reading { ..self, pauses: @pauses.with_item_at(end - 1, :past_both) }.reporting(keymap, end)
+  @expired_at(end).reporting(keymap, end)
+}
+
+// Once a wait has expired, it's over for all the bytes before it.
+pub spec fn Reading.expired_at(self, end: Int) -> Reading {
+  require 0 < end <= @pauses.size
+
+  Reading { ..self, pauses: @pauses.with_item_at(end - 1, :past_both) }
 }
 
 // Reports the first item of the bytes before `end`.
-spec fn Reading.reporting(self, keymap: Keymap, end: Int) -> Reading {
+pub spec fn Reading.reporting(self, keymap: Keymap, end: Int) -> Reading {
   require 0 < end <= @held.size
 
   step = first_step(keymap, @context, @held[..end])
@@ -90,6 +106,8 @@ spec fn Reading.reporting(self, keymap: Keymap, end: Int) -> Reading {
 
 // Where a wait would have expired, had the held bytes come by themselves.
 pub spec fn Reading.first_expiry(self, keymap: Keymap) -> Int? {
+  claim if @held.first() == 0x1b { result is none }
+
   if @discarded > 0 { none } else { expiry_from(keymap, @held, @pauses, 1) }
 }
 
@@ -136,13 +154,23 @@ pub spec fn Reading.can_step(self, keymap: Keymap) -> Bool {
   not is_open or @first_expiry(keymap) is not none
 }
 
-// True if anything is held but what a discard takes.
-pub spec fn Reading.holds_event(self, keymap: Keymap) -> Bool {
-  decreases @held.size
+// True if `held` may be left after a discard, to recognize its rest.
+pub spec fn awaits_rest(keymap: Keymap, held: [u8]) -> Bool {
+  opaque
 
-  if @held.is_empty() or @discarded <= 0 { return not @held.is_empty() }
-  size = lost_size(keymap, @context, @held, @discarded) else return true
-  @past(size).holds_event(keymap)
+  held.is_empty()
+    or first_item(held).is_open
+    or held[0] == 0x1b and starts_longer_row(keymap.rows, held)
+}
+
+// True if anything is held but what a discard takes.
+pub spec fn has_event(keymap: Keymap, context: Context, held: [u8], discarded: Int) -> Bool {
+  decreases held.size
+  claim if result { discarded < held.size }
+
+  if held.is_empty() or discarded <= 0 { return not held.is_empty() }
+  size = lost_size(keymap, context, held, discarded) else return true
+  has_event(keymap, context, held[size..], max(discarded - size, 0))
 }
 
 // What's held is unfinished if it's no key as it stands, and doesn't end in ESC.
@@ -157,7 +185,11 @@ pub spec fn Reading.settled(self, keymap: Keymap) -> Reading {
   decreases @held.size
   claim result.held.size <= @held.size and result.held == @held[@held.size - result.held.size..]
   claim @events.is_prefix_of(result.events)
-  claim if @is_valid() { result.is_valid() }
+  claim if @is_valid() {
+    result.is_valid() and result.discarded == max(@discarded - (@held.size - result.held.size), 0)
+  }
+
+  claim if result.discarded == result.held.size { awaits_rest(keymap, result.held) }
 
   if @can_step(keymap) { @stepped(keymap).settled(keymap) } else { self }
 }
@@ -166,6 +198,7 @@ pub spec fn Reading.settled(self, keymap: Keymap) -> Reading {
 pub spec fn Reading.flushed(self, keymap: Keymap) -> Reading {
   decreases @held.size
   claim result.held.is_empty() and @events.is_prefix_of(result.events)
+  claim (result.events.size > @events.size) == has_event(keymap, @context, @held, @discarded)
   claim if @is_valid() { result.is_valid() }
 
   if @held.is_empty() { self } else { @stepped(keymap).flushed(keymap) }
@@ -176,7 +209,8 @@ pub spec fn Reading.flushed(self, keymap: Keymap) -> Reading {
 pub spec fn Reading.cut_off(self, keymap: Keymap) -> Reading {
   decreases @held.size
   claim result.held.size <= @held.size and result.held == @held[@held.size - result.held.size..]
-  claim result.is_valid() and result.discarded == result.held.size
+  claim result.pauses.is_empty() and result.discarded == result.held.size
+  claim awaits_rest(keymap, result.held)
   claim @events.is_prefix_of(result.events)
 
   kept = Reading { ..self, discarded: @held.size, pauses: [] }
@@ -186,42 +220,216 @@ pub spec fn Reading.cut_off(self, keymap: Keymap) -> Reading {
   Reading { ..kept, events: rest.events, context: rest.context }
 }
 
+// Bytes that are complete wait for nothing, and nor do any that start with them.
+pub proof fn complete_bytes_never_wait(keymap: Keymap, bytes: [u8], size: Int, pause: Pause) {
+  require 0 < size <= bytes.size
+  require bytes[size - 1] == 0x1b
+    or not first_item(bytes[..size]).is_open and not starts_longer_row(keymap.rows, bytes[..size])
+  claim not ends_wait(keymap, bytes, pause)
+
+  prove bytes[..size] + bytes[size..] == bytes
+
+  if bytes[size - 1] != 0x1b {
+    closed_item_stays(bytes[..size], bytes[size..])
+    longest_row_stays(keymap.rows, bytes[..size], bytes[size..])
+  }
+}
+
+pub proof fn same_expiry(keymap: Keymap, one: Reading, other: Reading) {
+  require (one.discarded > 0) == (other.discarded > 0)
+  require one.discarded > 0 or every end in 1..=max(one.held.size, other.held.size) {
+    expires(keymap, one.held, one.pauses, 0, end)
+      == expires(keymap, other.held, other.pauses, 0, end)
+  }
+
+  claim one.first_expiry(keymap) == other.first_expiry(keymap)
+}
+
+proof fn expiry_stays(keymap: Keymap, reading: Reading, more: [u8]) {
+  require reading.is_valid()
+  claim reading.holding(more).first_expiry(keymap) == reading.first_expiry(keymap)
+
+  prove every end in 0..=reading.held.size { (reading.held + more)[0..end] == reading.held[0..end] }
+
+  same_expiry(keymap, reading.holding(more), reading)
+}
+
+// True if `more` leaves the first item and the longest row of `bytes` as they were.
+spec fn starts_alike(keymap: Keymap, bytes: [u8], more: [u8]) -> Bool {
+  not bytes.is_empty()
+    and first_item(bytes + more).size == first_item(bytes).size
+    and first_item(bytes + more).shape == first_item(bytes).shape
+    and longest_row(keymap.rows, bytes + more) == longest_row(keymap.rows, bytes)
+}
+
+proof fn first_step_stays(
+  keymap: Keymap,
+  context: Context,
+  bytes: [u8],
+  more: [u8],
+  discarded: Int,
+) {
+  require starts_alike(keymap, bytes, more)
+  claim first_step(keymap, context, bytes + more) == first_step(keymap, context, bytes)
+  claim if discarded > 0 {
+    lost_size(keymap, context, bytes + more, discarded)
+      == lost_size(keymap, context, bytes, min(discarded, bytes.size))
+  }
+
+  prove every size in 0..=bytes.size { (bytes + more)[..size] == bytes[..size] }
+}
+
+proof fn step_stays(keymap: Keymap, reading: Reading, more: [u8]) {
+  require reading.is_valid(), starts_alike(keymap, reading.held, more)
+  claim reading.holding(more).stepped(keymap) == reading.stepped(keymap).holding(more)
+
+  first_step_stays(keymap, reading.context, reading.held, more, reading.discarded)
+  expiry_stays(keymap, reading, more)
+  longer = reading.holding(more)
+  prove every size in 0..=reading.held.size {
+    longer.past(size) == reading.past(size).holding(more)
+  }
+
+  if reading.first_expiry(keymap) is some(end) {
+    prove longer.held[..end] == reading.held[..end]
+    prove longer.expired_at(end).reporting(keymap, end)
+      == reading.expired_at(end).reporting(keymap, end).holding(more)
+  } else {
+    prove longer.reporting(keymap, longer.held.size)
+      == reading.reporting(keymap, reading.held.size).holding(more)
+  }
+}
+
 // To report what's complete before more input comes makes no difference afterward.
 pub proof fn settling_early(keymap: Keymap, reading: Reading, more: [u8]) {
+  require reading.is_valid()
   decreases reading.held.size
   claim reading.settled(keymap).holding(more).settled(keymap)
     == reading.holding(more).settled(keymap)
 
   if reading.can_step(keymap) {
-    closed_item_stays(reading.held, more)
-    longest_row_stays(keymap.rows, reading.held, more)
-    prove reading.holding(more).stepped(keymap) == reading.stepped(keymap).holding(more)
+    early_step(keymap, reading, more)
     settling_early(keymap, reading.stepped(keymap), more)
   }
 }
 
-// A sequence that has only begun doesn't change how the bytes before it are read.
-proof fn step_before(keymap: Keymap, reading: Reading, next: [u8]) {
-  require not reading.held.is_empty(), is_begun(next)
-  claim reading.holding(next).stepped(keymap) == reading.stepped(keymap).holding(next)
+pub proof fn early_step(keymap: Keymap, reading: Reading, more: [u8]) {
+  require reading.is_valid(), reading.can_step(keymap)
+  claim reading.holding(more).can_step(keymap)
+  claim reading.holding(more).stepped(keymap) == reading.stepped(keymap).holding(more)
 
-  item_ends_before(reading.held, next)
-  row_ends_before(keymap.rows, reading.held, next)
+  expiry_stays(keymap, reading, more)
+  if reading.first_expiry(keymap) is some(end) {
+    prove reading.holding(more).held[..end] == reading.held[..end]
+    prove reading.holding(more).expired_at(end).reporting(keymap, end)
+      == reading.expired_at(end).reporting(keymap, end).holding(more)
+  } else if reading.discarded > 0 and reading.held[0] != 0x1b {
+    // A discarded character starts no row, so the table makes no difference.
+    closed_item_stays(reading.held, more)
+    size = first_item(reading.held).size
+    prove lost_size(keymap, reading.context, reading.held + more, reading.discarded)
+      == lost_size(keymap, reading.context, reading.held, reading.discarded)
+    prove every part in 0..=size {
+      reading.holding(more).past(part) == reading.past(part).holding(more)
+    }
+  } else {
+    closed_item_stays(reading.held, more)
+    longest_row_stays(keymap.rows, reading.held, more)
+    step_stays(keymap, reading, more)
+  }
+}
+
+// True if the last `count` bytes that are held are a sequence that has only begun.
+pub spec fn Reading.ends_in_begun(self, count: Int) -> Bool {
+  0 < count <= @held.size and is_begun(@held[@held.size - count..])
+}
+
+// Such a sequence doesn't change how the bytes before it are read.
+pub proof fn step_before(keymap: Keymap, reading: Reading, count: Int) {
+  require reading.is_valid(), reading.ends_in_begun(count), count < reading.held.size
+  claim reading.stepped(keymap).ends_in_begun(count)
+  claim reading.stepped(keymap).without_last(count) == reading.without_last(count).stepped(keymap)
+
+  before = reading.without_last(count)
+  next = reading.held[before.held.size..]
+  prove before.held + next == reading.held
+  item_ends_before(before.held, next)
+  row_ends_before(keymap.rows, before.held, next)
+  first_step_stays(keymap, reading.context, before.held, next, reading.discarded)
+  expiry_is_before(keymap, reading, count)
+  prove every size in 0..=before.held.size {
+    reading.past(size).without_last(count) == before.past(size)
+  } by {
+    past_before(reading, count, size)
+  }
+
+  if before.first_expiry(keymap) is some(end) {
+    prove reading.held[..end] == before.held[..end]
+    prove reading.expired_at(end).without_last(count) == before.expired_at(end)
+    past_before(
+      reading.expired_at(end),
+      count,
+      first_step(keymap, reading.context, before.held[..end]).size,
+    )
+    prove reading.expired_at(end).reporting(keymap, end).without_last(count)
+      == before.expired_at(end).reporting(keymap, end)
+  } else {
+    prove reading.reporting(keymap, reading.held.size).without_last(count)
+      == before.reporting(keymap, before.held.size)
+  }
+
+  left = reading.stepped(keymap).held
+  prove left.size >= count
+  prove left[left.size - count..] == next
+}
+
+proof fn past_before(reading: Reading, count: Int, size: Int) {
+  require reading.is_valid(), count >= 0, 0 <= size <= reading.held.size - count
+  claim reading.past(size).without_last(count) == reading.without_last(count).past(size)
+}
+
+proof fn expiry_is_before(keymap: Keymap, reading: Reading, count: Int) {
+  require reading.is_valid(), 0 < count < reading.held.size
+  require reading.held[reading.held.size - count] == 0x1b
+  claim reading.without_last(count).first_expiry(keymap) == reading.first_expiry(keymap)
+
+  before = reading.without_last(count)
+  size = before.held.size
+  prove every end in 0..=size { before.held[0..end] == reading.held[0..end] }
+  prove every end in size + 1..=reading.held.size { reading.held[0..end].has(0x1b) } by {
+    prove reading.held[0..end][size] == 0x1b
+  }
+
+  same_expiry(keymap, before, reading)
 }
 
 // It stays held, so it can be taken back as if it had never come.
+pub proof fn last_stay_held(keymap: Keymap, reading: Reading, count: Int) {
+  require reading.is_valid(), reading.ends_in_begun(count)
+  decreases reading.held.size
+
+  spec after = reading.settled(keymap)
+  claim after.ends_in_begun(count)
+  claim after.without_last(count).flushed(keymap) == reading.without_last(count).flushed(keymap)
+
+  if count == reading.held.size {
+    prove not reading.can_step(keymap)
+  } else if reading.can_step(keymap) {
+    step_before(keymap, reading, count)
+    last_stay_held(keymap, reading.stepped(keymap), count)
+  }
+}
+
 pub proof fn begun_stays_held(keymap: Keymap, reading: Reading, next: [u8]) {
   require reading.is_valid(), is_begun(next)
-  decreases reading.held.size
 
   spec after = reading.holding(next).settled(keymap)
   claim after.held.size >= next.size
   claim after.without_last(next.size).flushed(keymap) == reading.flushed(keymap)
 
-  if not reading.held.is_empty() and reading.holding(next).can_step(keymap) {
-    step_before(keymap, reading, next)
-    begun_stays_held(keymap, reading.stepped(keymap), next)
-  }
+  prove reading.holding(next).held[reading.held.size..] == next
+  prove reading.holding(next).without_last(next.size) == reading
+  last_stay_held(keymap, reading.holding(next), next.size)
 }
 
 // Once it can't be a key, it gets the longer wait.
@@ -250,11 +458,11 @@ pub proof fn escape_after_text(keymap: Keymap, reading: Reading) {
       ends_in_half_terminator(held)
     }
   } by {
-    string_stays_held(
-      keymap,
-      Reading { ..reading, held: reading.held[..start] },
-      reading.held[start..],
-    )
+    string = reading.held[start..] + [0x1b]
+    prove reading.holding([0x1b]).held[start..] == string
+    prove is_begun(string)
+    last_stay_held(keymap, reading.holding([0x1b]), string.size)
+    prove held[..held.size - 1][held.size - string.size..] == reading.held[start..]
   }
 }
 
@@ -291,7 +499,9 @@ pub proof fn escape_comes_last(keymap: Keymap, reading: Reading) {
   if reading.held.is_empty() {
     escape_is_a_key(keymap, reading.context)  // Only the ESC is left.
   } else {
-    step_before(keymap, reading, [0x1b])
+    item_ends_before(reading.held, [0x1b])
+    row_ends_before(keymap.rows, reading.held, [0x1b])
+    step_stays(keymap, reading, [0x1b])
     escape_comes_last(keymap, reading.stepped(keymap))
   }
 }
@@ -311,7 +521,7 @@ pub proof fn sequence_is_one_step(keymap: Keymap, reading: Reading, bytes: [u8])
   if not reading.held.is_empty() {
     item_ends_before(reading.held, bytes)
     row_ends_before(keymap.rows, reading.held, bytes[..bytes.size - 1])
-    prove reading.holding(bytes).stepped(keymap) == reading.stepped(keymap).holding(bytes)
+    step_stays(keymap, reading, bytes)
     sequence_is_one_step(keymap, reading.stepped(keymap), bytes)
   }
 }
@@ -325,4 +535,16 @@ pub proof fn cutting_off_keeps_answers(keymap: Keymap, reading: Reading) {
   claim after.size > before.size or reading.cut_off(keymap).context == reading.context
 
   if not reading.held.is_empty() { cutting_off_keeps_answers(keymap, reading.stepped(keymap)) }
+}
+
+// Bytes that were discarded already give nothing more.
+pub proof fn cutting_off_again(keymap: Keymap, reading: Reading) {
+  require reading.is_valid(), reading.discarded == reading.held.size
+  decreases reading.held.size
+
+  spec again = reading.cut_off(keymap)
+  claim again.events == reading.events and again.context == reading.context
+  claim if awaits_rest(keymap, reading.held) { again == reading }
+
+  if not reading.held.is_empty() { cutting_off_again(keymap, reading.stepped(keymap)) }
 }
