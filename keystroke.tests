@@ -904,6 +904,20 @@ test "a key goes whole even if it was held as part of a row that then fails" {
     == [letter('n')]
 }
 
+test "it has the wait that it would have had as part of that row" {
+  var decoder = decoder_with_escape_as(concat([[0xff], "{esc}Ox"]))
+  decoder.push([0xff, 0x1b], 0)
+  var kept = copy decoder
+  kept.push("O", 1)
+  kept.push("y", 300)
+  expect kept.drain(300) == [unknown([0xff]), letter('9')]
+
+  decoder.discard_type_ahead()
+  decoder.push("O", 1)
+  decoder.push("yn", 300)
+  expect decoder.drain(9999) == [letter('n')]
+}
+
 test "no other discarded byte starts a row, even behind an ESC" {
   rows = ["{esc}?p", "?y", "éy"]
   decoder =
