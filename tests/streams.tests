@@ -569,6 +569,43 @@ test "whatever is one key and begins with an ESC leaves nothing after a discard 
   }
 }
 
+test "so does one that's held behind part of a row, however its bytes stall" (
+  picks: List<u8>,
+  timing: List<u8>,
+  is_enhanced: Bool,
+) {
+  before = concat([each(concat(["j"]), concat([[0xff]])), noise(picks).first_items(3)])
+  sent = concat([esc, each("y", "Oy", "[3~", "€")])
+  row = concat([before, sent[..each(2..=sent.size)], "x"])
+  var start = decoder_with([row]) catch _ { return }
+  start.set_enhanced(is_enhanced)
+  earlier = play(before, [], start)
+  start.push(before, 0)
+
+  // Each byte of the key comes by itself, and an n comes with the last.
+  input = concat([sent, "n"])
+  reads = List.filled_by(sent.size, at => Read {
+    size: 1,
+    gap_ms: gaps_ms[Int(timing.get(at) else 0) % gaps_ms.size],
+  })
+
+  if replay(input, reads, start) != earlier + play(input, []) { return }
+
+  for cut in 1..sent.size {
+    var decoder = copy start, now = 0
+    for at, read in reads {
+      if at == cut { decoder.discard_type_ahead() }
+      now += read.gap_ms
+      decoder.push(input[at..at + 1], now)
+    }
+
+    decoder.push("n", now)
+    var events = List<Event>()
+    drain(edit decoder, now + sequence_ms, edit events)
+    expect events == earlier.filter(event => is_paste_or_reply(event)) + [letter('n')]
+  }
+}
+
 test "after any input and with any table, a discard leaves what waiting and ignoring would" (
   picks: List<u8>,
   more: List<u8>,
