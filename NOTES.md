@@ -132,7 +132,8 @@ Enhanced mode overrides some of these, as its section says.
   then reported if it's a reply, and otherwise goes whole, as if it had all come before the call. So
   a letter that's typed in time to end such a sequence goes with it.
 - So does a key with Alt or a row that begins with an ESC from before the call, in either mode. No
-  other byte from before it joins later bytes to make a row.
+  other byte from before it joins later bytes to make a row. A key that was held as part of a longer
+  row keeps that row's waits.
 - Later bytes that may be such a rest are held. If it's never finished, they're read as usual, and
   the earlier part gives no event. After ESC and the call, `[` is the rest of Alt+[ outside enhanced
   mode, but `[1` is the keys `[` and 1.

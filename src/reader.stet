@@ -126,7 +126,8 @@ pub fn Reader.read_complete(edit self, edit events: Deque<DetailedEvent>) {
     rest = @held[at..]
     frame = @frame_at(at)
     lookup = @interpreter.keymap.look_up(rest)
-    is_open = frame.is_open or lookup.is_open and (at >= @discarded or rest[0] == escape)
+    is_open =
+      frame.is_open or lookup.is_open and (at >= @discarded or rest[..@discarded - at].has(escape))
     if is_open and (@pauses.is_empty() or @first_expiry(at) is none) {
       pending = @classify(rest, frame, lookup)
       @forget_first(at)
@@ -164,7 +165,7 @@ pub fn Reader.read_all(edit self, edit events: Deque<DetailedEvent>) {
 }
 
 // Reports each item up to one that's open. That one stays held, and so does the start of a row if
-// it begins with an ESC. What stays is discarded, so it can only be reported as part of a reply.
+// there's an ESC in it. What stays is discarded, so it can only be reported as part of a reply.
 pub fn Reader.cut_off(edit self, edit events: Deque<DetailedEvent>) {
   spec cut = (old self).reading(old events.items()).cut_off(old @keymap())
   claim @reading(events.items()) == cut and identical(@keymap(), old @keymap())
@@ -174,7 +175,7 @@ pub fn Reader.cut_off(edit self, edit events: Deque<DetailedEvent>) {
   var at = 0, kept_from = @held.size, scanned = 0
   while at < @held.size {
     invariant 0 <= at <= @held.size and scanned == 0
-    invariant 0 <= kept_from < at and @held[kept_from] == escape or kept_from == @held.size
+    invariant 0 <= kept_from < at and @held[kept_from..].has(escape) or kept_from == @held.size
     invariant @reading(events.items()).past(at).cut_off(@keymap()).events == cut.events
     invariant @reading(events.items()).past(at).cut_off(@keymap()).context == cut.context
     invariant cut.held
@@ -190,7 +191,7 @@ pub fn Reader.cut_off(edit self, edit events: Deque<DetailedEvent>) {
       break
     }
 
-    if @held[at] == escape and @interpreter.keymap.look_up(@held[at..]).is_open {
+    if @interpreter.keymap.look_up(@held[at..]).is_open and @held[at..].has(escape) {
       kept_from = min(kept_from, at)
     }
 
@@ -198,7 +199,7 @@ pub fn Reader.cut_off(edit self, edit events: Deque<DetailedEvent>) {
   }
 
   if kept_from == @held.size { return @forget_held() }
-  prove @held[kept_from..][0] is 0x1b | 0x80..=0xff
+  prove @held[kept_from..].any(byte => byte == 0x1b or byte >= 0x80)
   pending = @pending
   @forget_first(kept_from)
   @pauses.clear()

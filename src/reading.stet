@@ -145,13 +145,17 @@ pub spec fn ends_wait(keymap: Keymap, bytes: [u8], pause: Pause) -> Bool {
     and (pause == wait or pause is :past_both)
 }
 
-// True if there's a first item, and no more input could change it. A discarded byte can only start
-// a row if it's an ESC.
+// True if there's a first item, and no more input could change it.
 pub spec fn Reading.can_step(self, keymap: Keymap) -> Bool {
   if @held.is_empty() { return false }
-  is_open = first_item(@held).is_open
-    or starts_longer_row(keymap.rows, @held) and (@discarded <= 0 or @held[0] == 0x1b)
+  is_open =
+    first_item(@held).is_open or starts_longer_row(keymap.rows, @held) and @may_wait_for_row()
   not is_open or @first_expiry(keymap) is not none
+}
+
+// Discarded bytes only wait for the rest of a row if there's an ESC among them.
+spec fn Reading.may_wait_for_row(self) -> Bool {
+  @discarded <= 0 or @held[..min(@discarded, @held.size)].has(0x1b)
 }
 
 // True if `held` may be left after a discard, to recognize its rest.
@@ -160,7 +164,7 @@ pub spec fn awaits_rest(keymap: Keymap, held: [u8]) -> Bool {
 
   held.is_empty()
     or first_item(held).is_open
-    or held[0] == 0x1b and starts_longer_row(keymap.rows, held)
+    or held.has(0x1b) and starts_longer_row(keymap.rows, held)
 }
 
 // True if anything is held but what a discard takes.
@@ -205,7 +209,7 @@ pub spec fn Reading.flushed(self, keymap: Keymap) -> Reading {
 }
 
 // Reports each item up to one that's open. What stays held is discarded. That's the open item, or
-// all from an earlier ESC that may still start a row.
+// all from the start of a row that has reached an ESC and may go on.
 pub spec fn Reading.cut_off(self, keymap: Keymap) -> Reading {
   decreases @held.size
   claim result.held.size <= @held.size and result.held == @held[@held.size - result.held.size..]
@@ -216,7 +220,7 @@ pub spec fn Reading.cut_off(self, keymap: Keymap) -> Reading {
   kept = Reading { ..self, discarded: @held.size, pauses: [] }
   if @held.is_empty() or first_item(@held).is_open { return kept }
   rest = @stepped(keymap).cut_off(keymap)
-  if @held[0] != 0x1b or not starts_longer_row(keymap.rows, @held) { return rest }
+  if not @held.has(0x1b) or not starts_longer_row(keymap.rows, @held) { return rest }
   Reading { ..kept, events: rest.events, context: rest.context }
 }
 
@@ -319,13 +323,15 @@ pub proof fn early_step(keymap: Keymap, reading: Reading, more: [u8]) {
   claim reading.holding(more).stepped(keymap) == reading.stepped(keymap).holding(more)
 
   expiry_stays(keymap, reading, more)
+  prove reading.holding(more).held[..reading.discarded] == reading.held[..reading.discarded]
   if reading.first_expiry(keymap) is some(end) {
     prove reading.holding(more).held[..end] == reading.held[..end]
     prove reading.holding(more).expired_at(end).reporting(keymap, end)
       == reading.expired_at(end).reporting(keymap, end).holding(more)
-  } else if reading.discarded > 0 and reading.held[0] != 0x1b {
+  } else if not reading.may_wait_for_row() {
     // A discarded character starts no row, so the table makes no difference.
     closed_item_stays(reading.held, more)
+    prove reading.held[..reading.discarded][0] == reading.held[0]
     size = first_item(reading.held).size
     prove lost_size(keymap, reading.context, reading.held + more, reading.discarded)
       == lost_size(keymap, reading.context, reading.held, reading.discarded)
