@@ -138,7 +138,8 @@ fn Keymap.add(edit self, binding: Binding) {
   @rows = proof_only(@rows + [row])
 }
 
-pub fn Keymap.look_up(self, bytes: [u8]) -> Lookup {
+// This runs twice for each key, and a call would slow typing down.
+pub inline fn Keymap.look_up(self, bytes: [u8]) -> Lookup {
   claim if result.longest is some((key, size)) {
     1 <= size <= bytes.size
       and size == longest_row(@rows, bytes)
