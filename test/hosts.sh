@@ -24,5 +24,6 @@ mv dist/showkeys dist/showkeys_faked
 compile hosts/c/showkeys.c -ltinfo
 python3 -B hosts/c/showkeys_test.py dist/showkeys dist/showkeys_faked
 
+# One after another, these would take about a minute.
 compile hosts/c/scale_test.c
-dist/scale_test
+printf '%s\n' usual enhanced discarding | xargs -n 1 -P 3 dist/scale_test

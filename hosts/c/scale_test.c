@@ -141,8 +141,8 @@ static void run_slow_letters(size_t discarded) {
   keystroke_drop_Decoder(&made.ok);
 }
 
-int main(void) {
-  alarm(ALARM_SECONDS);
+static void run_usual(void) {
+  puts("In the usual mode:");
   for (size_t i = 0; i < sizeof loads / sizeof *loads; i++) {
     run(&loads[i], 1, USUAL);
     run(&loads[i], 4096, USUAL);
@@ -150,14 +150,33 @@ int main(void) {
   run_stalling_paste(1);
   run_stalling_paste(4096);
   run_slow_letters(BODY_SIZE - (1 << 20));
+}
 
-  // This mode looks for an ESC among the held bytes on each call.
+// This mode looks for an ESC among the held bytes on each call.
+static void run_enhanced(void) {
   puts("In enhanced mode:");
   for (size_t i = 0; i < sizeof loads / sizeof *loads; i++) run(&loads[i], 1, ENHANCED);
+}
 
+static void run_discarding(void) {
   puts("With a discard after each read:");
   for (size_t i = 0; i < sizeof loads / sizeof *loads; i++) {
     run(&loads[i], 1, DISCARDING);
     run(&loads[i], 4096, DISCARDING);
+  }
+}
+
+int main(int argc, char **argv) {
+  alarm(ALARM_SECONDS);
+  const char *group = argc == 2 ? argv[1] : "";
+  if (strcmp(group, "usual") == 0) {
+    run_usual();
+  } else if (strcmp(group, "enhanced") == 0) {
+    run_enhanced();
+  } else if (strcmp(group, "discarding") == 0) {
+    run_discarding();
+  } else {
+    fputs("usage: scale_test usual|enhanced|discarding\n", stderr);
+    return 2;
   }
 }
