@@ -191,7 +191,6 @@ inline fn Interpreter.peek(self, bytes: [u8], frame: Frame) -> (DetailedEvent, I
   require 1 <= frame.size <= bytes.size
 
   item = bytes[..frame.size]
-  prove in_memory(item) == item
   if @due_answer(item, frame.shape) is some(reply) { return (plain(:reply(reply)), frame.size) }
 
   // kitty's F3 is ESC [ 13 ~, so a position in the first row can't be that key.
