@@ -25,7 +25,7 @@ import ./src/interpreter { Context }
 import ./src/keymap { BadBinding, Binding, Keymap, rows_of }
 import ./src/keys { Key }
 import ./src/paste {
-  Splitter, certain_text, ended_paste, ended_pastes, has_end_marker, is_start_marker, marker_begun,
+  Splitter, certain_text, ended_paste, ended_pastes, has_end_marker, marker_begun,
   marker_ends_paste, open_paste, outside_pastes, pastes_in_two, stays_in_paste, stays_in_two,
   unreported,
 }
@@ -35,7 +35,7 @@ import ./src/pausing {
 }
 import ./src/reader { Pause, Reader }
 import ./src/reading {
-  Reading, awaits_rest, cutting_off_again, cutting_off_keeps_answers, escape_comes_last, pending_of,
+  awaits_rest, cutting_off_again, cutting_off_keeps_answers, escape_comes_last, pending_of,
 }
 import ./src/rows { is_refused, key_of }
 

@@ -418,7 +418,6 @@ pub fn cut_key_goes_whole(
   decoder.discard_type_ahead()
   spec kept = pastes_and_replies(start.ready.items())
   spec applies = is_cut_in_time and decoder.ready.size == kept.size
-  prove not applies or decoder.ready.items() == kept
   prove not applies or not decoder.is_due(later_ms, key[cut..])
   decoder.push(key[cut..], later_ms)
   prove not applies or decoder.decoding().reading.flushed(keymap).events == kept

@@ -18,7 +18,7 @@ import ./reading {
   Reading, begun_is_no_key, begun_stays_held, earlier_events_are_ignored, escape_after_text,
   last_stay_held, pending_of, sequence_is_one_step, settling_early, string_stays_held,
 }
-import ./rows { is_in_table, key_of, longest_row, row_stops_short, starts_row }
+import ./rows { is_in_table, key_of, row_stops_short, starts_row }
 
 pub spec data Decoding {
   // Every byte since the decoder was made.

@@ -43,10 +43,7 @@ proof fn discarded_is_no_typing(keymap: Keymap, reading: Reading) {
     settled == without_discarded(keymap, reading).settled(keymap)
   }
 
-  if reading.discarded > 0 {
-    prove has_no_typing(reading.stepped(keymap).events)
-    discarded_is_no_typing(keymap, reading.stepped(keymap))
-  }
+  if reading.discarded > 0 { discarded_is_no_typing(keymap, reading.stepped(keymap)) }
 }
 
 // Nor does one reach into a start marker that came after the discard.
@@ -82,11 +79,6 @@ spec fn restarts_as(keymap: Keymap, state: Decoding, bytes: [u8], blank: Decodin
       == blank.after(keymap, bytes[at..]).flushed(keymap)
 }
 
-proof fn restarting(keymap: Keymap, state: Decoding, bytes: [u8], blank: Decoding) {
-  require restarts_as(keymap, state, bytes, blank)
-  claim restarts(keymap, state, bytes)
-}
-
 // A blank decoder that has caught up after `size` bytes gives the same from then on.
 proof fn caught_up(
   keymap: Keymap,
@@ -100,11 +92,8 @@ proof fn caught_up(
   require blank.after(keymap, bytes[at..size]) == state.after(keymap, bytes[..size])
   claim restarts(keymap, state, bytes)
 
-  prove bytes[..size] + bytes[size..] == bytes and bytes[at..size] + bytes[size..] == bytes[at..]
-
   after_in_two(keymap, state, bytes[..size], bytes[size..])
   after_in_two(keymap, blank, bytes[at..size], bytes[size..])
-  restarting(keymap, state, bytes, blank)
 }
 
 // True if `later` has had `bytes` since `state`, with no paste, and has reported no typing. It
@@ -144,14 +133,7 @@ proof fn replaying(keymap: Keymap, state: Decoding, bytes: [u8], later: Decoding
 
   discarded_is_no_typing(keymap, later.reading)
   blank = rewound(kept)
-  prove blank.input == state.input + bytes[..at]
-  prove kept.reading.held == bytes[at..]
-  if at < bytes.size {
-    typing_from(keymap, state.input, blank, bytes, at)
-    prove blank.reading.holding(bytes[at..]) == kept.reading
-  } else {
-    prove blank == kept
-  }
+  if at < bytes.size { typing_from(keymap, state.input, blank, bytes, at) }
 }
 
 // The bytes from `at` on may as well be held all at once.
@@ -164,14 +146,6 @@ proof fn typing_from(keymap: Keymap, input: [u8], state: Decoding, bytes: [u8], 
       input: input + bytes,
       reading: state.reading.holding(bytes[at..]),
     }.settled(keymap)
-
-  prove every size in 0..=bytes.size - at {
-    open_paste(state.input + bytes[at..][..size]) is none
-  } by {
-    prove state.input + bytes[at..][..size] == input + bytes[..at + size]
-  }
-
-  prove state.input + bytes[at..] == input + bytes
 
   after_typing(keymap, state, bytes[at..])
 }
@@ -196,8 +170,6 @@ proof fn after_waiting(keymap: Keymap, state: Decoding, bytes: [u8], later: Deco
   }
 
   if open_paste(added.input) is none {
-    prove added.input == state.input + (bytes + [byte])
-    prove every size in 0..=bytes.size { (bytes + [byte])[..size] == bytes[..size] }
     prove is_waiting(state, bytes + [byte], added)
     discarded_is_no_typing(keymap, added.reading)
     if 0 < marker_begun(added.input) <= added.reading.held.size {
@@ -205,14 +177,10 @@ proof fn after_waiting(keymap: Keymap, state: Decoding, bytes: [u8], later: Deco
       last_stay_held(keymap, added.reading, marker_begun(added.input))
     }
   } else if later.reading.discarded <= later.reading.held.size - 5 {
-    prove marker_begun(later.input) == 5
-    marker_is_begun(later)
     discarded_ends_before(keymap, later.reading)
-    prove freed(keymap, later).adding(keymap, byte) == added
     settling_later(keymap, freed(keymap, later), byte)
   } else {
     discarded_is_no_typing(keymap, later.reading.without_last(5))
-    prove added.reading == without_discarded(keymap, later.reading.without_last(5))
   }
 }
 
@@ -227,15 +195,11 @@ proof fn restart_comes(keymap: Keymap, state: Decoding, bytes: [u8], size: Int) 
   at = size - freed(keymap, later).reading.held.size
   replaying(keymap, state, bytes[..size], later)
   if size == bytes.size {
-    prove bytes[..size] == bytes
     settling_first(keymap, freed(keymap, later).reading)
-    restarting(keymap, state, bytes, blank)
   } else {
     longer = bytes[..size + 1]
-    prove bytes[..size] + [bytes[size]] == longer and longer[..size] == bytes[..size]
     added = later.adding(keymap, bytes[size])
     next = state.after(keymap, longer)
-    prove next == added.settled(keymap)
     after_waiting(keymap, state, bytes[..size], later, bytes[size])
     if is_waiting(state, longer, next) {
       restart_comes(keymap, state, bytes, size + 1)
@@ -244,10 +208,8 @@ proof fn restart_comes(keymap: Keymap, state: Decoding, bytes: [u8], size: Int) 
     } else if open_paste(added.input) is none {
       replaying(keymap, state, longer, added)
       from = size + 1 - freed(keymap, added).reading.held.size
-      prove longer[from..] == bytes[from..size + 1]
       caught_up(keymap, state, bytes, rewound(freed(keymap, added)), from, size + 1)
     } else {
-      prove bytes[at..size + 1][..size - at] == bytes[..size][at..]
       caught_up(keymap, state, bytes, blank, at, size + 1)
     }
   }
@@ -258,12 +220,7 @@ pub proof fn after_discard(keymap: Keymap, state: Decoding, bytes: [u8]) {
   require state.reading.discarded == state.reading.held.size
   claim restarts(keymap, state, bytes)
 
-  if is_blank(state) {
-    caught_up(keymap, state, bytes, state, 0, 0)
-  } else {
-    prove state.input + bytes[..0][..0] == state.input
-    restart_comes(keymap, state, bytes, 0)
-  }
+  if not is_blank(state) { restart_comes(keymap, state, bytes, 0) }
 }
 
 // The decoder that holds `bytes`, and has discarded `cut` of them.
@@ -291,11 +248,8 @@ proof fn cut_stays_held(keymap: Keymap, state: Decoding, bytes: [u8], cut: Int) 
   claim partway(state, bytes[..cut], cut).after(keymap, bytes[cut..])
     == partway(state, bytes, cut).settled(keymap)
 
-  prove every size in 0..=cut { bytes[..cut][..size] == bytes[..size] }
   after_typing(keymap, state, bytes[..cut])
-  prove state.reading.holding(bytes[..cut]).held == bytes[..cut]
   typing_from(keymap, state.input, partway(state, bytes[..cut], cut), bytes, cut)
-  prove bytes[..cut] + bytes[cut..] == bytes
 }
 
 pub proof fn after_cut_sequence(keymap: Keymap, state: Decoding, bytes: [u8], cut: Int) {
@@ -308,13 +262,8 @@ pub proof fn after_cut_sequence(keymap: Keymap, state: Decoding, bytes: [u8], cu
   spec begun = state.after(keymap, bytes[..cut]).reading
   claim begun.cut_off(keymap).held == begun.held and begun.cut_off(keymap).context == begun.context
 
-  sequence_opens_no_paste(state.input, bytes)
-  sequence_is_one_item(bytes)
   prove is_begun(bytes[..cut])
-  prove state.reading.holding(bytes[..cut]).held == bytes[..cut]
   cut_stays_held(keymap, state, bytes, cut)
-  prove state.after(keymap, bytes[..cut]).without_type_ahead(keymap)
-    == partway(state, bytes[..cut], cut)
   cut_sequence_ends(keymap, state, bytes, cut)
 }
 
@@ -355,8 +304,6 @@ pub spec fn is_escaped_key(keymap: Keymap, state: Decoding, bytes: [u8]) -> Bool
 proof fn key_is_lost(keymap: Keymap, state: Decoding, bytes: [u8], cut: Int) {
   require is_escaped_key(keymap, state, bytes), cut > 0
   claim lost_size(keymap, state.reading.context, bytes, cut) == bytes.size
-
-  if is_sequence(bytes) { sequence_is_one_item(bytes) }
 }
 
 pub proof fn after_cut_key(keymap: Keymap, state: Decoding, bytes: [u8], cut: Int) {
@@ -374,11 +321,7 @@ pub proof fn after_cut_key(keymap: Keymap, state: Decoding, bytes: [u8], cut: In
 
   key_opens_no_paste(state.input, bytes)
   part = state.reading.holding(bytes[..cut])
-  prove part.holding(bytes[cut..]).held == bytes
-  if part.can_step(keymap) {
-    early_step(keymap, part, bytes[cut..])
-    prove part.holding(bytes[cut..]).stepped(keymap).held.is_empty()
-  }
+  if part.can_step(keymap) { early_step(keymap, part, bytes[cut..]) }
 
   cut_stays_held(keymap, state, bytes, cut)
   key_is_lost(keymap, state, bytes, cut)
@@ -386,7 +329,4 @@ pub proof fn after_cut_key(keymap: Keymap, state: Decoding, bytes: [u8], cut: In
   settling_first(keymap, whole)
   prove whole.stepped(keymap) == whole.past(bytes.size)
   prove whole.flushed(keymap).events == kept
-  prove if left.reading.events == kept and left.reading.context == begun.reading.context {
-    left == partway(state, bytes[..cut], cut)
-  }
 }

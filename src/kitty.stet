@@ -72,7 +72,6 @@ fn parse_text(points: [u8]) -> Text? {
     point = try u32.of(try digits.parse_digits(10))
     if point is 0..=31 | 127..=159 { return none }
     text.push_char(try Char.of(point))
-    prove text.size <= points.size - rest.size + digits.size
     rest = later else return text
   }
 }

@@ -113,10 +113,6 @@ pub proof fn key_opens_no_paste(input: [u8], bytes: [u8]) {
   require open_paste(input) is none, bytes.first() == 0x1b, not has_start_marker(bytes)
   claim every size in 0..=bytes.size { open_paste(input + bytes[..size]) is none }
 
-  prove every size in 1..=bytes.size { not ends_in_marker(input + bytes[..size], '0', 6) } by {
-    prove not ends_in_marker(bytes[..size], '0', 6)
-  }
-
   stays_outside(input, bytes)
 }
 

@@ -1,16 +1,12 @@
 // Proves which pauses among held bytes make a difference, for the laws about stalls.
 
 import ./decoding { Decoding, after_typing }
-import ./grammar { first_item, is_begun, is_sequence, item_ends_before, sequence_is_one_item }
-import ./interpreter { first_step }
+import ./grammar { is_sequence, item_ends_before, sequence_is_one_item }
 import ./keymap { Keymap }
-import ./paste { is_start_marker, open_paste, part_opens_no_paste, sequence_opens_no_paste }
+import ./paste { open_paste }
 import ./reader { Pause }
-import ./reading {
-  Reading, begun_stays_held, complete_bytes_never_wait, ends_wait, expires, same_expiry,
-  step_before,
-}
-import ./rows { longest_row, longest_row_stays, row_ends_before, starts_longer_row }
+import ./reading { Reading, begun_stays_held, ends_wait, expires, same_expiry, step_before }
+import ./rows { row_ends_before, starts_longer_row }
 
 // **Slow letters.** No event that starts with letters reaches past a pause of `escape_ms` after
 // them.
@@ -20,18 +16,9 @@ pub proof fn slow_letters_never_join(keymap: Keymap, reading: Reading, count: In
   require reading.pauses[count - 1] is :past_escape | :past_both
   claim reading.stepped(keymap).held.size >= reading.held.size - count
 
-  letters = reading.held[..count]
-  if starts_longer_row(keymap.rows, letters) {
-    prove ends_wait(keymap, letters, reading.pauses[count - 1])
-    prove expires(keymap, reading.held, reading.pauses, 0, count)
-  } else if reading.first_expiry(keymap) is some(end) {
-    if end > count {
-      prove reading.held[0..end][..count] == letters
-      complete_bytes_never_wait(keymap, reading.held[0..end], count, reading.pauses[end - 1])
-    }
-  } else {
-    prove letters + reading.held[count..] == reading.held
-    longest_row_stays(keymap.rows, letters, reading.held[count..])
+  // Only a longer row could take them further, and the pause ends the wait for that.
+  prove if starts_longer_row(keymap.rows, reading.held[..count]) {
+    expires(keymap, reading.held, reading.pauses, 0, count)
   }
 }
 
@@ -81,7 +68,6 @@ pub proof fn alike_through(keymap: Keymap, one: Decoding, middle: Decoding, othe
   claim are_alike(keymap, one, other, 0) and give_the_same(keymap, one, other)
 
   flushing_agrees(keymap, one.reading, middle.reading, 0, 0)
-  flushing_agrees(keymap, other.reading, middle.reading, 0, 0)
 }
 
 // True if `tail` is 0, or the last `tail` bytes are a sequence or its start, unless that's been
@@ -105,29 +91,19 @@ proof fn sequence_stays_last(keymap: Keymap, reading: Reading, tail: Int) {
   } else if tail > 0 {
     before = held[..held.size - tail]
     bytes = held[held.size - tail..]
-    sequence_is_one_item(bytes)
-    prove before + bytes == held
     if not before.is_empty() {
       item_ends_before(before, bytes)
       row_ends_before(keymap.rows, before, bytes[..tail - 1])
-      prove before + bytes[..tail - 1] == held[..held.size - 1]
-      prove not (before.size < longest_row(keymap.rows, held) < held.size)
     }
 
-    prove not (before.size < first_step(keymap, reading.context, held).size < held.size)
     left = reading.stepped(keymap).held
     prove left.is_empty() or left.size >= tail by { step_is_outside(keymap, reading, before.size) }
-    prove left.is_empty() or left[left.size - tail..] == bytes
   }
 }
 
 proof fn step_is_outside(keymap: Keymap, reading: Reading, at: Int) {
   require 0 <= at < reading.held.size, reading.held[at] == 0x1b
   claim if reading.first_expiry(keymap) is some(end) { end <= at }
-
-  if reading.first_expiry(keymap) is some(end) and end > at {
-    prove reading.held[0..end][at] == 0x1b
-  }
 }
 
 // Two lists of pauses that end the same waits in some bytes do so in any part of them.
@@ -151,12 +127,6 @@ proof fn part_agrees(
       expires(keymap, bytes[from..], one_part, start, end)
         == expires(keymap, bytes[from..], other_part, start, end)
     }
-  } by {
-    prove expires(keymap, bytes, one, start + from, end + from)
-      == expires(keymap, bytes, other, start + from, end + from)
-    prove if start < end <= bytes.size - from {
-      bytes[from..][start..end] == bytes[start + from..end + from]
-    }
   }
 }
 
@@ -173,21 +143,12 @@ proof fn past_agrees(
 
   from = max(size - one.discarded, 0)
   part_agrees(keymap, one.held[one.discarded..], one.pauses, other.pauses, tail, slack, from)
-  prove one.past(size).held[one.past(size).discarded..] == one.held[one.discarded..][from..]
 }
 
 proof fn expiry_agrees(keymap: Keymap, one: Reading, other: Reading, tail: Int, slack: Int) {
   require agree(keymap, one, other, tail, slack), 0 <= slack <= 1, tail < one.held.size
   claim (one.first_expiry(keymap) else one.held.size)
     == (other.first_expiry(keymap) else one.held.size)
-
-  if one.discarded == 0 {
-    prove one.held[one.discarded..] == one.held
-    prove every end in 0..=one.held.size - slack {
-      expires(keymap, one.held, one.pauses, 0, end)
-        == expires(keymap, one.held, other.pauses, 0, end)
-    }
-  }
 }
 
 // The reading, once it has marked where its first wait expired.
@@ -198,21 +159,6 @@ spec fn marked(keymap: Keymap, reading: Reading) -> Reading {
 proof fn marking_agrees(keymap: Keymap, one: Reading, other: Reading, tail: Int, slack: Int) {
   require agree(keymap, one, other, tail, slack), 0 <= slack <= 1, tail < one.held.size
   claim agree(keymap, marked(keymap, one), marked(keymap, other), tail, slack)
-
-  expiry_agrees(keymap, one, other, tail, slack)
-  if one.discarded == 0 {
-    prove one.held[one.discarded..] == one.held
-    if slack == 0 { same_expiry(keymap, one, other) }
-    prove every start in 0..one.held.size - tail {
-      every end in 0..=one.held.size - slack {
-        expires(keymap, one.held, marked(keymap, one).pauses, start, end)
-          == expires(keymap, one.held, marked(keymap, other).pauses, start, end)
-      }
-    } by {
-      prove expires(keymap, one.held, one.pauses, start, end)
-        == expires(keymap, one.held, other.pauses, start, end)
-    }
-  }
 }
 
 proof fn step_agrees(keymap: Keymap, one: Reading, other: Reading, tail: Int, slack: Int) {
@@ -227,10 +173,6 @@ proof fn step_agrees(keymap: Keymap, one: Reading, other: Reading, tail: Int, sl
 
   next = one.stepped(keymap)
   size = one.held.size - next.held.size
-  prove next
-    == Reading { ..marked(keymap, one).past(size), events: next.events, context: next.context }
-  prove other.stepped(keymap)
-    == Reading { ..marked(keymap, other).past(size), events: next.events, context: next.context }
   past_agrees(keymap, marked(keymap, one), marked(keymap, other), tail, slack, size)
 }
 
@@ -243,8 +185,6 @@ proof fn flushing_agrees(keymap: Keymap, one: Reading, other: Reading, tail: Int
   if not one.held.is_empty() {
     step_agrees(keymap, one, other, tail, slack)
     sequence_stays_last(keymap, one, tail)
-    left = one.stepped(keymap).held
-    prove left.size < tail or left[left.size - tail..] == one.held[one.held.size - tail..]
     flushing_agrees(keymap, one.stepped(keymap), other.stepped(keymap), tail, slack)
   }
 }
@@ -255,12 +195,8 @@ proof fn settling_agrees(keymap: Keymap, one: Reading, other: Reading, tail: Int
   claim agree(keymap, one.settled(keymap), other.settled(keymap), tail, 0)
   claim is_sequence_last(one.settled(keymap), tail)
 
-  if tail < one.held.size {
-    prove one.discarded > 0 or one.held[one.discarded..] == one.held
-    same_expiry(keymap, one, other)
-  }
+  if tail < one.held.size { same_expiry(keymap, one, other) }
 
-  prove one.can_step(keymap) == other.can_step(keymap)
   if one.can_step(keymap) {
     step_agrees(keymap, one, other, tail, 0)
     sequence_stays_last(keymap, one, tail)
@@ -273,21 +209,6 @@ proof fn holding_agrees(keymap: Keymap, one: Reading, other: Reading, tail: Int,
 
   spec longer = if tail == 0 { 0 } else { tail + 1 }
   claim agree(keymap, one.holding([byte]), other.holding([byte]), longer, 0)
-
-  bytes = one.held[one.discarded..]
-  prove one.holding([byte]).held[one.discarded..] == bytes + [byte]
-  prove every start in 0..bytes.size + 1 - longer {
-    every end in 0..=bytes.size + 1 {
-      expires(keymap, bytes + [byte], one.pauses, start, end)
-        == expires(keymap, bytes + [byte], other.pauses, start, end)
-    }
-  } by {
-    if start < end <= bytes.size {
-      prove (bytes + [byte])[start..end] == bytes[start..end]
-      prove expires(keymap, bytes, one.pauses, start, end)
-        == expires(keymap, bytes, other.pauses, start, end)
-    }
-  }
 }
 
 // A paste's start marker takes its pauses with it.
@@ -295,21 +216,7 @@ proof fn marker_agrees(keymap: Keymap, one: Reading, other: Reading, tail: Int) 
   require agree(keymap, one, other, tail, 0), tail <= 5
   claim one.without_last(5).flushed(keymap) == other.without_last(5).flushed(keymap)
 
-  bytes = one.held[one.discarded..]
-  kept = one.without_last(5)
-  part = kept.held[kept.discarded..]
-  prove every start in 0..part.size {
-    every end in 0..=part.size {
-      expires(keymap, part, kept.pauses, start, end)
-        == expires(keymap, part, other.without_last(5).pauses, start, end)
-    }
-  } by {
-    prove end <= start or part[start..end] == bytes[start..end]
-    prove expires(keymap, bytes, one.pauses, start, end)
-      == expires(keymap, bytes, other.pauses, start, end)
-  }
-
-  flushing_agrees(keymap, kept, other.without_last(5), 0, 0)
+  flushing_agrees(keymap, one.without_last(5), other.without_last(5), 0, 0)
 }
 
 // Decoders that are alike stay so, whatever comes.
@@ -347,26 +254,6 @@ pub spec fn ends_own_wait(keymap: Keymap, reading: Reading, pause: Pause) -> Boo
   }
 }
 
-proof fn pause_ends_last_waits(
-  keymap: Keymap,
-  reading: Reading,
-  pause: Pause,
-  start: Int,
-  end: Int,
-) {
-  require reading.is_valid()
-
-  spec bytes = reading.held[reading.discarded..]
-  claim expires(keymap, bytes, reading.pausing(pause).pauses, start, end)
-      == expires(keymap, bytes, reading.pauses, start, end)
-    or 0 <= start < end == bytes.size
-      and ends_wait(keymap, reading.held[reading.discarded + start..], pause)
-
-  prove if 0 <= start < end == bytes.size {
-    bytes[start..end] == reading.held[reading.discarded + start..]
-  }
-}
-
 // A pause makes no difference if it ends no wait, or if it's inside the sequence that's held last.
 pub proof fn alike_after_pause(
   keymap: Keymap,
@@ -378,38 +265,12 @@ pub proof fn alike_after_pause(
   require are_alike(keymap, one, other, tail), tail >= 0
   require not ends_own_wait(keymap, one.reading, pause) or one.reading.ends_in_begun(tail)
   claim are_alike(keymap, one.pausing(pause), other, tail)
-
-  reading = one.reading
-  bytes = reading.held[reading.discarded..]
-  prove every start in 0..bytes.size - tail {
-    every end in 0..=bytes.size {
-      expires(keymap, bytes, reading.pausing(pause).pauses, start, end)
-        == expires(keymap, bytes, other.reading.pauses, start, end)
-    }
-  } by {
-    pause_ends_last_waits(keymap, reading, pause, start, end)
-    last = reading.held[reading.discarded + start..]
-    prove if reading.ends_in_begun(tail) { last[last.size - tail] == 0x1b }
-    prove not ends_wait(keymap, last, pause)
-    prove expires(keymap, bytes, reading.pauses, start, end)
-      == expires(keymap, bytes, other.reading.pauses, start, end)
-  }
 }
 
 // Nor does it if all that's held is released before more comes.
 pub proof fn last_pause_is_ignored(keymap: Keymap, reading: Reading, pause: Pause) {
   require reading.is_valid()
   claim reading.pausing(pause).flushed(keymap) == reading.flushed(keymap)
-
-  bytes = reading.held[reading.discarded..]
-  prove every start in 0..bytes.size {
-    every end in 0..=bytes.size - 1 {
-      expires(keymap, bytes, reading.pausing(pause).pauses, start, end)
-        == expires(keymap, bytes, reading.pauses, start, end)
-    }
-  } by {
-    pause_ends_last_waits(keymap, reading, pause, start, end)
-  }
 
   flushing_agrees(keymap, reading.pausing(pause), reading, 0, 1)
 }
@@ -420,15 +281,6 @@ pub proof fn last_byte_has_no_pause(keymap: Keymap, reading: Reading) {
 
   spec again = reading.without_last(1).holding([reading.held[reading.held.size - 1]])
   claim again.flushed(keymap) == reading.flushed(keymap)
-
-  prove again.held == reading.held
-  bytes = reading.held[reading.discarded..]
-  prove every start in 0..bytes.size {
-    every end in 0..=bytes.size - 1 {
-      expires(keymap, bytes, again.pauses, start, end)
-        == expires(keymap, bytes, reading.pauses, start, end)
-    }
-  }
 
   flushing_agrees(keymap, again, reading, 0, 1)
 }
@@ -442,9 +294,7 @@ pub proof fn part_is_held(keymap: Keymap, state: Decoding, bytes: [u8], size: In
   claim after.held.size >= size and after.held[after.held.size - size..] == bytes[..size]
   claim after.ends_in_begun(size) and after.held.has(0x1b)
 
-  part_opens_no_paste(state.input, bytes, size)
   after_typing(keymap, state, bytes[..size])
-  prove is_begun(bytes[..size])
   begun_stays_held(keymap, state.reading, bytes[..size])
 }
 
@@ -481,10 +331,6 @@ pub proof fn alike_in_sequence(
     one = stalled.after(keymap, bytes[cut..size - 1])
     other = state.after(keymap, bytes[..size - 1])
     byte = bytes[size - 1]
-    prove bytes[cut..size][..size - cut - 1] == bytes[cut..size - 1]
-    prove bytes[..size][..size - 1] == bytes[..size - 1]
-    prove stalled.after(keymap, bytes[cut..size]) == one.adding(keymap, byte).settled(keymap)
-    prove state.after(keymap, bytes[..size]) == other.adding(keymap, byte).settled(keymap)
     next_of_sequence(keymap, state, bytes, size)
     alike_in_tail(keymap, one, other, size - 1, byte)
   }
@@ -501,11 +347,6 @@ proof fn next_of_sequence(keymap: Keymap, state: Decoding, bytes: [u8], size: In
   claim is_sequence_last(longer, size) and (size < bytes.size or not longer.ends_in_begun(size))
 
   part_is_held(keymap, state, bytes, size - 1)
-  part_opens_no_paste(state.input, bytes, size - 1)
-  prove bytes[..size - 1][..size - 1] == bytes[..size - 1]
-  prove before.input + [bytes[size - 1]] == state.input + bytes[..size]
-  if not is_start_marker(bytes) { sequence_opens_no_paste(state.input, bytes) }
-  prove longer.held[longer.held.size - size..] == bytes[..size]
   if size < bytes.size {
     part_is_held(keymap, state, bytes, size)
   } else {
@@ -529,9 +370,6 @@ proof fn alike_in_tail(keymap: Keymap, one: Decoding, other: Decoding, tail: Int
     holding_agrees(keymap, one.reading, other.reading, tail, byte)
     settling_agrees(keymap, longer, other.reading.holding([byte]), tail + 1)
     if not longer.ends_in_begun(tail + 1) {
-      left = one_after.reading.held
-      prove left.size <= tail
-        or left[left.size - tail - 1..] == longer.held[longer.held.size - tail - 1..]
       flushing_agrees(keymap, one_after.reading, other_after.reading, tail + 1, 0)
     }
   } else {

@@ -97,7 +97,6 @@ pub fn Reader.holds_event(self) -> Bool {
 
   var at = 0
   while at < @discarded {
-    invariant at <= @held.size
     invariant @has_event_from(at) == @has_event_from(0)
 
     at += @interpreter.size_to_drop(@held[at..], @frame_at(at), @discarded - at) else return true
@@ -251,7 +250,6 @@ fn Reader.first_expiry(self, at: Int) -> Int? {
 
   if at < @discarded { return none }
   for last in at..@discarded + @pauses.size {
-    invariant every earlier in at..last { @held.get(earlier) != escape }
     invariant every end in 1..=last - at { not expires(@keymap(), rest.held, rest.pauses, 0, end) }
 
     part = @held[at..last + 1]
@@ -262,7 +260,6 @@ fn Reader.first_expiry(self, at: Int) -> Int? {
       prove every end in part.size..=rest.pauses.size {
         not expires(@keymap(), rest.held, rest.pauses, 0, end)
       } by {
-        prove rest.held[0..end][..part.size] == part
         complete_bytes_never_wait(@keymap(), rest.held[0..end], part.size, rest.pauses[end - 1])
       }
 

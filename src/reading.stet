@@ -230,13 +230,6 @@ pub proof fn complete_bytes_never_wait(keymap: Keymap, bytes: [u8], size: Int, p
   require bytes[size - 1] == 0x1b
     or not first_item(bytes[..size]).is_open and not starts_longer_row(keymap.rows, bytes[..size])
   claim not ends_wait(keymap, bytes, pause)
-
-  prove bytes[..size] + bytes[size..] == bytes
-
-  if bytes[size - 1] != 0x1b {
-    closed_item_stays(bytes[..size], bytes[size..])
-    longest_row_stays(keymap.rows, bytes[..size], bytes[size..])
-  }
 }
 
 pub proof fn same_expiry(keymap: Keymap, one: Reading, other: Reading) {
@@ -254,8 +247,6 @@ proof fn expiry_stays(keymap: Keymap, reading: Reading, more: [u8]) {
   claim reading.holding(more).first_expiry(keymap) == reading.first_expiry(keymap)
 
   prove every end in 0..=reading.held.size { (reading.held + more)[0..end] == reading.held[0..end] }
-
-  same_expiry(keymap, reading.holding(more), reading)
 }
 
 // True if `more` leaves the first item and the longest row of `bytes` as they were.
@@ -279,8 +270,6 @@ proof fn first_step_stays(
     lost_size(keymap, context, bytes + more, discarded)
       == lost_size(keymap, context, bytes, min(discarded, bytes.size))
   }
-
-  prove every size in 0..=bytes.size { (bytes + more)[..size] == bytes[..size] }
 }
 
 proof fn step_stays(keymap: Keymap, reading: Reading, more: [u8]) {
@@ -290,18 +279,8 @@ proof fn step_stays(keymap: Keymap, reading: Reading, more: [u8]) {
   first_step_stays(keymap, reading.context, reading.held, more, reading.discarded)
   expiry_stays(keymap, reading, more)
   longer = reading.holding(more)
-  prove every size in 0..=reading.held.size {
-    longer.past(size) == reading.past(size).holding(more)
-  }
 
-  if reading.first_expiry(keymap) is some(end) {
-    prove longer.held[..end] == reading.held[..end]
-    prove longer.expired_at(end).reporting(keymap, end)
-      == reading.expired_at(end).reporting(keymap, end).holding(more)
-  } else {
-    prove longer.reporting(keymap, longer.held.size)
-      == reading.reporting(keymap, reading.held.size).holding(more)
-  }
+  if reading.first_expiry(keymap) is some(end) { prove longer.held[..end] == reading.held[..end] }
 }
 
 // To report what's complete before more input comes makes no difference afterward.
@@ -322,26 +301,13 @@ pub proof fn early_step(keymap: Keymap, reading: Reading, more: [u8]) {
   claim reading.holding(more).can_step(keymap)
   claim reading.holding(more).stepped(keymap) == reading.stepped(keymap).holding(more)
 
-  expiry_stays(keymap, reading, more)
-  prove reading.holding(more).held[..reading.discarded] == reading.held[..reading.discarded]
-  if reading.first_expiry(keymap) is some(end) {
-    prove reading.holding(more).held[..end] == reading.held[..end]
-    prove reading.holding(more).expired_at(end).reporting(keymap, end)
-      == reading.expired_at(end).reporting(keymap, end).holding(more)
-  } else if not reading.may_wait_for_row() {
-    // A discarded character starts no row, so the table makes no difference.
+  // After a wait has expired, later bytes are no part of the step.
+  if reading.first_expiry(keymap) is none {
     closed_item_stays(reading.held, more)
-    prove reading.held[..reading.discarded][0] == reading.held[0]
-    size = first_item(reading.held).size
-    prove lost_size(keymap, reading.context, reading.held + more, reading.discarded)
-      == lost_size(keymap, reading.context, reading.held, reading.discarded)
-    prove every part in 0..=size {
-      reading.holding(more).past(part) == reading.past(part).holding(more)
+    if reading.may_wait_for_row() {
+      longest_row_stays(keymap.rows, reading.held, more)
+      step_stays(keymap, reading, more)
     }
-  } else {
-    closed_item_stays(reading.held, more)
-    longest_row_stays(keymap.rows, reading.held, more)
-    step_stays(keymap, reading, more)
   }
 }
 
@@ -365,12 +331,9 @@ pub proof fn step_before(keymap: Keymap, reading: Reading, count: Int) {
   expiry_is_before(keymap, reading, count)
   prove every size in 0..=before.held.size {
     reading.past(size).without_last(count) == before.past(size)
-  } by {
-    past_before(reading, count, size)
   }
 
   if before.first_expiry(keymap) is some(end) {
-    prove reading.held[..end] == before.held[..end]
     prove reading.expired_at(end).without_last(count) == before.expired_at(end)
     past_before(
       reading.expired_at(end),
@@ -386,7 +349,6 @@ pub proof fn step_before(keymap: Keymap, reading: Reading, count: Int) {
 
   left = reading.stepped(keymap).held
   prove left.size >= count
-  prove left[left.size - count..] == next
 }
 
 proof fn past_before(reading: Reading, count: Int, size: Int) {
@@ -402,11 +364,6 @@ proof fn expiry_is_before(keymap: Keymap, reading: Reading, count: Int) {
   before = reading.without_last(count)
   size = before.held.size
   prove every end in 0..=size { before.held[0..end] == reading.held[0..end] }
-  prove every end in size + 1..=reading.held.size { reading.held[0..end].has(0x1b) } by {
-    prove reading.held[0..end][size] == 0x1b
-  }
-
-  same_expiry(keymap, before, reading)
 }
 
 // It stays held, so it can be taken back as if it had never come.
@@ -418,9 +375,7 @@ pub proof fn last_stay_held(keymap: Keymap, reading: Reading, count: Int) {
   claim after.ends_in_begun(count)
   claim after.without_last(count).flushed(keymap) == reading.without_last(count).flushed(keymap)
 
-  if count == reading.held.size {
-    prove not reading.can_step(keymap)
-  } else if reading.can_step(keymap) {
+  if count < reading.held.size and reading.can_step(keymap) {
     step_before(keymap, reading, count)
     last_stay_held(keymap, reading.stepped(keymap), count)
   }
@@ -433,8 +388,6 @@ pub proof fn begun_stays_held(keymap: Keymap, reading: Reading, next: [u8]) {
   claim after.held.size >= next.size
   claim after.without_last(next.size).flushed(keymap) == reading.flushed(keymap)
 
-  prove reading.holding(next).held[reading.held.size..] == next
-  prove reading.holding(next).without_last(next.size) == reading
   last_stay_held(keymap, reading.holding(next), next.size)
 }
 
@@ -465,10 +418,7 @@ pub proof fn escape_after_text(keymap: Keymap, reading: Reading) {
     }
   } by {
     string = reading.held[start..] + [0x1b]
-    prove reading.holding([0x1b]).held[start..] == string
-    prove is_begun(string)
     last_stay_held(keymap, reading.holding([0x1b]), string.size)
-    prove held[..held.size - 1][held.size - string.size..] == reading.held[start..]
   }
 }
 
@@ -506,7 +456,6 @@ pub proof fn escape_comes_last(keymap: Keymap, reading: Reading) {
     escape_is_a_key(keymap, reading.context)  // Only the ESC is left.
   } else {
     item_ends_before(reading.held, [0x1b])
-    row_ends_before(keymap.rows, reading.held, [0x1b])
     step_stays(keymap, reading, [0x1b])
     escape_comes_last(keymap, reading.stepped(keymap))
   }
