@@ -1,9 +1,14 @@
 # Notes
 
 ## Open questions
-- **If a discard cuts a row after a whole reply, such as `ESC [ 0 n y`, is it the reply or the key?**
-  Here the reply is ready at the call, since replies stay, and a `y` that comes in time goes as the
-  row's rest, by rule 14. The alternatives are to lose the reply, or to let that `y` be a key.
+- **If a discard cuts a row that has a reply in it, as `ESC [ 0 n y` does, is it a reply or a key?**
+  Here a reply that's whole at the call is ready then, since replies stay, and a `y` that comes in
+  time goes as the row's rest, by rule 14. The alternatives are to lose the reply, or to let that
+  `y` be a key. If the call comes sooner and the row is finished, it's all a key, and gives nothing.
+- **Does a pause count after an ESC that's held as part of a row which then fails?** With a row of
+  0xFF and `ESC O x`, that byte and `ESC O` wait for `sequence_ms`. Here a `y` within that still
+  ends the keypad's 9, since a sequence that's finished in time doesn't change. By themselves,
+  `ESC O` and a `y` that's `escape_ms` later would be Alt+O and y.
 
 ## Rules that must always hold
 1. Nothing between paste markers is ever a key, whatever calls I make on that decoder and whenever I

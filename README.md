@@ -131,6 +131,9 @@ Alt, and `ESC [ 1 ; n R` is always a cursor position.
 - **A discard can't always tell the rest of a sequence from new typing.** After `ESC [ 1 ;` and a
   discard, a letter that comes within `sequence_ms` of those bytes ends that sequence, and goes with
   it. Outside enhanced mode, so does a letter within `escape_ms` of a discarded ESC, as Alt's.
+- **Typing that's held behind an unfinished sequence comes late.** After `ESC ^ w` and a discard, or
+  after a row such as `ESC P`, letters wait for a pause of `sequence_ms`. They keep their own
+  pauses, so two slow presses of j are still j and j, and not the row `jj`.
 - **A paste or a sequence has no largest size,** so one that never ends uses up memory. A sequence
   of numbers can briefly take 17 times its size, and a decoder keeps its largest buffers until it's
   dropped.
@@ -157,33 +160,41 @@ meanwhile. For instance, `finish` delivers a waiting ESC early, and a discard th
    - This covers CSI, SS3, control strings, X10 mouse reports, and the Linux console's and rxvt's
      irregular keys. It leaves out a paste's start marker, a sequence that's all or part of a row of
      your table, and a CSI that only starts like an irregular key, as `ESC [ 1 $ z` does.
-   - Past a sequence's first two bytes, a stall that's shorter than `sequence_ms` changes nothing,
+   - Past a sequence's first two bytes, a stall that's shorter than `sequence_ms` changes no event,
      unless what has come is a whole row, or the stall is inside an empty string's terminator.
 5. `next` has an event exactly when `wait_ms` is 0. A wait lasts `escape_ms` or `sequence_ms`, as
    NOTES.md says, and an event is ready at its end and no sooner. `wait_ms` is -1 only if nothing is
-   ready or held, apart from an open paste and bytes that were discarded.
+   ready or held, apart from an open paste, bytes that were discarded, and later bytes that would go
+   with those if nothing more came.
 6. As long as no wait expires, the events don't depend on how the bytes are split among pushes, or
    on when you call `next`. Outside enhanced mode, a pause of `escape_ms` after an ESC counts as an
-   expired wait for any byte but a backslash, even if `wait_ms` gave longer.
+   expired wait for any byte but a backslash, even if `wait_ms` gave longer. In either mode, so does
+   a pause that would have ended the wait of the last bytes that are held, had they come by
+   themselves. For stalls in a sequence that's then finished, see 4 and 9.
 7. No input makes `push`, `next`, `next_detailed`, `wait_ms`, `finish` or `discard_type_ahead` panic
    or loop forever, while memory lasts.
 8. A key release, with its action written `3` as kitty writes it, is exactly one event and never a
    key, with the same conditions as in 4. That it's the right release, and not unknown, is only
    tested.
 9. In enhanced mode, stalls never change a sequence's event, wherever they fall, if each is shorter
-   than your longer wait.
+   than your longer wait. In either mode, a sequence that comes a byte at a time, each within its
+   wait, gives the same event as it does in one read.
 
-Rules 11 and 12 are about `discard_type_ahead`:
+Rules 11, 12 and 14 are about `discard_type_ahead`:
 - After it, only pastes and replies are ready, and once they're taken the wait is -1. Any later key,
-  release, mouse action or unknown event is made only of bytes that you pushed after the call. Those
-  may still be the rest of a key that it cut.
+  release, mouse action or unknown event is made only of bytes that you pushed after the call.
 - The pastes and replies that were ready stay, unchanged and in order, and so does an open paste.
   The mode and the answers that are due stay too, unless a reply that was held becomes ready. If
   nothing else is ready and nothing is held, the call changes nothing.
 - A sequence that it cuts, and whose rest comes in time, is treated as if it had all come before the
   call. This is proved for the sequences that 4 covers, if nothing was held before the sequence.
-  Outside enhanced mode, it leaves out a key that's cut within its first two bytes, or just where a
-  row of your table ends.
+- If it cuts a key that begins with an ESC, and the rest comes in one push within the wait that it
+  had, nothing comes of that key and no wait is shown for it. That covers sequences, keys with Alt
+  and rows, in either mode. This is proved if nothing was held before the key, and the call makes no
+  reply ready.
+
+Part of rule 15 is proved. `push` notes a pause of `escape_ms` after held bytes, unless it ends
+their wait. No event that starts with ASCII letters reaches past such a pause just after them.
 
 Every row and column in a mouse event or a cursor position is at least 1. The function that reads
 SGR reports gives no action but a release for one that ends in `m`. No event but a cursor position
@@ -212,11 +223,14 @@ flaw `new` names when it refuses a table. The same goes for a key's details, and
 says that kitty's protocol changes no other event outside enhanced mode.
 
 After a discard, it's only tested that a cut character goes whole, and that new typing which doesn't
-finish a cut sequence is kept. Such typing isn't always read as it would have been: with `jj` in
-your table, two slow presses of j can match that row. [REVIEWS.md](REVIEWS.md) has that bug.
+finish a cut key is kept. The same goes for a cut key that was held behind other bytes, or whose
+rest comes in several pushes.
+
+It's only tested that a pause stays with its letter until that's read, and that typing which was
+held behind something unfinished gives the events that it would have given by itself.
 
 Rule 13 says that an editor which never discards sees no change. It has no claim of its own, but
-every claim from before that call was added still holds for such an editor.
+rules 1 to 9 are proved for such an editor too.
 
 The tests use examples, xterm's terminfo entry, and generated streams, tables and timings.
 test/hosts.sh runs the example above as it's shown, and the C callers, with a leak checker, on a

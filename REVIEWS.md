@@ -1,4 +1,5 @@
 # Reviews
+The bug and points 1, 8, 11, 12 and 13 below have been dealt with since. The others still stand.
 
 ## 2027-01-06, after `discard_type_ahead` was added
 One small bug. Each case below has waits of 50 and 500 ms, no table and enhanced mode off, unless it
