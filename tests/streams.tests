@@ -415,9 +415,22 @@ test "a character may stall until the longer wait expires, after any input and w
   rows = rows_from(input.last_items(8), cuts).filter(row => not input[..cut].ends_with(row))
   var decoder = new_decoder(rows), events = List<Event>()
   decoder.push(input[..cut], 0)
-  decoder.push(input[cut..], sequence_ms - 1)
+
+  // If its first bytes end an X10 report, they're no character, and nothing is unfinished.
+  ends_report = input[..cut].last_items(6)
+    is [0x1b, '[', 'M', 0 | 0x20..=0xff, 0 | 0x20..=0xff, 0 | 0x20..=0xff]
+  decoder.push(input[cut..], if ends_report { escape_ms - 1 } else { sequence_ms - 1 })
   drain(edit decoder, 9999, edit events)
   expect events == play(input, [], new_decoder(rows))
+}
+
+test "a whole X10 report that starts a row has the shorter wait, though it ends like a character" {
+  report = concat(["{esc}[M1", [0xf0, 0x9f]])
+  var decoder = new_decoder([concat([report, [0x98]])]), events = List<Event>()
+  decoder.push(report, 0)
+  expect decoder.wait_ms(0) == escape_ms
+  drain(edit decoder, escape_ms, edit events)
+  expect events is [:mouse(_)]
 }
 
 test "a paste is whole and is followed by the next key, at any speed" (
