@@ -926,6 +926,11 @@ test "no other discarded byte starts a row, even behind an ESC" {
   expect decoder.around_discard([0xc3], [0xa9, 'y']) == [letter('y')]
 }
 
+test "a flags reply that a discard cuts switches the mode for the bytes after it" {
+  expect enhanced_decoder().around_discard("{esc}[?2", "u{esc}[")
+    == [flags_reply(2), alt(:character('['))]
+}
+
 test "a reply in a row that's cut comes once, and the rest of that row still goes" {
   var decoder = decoder_with_escape_as("{esc}[0nay")
   decoder.push("{esc}[0n", 0)

@@ -650,15 +650,18 @@ test "whatever follows a discard, its keys are those of the later bytes alone" (
   decoder.push(lead, 0)
   decoder.discard_type_ahead()
   drain(edit decoder, 0, edit earlier)
-  fresh.set_enhanced(decoder.is_enhanced())
 
   var events = play(later, [], decoder)
   expect play(later, in_time(reads), decoder) == events
   _ = play(later, reads, decoder)  // This checks the waits, when some of them expire.
 
-  // The first of them may have finished a sequence, which may have been a reply.
+  // The first of them may have finished a sequence, which may be a reply that switches the mode.
   events.retain(event => event is not :reply(_))
   for start in 0..=later.size {
+    var begun = copy decoder
+    begun.push(later[..start], 0)
+    begun.finish()
+    fresh.set_enhanced(begun.is_enhanced())
     if events == play(later[start..], [], fresh).filter(event => event is not :reply(_)) { return }
   }
 
