@@ -1,45 +1,40 @@
 # Notes
 
-## Open questions
-- **If a discard cuts a row that has a reply in it, as `ESC [ 0 n y` does, is it a reply or a key?**
-  Here a reply that's whole at the call is ready then, since replies stay, and a `y` that comes in
-  time goes as the row's rest, by rule 14. The alternatives are to lose the reply, or to let that
-  `y` be a key. If the call comes sooner and the row is finished, it's all a key, and gives nothing.
-- **Does a pause count after an ESC that's held as part of a row which then fails?** With a row of
-  0xFF and `ESC O x`, that byte and `ESC O` wait for `sequence_ms`. Here a `y` within that still
-  ends the keypad's 9, since a sequence that's finished in time doesn't change. By themselves,
-  `ESC O` and a `y` that's `escape_ms` later would be Alt+O and y.
-
 ## Rules that must always hold
-1. Nothing between paste markers is ever a key, whatever calls I make on that decoder and whenever I
-   make them.
-2. Once a paste has ended, its events, joined in order, are exactly what I pasted.
-3. Outside a paste, an ESC that nothing follows is delivered as Escape exactly once, when the wait
-   that I was told expires, and never before. A switch of mode by hand may change that wait.
-4. An unknown sequence comes out as one event and leaves the next key intact.
-5. If the editor waits as long as it's told to, no key is left stuck, and it never spins.
-6. How the bytes are split among reads doesn't change the events, as long as no wait expires.
-   Outside enhanced mode, for any byte but a backslash, the wait after an ESC is always `escape_ms`.
-   For bytes that are held behind something that's never finished, their own waits count too.
-7. No input from the terminal crashes or hangs the editor.
-8. A key release that arrives within its waits is exactly one event and never a key, unless my table
-   says so. So no command runs twice.
-9. In enhanced mode, stalls shorter than my longer wait never change a sequence's event, wherever
-   they fall, even just after its ESC.
-10. Outside enhanced mode, kitty's protocol changes no wait, and no event but those of its own keys.
-11. No key that was pushed before `discard_type_ahead` is reported after it. For the rules above,
-    the call ends the wait of held typing, even a lone ESC, and I've taken and ignored what it
-    throws away.
-12. That call never drops, changes or reorders a paste or a reply that's ready.
-13. An editor that never makes that call sees no change from it.
-14. No part of a key that begins with an ESC from before that call is reported after it, if the key
-    came within its waits.
-15. Letters that I typed at least `escape_ms` apart never join into a row made only of letters,
-    whatever was held before them.
+A claim or a law that proves part of one of these has its name in bold, in the comment above it.
+"I" is the editor.
+
+- **No commands from a paste.** Nothing between paste markers is ever a key, whatever calls I make
+  on that decoder and whenever I make them.
+- **Exact pastes.** Once a paste has ended, its events, joined in order, are exactly what I pasted.
+- **Lone Escape.** Outside a paste, an ESC that nothing follows is delivered as Escape exactly once,
+  when the wait that I was told expires, and never before. A switch of mode by hand may change that
+  wait.
+- **Next key intact.** An unknown sequence comes out as one event and leaves the next key intact.
+- **True waits.** If I wait as long as I'm told to, no key is left stuck, and I never spin.
+- **Any splitting.** How the bytes are split among reads doesn't change the events, as long as no
+  wait expires. Outside enhanced mode, for any byte but a backslash, the wait after an ESC is always
+  `escape_ms`. For bytes that are held behind something that's never finished, their own waits count
+  too.
+- **Safe stalls.** In enhanced mode, stalls shorter than my longer wait never change a sequence's
+  event, wherever they fall, even just after its ESC.
+- **Slow letters.** Letters that I typed at least `escape_ms` apart never join into a row made only
+  of letters, whatever was held before them.
+- **No command twice.** A key release that arrives within its waits is exactly one event and never a
+  key, unless my table says so.
+- **No type-ahead.** No key that was pushed before `discard_type_ahead` is reported after it. Nor is
+  any part of a key that begins with an ESC from before the call, if the key came within its waits.
+  For the rules above, the call ends the wait of held typing, even a lone ESC, and I've taken and
+  ignored what it throws away.
+- **Pastes and replies stay.** `discard_type_ahead` never drops, changes or reorders a paste or a
+  reply that's ready.
+- **No crash or hang.** No input from the terminal crashes or hangs the editor.
 
 ## Other rules
-Enhanced mode overrides some of these, as its section says.
+These add to what SPEC.md and README.md say. Enhanced mode overrides some of them, as its section
+and README.md say.
 
+### Waits
 - A wait runs from the last byte that arrived, and has expired once its whole length has passed. An
   empty push doesn't restart it, and a time before the last push counts as no time passed.
 - `escape_ms` applies to what's already a key, such as ESC, `ESC [` (Alt+[) or a row of the table
@@ -48,69 +43,70 @@ Enhanced mode overrides some of these, as its section says.
 - An ESC that came last gets `escape_ms`, unless it follows at least one byte of a control string's
   text. Then it gets the longer of the two waits, but once `escape_ms` has passed, only a backslash
   can join it. Any other byte, or the wait's end, gives the string as unknown, and then Escape.
+- Bytes that were held behind a sequence or a row that's never finished keep their pauses. They give
+  the events that they would have by themselves, though later. A wait that I was told still releases
+  them all.
+- A sequence or a row among those bytes that has reached an ESC has only the waits that I was told.
+  With a row of 0xFF and `ESC O x`, that byte and `ESC O` wait for `sequence_ms`, and a `y` within
+  that ends the keypad's 9. By themselves, `ESC O` and so late a `y` could be Alt+O and y.
+
+### Keys and sequences
 - ESC ESC is two Escapes, so that neither is lost. For rxvt's Alt+Up, put `ESC ESC [ A` in the
   table.
 - ESC and a character is that key with Alt, unless the character opens a sequence (`[ O ] P _ ^ X`)
-  and more of one follows in time. So `ESC ( B`, which terminals don't send, is Alt+( and then B.
-- Typing keeps a control string open. If a letter follows Alt+X, or Alt with `] P _ ^`, within
-  `escape_ms`, all that's typed until a pause of `sequence_ms` is one unknown event, even Enter.
+  and more of one follows in time.
 - An unfinished sequence is reported as unknown when its wait expires, or when a byte comes that
   can't be part of it, such as Ctrl+C or a new ESC. That byte is then read as usual.
 - Three irregular forms end where their terminals end them, with or without a table: `ESC [ M` and
   three bytes (X10 mouse), `ESC [ [` and A to E (Linux), and `ESC [`, one or two digits and `$`
   (rxvt).
-- Where ECMA-48 and real keys disagree, the keys win. So the standard's `ESC [ 1 $ z` is rxvt's
-  `ESC [ 1 $` and a typed z, and `ESC N a` is two keys.
-- A paste's start marker counts however slowly it comes, even if it's typed by hand.
-- If a wait expires or `finish` is called inside a paste's start marker, the part that had come is
-  reported, as Escape for instance, and the paste still starts. So after Escape, a typed `[` is held
-  for `escape_ms`.
-- A paste never times out, and only its end marker ends it. That always gives one last paste event,
-  with the text that hasn't been reported, even if there's none.
-- In a paste, `finish` reports the text that has come and hasn't been reported, if there's any. It
-  holds back last bytes that may begin the end marker, until later bytes settle what they are.
-- An end marker with no paste is unknown, and a start marker inside a paste is text.
-- A paste or a sequence has no largest size, and is kept in memory until it's reported.
-- The longest matching row of the table wins, but one that only starts a whole sequence or character
-  yields to it. So a row such as `ESC [ 1` waits to see, for `sequence_ms` once more of a sequence
-  has come. If that's never finished, it's the row's key, and the bytes after it are read as usual.
-- Bytes that were held behind a sequence or a row that's never finished, and are then read as usual,
-  keep their pauses. They give the events that they would have by themselves, though later. A wait
-  that I was told still releases them all, and a sequence or a row among them that has reached an
-  ESC has only the waits that I was told.
-- A row is refused if it's empty, has the paste start marker in it, or ends with a beginning of that
-  marker, such as ESC. So is one that ends partway through a sequence which starts after its first
-  byte, such as `ESC ESC [ 1`.
-- `ESC [ 1 ; n R` is a cursor position while an answer is due, even if it's a row too. Otherwise
-  it's F3 with modifiers, if n is at most 16. `finish` forgets the answers that were due, even in
-  a paste.
-- While an answer is due, `ESC [ R` and `ESC [ n R` are cursor positions in column 1, even if
-  they're rows too, and each uses up one answer. With none due they're no positions, in either mode.
 - With no row for them, 0x08 is Ctrl+H, 0x0A is Ctrl+J, 0x00 is Ctrl+Space and 0x7F is Backspace.
   A capital letter is just that character, with no Shift.
 - These come out as unknown: a key with Hyper or kitty's Meta, focus reports, an X10 position past
   223, and a sequence with a positive number that doesn't fit in 63 bits, unless that's a `shifted`
   or `base` code.
-- A row or a column is at least 1, but may be past the window's edge. In an SGR report that ends in
-  `m`, one that's 0, negative (by any amount) or left out is 1. Any other mouse report with such a
-  one is unknown, and so is one with too few places, such as `ESC [ < 0 ; 5 m`. In a cursor
-  position, 0 or left out is 1.
 - Input is UTF-8. The 8-bit controls, such as 0x9B for CSI, and the UTF-8 mouse encoding (1005)
   aren't read, so an editor mustn't turn them on.
+
+### The table
+- The longest matching row wins, and the first of two with the same bytes. One that only starts a
+  whole sequence or character, such as `ESC [ 1`, waits to see, for `sequence_ms` once more of a
+  sequence has come. If that's never finished, it's the row's key, and the bytes after it are read
+  as usual.
+- A row is refused if it's empty, has the paste start marker in it, or ends with a beginning of that
+  marker, such as ESC. So is one that ends partway through a sequence which starts after its first
+  byte, such as `ESC ESC [ 1`.
+
+### Pastes
+- If a wait expires or `finish` is called inside a start marker, the part that had come is reported,
+  as Escape for instance, and the paste still starts. So after Escape, a typed `[` is held for
+  `escape_ms`.
+- An end marker's paste event has the text that hasn't been reported, and comes even if there's
+  none.
+- An end marker with no paste is unknown, and a start marker inside a paste is text.
+
+### Positions
+- A row or a column may be past the window's edge. In an SGR report that ends in `m`, one that's 0,
+  negative (by any amount) or left out is 1. Any other mouse report with such a one is unknown, and
+  so is one with too few places, such as `ESC [ < 0 ; 5 m`. In a cursor position, 0 or left out
+  is 1.
+- `ESC [ 1 ; n R` is a cursor position while an answer is due, even if it's a row too. Otherwise
+  it's F3 with modifiers, if n is at most 16.
+- While an answer is due, `ESC [ R` and `ESC [ n R` are cursor positions in column 1, even if
+  they're rows too, and each uses up one answer. With none due they're no positions, in either mode.
 
 ### kitty's keys
 - These are read in either mode: `ESC [ code:shifted:base ; modifiers:action ; text u`,
   `ESC [ number ; modifiers:action ~`, and `ESC [ 1 ; modifiers:action` with one of `ABCDEFHPQS`.
   Parts may be empty, and a field's last parts or the last fields may be left off.
-- Action 1, 0 or none is a press, 2 is a key that's marked as a repeat, and 3 is a key release,
-  which is another kind of event with the same details.
-- `shifted` and `base` are reported beside the key, and never change it. One that names no key, or
-  doesn't fit in 63 bits, is absent.
-- `text` is any number of code points with colons between, and is reported as UTF-8. With code 0 or
-  none, the key is the text's first character, even one whose number is also a code of kitty's.
-- Codes 57376 to 57398 are F13 to F35. Codes 57399 to 57427 are the keypad's, and are reported as
-  ordinary keys. Number 57427 is Begin too. kitty's other extra keys are unknown, and so are all of
-  them in xterm's `ESC [ 27 ; modifiers ; code ~`.
+- Action 1, 0 or none is a press, 2 is a key that's marked as a repeat, and 3 is a key release.
+- `shifted` and `base` never change the key. One that names no key, or doesn't fit in 63 bits, is
+  absent.
+- `text` is any number of code points with colons between. With code 0 or none, the key is the
+  text's first character, even one whose number is also a code of kitty's.
+- Codes 57376 to 57398 are F13 to F35, and 57399 to 57427 are the keypad's. Number 57427 is Begin
+  too. kitty's other extra keys are unknown, and so are all of them in xterm's
+  `ESC [ 27 ; modifiers ; code ~`.
 - The whole sequence is unknown if it has no key, another action, extra parts or fields (even empty
   ones), or text with a control (0 to 31, 127 to 159), an empty part, a surrogate or a number past
   U+10FFFF. A text field with nothing in it is no text.
@@ -118,31 +114,25 @@ Enhanced mode overrides some of these, as its section says.
   fields of its key hold.
 
 ### Enhanced mode
-- It starts off. From the next byte on, a keyboard flags reply switches it on if it includes flag 1
-  or 8, and otherwise off. The reply is still reported. Only that and `set_enhanced` switch it.
+- A keyboard flags reply switches it from the next byte on, and is still reported.
 - Bytes that a row takes are no reply. A reply that's held as part of a longer row switches the mode
   only once that row has failed to come.
-- While it's on, held bytes that include an ESC get the longer of the two waits, whatever byte comes
-  next.
-- While it's on, ESC never means Alt. What would have been a key with Alt is Escape, and the bytes
-  after that ESC are read as usual. Rows still win.
-- While it's on, `ESC [ 1 ; n R` is a cursor position even if no answer is due or it's a row. It
-  still uses up an answer that's due. The same goes for `ESC [ ; n R` and `ESC [ 0 ; n R`.
-- A switch by hand applies at once to held bytes, even if their old wait has passed with no call of
-  `push` or `next`. It loses none, restarts no wait, and changes no event that's already decoded.
+- While it's on, the longer wait for held bytes that include an ESC holds whatever byte comes next.
+- While it's on, what would have been a key with Alt is Escape, and the bytes after that ESC are
+  read as usual. Rows still win.
+- While it's on, `ESC [ 1 ; n R` is a cursor position even if it's a row, and still uses up an
+  answer that's due. The same goes for `ESC [ ; n R` and `ESC [ 0 ; n R`.
+- A switch by hand applies to held bytes even if their old wait has passed with no call of `push` or
+  `next`. It changes no event that's already decoded.
 
 ### Throwing away type-ahead
-- An open paste stays open with all its text, and a start marker that the call cuts still counts.
-- A sequence or a character that the call cuts may still be finished within its usual waits. It's
-  then reported if it's a reply, and otherwise goes whole, as if it had all come before the call. So
-  a letter that's typed in time to end such a sequence goes with it.
-- So does a key with Alt or a row that begins with an ESC from before the call, in either mode. No
-  other byte from before it joins later bytes to make a row. A key that was held as part of a longer
-  row keeps that row's waits.
-- Later bytes that may be such a rest are held. If it's never finished, they're read as usual, and
-  the earlier part gives no event. After ESC and the call, `[` is the rest of Alt+[ outside enhanced
-  mode, but `[1` is the keys `[` and 1.
-- `wait_ms` shows no wait for the part that came before the call, or for later bytes that would all
-  go with it if nothing more came.
+- A character that the call cuts may still be finished within its usual wait, and then goes whole.
+- A byte from before the call joins later bytes to make a row only if that row begins with an ESC
+  from before the call. A key that was held as part of a longer row keeps that row's waits.
+- Later bytes that may be the rest of what the call cut are held. If it's never finished, they're
+  read as usual, and the earlier part gives no event. After ESC and the call, `[` is the rest of
+  Alt+[ outside enhanced mode, but `[1` is the keys `[` and 1.
 - A whole reply that's held as part of a longer row becomes ready at the call. As always, it may
-  then switch the mode or use up an answer that's due.
+  then switch the mode or use up an answer that's due. The rest of that row still goes if it comes
+  in time, as `y` does with the row `ESC [ 0 n y`. If the call comes before the reply is whole and
+  the row is finished, it's all a key, and gives nothing.
