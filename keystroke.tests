@@ -1058,3 +1058,84 @@ test "a pause that ends one wait among held bytes ends it for all that were wait
   decoder.push("j", 50)
   expect decoder.drain(550) == [key(:home), unknown([0x9b]), letter('j'), letter('j')]
 }
+
+test "a cut row with a reply in it is a key, unless the reply was whole at the discard" {
+  decoder = decoder_with_escape_as("{esc}[0ny")
+  expect decoder.around_discard("{esc}[0", "nyx") == [letter('x')]
+
+  var later = copy decoder
+  later.push("{esc}[0n", 0)
+  later.discard_type_ahead()
+  later.push("yx", 1)
+  expect later.drain(9999) == [:reply(:device_status(0)), letter('x')]
+}
+
+test "a cut cursor answer with no semicolon uses up the answer that's due" {
+  var decoder = new_decoder()
+  decoder.expect_cursor_position()
+  expect decoder.around_discard("{esc}[5", "R{esc}[1;5R") == [cursor_at(5, 1), ctrl(:function(3))]
+}
+
+test "finishing in a paste forgets the cursor answers that are due" {
+  var decoder = new_decoder()
+  decoder.expect_cursor_position()
+  decoder.push("{paste_start}ab", 0)
+  decoder.finish()
+  decoder.push("c{paste_end}{esc}[1;5R", 0)
+  expect decoder.drain(9999) == [pasted("ab"), pasted("c"), ctrl(:function(3))]
+}
+
+test "a reply that stalls for the whole of its wait has its rest read as keys" {
+  var decoder = new_decoder()
+  decoder.push("{esc}]52;c;ab", 0)
+  var late = copy decoder
+  decoder.push("ZZ\u{7}", 499)
+  expect decoder.drain(9999) == [:reply(:osc(Osc { code: 52, text: "c;abZZ".bytes }))]
+  late.push("ZZ\u{7}", 500)
+  expect late.drain(9999)
+    == [unknown("{esc}]52;c;ab"), letter('Z'), letter('Z'), ctrl(:character('g'))]
+}
+
+test "an end marker in a paste's text ends it, and the rest is keys" {
+  expect events_of("{paste_start}a{paste_end}y\r{paste_end}")
+    == [pasted("a"), letter('y'), key(:enter), unknown(paste_end)]
+}
+
+test "a discard drops an answer that the library doesn't know" {
+  var decoder = new_decoder()
+  decoder.push("{esc}[4;600;800t{esc}[8;24;80t", 0)
+  decoder.discard_type_ahead()
+  expect decoder.drain(9999) == [:reply(:window_size(WindowSize { height: 24, width: 80 }))]
+}
+
+test "letters behind a discarded string wait for a pause of the longer wait" {
+  var decoder = new_decoder()
+  decoder.push("{esc}^w", 0)
+  decoder.discard_type_ahead()
+  for now_ms in [300, 700, 1100] { decoder.push("y", now_ms) }
+  expect decoder.drain(1599) == []
+  expect decoder.drain(1600) == [letter('y'), letter('y'), letter('y')]
+}
+
+test "a [ after a discarded ESC [ is a key, unless the Linux console's F1 is finished" {
+  var decoder = new_decoder()
+  decoder.push("{esc}[", 0)
+  decoder.discard_type_ahead()
+  decoder.push("[", 1)
+  var finished = copy decoder
+  expect decoder.drain(500) == [] and decoder.drain(501) == [letter('[')]
+  finished.push("Ax", 500)
+  expect finished.drain(9999) == [letter('x')]
+}
+
+test "a [ after a discarded ESC [ is a key if any other letter follows it" {
+  expect new_decoder().around_discard("{esc}[", "[x") == [letter('['), letter('x')]
+}
+
+test "ESC [ [ in the start of a row isn't unfinished once another letter has followed it" {
+  var decoder = decoder_with_escape_as("{esc}[[xy")
+  decoder.push("{esc}[[", 0)
+  expect decoder.wait_ms(0) == 500
+  decoder.push("x", 0)
+  expect decoder.wait_ms(0) == 50
+}
