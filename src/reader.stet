@@ -36,8 +36,15 @@ pub type Reader {
   claim @discarded + @pauses.size <= @held.size
   claim @scanned <= @held.size
   claim can_skip(@held, @scanned)
-  claim if @pending is :unfinished { @held.any(byte => byte == 0x1b or byte >= 0x80) }
-  claim if @pending is :half_terminator { @held.last() == 0x1b }
+  claim may_be(@held, @pending)
+
+spec fn may_be(held: [u8], pending: Pending) -> Bool {
+  match pending {
+    :possible_key => true
+    :unfinished => held.any(byte => byte == 0x1b or byte >= 0x80)
+    :half_terminator => held.last() == 0x1b
+  }
+}
 
 pub fn Reader.new(take keymap: Keymap) -> Reader { Reader { interpreter: Interpreter { keymap } } }
 
@@ -125,13 +132,10 @@ pub fn Reader.read_complete(edit self, edit events: Deque<DetailedEvent>) {
     rest = @held[at..]
     frame = @frame_at(at)
     lookup = @interpreter.keymap.look_up(rest)
-    is_open =
-      frame.is_open or lookup.is_open and (at >= @discarded or rest[..@discarded - at].has(escape))
+    is_open = frame.is_open or @waits_for_row(at, lookup, @discarded)
     if is_open and (@pauses.is_empty() or @first_expiry(at) is none) {
-      pending = @classify(rest, frame, lookup)
-      @forget_first(at)
-      (@scanned, @pending) = (if frame.is_open { frame.size } else { 0 }, pending)
-      return
+      scanned = if frame.is_open { frame.size } else { 0 }
+      return @keep_from(at, scanned, @classify(rest, frame, lookup))
     }
 
     at += @read_item(at, frame, edit events)
@@ -163,8 +167,8 @@ pub fn Reader.read_all(edit self, edit events: Deque<DetailedEvent>) {
   @forget_held()
 }
 
-// Reports each item up to one that's open. That one stays held, and so does the start of a row if
-// there's an ESC in it. What stays is discarded, so it can only be reported as part of a reply.
+// Reports each item up to one that's open. That one stays held, and so does a row that still waits
+// for its rest. What stays is discarded, so it can only be reported as part of a reply.
 pub fn Reader.cut_off(edit self, edit events: Deque<DetailedEvent>) {
   spec cut = (old self).reading(old events.items()).cut_off(old @keymap())
   claim @reading(events.items()) == cut and identical(@keymap(), old @keymap())
@@ -190,19 +194,26 @@ pub fn Reader.cut_off(edit self, edit events: Deque<DetailedEvent>) {
       break
     }
 
-    if @interpreter.keymap.look_up(@held[at..]).is_open and @held[at..].has(escape) {
-      kept_from = min(kept_from, at)
-    }
+    lookup = @interpreter.keymap.look_up(@held[at..])
+    if @waits_for_row(at, lookup, discarded: @held.size) { kept_from = min(kept_from, at) }
 
     at += @read_item(at, frame, edit events)
   }
 
   if kept_from == @held.size { return @forget_held() }
   prove @held[kept_from..].any(byte => byte == 0x1b or byte >= 0x80)
-  pending = @pending
-  @forget_first(kept_from)
+  @keep_from(kept_from, scanned, @pending)
   @pauses.clear()
-  (@discarded, @scanned, @pending) = (@held.size, scanned, pending)
+  @discarded = @held.size
+}
+
+// Returns true if the bytes from `at` on wait for the rest of a row, given their `lookup` and how
+// many held bytes are discarded. A row that starts before a discard only waits if an ESC in it came
+// before the discard too. Otherwise it's just typing, and mustn't swallow what's typed next.
+inline fn Reader.waits_for_row(self, at: Int, lookup: Lookup, discarded: Int) -> Bool {
+  require 0 <= at, discarded <= @held.size
+
+  lookup.is_open and (at >= discarded or @held[at..discarded].has(escape))
 }
 
 inline fn Reader.frame_at(self, at: Int) -> Frame {
@@ -295,16 +306,18 @@ inline fn Reader.classify(self, bytes: [u8], frame: Frame, lookup: Lookup) -> Pe
   if framing.may_end_string(bytes) { :half_terminator } else { :possible_key }
 }
 
-inline fn Reader.forget_first(edit self, count: Int) {
-  require 0 <= count < @held.size
+// Forgets the bytes before `at`. `scanned` and `pending` describe those that are left.
+inline fn Reader.keep_from(edit self, at: Int, scanned: Int, pending: Pending) {
+  proved require 0 <= at < @held.size, can_skip(@held[at..], scanned), may_be(@held[at..], pending)
 
   // This test keeps a long sequence from being moved each time that it grows.
-  if count == 0 { return }
-  @held.remove_range(0, count)
-  @pauses.remove_range(0, (count - @discarded).clamp(0, @pauses.size))
-  @discarded = max(@discarded - count, 0)
-  @scanned = 0
-  @pending = :possible_key
+  if at > 0 {
+    @held.remove_range(0, at)
+    @pauses.remove_range(0, (at - @discarded).clamp(0, @pauses.size))
+    @discarded = max(@discarded - at, 0)
+  }
+
+  (@scanned, @pending) = (scanned, pending)
 }
 
 fn Reader.forget_held(edit self) {
