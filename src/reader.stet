@@ -26,14 +26,15 @@ pub type Reader {
   pub readonly held: List<u8> = [],
   // How many of those came before `cut_off`. They're only kept to recognize their rest.
   pub readonly discarded: Size = 0,
-  // The pause after each of the others. Those past the end of this list were brief.
+  // The pause after each held byte. Those past the end of this list were brief, and those after
+  // discarded bytes are never read.
   pauses: List<Pause> = [],
   // How much of `held` is known to be in one open frame.
   scanned: Int = 0,
   // What `read_complete` found `held` to be.
   pub readonly pending: Pending = :possible_key,
 }
-  claim @discarded + @pauses.size <= @held.size
+  claim @discarded <= @held.size and @pauses.size <= @held.size
   claim @scanned <= @held.size
   claim can_skip(@held, @scanned)
   claim may_be(@held, @pending)
@@ -60,7 +61,7 @@ pub spec fn Reader.reading(self, events: [DetailedEvent]) -> Reading {
     events,
     held: @held,
     discarded: @discarded,
-    pauses: @pauses,
+    pauses: @pauses[min(@discarded, @pauses.size)..],
     context: @interpreter.context(),
   }
 }
@@ -82,9 +83,8 @@ pub fn Reader.hold(edit self, byte: u8) {
 pub fn Reader.note_pause(edit self, pause: Pause) {
   claim @reading([]) == (old self).reading([]).pausing(pause)
 
-  count = @held.size - @discarded
-  if pause is :brief or @pauses.size == count { return }
-  @pauses.grow_to(count - 1, :brief)
+  if pause is :brief or @discarded == @held.size or @pauses.size == @held.size { return }
+  @pauses.grow_to(@held.size - 1, :brief)
   @pauses.push(pause)
 }
 
@@ -92,7 +92,7 @@ pub fn Reader.note_pause(edit self, pause: Pause) {
 pub fn Reader.take_back(edit self, count: Size) {
   @held.truncate(max(@held.size - count, 0))
   @discarded = min(@discarded, @held.size)
-  @pauses.truncate(@held.size - @discarded)
+  @pauses.truncate(@held.size)
   @scanned = 0
   @pending = :possible_key
 }
@@ -203,7 +203,6 @@ pub fn Reader.cut_off(edit self, edit events: Deque<DetailedEvent>) {
   if kept_from == @held.size { return @forget_held() }
   prove @held[kept_from..].any(byte => byte == 0x1b or byte >= 0x80)
   @keep_from(kept_from, scanned, @pending)
-  @pauses.clear()
   @discarded = @held.size
 }
 
@@ -242,7 +241,7 @@ inline fn Reader.read_item(
   }
 
   (event, size) = if not @pauses.is_empty() and @first_expiry(at) is some(end) {
-    @pauses[end - 1 - @discarded] = :past_both  // The wait is over for all the bytes before it.
+    @pauses[end - 1] = :past_both  // The wait is over for all the bytes before it.
     @interpreter.first_event(@held[at..end], framing.frame(@held[at..end]))
   } else {
     @interpreter.first_event(rest, frame)
@@ -260,13 +259,13 @@ fn Reader.first_expiry(self, at: Int) -> Int? {
   claim rest.first_expiry(@keymap()) == if result is some(end) { end - at } else { none }
 
   if at < @discarded { return none }
-  for last in at..@discarded + @pauses.size {
+  for last in at..@pauses.size {
     invariant every end in 1..=last - at { not expires(@keymap(), rest.held, rest.pauses, 0, end) }
 
     part = @held[at..last + 1]
     frame = framing.frame(part)
     lookup = @interpreter.keymap.look_up(part)
-    prove part == rest.held[0..part.size] and @pauses[last - @discarded] == rest.pauses[last - at]
+    prove part == rest.held[0..part.size] and @pauses[last] == rest.pauses[last - at]
     if @held[last] == escape or not (frame.is_open or lookup.is_open) {
       prove every end in part.size..=rest.pauses.size {
         not expires(@keymap(), rest.held, rest.pauses, 0, end)
@@ -278,7 +277,7 @@ fn Reader.first_expiry(self, at: Int) -> Int? {
     }
 
     prove not part.has(escape)
-    if outlasts(@pauses[last - @discarded], @classify(part, frame, lookup)) { return last + 1 }
+    if outlasts(@pauses[last], @classify(part, frame, lookup)) { return last + 1 }
   }
 
   none
@@ -313,7 +312,7 @@ inline fn Reader.keep_from(edit self, at: Int, scanned: Int, pending: Pending) {
   // This test keeps a long sequence from being moved each time that it grows.
   if at > 0 {
     @held.remove_range(0, at)
-    @pauses.remove_range(0, (at - @discarded).clamp(0, @pauses.size))
+    @pauses.remove_range(0, min(at, @pauses.size))
     @discarded = max(@discarded - at, 0)
   }
 
