@@ -426,8 +426,8 @@ spec fn Decoder.decoding_at(self, now_ms: Int, coming: [u8]) -> Decoding {
 }
 
 spec fn Decoder.pause(self, now_ms: Int) -> Pause {
-  if @waited(now_ms) >= @waits.escape_ms { return :past_escape }
-  if @waited(now_ms) >= @waits.sequence_ms { :past_sequence } else { :brief }
+  if @waited(now_ms) >= @waits.escape_ms { return Pause { length: :past_escape } }
+  Pause { length: if @waited(now_ms) >= @waits.sequence_ms { :past_sequence } else { :brief } }
 }
 
 spec fn Decoder.is_due(self, now_ms: Int, coming: [u8]) -> Bool {

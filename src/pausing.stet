@@ -13,7 +13,8 @@ import ./rows { row_ends_before, starts_longer_row }
 pub proof fn slow_letters_never_join(keymap: Keymap, reading: Reading, count: Int) {
   require reading.is_valid(), reading.discarded == 0, 0 < count <= reading.pauses.size
   require every byte in reading.held[..count] { byte is 'a'..='z' | 'A'..='Z' }
-  require reading.pauses[count - 1] is :past_escape | :past_both
+  require reading.pauses[count - 1].length is :past_escape
+    or reading.pauses[count - 1].has_ended_wait
   claim reading.stepped(keymap).held.size >= reading.held.size - count
 
   // Only a longer row could take them further, and the pause ends the wait for that.

@@ -16,7 +16,18 @@ pub type Pending =
   | half_terminator  // They end in an ESC that's either Escape, or half of a string's terminator.
 
 // Which of the two waits a pause in the input outlasted.
-pub type Pause = brief | past_escape | past_sequence | past_both
+pub type PauseLength =
+  | brief
+  | past_escape    // It may have outlasted `sequence_ms` too.
+  | past_sequence  // It outlasted only that, which is then the shorter wait.
+
+// A pause in the input, after a byte that's held.
+pub data Pause {
+  length: PauseLength = :brief,
+  // True once it's found to have ended a wait. That releases all the bytes before it, even those
+  // that would have waited longer by themselves.
+  has_ended_wait: Bool = false,
+}
 
 pub type Reader {
   pub interpreter: Interpreter,
@@ -80,12 +91,12 @@ pub fn Reader.hold(edit self, byte: u8) {
 
 // Notes a pause that what's held has waited through. Its last bytes may have had a shorter wait, if
 // they turn out to be no part of what's before them.
-pub fn Reader.note_pause(edit self, pause: Pause) {
-  claim @reading([]) == (old self).reading([]).pausing(pause)
+pub fn Reader.note_pause(edit self, length: PauseLength) {
+  claim @reading([]) == (old self).reading([]).pausing(Pause { length })
 
-  if pause is :brief or @discarded == @held.size or @pauses.size == @held.size { return }
-  @pauses.grow_to(@held.size - 1, :brief)
-  @pauses.push(pause)
+  if length is :brief or @discarded == @held.size or @pauses.size == @held.size { return }
+  @pauses.grow_to(@held.size - 1, Pause {})
+  @pauses.push(Pause { length })
 }
 
 // Takes back the last `count` bytes, or as many of them as haven't been reported.
@@ -106,7 +117,7 @@ pub fn Reader.holds_event(self) -> Bool {
   while at < @discarded {
     invariant @has_event_from(at) == @has_event_from(0)
 
-    at += @interpreter.size_to_drop(@held[at..], @frame_at(at), @discarded - at) else return true
+    at += @size_to_drop(at, @frame_at(at)) else return true
   }
 
   at < @held.size
@@ -133,7 +144,7 @@ pub fn Reader.read_complete(edit self, edit events: Deque<DetailedEvent>) {
     frame = @frame_at(at)
     lookup = @interpreter.keymap.look_up(rest)
     is_open = frame.is_open or @waits_for_row(at, lookup, @discarded)
-    if is_open and (@pauses.is_empty() or @first_expiry(at) is none) {
+    if is_open and @first_expiry(at) is none {
       scanned = if frame.is_open { frame.size } else { 0 }
       return @keep_from(at, scanned, @classify(rest, frame, lookup))
     }
@@ -235,30 +246,59 @@ inline fn Reader.read_item(
     == (old self).reading(old events.items()).past(at).stepped(@keymap())
   claim pastes_among(events.items()) == pastes_among(old events.items())
 
-  rest = @held[at..]
-  if at < @discarded and @interpreter.size_to_drop(rest, frame, @discarded - at) is some(size) {
-    return size
+  if @size_to_drop(at, frame) is some(size) { return size }
+  if @first_expiry(at) is some(end) {
+    @end_wait(end)
+    return @report(at, end, framing.frame(@held[at..end]), edit events)
   }
 
-  (event, size) = if not @pauses.is_empty() and @first_expiry(at) is some(end) {
-    @pauses[end - 1] = :past_both  // The wait is over for all the bytes before it.
-    @interpreter.first_event(@held[at..end], framing.frame(@held[at..end]))
-  } else {
-    @interpreter.first_event(rest, frame)
-  }
+  @report(at, @held.size, frame, edit events)
+}
 
+// Returns how many bytes go with the item at `at`, if a discard took it.
+inline fn Reader.size_to_drop(self, at: Int, frame: Frame) -> Int? {
+  require 0 <= at, 1 <= frame.size <= @held.size - at
+
+  if at >= @discarded { return none }
+  @interpreter.size_to_drop(@held[at..], frame, @discarded - at)
+}
+
+// Notes that the wait is over for all the bytes before `end`.
+inline fn Reader.end_wait(edit self, end: Int) {
+  require 0 < end <= @pauses.size
+
+  @pauses[end - 1].has_ended_wait = true
+}
+
+// Reports the first item of the bytes from `at` to `end`, and returns its size.
+inline fn Reader.report(
+  edit self,
+  at: Int,
+  end: Int,
+  frame: Frame,
+  edit events: Deque<DetailedEvent>,
+) -> Int {
+  require 0 <= at, end <= @held.size, 1 <= frame.size <= end - at
+
+  (event, size) = @interpreter.first_event(@held[at..end], frame)
   events.push_back(event)
   size
 }
 
-// Returns where a wait would have expired, had the bytes from `at` on come by themselves. From an
-// ESC on, they've come in time for the waits that they were given.
-fn Reader.first_expiry(self, at: Int) -> Int? {
+// Returns where a wait would have expired, had the bytes from `at` on come by themselves. This runs
+// for each key, and seldom has a pause to look at.
+inline fn Reader.first_expiry(self, at: Int) -> Int? {
   proved require 0 <= at <= @held.size
+
+  if @discarded <= at < @pauses.size { @find_expiry(at) } else { none }
+}
+
+// From an ESC on, the bytes have come in time for the waits that they were given.
+fn Reader.find_expiry(self, at: Int) -> Int? {
+  proved require @discarded <= at <= @held.size
   spec rest = @reading([]).past(at)
   claim rest.first_expiry(@keymap()) == if result is some(end) { end - at } else { none }
 
-  if at < @discarded { return none }
   for last in at..@pauses.size {
     invariant every end in 1..=last - at { not expires(@keymap(), rest.held, rest.pauses, 0, end) }
 
@@ -277,17 +317,15 @@ fn Reader.first_expiry(self, at: Int) -> Int? {
     }
 
     prove not part.has(escape)
-    if outlasts(@pauses[last], @classify(part, frame, lookup)) { return last + 1 }
+    if @pauses[last].ends_wait_of(@classify(part, frame, lookup)) { return last + 1 }
   }
 
   none
 }
 
-table outlasts(pause: Pause, pending: Pending) -> Bool {
-  :past_both     | _             => true
-  :past_escape   | :possible_key => true
-  :past_sequence | :unfinished   => true
-  _              | _             => false
+fn Pause.ends_wait_of(self, pending: Pending) -> Bool {
+  @has_ended_wait
+    or (@length, pending) is (:past_escape, :possible_key) | (:past_sequence, :unfinished)
 }
 
 // `frame` and `lookup` are those of `bytes`.

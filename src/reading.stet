@@ -8,7 +8,7 @@ import ./grammar {
 }
 import ./interpreter { Context, escape_is_a_key, first_step, lost_size }
 import ./keymap { Keymap }
-import ./reader { Pause, Pending }
+import ./reader { Pause, PauseLength, Pending }
 import ./rows {
   is_in_table, key_of, longest_row, longest_row_stays, row_ends_before, row_stops_short,
   starts_longer_row,
@@ -37,8 +37,8 @@ pub spec fn Reading.pausing(self, pause: Pause) -> Reading {
   claim if @is_valid() { result.is_valid() }
 
   count = @held.size - @discarded
-  if pause is :brief or @pauses.size >= count { return self }
-  between = range_list(@pauses.size, count - 1).map(_ => Pause.brief)
+  if pause.length is :brief or @pauses.size >= count { return self }
+  between = range_list(@pauses.size, count - 1).map(_ => Pause {})
   Reading { ..self, pauses: @pauses + between + [pause] }
 }
 
@@ -93,7 +93,8 @@ pub spec fn Reading.stepped(self, keymap: Keymap) -> Reading {
 pub spec fn Reading.expired_at(self, end: Int) -> Reading {
   require 0 < end <= @pauses.size
 
-  Reading { ..self, pauses: @pauses.with_item_at(end - 1, :past_both) }
+  ended = Pause { ..@pauses[end - 1], has_ended_wait: true }
+  Reading { ..self, pauses: @pauses.with_item_at(end - 1, ended) }
 }
 
 // Reports the first item of the bytes before `end`.
@@ -136,13 +137,18 @@ pub spec fn expires(keymap: Keymap, held: [u8], pauses: [Pause], start: Int, end
 pub spec fn ends_wait(keymap: Keymap, bytes: [u8], pause: Pause) -> Bool {
   opaque
 
-  claim if result { pause is not :brief and not bytes.has(0x1b) }
+  claim if result { pause != Pause {} and not bytes.has(0x1b) }
 
-  wait: Pause = if pending_of(keymap, bytes) is :unfinished { :past_sequence } else { :past_escape }
+  wait: PauseLength = if pending_of(keymap, bytes) is :unfinished {
+    :past_sequence
+  } else {
+    :past_escape
+  }
+
   not bytes.is_empty()
     and not bytes.has(0x1b)
     and (first_item(bytes).is_open or starts_longer_row(keymap.rows, bytes))
-    and (pause == wait or pause is :past_both)
+    and (pause.length == wait or pause.has_ended_wait)
 }
 
 // True if there's a first item, and no more input could change it.
