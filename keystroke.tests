@@ -1,28 +1,19 @@
-import ./src/helpers { alt, ctrl, esc, key, letter, paste_end, paste_start, pasted, unknown }
+import ./src/helpers { alt, bind, ctrl, esc, key, letter, paste_end, paste_start, pasted, unknown }
 import ./src/keys { Key, KeyCode, KeyDetails, Modifiers }
 import ./src/mouse { Button, Mouse }
 import ./src/replies { Mode, ModeState, Osc, Position, WindowSize }
-
-const usual_waits = Waits { escape_ms: 50, sequence_ms: 500 }
-
-fn new_decoder() -> Decoder { Decoder.new([], usual_waits) }
-
-fn Decoder.drain(edit self, now_ms: Int) -> List<Event> {
-  var events = List<Event>()
-  while @next(now_ms) is some(event) { events.push(event) }
-  events
-}
+import ./tests/helpers/decoders { drain, events_of, new_decoder, swapped_waits, usual_waits }
 
 test "a lone Escape comes once, when its wait expires" {
   var decoder = new_decoder()
   expect decoder.wait_ms(0) == -1
   decoder.push(esc, 1000)
   expect decoder.wait_ms(1000) == 50 and decoder.wait_ms(1049) == 1
-  expect decoder.drain(1049) == []
+  expect drain(edit decoder, 1049) == []
   expect decoder.wait_ms(1050) == 0
-  expect decoder.drain(1050) == [key(:escape)]
+  expect drain(edit decoder, 1050) == [key(:escape)]
   expect decoder.wait_ms(1050) == -1
-  expect decoder.drain(9999) == []
+  expect drain(edit decoder, 9999) == []
 }
 
 test "an ESC that's followed in time starts a sequence" {
@@ -31,7 +22,7 @@ test "an ESC that's followed in time starts a sequence" {
   decoder.push("[", 49)
   decoder.push("A", 98)
   expect decoder.wait_ms(98) == 0
-  expect decoder.drain(9999) == [key(:up)]
+  expect drain(edit decoder, 9999) == [key(:up)]
 }
 
 test "the timestamps decide, even if the editor didn't check in between" {
@@ -39,7 +30,7 @@ test "the timestamps decide, even if the editor didn't check in between" {
   decoder.push(esc, 0)
   decoder.push("j{esc}", 50)
   decoder.push("j", 99)
-  expect decoder.drain(99) == [key(:escape), letter('j'), alt(:character('j'))]
+  expect drain(edit decoder, 99) == [key(:escape), letter('j'), alt(:character('j'))]
 }
 
 test "an unfinished sequence gets the longer wait" {
@@ -48,22 +39,22 @@ test "an unfinished sequence gets the longer wait" {
   expect decoder.wait_ms(0) == 500
   decoder.push("1A{esc}[1;", 499)
   decoder.push("a", 999)
-  expect decoder.drain(999) == [key(:up), unknown("{esc}[1;"), letter('a')]
+  expect drain(edit decoder, 999) == [key(:up), unknown("{esc}[1;"), letter('a')]
 }
 
 test "so does the Linux console's F1, before its last byte" {
   var decoder = new_decoder()
   decoder.push("{esc}[[", 0)
   decoder.push("Ax", 499)
-  expect decoder.drain(499) == [unknown("{esc}[[A"), letter('x')]
+  expect drain(edit decoder, 499) == [unknown("{esc}[[A"), letter('x')]
 }
 
 test "so does what's unfinished in the start of a row" {
   row = each(concat(["{esc}{esc}[3~"]), concat([[0x9b], "3~"]), concat(["aé"]))
-  var decoder = Decoder.new([Binding { bytes: row, key: Key { code: :delete } }], usual_waits)
+  var decoder = new_decoder([bind(row, :delete)])
   decoder.push(row[..row.size - 1], 0)
   decoder.push(row.last_items(1), 499)
-  expect decoder.drain(499) == [key(:delete)]
+  expect drain(edit decoder, 499) == [key(:delete)]
 }
 
 test "an Escape gets its own wait after an unfinished sequence that's no string" {
@@ -71,31 +62,31 @@ test "an Escape gets its own wait after an unfinished sequence that's no string"
   var decoder = new_decoder()
   decoder.push(before, 0)
   decoder.push(esc, 100)
-  expect decoder.drain(149).all(event => event == unknown(before))
+  expect drain(edit decoder, 149).all(event => event == unknown(before))
   expect decoder.wait_ms(149) == 1
-  expect decoder.drain(150).last() == key(:escape)
+  expect drain(edit decoder, 150).last() == key(:escape)
 
   decoder = new_decoder()
   decoder.push(before, 0)
   decoder.push(esc, 100)
   decoder.push("j", 300)
-  expect decoder.drain(300) == [unknown(before), key(:escape), letter('j')]
+  expect drain(edit decoder, 300) == [unknown(before), key(:escape), letter('j')]
 }
 
 test "a string's terminator may be split, within Escape's wait" {
   var decoder = new_decoder()
   decoder.push("{esc}_ab{esc}", 0)
   decoder.push("\\j", 49)
-  expect decoder.drain(49) == [unknown("{esc}_ab{esc}\\"), letter('j')]
+  expect drain(edit decoder, 49) == [unknown("{esc}_ab{esc}\\"), letter('j')]
 }
 
 test "a reply may stall inside its terminator" {
   var decoder = new_decoder()
   decoder.push("{esc}]11;rgb:0/0/0{esc}", 0)
-  expect decoder.wait_ms(0) == 500 and decoder.drain(499) == []
+  expect decoder.wait_ms(0) == 500 and drain(edit decoder, 499) == []
   decoder.push("", 499)
   decoder.push("\\j", 499)
-  expect decoder.drain(499)
+  expect drain(edit decoder, 499)
     == [:reply(:osc(Osc { code: 11, text: "rgb:0/0/0".bytes })), letter('j')]
 }
 
@@ -103,10 +94,10 @@ test "an Escape after a string's text is late, but isn't lost" {
   before = concat([esc, each("]", "P", "_", "^", "X"), each("a", "ab")])
   var decoder = new_decoder()
   decoder.push(concat([before, esc]), 0)
-  expect decoder.drain(499) == [] and decoder.wait_ms(499) == 1
-  expect decoder.drain(500) == [unknown(before), key(:escape)]
+  expect drain(edit decoder, 499) == [] and decoder.wait_ms(499) == 1
+  expect drain(edit decoder, 500) == [unknown(before), key(:escape)]
   decoder.push("\\", 500)
-  expect decoder.drain(9999) == [letter('\\')]
+  expect drain(edit decoder, 9999) == [letter('\\')]
 }
 
 test "it's Alt only for a key that comes within Escape's wait" {
@@ -116,15 +107,15 @@ test "it's Alt only for a key that comes within Escape's wait" {
   decoder.push(esc, 100)
   var late = copy decoder
   decoder.push("j", 149)
-  expect decoder.drain(149) == [unknown(before), alt(:character('j'))]
+  expect drain(edit decoder, 149) == [unknown(before), alt(:character('j'))]
 
   late_ms = each(150, 300)
   late.push("j\\", late_ms)
-  expect late.drain(late_ms) == [unknown(before), key(:escape), letter('j'), letter('\\')]
+  expect drain(edit late, late_ms) == [unknown(before), key(:escape), letter('j'), letter('\\')]
 }
 
 test "it gets Escape's wait if that's the longer" {
-  var decoder = Decoder.new([], Waits { escape_ms: 500, sequence_ms: 50 })
+  var decoder = new_decoder(waits: swapped_waits)
   decoder.push("{esc}]ab{esc}", 0)
   expect decoder.wait_ms(0) == 500
 }
@@ -135,69 +126,68 @@ test "any other ESC near a string keeps Escape's wait" {
     each("{esc}]{esc}", "{esc}]ab{esc}{esc}", "{esc}]ab\u{7}{esc}", "{esc}]a\u{3}b{esc}"),
     0,
   )
-  _ = decoder.drain(0)
+  _ = drain(edit decoder, 0)
   expect decoder.wait_ms(0) == 50
 }
 
 test "a terminator may stall in a string that's inside a row" {
-  row = Binding { bytes: "{esc}{esc}_a{esc}\\".into_bytes(), key: Key { code: :home } }
-  var decoder = Decoder.new([row], usual_waits)
+  row = bind("{esc}{esc}_a{esc}\\", :home)
+  var decoder = new_decoder([row])
   decoder.push("{esc}{esc}_a{esc}", 0)
   decoder.push("\\", 499)
-  expect decoder.drain(499) == [key(:home)]
+  expect drain(edit decoder, 499) == [key(:home)]
 }
 
 test "a row that may start a sequence gets Escape's wait" {
-  var decoder =
-    Decoder.new([Binding { bytes: "{esc}[1".into_bytes(), key: Key { code: :home } }], usual_waits)
+  var decoder = new_decoder([bind("{esc}[1", :home)])
   decoder.push("{esc}[1", 0)
   expect decoder.wait_ms(0) == 50
-  expect decoder.drain(50) == [key(:home)]
+  expect drain(edit decoder, 50) == [key(:home)]
 
   // Once more of the sequence has come, it has as long to finish as with no table.
   decoder.push("{esc}[1;", 100)
   expect decoder.wait_ms(100) == 500
   decoder.push("5A", 599)
-  expect decoder.drain(599) == [ctrl(:up)]
+  expect drain(edit decoder, 599) == [ctrl(:up)]
 }
 
 test "an empty read doesn't start the wait again" {
   var decoder = new_decoder()
   decoder.push(esc, 0)
   decoder.push("", 40)
-  expect decoder.drain(50) == [key(:escape)]
+  expect drain(edit decoder, 50) == [key(:escape)]
 }
 
 test "with no wait, the bytes of one read still stay together" {
-  var decoder = Decoder.new([], Waits { escape_ms: 0, sequence_ms: 0 })
+  var decoder = new_decoder(waits: Waits { escape_ms: 0, sequence_ms: 0 })
   decoder.push("{esc}[A{esc}", 7)
-  expect decoder.drain(7) == [key(:up), key(:escape)]
+  expect drain(edit decoder, 7) == [key(:up), key(:escape)]
 }
 
 test "any reading of the clock is safe" {
   var decoder = new_decoder()
   decoder.push(esc, Int.max_value())
-  expect decoder.wait_ms(Int.min_value()) == 50 and decoder.drain(Int.min_value()) == []
+  expect decoder.wait_ms(Int.min_value()) == 50 and drain(edit decoder, Int.min_value()) == []
 
   decoder = new_decoder()
   decoder.push(esc, Int.min_value())
-  expect decoder.drain(Int.max_value()) == [key(:escape)]
+  expect drain(edit decoder, Int.max_value()) == [key(:escape)]
 }
 
 test "the end of the input releases what was held" {
   var decoder = new_decoder()
   decoder.push(esc, 0)
   decoder.finish()
-  expect decoder.drain(0) == [key(:escape)]
+  expect drain(edit decoder, 0) == [key(:escape)]
 }
 
 test "bad settings are refused" {
   expect Decoder.new([], Waits { escape_ms: -1, sequence_ms: 0 }) fails :negative_wait
   expect Decoder.new([], Waits { escape_ms: 0, sequence_ms: -1 }) fails :negative_wait
-  expect Decoder.new(
-    [Binding { bytes: "", key: Key { code: :up } }],
-    usual_waits,
-  ) fails :bad_binding(BadBinding { index: 0, flaw: :empty })
+  expect Decoder.new([bind("", :up)], usual_waits) fails :bad_binding(BadBinding {
+    index: 0,
+    flaw: :empty,
+  })
 }
 
 test "a paste is one event, whatever it holds and wherever it's split" {
@@ -208,35 +198,35 @@ test "a paste is one event, whatever it holds and wherever it's split" {
   var decoder = new_decoder()
   decoder.push(input[..cut], 0)
   decoder.push(input[cut..], 1)
-  expect decoder.drain(1) == [letter('a'), pasted(text), letter('b')]
+  expect drain(edit decoder, 1) == [letter('a'), pasted(text), letter('b')]
 }
 
 test "a paste never times out" {
   var decoder = new_decoder()
   decoder.push("{paste_start}dd{esc}", 0)
-  expect decoder.is_pasting() and decoder.wait_ms(0) == -1 and decoder.drain(1_000_000) == []
+  expect decoder.is_pasting() and decoder.wait_ms(0) == -1 and drain(edit decoder, 1_000_000) == []
   decoder.push("[201~", 2_000_000)
-  expect not decoder.is_pasting() and decoder.drain(2_000_000) == [pasted("dd")]
+  expect not decoder.is_pasting() and drain(edit decoder, 2_000_000) == [pasted("dd")]
 }
 
 test "a start marker that stalls still starts a paste" {
   cut = each(1..6)
   var decoder = new_decoder()
   decoder.push(paste_start[..cut], 0)
-  expect decoder.drain(1000).size == 1
+  expect drain(edit decoder, 1000).size == 1
 
   for byte in "{paste_start[cut..]}:q!\r{paste_end}".bytes { decoder.push([byte], 1000) }
-  expect decoder.drain(1000) == [pasted(":q!\r")]
+  expect drain(edit decoder, 1000) == [pasted(":q!\r")]
 }
 
 test "what only began like the rest of a marker is typed" {
   var decoder = new_decoder()
   decoder.push(esc, 0)
   decoder.push("[", 100)
-  expect decoder.drain(149) == [key(:escape)]
-  expect decoder.drain(150) == [letter('[')]
+  expect drain(edit decoder, 149) == [key(:escape)]
+  expect drain(edit decoder, 150) == [letter('[')]
   decoder.push("c", 200)
-  expect decoder.drain(200) == [letter('c')]
+  expect drain(edit decoder, 200) == [letter('c')]
 }
 
 test "a paste interrupts whatever was unfinished" {
@@ -250,25 +240,25 @@ test "a paste interrupts whatever was unfinished" {
   var decoder = new_decoder()
   decoder.push(before, 0)
   decoder.push("{paste_start}x{paste_end}", 1)
-  expect decoder.drain(1) == [event, pasted("x")]
+  expect drain(edit decoder, 1) == [event, pasted("x")]
 }
 
 test "an end marker with no paste is unknown" {
   var decoder = new_decoder()
   decoder.push("{paste_end}a", 0)
-  expect decoder.drain(0) == [unknown(paste_end), letter('a')]
+  expect drain(edit decoder, 0) == [unknown(paste_end), letter('a')]
 }
 
 test "finishing gives what there is of a paste, and the rest is still pasted" {
   var decoder = new_decoder()
   decoder.push("{paste_start}ab", 0)
   decoder.finish()
-  expect decoder.drain(0) == [pasted("ab")]
+  expect drain(edit decoder, 0) == [pasted("ab")]
   expect decoder.is_pasting() and decoder.wait_ms(0) == -1
   decoder.finish()
-  expect decoder.drain(0) == []
+  expect drain(edit decoder, 0) == []
   decoder.push(":q!\r{paste_end}x", 0)
-  expect decoder.drain(0) == [pasted(":q!\r"), letter('x')]
+  expect drain(edit decoder, 0) == [pasted(":q!\r"), letter('x')]
 }
 
 test "finishing holds back what may begin the end marker" {
@@ -280,18 +270,18 @@ test "finishing holds back what may begin the end marker" {
   var decoder = new_decoder()
   decoder.push("{paste_start}half{esc}[2", 0)
   decoder.finish()
-  expect decoder.drain(0) == [pasted("half")]
+  expect drain(edit decoder, 0) == [pasted("half")]
   decoder.push(rest, 0)
-  expect decoder.drain(0) == events
+  expect drain(edit decoder, 0) == events
 }
 
 test "finishing partway through a start marker still starts a paste" {
   var decoder = new_decoder()
   decoder.push("{esc}[200", 0)
   decoder.finish()
-  expect decoder.drain(0) == [unknown("{esc}[200")]
+  expect drain(edit decoder, 0) == [unknown("{esc}[200")]
   decoder.push("~x{paste_end}", 0)
-  expect decoder.drain(0) == [pasted("x")]
+  expect drain(edit decoder, 0) == [pasted("x")]
 }
 
 fn cursor_at(row: Int, column: Int) -> Event { :reply(:cursor_position(Position { row, column })) }
@@ -299,12 +289,12 @@ fn cursor_at(row: Int, column: Int) -> Event { :reply(:cursor_position(Position 
 test "a position in the first row is F3, unless an answer is due" {
   var decoder = new_decoder()
   decoder.push("{esc}[1;5R{esc}[2;5R", 0)
-  expect decoder.drain(0) == [ctrl(:function(3)), cursor_at(2, 5)]
+  expect drain(edit decoder, 0) == [ctrl(:function(3)), cursor_at(2, 5)]
 
   decoder.expect_cursor_position()
   decoder.expect_cursor_position()
   decoder.push("{esc}OR{esc}[?1;5R{esc}[9;9R{esc}[1;5R{esc}[1;5R", 0)
-  expect decoder.drain(0)
+  expect drain(edit decoder, 0)
     == [key(:function(3)), cursor_at(1, 5), cursor_at(9, 9), cursor_at(1, 5), ctrl(:function(3))]
 }
 
@@ -313,7 +303,7 @@ test "an answer that's due needs no semicolon" {
   decoder.expect_cursor_position()
   decoder.expect_cursor_position()
   decoder.push("{esc}[R{esc}[5R{esc}[1;5R{esc}[R{esc}[5R", 0)
-  expect decoder.drain(0) == [
+  expect drain(edit decoder, 0) == [
     cursor_at(1, 1),
     cursor_at(5, 1),
     ctrl(:function(3)),
@@ -323,50 +313,43 @@ test "an answer that's due needs no semicolon" {
 }
 
 test "with none due, a sequence with no semicolon is no position, in either mode" {
-  var decoder = new_decoder()
-  decoder.set_enhanced(each(false, true))
+  var decoder = new_decoder(is_enhanced: each(false, true))
   decoder.push("{esc}[R{esc}[1R{esc}[5R", 0)
-  expect decoder.drain(0) == [key(:function(3)), key(:function(3)), unknown("{esc}[5R")]
+  expect drain(edit decoder, 0) == [key(:function(3)), key(:function(3)), unknown("{esc}[5R")]
 }
 
 test "another reply doesn't use up an answer that's due" {
   var decoder = new_decoder()
   decoder.expect_cursor_position()
   decoder.push("{esc}[0n{esc}[1;5R", 0)
-  expect decoder.drain(0) == [:reply(:device_status(0)), cursor_at(1, 5)]
+  expect drain(edit decoder, 0) == [:reply(:device_status(0)), cursor_at(1, 5)]
 }
 
 test "a column that no modifiers would give is a position, even with no answer due" {
   column = each(17, 80, 132)
   var decoder = new_decoder()
   decoder.push("{esc}[1;{column}R", 0)
-  expect decoder.drain(0) == [cursor_at(1, column)]
+  expect drain(edit decoder, 0) == [cursor_at(1, column)]
 }
 
 test "an answer that's due comes before the table, until the input is finished" {
-  f15 = Binding { bytes: "{esc}[1;2R".into_bytes(), key: Key { code: :function(15) } }
-  var decoder = Decoder.new([f15], usual_waits)
+  f15 = bind("{esc}[1;2R", :function(15))
+  var decoder = new_decoder([f15])
   decoder.expect_cursor_position()
   decoder.expect_cursor_position()
   decoder.push(f15.bytes, 0)
   decoder.finish()
   decoder.push(f15.bytes, 0)
-  expect decoder.drain(0) == [cursor_at(1, 2), key(:function(15))]
+  expect drain(edit decoder, 0) == [cursor_at(1, 2), key(:function(15))]
 }
 
 test "an answer is whole, even if it's split after a row of the table" {
-  row = Binding { bytes: "{esc}[1".into_bytes(), key: Key { code: :home } }
-  var decoder = Decoder.new([row], usual_waits)
+  row = bind("{esc}[1", :home)
+  var decoder = new_decoder([row])
   decoder.expect_cursor_position()
   decoder.push(row.bytes, 0)
   decoder.push(";5R", 1)
-  expect decoder.drain(1) == [cursor_at(1, 5)]
-}
-
-fn events_of(input: [u8]) -> List<Event> {
-  var decoder = new_decoder()
-  decoder.push(input, 0)
-  decoder.drain(0)
+  expect drain(edit decoder, 1) == [cursor_at(1, 5)]
 }
 
 fn release(button: Button, row: Int, column: Int, modifiers: Modifiers = Modifiers {}) -> Event {
@@ -509,25 +492,18 @@ test "a flags reply switches enhanced mode on if it has flag 1 or 8, and otherwi
   decoder.set_enhanced(each(false, true))
   decoder.push("{esc}[?{flags}u", 0)
   expect decoder.is_enhanced() == not [0, 2, 4, 6, 16, 18, 20, 22].has(flags)
-  expect decoder.drain(0) == [flags_reply(flags)]
+  expect drain(edit decoder, 0) == [flags_reply(flags)]
 }
 
 test "nothing else switches it, even a reply that's pasted or is a row" {
   (is_on, flags) = each((false, 1), (true, 0))
-  row = Binding { bytes: "{esc}[?{flags + 2}u".into_bytes(), key: Key { code: :home } }
-  var decoder = Decoder.new([row], usual_waits)
-  decoder.set_enhanced(is_on)
+  row = bind("{esc}[?{flags + 2}u", :home)
+  var decoder = new_decoder([row], is_enhanced: is_on)
   decoder.push("{paste_start}{esc}[?{flags}u{paste_end}{esc}[>{flags}u{esc}[?u{esc}[27u", 0)
   decoder.push(concat([row.bytes, "{esc}[?{flags}c{esc}"]), 0)
-  _ = decoder.drain(9999)
+  _ = drain(edit decoder, 9999)
   decoder.finish()
   expect decoder.is_enhanced() == is_on
-}
-
-fn enhanced_decoder(bindings: [Binding] = []) -> Decoder {
-  var decoder = Decoder.new(bindings, usual_waits)
-  decoder.set_enhanced(true)
-  decoder
 }
 
 test "ESC isn't Alt from the byte after one reply to the byte after the next" {
@@ -535,16 +511,16 @@ test "ESC isn't Alt from the byte after one reply to the byte after the next" {
   var decoder = new_decoder()
   for piece in input.chunks(each(1, 99)) { decoder.push(piece, 0) }
   alt_j = alt(:character('j'))
-  expect decoder.drain(0)
+  expect drain(edit decoder, 0)
     == [alt_j, flags_reply(8), key(:escape), letter('j'), alt_j, flags_reply(6), alt_j]
 
   decoder = new_decoder()
   decoder.push("{paste_start}{esc}[?1u{paste_end}{esc}j", 0)
-  expect decoder.drain(0) == [pasted("{esc}[?1u"), alt_j] and not decoder.is_enhanced()
+  expect drain(edit decoder, 0) == [pasted("{esc}[?1u"), alt_j] and not decoder.is_enhanced()
 }
 
 test "in enhanced mode, the bytes after such an ESC are read as usual" {
-  var decoder = enhanced_decoder([Binding { bytes: "jj", key: Key { code: :home } }])
+  var decoder = new_decoder([bind("jj", :home)], is_enhanced: true)
   (rest, events) = each(
     ("é", [letter('é')][..]),
     ("\r", [key(:enter)][..]),
@@ -555,30 +531,32 @@ test "in enhanced mode, the bytes after such an ESC are read as usual" {
   )
 
   decoder.push("{esc}{rest}", 0)
-  expect decoder.drain(9999) == [key(:escape)] + events
+  expect drain(edit decoder, 9999) == [key(:escape)] + events
 }
 
 test "in enhanced mode, Escape's sequence may stall just after its ESC" {
   var decoder = new_decoder()
   decoder.push("{esc}[?1u{esc}", 0)
-  expect decoder.drain(0) == [flags_reply(1)]
+  expect drain(edit decoder, 0) == [flags_reply(1)]
   expect decoder.is_enhanced() and decoder.wait_ms(0) == 500
 
   var alone = copy decoder
-  expect alone.drain(499) == [] and alone.drain(500) == [key(:escape)] and alone.drain(9999) == []
+  expect drain(edit alone, 499) == []
+    and drain(edit alone, 500) == [key(:escape)]
+    and drain(edit alone, 9999) == []
 
   decoder.push("[", 499)
   var cut_short = copy decoder
-  expect cut_short.drain(998) == [] and cut_short.drain(999) == [key(:escape), letter('[')]
+  expect drain(edit cut_short, 998) == []
+    and drain(edit cut_short, 999) == [key(:escape), letter('[')]
 
   decoder.push("27u", 998)
-  expect decoder.drain(998) == [key(:escape)] and decoder.drain(9999) == []
+  expect drain(edit decoder, 998) == [key(:escape)] and drain(edit decoder, 9999) == []
 }
 
 test "whichever wait is the longer goes to held bytes with an ESC anywhere in them" {
-  waits = each(usual_waits, Waits { escape_ms: 500, sequence_ms: 50 })
-  var decoder = Decoder.new([Binding { bytes: "j\u{1b}ab", key: Key { code: :home } }], waits)
-  decoder.set_enhanced(true)
+  waits = each(usual_waits, swapped_waits)
+  var decoder = new_decoder([bind("j\u{1b}ab", :home)], waits, is_enhanced: true)
   var other = copy decoder
   decoder.push(each("{esc}", "{esc}[1;", "{esc}]a{esc}", "j{esc}a"), 0)
   expect decoder.wait_ms(0) == 500
@@ -587,24 +565,21 @@ test "whichever wait is the longer goes to held bytes with an ESC anywhere in th
 }
 
 test "in enhanced mode, any byte may join an ESC after a string's text" {
-  var decoder = enhanced_decoder()
+  var decoder = new_decoder(is_enhanced: true)
   decoder.push("{esc}]ab{esc}", 0)
   decoder.push("[A", 499)
-  expect decoder.drain(499) == [unknown("{esc}]ab"), key(:up)]
+  expect drain(edit decoder, 499) == [unknown("{esc}]ab"), key(:up)]
 }
 
 test "rows still win in enhanced mode, and one with no ESC keeps its wait" {
-  var decoder = enhanced_decoder([
-    Binding { bytes: "\u{1b}b", key: Key { code: :left }.with_alt() },
-    Binding { bytes: "jj", key: Key { code: :escape } },
-  ])
-
+  alt_left = Binding { bytes: "\u{1b}b", key: Key { code: :left }.with_alt() }
+  var decoder = new_decoder([alt_left, bind("jj", :escape)], is_enhanced: true)
   decoder.push(esc, 0)
   decoder.push("b", 300)
-  expect decoder.drain(300) == [alt(:left)]
+  expect drain(edit decoder, 300) == [alt(:left)]
   decoder.push("j", 1000)
-  expect decoder.wait_ms(1000) == 50 and decoder.drain(1049) == []
-  expect decoder.drain(1050) == [letter('j')]
+  expect decoder.wait_ms(1000) == 50 and drain(edit decoder, 1049) == []
+  expect drain(edit decoder, 1050) == [letter('j')]
   decoder.finish()
   expect decoder.is_enhanced()
 }
@@ -615,30 +590,30 @@ test "a switch by hand changes a wait without restarting it" {
   decoder.set_enhanced(true)
   expect decoder.wait_ms(20) == 480
   decoder.set_enhanced(false)
-  expect decoder.wait_ms(30) == 20 and decoder.drain(49) == []
-  expect decoder.drain(50) == [key(:escape)] and decoder.drain(9999) == []
+  expect decoder.wait_ms(30) == 20 and drain(edit decoder, 49) == []
+  expect drain(edit decoder, 50) == [key(:escape)] and drain(edit decoder, 9999) == []
 }
 
 test "it applies to what's held, and not to what's decoded" {
   var decoder = new_decoder()
   decoder.push("{esc}j{esc}O", 0)
   decoder.set_enhanced(true)
-  expect decoder.drain(500) == [alt(:character('j')), key(:escape), letter('O')]
+  expect drain(edit decoder, 500) == [alt(:character('j')), key(:escape), letter('O')]
 
   decoder.push("{esc}j{esc}O", 1000)
   decoder.set_enhanced(false)
-  expect decoder.drain(1050) == [key(:escape), letter('j'), alt(:character('O'))]
+  expect drain(edit decoder, 1050) == [key(:escape), letter('j'), alt(:character('O'))]
 }
 
 test "in enhanced mode, a position in the first row is never F3" {
-  var decoder = enhanced_decoder()
+  var decoder = new_decoder(is_enhanced: true)
   decoder.expect_cursor_position()
   decoder.push("{esc}O1;5R{esc}[1;5R{esc}[1;2R{esc}[13;5~", 0)
-  expect decoder.drain(0)
+  expect drain(edit decoder, 0)
     == [ctrl(:function(3)), cursor_at(1, 5), cursor_at(1, 2), ctrl(:function(3))]
   decoder.set_enhanced(false)
   decoder.push("{esc}[1;5R", 0)
-  expect decoder.drain(0) == [ctrl(:function(3))]
+  expect drain(edit decoder, 0) == [ctrl(:function(3))]
 }
 
 test "nor is it a row of the table, though any other sequence may be, and then has no details" {
@@ -653,8 +628,8 @@ test "nor is it a row of the table, though any other sequence may be, and then h
     ("97;1:3u", key(:home)),
   )
 
-  row = Binding { bytes: "{esc}[{rest}".into_bytes(), key: Key { code: :home } }
-  var decoder = enhanced_decoder([row])
+  row = bind("{esc}[{rest}", :home)
+  var decoder = new_decoder([row], is_enhanced: true)
   decoder.push(row.bytes, 0)
   expect decoder.next_detailed(0) == plain(event) and decoder.wait_ms(0) == -1
 }
@@ -663,9 +638,11 @@ test "type-ahead of every kind is thrown away" {
   var decoder = new_decoder()
   decoder.push("y{esc}[A{esc}[<0;3;4M{esc}[121;1:3u{esc}[I", 0)
   decoder.discard_type_ahead()
-  expect decoder.wait_ms(0) == -1 and decoder.drain(0) == [] and decoder.drain(1000) == []
+  expect decoder.wait_ms(0) == -1
+    and drain(edit decoder, 0) == []
+    and drain(edit decoder, 1000) == []
   decoder.push("n", 1000)
-  expect decoder.drain(1000) == [letter('n')] and decoder.wait_ms(1000) == -1
+  expect drain(edit decoder, 1000) == [letter('n')] and decoder.wait_ms(1000) == -1
 }
 
 test "the pastes and replies among it stay, in their order" {
@@ -675,18 +652,14 @@ test "the pastes and replies among it stay, in their order" {
   decoder.discard_type_ahead()
   expect decoder.wait_ms(0) == 0
   window = Event.reply(:window_size(WindowSize { height: 24, width: 80 }))
-  expect decoder.drain(0) == [:reply(:device_status(0)), pasted("yes"), window]
+  expect drain(edit decoder, 0) == [:reply(:device_status(0)), pasted("yes"), window]
   expect decoder.wait_ms(0) == -1
 }
 
-fn decoder_with_escape_as(bytes: [u8]) -> Decoder {
-  Decoder.new([Binding { bytes, key: Key { code: :escape } }], usual_waits)
-}
-
 test "with kitty's flag 1 alone, text and rows need no details" {
-  var decoder = decoder_with_escape_as("jj")
+  var decoder = new_decoder([bind("jj", :escape)])
   decoder.push("{esc}[?1u:A日本jj", 0)
-  expect decoder.drain(0)
+  expect drain(edit decoder, 0)
     == [flags_reply(1), letter(':'), letter('A'), letter('日'), letter('本'), key(:escape)]
 }
 
@@ -694,44 +667,43 @@ test "with all five flags, the text is only in the details, and a row of letters
   input = "{esc}[59:58;2;58u{esc}[97;65;65u{esc}[0;;26085:26412u"
   expect detailed_events_of(input).map(detailed => detailed.details.text).join("") == ":A日本"
 
-  var decoder = decoder_with_escape_as("jj")
+  var decoder = new_decoder([bind("jj", :escape)])
   decoder.push("{esc}[106;;106u{esc}[106;;106u", 0)
-  expect decoder.drain(0) == [letter('j'), letter('j')]
+  expect drain(edit decoder, 0) == [letter('j'), letter('j')]
 }
 
 test "held typing is thrown away, and doesn't join what's typed next" {
-  var decoder = decoder_with_escape_as("jj")
+  var decoder = new_decoder([bind("jj", :escape)])
   decoder.push("j", 0)
   expect decoder.wait_ms(10) == 40
   decoder.discard_type_ahead()
   expect decoder.wait_ms(10) == -1
   decoder.push("j", 20)
-  expect decoder.drain(69) == [] and decoder.drain(70) == [letter('j')]
-  expect decoder.drain(9999) == []
+  expect drain(edit decoder, 69) == [] and drain(edit decoder, 70) == [letter('j')]
+  expect drain(edit decoder, 9999) == []
 }
 
 test "so is a lone ESC, in either mode" {
-  var decoder = new_decoder()
-  decoder.set_enhanced(each(false, true))
+  var decoder = new_decoder(is_enhanced: each(false, true))
   decoder.push(each("{esc}", "{esc}]ab{esc}"), 0)
   decoder.discard_type_ahead()
   var alone = copy decoder
-  expect alone.wait_ms(0) == -1 and alone.drain(9999) == []
+  expect alone.wait_ms(0) == -1 and drain(edit alone, 9999) == []
 
   // Any sooner, it would be the rest of Alt+n.
   later_ms = if decoder.is_enhanced() { 1 } else { 50 }
   decoder.push("n", later_ms)
-  expect decoder.drain(later_ms) == [letter('n')] and decoder.wait_ms(later_ms) == -1
+  expect drain(edit decoder, later_ms) == [letter('n')] and decoder.wait_ms(later_ms) == -1
 }
 
 test "the table outlasts a discard" {
-  var decoder = decoder_with_escape_as("jj")
+  var decoder = new_decoder([bind("jj", :escape)])
   decoder.discard_type_ahead()
   expect decoder.wait_ms(0) == -1
   decoder.push("xj", 0)
   decoder.discard_type_ahead()
   decoder.push("jj", 1000)
-  expect decoder.drain(1000) == [key(:escape)] and decoder.drain(9999) == []
+  expect drain(edit decoder, 1000) == [key(:escape)] and drain(edit decoder, 9999) == []
 }
 
 test "so does an answer that's due" {
@@ -741,7 +713,7 @@ test "so does an answer that's due" {
   decoder.discard_type_ahead()
   decoder.discard_type_ahead()
   decoder.push("{esc}[1;5R{esc}[1;5R", 0)
-  expect decoder.drain(0) == [cursor_at(1, 5), ctrl(:function(3))]
+  expect drain(edit decoder, 0) == [cursor_at(1, 5), ctrl(:function(3))]
 }
 
 test "so does enhanced mode" {
@@ -750,14 +722,14 @@ test "so does enhanced mode" {
   decoder.discard_type_ahead()
   expect decoder.is_enhanced()
   decoder.push("{esc}j", 0)
-  expect decoder.drain(0) == [flags_reply(1), key(:escape), letter('j')]
+  expect drain(edit decoder, 0) == [flags_reply(1), key(:escape), letter('j')]
 }
 
 test "a discard keeps a reply that was held as the start of a row" {
-  var decoder = decoder_with_escape_as("{esc}[?1ujj")
+  var decoder = new_decoder([bind("{esc}[?1ujj", :escape)])
   decoder.push("{esc}[?1uj", 0)
   decoder.discard_type_ahead()
-  expect decoder.drain(0) == [flags_reply(1)] and decoder.is_enhanced()
+  expect drain(edit decoder, 0) == [flags_reply(1)] and decoder.is_enhanced()
   expect decoder.wait_ms(0) == -1
 }
 
@@ -770,25 +742,29 @@ test "a paste is whole wherever a discard falls, even in a marker" {
   decoder.push(concat(["a", input[..cut]]), 0)
   decoder.discard_type_ahead()
   decoder.push(concat([input[cut..], "n"]), later_ms)
-  expect decoder.drain(later_ms) == [pasted("y\r"), letter('n')]
+  expect drain(edit decoder, later_ms) == [pasted("y\r"), letter('n')]
 }
 
 // Pushes `before` at 0 ms, discards, pushes `after`, and returns all the events that ever come.
-fn Decoder.around_discard(take self, before: [u8], after: [u8], later_ms: Int = 1) -> List<Event> {
-  var decoder = self
+fn around_discard(
+  take start: Decoder,
+  before: [u8],
+  after: [u8],
+  later_ms: Int = 1,
+) -> List<Event> {
+  var decoder = start
   decoder.push(before, 0)
   decoder.discard_type_ahead()
   expect decoder.wait_ms(0) == -1
   decoder.push(after, later_ms)
-  decoder.drain(9999)
+  drain(edit decoder, 9999)
 }
 
 test "a reply that a discard cuts is still reported" {
   reply = concat([esc, each("[?2026;1$y", "[24;1R", "[?1u", "]11;rgb:0/0/0{esc}\\", "Pyes\u{7}")])
   cut = each(1..reply.size)
-  var decoder = new_decoder()
-  decoder.set_enhanced(each(false, true))
-  expect decoder.around_discard(reply[..cut], concat([reply[cut..], "n"]))
+  var decoder = new_decoder(is_enhanced: each(false, true))
+  expect around_discard(decoder, reply[..cut], concat([reply[cut..], "n"]))
     == events_of(reply) + [letter('n')]
 }
 
@@ -801,7 +777,7 @@ test "it uses up its answer, however many discards cut it" {
   }
 
   decoder.push("{esc}[1;5R", 0)
-  expect decoder.drain(0) == [cursor_at(1, 5), ctrl(:function(3))]
+  expect drain(edit decoder, 0) == [cursor_at(1, 5), ctrl(:function(3))]
 }
 
 test "a release, a click, an unknown sequence or a character that it cuts goes whole" {
@@ -809,33 +785,31 @@ test "a release, a click, an unknown sequence or a character that it cuts goes w
     each("{esc}[121;1:3u", "{esc}[<0;3;4M", "{esc}[M yy", "{esc}[99y", "{esc}_y{esc}\\", "😀"),
   ])
   cut = each(1..input.size)
-  var decoder = new_decoder()
-  decoder.set_enhanced(each(false, true))
-  expect decoder.around_discard(input[..cut], concat([input[cut..], "n"])) == [letter('n')]
+  var decoder = new_decoder(is_enhanced: each(false, true))
+  expect around_discard(decoder, input[..cut], concat([input[cut..], "n"])) == [letter('n')]
 }
 
 test "so does a key, with the longer wait past its first two bytes or in enhanced mode" {
   input = concat([esc, each("[121u", "[1;5A", "OP")])
   cut = each(1..input.size)
   rest = concat([input[cut..], "n"])
-  expect enhanced_decoder().around_discard(input[..cut], rest, 499) == [letter('n')]
+  expect around_discard(new_decoder(is_enhanced: true), input[..cut], rest, 499) == [letter('n')]
   if cut > 2 {
-    expect new_decoder().around_discard(input[..cut], rest, 499) == [letter('n')]
+    expect around_discard(new_decoder(), input[..cut], rest, 499) == [letter('n')]
   }
 }
 
 test "a character after an ESC goes too, if it has Alt or any of it came before the discard" {
   input = "{esc}€".into_bytes()
   cut = each(1..input.size)
-  var decoder = new_decoder()
-  decoder.set_enhanced(each(false, true))
+  var decoder = new_decoder(is_enhanced: each(false, true))
   events: List<Event> = if cut == 1 and decoder.is_enhanced() { [letter('€')] } else { [] }
-  expect decoder.around_discard(input[..cut], input[cut..]) == events
+  expect around_discard(decoder, input[..cut], input[cut..]) == events
 }
 
 test "what was a key already still takes the rest of a longer one with it" {
   (rest, typed) = each(("", "[A"), ("", "Ok"), ("", "é"), ("[", "A"), ("O", "y"), ("[1", "~"))
-  expect decoder_with_escape_as("{esc}[1").around_discard("{esc}{rest}", typed) == []
+  expect around_discard(new_decoder([bind("{esc}[1", :escape)]), "{esc}{rest}", typed) == []
 }
 
 test "a key that begins with an ESC goes whole, wherever a discard cuts it" {
@@ -847,39 +821,34 @@ test "a key that begins with an ESC goes whole, wherever a discard cuts it" {
   expect decoder.wait_ms(0) == -1
   decoder.push(input[cut..], 49)
   decoder.push("n", 50)
-  expect decoder.drain(9999) == [letter('n')]
+  expect drain(edit decoder, 9999) == [letter('n')]
 }
 
 test "so does such a row, in either mode" {
   rows = [concat(["{esc}{esc}[A"]), concat(["{esc}?y"])]
   input = rows[each(0, 1)]
   cut = each(1..input.size)
-  var decoder =
-    Decoder.new(rows.map(bytes => Binding { bytes, key: Key { code: :home } }), usual_waits)
-  decoder.set_enhanced(each(false, true))
+  var decoder = new_decoder(rows.map(bytes => bind(bytes, :home)), is_enhanced: each(false, true))
   decoder.push(input[..cut], 0)
   decoder.discard_type_ahead()
   expect decoder.wait_ms(0) == -1
   decoder.push(input[cut..], 49)
   decoder.push("n", 50)
-  expect decoder.drain(9999) == [letter('n')]
+  expect drain(edit decoder, 9999) == [letter('n')]
 }
 
 test "a byte that isn't the rest of such a key, or is too late for it, is kept" {
   y = [letter('y')]
-  expect new_decoder().around_discard(esc, "y", 50) == y
-  expect new_decoder().around_discard("{esc}O", "y", 50) == y
-  expect enhanced_decoder().around_discard(esc, "y", 1) == y
-  expect decoder_with_escape_as("{esc}?p").around_discard("{esc}?", "y", 1) == y
-  expect decoder_with_escape_as("yy").around_discard("y", "y", 20) == y
+  expect around_discard(new_decoder(), esc, "y", 50) == y
+  expect around_discard(new_decoder(), "{esc}O", "y", 50) == y
+  expect around_discard(new_decoder(is_enhanced: true), esc, "y", 1) == y
+  expect around_discard(new_decoder([bind("{esc}?p", :escape)]), "{esc}?", "y", 1) == y
+  expect around_discard(new_decoder([bind("yy", :escape)]), "y", "y", 20) == y
 }
 
 test "the editor isn't woken for the rest of a key, though more could still join it" {
   rows = ["{esc}?y", "{esc}?yy", "{esc}[1", "{esc}Pab"]
-  var decoder = Decoder.new(
-    rows.map(row => Binding { bytes: row.bytes, key: Key { code: :home } }),
-    usual_waits,
-  )
+  var decoder = new_decoder(rows.map(row => bind(row, :home)))
   decoder.push(esc, 0)
   decoder.discard_type_ahead()
   decoder.push(each("[", "O", "]", "?", "?y", "[1", "Pab"), 1)
@@ -894,49 +863,48 @@ test "the editor isn't woken for the rest of a key, though more could still join
 
   decoder.push(later, 2)
   decoder.finish()
-  expect decoder.drain(2) == events
+  expect drain(edit decoder, 2) == events
 }
 
 test "a key goes whole even if it was held as part of a row that then fails" {
   (before, after) = each(("", "y"), ("", "Oy"), ("[", "B"))
   (lead, row) = each((esc, "\u{1b}\u{1b}[A"), ("j", "j\u{1b}[A"))
-  expect decoder_with_escape_as(row).around_discard("{lead}{esc}{before}", "{after}n")
+  expect around_discard(new_decoder([bind(row, :escape)]), "{lead}{esc}{before}", "{after}n")
     == [letter('n')]
 }
 
 test "it has the wait that it would have had as part of that row" {
-  var decoder = decoder_with_escape_as(concat([[0xff], "{esc}Ox"]))
+  var decoder = new_decoder([bind(concat([[0xff], "{esc}Ox"]), :escape)])
   decoder.push([0xff, 0x1b], 0)
   var kept = copy decoder
   kept.push("O", 1)
   kept.push("y", 300)
-  expect kept.drain(300) == [unknown([0xff]), letter('9')]
+  expect drain(edit kept, 300) == [unknown([0xff]), letter('9')]
 
   decoder.discard_type_ahead()
   decoder.push("O", 1)
   decoder.push("yn", 300)
-  expect decoder.drain(9999) == [letter('n')]
+  expect drain(edit decoder, 9999) == [letter('n')]
 }
 
 test "no other discarded byte starts a row, even behind an ESC" {
   rows = ["{esc}?p", "?y", "éy"]
-  decoder =
-    enhanced_decoder(rows.map(row => Binding { bytes: row.bytes, key: Key { code: :home } }))
-  expect decoder.around_discard("{esc}?", "y") == [letter('y')]
-  expect decoder.around_discard([0xc3], [0xa9, 'y']) == [letter('y')]
+  decoder = new_decoder(rows.map(row => bind(row, :home)), is_enhanced: true)
+  expect around_discard(decoder, "{esc}?", "y") == [letter('y')]
+  expect around_discard(decoder, [0xc3], [0xa9, 'y']) == [letter('y')]
 }
 
 test "a flags reply that a discard cuts switches the mode for the bytes after it" {
-  expect enhanced_decoder().around_discard("{esc}[?2", "u{esc}[")
+  expect around_discard(new_decoder(is_enhanced: true), "{esc}[?2", "u{esc}[")
     == [flags_reply(2), alt(:character('['))]
 }
 
 test "a reply in a row that's cut comes once, and the rest of that row still goes" {
-  var decoder = decoder_with_escape_as("{esc}[0nay")
+  var decoder = new_decoder([bind("{esc}[0nay", :escape)])
   decoder.push("{esc}[0n", 0)
   decoder.discard_type_ahead()
-  expect decoder.drain(0) == [:reply(:device_status(0))]
-  expect decoder.around_discard("a", each("yn", "n")) == [letter('n')]
+  expect drain(edit decoder, 0) == [:reply(:device_status(0))]
+  expect around_discard(decoder, "a", each("yn", "n")) == [letter('n')]
 }
 
 test "if what a discard cut is never finished, later bytes are read as usual" {
@@ -950,18 +918,18 @@ test "if what a discard cut is never finished, later bytes are read as usual" {
     ("]ab", "y\u{1b}j"),
   )
 
-  expect new_decoder().around_discard("{esc}{rest}", typed) == events_of(typed)
+  expect around_discard(new_decoder(), "{esc}{rest}", typed) == events_of(typed)
 }
 
 test "a discard doesn't give a sequence longer to finish" {
-  expect new_decoder().around_discard("{esc}[0", "n", 499) == [:reply(:device_status(0))]
-  expect new_decoder().around_discard("{esc}[0", "n", 500) == [letter('n')]
-  expect new_decoder().around_discard("{esc}[", "n", 50) == [letter('n')]
+  expect around_discard(new_decoder(), "{esc}[0", "n", 499) == [:reply(:device_status(0))]
+  expect around_discard(new_decoder(), "{esc}[0", "n", 500) == [letter('n')]
+  expect around_discard(new_decoder(), "{esc}[", "n", 50) == [letter('n')]
 }
 
 test "an ESC after a discard is one Escape" {
   before = concat([esc, each("", "[", "[[", "[1;", "]ab", "]ab{esc}")])
-  expect new_decoder().around_discard(before, esc) == [key(:escape)]
+  expect around_discard(new_decoder(), before, esc) == [key(:escape)]
 }
 
 test "finishing doesn't bring back what was discarded" {
@@ -970,110 +938,106 @@ test "finishing doesn't bring back what was discarded" {
   decoder.discard_type_ahead()
   decoder.push("c", 0)
   decoder.finish()
-  expect decoder.drain(0) == [letter('c')]
+  expect drain(edit decoder, 0) == [letter('c')]
 }
 
 test "slow letters that are held behind a discarded sequence don't join" {
-  var decoder = decoder_with_escape_as("jj")
+  var decoder = new_decoder([bind("jj", :escape)])
   decoder.push(each("{esc}^w", "{esc}]11;rgb:"), 0)
   decoder.discard_type_ahead()
   decoder.push("j", 300)
   later_ms = each(349, 350, 600)
   decoder.push("j", later_ms)
   events: List<Event> = if later_ms == 349 { [key(:escape)] } else { [letter('j'), letter('j')] }
-  expect decoder.drain(1100) == events and decoder.wait_ms(1100) == -1
+  expect drain(edit decoder, 1100) == events and decoder.wait_ms(1100) == -1
 }
 
-fn vt52_decoder(waits: Waits = usual_waits) -> Decoder {
-  escape = Binding { bytes: "jj", key: Key { code: :escape } }
-  Decoder.new([escape, Binding { bytes: "\u{1b}P", key: Key { code: :function(1) } }], waits)
-}
+// F1 on a VT52 is ESC P, which also opens a string.
+const vt52_table = [bind("jj", :escape), bind("\u{1b}P", :function(1))]
 
 test "nor do those behind a row that starts a sequence, unless that's finished" {
-  var decoder = vt52_decoder()
+  var decoder = new_decoder(vt52_table)
   decoder.push("{esc}P", 0)
   decoder.push("j", 20)
   decoder.push("j", 320)
   var finished = copy decoder
-  expect decoder.drain(820) == [key(:function(1)), letter('j'), letter('j')]
+  expect drain(edit decoder, 820) == [key(:function(1)), letter('j'), letter('j')]
   finished.push("{esc}\\", 620)
-  expect finished.drain(9999) == [:reply(:dcs("jj".bytes))]
+  expect drain(edit finished, 9999) == [:reply(:dcs("jj".bytes))]
 }
 
 test "they keep their pauses however that sequence fails" {
-  var decoder = vt52_decoder()
+  var decoder = new_decoder(vt52_table)
   decoder.push("{esc}Pj", 0)
   decoder.push("", 300)
   decoder.push("jj", 300)
   events = [key(:function(1)), letter('j'), key(:escape)]
   var finished = copy decoder
   finished.finish()
-  expect finished.drain(300) == events
+  expect drain(edit finished, 300) == events
 
   (rest, event) =
     each((concat(["\u{3}"]), ctrl(:character('c'))), (concat([paste_start, paste_end]), pasted("")))
   decoder.push(rest, 600)
-  expect decoder.drain(600) == events[..] + [event]
+  expect drain(edit decoder, 600) == events[..] + [event]
 }
 
 test "nor do slow letters join behind the start of a row, in enhanced mode" {
   rows = ["{esc}jjk", "jj"]
-  var decoder =
-    enhanced_decoder(rows.map(row => Binding { bytes: row.bytes, key: Key { code: :home } }))
+  var decoder = new_decoder(rows.map(row => bind(row, :home)), is_enhanced: true)
   decoder.push("{esc}j", 0)
   decoder.push("j", 300)
   var finished = copy decoder
-  expect decoder.drain(800) == [key(:escape), letter('j'), letter('j')]
+  expect drain(edit decoder, 800) == [key(:escape), letter('j'), letter('j')]
   finished.push("k", 600)
-  expect finished.drain(600) == [key(:home)]
+  expect drain(edit finished, 600) == [key(:home)]
 }
 
 test "a character that's held behind a sequence may still stall" {
-  var decoder = vt52_decoder()
+  var decoder = new_decoder(vt52_table)
   decoder.push([0x1b, 'P', 0xc3], 0)
   decoder.push([0xa9], 499)
-  expect decoder.drain(999) == [key(:function(1)), letter('é')]
+  expect drain(edit decoder, 999) == [key(:function(1)), letter('é')]
 }
 
 test "pauses don't split a sequence that's reported as unknown" {
-  var decoder = vt52_decoder()
+  var decoder = new_decoder(vt52_table)
   decoder.push("{esc}^j", 0)
   decoder.push("j", 300)
-  expect decoder.drain(800) == [unknown("{esc}^jj")]
+  expect drain(edit decoder, 800) == [unknown("{esc}^jj")]
 }
 
 test "with no wait for a key, held letters join only if they came in one read" {
-  var decoder = vt52_decoder(Waits { escape_ms: 0, sequence_ms: 500 })
+  var decoder = new_decoder(vt52_table, Waits { escape_ms: 0, sequence_ms: 500 })
   decoder.push("{esc}Pjjj", 0)
   decoder.push("j", 0)
-  expect decoder.drain(500) == [key(:function(1)), key(:escape), letter('j'), letter('j')]
+  expect drain(edit decoder, 500) == [key(:function(1)), key(:escape), letter('j'), letter('j')]
 }
 
 test "a pause that ends one wait among held bytes ends it for all that were waiting" {
   rows = [concat([esc, "P"]), concat([[0x9b], "jk"]), concat(["jj"])]
-  bindings = rows.map(bytes => Binding { bytes, key: Key { code: :home } })
-  var decoder = Decoder.new(bindings, Waits { escape_ms: 500, sequence_ms: 50 })
-  decoder.set_enhanced(true)
+  bindings = rows.map(bytes => bind(bytes, :home))
+  var decoder = new_decoder(bindings, swapped_waits, is_enhanced: true)
   decoder.push([0x1b, 'P', 0x9b, 'j'], 0)
   decoder.push("j", 50)
-  expect decoder.drain(550) == [key(:home), unknown([0x9b]), letter('j'), letter('j')]
+  expect drain(edit decoder, 550) == [key(:home), unknown([0x9b]), letter('j'), letter('j')]
 }
 
 test "a cut row with a reply in it is a key, unless the reply was whole at the discard" {
-  decoder = decoder_with_escape_as("{esc}[0ny")
-  expect decoder.around_discard("{esc}[0", "nyx") == [letter('x')]
+  decoder = new_decoder([bind("{esc}[0ny", :escape)])
+  expect around_discard(decoder, "{esc}[0", "nyx") == [letter('x')]
 
   var later = copy decoder
   later.push("{esc}[0n", 0)
   later.discard_type_ahead()
   later.push("yx", 1)
-  expect later.drain(9999) == [:reply(:device_status(0)), letter('x')]
+  expect drain(edit later, 9999) == [:reply(:device_status(0)), letter('x')]
 }
 
 test "a cut cursor answer with no semicolon uses up the answer that's due" {
   var decoder = new_decoder()
   decoder.expect_cursor_position()
-  expect decoder.around_discard("{esc}[5", "R{esc}[1;5R") == [cursor_at(5, 1), ctrl(:function(3))]
+  expect around_discard(decoder, "{esc}[5", "R{esc}[1;5R") == [cursor_at(5, 1), ctrl(:function(3))]
 }
 
 test "finishing in a paste forgets the cursor answers that are due" {
@@ -1082,7 +1046,7 @@ test "finishing in a paste forgets the cursor answers that are due" {
   decoder.push("{paste_start}ab", 0)
   decoder.finish()
   decoder.push("c{paste_end}{esc}[1;5R", 0)
-  expect decoder.drain(9999) == [pasted("ab"), pasted("c"), ctrl(:function(3))]
+  expect drain(edit decoder, 9999) == [pasted("ab"), pasted("c"), ctrl(:function(3))]
 }
 
 test "a reply that stalls for the whole of its wait has its rest read as keys" {
@@ -1090,9 +1054,9 @@ test "a reply that stalls for the whole of its wait has its rest read as keys" {
   decoder.push("{esc}]52;c;ab", 0)
   var late = copy decoder
   decoder.push("ZZ\u{7}", 499)
-  expect decoder.drain(9999) == [:reply(:osc(Osc { code: 52, text: "c;abZZ".bytes }))]
+  expect drain(edit decoder, 9999) == [:reply(:osc(Osc { code: 52, text: "c;abZZ".bytes }))]
   late.push("ZZ\u{7}", 500)
-  expect late.drain(9999)
+  expect drain(edit late, 9999)
     == [unknown("{esc}]52;c;ab"), letter('Z'), letter('Z'), ctrl(:character('g'))]
 }
 
@@ -1105,7 +1069,7 @@ test "a discard drops an answer that the library doesn't know" {
   var decoder = new_decoder()
   decoder.push("{esc}[4;600;800t{esc}[8;24;80t", 0)
   decoder.discard_type_ahead()
-  expect decoder.drain(9999) == [:reply(:window_size(WindowSize { height: 24, width: 80 }))]
+  expect drain(edit decoder, 9999) == [:reply(:window_size(WindowSize { height: 24, width: 80 }))]
 }
 
 test "letters behind a discarded string wait for a pause of the longer wait" {
@@ -1113,8 +1077,8 @@ test "letters behind a discarded string wait for a pause of the longer wait" {
   decoder.push("{esc}^w", 0)
   decoder.discard_type_ahead()
   for now_ms in [300, 700, 1100] { decoder.push("y", now_ms) }
-  expect decoder.drain(1599) == []
-  expect decoder.drain(1600) == [letter('y'), letter('y'), letter('y')]
+  expect drain(edit decoder, 1599) == []
+  expect drain(edit decoder, 1600) == [letter('y'), letter('y'), letter('y')]
 }
 
 test "a [ after a discarded ESC [ is a key, unless the Linux console's F1 is finished" {
@@ -1123,17 +1087,17 @@ test "a [ after a discarded ESC [ is a key, unless the Linux console's F1 is fin
   decoder.discard_type_ahead()
   decoder.push("[", 1)
   var finished = copy decoder
-  expect decoder.drain(500) == [] and decoder.drain(501) == [letter('[')]
+  expect drain(edit decoder, 500) == [] and drain(edit decoder, 501) == [letter('[')]
   finished.push("Ax", 500)
-  expect finished.drain(9999) == [letter('x')]
+  expect drain(edit finished, 9999) == [letter('x')]
 }
 
 test "a [ after a discarded ESC [ is a key if any other letter follows it" {
-  expect new_decoder().around_discard("{esc}[", "[x") == [letter('['), letter('x')]
+  expect around_discard(new_decoder(), "{esc}[", "[x") == [letter('['), letter('x')]
 }
 
 test "ESC [ [ in the start of a row isn't unfinished once another letter has followed it" {
-  var decoder = decoder_with_escape_as("{esc}[[xy")
+  var decoder = new_decoder([bind("{esc}[[xy", :escape)])
   decoder.push("{esc}[[", 0)
   expect decoder.wait_ms(0) == 500
   decoder.push("x", 0)

@@ -1,11 +1,14 @@
-// Short ways to write input and events in tests.
+// Short ways to write input, rows and events in tests.
 
 import ./events { Event }
+import ./keymap { Binding }
 import ./keys { Key, KeyCode, Modifiers }
 
 pub const esc = "\u{1b}"
 pub const paste_start = "\u{1b}[200~"
 pub const paste_end = "\u{1b}[201~"
+
+pub fn bind(bytes: [u8], code: KeyCode) -> Binding { Binding { bytes, key: Key { code } } }
 
 pub fn key(code: KeyCode) -> Event { :key(Key { code }) }
 pub fn letter(character: Char) -> Event { key(:character(character)) }

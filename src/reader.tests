@@ -1,10 +1,8 @@
 import ./events { Event }
-import ./helpers { alt, ctrl, esc, key, letter, unknown }
+import ./helpers { alt, bind, ctrl, esc, key, letter, unknown }
 import ./keymap { Binding }
-import ./keys { Key, KeyCode, Modifiers }
+import ./keys { Modifiers }
 import ./mouse { Mouse }
-
-fn bind(bytes: [u8], code: KeyCode) -> Binding { Binding { bytes, key: Key { code } } }
 
 fn reader_holding(input: [u8], bindings: [Binding] = []) -> Reader {
   var reader = Reader.new(Keymap.new(bindings))

@@ -1,32 +1,25 @@
 // Tries the rules in NOTES.md on generated input. The terminal here is written from xterm's
 // "Control Sequences", ECMA-48 and kitty's protocol, and shares no code with the decoder.
 
-import ../keystroke { Decoder, Waits }
+import ../keystroke { Decoder }
 import ../src/events { DetailedEvent, Event }
-import ../src/helpers { esc, key, letter, paste_end, paste_start, pasted, unknown }
+import ../src/helpers { bind, esc, key, letter, paste_end, paste_start, pasted, unknown }
 import ../src/keymap { Binding }
 import ../src/keys { Key, KeyCode, KeyDetails, Modifiers }
 import ../src/mouse { Button, Mouse }
 import ../src/replies { Mode, ModeState, Osc, Position, Reply, WindowSize }
+import ./helpers/decoders { drain, escape_ms, new_decoder, sequence_ms, swapped_waits, usual_waits }
 
-const escape_ms = 50
-const sequence_ms = 500
-
-const usual_waits = Waits { escape_ms, sequence_ms }
-const usual_rows: List<List<u8>> = [concat(["\u{1b}[[A"]), concat(["\u{1b}\u{1b}[1$"])]
+const sample_table = [bind("\u{1b}[[A", :function(1)), bind("\u{1b}\u{1b}[1$", :function(2))]
 
 // The first row is F1, the second is F2, and so on.
-fn decoder_with(rows: [List<u8>], waits: Waits = usual_waits) -> Decoder {
-  var bindings = List<Binding>()
-  for index, bytes in rows {
-    bindings.push(Binding { bytes, key: Key { code: :function(u8(index + 1)) } })
-  }
-
-  Decoder.new(bindings, waits)
+fn numbered(rows: [List<u8>]) -> List<Binding> {
+  List.filled_by(rows.size, index => bind(rows[index], :function(u8(index + 1))))
 }
 
-fn new_decoder(rows: [List<u8>] = usual_rows) -> Decoder {
-  decoder_with(rows) catch _ { panic("the table is valid") }
+fn is_accepted(row: [u8]) -> Bool {
+  _ = Decoder.new([bind(row, :home)], usual_waits) catch _ { return false }
+  true
 }
 
 // A row that's cut from the input, since a random one would seldom match.
@@ -41,22 +34,21 @@ fn rows_from(input: [u8], cuts: [Cut]) -> List<List<u8>> {
     row = from[if cut.start % 4 == 3 { 0 } else { from.find_or_end(0x1b) }..].first_items(
       cut.size % 9
     )
-    _ = decoder_with([copy row]) catch _ { continue }
-    rows.push(row)
+    if is_accepted(row) { rows.push(row) }
   }
 
   rows
-}
-
-fn drain(edit decoder: Decoder, now_ms: Int, edit events: List<Event>) {
-  while decoder.next(now_ms) is some(event) { events.push(event) }
 }
 
 // One read of the terminal, and the time since the read before it.
 data Read { size: u8, gap_ms: u16 }
 
 // Plays an editor that sleeps for as long as it's told to. What `reads` leaves is read last.
-fn play(input: [u8], reads: [Read], take start: Decoder = new_decoder()) -> List<Event> {
+fn play(
+  input: [u8],
+  reads: [Read],
+  take start: Decoder = new_decoder(sample_table),
+) -> List<Event> {
   var decoder = start, events = List<Event>(), at = 0, now = 0
   for read in reads {
     arrival = now + read.gap_ms
@@ -71,7 +63,7 @@ fn play(input: [u8], reads: [Read], take start: Decoder = new_decoder()) -> List
   sleep_until(edit decoder, now, now + sequence_ms, edit events)
   expect decoder.wait_ms(now + sequence_ms) == -1
   decoder.finish()
-  drain(edit decoder, now + sequence_ms, edit events)
+  events.append(drain(edit decoder, now + sequence_ms))
   events
 }
 
@@ -317,8 +309,7 @@ test "a key in kitty's protocol has the details that were sent, in either mode" 
   is_enhanced: Bool,
 ) {
   (bytes, detailed) = encode_kitty_key(sent)
-  var decoder = new_decoder()
-  decoder.set_enhanced(is_enhanced)
+  var decoder = new_decoder(sample_table, is_enhanced: is_enhanced)
   decoder.push(bytes, 0)
   expect decoder.next_detailed(0) == detailed and decoder.wait_ms(0) == -1
 }
@@ -335,13 +326,12 @@ test "however a cursor answer is spelled, it's that position and uses up one ans
   // ECMA-48 lets a last number that's left out take its semicolon with it.
   semicolon = if sent_column is none { each(";", "") } else { ";" }
   answer = concat(["{esc}[{row_text}{semicolon}{column_text}R"])
-  var decoder = new_decoder(if is_row { [answer] } else { [] }), events = List<Event>()
+  var decoder = new_decoder(numbered(if is_row { [answer] } else { [] }))
   ctrl_f3 = play("{esc}[1;5R", [], decoder)
   decoder.set_enhanced(is_enhanced)
   decoder.expect_cursor_position()
   decoder.push(answer, 0)
-  drain(edit decoder, 0, edit events)
-  expect events == [:reply(:cursor_position(Position { row, column }))]
+  expect drain(edit decoder, 0) == [:reply(:cursor_position(Position { row, column }))]
   decoder.set_enhanced(false)
   expect play("{esc}[1;5R", [], decoder) == ctrl_f3
 }
@@ -354,8 +344,7 @@ test "in enhanced mode, all that a terminal sends may stall anywhere" (
   kept = script.filter(sent => sent is not :answer(:flags(_)))
   input = kept.flat_map(sent => encode(sent).0)
   events = kept.map(sent => encode(sent).1)
-  var decoder = new_decoder()
-  decoder.set_enhanced(true)
+  var decoder = new_decoder(sample_table, is_enhanced: true)
   expect play(input, in_time(reads, sequence_ms), decoder) == events
   expect play(input, List.filled(input.size, Read { size: 1, gap_ms: sequence_ms - 1 }), decoder)
     == events
@@ -379,7 +368,7 @@ test "that's so with any table, and while answers are due" (
   reads: List<Read>,
 ) {
   input = concat([noise(picks), "{esc}[1;2R", noise(picks)])
-  var decoder = new_decoder(rows_from(input, cuts))
+  var decoder = new_decoder(numbered(rows_from(input, cuts)))
   if is_answer_due { decoder.expect_cursor_position() }
   decoder.set_enhanced(is_enhanced)
   whole = play(input, [], decoder)
@@ -399,7 +388,7 @@ test "an unknown sequence and the next key are intact, after any input and with 
 
   // A row that has all of the sequence in it would make it known, and so would one for the key.
   rows = rows_from(input.last_items(16), cuts).filter(row => not row.contains(bytes) and row != "x")
-  decoder = new_decoder(rows)
+  decoder = new_decoder(numbered(rows))
   expect play(input, in_time(reads), decoder) == play(lead, [], decoder) + [event, letter('x')]
 }
 
@@ -413,24 +402,22 @@ test "a character may stall until the longer wait expires, after any input and w
 
   // A row that ended at the stall would make a key of what had come.
   rows = rows_from(input.last_items(8), cuts).filter(row => not input[..cut].ends_with(row))
-  var decoder = new_decoder(rows), events = List<Event>()
+  var decoder = new_decoder(numbered(rows))
   decoder.push(input[..cut], 0)
 
   // If its first bytes end an X10 report, they're no character, and nothing is unfinished.
   ends_report = input[..cut].last_items(6)
     is [0x1b, '[', 'M', 0 | 0x20..=0xff, 0 | 0x20..=0xff, 0 | 0x20..=0xff]
   decoder.push(input[cut..], if ends_report { escape_ms - 1 } else { sequence_ms - 1 })
-  drain(edit decoder, 9999, edit events)
-  expect events == play(input, [], new_decoder(rows))
+  expect drain(edit decoder, 9999) == play(input, [], new_decoder(numbered(rows)))
 }
 
 test "a whole X10 report that starts a row has the shorter wait, though it ends like a character" {
   report = concat(["{esc}[M1", [0xf0, 0x9f]])
-  var decoder = new_decoder([concat([report, [0x98]])]), events = List<Event>()
+  var decoder = new_decoder([bind(concat([report, [0x98]]), :function(1))])
   decoder.push(report, 0)
   expect decoder.wait_ms(0) == escape_ms
-  drain(edit decoder, escape_ms, edit events)
-  expect events is [:mouse(_)]
+  expect drain(edit decoder, escape_ms) is [:mouse(_)]
 }
 
 test "a paste is whole and is followed by the next key, at any speed" (
@@ -455,7 +442,7 @@ test "a paste's events add up to its text and none is a key, whatever is called 
 ) {
   text = noise(picks).cut_bytes(paste_end).0
   input = concat([paste_start, text, paste_end])
-  var decoder = new_decoder(), events = List<Event>(), at = 0, now = 0
+  var decoder = new_decoder(sample_table), events = List<Event>(), at = 0, now = 0
   for (call, gap_ms) in calls {
     now += gap_ms
     match call {
@@ -475,7 +462,7 @@ test "a paste's events add up to its text and none is a key, whatever is called 
   }
 
   decoder.push(concat([input[at..], "x"]), now)
-  drain(edit decoder, now, edit events)
+  events.append(drain(edit decoder, now))
   expect events.pop() == letter('x')
 
   // What came of the start marker before a stall may have been reported, but that's all.
@@ -503,26 +490,25 @@ test "an ESC at the end of any input adds one Escape, when its wait expires" (
 ) {
   lead = noise(picks).cut_bytes(paste_start).0
   rows = rows_from(concat([lead, esc, "[A"]), cuts)
-  var decoder = new_decoder(rows), events = List<Event>()
+  var decoder = new_decoder(numbered(rows))
   decoder.push(concat([lead, esc]), 0)
   wait = if ends_in_string_text(lead) or decoder.is_enhanced() { sequence_ms } else { escape_ms }
-  drain(edit decoder, wait - 1, edit events)
+  var events = drain(edit decoder, wait - 1)
   expect decoder.wait_ms(wait - 1) == 1
-  drain(edit decoder, wait, edit events)
-  expect events == play(lead, [], new_decoder(rows)) + [key(:escape)]
+  events.append(drain(edit decoder, wait))
+  expect events == play(lead, [], new_decoder(numbered(rows))) + [key(:escape)]
   expect decoder.wait_ms(wait) == -1
 }
 
 test "after any input and a pause, Escape and the next key are intact" (picks: List<u8>) {
-  var decoder = new_decoder(), earlier = List<Event>(), events = List<Event>()
+  var decoder = new_decoder(sample_table)
   decoder.push(noise(picks), 0)
   if decoder.is_pasting() { decoder.push(paste_end, 0) }
-  drain(edit decoder, sequence_ms, edit earlier)
+  _ = drain(edit decoder, sequence_ms)
 
   decoder.push(esc, sequence_ms)
   decoder.push("j", sequence_ms + escape_ms)
-  drain(edit decoder, 9999, edit events)
-  expect events == [key(:escape), letter('j')]
+  expect drain(edit decoder, 9999) == [key(:escape), letter('j')]
 }
 
 fn is_paste_or_reply(event: Event) -> Bool { event is :paste(_) | :reply(_) }
@@ -535,8 +521,7 @@ test "wherever a discard falls, just the pastes, the replies and what starts aft
 ) {
   input = script.flat_map(sent => encode(sent).0)
   cut = Int(place) % (input.size + 1)
-  var decoder = new_decoder()
-  decoder.set_enhanced(is_enhanced)
+  var decoder = new_decoder(sample_table, is_enhanced: is_enhanced)
   decoder.push(input[..cut], 0)
   decoder.discard_type_ahead()
 
@@ -561,8 +546,7 @@ test "whatever is one key and begins with an ESC leaves nothing after a discard 
   for size in 2..=input.size {
     // The last row is the key itself, and the others may overlap it in any way.
     for all_cuts in [cuts, cuts + [Cut { start: 0, size: u8(size) }]] {
-      var start = new_decoder(rows_from(input, all_cuts))
-      start.set_enhanced(is_enhanced)
+      var start = new_decoder(numbered(rows_from(input, all_cuts)), is_enhanced: is_enhanced)
       if play(input[..size], [], start) is not [:key(_)] or input.contains(paste_start) { continue }
       later = play(input[size..], [], start)
       events = play(input[..size], [], start) + later
@@ -590,8 +574,8 @@ test "so does one that's held behind part of a row, however its bytes stall" (
   before = concat([each(concat(["j"]), concat([[0xff]])), noise(picks).first_items(3)])
   sent = concat([esc, each("y", "Oy", "[3~", "€")])
   row = concat([before, sent[..each(2..=sent.size)], "x"])
-  var start = decoder_with([row]) catch _ { return }
-  start.set_enhanced(is_enhanced)
+  if not is_accepted(row) { return }
+  var start = new_decoder([bind(row, :function(1))], is_enhanced: is_enhanced)
   earlier = play(before, [], start)
   start.push(before, 0)
 
@@ -613,9 +597,8 @@ test "so does one that's held behind part of a row, however its bytes stall" (
     }
 
     decoder.push("n", now)
-    var events = List<Event>()
-    drain(edit decoder, now + sequence_ms, edit events)
-    expect events == earlier.filter(event => is_paste_or_reply(event)) + [letter('n')]
+    expect drain(edit decoder, now + sequence_ms)
+      == earlier.filter(event => is_paste_or_reply(event)) + [letter('n')]
   }
 }
 
@@ -626,9 +609,10 @@ test "after any input and with any table, a discard leaves what waiting and igno
   is_enhanced: Bool,
 ) {
   input = noise(picks)
-  var decoder =
-    new_decoder(rows_from(concat([input.last_items(8), noise(more).first_items(4)]), cuts))
-  decoder.set_enhanced(is_enhanced)
+  var decoder = new_decoder(
+    numbered(rows_from(concat([input.last_items(8), noise(more).first_items(4)]), cuts)),
+    is_enhanced: is_enhanced,
+  )
   events = play(input, [], decoder)
   decoder.push(input, 0)
   decoder.discard_type_ahead()
@@ -645,11 +629,11 @@ test "whatever follows a discard, its keys are those of the later bytes alone" (
   lead = noise(picks).cut_bytes(paste_start).0
   input = concat([lead, noise(more).first_items(16)]).cut_bytes(paste_start).0
   later = input[min(lead.size, input.size)..]
-  var decoder = new_decoder(rows_from(input.last_items(later.size + 4), cuts))
-  var fresh = copy decoder, earlier = List<Event>()
+  var decoder = new_decoder(numbered(rows_from(input.last_items(later.size + 4), cuts)))
+  var fresh = copy decoder
   decoder.push(lead, 0)
   decoder.discard_type_ahead()
-  drain(edit decoder, 0, edit earlier)
+  _ = drain(edit decoder, 0)
 
   var events = play(later, [], decoder)
   expect play(later, in_time(reads), decoder) == events
@@ -691,8 +675,8 @@ test "typing that's held behind anything gives the events that it would by itsel
     rows.push(typed[Int(cut.start) % typed.size..].first_items(cut.size % 4 + 1))
   }
 
-  waits = each(usual_waits, Waits { escape_ms: sequence_ms, sequence_ms: escape_ms })
-  var alone = decoder_with(rows, waits)
+  waits = each(usual_waits, swapped_waits)
+  var alone = new_decoder(numbered(rows), waits)
 
   // The blocker has to get the longer wait, or it would expire and hold nothing.
   alone.set_enhanced(is_enhanced or blocker is :start_of_long_row or waits != usual_waits)
@@ -719,7 +703,7 @@ test "typing that's held behind anything gives the events that it would by itsel
 
 // Plays an editor that only takes its events at the end. What `reads` leaves is read last.
 fn replay(input: [u8], reads: [Read], take start: Decoder) -> List<Event> {
-  var decoder = start, events = List<Event>(), at = 0, now = 0
+  var decoder = start, at = 0, now = 0
   for read in reads {
     now += read.gap_ms
     decoder.push(input[at..at + read.size], now)
@@ -727,6 +711,5 @@ fn replay(input: [u8], reads: [Read], take start: Decoder) -> List<Event> {
   }
 
   decoder.push(input[at..], now)
-  drain(edit decoder, now + sequence_ms, edit events)
-  events
+  drain(edit decoder, now + sequence_ms)
 }
