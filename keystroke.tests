@@ -352,19 +352,24 @@ test "an answer is whole, even if it's split after a row of the table" {
   expect drain(edit decoder, 1) == [cursor_at(1, 5)]
 }
 
-fn release(button: Button, row: Int, column: Int, modifiers: Modifiers = Modifiers {}) -> Event {
+fn mouse_release(
+  button: Button,
+  row: Int,
+  column: Int,
+  modifiers: Modifiers = Modifiers {},
+) -> Event {
   :mouse(Mouse { action: :release, button, row, column, modifiers })
 }
 
 test "a release past the window's edge is at the first row or column" {
   past = each("0", "-3", "", "-0", "-99999999999999999999")
-  expect events_of("{esc}[<0;{past};5m") == [release(:left, 5, 1)]
-  expect events_of("{esc}[<2;7;{past}m") == [release(:right, 1, 7)]
-  expect events_of("{esc}[<2;7;-1m") == [release(:right, 1, 7)]
+  expect events_of("{esc}[<0;{past};5m") == [mouse_release(:left, 5, 1)]
+  expect events_of("{esc}[<2;7;{past}m") == [mouse_release(:right, 1, 7)]
+  expect events_of("{esc}[<2;7;-1m") == [mouse_release(:right, 1, 7)]
 }
 
 test "a release with a modifier is a release" {
-  expect events_of("{esc}[<4;10;5m") == [release(:left, 5, 10, Modifiers { shift: true })]
+  expect events_of("{esc}[<4;10;5m") == [mouse_release(:left, 5, 10, Modifiers { shift: true })]
 }
 
 test "no other report is moved there, or guessed at" {
@@ -421,7 +426,7 @@ fn detailed_events_of(input: [u8]) -> List<DetailedEvent> {
   events
 }
 
-fn released(code: KeyCode, modifiers: Modifiers = Modifiers {}) -> Event {
+fn key_release(code: KeyCode, modifiers: Modifiers = Modifiers {}) -> Event {
   :key_release(Key { code, modifiers })
 }
 
@@ -433,9 +438,9 @@ test "a key is pressed, repeats and is released" {
   expect detailed_events_of("{esc}[1;5A{esc}[1;5:2A{esc}[1;5:3A{esc}[3;1:3~{esc}[27;:3ux") == [
     plain(ctrl(:up)),
     repeated(ctrl(:up)),
-    plain(released(:up, Modifiers { ctrl: true })),
-    plain(released(:delete)),
-    plain(released(:escape)),
+    plain(key_release(:up, Modifiers { ctrl: true })),
+    plain(key_release(:delete)),
+    plain(key_release(:escape)),
     plain(letter('x')),
   ]
 }
@@ -446,7 +451,11 @@ test "alternates and text come beside the key, which next gives without them" {
   (rest, event, details) = each(
     ("97:65;2;65u", shift_a, KeyDetails { shifted: :character('A'), text: "A" }),
     ("1089::99;5u", ctrl(es), KeyDetails { base: :character('c') }),
-    ("1089::99;5:3u", released(es, Modifiers { ctrl: true }), KeyDetails { base: :character('c') }),
+    (
+      "1089::99;5:3u",
+      key_release(es, Modifiers { ctrl: true }),
+      KeyDetails { base: :character('c') },
+    ),
     ("0;;26085:26412u", letter('\u{65e5}'), KeyDetails { text: "日本" }),
     ("27::57358u", key(:escape), KeyDetails {}),
   )

@@ -9,8 +9,7 @@ import ../src/keys { Key, KeyCode, KeyDetails, Modifiers }
 import ../src/mouse { Button, Mouse }
 import ../src/replies { Mode, ModeState, Osc, Position, Reply, WindowSize }
 import ./helpers/decoders { drain, escape_ms, new_decoder, sequence_ms, swapped_waits, usual_waits }
-
-const sample_table = [bind("\u{1b}[[A", :function(1)), bind("\u{1b}\u{1b}[1$", :function(2))]
+import ./helpers/editor { Read, in_time, play, play_busy, sample_table }
 
 // The first row is F1, the second is F2, and so on.
 fn numbered(rows: [List<u8>]) -> List<Binding> {
@@ -38,49 +37,6 @@ fn rows_from(input: [u8], cuts: [Cut]) -> List<List<u8>> {
   }
 
   rows
-}
-
-// One read of the terminal, and the time since the read before it.
-data Read { size: u8, gap_ms: u16 }
-
-// Plays an editor that sleeps for as long as it's told to. What `reads` leaves is read last.
-fn play(
-  input: [u8],
-  reads: [Read],
-  take start: Decoder = new_decoder(sample_table),
-) -> List<Event> {
-  var decoder = start, events = List<Event>(), at = 0, now = 0
-  for read in reads {
-    arrival = now + read.gap_ms
-    sleep_until(edit decoder, now, arrival, edit events)
-    now = arrival
-    end = min(at + read.size % 8, input.size)
-    decoder.push(input[at..end], now)
-    at = end
-  }
-
-  decoder.push(input[at..], now)
-  sleep_until(edit decoder, now, now + sequence_ms, edit events)
-  expect decoder.wait_ms(now + sequence_ms) == -1
-  decoder.finish()
-  events.append(drain(edit decoder, now + sequence_ms))
-  events
-}
-
-fn sleep_until(edit decoder: Decoder, start: Int, end: Int, edit events: List<Event>) {
-  var now = start
-  loop {
-    wait = Int(decoder.wait_ms(now))
-    if wait == -1 or now + wait > end { return }
-    if wait > 0 { expect decoder.next(now + wait - 1) is none }
-    now += wait
-    events.push(decoder.next(now) else panic("the editor was woken for nothing"))
-  }
-}
-
-// The same reads, with none empty and none late enough for a wait to expire.
-fn in_time(reads: [Read], wait_ms: u16 = escape_ms) -> List<Read> {
-  reads.map(read => Read { size: read.size % 7 + 1, gap_ms: read.gap_ms % wait_ms })
 }
 
 // Random bytes would seldom make a sequence, so input is built from parts of them.
@@ -233,7 +189,7 @@ type Sent =
   | arrow(Modifiers)
   | kitty_key(KittyKey)
   | click(u16, u16)
-  | release(u8, Modifiers, Int?, Int?)
+  | mouse_release(u8, Modifiers, Int?, Int?)
   | position(u16, u16)
   | answer(Answer)
   | color(u32)
@@ -260,7 +216,7 @@ fn encode(sent: Sent) -> (List<u8>, Event) {
       click = Mouse { action: :press, button: :right, row, column, modifiers: Modifiers {} }
       (bytes, :mouse(click))
     }
-    :release(pick, held, sent_row, sent_column) => {
+    :mouse_release(pick, held, sent_row, sent_column) => {
       (code, button) = buttons[Int(pick) % buttons.size]
       mask = 4 * Int(held.shift) + 8 * Int(held.alt) + 16 * Int(held.ctrl)
       (row_text, row) = spell(sent_row)
@@ -586,7 +542,7 @@ test "so does one that's held behind part of a row, however its bytes stall" (
     gap_ms: gaps_ms[Int(timing.get(at) else 0) % gaps_ms.size],
   })
 
-  if replay(input, reads, start) != earlier + play(input, []) { return }
+  if play_busy(input, reads, start) != earlier + play(input, []) { return }
 
   for cut in 1..sent.size {
     var decoder = copy start, now = 0
@@ -698,18 +654,5 @@ test "typing that's held behind anything gives the events that it would by itsel
     }
   }
 
-  expect replay(input, reads, behind) == events + replay(input, reads, alone)
-}
-
-// Plays an editor that only takes its events at the end. What `reads` leaves is read last.
-fn replay(input: [u8], reads: [Read], take start: Decoder) -> List<Event> {
-  var decoder = start, at = 0, now = 0
-  for read in reads {
-    now += read.gap_ms
-    decoder.push(input[at..at + read.size], now)
-    at += read.size
-  }
-
-  decoder.push(input[at..], now)
-  drain(edit decoder, now + sequence_ms)
+  expect play_busy(input, reads, behind) == events + play_busy(input, reads, alone)
 }
