@@ -2,7 +2,9 @@ import ./src/helpers { alt, bind, ctrl, esc, key, letter, paste_end, paste_start
 import ./src/keys { Key, KeyCode, KeyDetails, Modifiers }
 import ./src/mouse { Button, Mouse }
 import ./src/replies { Mode, ModeState, Osc, Position, WindowSize }
-import ./tests/helpers/decoders { drain, events_of, new_decoder, swapped_waits, usual_waits }
+import ./tests/helpers/decoders {
+  drain, escape_ms, events_of, new_decoder, sequence_ms, swapped_waits, usual_waits,
+}
 
 test "a lone Escape comes once, when its wait expires" {
   var decoder = new_decoder()
