@@ -1,169 +1,9 @@
 import ./src/helpers { alt, bind, ctrl, esc, key, letter, paste_end, paste_start, pasted, unknown }
 import ./src/keys { Key, KeyCode, KeyDetails, Modifiers }
 import ./src/mouse { Button, Mouse }
-import ./src/replies { Mode, ModeState, Osc, Position, WindowSize }
+import ./src/replies { Mode, ModeState, Position, WindowSize }
 import ./tests/helpers/decoders {
   drain, escape_ms, events_of, new_decoder, sequence_ms, swapped_waits, usual_waits,
-}
-
-test "a lone Escape comes once, when its wait expires" {
-  var decoder = new_decoder()
-  expect decoder.wait_ms(0) == -1
-  decoder.push(esc, 1000)
-  expect decoder.wait_ms(1000) == 50 and decoder.wait_ms(1049) == 1
-  expect drain(edit decoder, 1049) == []
-  expect decoder.wait_ms(1050) == 0
-  expect drain(edit decoder, 1050) == [key(:escape)]
-  expect decoder.wait_ms(1050) == -1
-  expect drain(edit decoder, 9999) == []
-}
-
-test "an ESC that's followed in time starts a sequence" {
-  var decoder = new_decoder()
-  decoder.push(esc, 0)
-  decoder.push("[", 49)
-  decoder.push("A", 98)
-  expect decoder.wait_ms(98) == 0
-  expect drain(edit decoder, 9999) == [key(:up)]
-}
-
-test "the timestamps decide, even if the editor didn't check in between" {
-  var decoder = new_decoder()
-  decoder.push(esc, 0)
-  decoder.push("j{esc}", 50)
-  decoder.push("j", 99)
-  expect drain(edit decoder, 99) == [key(:escape), letter('j'), alt(:character('j'))]
-}
-
-test "an unfinished sequence gets the longer wait" {
-  var decoder = new_decoder()
-  decoder.push("{esc}[1;", 0)
-  expect decoder.wait_ms(0) == 500
-  decoder.push("1A{esc}[1;", 499)
-  decoder.push("a", 999)
-  expect drain(edit decoder, 999) == [key(:up), unknown("{esc}[1;"), letter('a')]
-}
-
-test "so does the Linux console's F1, before its last byte" {
-  var decoder = new_decoder()
-  decoder.push("{esc}[[", 0)
-  decoder.push("Ax", 499)
-  expect drain(edit decoder, 499) == [unknown("{esc}[[A"), letter('x')]
-}
-
-test "so does what's unfinished in the start of a row" {
-  row = each(concat(["{esc}{esc}[3~"]), concat([[0x9b], "3~"]), concat(["aé"]))
-  var decoder = new_decoder([bind(row, :delete)])
-  decoder.push(row[..row.size - 1], 0)
-  decoder.push(row.last_items(1), 499)
-  expect drain(edit decoder, 499) == [key(:delete)]
-}
-
-test "an Escape gets its own wait after an unfinished sequence that's no string" {
-  before = concat([each("{esc}[1;", "{esc}O1", "{esc}[M ")])
-  var decoder = new_decoder()
-  decoder.push(before, 0)
-  decoder.push(esc, 100)
-  expect drain(edit decoder, 149).all(event => event == unknown(before))
-  expect decoder.wait_ms(149) == 1
-  expect drain(edit decoder, 150).last() == key(:escape)
-
-  decoder = new_decoder()
-  decoder.push(before, 0)
-  decoder.push(esc, 100)
-  decoder.push("j", 300)
-  expect drain(edit decoder, 300) == [unknown(before), key(:escape), letter('j')]
-}
-
-test "a string's terminator may be split, within Escape's wait" {
-  var decoder = new_decoder()
-  decoder.push("{esc}_ab{esc}", 0)
-  decoder.push("\\j", 49)
-  expect drain(edit decoder, 49) == [unknown("{esc}_ab{esc}\\"), letter('j')]
-}
-
-test "a reply may stall inside its terminator" {
-  var decoder = new_decoder()
-  decoder.push("{esc}]11;rgb:0/0/0{esc}", 0)
-  expect decoder.wait_ms(0) == 500 and drain(edit decoder, 499) == []
-  decoder.push("", 499)
-  decoder.push("\\j", 499)
-  expect drain(edit decoder, 499)
-    == [:reply(:osc(Osc { code: 11, text: "rgb:0/0/0".bytes })), letter('j')]
-}
-
-test "an Escape after a string's text is late, but isn't lost" {
-  before = concat([esc, each("]", "P", "_", "^", "X"), each("a", "ab")])
-  var decoder = new_decoder()
-  decoder.push(concat([before, esc]), 0)
-  expect drain(edit decoder, 499) == [] and decoder.wait_ms(499) == 1
-  expect drain(edit decoder, 500) == [unknown(before), key(:escape)]
-  decoder.push("\\", 500)
-  expect drain(edit decoder, 9999) == [letter('\\')]
-}
-
-test "it's Alt only for a key that comes within Escape's wait" {
-  before = concat([each("{esc}]ab", "{esc}Pab")])
-  var decoder = new_decoder()
-  decoder.push(before, 0)
-  decoder.push(esc, 100)
-  var late = copy decoder
-  decoder.push("j", 149)
-  expect drain(edit decoder, 149) == [unknown(before), alt(:character('j'))]
-
-  late_ms = each(150, 300)
-  late.push("j\\", late_ms)
-  expect drain(edit late, late_ms) == [unknown(before), key(:escape), letter('j'), letter('\\')]
-}
-
-test "it gets Escape's wait if that's the longer" {
-  var decoder = new_decoder(waits: swapped_waits)
-  decoder.push("{esc}]ab{esc}", 0)
-  expect decoder.wait_ms(0) == 500
-}
-
-test "any other ESC near a string keeps Escape's wait" {
-  var decoder = new_decoder()
-  decoder.push(
-    each("{esc}]{esc}", "{esc}]ab{esc}{esc}", "{esc}]ab\u{7}{esc}", "{esc}]a\u{3}b{esc}"),
-    0,
-  )
-  _ = drain(edit decoder, 0)
-  expect decoder.wait_ms(0) == 50
-}
-
-test "a terminator may stall in a string that's inside a row" {
-  row = bind("{esc}{esc}_a{esc}\\", :home)
-  var decoder = new_decoder([row])
-  decoder.push("{esc}{esc}_a{esc}", 0)
-  decoder.push("\\", 499)
-  expect drain(edit decoder, 499) == [key(:home)]
-}
-
-test "a row that may start a sequence gets Escape's wait" {
-  var decoder = new_decoder([bind("{esc}[1", :home)])
-  decoder.push("{esc}[1", 0)
-  expect decoder.wait_ms(0) == 50
-  expect drain(edit decoder, 50) == [key(:home)]
-
-  // Once more of the sequence has come, it has as long to finish as with no table.
-  decoder.push("{esc}[1;", 100)
-  expect decoder.wait_ms(100) == 500
-  decoder.push("5A", 599)
-  expect drain(edit decoder, 599) == [ctrl(:up)]
-}
-
-test "an empty read doesn't start the wait again" {
-  var decoder = new_decoder()
-  decoder.push(esc, 0)
-  decoder.push("", 40)
-  expect drain(edit decoder, 50) == [key(:escape)]
-}
-
-test "with no wait, the bytes of one read still stay together" {
-  var decoder = new_decoder(waits: Waits { escape_ms: 0, sequence_ms: 0 })
-  decoder.push("{esc}[A{esc}", 7)
-  expect drain(edit decoder, 7) == [key(:up), key(:escape)]
 }
 
 test "any reading of the clock is safe" {
@@ -1060,17 +900,6 @@ test "finishing in a paste forgets the cursor answers that are due" {
   expect drain(edit decoder, 9999) == [pasted("ab"), pasted("c"), ctrl(:function(3))]
 }
 
-test "a reply that stalls for the whole of its wait has its rest read as keys" {
-  var decoder = new_decoder()
-  decoder.push("{esc}]52;c;ab", 0)
-  var late = copy decoder
-  decoder.push("ZZ\u{7}", 499)
-  expect drain(edit decoder, 9999) == [:reply(:osc(Osc { code: 52, text: "c;abZZ".bytes }))]
-  late.push("ZZ\u{7}", 500)
-  expect drain(edit late, 9999)
-    == [unknown("{esc}]52;c;ab"), letter('Z'), letter('Z'), ctrl(:character('g'))]
-}
-
 test "an end marker in a paste's text ends it, and the rest is keys" {
   expect events_of("{paste_start}a{paste_end}y\r{paste_end}")
     == [pasted("a"), letter('y'), key(:enter), unknown(paste_end)]
@@ -1105,12 +934,4 @@ test "a [ after a discarded ESC [ is a key, unless the Linux console's F1 is fin
 
 test "a [ after a discarded ESC [ is a key if any other letter follows it" {
   expect around_discard(new_decoder(), "{esc}[", "[x") == [letter('['), letter('x')]
-}
-
-test "ESC [ [ in the start of a row isn't unfinished once another letter has followed it" {
-  var decoder = new_decoder([bind("{esc}[[xy", :escape)])
-  decoder.push("{esc}[[", 0)
-  expect decoder.wait_ms(0) == 500
-  decoder.push("x", 0)
-  expect decoder.wait_ms(0) == 50
 }

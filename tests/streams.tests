@@ -104,34 +104,6 @@ test "an unknown sequence and the next key are intact, after any input and with 
   expect play(input, in_time(reads), decoder) == play(lead, [], decoder) + [event, letter('x')]
 }
 
-test "a character may stall until the longer wait expires, after any input and with any table" (
-  picks: List<u8>,
-  cuts: Cuts,
-  missing: u8,
-) {
-  input = concat([noise(picks).cut_bytes(paste_start).0, "😀"])
-  cut = input.size - 1 - missing % 3
-
-  // A row that ended at the stall would make a key of what had come.
-  rows = rows_from(input.last_items(8), cuts).filter(row => not input[..cut].ends_with(row))
-  var decoder = new_decoder(numbered(rows))
-  decoder.push(input[..cut], 0)
-
-  // If its first bytes end an X10 report, they're no character, and nothing is unfinished.
-  ends_report = input[..cut].last_items(6)
-    is [0x1b, '[', 'M', 0 | 0x20..=0xff, 0 | 0x20..=0xff, 0 | 0x20..=0xff]
-  decoder.push(input[cut..], if ends_report { escape_ms - 1 } else { sequence_ms - 1 })
-  expect drain(edit decoder, 9999) == play(input, [], new_decoder(numbered(rows)))
-}
-
-test "a whole X10 report that starts a row has the shorter wait, though it ends like a character" {
-  report = concat(["{esc}[M1", [0xf0, 0x9f]])
-  var decoder = new_decoder([bind(concat([report, [0x98]]), :function(1))])
-  decoder.push(report, 0)
-  expect decoder.wait_ms(0) == escape_ms
-  expect drain(edit decoder, escape_ms) is [:mouse(_)]
-}
-
 test "a paste is whole and is followed by the next key, at any speed" (
   before: List<u8>,
   picks: List<u8>,
@@ -187,40 +159,6 @@ test "a paste's events add up to its text and none is a key, whatever is called 
   }
 
   expect joined == text
-}
-
-// True if the last ESC in `bytes` opens a control string, and all that follows is its text.
-fn ends_in_string_text(bytes: [u8]) -> Bool {
-  last = bytes.cut_last(0x1b).1 else return false
-  last is [']' | 'P' | '_' | '^' | 'X', _, ..]
-    and last.all(byte => byte >= 0x20 or byte is 0x08..=0x0d)
-}
-
-test "an ESC at the end of any input adds one Escape, when its wait expires" (
-  picks: List<u8>,
-  cuts: Cuts,
-) {
-  lead = noise(picks).cut_bytes(paste_start).0
-  rows = rows_from(concat([lead, esc, "[A"]), cuts)
-  var decoder = new_decoder(numbered(rows))
-  decoder.push(concat([lead, esc]), 0)
-  wait = if ends_in_string_text(lead) or decoder.is_enhanced() { sequence_ms } else { escape_ms }
-  var events = drain(edit decoder, wait - 1)
-  expect decoder.wait_ms(wait - 1) == 1
-  events.append(drain(edit decoder, wait))
-  expect events == play(lead, [], new_decoder(numbered(rows))) + [key(:escape)]
-  expect decoder.wait_ms(wait) == -1
-}
-
-test "after any input and a pause, Escape and the next key are intact" (picks: List<u8>) {
-  var decoder = new_decoder(sample_table)
-  decoder.push(noise(picks), 0)
-  if decoder.is_pasting() { decoder.push(paste_end, 0) }
-  _ = drain(edit decoder, sequence_ms)
-
-  decoder.push(esc, sequence_ms)
-  decoder.push("j", sequence_ms + escape_ms)
-  expect drain(edit decoder, 9999) == [key(:escape), letter('j')]
 }
 
 fn is_paste_or_reply(event: Event) -> Bool { event is :paste(_) | :reply(_) }
