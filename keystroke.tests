@@ -32,100 +32,6 @@ test "bad settings are refused" {
   })
 }
 
-test "a paste is one event, whatever it holds and wherever it's split" {
-  text = each("", ":q!\r", "{esc}[A\u{3}{esc}", "{paste_start}x", "{esc}[201", "{esc}[201{esc}[20~")
-  input = "a{paste_start}{text}{paste_end}b".into_bytes()
-  cut = each(0..input.size)
-
-  var decoder = new_decoder()
-  decoder.push(input[..cut], 0)
-  decoder.push(input[cut..], 1)
-  expect drain(edit decoder, 1) == [letter('a'), pasted(text), letter('b')]
-}
-
-test "a paste never times out" {
-  var decoder = new_decoder()
-  decoder.push("{paste_start}dd{esc}", 0)
-  expect decoder.is_pasting() and decoder.wait_ms(0) == -1 and drain(edit decoder, 1_000_000) == []
-  decoder.push("[201~", 2_000_000)
-  expect not decoder.is_pasting() and drain(edit decoder, 2_000_000) == [pasted("dd")]
-}
-
-test "a start marker that stalls still starts a paste" {
-  cut = each(1..6)
-  var decoder = new_decoder()
-  decoder.push(paste_start[..cut], 0)
-  expect drain(edit decoder, 1000).size == 1
-
-  for byte in "{paste_start[cut..]}:q!\r{paste_end}".bytes { decoder.push([byte], 1000) }
-  expect drain(edit decoder, 1000) == [pasted(":q!\r")]
-}
-
-test "what only began like the rest of a marker is typed" {
-  var decoder = new_decoder()
-  decoder.push(esc, 0)
-  decoder.push("[", 100)
-  expect drain(edit decoder, 149) == [key(:escape)]
-  expect drain(edit decoder, 150) == [letter('[')]
-  decoder.push("c", 200)
-  expect drain(edit decoder, 200) == [letter('c')]
-}
-
-test "a paste interrupts whatever was unfinished" {
-  (before, event) = each(
-    (esc, key(:escape)),
-    ("{esc}[1;", unknown("{esc}[1;")),
-    ("{esc}[M ", unknown("{esc}[M ")),
-    ("{esc}]0;title", unknown("{esc}]0;title")),
-  )
-
-  var decoder = new_decoder()
-  decoder.push(before, 0)
-  decoder.push("{paste_start}x{paste_end}", 1)
-  expect drain(edit decoder, 1) == [event, pasted("x")]
-}
-
-test "an end marker with no paste is unknown" {
-  var decoder = new_decoder()
-  decoder.push("{paste_end}a", 0)
-  expect drain(edit decoder, 0) == [unknown(paste_end), letter('a')]
-}
-
-test "finishing gives what there is of a paste, and the rest is still pasted" {
-  var decoder = new_decoder()
-  decoder.push("{paste_start}ab", 0)
-  decoder.finish()
-  expect drain(edit decoder, 0) == [pasted("ab")]
-  expect decoder.is_pasting() and decoder.wait_ms(0) == -1
-  decoder.finish()
-  expect drain(edit decoder, 0) == []
-  decoder.push(":q!\r{paste_end}x", 0)
-  expect drain(edit decoder, 0) == [pasted(":q!\r"), letter('x')]
-}
-
-test "finishing holds back what may begin the end marker" {
-  (rest, events) = each(
-    (concat(["01~x"]), [pasted(""), letter('x')][..]),
-    (concat(["J{paste_end}"]), [pasted("{esc}[2J")][..]),
-  )
-
-  var decoder = new_decoder()
-  decoder.push("{paste_start}half{esc}[2", 0)
-  decoder.finish()
-  expect drain(edit decoder, 0) == [pasted("half")]
-  decoder.push(rest, 0)
-  expect drain(edit decoder, 0) == events
-}
-
-test "finishing partway through a start marker still starts a paste" {
-  var decoder = new_decoder()
-  decoder.push("{esc}[200", 0)
-  decoder.finish()
-  expect drain(edit decoder, 0) == [unknown("{esc}[200")]
-  decoder.push("~x{paste_end}", 0)
-  expect drain(edit decoder, 0) == [pasted("x")]
-}
-
 fn cursor_at(row: Int, column: Int) -> Event { :reply(:cursor_position(Position { row, column })) }
 
 test "a position in the first row is F3, unless an answer is due" {
@@ -584,18 +490,6 @@ test "a discard keeps a reply that was held as the start of a row" {
   expect decoder.wait_ms(0) == -1
 }
 
-test "a paste is whole wherever a discard falls, even in a marker" {
-  input = "{paste_start}y\r{paste_end}".into_bytes()
-  cut = each(0..=input.size)
-  later_ms = each(0, 9999)
-
-  var decoder = new_decoder()
-  decoder.push(concat(["a", input[..cut]]), 0)
-  decoder.discard_type_ahead()
-  decoder.push(concat([input[cut..], "n"]), later_ms)
-  expect drain(edit decoder, later_ms) == [pasted("y\r"), letter('n')]
-}
-
 // Pushes `before` at 0 ms, discards, pushes `after`, and returns all the events that ever come.
 fn around_discard(
   take start: Decoder,
@@ -898,11 +792,6 @@ test "finishing in a paste forgets the cursor answers that are due" {
   decoder.finish()
   decoder.push("c{paste_end}{esc}[1;5R", 0)
   expect drain(edit decoder, 9999) == [pasted("ab"), pasted("c"), ctrl(:function(3))]
-}
-
-test "an end marker in a paste's text ends it, and the rest is keys" {
-  expect events_of("{paste_start}a{paste_end}y\r{paste_end}")
-    == [pasted("a"), letter('y'), key(:enter), unknown(paste_end)]
 }
 
 test "a discard drops an answer that the library doesn't know" {

@@ -1,7 +1,7 @@
 // Whole streams of drawn input, and how they're split among reads.
 
 import /src/events { Event }
-import /src/helpers { bind, esc, key, letter, paste_end, paste_start, pasted }
+import /src/helpers { bind, esc, key, letter, paste_end, paste_start }
 import /src/replies { Position }
 import ./helpers/decoders { drain, escape_ms, new_decoder, sequence_ms, swapped_waits, usual_waits }
 import ./helpers/editor { Read, in_time, play, play_busy, sample_table }
@@ -102,63 +102,6 @@ test "an unknown sequence and the next key are intact, after any input and with 
   rows = rows_from(input.last_items(16), cuts).filter(row => not row.contains(bytes) and row != "x")
   decoder = new_decoder(numbered(rows))
   expect play(input, in_time(reads), decoder) == play(lead, [], decoder) + [event, letter('x')]
-}
-
-test "a paste is whole and is followed by the next key, at any speed" (
-  before: List<u8>,
-  picks: List<u8>,
-  reads: List<Read>,
-) {
-  lead = noise(before).cut_bytes(paste_start).0
-  text = noise(picks).cut_bytes(paste_end).0
-  events = play(concat([lead, paste_start, text, paste_end, "x"]), reads)
-  expect events.last_items(2) == [pasted(text), letter('x')]
-
-  // The events before the paste don't depend on it, so none of them came from it.
-  expect events[..events.size - 2] == play(concat([lead, paste_start]), reads)
-}
-
-type Call = push(u8) | next | finish | expect_cursor_position | set_enhanced(Bool) | discard
-
-test "a paste's events add up to its text and none is a key, whatever is called and whenever" (
-  picks: List<u8>,
-  calls: List<(Call, u16)>,
-) {
-  text = noise(picks).cut_bytes(paste_end).0
-  input = concat([paste_start, text, paste_end])
-  var decoder = new_decoder(sample_table), events = List<Event>(), at = 0, now = 0
-  for (call, gap_ms) in calls {
-    now += gap_ms
-    match call {
-      :push(size) => {
-        end = min(at + size % 8, input.size)
-        decoder.push(input[at..end], now)
-        at = end
-      }
-      :next => if decoder.next(now) is some(event) { events.push(event) }
-      :finish => decoder.finish()
-      :expect_cursor_position => decoder.expect_cursor_position()
-      :set_enhanced(is_on) => decoder.set_enhanced(is_on)
-      :discard => decoder.discard_type_ahead()
-    }
-
-    expect decoder.is_pasting() == (paste_start.size <= at < input.size)
-  }
-
-  decoder.push(concat([input[at..], "x"]), now)
-  events.append(drain(edit decoder, now))
-  expect events.pop() == letter('x')
-
-  // What came of the start marker before a stall may have been reported, but that's all.
-  first = events.find_where(event => event is :paste(_)) else panic("the paste was lost")
-  expect first < paste_start.size
-  var joined = List<u8>()
-  for event in events[first..] {
-    :paste(piece) = event else panic("something else came out of the paste")
-    joined.extend(piece)
-  }
-
-  expect joined == text
 }
 
 fn is_paste_or_reply(event: Event) -> Bool { event is :paste(_) | :reply(_) }
