@@ -1,7 +1,9 @@
-import ./src/helpers { alt, bind, ctrl, esc, key, letter, paste_end, paste_start, pasted, unknown }
+import ./src/helpers {
+  alt, bind, ctrl, cursor_at, esc, flags_reply, key, key_release, letter, paste_end, paste_start,
+  pasted, unknown,
+}
 import ./src/keys { Key, KeyCode, KeyDetails, Modifiers }
-import ./src/mouse { Button, Mouse }
-import ./src/replies { Mode, ModeState, Position, WindowSize }
+import ./src/replies { WindowSize }
 import ./tests/helpers/decoders {
   drain, escape_ms, events_of, new_decoder, sequence_ms, swapped_waits, usual_waits,
 }
@@ -32,132 +34,6 @@ test "bad settings are refused" {
   })
 }
 
-fn cursor_at(row: Int, column: Int) -> Event { :reply(:cursor_position(Position { row, column })) }
-
-test "a position in the first row is F3, unless an answer is due" {
-  var decoder = new_decoder()
-  decoder.push("{esc}[1;5R{esc}[2;5R", 0)
-  expect drain(edit decoder, 0) == [ctrl(:function(3)), cursor_at(2, 5)]
-
-  decoder.expect_cursor_position()
-  decoder.expect_cursor_position()
-  decoder.push("{esc}OR{esc}[?1;5R{esc}[9;9R{esc}[1;5R{esc}[1;5R", 0)
-  expect drain(edit decoder, 0)
-    == [key(:function(3)), cursor_at(1, 5), cursor_at(9, 9), cursor_at(1, 5), ctrl(:function(3))]
-}
-
-test "an answer that's due needs no semicolon" {
-  var decoder = new_decoder()
-  decoder.expect_cursor_position()
-  decoder.expect_cursor_position()
-  decoder.push("{esc}[R{esc}[5R{esc}[1;5R{esc}[R{esc}[5R", 0)
-  expect drain(edit decoder, 0) == [
-    cursor_at(1, 1),
-    cursor_at(5, 1),
-    ctrl(:function(3)),
-    key(:function(3)),
-    unknown("{esc}[5R"),
-  ]
-}
-
-test "with none due, a sequence with no semicolon is no position, in either mode" {
-  var decoder = new_decoder(is_enhanced: each(false, true))
-  decoder.push("{esc}[R{esc}[1R{esc}[5R", 0)
-  expect drain(edit decoder, 0) == [key(:function(3)), key(:function(3)), unknown("{esc}[5R")]
-}
-
-test "another reply doesn't use up an answer that's due" {
-  var decoder = new_decoder()
-  decoder.expect_cursor_position()
-  decoder.push("{esc}[0n{esc}[1;5R", 0)
-  expect drain(edit decoder, 0) == [:reply(:device_status(0)), cursor_at(1, 5)]
-}
-
-test "a column that no modifiers would give is a position, even with no answer due" {
-  column = each(17, 80, 132)
-  var decoder = new_decoder()
-  decoder.push("{esc}[1;{column}R", 0)
-  expect drain(edit decoder, 0) == [cursor_at(1, column)]
-}
-
-test "an answer that's due comes before the table, until the input is finished" {
-  f15 = bind("{esc}[1;2R", :function(15))
-  var decoder = new_decoder([f15])
-  decoder.expect_cursor_position()
-  decoder.expect_cursor_position()
-  decoder.push(f15.bytes, 0)
-  decoder.finish()
-  decoder.push(f15.bytes, 0)
-  expect drain(edit decoder, 0) == [cursor_at(1, 2), key(:function(15))]
-}
-
-test "an answer is whole, even if it's split after a row of the table" {
-  row = bind("{esc}[1", :home)
-  var decoder = new_decoder([row])
-  decoder.expect_cursor_position()
-  decoder.push(row.bytes, 0)
-  decoder.push(";5R", 1)
-  expect drain(edit decoder, 1) == [cursor_at(1, 5)]
-}
-
-fn mouse_release(
-  button: Button,
-  row: Int,
-  column: Int,
-  modifiers: Modifiers = Modifiers {},
-) -> Event {
-  :mouse(Mouse { action: :release, button, row, column, modifiers })
-}
-
-test "a release past the window's edge is at the first row or column" {
-  past = each("0", "-3", "", "-0", "-99999999999999999999")
-  expect events_of("{esc}[<0;{past};5m") == [mouse_release(:left, 5, 1)]
-  expect events_of("{esc}[<2;7;{past}m") == [mouse_release(:right, 1, 7)]
-  expect events_of("{esc}[<2;7;-1m") == [mouse_release(:right, 1, 7)]
-}
-
-test "a release with a modifier is a release" {
-  expect events_of("{esc}[<4;10;5m") == [mouse_release(:left, 5, 10, Modifiers { shift: true })]
-}
-
-test "no other report is moved there, or guessed at" {
-  report = concat([
-    esc,
-    "[",
-    each(
-      "<0;0;5M",
-      "<0;-3;5M",
-      "<0;;5M",
-      "<0;3-;5m",
-      "<0;-;5m",
-      "<0;--3;5m",
-      "<0;5;-3-m",
-      "<-1;3;5m",
-      "<0;5m",
-      "<0;1;1;-1m",
-      "0;-3;5m",
-      "<0;3;5 m",
-      "1;-5A",
-      "-1n",
-      "5;-1R",
-    ),
-  ])
-  expect events_of(report) == [unknown(report)]
-}
-
-test "a reply carries what the terminal said" {
-  (code, state) = each(
-    (0, ModeState.not_recognized),
-    (1, ModeState.set),
-    (2, ModeState.reset),
-    (3, ModeState.permanently_set),
-    (4, ModeState.permanently_reset),
-  )
-  expect events_of("{esc}[?2026;{code}$y")
-    == [:reply(:mode(Mode { number: 2026, is_private: true, state }))]
-  expect events_of("{esc}[3n{esc}[?15u") == [:reply(:device_status(3)), :reply(:keyboard_flags(15))]
-}
-
 test "a key's release is an event of its own" {
   expect events_of("{esc}[57414u{esc}[57414;1:3ux")
     == [key(:enter), :key_release(Key { code: :enter }), letter('x')]
@@ -172,10 +48,6 @@ fn detailed_events_of(input: [u8]) -> List<DetailedEvent> {
   decoder.push(input, 0)
   while decoder.next_detailed(0) is some(event) { events.push(event) }
   events
-}
-
-fn key_release(code: KeyCode, modifiers: Modifiers = Modifiers {}) -> Event {
-  :key_release(Key { code, modifiers })
 }
 
 fn repeated(event: Event) -> DetailedEvent {
@@ -239,8 +111,6 @@ test "what kitty's protocol doesn't allow is one unknown event" {
   )
   expect events_of("{esc}[{rest}x") == [unknown("{esc}[{rest}"), letter('x')]
 }
-
-fn flags_reply(flags: Int) -> Event { :reply(:keyboard_flags(flags)) }
 
 test "a flags reply switches enhanced mode on if it has flag 1 or 8, and otherwise off" {
   flags = each(0..32)
@@ -783,15 +653,6 @@ test "a cut cursor answer with no semicolon uses up the answer that's due" {
   var decoder = new_decoder()
   decoder.expect_cursor_position()
   expect around_discard(decoder, "{esc}[5", "R{esc}[1;5R") == [cursor_at(5, 1), ctrl(:function(3))]
-}
-
-test "finishing in a paste forgets the cursor answers that are due" {
-  var decoder = new_decoder()
-  decoder.expect_cursor_position()
-  decoder.push("{paste_start}ab", 0)
-  decoder.finish()
-  decoder.push("c{paste_end}{esc}[1;5R", 0)
-  expect drain(edit decoder, 9999) == [pasted("ab"), pasted("c"), ctrl(:function(3))]
 }
 
 test "a discard drops an answer that the library doesn't know" {

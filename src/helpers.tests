@@ -3,6 +3,7 @@
 import ./events { Event }
 import ./keymap { Binding }
 import ./keys { Key, KeyCode, Modifiers }
+import ./replies { Position }
 
 pub const esc = "\u{1b}"
 pub const paste_start = "\u{1b}[200~"
@@ -16,3 +17,12 @@ pub fn alt(code: KeyCode) -> Event { :key(Key { code, modifiers: Modifiers { alt
 pub fn ctrl(code: KeyCode) -> Event { :key(Key { code, modifiers: Modifiers { ctrl: true } }) }
 pub fn pasted(bytes: [u8]) -> Event { :paste(bytes) }
 pub fn unknown(bytes: [u8]) -> Event { :unknown(bytes) }
+pub fn flags_reply(flags: Int) -> Event { :reply(:keyboard_flags(flags)) }
+
+pub fn cursor_at(row: Int, column: Int) -> Event {
+  :reply(:cursor_position(Position { row, column }))
+}
+
+pub fn key_release(code: KeyCode, modifiers: Modifiers = Modifiers {}) -> Event {
+  :key_release(Key { code, modifiers })
+}

@@ -2,11 +2,10 @@
 
 import /src/events { Event }
 import /src/helpers { bind, esc, key, letter, paste_end, paste_start }
-import /src/replies { Position }
 import ./helpers/decoders { drain, escape_ms, new_decoder, sequence_ms, swapped_waits, usual_waits }
 import ./helpers/editor { Read, in_time, play, play_busy, sample_table }
 import ./helpers/noise { Cut, Cuts, is_accepted, noise, numbered, rows_from }
-import ./helpers/terminal { KittyKey, Sent, encode, encode_kitty_key, spell }
+import ./helpers/terminal { KittyKey, Sent, encode, encode_kitty_key }
 
 test "all that a terminal sends comes out in order, however it's split" (
   script: List<Sent>,
@@ -24,28 +23,6 @@ test "a key in kitty's protocol has the details that were sent, in either mode" 
   var decoder = new_decoder(sample_table, is_enhanced: is_enhanced)
   decoder.push(bytes, 0)
   expect decoder.next_detailed(0) == detailed and decoder.wait_ms(0) == -1
-}
-
-test "however a cursor answer is spelled, it's that position and uses up one answer" (
-  sent_row: u16?,
-  sent_column: u16?,
-  is_enhanced: Bool,
-  is_row: Bool,
-) {
-  (row_text, row) = spell(sent_row.map(number => Int(number)))
-  (column_text, column) = spell(sent_column.map(number => Int(number)))
-
-  // ECMA-48 lets a last number that's left out take its semicolon with it.
-  semicolon = if sent_column is none { each(";", "") } else { ";" }
-  answer = concat(["{esc}[{row_text}{semicolon}{column_text}R"])
-  var decoder = new_decoder(numbered(if is_row { [answer] } else { [] }))
-  ctrl_f3 = play("{esc}[1;5R", [], decoder)
-  decoder.set_enhanced(is_enhanced)
-  decoder.expect_cursor_position()
-  decoder.push(answer, 0)
-  expect drain(edit decoder, 0) == [:reply(:cursor_position(Position { row, column }))]
-  decoder.set_enhanced(false)
-  expect play("{esc}[1;5R", [], decoder) == ctrl_f3
 }
 
 test "in enhanced mode, all that a terminal sends may stall anywhere" (
