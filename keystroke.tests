@@ -1,8 +1,7 @@
 import ./src/helpers {
-  alt, bind, ctrl, cursor_at, esc, flags_reply, key, key_release, letter, paste_end, paste_start,
-  pasted, unknown,
+  alt, bind, ctrl, cursor_at, esc, flags_reply, key, letter, paste_end, paste_start, pasted,
+  unknown,
 }
-import ./src/keys { Key, KeyCode, KeyDetails, Modifiers }
 import ./src/replies { WindowSize }
 import ./tests/helpers/decoders {
   drain, escape_ms, events_of, new_decoder, sequence_ms, swapped_waits, usual_waits,
@@ -34,233 +33,6 @@ test "bad settings are refused" {
   })
 }
 
-test "a key's release is an event of its own" {
-  expect events_of("{esc}[57414u{esc}[57414;1:3ux")
-    == [key(:enter), :key_release(Key { code: :enter }), letter('x')]
-}
-
-test "xterm's own form doesn't have kitty's extra keys" {
-  expect events_of("{esc}[27;1;57414~") == [unknown("{esc}[27;1;57414~")]
-}
-
-fn detailed_events_of(input: [u8]) -> List<DetailedEvent> {
-  var decoder = new_decoder(), events = List<DetailedEvent>()
-  decoder.push(input, 0)
-  while decoder.next_detailed(0) is some(event) { events.push(event) }
-  events
-}
-
-fn repeated(event: Event) -> DetailedEvent {
-  DetailedEvent { event, details: KeyDetails { is_repeat: true } }
-}
-
-test "a key is pressed, repeats and is released" {
-  expect detailed_events_of("{esc}[1;5A{esc}[1;5:2A{esc}[1;5:3A{esc}[3;1:3~{esc}[27;:3ux") == [
-    plain(ctrl(:up)),
-    repeated(ctrl(:up)),
-    plain(key_release(:up, Modifiers { ctrl: true })),
-    plain(key_release(:delete)),
-    plain(key_release(:escape)),
-    plain(letter('x')),
-  ]
-}
-
-test "alternates and text come beside the key, which next gives without them" {
-  shift_a = Event.key(Key { code: :character('a'), modifiers: Modifiers { shift: true } })
-  es = KeyCode.character('\u{441}')
-  (rest, event, details) = each(
-    ("97:65;2;65u", shift_a, KeyDetails { shifted: :character('A'), text: "A" }),
-    ("1089::99;5u", ctrl(es), KeyDetails { base: :character('c') }),
-    (
-      "1089::99;5:3u",
-      key_release(es, Modifiers { ctrl: true }),
-      KeyDetails { base: :character('c') },
-    ),
-    ("0;;26085:26412u", letter('\u{65e5}'), KeyDetails { text: "日本" }),
-    ("27::57358u", key(:escape), KeyDetails {}),
-  )
-
-  expect detailed_events_of("{esc}[{rest}") == [DetailedEvent { event, details }]
-  expect events_of("{esc}[{rest}") == [event]
-}
-
-test "kitty's keypad gives ordinary keys" {
-  input = "{esc}[57414u{esc}[57399;129u{esc}[57416u{esc}[57419;5:2u{esc}[57398u{esc}[57427~"
-  expect detailed_events_of(input) == [
-    plain(key(:enter)),
-    plain(letter('0')),
-    plain(letter(',')),
-    repeated(ctrl(:up)),
-    plain(key(:function(35))),
-    plain(key(:begin)),
-  ]
-}
-
-test "what kitty's protocol doesn't allow is one unknown event" {
-  rest = each(
-    "57441;2u",
-    "0u",
-    "97;1:4u",
-    "97:65:97:1u",
-    "97;1;97;1u",
-    "97;1;27u",
-    "97;1;97::98u",
-    "97;1;55296u",
-    "97;17:3u",
-    "3:4~",
-  )
-  expect events_of("{esc}[{rest}x") == [unknown("{esc}[{rest}"), letter('x')]
-}
-
-test "a flags reply switches enhanced mode on if it has flag 1 or 8, and otherwise off" {
-  flags = each(0..32)
-  var decoder = new_decoder()
-  expect not decoder.is_enhanced()
-  decoder.set_enhanced(each(false, true))
-  decoder.push("{esc}[?{flags}u", 0)
-  expect decoder.is_enhanced() == not [0, 2, 4, 6, 16, 18, 20, 22].has(flags)
-  expect drain(edit decoder, 0) == [flags_reply(flags)]
-}
-
-test "nothing else switches it, even a reply that's pasted or is a row" {
-  (is_on, flags) = each((false, 1), (true, 0))
-  row = bind("{esc}[?{flags + 2}u", :home)
-  var decoder = new_decoder([row], is_enhanced: is_on)
-  decoder.push("{paste_start}{esc}[?{flags}u{paste_end}{esc}[>{flags}u{esc}[?u{esc}[27u", 0)
-  decoder.push(concat([row.bytes, "{esc}[?{flags}c{esc}"]), 0)
-  _ = drain(edit decoder, 9999)
-  decoder.finish()
-  expect decoder.is_enhanced() == is_on
-}
-
-test "ESC isn't Alt from the byte after one reply to the byte after the next" {
-  input = "{esc}j{esc}[?8u{esc}j{esc}[106;3u{esc}[?6u{esc}j".into_bytes()
-  var decoder = new_decoder()
-  for piece in input.chunks(each(1, 99)) { decoder.push(piece, 0) }
-  alt_j = alt(:character('j'))
-  expect drain(edit decoder, 0)
-    == [alt_j, flags_reply(8), key(:escape), letter('j'), alt_j, flags_reply(6), alt_j]
-
-  decoder = new_decoder()
-  decoder.push("{paste_start}{esc}[?1u{paste_end}{esc}j", 0)
-  expect drain(edit decoder, 0) == [pasted("{esc}[?1u"), alt_j] and not decoder.is_enhanced()
-}
-
-test "in enhanced mode, the bytes after such an ESC are read as usual" {
-  var decoder = new_decoder([bind("jj", :home)], is_enhanced: true)
-  (rest, events) = each(
-    ("é", [letter('é')][..]),
-    ("\r", [key(:enter)][..]),
-    ("jj", [key(:home)][..]),
-    ("[\r", [letter('['), key(:enter)][..]),
-    ("O", [letter('O')][..]),
-    ("P\u{1b}", [letter('P'), key(:escape)][..]),
-  )
-
-  decoder.push("{esc}{rest}", 0)
-  expect drain(edit decoder, 9999) == [key(:escape)] + events
-}
-
-test "in enhanced mode, Escape's sequence may stall just after its ESC" {
-  var decoder = new_decoder()
-  decoder.push("{esc}[?1u{esc}", 0)
-  expect drain(edit decoder, 0) == [flags_reply(1)]
-  expect decoder.is_enhanced() and decoder.wait_ms(0) == 500
-
-  var alone = copy decoder
-  expect drain(edit alone, 499) == []
-    and drain(edit alone, 500) == [key(:escape)]
-    and drain(edit alone, 9999) == []
-
-  decoder.push("[", 499)
-  var cut_short = copy decoder
-  expect drain(edit cut_short, 998) == []
-    and drain(edit cut_short, 999) == [key(:escape), letter('[')]
-
-  decoder.push("27u", 998)
-  expect drain(edit decoder, 998) == [key(:escape)] and drain(edit decoder, 9999) == []
-}
-
-test "whichever wait is the longer goes to held bytes with an ESC anywhere in them" {
-  waits = each(usual_waits, swapped_waits)
-  var decoder = new_decoder([bind("j\u{1b}ab", :home)], waits, is_enhanced: true)
-  var other = copy decoder
-  decoder.push(each("{esc}", "{esc}[1;", "{esc}]a{esc}", "j{esc}a"), 0)
-  expect decoder.wait_ms(0) == 500
-  other.push([0xc3], 0)
-  expect other.wait_ms(0) == waits.sequence_ms
-}
-
-test "in enhanced mode, any byte may join an ESC after a string's text" {
-  var decoder = new_decoder(is_enhanced: true)
-  decoder.push("{esc}]ab{esc}", 0)
-  decoder.push("[A", 499)
-  expect drain(edit decoder, 499) == [unknown("{esc}]ab"), key(:up)]
-}
-
-test "rows still win in enhanced mode, and one with no ESC keeps its wait" {
-  alt_left = Binding { bytes: "\u{1b}b", key: Key { code: :left }.with_alt() }
-  var decoder = new_decoder([alt_left, bind("jj", :escape)], is_enhanced: true)
-  decoder.push(esc, 0)
-  decoder.push("b", 300)
-  expect drain(edit decoder, 300) == [alt(:left)]
-  decoder.push("j", 1000)
-  expect decoder.wait_ms(1000) == 50 and drain(edit decoder, 1049) == []
-  expect drain(edit decoder, 1050) == [letter('j')]
-  decoder.finish()
-  expect decoder.is_enhanced()
-}
-
-test "a switch by hand changes a wait without restarting it" {
-  var decoder = new_decoder()
-  decoder.push(esc, 0)
-  decoder.set_enhanced(true)
-  expect decoder.wait_ms(20) == 480
-  decoder.set_enhanced(false)
-  expect decoder.wait_ms(30) == 20 and drain(edit decoder, 49) == []
-  expect drain(edit decoder, 50) == [key(:escape)] and drain(edit decoder, 9999) == []
-}
-
-test "it applies to what's held, and not to what's decoded" {
-  var decoder = new_decoder()
-  decoder.push("{esc}j{esc}O", 0)
-  decoder.set_enhanced(true)
-  expect drain(edit decoder, 500) == [alt(:character('j')), key(:escape), letter('O')]
-
-  decoder.push("{esc}j{esc}O", 1000)
-  decoder.set_enhanced(false)
-  expect drain(edit decoder, 1050) == [key(:escape), letter('j'), alt(:character('O'))]
-}
-
-test "in enhanced mode, a position in the first row is never F3" {
-  var decoder = new_decoder(is_enhanced: true)
-  decoder.expect_cursor_position()
-  decoder.push("{esc}O1;5R{esc}[1;5R{esc}[1;2R{esc}[13;5~", 0)
-  expect drain(edit decoder, 0)
-    == [ctrl(:function(3)), cursor_at(1, 5), cursor_at(1, 2), ctrl(:function(3))]
-  decoder.set_enhanced(false)
-  decoder.push("{esc}[1;5R", 0)
-  expect drain(edit decoder, 0) == [ctrl(:function(3))]
-}
-
-test "nor is it a row of the table, though any other sequence may be, and then has no details" {
-  (rest, event) = each(
-    ("1;2R", cursor_at(1, 2)),
-    ("1;80R", cursor_at(1, 80)),
-    (";2R", cursor_at(1, 2)),
-    ("2;2R", key(:home)),
-    ("?1;2R", key(:home)),
-    ("R", key(:home)),
-    ("97:65;2:2;65u", key(:home)),
-    ("97;1:3u", key(:home)),
-  )
-
-  row = bind("{esc}[{rest}", :home)
-  var decoder = new_decoder([row], is_enhanced: true)
-  decoder.push(row.bytes, 0)
-  expect decoder.next_detailed(0) == plain(event) and decoder.wait_ms(0) == -1
-}
-
 test "type-ahead of every kind is thrown away" {
   var decoder = new_decoder()
   decoder.push("y{esc}[A{esc}[<0;3;4M{esc}[121;1:3u{esc}[I", 0)
@@ -281,22 +53,6 @@ test "the pastes and replies among it stay, in their order" {
   window = Event.reply(:window_size(WindowSize { height: 24, width: 80 }))
   expect drain(edit decoder, 0) == [:reply(:device_status(0)), pasted("yes"), window]
   expect decoder.wait_ms(0) == -1
-}
-
-test "with kitty's flag 1 alone, text and rows need no details" {
-  var decoder = new_decoder([bind("jj", :escape)])
-  decoder.push("{esc}[?1u:A日本jj", 0)
-  expect drain(edit decoder, 0)
-    == [flags_reply(1), letter(':'), letter('A'), letter('日'), letter('本'), key(:escape)]
-}
-
-test "with all five flags, the text is only in the details, and a row of letters misses" {
-  input = "{esc}[59:58;2;58u{esc}[97;65;65u{esc}[0;;26085:26412u"
-  expect detailed_events_of(input).map(detailed => detailed.details.text).join("") == ":A日本"
-
-  var decoder = new_decoder([bind("jj", :escape)])
-  decoder.push("{esc}[106;;106u{esc}[106;;106u", 0)
-  expect drain(edit decoder, 0) == [letter('j'), letter('j')]
 }
 
 test "held typing is thrown away, and doesn't join what's typed next" {

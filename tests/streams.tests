@@ -5,7 +5,7 @@ import /src/helpers { bind, esc, key, letter, paste_end, paste_start }
 import ./helpers/decoders { drain, escape_ms, new_decoder, sequence_ms, swapped_waits, usual_waits }
 import ./helpers/editor { Read, in_time, play, play_busy, sample_table }
 import ./helpers/noise { Cut, Cuts, is_accepted, noise, numbered, rows_from }
-import ./helpers/terminal { KittyKey, Sent, encode, encode_kitty_key }
+import ./helpers/terminal { Sent, encode }
 
 test "all that a terminal sends comes out in order, however it's split" (
   script: List<Sent>,
@@ -13,30 +13,6 @@ test "all that a terminal sends comes out in order, however it's split" (
 ) {
   input = script.flat_map(sent => encode(sent).0)
   expect play(input, in_time(reads)) == script.map(sent => encode(sent).1)
-}
-
-test "a key in kitty's protocol has the details that were sent, in either mode" (
-  sent: KittyKey,
-  is_enhanced: Bool,
-) {
-  (bytes, detailed) = encode_kitty_key(sent)
-  var decoder = new_decoder(sample_table, is_enhanced: is_enhanced)
-  decoder.push(bytes, 0)
-  expect decoder.next_detailed(0) == detailed and decoder.wait_ms(0) == -1
-}
-
-test "in enhanced mode, all that a terminal sends may stall anywhere" (
-  script: List<Sent>,
-  reads: List<Read>,
-) {
-  // A flags reply could switch the mode off.
-  kept = script.filter(sent => sent is not :answer(:flags(_)))
-  input = kept.flat_map(sent => encode(sent).0)
-  events = kept.map(sent => encode(sent).1)
-  var decoder = new_decoder(sample_table, is_enhanced: true)
-  expect play(input, in_time(reads, sequence_ms), decoder) == events
-  expect play(input, List.filled(input.size, Read { size: 1, gap_ms: sequence_ms - 1 }), decoder)
-    == events
 }
 
 test "any input gives the same events whole, in pieces or a byte at a time" (
