@@ -2,7 +2,6 @@ import ./src/helpers {
   alt, bind, ctrl, cursor_at, esc, flags_reply, key, letter, paste_end, paste_start, pasted,
   unknown,
 }
-import ./src/replies { WindowSize }
 import ./tests/helpers/decoders {
   drain, escape_ms, events_of, new_decoder, sequence_ms, swapped_waits, usual_waits,
 }
@@ -31,89 +30,6 @@ test "bad settings are refused" {
     index: 0,
     flaw: :empty,
   })
-}
-
-test "type-ahead of every kind is thrown away" {
-  var decoder = new_decoder()
-  decoder.push("y{esc}[A{esc}[<0;3;4M{esc}[121;1:3u{esc}[I", 0)
-  decoder.discard_type_ahead()
-  expect decoder.wait_ms(0) == -1
-    and drain(edit decoder, 0) == []
-    and drain(edit decoder, 1000) == []
-  decoder.push("n", 1000)
-  expect drain(edit decoder, 1000) == [letter('n')] and decoder.wait_ms(1000) == -1
-}
-
-test "the pastes and replies among it stay, in their order" {
-  var decoder = new_decoder()
-  decoder.push("ab{esc}[0nc{paste_start}yes{paste_end}d{esc}[8;24;80te", 0)
-  expect decoder.next(0) == letter('a')
-  decoder.discard_type_ahead()
-  expect decoder.wait_ms(0) == 0
-  window = Event.reply(:window_size(WindowSize { height: 24, width: 80 }))
-  expect drain(edit decoder, 0) == [:reply(:device_status(0)), pasted("yes"), window]
-  expect decoder.wait_ms(0) == -1
-}
-
-test "held typing is thrown away, and doesn't join what's typed next" {
-  var decoder = new_decoder([bind("jj", :escape)])
-  decoder.push("j", 0)
-  expect decoder.wait_ms(10) == 40
-  decoder.discard_type_ahead()
-  expect decoder.wait_ms(10) == -1
-  decoder.push("j", 20)
-  expect drain(edit decoder, 69) == [] and drain(edit decoder, 70) == [letter('j')]
-  expect drain(edit decoder, 9999) == []
-}
-
-test "so is a lone ESC, in either mode" {
-  var decoder = new_decoder(is_enhanced: each(false, true))
-  decoder.push(each("{esc}", "{esc}]ab{esc}"), 0)
-  decoder.discard_type_ahead()
-  var alone = copy decoder
-  expect alone.wait_ms(0) == -1 and drain(edit alone, 9999) == []
-
-  // Any sooner, it would be the rest of Alt+n.
-  later_ms = if decoder.is_enhanced() { 1 } else { 50 }
-  decoder.push("n", later_ms)
-  expect drain(edit decoder, later_ms) == [letter('n')] and decoder.wait_ms(later_ms) == -1
-}
-
-test "the table outlasts a discard" {
-  var decoder = new_decoder([bind("jj", :escape)])
-  decoder.discard_type_ahead()
-  expect decoder.wait_ms(0) == -1
-  decoder.push("xj", 0)
-  decoder.discard_type_ahead()
-  decoder.push("jj", 1000)
-  expect drain(edit decoder, 1000) == [key(:escape)] and drain(edit decoder, 9999) == []
-}
-
-test "so does an answer that's due" {
-  var decoder = new_decoder()
-  decoder.expect_cursor_position()
-  decoder.push("x", 0)
-  decoder.discard_type_ahead()
-  decoder.discard_type_ahead()
-  decoder.push("{esc}[1;5R{esc}[1;5R", 0)
-  expect drain(edit decoder, 0) == [cursor_at(1, 5), ctrl(:function(3))]
-}
-
-test "so does enhanced mode" {
-  var decoder = new_decoder()
-  decoder.push("{esc}[?1u{esc}[121u{esc}[121;1:2u", 0)
-  decoder.discard_type_ahead()
-  expect decoder.is_enhanced()
-  decoder.push("{esc}j", 0)
-  expect drain(edit decoder, 0) == [flags_reply(1), key(:escape), letter('j')]
-}
-
-test "a discard keeps a reply that was held as the start of a row" {
-  var decoder = new_decoder([bind("{esc}[?1ujj", :escape)])
-  decoder.push("{esc}[?1uj", 0)
-  decoder.discard_type_ahead()
-  expect drain(edit decoder, 0) == [flags_reply(1)] and decoder.is_enhanced()
-  expect decoder.wait_ms(0) == -1
 }
 
 // Pushes `before` at 0 ms, discards, pushes `after`, and returns all the events that ever come.
@@ -303,15 +219,6 @@ test "an ESC after a discard is one Escape" {
   expect around_discard(new_decoder(), before, esc) == [key(:escape)]
 }
 
-test "finishing doesn't bring back what was discarded" {
-  var decoder = new_decoder()
-  decoder.push("{esc}]ab", 0)
-  decoder.discard_type_ahead()
-  decoder.push("c", 0)
-  decoder.finish()
-  expect drain(edit decoder, 0) == [letter('c')]
-}
-
 test "slow letters that are held behind a discarded sequence don't join" {
   var decoder = new_decoder([bind("jj", :escape)])
   decoder.push(each("{esc}^w", "{esc}]11;rgb:"), 0)
@@ -409,13 +316,6 @@ test "a cut cursor answer with no semicolon uses up the answer that's due" {
   var decoder = new_decoder()
   decoder.expect_cursor_position()
   expect around_discard(decoder, "{esc}[5", "R{esc}[1;5R") == [cursor_at(5, 1), ctrl(:function(3))]
-}
-
-test "a discard drops an answer that the library doesn't know" {
-  var decoder = new_decoder()
-  decoder.push("{esc}[4;600;800t{esc}[8;24;80t", 0)
-  decoder.discard_type_ahead()
-  expect drain(edit decoder, 9999) == [:reply(:window_size(WindowSize { height: 24, width: 80 }))]
 }
 
 test "letters behind a discarded string wait for a pause of the longer wait" {

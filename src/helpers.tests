@@ -26,3 +26,5 @@ pub fn cursor_at(row: Int, column: Int) -> Event {
 pub fn key_release(code: KeyCode, modifiers: Modifiers = Modifiers {}) -> Event {
   :key_release(Key { code, modifiers })
 }
+
+pub fn is_paste_or_reply(event: Event) -> Bool { event is :paste(_) | :reply(_) }

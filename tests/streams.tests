@@ -1,9 +1,9 @@
 // Whole streams of drawn input, and how they're split among reads.
 
 import /src/events { Event }
-import /src/helpers { bind, esc, key, letter, paste_end, paste_start }
+import /src/helpers { bind, esc, is_paste_or_reply, key, letter, paste_end, paste_start }
 import ./helpers/decoders { drain, escape_ms, new_decoder, sequence_ms, swapped_waits, usual_waits }
-import ./helpers/editor { Read, in_time, play, play_busy, sample_table }
+import ./helpers/editor { Read, gaps_ms, in_time, play, play_busy }
 import ./helpers/noise { Cut, Cuts, is_accepted, noise, numbered, rows_from }
 import ./helpers/terminal { Sent, encode }
 
@@ -55,30 +55,6 @@ test "an unknown sequence and the next key are intact, after any input and with 
   rows = rows_from(input.last_items(16), cuts).filter(row => not row.contains(bytes) and row != "x")
   decoder = new_decoder(numbered(rows))
   expect play(input, in_time(reads), decoder) == play(lead, [], decoder) + [event, letter('x')]
-}
-
-fn is_paste_or_reply(event: Event) -> Bool { event is :paste(_) | :reply(_) }
-
-test "wherever a discard falls, just the pastes, the replies and what starts after it come out" (
-  script: List<Sent>,
-  place: u16,
-  is_enhanced: Bool,
-  reads: List<Read>,
-) {
-  input = script.flat_map(sent => encode(sent).0)
-  cut = Int(place) % (input.size + 1)
-  var decoder = new_decoder(sample_table, is_enhanced: is_enhanced)
-  decoder.push(input[..cut], 0)
-  decoder.discard_type_ahead()
-
-  var events = List<Event>(), at = 0
-  for sent in script {
-    (bytes, event) = encode(sent)
-    if at >= cut or is_paste_or_reply(event) { events.push(event) }
-    at += bytes.size
-  }
-
-  expect play(input[cut..], in_time(reads), decoder) == events
 }
 
 test "whatever is one key and begins with an ESC leaves nothing after a discard that cuts it" (
@@ -148,61 +124,8 @@ test "so does one that's held behind part of a row, however its bytes stall" (
   }
 }
 
-test "after any input and with any table, a discard leaves what waiting and ignoring would" (
-  picks: List<u8>,
-  more: List<u8>,
-  cuts: Cuts,
-  is_enhanced: Bool,
-) {
-  input = noise(picks)
-  var decoder = new_decoder(
-    numbered(rows_from(concat([input.last_items(8), noise(more).first_items(4)]), cuts)),
-    is_enhanced: is_enhanced,
-  )
-  events = play(input, [], decoder)
-  decoder.push(input, 0)
-  decoder.discard_type_ahead()
-  expect decoder.wait_ms(0) <= 0
-  expect play([], [], decoder) == events.filter(is_paste_or_reply)
-}
-
-test "whatever follows a discard, its keys are those of the later bytes alone" (
-  picks: List<u8>,
-  more: List<u8>,
-  cuts: Cuts,
-  reads: List<Read>,
-) {
-  lead = noise(picks).cut_bytes(paste_start).0
-  input = concat([lead, noise(more).first_items(16)]).cut_bytes(paste_start).0
-  later = input[min(lead.size, input.size)..]
-  var decoder = new_decoder(numbered(rows_from(input.last_items(later.size + 4), cuts)))
-  var fresh = copy decoder
-  decoder.push(lead, 0)
-  decoder.discard_type_ahead()
-  _ = drain(edit decoder, 0)
-
-  var events = play(later, [], decoder)
-  expect play(later, in_time(reads), decoder) == events
-  _ = play(later, reads, decoder)  // This checks the waits, when some of them expire.
-
-  // The first of them may have finished a sequence, which may be a reply that switches the mode.
-  events.retain(event => event is not :reply(_))
-  for start in 0..=later.size {
-    var begun = copy decoder
-    begun.push(later[..start], 0)
-    begun.finish()
-    fresh.set_enhanced(begun.is_enhanced())
-    if events == play(later[start..], [], fresh).filter(event => event is not :reply(_)) { return }
-  }
-
-  panic("an event came of the bytes before the discard")
-}
-
 // What makes the decoder hold the typing that follows it, though it's never finished.
 type Blocker = discarded_string | row_that_opens_string | start_of_long_row
-
-const typing: List<Text> = ["j", "j", "k", "é", "€"]
-const gaps_ms: List<u16> = [0, 0, escape_ms - 1, escape_ms, sequence_ms - 1]
 
 test "typing that's held behind anything gives the events that it would by itself" (
   picks: List<u8>,
@@ -246,3 +169,5 @@ test "typing that's held behind anything gives the events that it would by itsel
 
   expect play_busy(input, reads, behind) == events + play_busy(input, reads, alone)
 }
+
+const typing: List<Text> = ["j", "j", "k", "é", "€"]

@@ -13,6 +13,9 @@ pub type ReadSize = Int where 0 <= it <= 7
 // One read of the terminal: the most bytes that it takes, and the time since the read before it.
 pub data Read { size: ReadSize, gap_ms: u16 }
 
+// Gaps at the edges of the waits.
+pub const gaps_ms: List<u16> = [0, 0, escape_ms - 1, escape_ms, sequence_ms - 1]
+
 fn Read.push(self, edit decoder: Decoder, input: [u8], edit at: Int, now_ms: Int) {
   bytes = input[at..].first_items(@size)
   decoder.push(bytes, now_ms)
