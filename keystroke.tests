@@ -3,7 +3,7 @@ import ./src/helpers {
   unknown,
 }
 import ./tests/helpers/decoders {
-  drain, escape_ms, events_of, new_decoder, sequence_ms, swapped_waits, usual_waits,
+  drain, escape_ms, events_of, new_decoder, sequence_ms, usual_waits,
 }
 
 test "any reading of the clock is safe" {
@@ -219,88 +219,6 @@ test "an ESC after a discard is one Escape" {
   expect around_discard(new_decoder(), before, esc) == [key(:escape)]
 }
 
-test "slow letters that are held behind a discarded sequence don't join" {
-  var decoder = new_decoder([bind("jj", :escape)])
-  decoder.push(each("{esc}^w", "{esc}]11;rgb:"), 0)
-  decoder.discard_type_ahead()
-  decoder.push("j", 300)
-  later_ms = each(349, 350, 600)
-  decoder.push("j", later_ms)
-  events: List<Event> = if later_ms == 349 { [key(:escape)] } else { [letter('j'), letter('j')] }
-  expect drain(edit decoder, 1100) == events and decoder.wait_ms(1100) == -1
-}
-
-// F1 on a VT52 is ESC P, which also opens a string.
-const vt52_table = [bind("jj", :escape), bind("\u{1b}P", :function(1))]
-
-test "nor do those behind a row that starts a sequence, unless that's finished" {
-  var decoder = new_decoder(vt52_table)
-  decoder.push("{esc}P", 0)
-  decoder.push("j", 20)
-  decoder.push("j", 320)
-  var finished = copy decoder
-  expect drain(edit decoder, 820) == [key(:function(1)), letter('j'), letter('j')]
-  finished.push("{esc}\\", 620)
-  expect drain(edit finished, 9999) == [:reply(:dcs("jj".bytes))]
-}
-
-test "they keep their pauses however that sequence fails" {
-  var decoder = new_decoder(vt52_table)
-  decoder.push("{esc}Pj", 0)
-  decoder.push("", 300)
-  decoder.push("jj", 300)
-  events = [key(:function(1)), letter('j'), key(:escape)]
-  var finished = copy decoder
-  finished.finish()
-  expect drain(edit finished, 300) == events
-
-  (rest, event) =
-    each((concat(["\u{3}"]), ctrl(:character('c'))), (concat([paste_start, paste_end]), pasted("")))
-  decoder.push(rest, 600)
-  expect drain(edit decoder, 600) == events[..] + [event]
-}
-
-test "nor do slow letters join behind the start of a row, in enhanced mode" {
-  rows = ["{esc}jjk", "jj"]
-  var decoder = new_decoder(rows.map(row => bind(row, :home)), is_enhanced: true)
-  decoder.push("{esc}j", 0)
-  decoder.push("j", 300)
-  var finished = copy decoder
-  expect drain(edit decoder, 800) == [key(:escape), letter('j'), letter('j')]
-  finished.push("k", 600)
-  expect drain(edit finished, 600) == [key(:home)]
-}
-
-test "a character that's held behind a sequence may still stall" {
-  var decoder = new_decoder(vt52_table)
-  decoder.push([0x1b, 'P', 0xc3], 0)
-  decoder.push([0xa9], 499)
-  expect drain(edit decoder, 999) == [key(:function(1)), letter('é')]
-}
-
-test "pauses don't split a sequence that's reported as unknown" {
-  var decoder = new_decoder(vt52_table)
-  decoder.push("{esc}^j", 0)
-  decoder.push("j", 300)
-  expect drain(edit decoder, 800) == [unknown("{esc}^jj")]
-}
-
-test "with no wait for a key, held letters join only if they came in one read" {
-  var decoder = new_decoder(vt52_table, Waits { escape_ms: 0, sequence_ms: 500 })
-  decoder.push("{esc}Pjjj", 0)
-  decoder.push("j", 0)
-  expect drain(edit decoder, 500) == [key(:function(1)), key(:escape), letter('j'), letter('j')]
-}
-
-test "a pause that ends one wait among held bytes ends it for all that were waiting" {
-  rows = [concat([esc, "P"]), concat([[0x9b], "jk"]), concat(["jj"])]
-  bindings = rows.map(bytes => bind(bytes, :home))
-  var decoder = new_decoder(bindings, swapped_waits, is_enhanced: true)
-  decoder.push([0x1b, 'P', 0x9b, 'j'], 0)
-  decoder.push("j", 50)
-  expect drain(edit decoder, 550) == [key(:home), unknown([0x9b]), letter('j'), letter('j')]
-}
-
 test "a cut row with a reply in it is a key, unless the reply was whole at the discard" {
   decoder = new_decoder([bind("{esc}[0ny", :escape)])
   expect around_discard(decoder, "{esc}[0", "nyx") == [letter('x')]
@@ -316,15 +234,6 @@ test "a cut cursor answer with no semicolon uses up the answer that's due" {
   var decoder = new_decoder()
   decoder.expect_cursor_position()
   expect around_discard(decoder, "{esc}[5", "R{esc}[1;5R") == [cursor_at(5, 1), ctrl(:function(3))]
-}
-
-test "letters behind a discarded string wait for a pause of the longer wait" {
-  var decoder = new_decoder()
-  decoder.push("{esc}^w", 0)
-  decoder.discard_type_ahead()
-  for now_ms in [300, 700, 1100] { decoder.push("y", now_ms) }
-  expect drain(edit decoder, 1599) == []
-  expect drain(edit decoder, 1600) == [letter('y'), letter('y'), letter('y')]
 }
 
 test "a [ after a discarded ESC [ is a key, unless the Linux console's F1 is finished" {

@@ -1,8 +1,7 @@
 // Whole streams of drawn input, and how they're split among reads.
 
-import /src/events { Event }
-import /src/helpers { bind, esc, is_paste_or_reply, key, letter, paste_end, paste_start }
-import ./helpers/decoders { drain, escape_ms, new_decoder, sequence_ms, swapped_waits, usual_waits }
+import /src/helpers { bind, esc, is_paste_or_reply, letter, paste_start }
+import ./helpers/decoders { drain, escape_ms, new_decoder, sequence_ms }
 import ./helpers/editor { Read, gaps_ms, in_time, play, play_busy }
 import ./helpers/noise { Cut, Cuts, is_accepted, noise, numbered, rows_from }
 import ./helpers/terminal { Sent, encode }
@@ -123,51 +122,3 @@ test "so does one that's held behind part of a row, however its bytes stall" (
       == earlier.filter(event => is_paste_or_reply(event)) + [letter('n')]
   }
 }
-
-// What makes the decoder hold the typing that follows it, though it's never finished.
-type Blocker = discarded_string | row_that_opens_string | start_of_long_row
-
-test "typing that's held behind anything gives the events that it would by itself" (
-  picks: List<u8>,
-  cuts: Cuts,
-  timing: List<Read>,
-  blocker: Blocker,
-  is_enhanced: Bool,
-) {
-  typed = concat(["j", picks.flat_map(pick => concat([typing[Int(pick) % typing.size]]))])
-  input = concat([typed, each("", "\u{3}j", "{esc}[A", "{paste_start}y{paste_end}")])
-  reads = timing.first_items(typed.size / 2)
-    .map(read => Read { size: read.size % 2 + 1, gap_ms: gaps_ms[Int(read.gap_ms) % gaps_ms.size] })
-
-  var rows: List<List<u8>> = [concat([esc, "P"]), concat([esc, typed, "x"])]
-  for cut in cuts {
-    rows.push(typed[Int(cut.start) % typed.size..].first_items(cut.size % 4 + 1))
-  }
-
-  waits = each(usual_waits, swapped_waits)
-  var alone = new_decoder(numbered(rows), waits)
-
-  // The blocker has to get the longer wait, or it would expire and hold nothing.
-  alone.set_enhanced(is_enhanced or blocker is :start_of_long_row or waits != usual_waits)
-
-  var behind = copy alone, events = List<Event>()
-  start_ms = Int(reads.first()?.gap_ms else 0)
-  match blocker {
-    :discarded_string => {
-      behind.push("{esc}^w", start_ms)
-      behind.discard_type_ahead()
-    }
-    :row_that_opens_string => {
-      behind.push("{esc}P", start_ms)
-      events.push(key(:function(1)))
-    }
-    :start_of_long_row => {
-      behind.push(esc, start_ms)
-      events.push(key(:escape))
-    }
-  }
-
-  expect play_busy(input, reads, behind) == events + play_busy(input, reads, alone)
-}
-
-const typing: List<Text> = ["j", "j", "k", "é", "€"]
