@@ -75,61 +75,61 @@ test "a cut row with a reply in it is a key, unless the reply was whole at the d
   expect drain(edit later, 9999) == [:reply(:device_status(0)), letter('x')]
 }
 
-test "a release, a click, an unknown sequence or a character that it cuts goes whole" {
-  input = concat([
-    each("{esc}[121;1:3u", "{esc}[<0;3;4M", "{esc}[M yy", "{esc}[99y", "{esc}_y{esc}\\", "😀"),
-  ])
-  cut = each(1..input.size)
-  var decoder = new_decoder(is_enhanced: each(false, true))
-  expect around_discard(decoder, input[..cut], concat([input[cut..], "n"])) == [letter('n')]
+// Expects nothing of `input` if its rest comes at `later_ms`, after a discard at `cut`. A letter is
+// kept, whether it comes with that rest or just after it.
+fn expect_goes_whole(start: Decoder, input: [u8], cut: Int, later_ms: Int) {
+  (before, rest) = (input[..cut], input[cut..])
+  expect around_discard(start, before, rest, later_ms) == []
+  expect around_discard(start, before, concat([rest, "n"]), later_ms) == [letter('n')]
+
+  var decoder = copy start
+  decoder.push(before, 0)
+  decoder.discard_type_ahead()
+  decoder.push(rest, later_ms)
+  decoder.push("n", later_ms + 1)
+  expect drain(edit decoder, 9999) == [letter('n')]
 }
 
-test "so does a key, with the longer wait past its first two bytes or in enhanced mode" {
-  input = concat([esc, each("[121u", "[1;5A", "OP")])
-  cut = each(1..input.size)
-  rest = concat([input[cut..], "n"])
-  expect around_discard(new_decoder(is_enhanced: true), input[..cut], rest, 499) == [letter('n')]
-  if cut > 2 {
-    expect around_discard(new_decoder(), input[..cut], rest, 499) == [letter('n')]
+test "a sequence that's no reply goes whole wherever a discard cuts it, in either mode" {
+  keys = ["[A", "[1~", "[3~", "[1;5A", "[121u", "OP", "Ok", "Oy"]
+  others = ["[121;1:3u", "[<0;3;4M", "[M yy", "[99y", "_y\u{1b}\\"]
+  is_enhanced = each(false, true)
+  has_row = each(false, true)
+  start =
+    new_decoder(if has_row { [bind("\u{1b}[1", :escape)] } else { [] }, is_enhanced: is_enhanced)
+
+  for rest in keys[..] + others[..] {
+    input = concat([esc, rest])
+    for cut in 1..input.size {
+      // What has come may be a key already, and then has the shorter wait outside enhanced mode.
+      is_key = cut <= 2 or has_row and input[..cut] == "{esc}[1"
+      last_ms = if is_key and not is_enhanced { 49 } else { 499 }
+      for later_ms in [1, 49, last_ms] { expect_goes_whole(start, input, cut, later_ms) }
+    }
   }
 }
 
-test "a character after an ESC goes too, if it has Alt or any of it came before the discard" {
-  input = "{esc}€".into_bytes()
-  cut = each(1..input.size)
-  var decoder = new_decoder(is_enhanced: each(false, true))
-  events: List<Event> = if cut == 1 and decoder.is_enhanced() { [letter('€')] } else { [] }
-  expect around_discard(decoder, input[..cut], input[cut..]) == events
+test "a key with Alt goes whole wherever a discard cuts it" {
+  input = concat([esc, each("y", "é", "€")])
+  start = each(new_decoder(), new_decoder([bind("{esc}[1", :escape)]))
+  expect_goes_whole(start, input, each(1..input.size), each(1, 49))
 }
 
-test "what was a key already still takes the rest of a longer one with it" {
-  (rest, typed) = each(("", "[A"), ("", "Ok"), ("", "é"), ("[", "A"), ("O", "y"), ("[1", "~"))
-  expect around_discard(new_decoder([bind("{esc}[1", :escape)]), "{esc}{rest}", typed) == []
+test "a row that begins with an ESC goes whole wherever a discard cuts it, in either mode" {
+  rows = [bind("{esc}{esc}[A", :home), bind("{esc}?y", :home)]
+  input = rows[each(0, 1)].bytes
+  start = new_decoder(rows, is_enhanced: each(false, true))
+  expect_goes_whole(start, input, each(1..input.size), each(1, 49))
 }
 
-test "a key that begins with an ESC goes whole, wherever a discard cuts it" {
-  input = concat([esc, each("Oy", "[3~", "y", "€")])
-  cut = each(1..input.size)
-  var decoder = new_decoder()
-  decoder.push(input[..cut], 0)
-  decoder.discard_type_ahead()
-  expect decoder.wait_ms(0) == -1
-  decoder.push(input[cut..], 49)
-  decoder.push("n", 50)
-  expect drain(edit decoder, 9999) == [letter('n')]
+test "a character goes whole wherever a discard cuts it, in either mode" {
+  expect_goes_whole(new_decoder(is_enhanced: each(false, true)), "😀", each(1..4), 1)
 }
 
-test "so does such a row, in either mode" {
-  rows = [concat(["{esc}{esc}[A"]), concat(["{esc}?y"])]
-  input = rows[each(0, 1)]
-  cut = each(1..input.size)
-  var decoder = new_decoder(rows.map(bytes => bind(bytes, :home)), is_enhanced: each(false, true))
-  decoder.push(input[..cut], 0)
-  decoder.discard_type_ahead()
-  expect decoder.wait_ms(0) == -1
-  decoder.push(input[cut..], 49)
-  decoder.push("n", 50)
-  expect drain(edit decoder, 9999) == [letter('n')]
+test "in enhanced mode, a character after an ESC only goes if some of it came before the discard" {
+  start = new_decoder(is_enhanced: true)
+  expect around_discard(start, esc, "€") == [letter('€')]
+  expect_goes_whole(start, "{esc}€", each(2, 3), 1)
 }
 
 test "the editor isn't woken for the rest of a cut key, though more could still join it" {
