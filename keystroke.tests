@@ -1,7 +1,7 @@
 // Odd arguments, and the end of the input. The other tests of these calls are in tests/, by topic.
 
 import ./src/helpers { bind, esc, key }
-import ./tests/helpers/decoders { drain, escape_ms, new_decoder, sequence_ms, usual_waits }
+import ./tests/helpers/decoders { drain, new_decoder, usual_waits }
 
 test "any reading of the clock is safe" {
   var decoder = new_decoder()
@@ -23,8 +23,6 @@ test "the end of the input releases what was held" {
 test "bad settings are refused" {
   expect Decoder.new([], Waits { escape_ms: -1, sequence_ms: 0 }) fails :negative_wait
   expect Decoder.new([], Waits { escape_ms: 0, sequence_ms: -1 }) fails :negative_wait
-  expect Decoder.new([bind("", :up)], usual_waits) fails :bad_binding(BadBinding {
-    index: 0,
-    flaw: :empty,
-  })
+  empty = bind("", :up)
+  expect Decoder.new([empty], usual_waits) fails :bad_binding(BadBinding { index: 0, flaw: :empty })
 }

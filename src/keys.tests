@@ -37,7 +37,7 @@ test "a CSI sequence gives a key and its modifiers" {
   expect csi("1;197A") == ctrl(:up)  // Caps Lock and Num Lock are on.
 }
 
-test "so does an SS3 sequence" {
+test "an SS3 sequence gives a key and its modifiers" {
   expect ss3("B") == Key { code: :down }
   expect ss3("2P") == shift(:function(1))
   expect ss3("1;5S") == ctrl(:function(4))
@@ -49,13 +49,13 @@ test "so does an SS3 sequence" {
   expect ss3("2;5A") is none
 }
 
-test "each key that has a letter" {
+test "each final letter of a CSI sequence names its key" {
   codes = "ABCDEFHPQRS".bytes.filter_map(final => csi("{Char(final)}")?.code)
   expect codes[..7] == [:up, :down, :right, :left, :begin, :end, :home]
   expect codes[7..] == [:function(1), :function(2), :function(3), :function(4)]
 }
 
-test "each key that has a number" {
+test "each number before a ~ names its key" {
   codes = [1, 2, 3, 4, 5, 6, 7, 8].filter_map(number => csi("{number}~")?.code)
   expect codes == [:home, :insert, :delete, :end, :page_up, :page_down, :home, :end]
 
@@ -73,7 +73,7 @@ test "a code point that isn't text isn't a character" {
   expect csi(each("0u", "55296u", "57399u", "1114112u", "4294967393u", "97;1:3u")) is none
 }
 
-test "the code points at the edges of those that are keys" {
+test "code points are keys up to the edges of the controls and the private ones" {
   point = each(0x20, 0xd7ff, 0xf900, 0x10ffff)
   expect csi("{point}u")?.code is some(:character(character)) and Int(character) == point
   expect csi("8u") == Key { code: :backspace }
@@ -84,7 +84,7 @@ test "the gaps among the numbers aren't keys" {
   expect csi("{each(0, 9, 10, 16, 22, 27, 30, 35)}~") is none
 }
 
-test "every set of modifiers, in each form that can have them" {
+test "every set of modifiers is read, in each form that can have them" {
   mask = u8(each(0..16))
   modifiers = Modifiers {
     shift: mask % 2 == 1,

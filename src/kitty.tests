@@ -5,7 +5,7 @@ import ./keys { Key, Modifiers }
 fn csi(rest: Str) -> Event? { from_control_sequence("{esc}[{rest}")?.event }
 fn details(rest: Str) -> KeyDetails? { from_control_sequence("{esc}[{rest}")?.details }
 
-test "each form has a press, a repeat and a release" {
+test "each of kitty's forms has a press, a repeat and a release" {
   (start, final, code) = each(
     ("97", "u", KeyCode.character('a')),
     ("3", "~", KeyCode.delete),
@@ -57,7 +57,7 @@ test "a sequence with no key isn't read" {
   expect csi(each("u", "0u", ";5:3u", "57375u", "57428u", "57426~", "~", "0A", "2;1:3A")) is none
 }
 
-test "nor is one with another action, a modifier that a key can't show, or anything extra" {
+test "a sequence with another action, a modifier that a key can't show, or extras isn't read" {
   expect csi(each("97;1:4u", "97;1:-1u", "97;17:3u", "97;33:2u", "?97;1:3u", "97;1:3 u")) is none
   expect csi(each("97;1:3:u", "3:4~", "3:~", "3;1:3;~", "27;5:3;13~", "1:1A", "1;1:1;97A")) is none
 }

@@ -53,7 +53,7 @@ test "an unknown sequence is one event, and the next key is intact" {
   expect read("{esc}{rest}a") == ([unknown("{esc}{rest}"), letter('a')], [])
 }
 
-test "so are bytes that aren't UTF-8" {
+test "bytes that aren't UTF-8 are unknown, and the next key is intact" {
   expect read([0xe2, 0x82, 'a', 0xff])
     == ([unknown([0xe2, 0x82]), letter('a'), unknown([0xff])], [])
 }
@@ -78,7 +78,7 @@ test "a row doesn't cut a longer sequence or a character in two" {
   expect read("{esc}{rest}a", bindings) == ([unknown("{esc}{rest}"), letter('a')], [])
 }
 
-test "such a row is a key if the sequence is never finished" {
+test "a row that starts a sequence is a key if that's never finished" {
   bindings = [bind("{esc}[1", :home), bind("{esc}P", :end)]
   expect read("{esc}Pa{esc}[1;", bindings) == ([key(:end), letter('a')], [key(:home), letter(';')])
   expect read("{esc}[1\r{esc}[1", bindings) == ([key(:home), key(:enter)], [key(:home)])

@@ -2,7 +2,7 @@ import ./sequence
 
 fn csi(rest: Str) -> Reply? { from_control_sequence(try sequence.parse("\u{1b}[{rest}")) }
 
-test "each reply that's a CSI sequence" {
+test "each reply that's a CSI sequence is read" {
   expect csi(each("24;80R", "?24;80R", "?24;80;1R"))
     == :cursor_position(Position { row: 24, column: 80 })
   expect csi("0n") == :device_status(0)
