@@ -7,37 +7,40 @@ must only panic explicitly
 
 part laws
 
-import ./src/decoding {
+import ./model/decoding {
   Decoding, adds_one_event, after_character, after_in_two, after_part_of_sequence, after_paste_ends,
   after_paste_opens, after_pasting, after_sequence, after_start_marker, clear_is_like_new,
   earlier_events_stay, escape_is_held, events_anew, is_plain_character, settling_later,
 }
+import ./model/event_lists {
+  adds_only_pastes, has_no_typing, in_memory, joined, only_pastes_are_new, pasted_text,
+  pastes_among, pastes_and_replies,
+}
+import ./model/grammar { ends_in_string_text, is_sequence }
+import ./model/interpreting { Context }
+import ./model/pasting {
+  certain_text, ended_paste, ended_pastes, has_end_marker, marker_begun, open_paste, outside_pastes,
+  stays_in_paste, unreported,
+}
+import ./model/reading {
+  awaits_rest, cutting_off_again, cutting_off_keeps_answers, escape_comes_last, pending_of,
+}
+import ./model/rows { is_refused, key_of, rows_of }
 import ./src/discarding {
   after_cut_key, after_cut_sequence, after_discard, is_escaped_key, restarts,
 }
 import ./src/events {
-  DetailedEvent, Event, adds_only_pastes, escape_key, has_no_typing, in_memory, joined,
-  joined_in_two, no_paste_is_filtered_out, only_pastes_are_new, pasted_text, pasted_text_in_two,
-  pastes_among, pastes_and_replies, plain,
+  DetailedEvent, Event, escape_key, joined_in_two, no_paste_is_filtered_out, pasted_text_in_two,
+  plain,
 }
-import ./src/grammar { ends_in_string_text, is_sequence }
-import ./src/interpreter { Context }
-import ./src/keymap { BadBinding, Binding, Keymap, rows_of }
+import ./src/keymap { BadBinding, Binding, Keymap }
 import ./src/keys { Key }
-import ./src/paste {
-  Splitter, certain_text, ended_paste, ended_pastes, has_end_marker, marker_begun,
-  marker_ends_paste, open_paste, outside_pastes, pastes_in_two, stays_in_paste, stays_in_two,
-  unreported,
-}
+import ./src/paste { Splitter, marker_ends_paste, pastes_in_two, stays_in_two }
 import ./src/pausing {
   alike_after, alike_after_pause, alike_in_sequence, alike_through, are_alike, ends_own_wait,
   give_the_same, last_byte_has_no_pause, last_pause_is_ignored, part_is_held,
 }
 import ./src/reader { Pause, Reader }
-import ./src/reading {
-  awaits_rest, cutting_off_again, cutting_off_keeps_answers, escape_comes_last, pending_of,
-}
-import ./src/rows { is_refused, key_of }
 
 // How long to wait for the next byte, in milliseconds. An ESC that follows some of a control
 // string's text gets the longer of the two, though after `escape_ms` only a backslash can join it.

@@ -1,7 +1,7 @@
 // Finds where each character or escape sequence ends. It goes by shape alone, so that a sequence
 // which means nothing to us still ends in the right place.
 
-import ./grammar {
+import /model/grammar {
   Item, can_skip, ends_in_half_terminator, first_item, has_unfinished_item, is_control_sequence,
   is_string_up_to,
 }

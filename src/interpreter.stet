@@ -1,14 +1,15 @@
 // Says what a framed item means.
 
-import ./events { DetailedEvent, Event, escape_key, in_memory, plain }
+import /model/grammar { first_item, is_key_release }
+import /model/interpreting { Context, Step, first_step, is_enhanced_after, lost_size }
+import /model/rows { longest_row }
+import ./events { DetailedEvent, Event, escape_key, plain }
 import ./framing { Frame, Shape, escape }
-import ./grammar { first_item, is_key_release }
 import ./keymap { Keymap }
 import ./keys { Key }
 import ./kitty
 import ./mouse
 import ./replies { Position, Reply }
-import ./rows { key_of, longest_row }
 import ./sequence
 
 pub data Interpreter {
@@ -19,114 +20,8 @@ pub data Interpreter {
   is_enhanced: Bool = false,
 }
 
-// All that the meaning of an item depends on, apart from the table.
-pub spec data Context {
-  // How many answers about the cursor's position are due.
-  queries: Int,
-  is_enhanced: Bool,
-}
-
 pub spec fn Interpreter.context(self) -> Context {
   Context { queries: @cursor_queries, is_enhanced: @is_enhanced }
-}
-
-// A keyboard flags reply switches the mode on if it includes flag 1 or 8, and otherwise off.
-pub spec fn is_enhanced_after(was_enhanced: Bool, event: Event) -> Bool {
-  :reply(:keyboard_flags(flags)) = event else return was_enhanced
-  flags.floor_mod(2) == 1 or flags.floor_mod(16) >= 8
-}
-
-// One event, the number of bytes that it takes, and the context after it.
-pub spec data Step { detailed: DetailedEvent, size: Int, context: Context }
-
-// Says for the claims what `bytes` starts with, if nothing more is to come.
-pub spec fn first_step(keymap: Keymap, context: Context, bytes: [u8]) -> Step {
-  require not bytes.is_empty()
-  claim 1 <= result.size <= bytes.size
-  claim result.detailed.event is not :paste(_)
-
-  item = first_item(bytes)
-  step_for(
-    keymap,
-    context,
-    bytes[..item.size],
-    item.shape,
-    bytes[..longest_row(keymap.rows, bytes)],
-  )
-}
-
-// `row` is the longest that matched, and may be empty. The usual meanings are the code's own, so
-// they're only tested.
-pub spec fn step_for(
-  keymap: Keymap,
-  context: Context,
-  item: [u8],
-  shape: Shape,
-  row: [u8],
-) -> Step {
-  opaque
-
-  require not item.is_empty()
-
-  spec is_escape = context.is_enhanced and shape is :escaped
-  claim result.size == item.size or result.size == row.size > 0 or is_escape and result.size == 1
-  claim result.size >= item.size or shape is :broken or is_escape
-  claim result.detailed.event is not :paste(_)
-  claim if result.detailed.event is :reply(_) {
-    shape is not :escaped
-  } else {
-    result.context == context
-  }
-
-  claim if result.detailed.event is :unknown(bytes) { bytes == in_memory(item) }
-
-  // **No command twice.** Only a row that has all of a release can make it a key.
-  claim if is_key_release(in_memory(item)) and shape is :control_sequence and row.size < item.size {
-    result.detailed.event is not :key(_)
-  }
-
-  if context.queries > 0 and cursor_answer(in_memory(item), shape) is some(reply) {
-    return Step {
-      detailed: plain(:reply(reply)),
-      size: item.size,
-      context: Context { ..context, queries: context.queries - 1 },
-    }
-  }
-
-  if context.is_enhanced and answer_like_f3(in_memory(item), shape) is some(reply) {
-    return Step { detailed: plain(:reply(reply)), size: item.size, context }
-  }
-
-  if (row.size >= item.size or shape is :broken)
-      and not row.is_empty()
-      and key_of(keymap.rows, row) is some(key) {
-    return Step { detailed: plain(:key(key)), size: row.size, context }
-  }
-
-  if context.is_enhanced and shape is :escaped {
-    return Step { detailed: escape_key, size: 1, context }
-  }
-
-  detailed = detailed_meaning(keymap, in_memory(item), shape) else plain(:unknown(in_memory(item)))
-  is_enhanced = is_enhanced_after(context.is_enhanced, detailed.event)
-  Step { detailed, size: item.size, context: Context { ..context, is_enhanced } }
-}
-
-// Says for the claims how much of `bytes` goes with its first item, if a discard came after
-// `discarded` of them. That's none if the item is a reply which ended after the discard.
-pub spec fn lost_size(keymap: Keymap, context: Context, bytes: [u8], discarded: Int) -> Int? {
-  require not bytes.is_empty(), discarded > 0
-  claim if result is some(size) { 1 <= size <= bytes.size }
-
-  item = first_item(bytes)
-  if item.shape is :broken or bytes[..item.size] is [0x1b, '[', '['] {
-    row_size = if bytes[0] == 0x1b { longest_row(keymap.rows, bytes) } else { 0 }
-    return max(row_size, min(item.size, discarded))
-  }
-
-  if bytes[0] != 0x1b { return item.size }
-  step = first_step(keymap, context, bytes)
-  if step.detailed.event is :reply(_) and step.size > discarded { none } else { step.size }
 }
 
 // Returns the event that `bytes` starts with, and its size. A reply may change the context.
@@ -215,7 +110,7 @@ fn Interpreter.due_answer(self, item: [u8], shape: Shape) -> Reply? {
 }
 
 // Reads an item as the answer to ESC [ 6 n. A number that's 0 or left out is 1.
-fn cursor_answer(item: [u8], shape: Shape) -> Reply? {
+pub fn cursor_answer(item: [u8], shape: Shape) -> Reply? {
   if shape is not :control_sequence or item.last() != 'R' { return none }
   parts = try sequence.parse(item)
   if not parts.marker.is_empty() or parts.ending != "R" { return none }
@@ -227,13 +122,13 @@ fn cursor_answer(item: [u8], shape: Shape) -> Reply? {
 }
 
 // Reads ESC [ 1 ; n R, which is both a position in the first row and F3 with modifiers.
-fn answer_like_f3(item: [u8], shape: Shape) -> Reply? {
+pub fn answer_like_f3(item: [u8], shape: Shape) -> Reply? {
   reply = try cursor_answer(item, shape)
   if reply is :cursor_position(Position { row: 1, .. }) and item.has(';') { reply } else { none }
 }
 
 // kitty's protocol comes last, so it only gives a meaning to what would be unknown.
-fn detailed_meaning(keymap: Keymap, item: [u8], shape: Shape) -> DetailedEvent? {
+pub fn detailed_meaning(keymap: Keymap, item: [u8], shape: Shape) -> DetailedEvent? {
   require not item.is_empty()
   claim result?.event is not some(:paste(_) | :unknown(_))
   claim if is_key_release(item) and shape is :control_sequence {

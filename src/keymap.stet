@@ -1,9 +1,11 @@
 // The caller's table of the sequences that its terminal sends.
 
+import /model/rows {
+  Row, is_refused, is_usable, key_of, longest_row, rows_of, starts_longer_row, starts_row,
+}
 import ./framing { Frame, escape }
 import ./keys { Key }
 import ./paste
-import ./rows { Row, is_refused, is_usable, key_of, longest_row, starts_longer_row, starts_row }
 
 // A row of the table: the bytes that the terminal sends for a key.
 pub data Binding { bytes: [u8], key: Key }
@@ -62,10 +64,6 @@ spec fn has_paths_of(nodes: Map<(Int, u8), Node>, paths: [[u8]], rows: [Row]) ->
 
 spec fn Node.describes(self, rows: [Row], path: [u8]) -> Bool {
   @key == key_of(rows, path) and @has_children == starts_longer_row(rows, path)
-}
-
-pub spec fn rows_of(bindings: [Binding]) -> [Row] {
-  bindings.map(binding => Row { bytes: binding.bytes, key: binding.key })
 }
 
 // What the table says about the start of some input.

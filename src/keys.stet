@@ -1,5 +1,6 @@
 // Keys, and the encodings of them that xterm and most later terminals share.
 
+import ./framing { escape }
 import ./sequence { Sequence }
 
 pub data Modifiers {

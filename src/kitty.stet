@@ -1,7 +1,7 @@
 // Keys in kitty's keyboard protocol, which adds parts to xterm's sequences, with colons between.
 
+import /model/grammar { is_key_release }
 import ./events { DetailedEvent }
-import ./grammar { is_key_release }
 import ./keys { KeyCode, KeyDetails, code_point_key, lettered_key, modified, numbered_key }
 import ./sequence { parse_number }
 

@@ -1,12 +1,12 @@
 // Proves which pauses among held bytes make a difference, for the laws about stalls.
 
-import ./decoding { Decoding, after_typing }
-import ./grammar { is_sequence, item_ends_before, sequence_is_one_item }
+import /model/decoding { Decoding, after_typing }
+import /model/grammar { is_sequence, item_ends_before, sequence_is_one_item }
+import /model/pasting { open_paste }
+import /model/reading { Reading, begun_stays_held, ends_wait, expires, same_expiry, step_before }
+import /model/rows { row_ends_before, starts_longer_row }
 import ./keymap { Keymap }
-import ./paste { open_paste }
 import ./reader { Pause }
-import ./reading { Reading, begun_stays_held, ends_wait, expires, same_expiry, step_before }
-import ./rows { row_ends_before, starts_longer_row }
 
 // **Slow letters.** No event that starts with letters reaches past a pause of `escape_ms` after
 // them.

@@ -1,13 +1,14 @@
 // Turns bytes into events, holding back those that may be the start of something longer. It has no
 // clock, so its owner says when to stop waiting.
 
-import ./events { DetailedEvent, escape_key, pastes_among }
+import /model/event_lists { pastes_among }
+import /model/grammar { can_skip, first_item }
+import /model/reading { Reading, complete_bytes_never_wait, expires, has_event, pending_of }
+import /model/rows { key_of }
+import ./events { DetailedEvent, escape_key }
 import ./framing { Frame, escape }
-import ./grammar { can_skip, first_item }
 import ./interpreter { Interpreter }
 import ./keymap { Keymap, Lookup }
-import ./reading { Reading, complete_bytes_never_wait, expires, has_event, pending_of }
-import ./rows { key_of }
 
 // What the bytes that are held may be, which decides how long they should wait.
 pub type Pending =

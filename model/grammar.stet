@@ -1,7 +1,7 @@
 // Says for the claims where an item ends. It shares no code with framing.stet, which is proved to
 // agree with it.
 
-import ./framing { Shape }
+import /src/framing { Shape }
 
 // A character or a sequence. It's open if more input could extend it.
 pub spec data Item { shape: Shape, size: Int, is_open: Bool }

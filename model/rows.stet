@@ -1,8 +1,9 @@
 // Says for the claims what a table means, as a plain list of rows. keymap.stet is proved to agree.
 
+import /src/keymap { Binding }
+import /src/keys { Key }
 import ./grammar { first_item, is_begun }
-import ./keys { Key }
-import ./paste { has_start_marker, marker_begun }
+import ./pasting { has_start_marker, marker_begun }
 
 pub spec data Row { bytes: [u8], key: Key }
 
@@ -86,4 +87,8 @@ proof fn longest_row_within(rows: [Row], bytes: [u8], size: Int) {
   claim longest_row(rows, bytes[..size]) == longest_row(rows, bytes)
 
   if size < bytes.size { longest_row_within(rows, bytes[..bytes.size - 1], size) }
+}
+
+pub spec fn rows_of(bindings: [Binding]) -> [Row] {
+  bindings.map(binding => Row { bytes: binding.bytes, key: binding.key })
 }

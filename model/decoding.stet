@@ -1,19 +1,23 @@
 // Says for the claims what the decoder does with its input. It goes one byte at a time, so it
 // can't depend on how the bytes were split among reads. keystroke.stet is proved to agree.
 
-import ./events { DetailedEvent, in_memory, pastes_and_replies, plain }
+import /src/events { DetailedEvent, plain }
+import /src/interpreter { character_is_a_key }
+import /src/keymap { Keymap }
+import /src/keys { Key }
+import /src/paste {
+  marker_opens_paste, markers_start_afresh, part_opens_no_paste, sequence_opens_no_paste,
+}
+import /src/reader { Pause }
+import ./event_lists { in_memory, pastes_and_replies }
 import ./grammar {
   ends_in_half_terminator, ends_in_string_text, is_begun, is_key_release, is_sequence,
   sequence_is_one_item,
 }
-import ./interpreter { Context, character_is_a_key }
-import ./keymap { Keymap }
-import ./keys { Key }
-import ./paste {
-  ended_paste, is_start_marker, marker_begun, marker_opens_paste, markers_start_afresh, open_paste,
-  part_opens_no_paste, sequence_opens_no_paste, stays_in_paste, unreported,
+import ./interpreting { Context }
+import ./pasting {
+  ended_paste, is_start_marker, marker_begun, open_paste, stays_in_paste, unreported,
 }
-import ./reader { Pause }
 import ./reading {
   Reading, begun_is_no_key, begun_stays_held, earlier_events_are_ignored, escape_after_text,
   last_stay_held, pending_of, sequence_is_one_step, settling_early, string_stays_held,
