@@ -7,6 +7,8 @@ must only panic explicitly
 
 part laws
 
+import ./lemmas/about_events { joined_in_two, no_paste_is_filtered_out, pasted_text_in_two }
+import ./lemmas/about_pastes { marker_ends_paste, pastes_in_two, stays_in_two }
 import ./model/decoding {
   Decoding, adds_one_event, after_character, after_in_two, after_part_of_sequence, after_paste_ends,
   after_paste_opens, after_pasting, after_sequence, after_start_marker, clear_is_like_new,
@@ -29,13 +31,10 @@ import ./model/rows { is_refused, key_of, rows_of }
 import ./src/discarding {
   after_cut_key, after_cut_sequence, after_discard, is_escaped_key, restarts,
 }
-import ./src/events {
-  DetailedEvent, Event, escape_key, joined_in_two, no_paste_is_filtered_out, pasted_text_in_two,
-  plain,
-}
+import ./src/events { DetailedEvent, Event, escape_key, plain }
 import ./src/keymap { BadBinding, Binding, Keymap }
 import ./src/keys { Key }
-import ./src/paste { Splitter, marker_ends_paste, pastes_in_two, stays_in_two }
+import ./src/paste { Splitter }
 import ./src/pausing {
   alike_after, alike_after_pause, alike_in_sequence, alike_through, are_alike, ends_own_wait,
   give_the_same, last_byte_has_no_pause, last_pause_is_ignored, part_is_held,

@@ -1,18 +1,19 @@
 // Says for the claims what the decoder does with its input. It goes one byte at a time, so it
 // can't depend on how the bytes were split among reads. keystroke.stet is proved to agree.
 
-import /src/events { DetailedEvent, plain }
-import /src/interpreter { character_is_a_key }
-import /src/keymap { Keymap }
-import /src/keys { Key }
-import /src/paste {
+import /lemmas/about_grammar { sequence_is_one_item }
+import /lemmas/about_pastes {
   marker_opens_paste, markers_start_afresh, part_opens_no_paste, sequence_opens_no_paste,
 }
+import /lemmas/about_reading { character_is_a_key }
+import /lemmas/about_rows { row_stops_short }
+import /src/events { DetailedEvent, plain }
+import /src/keymap { Keymap }
+import /src/keys { Key }
 import /src/reader { Pause }
 import ./event_lists { in_memory, pastes_and_replies }
 import ./grammar {
   ends_in_half_terminator, ends_in_string_text, is_begun, is_key_release, is_sequence,
-  sequence_is_one_item,
 }
 import ./interpreting { Context }
 import ./pasting {
@@ -22,7 +23,7 @@ import ./reading {
   Reading, begun_is_no_key, begun_stays_held, earlier_events_are_ignored, escape_after_text,
   last_stay_held, pending_of, sequence_is_one_step, settling_early, string_stays_held,
 }
-import ./rows { is_in_table, key_of, row_stops_short, starts_row }
+import ./rows { is_in_table, key_of, starts_row }
 
 pub spec data Decoding {
   // Every byte since the decoder was made.

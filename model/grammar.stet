@@ -185,44 +185,8 @@ spec fn has_release_at(bytes: [u8], semicolon: Int, colon: Int) -> Bool {
     and (colon + 3 == bytes.size or bytes[colon + 2] == ';')
 }
 
-// A sequence is one item, which is open until its last byte.
-pub proof fn sequence_is_one_item(bytes: [u8]) {
-  require is_sequence(bytes)
-  claim starts_anew(bytes) and bytes.size >= 3
-  claim first_item(bytes).size == bytes.size and not first_item(bytes).is_open
-  claim first_item(bytes).shape is not :broken | :escaped
-  claim is_begun(bytes[..bytes.size - 1])
-}
-
-// An item that isn't open is the same whatever comes after it.
-pub proof fn closed_item_stays(bytes: [u8], more: [u8]) {
-  require not bytes.is_empty(), not first_item(bytes).is_open
-  claim first_item(bytes + more) == first_item(bytes)
-}
-
 // True if `bytes` starts with an ESC, which can't be the start of a string's terminator.
 pub spec fn starts_anew(bytes: [u8]) -> Bool { bytes is [0x1b, ..] and bytes is not [_, '\\', ..] }
 
 // True if `bytes` is an ESC and perhaps more of a sequence, but not yet all of one.
 pub spec fn is_begun(bytes: [u8]) -> Bool { starts_anew(bytes) and first_item(bytes).is_open }
-
-// No item reaches into a new sequence.
-pub proof fn item_ends_before(bytes: [u8], next: [u8]) {
-  require not bytes.is_empty(), starts_anew(next)
-  claim first_item(bytes + next).size == first_item(bytes).size
-  claim first_item(bytes + next).shape == first_item(bytes).shape
-  claim next.size == 1 or not first_item(bytes + next).is_open
-}
-
-// Past its first two bytes, a sequence that has begun is unfinished, whatever is before it.
-pub proof fn begun_is_unfinished(bytes: [u8], next: [u8]) {
-  require is_begun(next), next.size > 2, next.last() != 0x1b
-  decreases bytes.size
-  claim has_unfinished_item(bytes + next)
-
-  if not bytes.is_empty() {
-    item_ends_before(bytes, next)
-    size = first_item(bytes).size
-    begun_is_unfinished(bytes[size..], next)
-  }
-}

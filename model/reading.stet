@@ -1,20 +1,20 @@
 // Says for the claims what comes of the bytes that aren't pasted. reader.stet is proved to agree.
 
+import /lemmas/about_grammar {
+  begun_is_unfinished, closed_item_stays, item_ends_before, sequence_is_one_item,
+}
+import /lemmas/about_reading { escape_is_a_key }
+import /lemmas/about_rows { longest_row_stays, row_ends_before, row_stops_short }
 import /src/events { DetailedEvent, escape_key }
-import /src/interpreter { escape_is_a_key }
 import /src/keymap { Keymap }
 import /src/reader { Pause, PauseLength, Pending }
 import ./event_lists { pastes_and_replies }
 import ./grammar {
-  begun_is_unfinished, closed_item_stays, ends_in_half_terminator, ends_in_string_text, first_item,
-  has_unfinished_item, is_begun, is_sequence, is_string_up_to, item_ends_before,
-  sequence_is_one_item,
+  ends_in_half_terminator, ends_in_string_text, first_item, has_unfinished_item, is_begun,
+  is_sequence, is_string_up_to,
 }
 import ./interpreting { Context, first_step, lost_size }
-import ./rows {
-  is_in_table, key_of, longest_row, longest_row_stays, row_ends_before, row_stops_short,
-  starts_longer_row,
-}
+import ./rows { is_in_table, key_of, longest_row, starts_longer_row }
 
 pub spec data Reading {
   // The events that are ready.

@@ -1,14 +1,16 @@
 // Proves what comes of the bytes that follow a discard, for the laws about it.
 
+import /lemmas/about_grammar { sequence_is_one_item }
+import /lemmas/about_pastes { key_opens_no_paste, sequence_opens_no_paste }
+import /lemmas/about_rows { row_stops_short }
 import /model/decoding { Decoding, after_in_two, after_typing, settling_later }
 import /model/event_lists { has_no_typing, pastes_and_replies }
-import /model/grammar { first_item, is_begun, is_sequence, sequence_is_one_item }
+import /model/grammar { first_item, is_begun, is_sequence }
 import /model/interpreting { first_step, lost_size }
 import /model/pasting { has_start_marker, marker_begun, open_paste }
 import /model/reading { Reading, early_step, last_stay_held, sequence_is_one_step, step_before }
-import /model/rows { key_of, row_stops_short }
+import /model/rows { key_of }
 import ./keymap { Keymap }
-import ./paste { key_opens_no_paste, sequence_opens_no_paste }
 
 proof fn settling_first(keymap: Keymap, reading: Reading) {
   decreases reading.held.size

@@ -2,7 +2,6 @@
 
 import /model/grammar { first_item, is_key_release }
 import /model/interpreting { Context, Step, first_step, is_enhanced_after, lost_size }
-import /model/rows { longest_row }
 import ./events { DetailedEvent, Event, escape_key, plain }
 import ./framing { Frame, Shape, escape }
 import ./keymap { Keymap }
@@ -169,15 +168,4 @@ fn character_key(keymap: Keymap, bytes: [u8]) -> Key? {
 fn usual_key(bytes: [u8]) -> Key? {
   (character, _) = try bytes.decode_char(0)
   keys.from_character(character)
-}
-
-// No table can take the Escape key.
-pub proof fn escape_is_a_key(keymap: Keymap, context: Context) {
-  claim first_step(keymap, context, [0x1b]) == Step { detailed: escape_key, size: 1, context }
-}
-
-pub proof fn character_is_a_key(keymap: Keymap, context: Context, byte: u8) {
-  require 0x20 <= byte <= 0x7e, longest_row(keymap.rows, [byte]) == 0
-  claim first_step(keymap, context, [byte])
-    == Step { detailed: plain(:key(Key { code: :character(Char(byte)) })), size: 1, context }
 }

@@ -1,10 +1,12 @@
 // Proves which pauses among held bytes make a difference, for the laws about stalls.
 
+import /lemmas/about_grammar { item_ends_before, sequence_is_one_item }
+import /lemmas/about_rows { row_ends_before }
 import /model/decoding { Decoding, after_typing }
-import /model/grammar { is_sequence, item_ends_before, sequence_is_one_item }
+import /model/grammar { is_sequence }
 import /model/pasting { open_paste }
 import /model/reading { Reading, begun_stays_held, ends_wait, expires, same_expiry, step_before }
-import /model/rows { row_ends_before, starts_longer_row }
+import /model/rows { starts_longer_row }
 import ./keymap { Keymap }
 import ./reader { Pause }
 

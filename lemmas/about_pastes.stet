@@ -1,0 +1,91 @@
+// Lemmas about where pastes start and end.
+
+import /model/grammar { is_sequence }
+import /model/pasting {
+  ended_paste, ended_pastes, ends_in_marker, has_end_marker, has_start_marker, is_start_marker,
+  marker_begun, open_paste, stays_in_paste,
+}
+
+// No other sequence starts a paste, or leaves a marker begun.
+pub proof fn sequence_opens_no_paste(input: [u8], bytes: [u8]) {
+  require open_paste(input) is none, is_sequence(bytes), not is_start_marker(bytes)
+  claim every size in 0..=bytes.size { open_paste(input + bytes[..size]) is none }
+  claim marker_begun(input + bytes) == 0
+
+  stays_outside(input, bytes)
+}
+
+// Nor does part of any sequence start one, or add to a marker that had begun before it.
+pub proof fn part_opens_no_paste(input: [u8], bytes: [u8], cut: Int) {
+  require open_paste(input) is none, is_sequence(bytes), 1 <= cut < bytes.size
+  claim every size in 0..=cut { open_paste(input + bytes[..cut][..size]) is none }
+  claim marker_begun(input + bytes[..cut]) <= cut
+
+  stays_outside(input, bytes[..cut])
+}
+
+// Nor do any other bytes that begin with an ESC, unless they have the marker in them.
+pub proof fn key_opens_no_paste(input: [u8], bytes: [u8]) {
+  require open_paste(input) is none, bytes.first() == 0x1b, not has_start_marker(bytes)
+  claim every size in 0..=bytes.size { open_paste(input + bytes[..size]) is none }
+
+  stays_outside(input, bytes)
+}
+
+pub proof fn markers_start_afresh(input: [u8], bytes: [u8]) {
+  require open_paste(input) is none, marker_begun(input) == 0
+  decreases bytes.size
+  claim open_paste(input + bytes) == open_paste(bytes)
+  claim marker_begun(input + bytes) == marker_begun(bytes)
+
+  if not bytes.is_empty() { markers_start_afresh(input, bytes[..bytes.size - 1]) }
+}
+
+pub proof fn marker_opens_paste(input: [u8], marker: [u8]) {
+  require open_paste(input) is none, is_start_marker(marker)
+  claim every size in 0..=5 { open_paste(input + marker[..5][..size]) is none }
+  claim open_paste(input + marker) is some([])
+
+  stays_outside(input, marker[..5])
+}
+
+proof fn paste_takes_text(input: [u8], text: [u8]) {
+  require open_paste(input) is some([]), not has_end_marker(text)
+  decreases text.size
+  claim stays_in_paste(input, text) and open_paste(input + text) == text
+
+  if not text.is_empty() { paste_takes_text(input, text[..text.size - 1]) }
+}
+
+// A paste ends at the first end marker, even if its text ends with a beginning of one.
+pub proof fn marker_ends_paste(input: [u8], text: [u8]) {
+  require open_paste(input) is some([]), not has_end_marker(text)
+
+  spec most = text + [0x1b, '[', '2', '0', '1']
+  claim stays_in_paste(input, most) and ended_paste(input + most, '~') == text
+
+  paste_takes_text(input, most)
+}
+
+pub proof fn pastes_in_two(input: [u8], first: [u8], second: [u8]) {
+  decreases second.size
+  claim ended_pastes(input, first + second)
+    == ended_pastes(input, first) + ended_pastes(input + first, second)
+
+  if not second.is_empty() { pastes_in_two(input, first, second[..second.size - 1]) }
+}
+
+pub proof fn stays_in_two(input: [u8], first: [u8], second: [u8]) {
+  claim if stays_in_paste(input, first + second) {
+    stays_in_paste(input, first) and stays_in_paste(input + first, second)
+  }
+}
+
+proof fn stays_outside(input: [u8], bytes: [u8]) {
+  require open_paste(input) is none
+  require every size in 1..=bytes.size { not ends_in_marker(input + bytes[..size], '0', 6) }
+  decreases bytes.size
+  claim every size in 0..=bytes.size { open_paste(input + bytes[..size]) is none }
+
+  if not bytes.is_empty() { stays_outside(input, bytes[..bytes.size - 1]) }
+}
