@@ -7,8 +7,17 @@ must only panic explicitly
 
 part laws
 
+import ./lemmas/about_discards {
+  after_cut_key, after_cut_sequence, after_discard, cutting_off_again, cutting_off_keeps_answers,
+  is_escaped_key, restarts,
+}
 import ./lemmas/about_events { joined_in_two, no_paste_is_filtered_out, pasted_text_in_two }
 import ./lemmas/about_pastes { marker_ends_paste, pastes_in_two, stays_in_two }
+import ./lemmas/about_pauses {
+  alike_after, alike_after_pause, alike_in_sequence, alike_through, are_alike, ends_own_wait,
+  give_the_same, last_byte_has_no_pause, last_pause_is_ignored, part_is_held,
+}
+import ./lemmas/about_reading { escape_comes_last }
 import ./model/decoding {
   Decoding, adds_one_event, after_character, after_in_two, after_part_of_sequence, after_paste_ends,
   after_paste_opens, after_pasting, after_sequence, after_start_marker, clear_is_like_new,
@@ -24,21 +33,12 @@ import ./model/pasting {
   certain_text, ended_paste, ended_pastes, has_end_marker, marker_begun, open_paste, outside_pastes,
   stays_in_paste, unreported,
 }
-import ./model/reading {
-  awaits_rest, cutting_off_again, cutting_off_keeps_answers, escape_comes_last, pending_of,
-}
+import ./model/reading { awaits_rest, pending_of }
 import ./model/rows { is_refused, key_of, rows_of }
-import ./src/discarding {
-  after_cut_key, after_cut_sequence, after_discard, is_escaped_key, restarts,
-}
 import ./src/events { DetailedEvent, Event, escape_key, plain }
 import ./src/keymap { BadBinding, Binding, Keymap }
 import ./src/keys { Key }
 import ./src/paste { Splitter }
-import ./src/pausing {
-  alike_after, alike_after_pause, alike_in_sequence, alike_through, are_alike, ends_own_wait,
-  give_the_same, last_byte_has_no_pause, last_pause_is_ignored, part_is_held,
-}
 import ./src/reader { Pause, Reader }
 
 // How long to wait for the next byte, in milliseconds. An ESC that follows some of a control

@@ -5,7 +5,10 @@ import /lemmas/about_grammar { sequence_is_one_item }
 import /lemmas/about_pastes {
   marker_opens_paste, markers_start_afresh, part_opens_no_paste, sequence_opens_no_paste,
 }
-import /lemmas/about_reading { character_is_a_key }
+import /lemmas/about_reading {
+  begun_is_no_key, begun_stays_held, character_is_a_key, earlier_events_are_ignored,
+  escape_after_text, last_stay_held, sequence_is_one_step, settling_early, string_stays_held,
+}
 import /lemmas/about_rows { row_stops_short }
 import /src/events { DetailedEvent, plain }
 import /src/keymap { Keymap }
@@ -19,10 +22,7 @@ import ./interpreting { Context }
 import ./pasting {
   ended_paste, is_start_marker, marker_begun, open_paste, stays_in_paste, unreported,
 }
-import ./reading {
-  Reading, begun_is_no_key, begun_stays_held, earlier_events_are_ignored, escape_after_text,
-  last_stay_held, pending_of, sequence_is_one_step, settling_early, string_stays_held,
-}
+import ./reading { Reading, pending_of }
 import ./rows { is_in_table, key_of, starts_row }
 
 pub spec data Decoding {

@@ -1,20 +1,11 @@
 // Says for the claims what comes of the bytes that aren't pasted. reader.stet is proved to agree.
 
-import /lemmas/about_grammar {
-  begun_is_unfinished, closed_item_stays, item_ends_before, sequence_is_one_item,
-}
-import /lemmas/about_reading { escape_is_a_key }
-import /lemmas/about_rows { longest_row_stays, row_ends_before, row_stops_short }
-import /src/events { DetailedEvent, escape_key }
+import /src/events { DetailedEvent }
 import /src/keymap { Keymap }
 import /src/reader { Pause, PauseLength, Pending }
-import ./event_lists { pastes_and_replies }
-import ./grammar {
-  ends_in_half_terminator, ends_in_string_text, first_item, has_unfinished_item, is_begun,
-  is_sequence, is_string_up_to,
-}
+import ./grammar { ends_in_half_terminator, first_item, has_unfinished_item, is_begun }
 import ./interpreting { Context, first_step, lost_size }
-import ./rows { is_in_table, key_of, longest_row, starts_longer_row }
+import ./rows { key_of, starts_longer_row }
 
 pub spec data Reading {
   // The events that are ready.
@@ -162,7 +153,7 @@ pub spec fn Reading.can_step(self, keymap: Keymap) -> Bool {
 }
 
 // Discarded bytes only wait for the rest of a row if there's an ESC among them.
-spec fn Reading.may_wait_for_row(self) -> Bool {
+pub spec fn Reading.may_wait_for_row(self) -> Bool {
   @discarded <= 0 or @held[..min(@discarded, @held.size)].has(0x1b)
 }
 
@@ -232,282 +223,7 @@ pub spec fn Reading.cut_off(self, keymap: Keymap) -> Reading {
   Reading { ..kept, events: rest.events, context: rest.context }
 }
 
-// Bytes that are complete wait for nothing, and nor do any that start with them.
-pub proof fn complete_bytes_never_wait(keymap: Keymap, bytes: [u8], size: Int, pause: Pause) {
-  require 0 < size <= bytes.size
-  require bytes[size - 1] == 0x1b
-    or not first_item(bytes[..size]).is_open and not starts_longer_row(keymap.rows, bytes[..size])
-  claim not ends_wait(keymap, bytes, pause)
-}
-
-pub proof fn same_expiry(keymap: Keymap, one: Reading, other: Reading) {
-  require (one.discarded > 0) == (other.discarded > 0)
-  require one.discarded > 0 or every end in 1..=max(one.held.size, other.held.size) {
-    expires(keymap, one.held, one.pauses, 0, end)
-      == expires(keymap, other.held, other.pauses, 0, end)
-  }
-
-  claim one.first_expiry(keymap) == other.first_expiry(keymap)
-}
-
-proof fn expiry_stays(keymap: Keymap, reading: Reading, more: [u8]) {
-  require reading.is_valid()
-  claim reading.holding(more).first_expiry(keymap) == reading.first_expiry(keymap)
-
-  prove every end in 0..=reading.held.size { (reading.held + more)[0..end] == reading.held[0..end] }
-}
-
-// True if `more` leaves the first item and the longest row of `bytes` as they were.
-spec fn starts_alike(keymap: Keymap, bytes: [u8], more: [u8]) -> Bool {
-  not bytes.is_empty()
-    and first_item(bytes + more).size == first_item(bytes).size
-    and first_item(bytes + more).shape == first_item(bytes).shape
-    and longest_row(keymap.rows, bytes + more) == longest_row(keymap.rows, bytes)
-}
-
-proof fn first_step_stays(
-  keymap: Keymap,
-  context: Context,
-  bytes: [u8],
-  more: [u8],
-  discarded: Int,
-) {
-  require starts_alike(keymap, bytes, more)
-  claim first_step(keymap, context, bytes + more) == first_step(keymap, context, bytes)
-  claim if discarded > 0 {
-    lost_size(keymap, context, bytes + more, discarded)
-      == lost_size(keymap, context, bytes, min(discarded, bytes.size))
-  }
-}
-
-proof fn step_stays(keymap: Keymap, reading: Reading, more: [u8]) {
-  require reading.is_valid(), starts_alike(keymap, reading.held, more)
-  claim reading.holding(more).stepped(keymap) == reading.stepped(keymap).holding(more)
-
-  first_step_stays(keymap, reading.context, reading.held, more, reading.discarded)
-  expiry_stays(keymap, reading, more)
-  longer = reading.holding(more)
-
-  if reading.first_expiry(keymap) is some(end) { prove longer.held[..end] == reading.held[..end] }
-}
-
-// To report what's complete before more input comes makes no difference afterward.
-pub proof fn settling_early(keymap: Keymap, reading: Reading, more: [u8]) {
-  require reading.is_valid()
-  decreases reading.held.size
-  claim reading.settled(keymap).holding(more).settled(keymap)
-    == reading.holding(more).settled(keymap)
-
-  if reading.can_step(keymap) {
-    early_step(keymap, reading, more)
-    settling_early(keymap, reading.stepped(keymap), more)
-  }
-}
-
-pub proof fn early_step(keymap: Keymap, reading: Reading, more: [u8]) {
-  require reading.is_valid(), reading.can_step(keymap)
-  claim reading.holding(more).can_step(keymap)
-  claim reading.holding(more).stepped(keymap) == reading.stepped(keymap).holding(more)
-
-  // After a wait has expired, later bytes are no part of the step.
-  if reading.first_expiry(keymap) is none {
-    closed_item_stays(reading.held, more)
-    if reading.may_wait_for_row() {
-      longest_row_stays(keymap.rows, reading.held, more)
-      step_stays(keymap, reading, more)
-    }
-  }
-}
-
 // True if the last `count` bytes that are held are a sequence that has only begun.
 pub spec fn Reading.ends_in_begun(self, count: Int) -> Bool {
   0 < count <= @held.size and is_begun(@held[@held.size - count..])
-}
-
-// Such a sequence doesn't change how the bytes before it are read.
-pub proof fn step_before(keymap: Keymap, reading: Reading, count: Int) {
-  require reading.is_valid(), reading.ends_in_begun(count), count < reading.held.size
-  claim reading.stepped(keymap).ends_in_begun(count)
-  claim reading.stepped(keymap).without_last(count) == reading.without_last(count).stepped(keymap)
-
-  before = reading.without_last(count)
-  next = reading.held[before.held.size..]
-  prove before.held + next == reading.held
-  item_ends_before(before.held, next)
-  row_ends_before(keymap.rows, before.held, next)
-  first_step_stays(keymap, reading.context, before.held, next, reading.discarded)
-  expiry_is_before(keymap, reading, count)
-  prove every size in 0..=before.held.size {
-    reading.past(size).without_last(count) == before.past(size)
-  }
-
-  if before.first_expiry(keymap) is some(end) {
-    prove reading.expired_at(end).without_last(count) == before.expired_at(end)
-    past_before(
-      reading.expired_at(end),
-      count,
-      first_step(keymap, reading.context, before.held[..end]).size,
-    )
-    prove reading.expired_at(end).reporting(keymap, end).without_last(count)
-      == before.expired_at(end).reporting(keymap, end)
-  } else {
-    prove reading.reporting(keymap, reading.held.size).without_last(count)
-      == before.reporting(keymap, before.held.size)
-  }
-
-  left = reading.stepped(keymap).held
-  prove left.size >= count
-}
-
-proof fn past_before(reading: Reading, count: Int, size: Int) {
-  require reading.is_valid(), count >= 0, 0 <= size <= reading.held.size - count
-  claim reading.past(size).without_last(count) == reading.without_last(count).past(size)
-}
-
-proof fn expiry_is_before(keymap: Keymap, reading: Reading, count: Int) {
-  require reading.is_valid(), 0 < count < reading.held.size
-  require reading.held[reading.held.size - count] == 0x1b
-  claim reading.without_last(count).first_expiry(keymap) == reading.first_expiry(keymap)
-
-  before = reading.without_last(count)
-  size = before.held.size
-  prove every end in 0..=size { before.held[0..end] == reading.held[0..end] }
-}
-
-// It stays held, so it can be taken back as if it had never come.
-pub proof fn last_stay_held(keymap: Keymap, reading: Reading, count: Int) {
-  require reading.is_valid(), reading.ends_in_begun(count)
-  decreases reading.held.size
-
-  spec after = reading.settled(keymap)
-  claim after.ends_in_begun(count)
-  claim after.without_last(count).flushed(keymap) == reading.without_last(count).flushed(keymap)
-
-  if count < reading.held.size and reading.can_step(keymap) {
-    step_before(keymap, reading, count)
-    last_stay_held(keymap, reading.stepped(keymap), count)
-  }
-}
-
-pub proof fn begun_stays_held(keymap: Keymap, reading: Reading, next: [u8]) {
-  require reading.is_valid(), is_begun(next)
-
-  spec after = reading.holding(next).settled(keymap)
-  claim after.held.size >= next.size
-  claim after.without_last(next.size).flushed(keymap) == reading.flushed(keymap)
-
-  last_stay_held(keymap, reading.holding(next), next.size)
-}
-
-// Once it can't be a key, it gets the longer wait.
-pub proof fn begun_is_no_key(keymap: Keymap, reading: Reading, next: [u8]) {
-  require reading.is_valid()
-  require is_begun(next), next.size > 2, next.last() != 0x1b, key_of(keymap.rows, next) is none
-
-  spec held = reading.holding(next).settled(keymap).held
-  claim pending_of(keymap, held) is :unfinished
-
-  begun_stays_held(keymap, reading, next)
-  before = held[..held.size - next.size]
-  begun_is_unfinished(before, next)
-  if not before.is_empty() { row_ends_before(keymap.rows, before, next) }
-}
-
-// An ESC may be half of a terminator exactly when it follows a string's text that's held.
-pub proof fn escape_after_text(keymap: Keymap, reading: Reading) {
-  require reading.is_valid()
-
-  spec held = reading.holding([0x1b]).settled(keymap).held
-  claim ends_in_half_terminator(held) == ends_in_string_text(reading.held)
-
-  prove every start in 0..reading.held.size - 2 {
-    if is_string_up_to(reading.held[start..], reading.held.size - start) {
-      ends_in_half_terminator(held)
-    }
-  } by {
-    string = reading.held[start..] + [0x1b]
-    last_stay_held(keymap, reading.holding([0x1b]), string.size)
-  }
-}
-
-// A string that has some text stays held with the ESC after it, whatever is before it.
-pub proof fn string_stays_held(keymap: Keymap, reading: Reading, string: [u8]) {
-  require reading.is_valid(), string.size > 2, is_string_up_to(string, string.size)
-
-  spec held = reading.holding(string + [0x1b]).settled(keymap).held
-  claim ends_in_half_terminator(held)
-
-  begun_stays_held(keymap, reading, string + [0x1b])
-}
-
-// What's read doesn't depend on the events before it.
-pub proof fn earlier_events_are_ignored(keymap: Keymap, reading: Reading, events: [DetailedEvent]) {
-  decreases reading.held.size
-  claim reading.with_earlier(events).settled(keymap) == reading.settled(keymap).with_earlier(events)
-  claim reading.with_earlier(events).flushed(keymap) == reading.flushed(keymap).with_earlier(events)
-
-  if not reading.held.is_empty() {
-    prove reading.with_earlier(events).stepped(keymap)
-      == reading.stepped(keymap).with_earlier(events)
-    earlier_events_are_ignored(keymap, reading.stepped(keymap), events)
-  }
-}
-
-// An ESC that's held last comes out as one Escape, after what would have come without it.
-pub proof fn escape_comes_last(keymap: Keymap, reading: Reading) {
-  require reading.is_valid()
-  decreases reading.held.size
-  claim reading.holding([0x1b]).flushed(keymap).events
-    == reading.flushed(keymap).events + [escape_key]
-
-  if reading.held.is_empty() {
-    escape_is_a_key(keymap, reading.context)  // Only the ESC is left.
-  } else {
-    item_ends_before(reading.held, [0x1b])
-    step_stays(keymap, reading, [0x1b])
-    escape_comes_last(keymap, reading.stepped(keymap))
-  }
-}
-
-// A sequence releases all that was held, and is then one event, unless the table knows it.
-pub proof fn sequence_is_one_step(keymap: Keymap, reading: Reading, bytes: [u8]) {
-  require reading.is_valid(), is_sequence(bytes), not is_in_table(keymap.rows, bytes)
-  decreases reading.held.size
-
-  spec before = reading.flushed(keymap)
-  spec step = first_step(keymap, before.context, bytes)
-  claim reading.holding(bytes).settled(keymap)
-    == Reading { events: before.events + [step.detailed], held: [], context: step.context }
-
-  sequence_is_one_item(bytes)
-  row_stops_short(keymap.rows, reading.held, bytes)
-  if not reading.held.is_empty() {
-    item_ends_before(reading.held, bytes)
-    row_ends_before(keymap.rows, reading.held, bytes[..bytes.size - 1])
-    step_stays(keymap, reading, bytes)
-    sequence_is_one_step(keymap, reading.stepped(keymap), bytes)
-  }
-}
-
-pub proof fn cutting_off_keeps_answers(keymap: Keymap, reading: Reading) {
-  decreases reading.held.size
-
-  spec before = pastes_and_replies(reading.events)
-  spec after = pastes_and_replies(reading.cut_off(keymap).events)
-  claim before.is_prefix_of(after)
-  claim after.size > before.size or reading.cut_off(keymap).context == reading.context
-
-  if not reading.held.is_empty() { cutting_off_keeps_answers(keymap, reading.stepped(keymap)) }
-}
-
-// Bytes that were discarded already give nothing more.
-pub proof fn cutting_off_again(keymap: Keymap, reading: Reading) {
-  require reading.is_valid(), reading.discarded == reading.held.size
-  decreases reading.held.size
-
-  spec again = reading.cut_off(keymap)
-  claim again.events == reading.events and again.context == reading.context
-  claim if awaits_rest(keymap, reading.held) { again == reading }
-
-  if not reading.held.is_empty() { cutting_off_again(keymap, reading.stepped(keymap)) }
 }

@@ -1,9 +1,10 @@
 // Turns bytes into events, holding back those that may be the start of something longer. It has no
 // clock, so its owner says when to stop waiting.
 
+import /lemmas/about_reading { complete_bytes_never_wait }
 import /model/event_lists { pastes_among }
 import /model/grammar { can_skip, first_item }
-import /model/reading { Reading, complete_bytes_never_wait, expires, has_event, pending_of }
+import /model/reading { Reading, expires, has_event, pending_of }
 import /model/rows { key_of }
 import ./events { DetailedEvent, escape_key }
 import ./framing { Frame, escape }

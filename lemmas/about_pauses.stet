@@ -1,14 +1,15 @@
-// Proves which pauses among held bytes make a difference, for the laws about stalls.
+// Lemmas about which pauses among held bytes make a difference.
 
-import /lemmas/about_grammar { item_ends_before, sequence_is_one_item }
-import /lemmas/about_rows { row_ends_before }
 import /model/decoding { Decoding, after_typing }
 import /model/grammar { is_sequence }
 import /model/pasting { open_paste }
-import /model/reading { Reading, begun_stays_held, ends_wait, expires, same_expiry, step_before }
+import /model/reading { Reading, ends_wait, expires }
 import /model/rows { starts_longer_row }
-import ./keymap { Keymap }
-import ./reader { Pause }
+import /src/keymap { Keymap }
+import /src/reader { Pause }
+import ./about_grammar { item_ends_before, sequence_is_one_item }
+import ./about_reading { begun_stays_held, same_expiry, step_before }
+import ./about_rows { row_ends_before }
 
 // **Slow letters.** No event that starts with letters reaches past a pause of `escape_ms` after
 // them.

@@ -1,16 +1,17 @@
-// Proves what comes of the bytes that follow a discard, for the laws about it.
+// Lemmas about a discard, and what comes of the bytes that follow it.
 
-import /lemmas/about_grammar { sequence_is_one_item }
-import /lemmas/about_pastes { key_opens_no_paste, sequence_opens_no_paste }
-import /lemmas/about_rows { row_stops_short }
 import /model/decoding { Decoding, after_in_two, after_typing, settling_later }
 import /model/event_lists { has_no_typing, pastes_and_replies }
 import /model/grammar { first_item, is_begun, is_sequence }
 import /model/interpreting { first_step, lost_size }
 import /model/pasting { has_start_marker, marker_begun, open_paste }
-import /model/reading { Reading, early_step, last_stay_held, sequence_is_one_step, step_before }
+import /model/reading { Reading, awaits_rest }
 import /model/rows { key_of }
-import ./keymap { Keymap }
+import /src/keymap { Keymap }
+import ./about_grammar { sequence_is_one_item }
+import ./about_pastes { key_opens_no_paste, sequence_opens_no_paste }
+import ./about_reading { early_step, last_stay_held, sequence_is_one_step, step_before }
+import ./about_rows { row_stops_short }
 
 proof fn settling_first(keymap: Keymap, reading: Reading) {
   decreases reading.held.size
@@ -330,4 +331,27 @@ pub proof fn after_cut_key(keymap: Keymap, state: Decoding, bytes: [u8], cut: In
   settling_first(keymap, whole)
   prove whole.stepped(keymap) == whole.past(bytes.size)
   prove whole.flushed(keymap).events == kept
+}
+
+pub proof fn cutting_off_keeps_answers(keymap: Keymap, reading: Reading) {
+  decreases reading.held.size
+
+  spec before = pastes_and_replies(reading.events)
+  spec after = pastes_and_replies(reading.cut_off(keymap).events)
+  claim before.is_prefix_of(after)
+  claim after.size > before.size or reading.cut_off(keymap).context == reading.context
+
+  if not reading.held.is_empty() { cutting_off_keeps_answers(keymap, reading.stepped(keymap)) }
+}
+
+// Bytes that were discarded already give nothing more.
+pub proof fn cutting_off_again(keymap: Keymap, reading: Reading) {
+  require reading.is_valid(), reading.discarded == reading.held.size
+  decreases reading.held.size
+
+  spec again = reading.cut_off(keymap)
+  claim again.events == reading.events and again.context == reading.context
+  claim if awaits_rest(keymap, reading.held) { again == reading }
+
+  if not reading.held.is_empty() { cutting_off_again(keymap, reading.stepped(keymap)) }
 }
