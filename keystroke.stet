@@ -7,6 +7,11 @@ must only panic explicitly
 
 part laws
 
+import ./lemmas/about_decoding {
+  after_character, after_in_two, after_part_of_sequence, after_paste_ends, after_paste_opens,
+  after_pasting, after_sequence, after_start_marker, clear_is_like_new, earlier_events_stay,
+  escape_is_held, settling_later,
+}
 import ./lemmas/about_discards {
   after_cut_key, after_cut_sequence, after_discard, cutting_off_again, cutting_off_keeps_answers,
   is_escaped_key, restarts,
@@ -18,11 +23,7 @@ import ./lemmas/about_pauses {
   give_the_same, last_byte_has_no_pause, last_pause_is_ignored, part_is_held,
 }
 import ./lemmas/about_reading { escape_comes_last }
-import ./model/decoding {
-  Decoding, adds_one_event, after_character, after_in_two, after_part_of_sequence, after_paste_ends,
-  after_paste_opens, after_pasting, after_sequence, after_start_marker, clear_is_like_new,
-  earlier_events_stay, escape_is_held, events_anew, is_plain_character, settling_later,
-}
+import ./model/decoding { Decoding, adds_one_event, events_anew, is_plain_character }
 import ./model/event_lists {
   adds_only_pastes, has_no_typing, in_memory, joined, only_pastes_are_new, pasted_text,
   pastes_among, pastes_and_replies,

@@ -1,6 +1,6 @@
 // Lemmas about a discard, and what comes of the bytes that follow it.
 
-import /model/decoding { Decoding, after_in_two, after_typing, settling_later }
+import /model/decoding { Decoding }
 import /model/event_lists { has_no_typing, pastes_and_replies }
 import /model/grammar { first_item, is_begun, is_sequence }
 import /model/interpreting { first_step, lost_size }
@@ -8,6 +8,7 @@ import /model/pasting { has_start_marker, marker_begun, open_paste }
 import /model/reading { Reading, awaits_rest }
 import /model/rows { key_of }
 import /src/keymap { Keymap }
+import ./about_decoding { after_in_two, after_typing, settling_later }
 import ./about_grammar { sequence_is_one_item }
 import ./about_pastes { key_opens_no_paste, sequence_opens_no_paste }
 import ./about_reading { early_step, last_stay_held, sequence_is_one_step, step_before }

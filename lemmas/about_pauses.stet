@@ -1,12 +1,13 @@
 // Lemmas about which pauses among held bytes make a difference.
 
-import /model/decoding { Decoding, after_typing }
+import /model/decoding { Decoding }
 import /model/grammar { is_sequence }
 import /model/pasting { open_paste }
 import /model/reading { Reading, ends_wait, expires }
 import /model/rows { starts_longer_row }
 import /src/keymap { Keymap }
 import /src/reader { Pause }
+import ./about_decoding { after_typing }
 import ./about_grammar { item_ends_before, sequence_is_one_item }
 import ./about_reading { begun_stays_held, same_expiry, step_before }
 import ./about_rows { row_ends_before }
