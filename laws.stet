@@ -524,3 +524,24 @@ fn Decoder.make(edit self, call: AnyCall, now_ms: Int) -> List<DetailedEvent> {
 
   []
 }
+
+// **True waits.** An event is ready at the end of the wait, and not before.
+pub proof fn wait_is_exact(decoder: Decoder, now_ms: Int, later_ms: Int) {
+  require decoder.last_input_ms <= now_ms <= later_ms, not decoder.is_idle()
+  claim (decoder.wait_ms(later_ms) == 0) == (later_ms >= now_ms + decoder.wait_ms(now_ms))
+}
+
+// **Slow letters.** No event that starts with letters reaches past a pause of `escape_ms` after
+// them.
+pub proof fn slow_letters_never_join(keymap: Keymap, reading: Reading, count: Int) {
+  require reading.is_valid(), reading.discarded == 0, 0 < count <= reading.pauses.size
+  require every byte in reading.held[..count] { byte is 'a'..='z' | 'A'..='Z' }
+  require reading.pauses[count - 1].length is :past_escape
+    or reading.pauses[count - 1].has_ended_wait
+  claim reading.stepped(keymap).held.size >= reading.held.size - count
+
+  // Only a longer row could take them further, and the pause ends the wait for that.
+  prove if starts_longer_row(keymap.rows, reading.held[..count]) {
+    expires(keymap, reading.held, reading.pauses, 0, count)
+  }
+}

@@ -1,12 +1,12 @@
 // Lemmas about a discard, and what comes of the bytes that follow it.
 
 import /model/decoding { Decoding }
+import /model/discarding { is_blank, is_escaped_key, restarts }
 import /model/event_lists { has_no_typing, pastes_and_replies }
-import /model/grammar { first_item, is_begun, is_sequence }
+import /model/grammar { is_begun }
 import /model/interpreting { first_step, lost_size }
-import /model/pasting { has_start_marker, marker_begun, open_paste }
+import /model/pasting { marker_begun, open_paste }
 import /model/reading { Reading, awaits_rest }
-import /model/rows { key_of }
 import /src/keymap { Keymap }
 import ./about_decoding { after_in_two, after_typing, settling_later }
 import ./about_grammar { sequence_is_one_item }
@@ -60,26 +60,6 @@ proof fn discarded_ends_before(keymap: Keymap, reading: Reading) {
     step_before(keymap, reading, 5)
     discarded_ends_before(keymap, reading.stepped(keymap))
   }
-}
-
-// Nothing is held, and nothing is ready but pastes and replies.
-spec fn is_blank(state: Decoding) -> Bool {
-  state.reading.is_valid() and state.reading.held.is_empty() and has_no_typing(state.reading.events)
-}
-
-// True if all that comes of `bytes` is what a blank decoder gives for the last of them.
-pub spec fn restarts(keymap: Keymap, state: Decoding, bytes: [u8]) -> Bool {
-  opaque
-
-  any blank: Decoding { restarts_as(keymap, state, bytes, blank) }
-}
-
-spec fn restarts_as(keymap: Keymap, state: Decoding, bytes: [u8], blank: Decoding) -> Bool {
-  at = blank.input.size - state.input.size
-  0 <= at <= bytes.size
-    and is_blank(blank)
-    and state.after(keymap, bytes).flushed(keymap)
-      == blank.after(keymap, bytes[at..]).flushed(keymap)
 }
 
 // A blank decoder that has caught up after `size` bytes gives the same from then on.
@@ -289,19 +269,6 @@ proof fn cut_sequence_ends(keymap: Keymap, state: Decoding, bytes: [u8], cut: In
     == if step.detailed.event is :reply(_) { none } else { bytes.size }
   prove reading.stepped(keymap) == Reading { events, held: [], context: step.context }
   prove reading.settled(keymap) == reading.stepped(keymap)
-}
-
-// True if `bytes` comes outside a paste and is one key that begins with an ESC: a sequence, a key
-// with Alt or a row.
-pub spec fn is_escaped_key(keymap: Keymap, state: Decoding, bytes: [u8]) -> Bool {
-  if bytes.first() != 0x1b { return false }
-  item = first_item(bytes)
-  step = first_step(keymap, state.reading.context, bytes)
-  open_paste(state.input) is none
-    and not has_start_marker(bytes)
-    and step.detailed.event is :key(_)
-    and step.size == bytes.size
-    and (is_sequence(bytes) or item.shape is :escaped or key_of(keymap.rows, bytes) is not none)
 }
 
 proof fn key_is_lost(keymap: Keymap, state: Decoding, bytes: [u8], cut: Int) {

@@ -3,70 +3,14 @@
 import /model/decoding { Decoding }
 import /model/grammar { is_sequence }
 import /model/pasting { open_paste }
-import /model/reading { Reading, ends_wait, expires }
-import /model/rows { starts_longer_row }
+import /model/pausing { agree, are_alike, end_same_waits, ends_own_wait, give_the_same }
+import /model/reading { Reading, expires }
 import /src/keymap { Keymap }
 import /src/reader { Pause }
 import ./about_decoding { after_typing }
 import ./about_grammar { item_ends_before, sequence_is_one_item }
 import ./about_reading { begun_stays_held, same_expiry, step_before }
 import ./about_rows { row_ends_before }
-
-// **Slow letters.** No event that starts with letters reaches past a pause of `escape_ms` after
-// them.
-pub proof fn slow_letters_never_join(keymap: Keymap, reading: Reading, count: Int) {
-  require reading.is_valid(), reading.discarded == 0, 0 < count <= reading.pauses.size
-  require every byte in reading.held[..count] { byte is 'a'..='z' | 'A'..='Z' }
-  require reading.pauses[count - 1].length is :past_escape
-    or reading.pauses[count - 1].has_ended_wait
-  claim reading.stepped(keymap).held.size >= reading.held.size - count
-
-  // Only a longer row could take them further, and the pause ends the wait for that.
-  prove if starts_longer_row(keymap.rows, reading.held[..count]) {
-    expires(keymap, reading.held, reading.pauses, 0, count)
-  }
-}
-
-// True if the two differ only in their pauses, and those end the same waits. That leaves out the
-// waits that start in the last `tail` bytes, or that end in the last `slack`.
-spec fn agree(keymap: Keymap, one: Reading, other: Reading, tail: Int, slack: Int) -> Bool {
-  one.is_valid()
-    and other.is_valid()
-    and one == Reading { ..other, pauses: one.pauses }
-    and end_same_waits(keymap, one.held[one.discarded..], one.pauses, other.pauses, tail, slack)
-}
-
-spec fn end_same_waits(
-  keymap: Keymap,
-  bytes: [u8],
-  one: [Pause],
-  other: [Pause],
-  tail: Int,
-  slack: Int,
-) -> Bool {
-  opaque
-
-  claim if one == other { result }
-
-  every start in 0..bytes.size - tail {
-    every end in 0..=bytes.size - slack {
-      expires(keymap, bytes, one, start, end) == expires(keymap, bytes, other, start, end)
-    }
-  }
-}
-
-// True if the two differ at most in pauses that end no wait, or that are in the last `tail` bytes.
-pub spec fn are_alike(keymap: Keymap, one: Decoding, other: Decoding, tail: Int) -> Bool {
-  one.input == other.input
-    and one.reported == other.reported
-    and agree(keymap, one.reading, other.reading, tail, 0)
-}
-
-// True if the two have the same events and held bytes, and would release the same events.
-pub spec fn give_the_same(keymap: Keymap, one: Decoding, other: Decoding) -> Bool {
-  one.reading == Reading { ..other.reading, pauses: one.reading.pauses }
-    and one.flushed(keymap) == other.flushed(keymap)
-}
 
 pub proof fn alike_through(keymap: Keymap, one: Decoding, middle: Decoding, other: Decoding) {
   require are_alike(keymap, one, middle, 0), are_alike(keymap, other, middle, 0)
@@ -249,14 +193,6 @@ proof fn alike_after_byte(keymap: Keymap, one: Decoding, other: Decoding, byte: 
   holding_agrees(keymap, one.reading, other.reading, 0, byte)
   marker_agrees(keymap, one.reading, other.reading, 0)
   settling_agrees(keymap, one.adding(keymap, byte).reading, other.adding(keymap, byte).reading, 0)
-}
-
-// True if some last bytes of those that are held would have waited for less than this by
-// themselves.
-pub spec fn ends_own_wait(keymap: Keymap, reading: Reading, pause: Pause) -> Bool {
-  any start in max(reading.discarded, 0)..reading.held.size {
-    ends_wait(keymap, reading.held[start..], pause)
-  }
 }
 
 // A pause makes no difference if it ends no wait, or if it's inside the sequence that's held last.
