@@ -12,9 +12,7 @@ import /src/events { DetailedEvent, plain }
 import /src/keymap { Keymap }
 import /src/keys { Key }
 import ./about_grammar { sequence_is_one_item }
-import ./about_pastes {
-  marker_opens_paste, markers_start_afresh, part_opens_no_paste, sequence_opens_no_paste,
-}
+import ./about_pastes { marker_opens_paste, markers_start_afresh, opens_no_paste }
 import ./about_reading {
   begun_is_no_key, begun_stays_held, character_is_a_key, earlier_events_are_ignored,
   escape_after_text, last_stay_held, sequence_is_one_step, settling_early, string_stays_held,
@@ -111,7 +109,7 @@ pub proof fn after_sequence(keymap: Keymap, state: Decoding, bytes: [u8]) {
   claim adds_one_event(after.reading.events, state.reading.flushed(keymap).events, bytes)
   claim after.is_clear()
 
-  sequence_opens_no_paste(state.input, bytes)
+  opens_no_paste(state.input, bytes)
   sequence_is_one_item(bytes)
   after_typing(keymap, state, bytes)
   sequence_is_one_step(keymap, state.reading, bytes)
@@ -126,7 +124,7 @@ pub proof fn after_part_of_sequence(keymap: Keymap, state: Decoding, bytes: [u8]
   claim pending_of(keymap, state.after(keymap, bytes[..size]).reading.held)
     == if bytes[size - 1] == 0x1b { :half_terminator } else { :unfinished }
 
-  part_opens_no_paste(state.input, bytes, size)
+  opens_no_paste(state.input, bytes[..size])
   after_typing(keymap, state, bytes[..size])
   if bytes[size - 1] == 0x1b {
     string_stays_held(keymap, state.reading, bytes[..size - 1])

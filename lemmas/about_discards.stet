@@ -10,7 +10,7 @@ import /model/reading { Reading, awaits_rest }
 import /src/keymap { Keymap }
 import ./about_decoding { after_in_two, after_typing, settling_later }
 import ./about_grammar { sequence_is_one_item }
-import ./about_pastes { key_opens_no_paste, sequence_opens_no_paste }
+import ./about_pastes { opens_no_paste }
 import ./about_reading { early_step, last_stay_held, sequence_is_one_step, step_before }
 import ./about_rows { row_stops_short }
 
@@ -256,7 +256,7 @@ proof fn cut_sequence_ends(keymap: Keymap, state: Decoding, bytes: [u8], cut: In
   claim partway(state, bytes, cut).settled(keymap)
     == state.after(keymap, bytes).without_type_ahead(keymap)
 
-  sequence_opens_no_paste(state.input, bytes)
+  opens_no_paste(state.input, bytes)
   sequence_is_one_item(bytes)
   after_typing(keymap, state, bytes)
   sequence_is_one_step(keymap, state.reading, bytes)
@@ -289,7 +289,7 @@ pub proof fn after_cut_key(keymap: Keymap, state: Decoding, bytes: [u8], cut: In
     left.after(keymap, bytes[cut..]).reading.flushed(keymap).events == kept
   }
 
-  key_opens_no_paste(state.input, bytes)
+  opens_no_paste(state.input, bytes)
   part = state.reading.holding(bytes[..cut])
   if part.can_step(keymap) { early_step(keymap, part, bytes[cut..]) }
 

@@ -1,33 +1,16 @@
 // Lemmas about where pastes start and end.
 
-import /model/grammar { is_sequence }
 import /model/pasting {
   ended_paste, ended_pastes, ends_in_marker, has_end_marker, has_start_marker, is_start_marker,
   marker_begun, open_paste, stays_in_paste,
 }
 
-// No other sequence starts a paste, or leaves a marker begun.
-pub proof fn sequence_opens_no_paste(input: [u8], bytes: [u8]) {
-  require open_paste(input) is none, is_sequence(bytes), not is_start_marker(bytes)
-  claim every size in 0..=bytes.size { open_paste(input + bytes[..size]) is none }
-  claim marker_begun(input + bytes) == 0
-
-  stays_outside(input, bytes)
-}
-
-// Nor does part of any sequence start one, or add to a marker that had begun before it.
-pub proof fn part_opens_no_paste(input: [u8], bytes: [u8], cut: Int) {
-  require open_paste(input) is none, is_sequence(bytes), 1 <= cut < bytes.size
-  claim every size in 0..=cut { open_paste(input + bytes[..cut][..size]) is none }
-  claim marker_begun(input + bytes[..cut]) <= cut
-
-  stays_outside(input, bytes[..cut])
-}
-
-// Nor do any other bytes that begin with an ESC, unless they have the marker in them.
-pub proof fn key_opens_no_paste(input: [u8], bytes: [u8]) {
+// Bytes that begin with an ESC add nothing to a marker that had begun before them. So they open no
+// paste, unless they have the whole marker in them.
+pub proof fn opens_no_paste(input: [u8], bytes: [u8]) {
   require open_paste(input) is none, bytes.first() == 0x1b, not has_start_marker(bytes)
   claim every size in 0..=bytes.size { open_paste(input + bytes[..size]) is none }
+  claim marker_begun(input + bytes) == marker_begun(bytes)
 
   stays_outside(input, bytes)
 }
@@ -46,7 +29,7 @@ pub proof fn marker_opens_paste(input: [u8], marker: [u8]) {
   claim every size in 0..=5 { open_paste(input + marker[..5][..size]) is none }
   claim open_paste(input + marker) is some([])
 
-  stays_outside(input, marker[..5])
+  opens_no_paste(input, marker[..5])
 }
 
 proof fn paste_takes_text(input: [u8], text: [u8]) {

@@ -1,6 +1,5 @@
 // Keys, and the encodings of them that xterm and most later terminals share.
 
-import ./framing { escape }
 import ./sequence { Sequence }
 
 pub data Modifiers {
