@@ -34,7 +34,7 @@ import ./model/pasting {
   certain_text, ended_paste, ended_pastes, has_end_marker, marker_begun, open_paste, outside_pastes,
   stays_in_paste, unreported,
 }
-import ./model/pausing { are_alike, ends_own_wait, give_the_same }
+import ./model/pausing { Ignored, ends_own_wait, expire_alike, have_same_events }
 import ./model/reading { Reading, awaits_rest, expires, pending_of }
 import ./model/rows { is_refused, key_of, rows_of, starts_longer_row }
 import ./src/events { DetailedEvent, Event, escape_key, plain }

@@ -21,11 +21,11 @@ pub fn splitting_changes_nothing(
   spec var has_expired = false
   for (call, now_ms) in calls {
     invariant has_expired
-      or are_alike(
+      or expire_alike(
         keymap,
         split.decoding().with_earlier(taken),
         start.decoding().after(keymap, input),
-        0,
+        Ignored {},
       )
 
     spec has_expired =
@@ -40,8 +40,8 @@ pub fn splitting_changes_nothing(
               keymap,
               split.decoding().with_earlier(taken),
               before,
-              0,
               split.pause(now_ms),
+              tail_size: 0,
             )
           }
 
@@ -64,7 +64,7 @@ pub fn splitting_changes_nothing(
   proof if applies {
     first = start.decoding()
     if not input.is_empty() {
-      alike_after_pause(keymap, first, first, 0, start.pause(whole_ms))
+      alike_after_pause(keymap, first, first, start.pause(whole_ms), tail_size: 0)
     }
 
     alike_after(keymap, start.decoding_at(whole_ms, input), first, input)
@@ -73,8 +73,8 @@ pub fn splitting_changes_nothing(
 
   proof_only(
     not applies
-      or give_the_same(keymap, pieces, whole.decoding())
-        and are_alike(keymap, pieces, whole.decoding(), 0)
+      or have_same_events(keymap, pieces, whole.decoding())
+        and expire_alike(keymap, pieces, whole.decoding(), Ignored {})
   )
 }
 
@@ -236,7 +236,7 @@ pub fn sequence_may_stall(
     begun = stalled.decoding()
     pause = stalled.pause(later_ms)
     part_is_held(keymap, origin, sequence, cut)
-    alike_after_pause(keymap, begun, begun, cut, pause)
+    alike_after_pause(keymap, begun, begun, pause, tail_size: cut)
     alike_in_sequence(keymap, origin, begun.pausing(pause), sequence, cut, sequence.size)
   }
 
@@ -245,7 +245,7 @@ pub fn sequence_may_stall(
   var whole = copy start
   whole.push(concat([before, sequence]), now_ms)
   proof after_in_two(keymap, due, before, sequence)
-  proof_only(not applies or give_the_same(keymap, stalled.decoding(), whole.decoding()))
+  proof_only(not applies or have_same_events(keymap, stalled.decoding(), whole.decoding()))
 }
 
 // **No guessing.** While enhanced mode is on, a sequence may stall anywhere and any number of
@@ -266,15 +266,15 @@ pub fn sequence_may_keep_stalling(start: Decoder, sequence: [u8], times: [Int]) 
     invariant stalled.has_settings_of(start) and stalled.last_input_ms == times[at - 1]
     invariant not applies or is_sequence(sequence) and open_paste(due.input) is none
     invariant not applies
-      or are_alike(
+      or expire_alike(
         keymap,
         stalled.decoding().with_earlier(taken),
         due.after(keymap, sequence[..at]),
-        at,
+        Ignored { tail_size: at },
       )
     invariant not applies
       or at < sequence.size
-      or give_the_same(
+      or have_same_events(
         keymap,
         stalled.decoding().with_earlier(taken),
         due.after(keymap, sequence[..at]),
@@ -294,7 +294,7 @@ pub fn sequence_may_keep_stalling(start: Decoder, sequence: [u8], times: [Int]) 
     prove not applies or not stalled.is_due(times[at], byte)
     proof if applies {
       pause = stalled.pause(times[at])
-      alike_after_pause(keymap, begun, due.after(keymap, sequence[..at]), at, pause)
+      alike_after_pause(keymap, begun, due.after(keymap, sequence[..at]), pause, tail_size: at)
       alike_in_sequence(keymap, due, begun.pausing(pause), sequence, at, at + 1)
       prove stalled.decoding().pausing(pause).with_earlier(taken) == begun.pausing(pause)
       earlier_events_stay(keymap, stalled.decoding().pausing(pause), taken, byte)
@@ -306,7 +306,8 @@ pub fn sequence_may_keep_stalling(start: Decoder, sequence: [u8], times: [Int]) 
   var whole = copy start
   whole.push(sequence, times[0])
   proof_only(
-    not applies or give_the_same(keymap, stalled.decoding().with_earlier(taken), whole.decoding())
+    not applies
+      or have_same_events(keymap, stalled.decoding().with_earlier(taken), whole.decoding())
   )
 }
 

@@ -3,7 +3,10 @@
 import /model/decoding { Decoding }
 import /model/grammar { is_sequence }
 import /model/pasting { open_paste }
-import /model/pausing { agree, are_alike, end_same_waits, ends_own_wait, give_the_same }
+import /model/pausing {
+  Ignored, ends_own_wait, expire_alike, have_same_events, pauses_expire_alike,
+  readings_expire_alike,
+}
 import /model/reading { Reading, expires }
 import /src/keymap { Keymap }
 import /src/reader { Pause }
@@ -13,40 +16,43 @@ import ./about_reading { begun_stays_held, same_expiry, step_before }
 import ./about_rows { row_ends_before }
 
 pub proof fn alike_through(keymap: Keymap, one: Decoding, middle: Decoding, other: Decoding) {
-  require are_alike(keymap, one, middle, 0), are_alike(keymap, other, middle, 0)
-  claim are_alike(keymap, one, other, 0) and give_the_same(keymap, one, other)
+  require expire_alike(keymap, one, middle, Ignored {}),
+    expire_alike(keymap, other, middle, Ignored {})
+  claim expire_alike(keymap, one, other, Ignored {}) and have_same_events(keymap, one, other)
 
-  flushing_agrees(keymap, one.reading, middle.reading, 0, 0)
+  flushing_is_alike(keymap, one.reading, middle.reading, Ignored {})
 }
 
-// True if `tail` is 0, or the last `tail` bytes are a sequence or its start, unless that's been
-// read.
-spec fn is_sequence_last(reading: Reading, tail: Int) -> Bool {
+// True if `tail_size` is 0, or the last `tail_size` bytes are a sequence or its start, unless
+// that's been read.
+spec fn is_sequence_last(reading: Reading, tail_size: Int) -> Bool {
   held = reading.held
-  tail == 0
-    or tail > 0 and held.is_empty()
-    or reading.ends_in_begun(tail)
-    or 0 < tail <= held.size and is_sequence(held[held.size - tail..])
+  tail_size == 0
+    or tail_size > 0 and held.is_empty()
+    or reading.ends_in_begun(tail_size)
+    or 0 < tail_size <= held.size and is_sequence(held[held.size - tail_size..])
 }
 
-proof fn sequence_stays_last(keymap: Keymap, reading: Reading, tail: Int) {
-  require reading.is_valid(), not reading.held.is_empty(), is_sequence_last(reading, tail)
-  claim is_sequence_last(reading.stepped(keymap), tail)
-    or tail == reading.held.size and reading.ends_in_begun(tail)
+proof fn sequence_stays_last(keymap: Keymap, reading: Reading, tail_size: Int) {
+  require reading.is_valid(), not reading.held.is_empty(), is_sequence_last(reading, tail_size)
+  claim is_sequence_last(reading.stepped(keymap), tail_size)
+    or tail_size == reading.held.size and reading.ends_in_begun(tail_size)
 
   held = reading.held
-  if reading.ends_in_begun(tail) {
-    if tail < held.size { step_before(keymap, reading, tail) }
-  } else if tail > 0 {
-    before = held[..held.size - tail]
-    bytes = held[held.size - tail..]
+  if reading.ends_in_begun(tail_size) {
+    if tail_size < held.size { step_before(keymap, reading, tail_size) }
+  } else if tail_size > 0 {
+    before = held[..held.size - tail_size]
+    bytes = held[held.size - tail_size..]
     if not before.is_empty() {
       item_ends_before(before, bytes)
-      row_ends_before(keymap.rows, before, bytes[..tail - 1])
+      row_ends_before(keymap.rows, before, bytes[..tail_size - 1])
     }
 
     left = reading.stepped(keymap).held
-    prove left.is_empty() or left.size >= tail by { step_is_outside(keymap, reading, before.size) }
+    prove left.is_empty() or left.size >= tail_size by {
+      step_is_outside(keymap, reading, before.size)
+    }
   }
 }
 
@@ -56,46 +62,38 @@ proof fn step_is_outside(keymap: Keymap, reading: Reading, at: Int) {
 }
 
 // Two lists of pauses that end the same waits in some bytes do so in any part of them.
-proof fn part_agrees(
+proof fn part_is_alike(
   keymap: Keymap,
   bytes: [u8],
   one: [Pause],
   other: [Pause],
-  tail: Int,
-  slack: Int,
+  ignored: Ignored,
   from: Int,
 ) {
-  require end_same_waits(keymap, bytes, one, other, tail, slack), 0 <= from <= bytes.size
+  require pauses_expire_alike(keymap, bytes, one, other, ignored), 0 <= from <= bytes.size
 
   spec one_part = one[min(from, one.size)..]
   spec other_part = other[min(from, other.size)..]
-  claim end_same_waits(keymap, bytes[from..], one_part, other_part, tail, slack)
+  claim pauses_expire_alike(keymap, bytes[from..], one_part, other_part, ignored)
 
-  prove every start in 0..bytes.size - from - tail {
-    every end in 0..=bytes.size - from - slack {
+  prove every start in 0..bytes.size - from - ignored.tail_size {
+    every end in 0..=bytes.size - from - Int(ignored.last_pause) {
       expires(keymap, bytes[from..], one_part, start, end)
         == expires(keymap, bytes[from..], other_part, start, end)
     }
   }
 }
 
-proof fn past_agrees(
-  keymap: Keymap,
-  one: Reading,
-  other: Reading,
-  tail: Int,
-  slack: Int,
-  size: Int,
-) {
-  require agree(keymap, one, other, tail, slack), 0 <= size <= one.held.size
-  claim agree(keymap, one.past(size), other.past(size), tail, slack)
+proof fn past_is_alike(keymap: Keymap, one: Reading, other: Reading, ignored: Ignored, size: Int) {
+  require readings_expire_alike(keymap, one, other, ignored), 0 <= size <= one.held.size
+  claim readings_expire_alike(keymap, one.past(size), other.past(size), ignored)
 
   from = max(size - one.discarded, 0)
-  part_agrees(keymap, one.held[one.discarded..], one.pauses, other.pauses, tail, slack, from)
+  part_is_alike(keymap, one.held[one.discarded..], one.pauses, other.pauses, ignored, from)
 }
 
-proof fn expiry_agrees(keymap: Keymap, one: Reading, other: Reading, tail: Int, slack: Int) {
-  require agree(keymap, one, other, tail, slack), 0 <= slack <= 1, tail < one.held.size
+proof fn expiry_is_alike(keymap: Keymap, one: Reading, other: Reading, ignored: Ignored) {
+  require readings_expire_alike(keymap, one, other, ignored), ignored.tail_size < one.held.size
   claim (one.first_expiry(keymap) else one.held.size)
     == (other.first_expiry(keymap) else one.held.size)
 }
@@ -105,74 +103,80 @@ spec fn marked(keymap: Keymap, reading: Reading) -> Reading {
   if reading.first_expiry(keymap) is some(end) { reading.expired_at(end) } else { reading }
 }
 
-proof fn marking_agrees(keymap: Keymap, one: Reading, other: Reading, tail: Int, slack: Int) {
-  require agree(keymap, one, other, tail, slack), 0 <= slack <= 1, tail < one.held.size
-  claim agree(keymap, marked(keymap, one), marked(keymap, other), tail, slack)
+proof fn marking_is_alike(keymap: Keymap, one: Reading, other: Reading, ignored: Ignored) {
+  require readings_expire_alike(keymap, one, other, ignored), ignored.tail_size < one.held.size
+  claim readings_expire_alike(keymap, marked(keymap, one), marked(keymap, other), ignored)
 }
 
-proof fn step_agrees(keymap: Keymap, one: Reading, other: Reading, tail: Int, slack: Int) {
-  require agree(keymap, one, other, tail, slack), 0 <= slack <= 1, not one.held.is_empty()
-  require tail < one.held.size or one.held[0] == 0x1b
-  claim agree(keymap, one.stepped(keymap), other.stepped(keymap), tail, slack)
+proof fn step_is_alike(keymap: Keymap, one: Reading, other: Reading, ignored: Ignored) {
+  require readings_expire_alike(keymap, one, other, ignored), not one.held.is_empty()
+  require ignored.tail_size < one.held.size or one.held[0] == 0x1b
+  claim readings_expire_alike(keymap, one.stepped(keymap), other.stepped(keymap), ignored)
 
-  if tail < one.held.size {
-    expiry_agrees(keymap, one, other, tail, slack)
-    marking_agrees(keymap, one, other, tail, slack)
+  if ignored.tail_size < one.held.size {
+    expiry_is_alike(keymap, one, other, ignored)
+    marking_is_alike(keymap, one, other, ignored)
   }
 
   next = one.stepped(keymap)
   size = one.held.size - next.held.size
-  past_agrees(keymap, marked(keymap, one), marked(keymap, other), tail, slack, size)
+  past_is_alike(keymap, marked(keymap, one), marked(keymap, other), ignored, size)
 }
 
-proof fn flushing_agrees(keymap: Keymap, one: Reading, other: Reading, tail: Int, slack: Int) {
-  require agree(keymap, one, other, tail, slack), 0 <= slack <= 1
-  require is_sequence_last(one, tail), not one.ends_in_begun(tail)
+proof fn flushing_is_alike(keymap: Keymap, one: Reading, other: Reading, ignored: Ignored) {
+  require readings_expire_alike(keymap, one, other, ignored)
+  require is_sequence_last(one, ignored.tail_size), not one.ends_in_begun(ignored.tail_size)
   decreases one.held.size
   claim one.flushed(keymap) == other.flushed(keymap)
 
   if not one.held.is_empty() {
-    step_agrees(keymap, one, other, tail, slack)
-    sequence_stays_last(keymap, one, tail)
-    flushing_agrees(keymap, one.stepped(keymap), other.stepped(keymap), tail, slack)
+    step_is_alike(keymap, one, other, ignored)
+    sequence_stays_last(keymap, one, ignored.tail_size)
+    flushing_is_alike(keymap, one.stepped(keymap), other.stepped(keymap), ignored)
   }
 }
 
-proof fn settling_agrees(keymap: Keymap, one: Reading, other: Reading, tail: Int) {
-  require agree(keymap, one, other, tail, 0), is_sequence_last(one, tail)
+proof fn settling_is_alike(keymap: Keymap, one: Reading, other: Reading, tail_size: Int) {
+  require readings_expire_alike(keymap, one, other, Ignored { tail_size }),
+    is_sequence_last(one, tail_size)
   decreases one.held.size
-  claim agree(keymap, one.settled(keymap), other.settled(keymap), tail, 0)
-  claim is_sequence_last(one.settled(keymap), tail)
+  claim readings_expire_alike(keymap, one.settled(keymap), other.settled(keymap), Ignored {
+    tail_size,
+  })
 
-  if tail < one.held.size { same_expiry(keymap, one, other) }
+  claim is_sequence_last(one.settled(keymap), tail_size)
+
+  if tail_size < one.held.size { same_expiry(keymap, one, other) }
 
   if one.can_step(keymap) {
-    step_agrees(keymap, one, other, tail, 0)
-    sequence_stays_last(keymap, one, tail)
-    settling_agrees(keymap, one.stepped(keymap), other.stepped(keymap), tail)
+    step_is_alike(keymap, one, other, Ignored { tail_size })
+    sequence_stays_last(keymap, one, tail_size)
+    settling_is_alike(keymap, one.stepped(keymap), other.stepped(keymap), tail_size)
   }
 }
 
-proof fn holding_agrees(keymap: Keymap, one: Reading, other: Reading, tail: Int, byte: u8) {
-  require agree(keymap, one, other, tail, 0)
+proof fn holding_is_alike(keymap: Keymap, one: Reading, other: Reading, tail_size: Int, byte: u8) {
+  require readings_expire_alike(keymap, one, other, Ignored { tail_size })
 
-  spec longer = if tail == 0 { 0 } else { tail + 1 }
-  claim agree(keymap, one.holding([byte]), other.holding([byte]), longer, 0)
+  spec longer = if tail_size == 0 { 0 } else { tail_size + 1 }
+  claim readings_expire_alike(keymap, one.holding([byte]), other.holding([byte]), Ignored {
+    tail_size: longer,
+  })
 }
 
 // A paste's start marker takes its pauses with it.
-proof fn marker_agrees(keymap: Keymap, one: Reading, other: Reading, tail: Int) {
-  require agree(keymap, one, other, tail, 0), tail <= 5
+proof fn marker_is_alike(keymap: Keymap, one: Reading, other: Reading, tail_size: Int) {
+  require readings_expire_alike(keymap, one, other, Ignored { tail_size }), tail_size <= 5
   claim one.without_last(5).flushed(keymap) == other.without_last(5).flushed(keymap)
 
-  flushing_agrees(keymap, one.without_last(5), other.without_last(5), 0, 0)
+  flushing_is_alike(keymap, one.without_last(5), other.without_last(5), Ignored {})
 }
 
-// Decoders that are alike stay so, whatever comes.
+// Decoders that expire alike go on doing so, whatever comes.
 pub proof fn alike_after(keymap: Keymap, one: Decoding, other: Decoding, bytes: [u8]) {
-  require are_alike(keymap, one, other, 0)
+  require expire_alike(keymap, one, other, Ignored {})
   decreases bytes.size
-  claim are_alike(keymap, one.after(keymap, bytes), other.after(keymap, bytes), 0)
+  claim expire_alike(keymap, one.after(keymap, bytes), other.after(keymap, bytes), Ignored {})
 
   if bytes.last() is some(last) {
     earlier = bytes[..bytes.size - 1]
@@ -182,17 +186,22 @@ pub proof fn alike_after(keymap: Keymap, one: Decoding, other: Decoding, bytes: 
 }
 
 proof fn alike_after_byte(keymap: Keymap, one: Decoding, other: Decoding, byte: u8) {
-  require are_alike(keymap, one, other, 0)
-  claim are_alike(
+  require expire_alike(keymap, one, other, Ignored {})
+  claim expire_alike(
     keymap,
     one.adding(keymap, byte).settled(keymap),
     other.adding(keymap, byte).settled(keymap),
-    0,
+    Ignored {},
   )
 
-  holding_agrees(keymap, one.reading, other.reading, 0, byte)
-  marker_agrees(keymap, one.reading, other.reading, 0)
-  settling_agrees(keymap, one.adding(keymap, byte).reading, other.adding(keymap, byte).reading, 0)
+  holding_is_alike(keymap, one.reading, other.reading, tail_size: 0, byte: byte)
+  marker_is_alike(keymap, one.reading, other.reading, tail_size: 0)
+  settling_is_alike(
+    keymap,
+    one.adding(keymap, byte).reading,
+    other.adding(keymap, byte).reading,
+    tail_size: 0,
+  )
 }
 
 // A pause makes no difference if it ends no wait, or if it's inside the sequence that's held last.
@@ -200,12 +209,12 @@ pub proof fn alike_after_pause(
   keymap: Keymap,
   one: Decoding,
   other: Decoding,
-  tail: Int,
   pause: Pause,
+  tail_size: Int,
 ) {
-  require are_alike(keymap, one, other, tail), tail >= 0
-  require not ends_own_wait(keymap, one.reading, pause) or one.reading.ends_in_begun(tail)
-  claim are_alike(keymap, one.pausing(pause), other, tail)
+  require expire_alike(keymap, one, other, Ignored { tail_size }), tail_size >= 0
+  require not ends_own_wait(keymap, one.reading, pause) or one.reading.ends_in_begun(tail_size)
+  claim expire_alike(keymap, one.pausing(pause), other, Ignored { tail_size })
 }
 
 // Nor does it if all that's held is released before more comes.
@@ -213,7 +222,7 @@ pub proof fn last_pause_is_ignored(keymap: Keymap, reading: Reading, pause: Paus
   require reading.is_valid()
   claim reading.pausing(pause).flushed(keymap) == reading.flushed(keymap)
 
-  flushing_agrees(keymap, reading.pausing(pause), reading, 0, 1)
+  flushing_is_alike(keymap, reading.pausing(pause), reading, Ignored { last_pause: true })
 }
 
 // So the last byte may as well be taken back and held again.
@@ -223,7 +232,7 @@ pub proof fn last_byte_has_no_pause(keymap: Keymap, reading: Reading) {
   spec again = reading.without_last(1).holding([reading.held[reading.held.size - 1]])
   claim again.flushed(keymap) == reading.flushed(keymap)
 
-  flushing_agrees(keymap, again, reading, 0, 1)
+  flushing_is_alike(keymap, again, reading, Ignored { last_pause: true })
 }
 
 // Wherever a sequence is cut, all that has come of it is still held.
@@ -251,16 +260,19 @@ pub proof fn alike_in_sequence(
 ) {
   require state.is_valid(), open_paste(state.input) is none, is_sequence(bytes)
   require 0 < cut <= size <= bytes.size
-  require are_alike(keymap, stalled, state.after(keymap, bytes[..cut]), cut)
+  require expire_alike(keymap, stalled, state.after(keymap, bytes[..cut]), Ignored {
+    tail_size: cut,
+  })
+
   decreases size
-  claim are_alike(
+  claim expire_alike(
     keymap,
     stalled.after(keymap, bytes[cut..size]),
     state.after(keymap, bytes[..size]),
-    size,
+    Ignored { tail_size: size },
   )
   claim if cut < size == bytes.size {
-    give_the_same(
+    have_same_events(
       keymap,
       stalled.after(keymap, bytes[cut..size]),
       state.after(keymap, bytes[..size]),
@@ -295,25 +307,29 @@ proof fn next_of_sequence(keymap: Keymap, state: Decoding, bytes: [u8], size: In
   }
 }
 
-proof fn alike_in_tail(keymap: Keymap, one: Decoding, other: Decoding, tail: Int, byte: u8) {
-  require are_alike(keymap, one, other, tail), tail > 0, open_paste(one.input) is none
-  require open_paste(one.input + [byte]) is none or tail <= 5
-  require is_sequence_last(other.reading.holding([byte]), tail + 1)
+proof fn alike_in_tail(keymap: Keymap, one: Decoding, other: Decoding, tail_size: Int, byte: u8) {
+  require expire_alike(keymap, one, other, Ignored { tail_size }),
+    tail_size > 0,
+    open_paste(one.input) is none
+  require open_paste(one.input + [byte]) is none or tail_size <= 5
+  require is_sequence_last(other.reading.holding([byte]), tail_size + 1)
 
   spec one_after = one.adding(keymap, byte).settled(keymap)
   spec other_after = other.adding(keymap, byte).settled(keymap)
-  claim are_alike(keymap, one_after, other_after, tail + 1)
-  claim other.reading.holding([byte]).ends_in_begun(tail + 1)
-    or give_the_same(keymap, one_after, other_after)
+  claim expire_alike(keymap, one_after, other_after, Ignored { tail_size: tail_size + 1 })
+  claim other.reading.holding([byte]).ends_in_begun(tail_size + 1)
+    or have_same_events(keymap, one_after, other_after)
 
   if open_paste(one.input + [byte]) is none {
     longer = one.reading.holding([byte])
-    holding_agrees(keymap, one.reading, other.reading, tail, byte)
-    settling_agrees(keymap, longer, other.reading.holding([byte]), tail + 1)
-    if not longer.ends_in_begun(tail + 1) {
-      flushing_agrees(keymap, one_after.reading, other_after.reading, tail + 1, 0)
+    holding_is_alike(keymap, one.reading, other.reading, tail_size, byte)
+    settling_is_alike(keymap, longer, other.reading.holding([byte]), tail_size + 1)
+    if not longer.ends_in_begun(tail_size + 1) {
+      flushing_is_alike(keymap, one_after.reading, other_after.reading, Ignored {
+        tail_size: tail_size + 1,
+      })
     }
   } else {
-    marker_agrees(keymap, one.reading, other.reading, tail)
+    marker_is_alike(keymap, one.reading, other.reading, tail_size)
   }
 }
