@@ -1,9 +1,10 @@
 // Says for the claims which event an item is, and what a discard takes with it. interpreter.stet is
 // proved to agree. What a sequence usually means is left to the code, and so is only tested.
 
+import /src/cursor
 import /src/events { DetailedEvent, Event, escape_key, plain }
 import /src/framing { Shape }
-import /src/interpreter { answer_like_f3, cursor_answer, detailed_meaning }
+import /src/interpreter { detailed_meaning }
 import /src/keymap { Keymap }
 import ./event_lists { in_memory }
 import ./grammar { first_item, is_key_release }
@@ -70,16 +71,16 @@ pub spec fn step_for(
     result.detailed.event is not :key(_)
   }
 
-  if context.queries > 0 and cursor_answer(in_memory(item), shape) is some(reply) {
-    return Step {
-      detailed: plain(:reply(reply)),
-      size: item.size,
-      context: Context { ..context, queries: context.queries - 1 },
+  if shape is :control_sequence and cursor.parse(in_memory(item)) is some(report) {
+    position = plain(:reply(:cursor_position(report.position)))
+    if context.queries > 0 and report.form is not :private {
+      answered = Context { ..context, queries: context.queries - 1 }
+      return Step { detailed: position, size: item.size, context: answered }
     }
-  }
 
-  if context.is_enhanced and answer_like_f3(in_memory(item), shape) is some(reply) {
-    return Step { detailed: plain(:reply(reply)), size: item.size, context }
+    if context.is_enhanced and report.form is :like_f3 | :first_row {
+      return Step { detailed: position, size: item.size, context }
+    }
   }
 
   if (row.size >= item.size or shape is :broken)

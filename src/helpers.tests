@@ -1,9 +1,9 @@
 // Short ways to write input, rows and events in tests.
 
+import ./cursor { Position }
 import ./events { Event }
 import ./keymap { Binding }
 import ./keys { Key, KeyCode, Modifiers }
-import ./replies { Position }
 
 pub const esc = "\u{1b}"
 pub const paste_start = "\u{1b}[200~"

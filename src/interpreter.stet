@@ -2,13 +2,14 @@
 
 import /model/grammar { first_item, is_key_release }
 import /model/interpreting { Context, Step, first_step, is_enhanced_after, lost_size }
+import ./cursor
 import ./events { DetailedEvent, Event, escape_key, plain }
 import ./framing { Frame, Shape, escape }
 import ./keymap { Keymap }
 import ./keys { Key }
 import ./kitty
 import ./mouse
-import ./replies { Position, Reply }
+import ./replies
 import ./sequence
 
 pub data Interpreter {
@@ -43,11 +44,9 @@ pub fn Interpreter.first_event(edit self, bytes: [u8], frame: Frame) -> (Detaile
   // Only a keyboard flags reply switches the mode.
   claim @is_enhanced == is_enhanced_after(old @is_enhanced, result.0.event)
 
-  (detailed, size) = @peek(bytes, frame)
-  if detailed.event is :reply(reply) {
-    if @due_answer(bytes[..frame.size], frame.shape) is not none { @cursor_queries -= 1 }
-    if reply is :keyboard_flags(flags) { @is_enhanced = kitty.encodes_escape(flags) }
-  }
+  Peeked { detailed, size, is_answer } = @peek(bytes, frame)
+  if is_answer { @cursor_queries -= 1 }
+  if detailed.event is :reply(:keyboard_flags(flags)) { @is_enhanced = kitty.encodes_escape(flags) }
 
   (detailed, size)
 }
@@ -75,55 +74,41 @@ pub fn Interpreter.size_to_drop(self, bytes: [u8], frame: Frame, discarded: Int)
   if bytes[0] != escape { return frame.size }
 
   // A reply that was whole at the discard was reported then.
-  (detailed, size) = @peek(bytes, frame)
+  Peeked { detailed, size, .. } = @peek(bytes, frame)
   if detailed.event is :reply(_) and size > discarded { none } else { size }
 }
 
-// A cursor position that was asked for or can't be F3 comes first, then the caller's table, and
-// then the usual meanings.
-inline fn Interpreter.peek(self, bytes: [u8], frame: Frame) -> (DetailedEvent, Int) {
+// An event that hasn't been taken yet, and how many bytes it has.
+data Peeked {
+  detailed: DetailedEvent,
+  size: Int,
+  // True if it uses up an answer that's due.
+  is_answer: Bool = false,
+}
+
+// Some cursor positions come first, then the caller's table, and then the usual meanings.
+inline fn Interpreter.peek(self, bytes: [u8], frame: Frame) -> Peeked {
   require 1 <= frame.size <= bytes.size
 
   item = bytes[..frame.size]
-  if @due_answer(item, frame.shape) is some(reply) { return (plain(:reply(reply)), frame.size) }
-
-  // kitty's F3 is ESC [ 13 ~, so a position in the first row can't be that key.
-  if @is_enhanced and answer_like_f3(item, frame.shape) is some(reply) {
-    return (plain(:reply(reply)), frame.size)
+  is_due = @cursor_queries > 0
+  if frame.shape is :control_sequence
+      and cursor.before_table(item, is_due, @is_enhanced) is some(position) {
+    detailed = plain(:reply(:cursor_position(position)))
+    return Peeked { detailed, size: frame.size, is_answer: is_due }
   }
 
   // A row may not cut a whole sequence in two, since the rest would be read as keys. But what never
   // became one is that row's key and then typing, as when F1 on a VT52 is ESC P.
   lookup = @keymap.look_up(bytes)
   if lookup.longest is some((key, size)) and (lookup.covers(frame) or frame.shape is :broken) {
-    return (plain(:key(key)), size)
+    return Peeked { detailed: plain(:key(key)), size }
   }
 
-  if @is_enhanced and frame.shape is :escaped { return (escape_key, 1) }
+  if @is_enhanced and frame.shape is :escaped { return Peeked { detailed: escape_key, size: 1 } }
 
-  (detailed_meaning(@keymap, item, frame.shape) else plain(:unknown(item)), frame.size)
-}
-
-fn Interpreter.due_answer(self, item: [u8], shape: Shape) -> Reply? {
-  if @cursor_queries > 0 { cursor_answer(item, shape) } else { none }
-}
-
-// Reads an item as the answer to ESC [ 6 n. A number that's 0 or left out is 1.
-pub fn cursor_answer(item: [u8], shape: Shape) -> Reply? {
-  if shape is not :control_sequence or item.last() != 'R' { return none }
-  parts = try sequence.parse(item)
-  if not parts.marker.is_empty() or parts.ending != "R" { return none }
-  match parts.numbers[..] {
-    [] => :cursor_position(Position { row: 1, column: 1 })
-    [row] => :cursor_position(Position { row: max(row, 1), column: 1 })
-    else => replies.from_control_sequence(parts)
-  }
-}
-
-// Reads ESC [ 1 ; n R, which is both a position in the first row and F3 with modifiers.
-pub fn answer_like_f3(item: [u8], shape: Shape) -> Reply? {
-  reply = try cursor_answer(item, shape)
-  if reply is :cursor_position(Position { row: 1, .. }) and item.has(';') { reply } else { none }
+  detailed = detailed_meaning(@keymap, item, frame.shape) else plain(:unknown(item))
+  Peeked { detailed, size: frame.size }
 }
 
 // kitty's protocol comes last, so it only gives a meaning to what would be unknown.
@@ -155,6 +140,7 @@ fn meaning(keymap: Keymap, item: [u8], shape: Shape) -> Event? {
 fn control_sequence_meaning(item: [u8]) -> Event? {
   if mouse.from_control_sequence(item) is some(report) { return :mouse(report) }
   parts = try sequence.parse(item)
+  if cursor.by_default(parts) is some(position) { return :reply(:cursor_position(position)) }
   if keys.from_control_sequence(parts) is some(key) { return :key(key) }
   :reply(try replies.from_control_sequence(parts))
 }

@@ -80,7 +80,6 @@ pub fn from_control_sequence(parts: Sequence) -> Key? {
     ('~', [number, held]) => modified(try numbered_key(number), held)
     ('Z', []) => back_tab(1)
     ('Z', [0 | 1, held]) => back_tab(held)
-    ('R', [_, column]) if column > 16 => none  // No terminal sends F3 so. It's a cursor position.
     (_, [] | [1]) => modified(try lettered_key(final), 1)
     (_, [0 | 1, held]) => modified(try lettered_key(final), held)
     else => none

@@ -1,11 +1,8 @@
 // The terminal's answers to an editor's queries.
 
+import ./cursor { Position }
 import ./framing
-import ./screen { Coordinate }
 import ./sequence { Sequence }
-
-// Rows and columns count from 1, as the terminal's do.
-pub data Position { row: Coordinate, column: Coordinate }
 
 // This is counted in cells.
 pub data WindowSize { height: Int, width: Int }
@@ -29,11 +26,9 @@ pub type Reply =
   | osc(Osc)  // Answers a query about a color or the clipboard.
   | dcs(List<u8>)  // The text of a DCS string, which answers XTVERSION, XTGETTCAP and DECRQSS.
 
+// Reads any reply but a position, which cursor.stet has to tell from a key.
 pub fn from_control_sequence(parts: Sequence) -> Reply? {
   match (parts.marker, parts.numbers[..], parts.ending) {
-    // ECMA-48 makes a row or a column that's left out 1, and the VT100 does the same for 0.
-    ([], [row, column], ['R']) | (['?'], [row, column] | [row, column, _], ['R']) =>
-      :cursor_position(Position { row: max(row, 1), column: max(column, 1) })
     ([], [status], ['n']) => :device_status(status)
     (['?'], _, ['c']) => :primary_attributes(parts.numbers)
     (['>'], _, ['c']) => :secondary_attributes(parts.numbers)

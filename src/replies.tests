@@ -2,9 +2,7 @@ import ./sequence
 
 fn csi(rest: Str) -> Reply? { from_control_sequence(try sequence.parse("\u{1b}[{rest}")) }
 
-test "each reply that's a CSI sequence is read" {
-  expect csi(each("24;80R", "?24;80R", "?24;80;1R"))
-    == :cursor_position(Position { row: 24, column: 80 })
+test "each CSI reply but a position is read" {
   expect csi("0n") == :device_status(0)
   expect csi("?62;4;22c") == :primary_attributes([62, 4, 22])
   expect csi(">41;390;0c") == :secondary_attributes([41, 390, 0])
@@ -14,14 +12,8 @@ test "each reply that's a CSI sequence is read" {
   expect csi("?1u") == :keyboard_flags(1)
 }
 
-test "a cursor's row or column that's 0 or left out is the first" {
-  expect csi(each("5;R", "5;0R", "?5;;1R")) == :cursor_position(Position { row: 5, column: 1 })
-  expect csi(each(";40R", "0;40R", "?;40R")) == :cursor_position(Position { row: 1, column: 40 })
-}
-
 test "a sequence that only resembles a reply isn't one" {
-  expect csi(each("24R", ">24;80R", "n", "62c", "?2004;5$y", "?2004;1y", "4;600;800t", "?u"))
-    is none
+  expect csi(each("n", "62c", "?2004;5$y", "?2004;1y", "4;600;800t", "?u")) is none
 }
 
 test "a string is read with either terminator" {

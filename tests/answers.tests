@@ -1,7 +1,8 @@
 // The terminal's answers, and when a sequence is the cursor's position.
 
+import /src/cursor { Position }
 import /src/helpers { bind, ctrl, cursor_at, esc, key, paste_end, paste_start, pasted, unknown }
-import /src/replies { Mode, ModeState, Position }
+import /src/replies { Mode, ModeState }
 import ./helpers/decoders { drain, events_of, new_decoder }
 import ./helpers/editor { play }
 import ./helpers/noise { numbered }

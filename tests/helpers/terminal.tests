@@ -1,11 +1,12 @@
 // Plays a terminal, for drawn tests. It's written from xterm's "Control Sequences", ECMA-48 and
 // kitty's protocol, and shares no code with the decoder.
 
+import /src/cursor { Position }
 import /src/events { DetailedEvent, Event }
 import /src/helpers { esc, letter, paste_end, paste_start, pasted, unknown }
 import /src/keys { Key, KeyCode, KeyDetails, Modifiers }
 import /src/mouse { Button, Mouse }
-import /src/replies { Mode, ModeState, Osc, Position, Reply, WindowSize }
+import /src/replies { Mode, ModeState, Osc, Reply, WindowSize }
 import ./noise { noise }
 
 // xterm's code for each button.
