@@ -7,7 +7,7 @@ pub proof fn sequence_is_one_item(bytes: [u8]) {
   require is_sequence(bytes)
   claim starts_anew(bytes) and bytes.size >= 3
   claim first_item(bytes).size == bytes.size and not first_item(bytes).is_open
-  claim first_item(bytes).shape is not :broken | :escaped
+  claim first_item(bytes).shape is not :broken | :linux_prefix | :escaped
   claim is_begun(bytes[..bytes.size - 1])
 }
 

@@ -48,7 +48,7 @@ spec fn irregular_item(bytes: [u8]) -> Item? {
     [_, _, 'M', 0 | 0x20..=0xff, ..] => unfinished(4, bytes.size == 4)
     [_, _, 'M', ..] => unfinished(3, bytes.size == 3)
     [_, _, '[', 'A'..='E', ..] | [_, _, '0'..='9', '$', ..] => whole(:control_sequence, 4)
-    [_, _, '[', ..] => Item { shape: :control_sequence, size: 3, is_open: bytes.size == 3 }
+    [_, _, '[', ..] => Item { shape: :linux_prefix, size: 3, is_open: bytes.size == 3 }
     [_, _, '0'..='9', '0'..='9', '$', ..] => whole(:control_sequence, 5)
     else => none
   }

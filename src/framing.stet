@@ -10,13 +10,14 @@ pub const escape: u8 = 0x1b
 pub const bell: u8 = 0x07
 
 pub type Shape =
-  | character         // One UTF-8 character, which may be a control character or a lone ESC.
-  | escaped           // ESC and one character.
+  | character  // One UTF-8 character, which may be a control character or a lone ESC.
+  | escaped  // ESC and one character.
   | control_sequence  // CSI: ESC [, parameters and a final byte.
-  | single_shift      // SS3: ESC O, parameters and a final byte.
-  | legacy_mouse      // ESC [ M and three raw bytes.
-  | control_string    // OSC, DCS, APC, PM or SOS, with its terminator.
-  | broken            // Bytes that aren't UTF-8, or a sequence that was cut short.
+  | single_shift  // SS3: ESC O, parameters and a final byte.
+  | legacy_mouse  // ESC [ M and three raw bytes.
+  | control_string  // OSC, DCS, APC, PM or SOS, with its terminator.
+  | linux_prefix  // ESC [ [, without the A to E that would make it the Linux console's F1 to F5.
+  | broken  // Bytes that aren't UTF-8, or a sequence that was cut short.
 
 // The first item in some input.
 pub data Frame {
@@ -28,9 +29,14 @@ pub data Frame {
 
 pub spec fn Frame.item(self) -> Item { Item { shape: @shape, size: @size, is_open: @is_open } }
 
-// True if it's neither a key nor a whole sequence. The only CSI that can be open is ESC [ [.
+// True if it's neither a key nor a whole sequence. ESC [ [ is a whole CSI by ECMA-48, but terminals
+// only send it as the start of a key.
+pub fn Frame.is_fragment(self) -> Bool { @shape is :broken | :linux_prefix }
+
+// True if it's a fragment that calls for `sequence_ms`. They all do but ESC [ [ once some other
+// byte has followed it, which then waits as any whole CSI would.
 pub fn Frame.is_unfinished(self) -> Bool {
-  @shape is :broken or @is_open and @shape is :control_sequence
+  @is_fragment() and (@is_open or @shape is not :linux_prefix)
 }
 
 const sequence_body = ascii_set_where(c => c is 0x20..=0x3f)
@@ -139,7 +145,7 @@ fn frame_control_sequence(bytes: [u8], resume: Int) -> Frame {
   match bytes[2..] {
     ['M', ..] => frame_legacy_mouse(bytes)
     ['[', 'A'..='E', ..] | ['0'..='9', '$', ..] => Frame { shape: :control_sequence, size: 4 }
-    ['[', ..] => Frame { shape: :control_sequence, size: 3, is_open: bytes.size == 3 }
+    ['[', ..] => Frame { shape: :linux_prefix, size: 3, is_open: bytes.size == 3 }
     ['0'..='9', '0'..='9', '$', ..] => Frame { shape: :control_sequence, size: 5 }
     else => ending_at(bytes, bytes.skip(resume, sequence_body), :control_sequence)
   }

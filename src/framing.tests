@@ -30,8 +30,8 @@ test "the sequences that break the grammar end where their terminals end them" {
   expect frame("\u{1b}[M !!a") == closed(:legacy_mouse, 6)
   expect frame([escape, '[', 'M', ' ', 0, 0xff, 'a']) == closed(:legacy_mouse, 6)
   expect frame("\u{1b}[[Aa") == closed(:control_sequence, 4)
-  expect frame("\u{1b}[[a") == closed(:control_sequence, 3)
-  expect frame("\u{1b}[[\u{1b}", scanned: 3) == closed(:control_sequence, 3)
+  expect frame("\u{1b}[[a") == closed(:linux_prefix, 3)
+  expect frame("\u{1b}[[\u{1b}", scanned: 3) == closed(:linux_prefix, 3)
   expect frame("\u{1b}[2$a") == closed(:control_sequence, 4)
   expect frame("\u{1b}[23$a") == closed(:control_sequence, 5)
 }

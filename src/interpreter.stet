@@ -60,8 +60,8 @@ pub fn Interpreter.size_to_drop(self, bytes: [u8], frame: Frame, discarded: Int)
     result == lost_size(@keymap, @context(), bytes, discarded)
   }
 
-  // What was never finished takes no later bytes with it, unless they end a row.
-  if frame.shape is :broken or bytes[..frame.size] is [framing.escape, '[', '['] {
+  // Later bytes didn't finish a fragment, so they're taken for typing, unless they end a row.
+  if frame.is_fragment() {
     size = min(frame.size, discarded)
     if bytes[0] == escape and @keymap.look_up(bytes).longest is some((_, row_size)) {
       return max(row_size, size)
@@ -133,7 +133,7 @@ fn meaning(keymap: Keymap, item: [u8], shape: Shape) -> Event? {
     :single_shift => :key(try keys.from_single_shift(try sequence.parse(item)))
     :legacy_mouse => :mouse(try mouse.from_legacy(item))
     :control_string => :reply(try replies.from_control_string(item))
-    :broken => none
+    :linux_prefix | :broken => none
   }
 }
 
