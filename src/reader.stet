@@ -223,7 +223,7 @@ pub fn Reader.cut_off(edit self, edit events: Deque<DetailedEvent>) {
 // many held bytes are discarded. A row that starts before a discard only waits if an ESC in it came
 // before the discard too. Otherwise it's just typing, and mustn't swallow what's typed next.
 inline fn Reader.waits_for_row(self, at: Int, lookup: Lookup, discarded: Int) -> Bool {
-  require 0 <= at, discarded <= @held.size
+  proved require 0 <= at, discarded <= @held.size
 
   lookup.is_open and (at >= discarded or @held[at..discarded].has(escape))
 }
@@ -259,7 +259,7 @@ inline fn Reader.read_item(
 
 // Returns how many bytes go with the item at `at`, if a discard took it.
 inline fn Reader.size_to_drop(self, at: Int, frame: Frame) -> Int? {
-  require 0 <= at, 1 <= frame.size <= @held.size - at
+  proved require 0 <= at, 1 <= frame.size <= @held.size - at
 
   if at >= @discarded { return none }
   @interpreter.size_to_drop(@held[at..], frame, @discarded - at)
@@ -267,7 +267,7 @@ inline fn Reader.size_to_drop(self, at: Int, frame: Frame) -> Int? {
 
 // Notes that the wait is over for all the bytes before `end`.
 inline fn Reader.end_wait(edit self, end: Int) {
-  require 0 < end <= @pauses.size
+  proved require 0 < end <= @pauses.size
 
   @pauses[end - 1].has_ended_wait = true
 }
@@ -280,7 +280,7 @@ inline fn Reader.report(
   frame: Frame,
   edit events: Deque<DetailedEvent>,
 ) -> Int {
-  require 0 <= at, end <= @held.size, 1 <= frame.size <= end - at
+  proved require 0 <= at, end <= @held.size, 1 <= frame.size <= end - at
 
   (event, size) = @interpreter.first_event(@held[at..end], frame)
   events.push_back(event)
@@ -359,7 +359,7 @@ inline fn Reader.keep_from(edit self, at: Int, scanned: Int, pending: Pending) {
   (@scanned, @pending) = (scanned, pending)
 }
 
-fn Reader.forget_held(edit self) {
+inline fn Reader.forget_held(edit self) {
   @held.clear()
   @pauses.clear()
   @discarded = 0
