@@ -3,7 +3,14 @@
 
 part of keystroke
 
-pub type Call = push(List<u8>) | next
+// The calls that change a decoder.
+pub type Call =
+  | push(List<u8>)
+  | next
+  | finish
+  | expect_cursor_position
+  | set_enhanced(Bool)
+  | discard_type_ahead
 
 // **Any splitting.** As long as no wait expires, any pushes give the same events as one push of all
 // their bytes, whenever the events are taken. They leave the same bytes held, too. Outside
@@ -14,6 +21,7 @@ pub fn splitting_changes_nothing(
   calls: [(Call, Int)],
   whole_ms: Int,
 ) -> ProofOnly<Bool> {
+  require every (call, _) in calls { call is :push(_) | :next }
   claim result
 
   var split = copy start, input = List<u8>(), taken = List<DetailedEvent>()
@@ -28,32 +36,30 @@ pub fn splitting_changes_nothing(
         Ignored {},
       )
 
-    spec has_expired =
-      has_expired or split.is_any_wait_over(now_ms, if call is :push(bytes) { bytes } else { [] })
-    match call {
-      :push(bytes) => {
-        proof if not has_expired {
-          before = start.decoding().after(keymap, input)
-          due = split.decoding_at(now_ms, bytes)
-          if not bytes.is_empty() {
-            alike_after_pause(
-              keymap,
-              split.decoding().with_earlier(taken),
-              before,
-              split.pause(now_ms),
-              tail_size: 0,
-            )
-          }
-
-          alike_after(keymap, due.with_earlier(taken), before, bytes)
-          after_in_two(keymap, start.decoding(), input, bytes)
-          earlier_events_stay(keymap, due, taken, bytes)
+    spec has_expired = has_expired or split.is_any_wait_over(now_ms, call.bytes())
+    if call is :push(bytes) {
+      proof if not has_expired {
+        before = start.decoding().after(keymap, input)
+        due = split.decoding_at(now_ms, bytes)
+        if not bytes.is_empty() {
+          alike_after_pause(
+            keymap,
+            split.decoding().with_earlier(taken),
+            before,
+            split.pause(now_ms),
+            tail_size: 0,
+          )
         }
 
-        split.push(bytes, now_ms)
-        input.extend(bytes)
+        alike_after(keymap, due.with_earlier(taken), before, bytes)
+        after_in_two(keymap, start.decoding(), input, bytes)
+        earlier_events_stay(keymap, due, taken, bytes)
       }
-      :next => if split.next_detailed(now_ms) is some(event) { taken.push(event) }
+
+      split.push(bytes, now_ms)
+      input.extend(bytes)
+    } else if split.next_detailed(now_ms) is some(event) {
+      taken.push(event)
     }
   }
 
@@ -427,17 +433,9 @@ pub fn cut_key_goes_whole(
   proof_only(not applies or decoder.ready.items() == kept and (wait == -1) == kept.is_empty())
 }
 
-pub type AnyCall =
-  | push(List<u8>)
-  | next
-  | finish
-  | expect_cursor_position
-  | set_enhanced(Bool)
-  | discard_type_ahead
-
 // **No commands from a paste.** **Exact pastes.** Whatever is called and whenever, only the bytes
 // that were pushed say where a paste starts and ends, and what its events add up to.
-pub fn paste_outlasts_any_calls(start: Decoder, calls: [(AnyCall, Int)]) -> ProofOnly<Bool> {
+pub fn paste_outlasts_any_calls(start: Decoder, calls: [(Call, Int)]) -> ProofOnly<Bool> {
   claim result
 
   var decoder = copy start, input = List<u8>(), taken = List<DetailedEvent>()
@@ -485,12 +483,12 @@ pub fn paste_outlasts_any_calls(start: Decoder, calls: [(AnyCall, Int)]) -> Proo
   )
 }
 
-fn AnyCall.bytes(self) -> [u8] {
+fn Call.bytes(self) -> [u8] {
   if self is :push(bytes) { bytes } else { [] }
 }
 
 // Makes one call, and returns the event that it took, if any.
-fn Decoder.make(edit self, call: AnyCall, now_ms: Int) -> List<DetailedEvent> {
+fn Decoder.make(edit self, call: Call, now_ms: Int) -> List<DetailedEvent> {
   spec input = old @splitter.input
   spec before = old @ready.items()
   spec ended = ended_pastes(input, call.bytes())
