@@ -92,6 +92,7 @@ export fn Decoder.new(bindings: [Binding], waits: Waits) -> Decoder fails Proble
 // Takes bytes that arrived at `now_ms`. If a wait had expired by then, what was held is reported
 // first, whether or not `next` was called in time.
 export fn Decoder.push(edit self, bytes: [u8], now_ms: Int) {
+  // **No crash or hang.**
   claim never panics
   claim terminates
   claim @has_settings_of(old self)
@@ -196,6 +197,7 @@ export fn Decoder.push(edit self, bytes: [u8], now_ms: Int) {
 
 // Returns the next event, if one is ready by `now_ms`. The caller has to drop it.
 export fn Decoder.next(edit self, now_ms: Int) -> Event? {
+  // **No crash or hang.**
   claim never panics
   claim terminates
   claim @has_settings_of(old self) and (@reader.held.is_empty() or @has_wait_of(old self))
@@ -217,6 +219,7 @@ export fn Decoder.next(edit self, now_ms: Int) -> Event? {
 
 // Call this in place of `next`, to get a key's details too. The caller has to drop the result.
 export fn Decoder.next_detailed(edit self, now_ms: Int) -> DetailedEvent? {
+  // **No crash or hang.**
   claim never panics
   claim terminates
   claim @has_settings_of(old self)
@@ -277,6 +280,7 @@ export fn Decoder.next_detailed(edit self, now_ms: Int) -> DetailedEvent? {
 // Returns how long to wait for input before calling `next`, in the form that poll takes. It's 0 if
 // an event is ready, and -1 if there will be none until more input comes.
 export fn Decoder.wait_ms(self, now_ms: Int) -> i32 {
+  // **No crash or hang.**
   claim never panics
   claim terminates
 
@@ -331,6 +335,7 @@ export fn Decoder.is_pasting(self) -> Bool {
 // wait had expired, and no answers about the cursor are due any more. An open paste is reported as
 // far as it has come, apart from last bytes that may begin its end marker, and it stays open.
 export fn Decoder.finish(edit self) {
+  // **No crash or hang.**
   claim never panics
   claim terminates
   claim @has_settings_of(old self)
@@ -369,6 +374,7 @@ export fn Decoder.finish(edit self) {
 // that's still held. If only part of a key that begins with an ESC has come, its rest will go too.
 // Pastes and replies stay, even if only part of one has come.
 export fn Decoder.discard_type_ahead(edit self) {
+  // **No crash or hang.**
   claim never panics
   claim terminates
   claim @has_settings_of(old self) and (@reader.held.is_empty() or @has_wait_of(old self))
@@ -377,7 +383,8 @@ export fn Decoder.discard_type_ahead(edit self) {
   // **No type-ahead.** Only pastes and replies are ready, and once they're taken there's no wait.
   claim has_no_typing(@ready.items()) and @is_idle() == @ready.is_empty()
 
-  // **Nothing lost.** Those that were ready stay as they were, and so does an open paste.
+  // **Pastes and replies stay.** Those that were ready stay as they were, and so does an open
+  // paste.
   spec kept = pastes_and_replies(old @ready.items())
   claim kept.is_prefix_of(@ready.items())
   claim pastes_among(@ready.items()) == pastes_among(old @ready.items())

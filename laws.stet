@@ -1,5 +1,7 @@
-// The rules in NOTES.md that take several calls to state. Each function here makes the calls that
-// an editor would, on any decoder, and is proved to find that the rule held. None is ever run.
+// The rules in NOTES.md that take several calls to state, in the same order. Each law begins with
+// the name of the rule that it proves. Most make the calls that an editor would, on any decoder,
+// and are proved to find that the rule held. None is ever run. The claims about one call are on
+// that call, in keystroke.stet, under the same names.
 
 part of keystroke
 
@@ -12,76 +14,136 @@ pub type Call =
   | set_enhanced(Bool)
   | discard_type_ahead
 
-// **Any splitting.** As long as no wait expires, any pushes give the same events as one push of all
-// their bytes, whenever the events are taken. They leave the same bytes held, too. Outside
-// enhanced mode, an ESC in a string has only Escape's wait for a byte that's no backslash. Bytes
-// that are held behind others have their own waits too.
-pub fn splitting_changes_nothing(
+fn Call.bytes(self) -> [u8] {
+  if self is :push(bytes) { bytes } else { [] }
+}
+
+// **No commands from a paste.** A read with a paste in it gives the events of the bytes before it,
+// the paste, and the events of the bytes after it. So only that one event depends on its text.
+pub fn paste_is_only_a_paste(
   start: Decoder,
-  calls: [(Call, Int)],
-  whole_ms: Int,
+  before: [u8],
+  text: [u8],
+  after: [u8],
+  now_ms: Int,
 ) -> ProofOnly<Bool> {
-  require every (call, _) in calls { call is :push(_) | :next }
   claim result
 
-  var split = copy start, input = List<u8>(), taken = List<DetailedEvent>()
+  var without = copy start
+  without.push(before, now_ms)
   spec keymap = start.keymap()
-  spec var has_expired = false
-  for (call, now_ms) in calls {
-    invariant has_expired
-      or expire_alike(
-        keymap,
-        split.decoding().with_earlier(taken),
-        start.decoding().after(keymap, input),
-        Ignored {},
-      )
+  spec applies = not without.is_pasting() and not has_end_marker(text)
+  without.finish()
 
-    spec has_expired = has_expired or split.is_any_wait_over(now_ms, call.bytes())
-    if call is :push(bytes) {
-      proof if not has_expired {
-        before = start.decoding().after(keymap, input)
-        due = split.decoding_at(now_ms, bytes)
-        if not bytes.is_empty() {
-          alike_after_pause(
-            keymap,
-            split.decoding().with_earlier(taken),
-            before,
-            split.pause(now_ms),
-            tail_size: 0,
-          )
-        }
-
-        alike_after(keymap, due.with_earlier(taken), before, bytes)
-        after_in_two(keymap, start.decoding(), input, bytes)
-        earlier_events_stay(keymap, due, taken, bytes)
-      }
-
-      split.push(bytes, now_ms)
-      input.extend(bytes)
-    } else if split.next_detailed(now_ms) is some(event) {
-      taken.push(event)
-    }
-  }
-
-  var whole = copy start
-  whole.push(input, whole_ms)
-  spec applies = not has_expired and not start.is_any_wait_over(whole_ms, input)
-  spec pieces = split.decoding().with_earlier(taken)
+  var decoder = copy start
+  opening: [u8; 6] = [0x1b, '[', '2', '0', '0', '~']
+  rest = concat([text, [0x1b, '[', '2', '0', '1', '~'], after])
+  input = concat([before, opening, rest])
+  decoder.push(input, now_ms)
+  spec due = start.decoding_at(now_ms, input)
+  spec middle = due.after(keymap, before)
   proof if applies {
-    first = start.decoding()
-    if not input.is_empty() {
-      alike_after_pause(keymap, first, first, start.pause(whole_ms), tail_size: 0)
-    }
-
-    alike_after(keymap, start.decoding_at(whole_ms, input), first, input)
-    alike_through(keymap, pieces, first.after(keymap, input), whole.decoding())
+    last_pause_is_ignored(keymap, start.decoding().reading, start.pause(now_ms))
+    after_in_two(keymap, due, before + opening, rest)
+    after_in_two(keymap, due, before, opening)
+    after_start_marker(keymap, middle, opening)
+    marker_ends_paste(middle.input + opening, text)
+    prove rest[..text.size + 5] == text + [0x1b, '[', '2', '0', '1']
+    prove rest[text.size + 5] == '~' and rest[text.size + 6..] == after
+    after_paste_ends(keymap, middle.after(keymap, opening), rest, text.size + 5)
   }
 
+  spec later = events_anew(keymap, middle.reading.flushed(keymap).context, after)
   proof_only(
-    not applies
-      or have_same_events(keymap, pieces, whole.decoding())
-        and expire_alike(keymap, pieces, whole.decoding(), Ignored {})
+    not applies or decoder.ready.items() == without.ready.items() + [plain(:paste(text))] + later
   )
+}
+
+// **No commands from a paste.** **Exact pastes.** Whatever is called and whenever, only the bytes
+// that were pushed say where a paste starts and ends, and what its events add up to.
+pub fn paste_outlasts_any_calls(start: Decoder, calls: [(Call, Int)]) -> ProofOnly<Bool> {
+  claim result
+
+  var decoder = copy start, input = List<u8>(), taken = List<DetailedEvent>()
+  spec earlier = start.splitter.input
+  spec var has_discarded = false
+  for (call, now_ms) in calls {
+    invariant decoder.splitter.input == earlier + input
+    invariant not stays_in_paste(earlier, input)
+      or only_pastes_are_new(taken + decoder.ready.items(), start.ready.items())
+    invariant not stays_in_paste(earlier, input)
+      or has_discarded
+      or adds_only_pastes(taken + decoder.ready.items(), start.ready.items())
+    invariant start.is_pasting()
+      or pasted_text(taken + decoder.ready.items())
+        == pasted_text(start.ready.items())
+          + joined(ended_pastes(earlier, input))
+          + decoder.splitter.reported
+
+    spec before = decoder.ready.items()
+    spec has_discarded = has_discarded or call is :discard_type_ahead
+    bytes = call.bytes()
+    events = decoder.make(call, now_ms)
+    proof pastes_in_two(earlier, input, bytes)
+    proof stays_in_two(earlier, input, bytes)
+    proof joined_in_two(ended_pastes(earlier, input), ended_pastes(earlier + input, bytes))
+    proof pasted_text_in_two(taken, before)
+    proof pasted_text_in_two(taken, events + decoder.ready.items())
+    taken.extend(events)
+    input.extend(bytes)
+  }
+
+  spec events = taken + decoder.ready.items()
+  spec is_open = open_paste(earlier + input) is not none
+  spec ended = joined(ended_pastes(earlier, input))
+  proof_only(
+    decoder.is_pasting() == is_open
+      and decoder.reader.input == outside_pastes(earlier + input)
+      and (not stays_in_paste(earlier, input) or only_pastes_are_new(events, start.ready.items()))
+      and (not stays_in_paste(earlier, input)
+        or has_discarded
+        or adds_only_pastes(events, start.ready.items()))
+      and (start.is_pasting()
+        or is_open
+        or pasted_text(events) == pasted_text(start.ready.items()) + ended)
+  )
+}
+
+// Makes one call, and returns the event that it took, if any.
+fn Decoder.make(edit self, call: Call, now_ms: Int) -> List<DetailedEvent> {
+  spec input = old @splitter.input
+  spec before = old @ready.items()
+  spec ended = ended_pastes(input, call.bytes())
+  claim @splitter.input == input + call.bytes()
+  claim if stays_in_paste(input, call.bytes()) {
+    only_pastes_are_new(result + @ready.items(), before)
+      and (call is :discard_type_ahead or adds_only_pastes(result + @ready.items(), before))
+  }
+
+  // Its paste events carry on from what had been reported.
+  spec reported = old @splitter.reported
+  claim reported.is_prefix_of(joined(ended) + @splitter.reported)
+  claim pasted_text(result + @ready.items())
+    == pasted_text(before) + unreported(joined(ended) + @splitter.reported, reported)
+
+  match call {
+    :push(bytes) => {
+      @push(bytes, now_ms)
+      proof if ended.first() is some(first) {
+        rest = unreported(first, reported)
+        joined_in_two([first], ended[1..])
+        joined_in_two(pastes_among(before) + [rest], ended[1..])
+        prove [first] + ended[1..] == ended
+      }
+    }
+    :next => if @next_detailed(now_ms) is some(event) { return [event] }
+    :finish => @finish()
+    :expect_cursor_position => @expect_cursor_position()
+    :set_enhanced(is_on) => @set_enhanced(is_on)
+    :discard_type_ahead => @discard_type_ahead()
+  }
+
+  []
 }
 
 // **Lone Escape.** An ESC at the end of any read, outside a paste, adds exactly one event to those
@@ -168,6 +230,7 @@ fn Decoder.take_events(edit self, now_ms: Int) -> List<DetailedEvent> {
 
 // **Next key intact.** Whatever a read has before a sequence, the events are those that would have
 // come of that alone, then one for the sequence, and then the character that's typed after it.
+// **No command twice.** If the sequence is a key's release, its event is no key.
 pub fn next_key_is_intact(
   start: Decoder,
   before: [u8],
@@ -208,7 +271,85 @@ pub fn next_key_is_intact(
   )
 }
 
-// **Next key intact.** A sequence may stall for anything less than `sequence_ms`, whatever came
+// **True waits.** An event is ready at the end of the wait, and not before.
+pub proof fn wait_is_exact(decoder: Decoder, now_ms: Int, later_ms: Int) {
+  require decoder.last_input_ms <= now_ms <= later_ms, not decoder.is_idle()
+  claim (decoder.wait_ms(later_ms) == 0) == (later_ms >= now_ms + decoder.wait_ms(now_ms))
+}
+
+// **Any splitting.** As long as no wait expires, any pushes give the same events as one push of all
+// their bytes, whenever the events are taken. They leave the same bytes held, too. Outside
+// enhanced mode, an ESC in a string has only Escape's wait for a byte that's no backslash. Bytes
+// that are held behind others have their own waits too.
+pub fn splitting_changes_nothing(
+  start: Decoder,
+  calls: [(Call, Int)],
+  whole_ms: Int,
+) -> ProofOnly<Bool> {
+  require every (call, _) in calls { call is :push(_) | :next }
+  claim result
+
+  var split = copy start, input = List<u8>(), taken = List<DetailedEvent>()
+  spec keymap = start.keymap()
+  spec var has_expired = false
+  for (call, now_ms) in calls {
+    invariant has_expired
+      or expire_alike(
+        keymap,
+        split.decoding().with_earlier(taken),
+        start.decoding().after(keymap, input),
+        Ignored {},
+      )
+
+    spec has_expired = has_expired or split.is_any_wait_over(now_ms, call.bytes())
+    if call is :push(bytes) {
+      proof if not has_expired {
+        before = start.decoding().after(keymap, input)
+        due = split.decoding_at(now_ms, bytes)
+        if not bytes.is_empty() {
+          alike_after_pause(
+            keymap,
+            split.decoding().with_earlier(taken),
+            before,
+            split.pause(now_ms),
+            tail_size: 0,
+          )
+        }
+
+        alike_after(keymap, due.with_earlier(taken), before, bytes)
+        after_in_two(keymap, start.decoding(), input, bytes)
+        earlier_events_stay(keymap, due, taken, bytes)
+      }
+
+      split.push(bytes, now_ms)
+      input.extend(bytes)
+    } else if split.next_detailed(now_ms) is some(event) {
+      taken.push(event)
+    }
+  }
+
+  var whole = copy start
+  whole.push(input, whole_ms)
+  spec applies = not has_expired and not start.is_any_wait_over(whole_ms, input)
+  spec pieces = split.decoding().with_earlier(taken)
+  proof if applies {
+    first = start.decoding()
+    if not input.is_empty() {
+      alike_after_pause(keymap, first, first, start.pause(whole_ms), tail_size: 0)
+    }
+
+    alike_after(keymap, start.decoding_at(whole_ms, input), first, input)
+    alike_through(keymap, pieces, first.after(keymap, input), whole.decoding())
+  }
+
+  proof_only(
+    not applies
+      or have_same_events(keymap, pieces, whole.decoding())
+        and expire_alike(keymap, pieces, whole.decoding(), Ignored {})
+  )
+}
+
+// **Any splitting.** A sequence may stall for anything less than `sequence_ms`, whatever came
 // before it, unless what has come could be keys: one with Alt and perhaps Escape, or a row of the
 // table. That includes a stall between the two bytes of a string's terminator.
 pub fn sequence_may_stall(
@@ -254,9 +395,10 @@ pub fn sequence_may_stall(
   proof_only(not applies or have_same_events(keymap, stalled.decoding(), whole.decoding()))
 }
 
-// **No guessing.** While enhanced mode is on, a sequence may stall anywhere and any number of
-// times, each for less than the longer wait. In either mode, it may do so within the waits that
-// it's given. `times` says when each byte comes, and the editor asks for an event after each stall.
+// **Safe stalls.** **Any splitting.** While enhanced mode is on, a sequence may stall anywhere and
+// any number of times, each for less than the longer wait. In either mode, it may do so within the
+// waits that it's given. `times` says when each byte comes, and the editor asks for an event after
+// each stall.
 pub fn sequence_may_keep_stalling(start: Decoder, sequence: [u8], times: [Int]) -> ProofOnly<Bool> {
   require times.size == sequence.size > 0
   claim result
@@ -317,45 +459,19 @@ pub fn sequence_may_keep_stalling(start: Decoder, sequence: [u8], times: [Int]) 
   )
 }
 
-// **No commands from a paste.** A read with a paste in it gives the events of the bytes before it,
-// the paste, and the events of the bytes after it. So only that one event depends on its text.
-pub fn paste_is_only_a_paste(
-  start: Decoder,
-  before: [u8],
-  text: [u8],
-  after: [u8],
-  now_ms: Int,
-) -> ProofOnly<Bool> {
-  claim result
+// **Slow letters.** No event that starts with letters reaches past a pause of `escape_ms` after
+// them.
+pub proof fn slow_letters_never_join(keymap: Keymap, reading: Reading, count: Int) {
+  require reading.is_valid(), reading.discarded == 0, 0 < count <= reading.pauses.size
+  require every byte in reading.held[..count] { byte is 'a'..='z' | 'A'..='Z' }
+  require reading.pauses[count - 1].length is :past_escape
+    or reading.pauses[count - 1].has_ended_wait
+  claim reading.stepped(keymap).held.size >= reading.held.size - count
 
-  var without = copy start
-  without.push(before, now_ms)
-  spec keymap = start.keymap()
-  spec applies = not without.is_pasting() and not has_end_marker(text)
-  without.finish()
-
-  var decoder = copy start
-  opening: [u8; 6] = [0x1b, '[', '2', '0', '0', '~']
-  rest = concat([text, [0x1b, '[', '2', '0', '1', '~'], after])
-  input = concat([before, opening, rest])
-  decoder.push(input, now_ms)
-  spec due = start.decoding_at(now_ms, input)
-  spec middle = due.after(keymap, before)
-  proof if applies {
-    last_pause_is_ignored(keymap, start.decoding().reading, start.pause(now_ms))
-    after_in_two(keymap, due, before + opening, rest)
-    after_in_two(keymap, due, before, opening)
-    after_start_marker(keymap, middle, opening)
-    marker_ends_paste(middle.input + opening, text)
-    prove rest[..text.size + 5] == text + [0x1b, '[', '2', '0', '1']
-    prove rest[text.size + 5] == '~' and rest[text.size + 6..] == after
-    after_paste_ends(keymap, middle.after(keymap, opening), rest, text.size + 5)
+  // Only a longer row could take them further, and the pause ends the wait for that.
+  prove if starts_longer_row(keymap.rows, reading.held[..count]) {
+    expires(keymap, reading.held, reading.pauses, 0, count)
   }
-
-  spec later = events_anew(keymap, middle.reading.flushed(keymap).context, after)
-  proof_only(
-    not applies or decoder.ready.items() == without.ready.items() + [plain(:paste(text))] + later
-  )
 }
 
 // **No type-ahead.** Whatever is pushed after a discard, the events are pastes and replies, and
@@ -373,7 +489,7 @@ pub fn type_ahead_never_returns(start: Decoder, bytes: [u8], now_ms: Int) -> Pro
   proof_only(decoder.decoding() == due.after(keymap, bytes) and restarts(keymap, due, bytes))
 }
 
-// **Nothing lost.** **Next key intact.** A sequence that a discard cuts is treated as if it had all
+// **No type-ahead.** A sequence that a discard cuts is treated as if it had all
 // come before it. So a reply stays, and no rest becomes keys.
 pub fn discard_may_cut_sequence(
   start: Decoder,
@@ -431,116 +547,4 @@ pub fn cut_key_goes_whole(
   wait = decoder.wait_ms(later_ms)
   decoder.finish()
   proof_only(not applies or decoder.ready.items() == kept and (wait == -1) == kept.is_empty())
-}
-
-// **No commands from a paste.** **Exact pastes.** Whatever is called and whenever, only the bytes
-// that were pushed say where a paste starts and ends, and what its events add up to.
-pub fn paste_outlasts_any_calls(start: Decoder, calls: [(Call, Int)]) -> ProofOnly<Bool> {
-  claim result
-
-  var decoder = copy start, input = List<u8>(), taken = List<DetailedEvent>()
-  spec earlier = start.splitter.input
-  spec var has_discarded = false
-  for (call, now_ms) in calls {
-    invariant decoder.splitter.input == earlier + input
-    invariant not stays_in_paste(earlier, input)
-      or only_pastes_are_new(taken + decoder.ready.items(), start.ready.items())
-    invariant not stays_in_paste(earlier, input)
-      or has_discarded
-      or adds_only_pastes(taken + decoder.ready.items(), start.ready.items())
-    invariant start.is_pasting()
-      or pasted_text(taken + decoder.ready.items())
-        == pasted_text(start.ready.items())
-          + joined(ended_pastes(earlier, input))
-          + decoder.splitter.reported
-
-    spec before = decoder.ready.items()
-    spec has_discarded = has_discarded or call is :discard_type_ahead
-    bytes = call.bytes()
-    events = decoder.make(call, now_ms)
-    proof pastes_in_two(earlier, input, bytes)
-    proof stays_in_two(earlier, input, bytes)
-    proof joined_in_two(ended_pastes(earlier, input), ended_pastes(earlier + input, bytes))
-    proof pasted_text_in_two(taken, before)
-    proof pasted_text_in_two(taken, events + decoder.ready.items())
-    taken.extend(events)
-    input.extend(bytes)
-  }
-
-  spec events = taken + decoder.ready.items()
-  spec is_open = open_paste(earlier + input) is not none
-  spec ended = joined(ended_pastes(earlier, input))
-  proof_only(
-    decoder.is_pasting() == is_open
-      and decoder.reader.input == outside_pastes(earlier + input)
-      and (not stays_in_paste(earlier, input) or only_pastes_are_new(events, start.ready.items()))
-      and (not stays_in_paste(earlier, input)
-        or has_discarded
-        or adds_only_pastes(events, start.ready.items()))
-      and (start.is_pasting()
-        or is_open
-        or pasted_text(events) == pasted_text(start.ready.items()) + ended)
-  )
-}
-
-fn Call.bytes(self) -> [u8] {
-  if self is :push(bytes) { bytes } else { [] }
-}
-
-// Makes one call, and returns the event that it took, if any.
-fn Decoder.make(edit self, call: Call, now_ms: Int) -> List<DetailedEvent> {
-  spec input = old @splitter.input
-  spec before = old @ready.items()
-  spec ended = ended_pastes(input, call.bytes())
-  claim @splitter.input == input + call.bytes()
-  claim if stays_in_paste(input, call.bytes()) {
-    only_pastes_are_new(result + @ready.items(), before)
-      and (call is :discard_type_ahead or adds_only_pastes(result + @ready.items(), before))
-  }
-
-  // Its paste events carry on from what had been reported.
-  spec reported = old @splitter.reported
-  claim reported.is_prefix_of(joined(ended) + @splitter.reported)
-  claim pasted_text(result + @ready.items())
-    == pasted_text(before) + unreported(joined(ended) + @splitter.reported, reported)
-
-  match call {
-    :push(bytes) => {
-      @push(bytes, now_ms)
-      proof if ended.first() is some(first) {
-        rest = unreported(first, reported)
-        joined_in_two([first], ended[1..])
-        joined_in_two(pastes_among(before) + [rest], ended[1..])
-        prove [first] + ended[1..] == ended
-      }
-    }
-    :next => if @next_detailed(now_ms) is some(event) { return [event] }
-    :finish => @finish()
-    :expect_cursor_position => @expect_cursor_position()
-    :set_enhanced(is_on) => @set_enhanced(is_on)
-    :discard_type_ahead => @discard_type_ahead()
-  }
-
-  []
-}
-
-// **True waits.** An event is ready at the end of the wait, and not before.
-pub proof fn wait_is_exact(decoder: Decoder, now_ms: Int, later_ms: Int) {
-  require decoder.last_input_ms <= now_ms <= later_ms, not decoder.is_idle()
-  claim (decoder.wait_ms(later_ms) == 0) == (later_ms >= now_ms + decoder.wait_ms(now_ms))
-}
-
-// **Slow letters.** No event that starts with letters reaches past a pause of `escape_ms` after
-// them.
-pub proof fn slow_letters_never_join(keymap: Keymap, reading: Reading, count: Int) {
-  require reading.is_valid(), reading.discarded == 0, 0 < count <= reading.pauses.size
-  require every byte in reading.held[..count] { byte is 'a'..='z' | 'A'..='Z' }
-  require reading.pauses[count - 1].length is :past_escape
-    or reading.pauses[count - 1].has_ended_wait
-  claim reading.stepped(keymap).held.size >= reading.held.size - count
-
-  // Only a longer row could take them further, and the pause ends the wait for that.
-  prove if starts_longer_row(keymap.rows, reading.held[..count]) {
-    expires(keymap, reading.held, reading.pauses, 0, count)
-  }
 }
