@@ -23,7 +23,7 @@ import ./lemmas/about_pauses {
 }
 import ./lemmas/about_reading { escape_comes_last }
 import ./model/decoding { Decoding, adds_one_event, events_anew, is_plain_character }
-import ./model/discarding { is_escaped_key, restarts }
+import ./model/discarding { is_escaped_key, restarts_at }
 import ./model/event_lists {
   adds_only_pastes, has_no_typing, in_memory, joined, only_pastes_are_new, pasted_text,
   pastes_among, pastes_and_replies,

@@ -474,9 +474,9 @@ pub proof fn slow_letters_never_join(keymap: Keymap, reading: Reading, count: In
   }
 }
 
-// **No type-ahead.** Whatever is pushed after a discard, the events are pastes and replies, and
-// then those that a decoder with nothing held gives for the new bytes, or for the last of them. So
-// no key comes of a byte from before it.
+// **No type-ahead.** Whatever is pushed after a discard, the first of those bytes give only pastes
+// and replies. The others give what they would with nothing held, in the mode and with the answers
+// due that the first ones leave. So no key comes of a byte from before the discard.
 pub fn type_ahead_never_returns(start: Decoder, bytes: [u8], now_ms: Int) -> ProofOnly<Bool> {
   claim result
 
@@ -486,7 +486,10 @@ pub fn type_ahead_never_returns(start: Decoder, bytes: [u8], now_ms: Int) -> Pro
   spec due = decoder.decoding_at(now_ms, bytes)
   proof after_discard(keymap, due, bytes)
   decoder.push(bytes, now_ms)
-  proof_only(decoder.decoding() == due.after(keymap, bytes) and restarts(keymap, due, bytes))
+  proof_only(
+    decoder.decoding() == due.after(keymap, bytes)
+      and any at in 0..=bytes.size { restarts_at(keymap, due, bytes, at) }
+  )
 }
 
 // **No type-ahead.** A sequence that a discard cuts is treated as if it had all

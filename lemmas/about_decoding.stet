@@ -174,6 +174,7 @@ proof fn earlier_input_is_ignored(keymap: Keymap, state: Decoding, bytes: [u8]) 
 pub proof fn after_start_marker(keymap: Keymap, state: Decoding, marker: [u8]) {
   require state.is_valid(), open_paste(state.input) is none, is_start_marker(marker)
   claim state.after(keymap, marker).reading == state.reading.flushed(keymap)
+  claim state.after(keymap, marker).reported.is_empty()
 
   marker_opens_paste(state.input, marker)
   after_typing(keymap, state, marker[..5])

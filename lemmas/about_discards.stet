@@ -1,18 +1,19 @@
 // Lemmas about a discard, and what comes of the bytes that follow it.
 
 import /model/decoding { Decoding }
-import /model/discarding { is_blank, is_escaped_key, restarts }
+import /model/discarding { is_blank, is_escaped_key, restarts_at }
 import /model/event_lists { has_no_typing, pastes_and_replies }
-import /model/grammar { is_begun }
-import /model/interpreting { first_step, lost_size }
-import /model/pasting { marker_begun, open_paste }
-import /model/reading { Reading, awaits_rest }
+import /model/grammar { first_item, is_begun }
+import /model/interpreting { Context, first_step, lost_size }
+import /model/pasting { is_start_marker, open_paste }
+import /model/reading { Reading, awaits_rest, has_event }
+import /model/rows { longest_row }
 import /src/keymap { Keymap }
-import ./about_decoding { after_in_two, after_typing, settling_later }
-import ./about_grammar { sequence_is_one_item }
+import ./about_decoding { after_in_two, after_start_marker, after_typing, settling_later }
+import ./about_grammar { closed_item_stays, item_needs_no_more, sequence_is_one_item }
 import ./about_pastes { opens_no_paste }
-import ./about_reading { early_step, last_stay_held, sequence_is_one_step, step_before }
-import ./about_rows { row_stops_short }
+import ./about_reading { early_step, sequence_is_one_step }
+import ./about_rows { longest_row_within, row_stops_short }
 
 proof fn settling_first(keymap: Keymap, reading: Reading) {
   decreases reading.held.size
@@ -35,88 +36,94 @@ spec fn without_discarded(keymap: Keymap, reading: Reading) -> Reading {
 
 // None of those is typing.
 proof fn discarded_is_no_typing(keymap: Keymap, reading: Reading) {
-  require reading.is_valid(), has_no_typing(reading.events), reading.pauses.is_empty()
+  require reading.is_valid(), has_no_typing(reading.events)
   decreases reading.held.size
   claim has_no_typing(without_discarded(keymap, reading).events)
-
-  spec settled = reading.settled(keymap)
-  claim if settled.discarded > 0 {
-    has_no_typing(settled.events) and settled.pauses.is_empty()
-  } else {
-    settled == without_discarded(keymap, reading).settled(keymap)
-  }
 
   if reading.discarded > 0 { discarded_is_no_typing(keymap, reading.stepped(keymap)) }
 }
 
-// Nor does one reach into a start marker that came after the discard.
-proof fn discarded_ends_before(keymap: Keymap, reading: Reading) {
-  require reading.is_valid(), reading.ends_in_begun(5), reading.discarded <= reading.held.size - 5
+// Held bytes that give no event change nothing else either.
+proof fn nothing_comes(keymap: Keymap, reading: Reading) {
+  require reading.is_valid(),
+    not has_event(keymap, reading.context, reading.held, reading.discarded)
   decreases reading.held.size
-  claim without_discarded(keymap, reading).without_last(5).flushed(keymap)
-    == reading.without_last(5).flushed(keymap)
+  claim reading.flushed(keymap) == reading.past(reading.held.size)
 
-  if reading.discarded > 0 {
-    step_before(keymap, reading, 5)
-    discarded_ends_before(keymap, reading.stepped(keymap))
+  if not reading.held.is_empty() { nothing_comes(keymap, reading.stepped(keymap)) }
+}
+
+// If the first `size` bytes have all of the first item, and all that goes with it, it's read the
+// same without the others.
+proof fn lost_size_needs_no_more(
+  keymap: Keymap,
+  context: Context,
+  bytes: [u8],
+  discarded: Int,
+  size: Int,
+) {
+  require 0 < discarded <= size <= bytes.size, first_item(bytes).size <= size
+
+  spec lost = lost_size(keymap, context, bytes, discarded)
+
+  require (lost else first_step(keymap, context, bytes).size) <= size
+
+  claim lost_size(keymap, context, bytes[..size], discarded) == lost
+  claim lost is not none
+    or first_step(keymap, context, bytes[..size]) == first_step(keymap, context, bytes)
+
+  item_needs_no_more(bytes, size)
+  if longest_row(keymap.rows, bytes) <= size { longest_row_within(keymap.rows, bytes, size) }
+}
+
+proof fn step_needs_no_more(keymap: Keymap, reading: Reading, count: Int) {
+  require reading.is_valid(), reading.pauses.is_empty(), reading.discarded > 0
+  require 0 <= count <= reading.stepped(keymap).held.size
+  require max(reading.discarded, first_item(reading.held).size) <= reading.held.size - count
+  claim reading.without_last(count).stepped(keymap) == reading.stepped(keymap).without_last(count)
+
+  size = reading.held.size - count
+  lost_size_needs_no_more(keymap, reading.context, reading.held, reading.discarded, size)
+}
+
+// If only a part of the first item is lost, that part would be lost by itself too.
+proof fn part_is_lost(keymap: Keymap, reading: Reading) {
+  require reading.is_valid(), reading.discarded > 0
+
+  spec rest = without_discarded(keymap, reading)
+  spec size = reading.held.size - rest.held.size
+
+  require size < first_item(reading.held).size
+
+  claim rest == reading.past(size)
+  claim not has_event(keymap, reading.context, reading.held[..size], reading.discarded)
+
+  held = reading.held
+  prove lost_size(keymap, reading.context, held, reading.discarded) == size
+  if size > reading.discarded {
+    longest_row_within(keymap.rows, held, size)
+    if not first_item(held[..size]).is_open { closed_item_stays(held[..size], held[size..]) }
+    prove lost_size(keymap, reading.context, held[..size], reading.discarded) == size
   }
 }
 
-// A blank decoder that has caught up after `size` bytes gives the same from then on.
-proof fn caught_up(
-  keymap: Keymap,
-  state: Decoding,
-  bytes: [u8],
-  blank: Decoding,
-  at: Int,
-  size: Int,
-) {
-  require is_blank(blank), 0 <= at <= size <= bytes.size, blank.input.size == state.input.size + at
-  require blank.after(keymap, bytes[at..size]) == state.after(keymap, bytes[..size])
-  claim restarts(keymap, state, bytes)
+// The items that start with a discarded byte are read the same if no more comes after them.
+proof fn discarded_needs_no_more(keymap: Keymap, reading: Reading) {
+  require reading.is_valid(), reading.pauses.is_empty()
+  decreases reading.held.size
 
-  after_in_two(keymap, state, bytes[..size], bytes[size..])
-  after_in_two(keymap, blank, bytes[at..size], bytes[size..])
-}
+  spec rest = without_discarded(keymap, reading)
+  claim reading.without_last(rest.held.size).flushed(keymap) == Reading { ..rest, held: [] }
 
-// True if `later` has had `bytes` since `state`, with no paste, and has reported no typing. It
-// holds no bytes from before those, unless they're discarded.
-spec fn is_waiting(state: Decoding, bytes: [u8], later: Decoding) -> Bool {
-  later.is_valid()
-    and later.input == state.input + bytes
-    and has_no_typing(later.reading.events)
-    and later.reading.pauses.is_empty()
-    and later.reading.held.size - later.reading.discarded <= bytes.size
-    and open_paste(later.input) is none
-    and every size in 0..=bytes.size { open_paste(state.input + bytes[..size]) is none }
-}
-
-spec fn freed(keymap: Keymap, state: Decoding) -> Decoding {
-  require state.is_valid()
-  claim result.is_valid()
-
-  Decoding { ..state, reading: without_discarded(keymap, state.reading) }
-}
-
-// The decoder as if the bytes that it holds were still to come.
-spec fn rewound(state: Decoding) -> Decoding {
-  require state.is_valid()
-
-  input = state.input[..state.input.size - state.reading.held.size]
-  Decoding { ..state, input, reading: Reading { ..state.reading, held: [] } }
-}
-
-proof fn replaying(keymap: Keymap, state: Decoding, bytes: [u8], later: Decoding) {
-  require is_waiting(state, bytes, later)
-
-  spec kept = freed(keymap, later)
-  spec at = bytes.size - kept.reading.held.size
-  claim is_blank(rewound(kept))
-  claim rewound(kept).after(keymap, bytes[at..]) == kept.settled(keymap)
-
-  discarded_is_no_typing(keymap, later.reading)
-  blank = rewound(kept)
-  if at < bytes.size { typing_from(keymap, state.input, blank, bytes, at) }
+  if reading.discarded > 0 {
+    if first_item(reading.held).size <= reading.held.size - rest.held.size {
+      step_needs_no_more(keymap, reading, rest.held.size)
+      discarded_needs_no_more(keymap, reading.stepped(keymap))
+    } else {
+      part_is_lost(keymap, reading)
+      nothing_comes(keymap, reading.without_last(rest.held.size))
+    }
+  }
 }
 
 // The bytes from `at` on may as well be held all at once.
@@ -133,77 +140,129 @@ proof fn typing_from(keymap: Keymap, input: [u8], state: Decoding, bytes: [u8], 
   after_typing(keymap, state, bytes[at..])
 }
 
-proof fn marker_is_begun(state: Decoding) {
-  require state.is_valid(), 0 < marker_begun(state.input) <= state.reading.held.size
-  claim state.reading.ends_in_begun(marker_begun(state.input))
+// True if all that's held is discarded, and nothing is ready but pastes and replies.
+spec fn is_after_discard(state: Decoding) -> Bool {
+  state.is_valid()
+    and has_no_typing(state.reading.events)
+    and state.reading.discarded == state.reading.held.size
 }
 
-// The next byte leaves the decoder waiting or blank, or else as if the discarded items were gone.
-proof fn after_waiting(keymap: Keymap, state: Decoding, bytes: [u8], later: Decoding, byte: u8) {
-  require is_waiting(state, bytes, later)
+proof fn flushed_after_typing(keymap: Keymap, state: Decoding, bytes: [u8]) {
+  require state.is_valid()
+  require every size in 0..=bytes.size { open_paste(state.input + bytes[..size]) is none }
 
-  spec added = later.adding(keymap, byte)
-  spec next = added.settled(keymap)
-  claim if open_paste(added.input) is none {
-    is_waiting(state, bytes + [byte], added)
-      and (is_waiting(state, bytes + [byte], next) or next == freed(keymap, added).settled(keymap))
-  } else {
-    is_blank(next)
-      or next == freed(keymap, later).settled(keymap).adding(keymap, byte).settled(keymap)
-  }
+  spec reading = state.reading.holding(bytes)
+  claim state.after(keymap, bytes).flushed(keymap)
+    == Decoding { ..state, input: state.input + bytes, reading: reading.flushed(keymap) }
 
-  if open_paste(added.input) is none {
-    prove is_waiting(state, bytes + [byte], added)
-    discarded_is_no_typing(keymap, added.reading)
-    if 0 < marker_begun(added.input) <= added.reading.held.size {
-      marker_is_begun(added)
-      last_stay_held(keymap, added.reading, marker_begun(added.input))
-    }
-  } else if later.reading.discarded <= later.reading.held.size - 5 {
-    discarded_ends_before(keymap, later.reading)
-    settling_later(keymap, freed(keymap, later), byte)
-  } else {
-    discarded_is_no_typing(keymap, later.reading.without_last(5))
-  }
+  if not bytes.is_empty() { after_typing(keymap, state, bytes) }
+  settling_first(keymap, reading)
 }
 
-proof fn restart_comes(keymap: Keymap, state: Decoding, bytes: [u8], size: Int) {
-  require 0 <= size <= bytes.size,
-    is_waiting(state, bytes[..size], state.after(keymap, bytes[..size]))
-  decreases bytes.size - size
-  claim restarts(keymap, state, bytes)
+// How many of `bytes` belong to items that start with a discarded byte.
+spec fn rest_size(keymap: Keymap, state: Decoding, bytes: [u8]) -> Int {
+  require is_after_discard(state)
+  claim 0 <= result <= bytes.size
 
-  later = state.after(keymap, bytes[..size])
-  blank = rewound(freed(keymap, later))
-  at = size - freed(keymap, later).reading.held.size
-  replaying(keymap, state, bytes[..size], later)
-  if size == bytes.size {
-    settling_first(keymap, freed(keymap, later).reading)
+  bytes.size - without_discarded(keymap, state.reading.holding(bytes)).held.size
+}
+
+// With no paste, the decoder starts afresh after those.
+proof fn restart_after_rest(keymap: Keymap, state: Decoding, bytes: [u8]) {
+  require is_after_discard(state)
+  require every size in 0..=bytes.size { open_paste(state.input + bytes[..size]) is none }
+  claim restarts_at(keymap, state, bytes, rest_size(keymap, state, bytes))
+
+  at = rest_size(keymap, state, bytes)
+  all = state.reading.holding(bytes)
+  rest = without_discarded(keymap, all)
+  blank = state.after(keymap, bytes[..at]).flushed(keymap)
+  discarded_is_no_typing(keymap, all)
+  discarded_needs_no_more(keymap, all)
+  prove all.without_last(bytes.size - at) == state.reading.holding(bytes[..at])
+  flushed_after_typing(keymap, state, bytes[..at])
+  prove blank.reading.holding(bytes[at..]) == rest
+  prove every size in 0..=bytes.size - at {
+    blank.input + bytes[at..][..size] == state.input + bytes[..at + size]
+  }
+
+  flushed_after_typing(keymap, blank, bytes[at..])
+  flushed_after_typing(keymap, state, bytes)
+}
+
+// A start marker releases what's held, so a restart before one holds for all that follows it.
+proof fn restart_before_marker(keymap: Keymap, state: Decoding, bytes: [u8], at: Int, size: Int) {
+  require state.is_valid(),
+    0 <= at <= size <= bytes.size - 6,
+    is_start_marker(bytes[size..size + 6])
+  require open_paste(state.input + bytes[..size]) is none
+  require restarts_at(keymap, state, bytes[..size], at)
+  claim restarts_at(keymap, state, bytes, at)
+
+  marker = bytes[size..size + 6]
+  blank = state.after(keymap, bytes[..at]).flushed(keymap)
+  prove bytes[..size][..at] == bytes[..at] and bytes[..size][at..] == bytes[at..size]
+  one = state.after(keymap, bytes[..size])
+  other = blank.after(keymap, bytes[at..size])
+  after_start_marker(keymap, one, marker)
+  after_start_marker(keymap, other, marker)
+  prove one.after(keymap, marker) == other.after(keymap, marker)
+  after_in_two(keymap, one, marker, bytes[size + 6..])
+  after_in_two(keymap, other, marker, bytes[size + 6..])
+  prove marker + bytes[size + 6..] == bytes[size..]
+  after_in_two(keymap, state, bytes[..size], bytes[size..])
+  after_in_two(keymap, blank, bytes[at..size], bytes[size..])
+}
+
+// A start marker that the discard cut leaves the decoder blank. Its last byte is at `last`.
+proof fn restart_after_cut_marker(keymap: Keymap, state: Decoding, bytes: [u8], last: Int) {
+  require is_after_discard(state), 0 <= last < min(bytes.size, 5)
+  require every size in 0..=last { open_paste(state.input + bytes[..size]) is none }
+  require open_paste(state.input + bytes[..last + 1]) is not none
+  claim restarts_at(keymap, state, bytes, last + 1)
+
+  reading = state.reading.holding(bytes[..last])
+  typed = Decoding { ..state, input: state.input + bytes[..last], reading }
+  if last > 0 {
+    after_typing(keymap, state, bytes[..last])
+    settling_later(keymap, typed, bytes[last])
+  }
+
+  nothing_comes(keymap, reading.without_last(5))
+  prove state.after(keymap, bytes[..last + 1]) == typed.adding(keymap, bytes[last]).settled(keymap)
+  prove is_blank(state.after(keymap, bytes[..last + 1]))
+  after_in_two(keymap, state, bytes[..last + 1], bytes[last + 1..])
+}
+
+// Looks for the first paste, which doesn't open in the first `count` bytes.
+proof fn restart_comes(keymap: Keymap, state: Decoding, bytes: [u8], count: Int) {
+  require is_after_discard(state), 0 <= count <= bytes.size
+  require every size in 0..=count { open_paste(state.input + bytes[..size]) is none }
+  decreases bytes.size - count
+  claim any at in 0..=bytes.size { restarts_at(keymap, state, bytes, at) }
+
+  if count == bytes.size {
+    restart_after_rest(keymap, state, bytes)
+  } else if open_paste(state.input + bytes[..count + 1]) is none {
+    restart_comes(keymap, state, bytes, count + 1)
+  } else if count < 5 {
+    restart_after_cut_marker(keymap, state, bytes, count)
   } else {
-    longer = bytes[..size + 1]
-    added = later.adding(keymap, bytes[size])
-    next = state.after(keymap, longer)
-    after_waiting(keymap, state, bytes[..size], later, bytes[size])
-    if is_waiting(state, longer, next) {
-      restart_comes(keymap, state, bytes, size + 1)
-    } else if is_blank(next) {
-      caught_up(keymap, state, bytes, next, size + 1, size + 1)
-    } else if open_paste(added.input) is none {
-      replaying(keymap, state, longer, added)
-      from = size + 1 - freed(keymap, added).reading.held.size
-      caught_up(keymap, state, bytes, rewound(freed(keymap, added)), from, size + 1)
-    } else {
-      caught_up(keymap, state, bytes, blank, at, size + 1)
-    }
+    before = bytes[..count - 5]
+    restart_after_rest(keymap, state, before)
+    restart_before_marker(keymap, state, bytes, rest_size(keymap, state, before), before.size)
   }
 }
 
 pub proof fn after_discard(keymap: Keymap, state: Decoding, bytes: [u8]) {
-  require state.is_valid(), has_no_typing(state.reading.events)
-  require state.reading.discarded == state.reading.held.size
-  claim restarts(keymap, state, bytes)
+  require is_after_discard(state)
+  claim any at in 0..=bytes.size { restarts_at(keymap, state, bytes, at) }
 
-  if not is_blank(state) { restart_comes(keymap, state, bytes, 0) }
+  if is_blank(state) {
+    prove restarts_at(keymap, state, bytes, 0)
+  } else {
+    restart_comes(keymap, state, bytes, 0)
+  }
 }
 
 // The decoder that holds `bytes`, and has discarded `cut` of them.

@@ -17,6 +17,13 @@ pub proof fn closed_item_stays(bytes: [u8], more: [u8]) {
   claim first_item(bytes + more) == first_item(bytes)
 }
 
+// An item is the same without the bytes after it.
+pub proof fn item_needs_no_more(bytes: [u8], size: Int) {
+  require not bytes.is_empty(), first_item(bytes).size <= size <= bytes.size
+  claim first_item(bytes[..size]).size == first_item(bytes).size
+  claim first_item(bytes[..size]).shape == first_item(bytes).shape
+}
+
 // No item reaches into a new sequence.
 pub proof fn item_ends_before(bytes: [u8], next: [u8]) {
   require not bytes.is_empty(), starts_anew(next)

@@ -31,7 +31,7 @@ pub proof fn row_stops_short(rows: [Row], before: [u8], bytes: [u8]) {
   }
 }
 
-proof fn longest_row_within(rows: [Row], bytes: [u8], size: Int) {
+pub proof fn longest_row_within(rows: [Row], bytes: [u8], size: Int) {
   require longest_row(rows, bytes) <= size <= bytes.size
   decreases bytes.size
   claim longest_row(rows, bytes[..size]) == longest_row(rows, bytes)

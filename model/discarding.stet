@@ -13,17 +13,16 @@ pub spec fn is_blank(state: Decoding) -> Bool {
   state.reading.is_valid() and state.reading.held.is_empty() and has_no_typing(state.reading.events)
 }
 
-// True if all that comes of `bytes` is what a blank decoder gives for the last of them.
-pub spec fn restarts(keymap: Keymap, state: Decoding, bytes: [u8]) -> Bool {
+// True if all that comes of `bytes` is what a blank decoder gives for those from `at` on. That's
+// the decoder which `state` becomes once the bytes before `at` have come and their wait has
+// expired, so it has the mode and the answers due that they leave.
+pub spec fn restarts_at(keymap: Keymap, state: Decoding, bytes: [u8], at: Int) -> Bool {
   opaque
 
-  any blank: Decoding { restarts_as(keymap, state, bytes, blank) }
-}
+  require 0 <= at <= bytes.size
 
-spec fn restarts_as(keymap: Keymap, state: Decoding, bytes: [u8], blank: Decoding) -> Bool {
-  at = blank.input.size - state.input.size
-  0 <= at <= bytes.size
-    and is_blank(blank)
+  blank = state.after(keymap, bytes[..at]).flushed(keymap)
+  is_blank(blank)
     and state.after(keymap, bytes).flushed(keymap)
       == blank.after(keymap, bytes[at..]).flushed(keymap)
 }
