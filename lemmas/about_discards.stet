@@ -7,7 +7,6 @@ import /model/grammar { first_item, is_begun }
 import /model/interpreting { Context, first_step, lost_size }
 import /model/pasting { is_start_marker, open_paste }
 import /model/reading { Reading, awaits_rest, has_event }
-import /model/rows { longest_row }
 import /src/keymap { Keymap }
 import ./about_decoding { after_in_two, after_start_marker, after_typing, settling_later }
 import ./about_grammar { closed_item_stays, item_needs_no_more, sequence_is_one_item }
@@ -73,7 +72,6 @@ proof fn lost_size_needs_no_more(
     or first_step(keymap, context, bytes[..size]) == first_step(keymap, context, bytes)
 
   item_needs_no_more(bytes, size)
-  if longest_row(keymap.rows, bytes) <= size { longest_row_within(keymap.rows, bytes, size) }
 }
 
 proof fn step_needs_no_more(keymap: Keymap, reading: Reading, count: Int) {
@@ -180,14 +178,12 @@ proof fn restart_after_rest(keymap: Keymap, state: Decoding, bytes: [u8]) {
   discarded_is_no_typing(keymap, all)
   discarded_needs_no_more(keymap, all)
   prove all.without_last(bytes.size - at) == state.reading.holding(bytes[..at])
-  flushed_after_typing(keymap, state, bytes[..at])
   prove blank.reading.holding(bytes[at..]) == rest
   prove every size in 0..=bytes.size - at {
     blank.input + bytes[at..][..size] == state.input + bytes[..at + size]
   }
 
   flushed_after_typing(keymap, blank, bytes[at..])
-  flushed_after_typing(keymap, state, bytes)
 }
 
 // A start marker releases what's held, so a restart before one holds for all that follows it.
@@ -201,7 +197,6 @@ proof fn restart_before_marker(keymap: Keymap, state: Decoding, bytes: [u8], at:
 
   marker = bytes[size..size + 6]
   blank = state.after(keymap, bytes[..at]).flushed(keymap)
-  prove bytes[..size][..at] == bytes[..at] and bytes[..size][at..] == bytes[at..size]
   one = state.after(keymap, bytes[..size])
   other = blank.after(keymap, bytes[at..size])
   after_start_marker(keymap, one, marker)
@@ -209,7 +204,6 @@ proof fn restart_before_marker(keymap: Keymap, state: Decoding, bytes: [u8], at:
   prove one.after(keymap, marker) == other.after(keymap, marker)
   after_in_two(keymap, one, marker, bytes[size + 6..])
   after_in_two(keymap, other, marker, bytes[size + 6..])
-  prove marker + bytes[size + 6..] == bytes[size..]
   after_in_two(keymap, state, bytes[..size], bytes[size..])
   after_in_two(keymap, blank, bytes[at..size], bytes[size..])
 }
@@ -228,7 +222,7 @@ proof fn restart_after_cut_marker(keymap: Keymap, state: Decoding, bytes: [u8], 
     settling_later(keymap, typed, bytes[last])
   }
 
-  nothing_comes(keymap, reading.without_last(5))
+  nothing_comes(keymap, reading.without_last(5))  // All that's before the marker was discarded.
   prove state.after(keymap, bytes[..last + 1]) == typed.adding(keymap, bytes[last]).settled(keymap)
   prove is_blank(state.after(keymap, bytes[..last + 1]))
   after_in_two(keymap, state, bytes[..last + 1], bytes[last + 1..])
@@ -249,7 +243,7 @@ proof fn restart_comes(keymap: Keymap, state: Decoding, bytes: [u8], count: Int)
     restart_after_cut_marker(keymap, state, bytes, count)
   } else {
     before = bytes[..count - 5]
-    restart_after_rest(keymap, state, before)
+    restart_after_rest(keymap, state, before)  // No paste opens before the marker.
     restart_before_marker(keymap, state, bytes, rest_size(keymap, state, before), before.size)
   }
 }

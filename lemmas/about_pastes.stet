@@ -1,8 +1,8 @@
 // Lemmas about where pastes start and end.
 
 import /model/pasting {
-  ended_paste, ended_pastes, ends_in_marker, has_end_marker, has_start_marker, is_start_marker,
-  marker_begun, open_paste, stays_in_paste,
+  ended_paste, ended_pastes, has_end_marker, has_start_marker, is_start_marker, marker_begun,
+  open_paste, stays_in_paste,
 }
 
 // Bytes that begin with an ESC add nothing to a marker that had begun before them. So they open no
@@ -11,8 +11,6 @@ pub proof fn opens_no_paste(input: [u8], bytes: [u8]) {
   require open_paste(input) is none, bytes.first() == 0x1b, not has_start_marker(bytes)
   claim every size in 0..=bytes.size { open_paste(input + bytes[..size]) is none }
   claim marker_begun(input + bytes) == marker_begun(bytes)
-
-  stays_outside(input, bytes)
 }
 
 pub proof fn markers_start_afresh(input: [u8], bytes: [u8]) {
@@ -62,13 +60,4 @@ pub proof fn stays_in_two(input: [u8], first: [u8], second: [u8]) {
   claim if stays_in_paste(input, first + second) {
     stays_in_paste(input, first) and stays_in_paste(input + first, second)
   }
-}
-
-proof fn stays_outside(input: [u8], bytes: [u8]) {
-  require open_paste(input) is none
-  require every size in 1..=bytes.size { not ends_in_marker(input + bytes[..size], '0', 6) }
-  decreases bytes.size
-  claim every size in 0..=bytes.size { open_paste(input + bytes[..size]) is none }
-
-  if not bytes.is_empty() { stays_outside(input, bytes[..bytes.size - 1]) }
 }

@@ -7,7 +7,7 @@ import /model/pausing {
   Ignored, ends_own_wait, expire_alike, have_same_events, pauses_expire_alike,
   readings_expire_alike,
 }
-import /model/reading { Reading, expires }
+import /model/reading { Reading }
 import /src/keymap { Keymap }
 import /src/reader { Pause }
 import ./about_decoding { after_typing }
@@ -75,13 +75,6 @@ proof fn part_is_alike(
   spec one_part = one[min(from, one.size)..]
   spec other_part = other[min(from, other.size)..]
   claim pauses_expire_alike(keymap, bytes[from..], one_part, other_part, ignored)
-
-  prove every start in 0..bytes.size - from - ignored.tail_size {
-    every end in 0..=bytes.size - from - Int(ignored.last_pause) {
-      expires(keymap, bytes[from..], one_part, start, end)
-        == expires(keymap, bytes[from..], other_part, start, end)
-    }
-  }
 }
 
 proof fn past_is_alike(keymap: Keymap, one: Reading, other: Reading, ignored: Ignored, size: Int) {

@@ -47,8 +47,6 @@ pub proof fn same_expiry(keymap: Keymap, one: Reading, other: Reading) {
 proof fn expiry_stays(keymap: Keymap, reading: Reading, more: [u8]) {
   require reading.is_valid()
   claim reading.holding(more).first_expiry(keymap) == reading.first_expiry(keymap)
-
-  prove every end in 0..=reading.held.size { (reading.held + more)[0..end] == reading.held[0..end] }
 }
 
 // True if `more` leaves the first item and the longest row of `bytes` as they were.
@@ -126,9 +124,6 @@ pub proof fn step_before(keymap: Keymap, reading: Reading, count: Int) {
   row_ends_before(keymap.rows, before.held, next)
   first_step_stays(keymap, reading.context, before.held, next, reading.discarded)
   expiry_is_before(keymap, reading, count)
-  prove every size in 0..=before.held.size {
-    reading.past(size).without_last(count) == before.past(size)
-  }
 
   if before.first_expiry(keymap) is some(end) {
     prove reading.expired_at(end).without_last(count) == before.expired_at(end)
@@ -157,10 +152,6 @@ proof fn expiry_is_before(keymap: Keymap, reading: Reading, count: Int) {
   require reading.is_valid(), 0 < count < reading.held.size
   require reading.held[reading.held.size - count] == 0x1b
   claim reading.without_last(count).first_expiry(keymap) == reading.first_expiry(keymap)
-
-  before = reading.without_last(count)
-  size = before.held.size
-  prove every end in 0..=size { before.held[0..end] == reading.held[0..end] }
 }
 
 // It stays held, so it can be taken back as if it had never come.

@@ -93,8 +93,6 @@ pub fn has_unfinished_frame(bytes: [u8]) -> Bool {
 
   var at = 0
   while at < bytes.size {
-    invariant has_unfinished_item(bytes[at..]) == has_unfinished_item(bytes)
-
     next = frame(bytes[at..])
     if next.is_unfinished() { return true }
     at += next.size
