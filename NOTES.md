@@ -37,12 +37,12 @@ and README.md say.
 ### Waits
 - A wait runs from the last byte that arrived, and has expired once its whole length has passed. An
   empty push doesn't restart it, and a time before the last push counts as no time passed.
-- `escape_ms` applies to what's already a key, such as ESC, `ESC [` (Alt+[) or a row of the table
-  that starts a longer row. `sequence_ms` applies to an unfinished sequence or character, or bytes
-  that aren't UTF-8, wherever they are in the part of a row that has come.
-- An ESC that came last gets `escape_ms`, unless it follows at least one byte of a control string's
-  text. Then it gets the longer of the two waits, but once `escape_ms` has passed, only a backslash
-  can join it. Any other byte, or the wait's end, gives the string as unknown, and then Escape.
+- `ESC [` (Alt+[) is already a key, and so is a row that starts a longer row, so they get
+  `escape_ms`. An unfinished sequence or character, or bytes that aren't UTF-8, get `sequence_ms`
+  wherever they are in the part of a row that has come.
+- An ESC that came last gets `escape_ms`, even after something unfinished, unless it follows at
+  least one byte of a control string's text. Then any byte but a backslash that's `escape_ms` late,
+  or the wait's end, gives the string as unknown, and then Escape.
 - Bytes that were held behind a sequence or a row that's never finished keep their pauses. They give
   the events that they would have by themselves, though later. A wait that I was told still releases
   them all.
@@ -69,13 +69,9 @@ and README.md say.
   aren't read, so an editor mustn't turn them on.
 
 ### The table
-- The longest matching row wins, and the first of two with the same bytes. One that only starts a
-  whole sequence or character, such as `ESC [ 1`, waits to see, for `sequence_ms` once more of a
-  sequence has come. If that's never finished, it's the row's key, and the bytes after it are read
-  as usual.
-- A row is refused if it's empty, has the paste start marker in it, or ends with a beginning of that
-  marker, such as ESC. So is one that ends partway through a sequence which starts after its first
-  byte, such as `ESC ESC [ 1`.
+- A row that only starts a whole sequence or character, such as `ESC [ 1`, waits to see, for
+  `sequence_ms` once more of a sequence has come. If that's never finished, it's the row's key, and
+  the bytes after it are read as usual.
 
 ### Pastes
 - If a wait expires or `finish` is called inside a start marker, the part that had come is reported,

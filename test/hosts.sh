@@ -10,10 +10,15 @@ compile() {
   cc -O2 -Wall -Wextra -Werror -Idist/c "$source" dist/c/libkeystroke.a -pthread "$@" -o "dist/$(basename "$source" .c)"
 }
 
-awk '/^```/ { is_c = ($0 == "```c"); next } is_c' README.md > dist/readme_example.c
-compile dist/readme_example.c
-dist/readme_example > dist/readme_example.txt
-printf 'wait 40 ms\nEscape\n' | diff - dist/readme_example.txt
+shown_as() {
+  awk -v fence="\`\`\`$1" '/^```/ { is_shown = ($0 == fence); next } is_shown' README.md
+}
+
+shown_as c | diff - hosts/c/example.c
+compile hosts/c/example.c
+dist/example > dist/example.txt
+shown_as text | diff - dist/example.txt
+printf 'wait 40 ms\nEscape\n' | diff - dist/example.txt
 
 # The sanitizer is there to find leaks and double frees.
 compile hosts/c/api_test.c -fsanitize=address dist/c/keystroke_rt.c

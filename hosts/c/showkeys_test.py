@@ -156,6 +156,9 @@ class WithSlowRedraws(unittest.TestCase):
         arrivals = [(0, b"\x04\033[24;"), (1, b"80R")]
         self.assertEqual(timed(2 * SEQUENCE_MS, arrivals), ["key ctrl+d", "cursor at row 24, column 80"])
 
+    def test_escape_may_join_a_key_that_comes_nearly_two_redraws_later(self):
+        self.assertEqual(timed(100, [(0, b"x"), (1, b"\033"), (199, b"j")]), ["key x", "key alt+j"])
+
     def test_whatever_arrives_in_time_is_whole_however_long_redraws_take(self):
         events = [
             (b"\033", "key escape"),
