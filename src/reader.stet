@@ -52,6 +52,7 @@ pub type Reader {
   claim can_skip(@held, @scanned)
   claim may_be(@held, @pending)
 
+// True if `held` has the bytes that `pending` calls for.
 spec fn may_be(held: [u8], pending: Pending) -> Bool {
   match pending {
     :possible_key => true
@@ -295,7 +296,8 @@ inline fn Reader.first_expiry(self, at: Int) -> Int? {
   if @discarded <= at < @pauses.size { @find_expiry(at) } else { none }
 }
 
-// From an ESC on, the bytes have come in time for the waits that they were given.
+// Looks for the first pause that ends the wait of the bytes from `at` up to it. It stops at an ESC,
+// since from there on they've come in time for the waits that they were given.
 fn Reader.find_expiry(self, at: Int) -> Int? {
   proved require @discarded <= at <= @held.size
   spec rest = @reading([]).past(at)
