@@ -373,7 +373,7 @@ export fn Decoder.finish(edit self) {
 // the keys, key releases, mouse actions and unknown events that you haven't taken, and typing
 // that's still held. If only part of a key that begins with an ESC has come, its rest will go too.
 // Pastes and replies stay, even if only part of one has come.
-export fn Decoder.discard_type_ahead(edit self) {
+export inline fn Decoder.discard_type_ahead(edit self) {
   // **No crash or hang.**
   claim never panics
   claim terminates
